@@ -1,0 +1,15 @@
+# Notes
+
+## Open questions
+- **What is "the requested bearing"?** It's taken to be the compass bearing at which downtown should lie once a neighborhood has been turned. Someone who has a measured bearing for each station can choose the turns from those instead.
+- **How are ties settled?** The turn that leaves downtown 30 degrees clockwise of the requested bearing wins. Unlike "the smaller turn", that doesn't depend on which way up the source was stored.
+- **What about a station in downtown's own cell?** It has no bearing, so its neighborhood isn't turned.
+- **Must a shear keep neighbors together?** It can't: any shear parts the neighbors along one of the three axes. So that rule is kept for conversions, turns and mirrors, and a bare shear promises only to lose no value.
+
+## Rules that must always hold
+1. Cells that were neighbors are still neighbors after a conversion, a turn or a mirror.
+2. Six turns give back exactly the map that I started with, down to the last integer.
+3. No value is lost, changed, repeated or invented when a map is rearranged.
+4. Each neighborhood takes the turn that brings downtown closest to the bearing that I asked for, and a tie always goes the same way.
+5. A cell beyond the map is absent. It never reads as zero demand, and a real zero never reads as absent.
+6. The same position in two stations' lists means the same place relative to the station, once both are turned.
