@@ -1,0 +1,81 @@
+// Which cells a map has, as runs of cells in each row.
+//
+// An absent cell has no storage, so nothing can read a value from it. A map also stays the same
+// size however it's turned, where a padded rectangle would grow with the square of a thin map's
+// length.
+
+// The cells start..end of one row, whose values are stored from the index `at` on.
+pub data Run { start: Int, end: Int, at: Int }
+
+pub fn Run.size(self) -> Int { @end - @start }
+
+// Row top + i has runs[row_starts[i]..row_starts[i + 1]], in order. No run is empty or touches
+// another, the first and last rows have cells, and top is 0 if there are none. So there's just one
+// way to write each set of cells, and == can compare maps.
+pub data Shape { top: Int = 0, row_starts: List<Int> = [0], runs: List<Run> = [] }
+
+pub fn Shape.rectangle(width: Size, height: Size) -> Shape {
+  if width == 0 { return Shape {} }
+  Shape {
+    row_starts: List.filled_by(height + 1, row => row),
+    runs: List.filled_by(height, row => Run { start: 0, end: width, at: row * width }),
+  }
+}
+
+// The cells of a rectangle that have values, which are to be stored with no gaps.
+pub fn Shape.of_present<T: Plain>(width: Size, height: Size, cells: [T?]) -> Shape {
+  var shape = Shape {}, at = 0
+  for row in 0..height {
+    line = cells.chunk(row, width)
+    var end = 0
+    while line[end..].find_where(cell => cell is not none) is some(gap) {
+      start = end + gap
+      end = start + (line[start..].find_where(cell => cell is none) else (width - start))
+      if shape.runs.is_empty() { shape.top = row }
+
+      // Empty rows are only recorded once a later row has cells.
+      shape.row_starts.grow_to(row - shape.top + 2, shape.runs.size)
+      shape.runs.push(Run { start, end, at })
+      shape.row_starts[row - shape.top + 1] = shape.runs.size
+      at += end - start
+    }
+  }
+
+  shape
+}
+
+pub fn Shape.height(self) -> Int { @row_starts.size - 1 }
+
+// The row after the last.
+pub fn Shape.bottom(self) -> Int { @top + @height() }
+
+// Any row may be asked for. One that's beyond the shape has no runs.
+pub fn Shape.row(self, row: Int) -> [Run] {
+  if not (@top <= row < @bottom()) { return @runs[..0] }
+  @runs[@row_starts[row - @top]..@row_starts[row - @top + 1]]
+}
+
+// The runs of a row that have cells at or after a column.
+pub fn Shape.row_from(self, row: Int, column: Int) -> [Run] {
+  runs = @row(row)
+  runs[runs.partition_point(run => run.end <= column)..]
+}
+
+// Where a cell's value is stored.
+pub fn Shape.index_of(self, column: Int, row: Int) -> Int? {
+  run = try @row_from(row, column).first()
+  if run.start <= column { run.at + (column - run.start) } else { none }
+}
+
+// Slides each row along by its own distance. No value has to move.
+pub fn Shape.shifted(take self, distance: fn(Int) -> Int) -> Shape {
+  for i in 0..@height() {
+    step = distance(@top + i)
+    for edit run in @runs[@row_starts[i]..@row_starts[i + 1]] {
+      run.start += step
+      run.end += step
+    }
+  }
+
+  self
+}
