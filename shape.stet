@@ -79,3 +79,82 @@ pub fn Shape.shifted(take self, distance: fn(Int) -> Int) -> Shape {
 
   self
 }
+
+// The first column that has a cell, and the column after the last.
+pub fn Shape.columns(self) -> (Int, Int) { extent(@runs) }
+
+pub fn extent(runs: [Run]) -> (Int, Int) {
+  first = runs.first() else return (0, 0)
+  var start = first.start, end = first.end
+  for run in runs { (start, end) = (min(start, run.start), max(end, run.end)) }
+  (start, end)
+}
+
+// The runs of the rows first..end, all of which have to be in the shape.
+pub fn Shape.rows(self, first: Int, end: Int) -> [Run] {
+  @runs[@row_starts[first - @top]..@row_starts[end - @top]]
+}
+
+// The same cells, with their values to be stored in reading order.
+pub fn Shape.packed(take self) -> Shape {
+  var at = 0
+  for edit run in @runs {
+    run.at = at
+    at += run.size()
+  }
+
+  self
+}
+
+// Swaps rows with columns. This looks only at where runs start and end, and not at every cell.
+pub fn Shape.transposed(self) -> Shape {
+  (left, right) = @columns()
+
+  // Each column has two edges for each of its runs.
+  var next_edge = List.filled(right - left, 0)
+  @each_edge((column, _) => { next_edge[column - left] += 1 })
+
+  var row_starts = List.filled(right - left + 1, 0)
+  for i in 0..right - left {
+    row_starts[i + 1] = row_starts[i] + next_edge[i] / 2
+    next_edge[i] = 2 * row_starts[i]
+  }
+
+  var runs = List.filled(row_starts[right - left], Run { start: 0, end: 0, at: 0 })
+  @each_edge((column, row) => {
+    edge = next_edge[column - left]
+    if edge % 2 == 0 { runs[edge / 2].start = row } else { runs[edge / 2].end = row }
+    next_edge[column - left] = edge + 1
+  })
+
+  Shape { top: left, row_starts, runs }.packed()
+}
+
+// Visits each (column, row) where just one of that cell and the one above it is present, from the
+// top row down.
+fn Shape.each_edge(self, visit: fn(Int, Int)) {
+  for row in @top..=@bottom() {
+    above = @row(row - 1)
+    below = @row(row)
+
+    // This merges the two rows' boundaries. The rows differ wherever an odd number have been
+    // passed.
+    var i = 0, j = 0, previous = 0
+    while i < 2 * above.size or j < 2 * below.size {
+      (upper, lower) = (boundary(above, i), boundary(below, j))
+      next = min(upper, lower)
+      if (i + j) % 2 == 1 {
+        for column in previous..next { visit(column, row) }
+      }
+
+      if upper < lower { i += 1 } else { j += 1 }
+      previous = next
+    }
+  }
+}
+
+// Lists each run's start and then its end. Past the last, it's beyond every column.
+fn boundary(runs: [Run], index: Int) -> Int {
+  run = runs.get(index / 2) else return Int.max_value()
+  if index % 2 == 0 { run.start } else { run.end }
+}
