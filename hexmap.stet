@@ -3,7 +3,9 @@
 pub module
 
 import ./hex
-import ./layout
+import ./layout { shift }
+import ./rows { Rows }
+import ./shape { Shape }
 
 pub type Hex = hex.Hex
 pub type Layout = layout.Layout
@@ -11,3 +13,73 @@ pub type Mirror = hex.Mirror
 pub type Orientation = hex.Orientation
 pub type Slot = layout.Slot
 pub type Turn = hex.Turn
+
+// Numbers on some of the cells of a hexagonal grid. All the other cells are absent.
+//
+// With flat tops, `rows` holds the map's columns. That makes every layout a plain shift of the
+// stored rows, so a source with staggered columns needs one transpose and not two.
+pub type HexMap<T: Plain + Addable> { pub readonly orientation: Orientation, rows: Rows<T> }
+
+pub HexMap is Equal
+
+// A source's width and height are negative, or don't multiply to its number of cells.
+pub data WrongSize { width: Int, height: Int, cell_count: Int }
+
+WrongSize is Shown {
+  fn text(self) -> Text {
+    "{@cell_count} cells can't make a grid {@width} wide and {@height} high"
+  }
+}
+
+// Reads a rectangle, listed row by row, in which every cell has a value.
+pub fn HexMap.from_values(
+  source: Layout,
+  width: Int,
+  height: Int,
+  take values: List<T>,
+) -> HexMap<T> fails WrongSize {
+  check_size(width, height, values.size)
+  shape = if values.is_empty() { Shape {} } else { Shape.rectangle(width, height) }
+  slanted(source, Rows { shape, values })
+}
+
+// Reads a rectangle, listed row by row, in which none marks a cell that isn't on the map.
+pub fn HexMap.from_cells(source: Layout, width: Int, height: Int, cells: [T?]) -> HexMap<T>
+    fails WrongSize {
+  check_size(width, height, cells.size)
+  shape = if cells.is_empty() { Shape {} } else { Shape.of_present(width, height, cells) }
+  slanted(source, Rows { shape, values: cells.filter_map(cell => cell) })
+}
+
+fn check_size(width: Int, height: Int, cell_count: Int) fails WrongSize {
+  if width < 0 or height < 0 or width.checked_mul(height) != cell_count {
+    fail WrongSize { width, height, cell_count }
+  }
+}
+
+fn slanted<T: Plain + Addable>(source: Layout, take stored: Rows<T>) -> HexMap<T> {
+  lines = if source.orientation == :flat_top { stored.transposed() } else { take stored }
+  HexMap { orientation: source.orientation, rows: lines.shifted(line => -shift(source, line)) }
+}
+
+// The number of cells that have values.
+pub fn HexMap.cell_count(self) -> Int { @rows.values.size }
+
+// Returns none for a cell that's beyond the map.
+pub fn HexMap.get(self, cell: Hex) -> T? {
+  stored = @stored(cell)
+  @rows.get(stored.q, stored.r)
+}
+
+// Lists the cells that have values: row by row for pointy tops, and column by column for flat tops.
+pub fn HexMap.entries(self) -> List<(Hex, T)> {
+  var entries = List<(Hex, T)>()
+  entries.reserve(@cell_count())
+  @rows.each((q, r, value) => entries.push((@stored(Hex { q, r }), value)))
+  entries
+}
+
+// Converts a cell to its place in `rows`, or back again.
+fn HexMap.stored(self, cell: Hex) -> Hex {
+  if @orientation == :flat_top { Hex { q: cell.r, r: cell.q } } else { cell }
+}
