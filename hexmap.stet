@@ -2,11 +2,13 @@
 
 pub module
 
+import ./grid
 import ./hex
 import ./layout { shift }
 import ./rows { Rows }
 import ./shape { Shape }
 
+pub type Grid<T: Plain + Addable> = grid.Grid<T>
 pub type Hex = hex.Hex
 pub type Layout = layout.Layout
 pub type Mirror = hex.Mirror
@@ -28,6 +30,16 @@ pub data WrongSize { width: Int, height: Int, cell_count: Int }
 WrongSize is Shown {
   fn text(self) -> Text {
     "{@cell_count} cells can't make a grid {@width} wide and {@height} high"
+  }
+}
+
+// A map with pointy tops was asked for in a layout of columns, or one with flat tops in a layout of
+// rows. That would move north by 30 degrees, so it takes a call of with_orientation first.
+pub data WrongOrientation { layout: Layout }
+
+WrongOrientation is Shown {
+  fn text(self) -> Text {
+    "{@layout} needs a map whose orientation is {@layout.orientation}"
   }
 }
 
@@ -77,6 +89,22 @@ pub fn HexMap.entries(self) -> List<(Hex, T)> {
   entries.reserve(@cell_count())
   @rows.each((q, r, value) => entries.push((@stored(Hex { q, r }), value)))
   entries
+}
+
+// Writes the map as a rectangle, in any layout that has its orientation.
+pub fn HexMap.to_grid(self, target: Layout) -> Grid<T> fails WrongOrientation {
+  if target.orientation != @orientation { fail WrongOrientation { layout: target } }
+  lines = @rows.shape.shifted(line => shift(target, line))
+  if @orientation == :pointy_top { return grid.padded(lines, @rows.values, target) }
+  slots = Rows.transpose_of(lines, @rows.values)
+  grid.padded(slots.shape, slots.values, target)
+}
+
+// Gives each cell the same q and r on hexagons of the given orientation. From pointy tops to flat
+// ones, that turns the picture 30 degrees clockwise, and the other way turns it back.
+pub fn HexMap.with_orientation(self, orientation: Orientation) -> HexMap<T> {
+  if orientation == @orientation { return self }
+  HexMap { orientation, rows: @rows.transposed() }
 }
 
 // Converts a cell to its place in `rows`, or back again.

@@ -61,3 +61,48 @@ test "a rectangle with no cells makes an empty map, however long its other side"
   expect HexMap<Int>.from_values(:odd_columns, width, height, []).cell_count() == 0
   expect HexMap<Int>.from_cells(:odd_columns, width, height, []).cell_count() == 0
 }
+
+test "staggered rows become slanted ones" {
+  map = HexMap<Int>.from_values(:odd_rows, 2, 4, [1, 2, 3, 4, 5, 0, 7, 8])
+  slanted_grid = map.to_grid(:slanted_rows)
+  expect (slanted_grid.left, slanted_grid.top) == (-1, 0)
+  expect (slanted_grid.width, slanted_grid.height) == (3, 4)
+  expect slanted_grid.cells() == [none, 1, 2, none, 3, 4, 5, 0, none, 7, 8, none]
+}
+
+test "staggered columns become slanted ones" {
+  map = HexMap<Int>.from_values(:even_columns, 3, 2, [1, 2, 3, 4, 5, 6])
+  expect map.to_grid(:slanted_columns).cells() == [none, 2, 3, 1, 5, 6, 4, none, none]
+}
+
+test "a full rectangle is written as it was read" (sample: Sample, source: Layout) {
+  full = Sample { ..sample, outline: :full }
+  expect full.map(source).to_grid(source).cells() == full.cells()
+}
+
+test "each cell is written to its slot" (sample: Sample, source: Layout, target: Layout) {
+  check_grid(sample.map(source).with_orientation(target.orientation), sample.model(source), target)
+}
+
+fn check_grid(map: HexMap<Int>, model: Model, target: Layout) {
+  written = map.to_grid(target)
+  (left, top) = (written.left, written.top)
+  expect written.cells().count(cell => cell is not none) == model.size
+  for row in top - 1..=top + written.height {
+    for column in left - 1..=left + written.width {
+      expect written.get(column, row) == model.get(slot(target, column, row))
+    }
+  }
+
+  // Someone who is given just the array and its layout sees the same map, with its origin moved.
+  reread = HexMap.from_cells(target, written.width, written.height, written.cells())
+  origin = slot(target, left, top)
+  expect reread.entries().all(((cell, value)) => {
+    model.get(Hex { q: cell.q + origin.q, r: cell.r + origin.r }) == value
+  })
+}
+
+test "north never moves unasked" {
+  map = HexMap<Int>.from_values(:odd_rows, 1, 1, [1])
+  expect map.to_grid(:odd_columns) fails WrongOrientation { layout: :odd_columns }
+}

@@ -21,8 +21,10 @@ pub fn Rows.shifted(take self, distance: fn(Int) -> Int) -> Rows<T> {
   Rows { shape: shape.shifted(distance), values }
 }
 
-pub fn Rows.transposed(self) -> Rows<T> {
-  shape = @shape.transposed()
-  values = transposed_values(@shape, @values, shape)
-  Rows { shape, values }
+pub fn Rows.transposed(self) -> Rows<T> { Rows.transpose_of(@shape, @values) }
+
+// Taking the parts lets a caller shift the shape first without copying the values.
+pub fn Rows.transpose_of(from: Shape, values: [T]) -> Rows<T> {
+  shape = from.transposed()
+  Rows { values: transposed_values(from, values, shape), shape }
 }
