@@ -55,3 +55,10 @@ pub fn Hex.mirrored(self, mirror: Mirror, orientation: Orientation) -> Hex {
     (:flat_top, :north_south) => Hex { q: @q, r: -@q - @r }
   }
 }
+
+// Converts a cell to its column and row in a map's storage, or back again. A map with flat tops is
+// stored transposed. That makes every layout a plain shift of the stored rows, so a source with
+// staggered columns needs one transpose and not two.
+pub fn stored(orientation: Orientation, cell: Hex) -> Hex {
+  if orientation == :flat_top { Hex { q: cell.r, r: cell.q } } else { cell }
+}

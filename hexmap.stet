@@ -3,8 +3,9 @@
 pub module
 
 import ./grid
-import ./hex
+import ./hex { stored }
 import ./layout { shift }
+import ./recipe { mirror_recipe, turn_recipe }
 import ./rows { Rows }
 import ./shape { Shape }
 
@@ -17,9 +18,6 @@ pub type Slot = layout.Slot
 pub type Turn = hex.Turn
 
 // Numbers on some of the cells of a hexagonal grid. All the other cells are absent.
-//
-// With flat tops, `rows` holds the map's columns. That makes every layout a plain shift of the
-// stored rows, so a source with staggered columns needs one transpose and not two.
 pub type HexMap<T: Plain + Addable> { pub readonly orientation: Orientation, rows: Rows<T> }
 
 pub HexMap is Equal
@@ -69,8 +67,8 @@ fn check_size(width: Int, height: Int, cell_count: Int) fails WrongSize {
   }
 }
 
-fn slanted<T: Plain + Addable>(source: Layout, take stored: Rows<T>) -> HexMap<T> {
-  lines = if source.orientation == :flat_top { stored.transposed() } else { take stored }
+fn slanted<T: Plain + Addable>(source: Layout, take slots: Rows<T>) -> HexMap<T> {
+  lines = if source.orientation == :flat_top { slots.transposed() } else { take slots }
   HexMap { orientation: source.orientation, rows: lines.shifted(line => -shift(source, line)) }
 }
 
@@ -79,15 +77,15 @@ pub fn HexMap.cell_count(self) -> Int { @rows.values.size }
 
 // Returns none for a cell that's beyond the map.
 pub fn HexMap.get(self, cell: Hex) -> T? {
-  stored = @stored(cell)
-  @rows.get(stored.q, stored.r)
+  place = stored(@orientation, cell)
+  @rows.get(place.q, place.r)
 }
 
 // Lists the cells that have values: row by row for pointy tops, and column by column for flat tops.
 pub fn HexMap.entries(self) -> List<(Hex, T)> {
   var entries = List<(Hex, T)>()
   entries.reserve(@cell_count())
-  @rows.each((q, r, value) => entries.push((@stored(Hex { q, r }), value)))
+  @rows.each((q, r, value) => entries.push((stored(@orientation, Hex { q, r }), value)))
   entries
 }
 
@@ -107,7 +105,14 @@ pub fn HexMap.with_orientation(self, orientation: Orientation) -> HexMap<T> {
   HexMap { orientation, rows: @rows.transposed() }
 }
 
-// Converts a cell to its place in `rows`, or back again.
-fn HexMap.stored(self, cell: Hex) -> Hex {
-  if @orientation == :flat_top { Hex { q: cell.r, r: cell.q } } else { cell }
+// Turns the map clockwise about (0, 0), by 60 degrees for each turn. A negative count goes the
+// other way. The value of `cell` ends up at cell.turned(turns).
+pub fn HexMap.turned(self, turns: Int) -> HexMap<T> {
+  HexMap { orientation: @orientation, rows: @rows.rearranged(turn_recipe(turns, @orientation)) }
+}
+
+// Reflects the map in a line through (0, 0). The value of `cell` ends up at
+// cell.mirrored(mirror, map.orientation).
+pub fn HexMap.mirrored(self, mirror: Mirror) -> HexMap<T> {
+  HexMap { orientation: @orientation, rows: @rows.rearranged(mirror_recipe(mirror, @orientation)) }
 }

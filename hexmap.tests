@@ -106,3 +106,79 @@ test "north never moves unasked" {
   map = HexMap<Int>.from_values(:odd_rows, 1, 1, [1])
   expect map.to_grid(:odd_columns) fails WrongOrientation { layout: :odd_columns }
 }
+
+fn moved(model: Model, destination: fn(Hex) -> Hex) -> Model {
+  Map.of_pairs(model.map((cell, value) => (destination(cell), value)))
+}
+
+test "a turn moves each value with its cell" (sample: Sample, source: Layout, turns: Int) {
+  turned = sample.map(source).turned(turns)
+  expected = moved(sample.model(source), cell => cell.turned(turns))
+  check_matches(turned, expected)
+  check_grid(turned, expected, source)
+}
+
+test "a mirror moves each value with its cell" (sample: Sample, source: Layout, mirror: Mirror) {
+  map = sample.map(source)
+  expected = moved(sample.model(source), cell => cell.mirrored(mirror, source.orientation))
+  check_matches(map.mirrored(mirror), expected)
+  expect map.mirrored(mirror).mirrored(mirror) == map
+}
+
+test "six turns restore a map" (sample: Sample, source: Layout) {
+  map = sample.map(source)
+  var turned = map.turned(1)
+  for turns in 1..6 {
+    expect turned == map.turned(turns)
+    turned = turned.turned(1)
+  }
+
+  expect turned == map
+}
+
+fn check_six_turns<T: Plain + Addable + Equal>(extremes: [T]) {
+  values = List.filled_by(131 * 75, i => extremes[i % extremes.size])
+  var map = HexMap.from_values(:odd_rows, 131, 75, values)
+  for _ in 0..6 { map = map.turned(1) }
+  expect map.to_grid(:odd_rows).cells() == values.map(value => some(value))
+}
+
+test "six turns restore the extreme numbers of each width" {
+  check_six_turns<Int>([Int.min_value(), Int.max_value(), 0, -1, (1 << 53) + 1])
+  check_six_turns<i32>([i32.min_value(), i32.max_value(), 0])
+  check_six_turns<u16>([65_535, 0, 256])
+  check_six_turns<u8>([255, 0, 128])
+  check_six_turns<F64>([F64.max_value(), 0.1, 0.0])
+}
+
+// The pairs of values whose cells touch. A sample's values are all different.
+fn neighbors(map: HexMap<Int>) -> Set<(Int, Int)> {
+  var pairs = Set<(Int, Int)>()
+  for (cell, value) in map.entries() {
+    for (q, r) in [(1, 0), (0, 1), (-1, 1), (-1, 0), (0, -1), (1, -1)] {
+      if map.get(Hex { q: cell.q + q, r: cell.r + r }) is some(other) { pairs.add((value, other)) }
+    }
+  }
+
+  pairs
+}
+
+type Step = turn(Turn) | mirror(Mirror) | convert(Layout)
+type Steps = List<Step> where it.size <= 6
+
+test "neighbors remain neighbors" (sample: Sample, source: Layout, steps: Steps) {
+  var map = sample.map(source)
+  before = neighbors(map)
+  for step in steps {
+    map = match step {
+      :turn(turn) => map.turned(turn)
+      :mirror(mirror) => map.mirrored(mirror)
+      :convert(target) => {
+        written = map.with_orientation(target.orientation).to_grid(target)
+        HexMap.from_cells(target, written.width, written.height, written.cells())
+      }
+    }
+  }
+
+  expect neighbors(map) == before
+}

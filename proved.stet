@@ -1,6 +1,7 @@
 // The laws that relate several calls. This file is only here for its proofs.
-import ./hex { Hex, Mirror, Orientation }
+import ./hex { Hex, Mirror, Orientation, stored }
 import ./layout { Layout, Slot }
+import ./recipe { Recipe, mirror_recipe, turn_recipe }
 
 pub proof fn turns_keep_neighbors(a: Hex, b: Hex, turns: Int) {
   claim a.turned(turns).distance(b.turned(turns)) == a.distance(b)
@@ -57,4 +58,24 @@ spec fn drawn_at(layout: Layout, slot: Slot) -> (Int, Int) {
     :even_columns => (slot.column, 2 * slot.row - slot.column.floor_mod(2))
     :slanted_columns => (slot.column, 2 * slot.row + slot.column)
   }
+}
+
+pub proof fn recipes_make_turns(cell: Hex, turns: Int, orientation: Orientation) {
+  claim takes(
+    turn_recipe(turns, orientation),
+    stored(orientation, cell),
+    stored(orientation, cell.turned(turns)),
+  )
+}
+
+pub proof fn recipes_make_mirrors(cell: Hex, mirror: Mirror, orientation: Orientation) {
+  claim takes(
+    mirror_recipe(mirror, orientation),
+    stored(orientation, cell),
+    stored(orientation, cell.mirrored(mirror, orientation)),
+  )
+}
+
+spec fn takes(recipe: Recipe, from: Hex, to: Hex) -> Bool {
+  recipe.destination(from.q, from.r) == (to.q, to.r)
 }

@@ -1,4 +1,5 @@
 // Values in rows with any outline. Nothing here knows that the cells are hexagons.
+import ./recipe { Recipe, RowMove }
 import ./shape { Shape }
 import ./transpose { transposed_values }
 
@@ -27,4 +28,45 @@ pub fn Rows.transposed(self) -> Rows<T> { Rows.transpose_of(@shape, @values) }
 pub fn Rows.transpose_of(from: Shape, values: [T]) -> Rows<T> {
   shape = from.transposed()
   Rows { values: transposed_values(from, values, shape), shape }
+}
+
+pub fn Rows.rearranged(self, recipe: Recipe) -> Rows<T> {
+  match recipe {
+    :move_rows(move) => repacked(moved(@shape, move), @values)
+    :reverse_each_row(move) => repacked(moved(@shape, move).reversed(), @values, is_backward: true)
+    :transpose(before, after) => {
+      from = moved(@shape, before)
+      var to = from.transposed()
+
+      // Storing the last row first means that the values will be in order once the rows are
+      // flipped.
+      if after.flips { to = to.flipped().packed().flipped() }
+      values = transposed_values(from, @values, to)
+      Rows { shape: moved(to, after), values }
+    }
+  }
+}
+
+fn moved(take shape: Shape, move: RowMove) -> Shape {
+  sheared = shape.shifted(row => move.shear * row)
+  if move.flips { sheared.flipped() } else { sheared }
+}
+
+// Puts the values of a shape whose runs have moved back into reading order.
+fn repacked<T: Plain + Addable>(from: Shape, values: [T], is_backward: Bool = false) -> Rows<T> {
+  shape = from.packed()
+  var packed = List<T>.filled(values.size, 0)
+  for i, run in shape.runs {
+    source = values[from.runs[i].at..][..run.size()]
+    edit target = packed[run.at..][..run.size()]
+    if is_backward { copy_backward(source, edit target) } else { target.copy_from(source) }
+  }
+
+  Rows { shape, values: packed }
+}
+
+simd fn copy_backward<T: Plain>(from: [T], edit to: [T]) {
+  require to.size == from.size
+
+  for i in 0..from.size { to[i] = from[from.size - 1 - i] }
 }

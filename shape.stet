@@ -80,6 +80,28 @@ pub fn Shape.shifted(take self, distance: fn(Int) -> Int) -> Shape {
   self
 }
 
+// Takes row r to row -r. No value has to move.
+pub fn Shape.flipped(take self) -> Shape {
+  if @runs.is_empty() { return self }
+  @runs.reverse()
+  @row_starts.reverse()
+  for edit start in @row_starts { start = @runs.size - start }
+  @reverse_runs_in_each_row()
+  @top = 1 - @bottom()
+  self
+}
+
+// Takes column c to column -c. Each run's values are then stored from its last cell to its first.
+pub fn Shape.reversed(take self) -> Shape {
+  for edit run in @runs { (run.start, run.end) = (1 - run.end, 1 - run.start) }
+  @reverse_runs_in_each_row()
+  self
+}
+
+fn Shape.reverse_runs_in_each_row(edit self) {
+  for i in 0..@height() { @runs[@row_starts[i]..@row_starts[i + 1]].reverse() }
+}
+
 // The first column that has a cell, and the column after the last.
 pub fn Shape.columns(self) -> (Int, Int) { extent(@runs) }
 
