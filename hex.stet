@@ -56,6 +56,15 @@ pub fn Hex.mirrored(self, mirror: Mirror, orientation: Orientation) -> Hex {
   }
 }
 
+// Adds steps * r to q for pointy tops, and steps * q to r for flat ones. Returns none if the cell
+// would end up more than 2^60 steps from (0, 0).
+pub fn Hex.sheared(self, steps: Int, orientation: Orientation) -> Hex? {
+  match orientation {
+    :pointy_top => Hex.at(try @q.checked_add(try steps.checked_mul(@r)), @r)
+    :flat_top => Hex.at(@q, try @r.checked_add(try steps.checked_mul(@q)))
+  }
+}
+
 // Converts a cell to its column and row in a map's storage, or back again. A map with flat tops is
 // stored transposed. That makes every layout a plain shift of the stored rows, so a source with
 // staggered columns needs one transpose and not two.

@@ -41,6 +41,13 @@ WrongOrientation is Shown {
   }
 }
 
+// A shear would have taken this cell more than 2^60 steps from (0, 0).
+pub data TooFar { cell: Hex }
+
+TooFar is Shown {
+  fn text(self) -> Text { "the shear would take ({@cell.q}, {@cell.r}) out of range" }
+}
+
 // Reads a rectangle, listed row by row, in which every cell has a value.
 pub fn HexMap.from_values(
   source: Layout,
@@ -115,4 +122,21 @@ pub fn HexMap.turned(self, turns: Int) -> HexMap<T> {
 // cell.mirrored(mirror, map.orientation).
 pub fn HexMap.mirrored(self, mirror: Mirror) -> HexMap<T> {
   HexMap { orientation: @orientation, rows: @rows.rearranged(mirror_recipe(mirror, @orientation)) }
+}
+
+// Slides each straight line of cells along itself: row r by steps * r cells to the east for pointy
+// tops, and column q by steps * q cells to the south for flat ones. Unlike a turn or a mirror, a
+// shear parts some neighbors. The value of `cell` ends up at cell.sheared(steps, map.orientation).
+pub fn HexMap.sheared(self, steps: Int) -> HexMap<T> fails TooFar {
+  // If both ends of a run stay in range, so does all that's between them.
+  for row in @rows.shape.top..@rows.shape.bottom() {
+    for run in @rows.shape.row(row) {
+      for column in [run.start, run.end - 1] {
+        cell = stored(@orientation, Hex { q: column, r: row })
+        if cell.sheared(steps, @orientation) is none { fail TooFar { cell } }
+      }
+    }
+  }
+
+  HexMap { orientation: @orientation, rows: @rows.shifted(row => steps * row) }
 }

@@ -182,3 +182,37 @@ test "neighbors remain neighbors" (sample: Sample, source: Layout, steps: Steps)
 
   expect neighbors(map) == before
 }
+
+test "a shear slides rows east, or columns south" {
+  by_rows = HexMap<Int>.from_values(:slanted_rows, 2, 2, [1, 2, 3, 4]).sheared(1)
+  expect by_rows.to_grid(:slanted_rows).cells() == [1, 2, none, none, 3, 4]
+  by_columns = HexMap<Int>.from_values(:slanted_columns, 2, 2, [1, 2, 3, 4]).sheared(1)
+  expect by_columns.to_grid(:slanted_columns).cells() == [1, none, 3, 2, none, 4]
+}
+
+test "a shear moves each value with its cell" (sample: Sample, source: Layout, steps: i8) {
+  map = sample.map(source)
+  sheared = map.sheared(steps)
+  expected = moved(sample.model(source), cell => {
+    cell.sheared(steps, source.orientation) else panic("small shears are in range")
+  })
+
+  check_matches(sheared, expected)
+  expect sheared.sheared(-Int(steps)) == map
+
+  // Its rows may no longer overlap, which leaves gaps in the columns.
+  check_matches(sheared.turned(2), moved(expected, cell => cell.turned(2)))
+}
+
+test "a shear may go as far as coordinates do, and no further" {
+  map = HexMap<Int>.from_values(:slanted_rows, 2, 2, [1, 2, 3, 4])
+  expect map.sheared(hex.max_distance - 2).get(Hex { q: hex.max_distance - 1, r: 1 }) == 4
+  expect map.sheared(hex.max_distance - 1) fails TooFar { cell: Hex { q: 1, r: 1 } }
+  expect map.sheared(each(Int.min_value(), Int.max_value())) fails TooFar { .. }
+}
+
+test "a long, thin map stays small when it's turned" {
+  strip = HexMap.from_values(:odd_rows, 20_000, 1, List<Int>.filled_by(20_000, i => i))
+  turned = strip.turned(each(0..6))
+  expect turned.rows.values.size == 20_000 and turned.rows.shape.runs.size <= 20_000
+}

@@ -28,6 +28,12 @@ pub proof fn two_mirrors_restore_a_cell(cell: Hex, mirror: Mirror, orientation: 
   claim cell.mirrored(mirror, orientation).mirrored(mirror, orientation) == cell
 }
 
+pub proof fn a_shear_can_be_undone(cell: Hex, steps: i32, orientation: Orientation) {
+  claim if cell.sheared(steps, orientation) is some(moved) {
+    moved.sheared(-Int(steps), orientation) == cell
+  }
+}
+
 pub proof fn every_cell_has_its_own_slot(layout: Layout, cell: Hex) {
   claim layout.hex_at(layout.slot_of(cell).column, layout.slot_of(cell).row) == cell
 }
