@@ -2,6 +2,7 @@
 
 pub module
 
+import ./bearing
 import ./grid
 import ./hex { stored }
 import ./layout { shift }
@@ -9,6 +10,7 @@ import ./recipe { mirror_recipe, turn_recipe }
 import ./rows { Rows }
 import ./shape { Shape }
 
+pub type Bearing = bearing.Bearing
 pub type Grid<T: Plain + Addable> = grid.Grid<T>
 pub type Hex = hex.Hex
 pub type Layout = layout.Layout

@@ -1,0 +1,80 @@
+// Compass bearings, and the choice of a turn between two of them.
+import ./hex { Hex, Orientation, Turn }
+
+// Bearings are whole billionths of a degree, so that a tie is a tie however it was computed. In
+// floats, 40.3 - 10.3 is less than 30.
+const degree = 1_000_000_000
+const full_circle = 360 * degree
+const sixth = 60 * degree
+
+// A direction, measured clockwise from north.
+pub type Bearing { billionths: Int } where 0 <= billionths < full_circle
+
+pub Bearing is Equal
+
+// Any finite number of degrees will do, so -90 is west. Returns none for a NaN or an infinity.
+pub fn Bearing.from_degrees(degrees: F64) -> Bearing? {
+  if not degrees.is_finite() { return none }
+  Bearing { billionths: to_billionths(degrees.floor_mod(360.0)).floor_mod(full_circle) }
+}
+
+// This is at least 0, and less than 360.
+pub fn Bearing.degrees(self) -> F64 { F64(@billionths) / F64(degree) }
+
+fn to_billionths(degrees: F64) -> Int {
+  (degrees * F64(degree)).round().to_int() else panic("an angle within one circle fits in an Int")
+}
+
+// The bearing from one cell's center to another's, or none if they're the same cell.
+pub fn Bearing.between(from: Hex, to: Hex, orientation: Orientation) -> Bearing? {
+  // The offset is turned back into the sixth that follows the q axis before any float is used. So
+  // turning a map changes each bearing by exactly 60 degrees, and rounding can't tip a choice.
+  (q, r) = (to.q - from.q, to.r - from.r)
+  (sixths, along, across) = if q > 0 and r >= 0 {
+    (0, q, r)
+  } else if q <= 0 and q + r > 0 {
+    (1, q + r, -q)
+  } else if r > 0 and q + r <= 0 {
+    (2, r, -q - r)
+  } else if q < 0 and r <= 0 {
+    (3, -q, -r)
+  } else if q >= 0 and q + r < 0 {
+    (4, -q - r, q)
+  } else if r < 0 and q + r >= 0 {
+    (5, -r, q + r)
+  } else {
+    return none
+  }
+
+  q_axis = if orientation == :pointy_top { 90 * degree } else { 120 * degree }
+  Bearing { billionths: (q_axis + sixths * sixth + angle(along, across)).floor_mod(full_circle) }
+}
+
+// How far clockwise of the q axis an offset is.
+fn angle(q: Int, r: Int) -> Int {
+  to_billionths((F64(r) * F64(3.0).sqrt()).atan2(2.0 * F64(q) + F64(r)).to_degrees())
+}
+
+// The turn that brings this bearing closest to the wanted one. If two are equally close, it's the
+// one that ends clockwise of the wanted bearing.
+pub fn Bearing.turn_toward(self, wanted: Bearing) -> Turn {
+  claim never panics
+  claim every other in 0..6 { @miss(result, wanted).abs() <= @miss(other, wanted).abs() }
+  claim -30 * degree < @miss(result, wanted) <= 30 * degree
+
+  (wanted.billionths - @billionths + sixth / 2).floor_div(sixth).floor_mod(6)
+}
+
+// How far clockwise of the wanted bearing this one ends after some turns, going the short way
+// round.
+spec fn Bearing.miss(self, turns: Int, wanted: Bearing) -> Int {
+  clockwise = (@billionths + turns * 60 * degree - wanted.billionths).floor_mod(360 * degree)
+  if clockwise > 180 * degree { clockwise - 360 * degree } else { clockwise }
+}
+
+// However a source was turned, its downtown ends up in the same direction, even in a tie.
+pub proof fn the_choice_ignores_how_a_map_was_turned(a: Bearing, b: Bearing, wanted: Bearing) {
+  require (a.billionths - b.billionths) % sixth == 0
+
+  claim a.miss(a.turn_toward(wanted), wanted) == b.miss(b.turn_toward(wanted), wanted)
+}

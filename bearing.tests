@@ -1,0 +1,53 @@
+import ./geometry { center }
+
+const origin = Hex { q: 0, r: 0 }
+
+fn bearing(degrees: F64) -> Bearing { Bearing.from_degrees(degrees) else panic("it's finite") }
+
+fn turn(from: F64, wanted: F64) -> Turn { bearing(from).turn_toward(bearing(wanted)) }
+
+test turn {
+  0.0, 0.0       => 0
+  0.0, 29.999999 => 0
+  0.0, 30.0      => 1
+  30.0, 0.0      => 0
+  30.000001, 0.0 => 5
+  10.3, 40.3     => 1
+  350.0, 10.0    => 0
+  10.0, 190.0    => 3
+  -90.0, 750.0   => 2
+}
+
+test "any finite number of degrees is a bearing" (degrees: F64) {
+  expect (Bearing.from_degrees(degrees) is not none) == degrees.is_finite()
+}
+
+test "bearings wrap around the circle" {
+  expect bearing(-90.0).degrees() == 270.0
+  expect bearing(each(360.0, -1e-12, 359.9999999999, -720.0)) == bearing(0.0)
+}
+
+test "the bearing between cells is the compass's" (q: i16, r: i16, orientation: Orientation) {
+  to = Hex { q, r }
+  found = Bearing.between(origin, to, orientation)
+  expect (found is none) == (to == origin)
+  if found is some(toward) {
+    point = center(to, orientation)
+    error = (toward.degrees() - point.east.atan2(point.north).to_degrees()).abs()
+    expect min(error, (error - 360.0).abs()) < 1e-9
+  }
+}
+
+test "a cell that's halfway between two axes is an exact tie, however far away it is" {
+  steps = each(1, 2, 3, 1_000_003, 1 << 59)
+  turns = each(0..6)
+  to = Hex { q: steps, r: steps }.turned(turns)
+  expect Bearing.between(origin, to, :pointy_top) == bearing(120.0 + 60.0 * F64(turns))
+  expect Bearing.between(origin, to, :flat_top) == bearing(150.0 + 60.0 * F64(turns))
+}
+
+test "a turn adds exactly 60 degrees to a bearing" (from: Hex, to: Hex, orientation: Orientation) {
+  before = Bearing.between(from, to, orientation)
+  after = Bearing.between(from.turned(1), to.turned(1), orientation)
+  expect after?.billionths == before.map(toward => (toward.billionths + sixth) % full_circle)
+}
