@@ -65,6 +65,18 @@ pub fn Bearing.turn_toward(self, wanted: Bearing) -> Turn {
   (wanted.billionths - @billionths + sixth / 2).floor_div(sixth).floor_mod(6)
 }
 
+// The turn about a station that brings downtown closest to the bearing `facing`.
+pub fn aligning_turn(
+  station: Hex,
+  downtown: Hex,
+  facing: Bearing,
+  orientation: Orientation,
+) -> Turn {
+  // From inside downtown's cell, no turn is any closer than another.
+  toward = Bearing.between(station, downtown, orientation) else return 0
+  toward.turn_toward(facing)
+}
+
 // How far clockwise of the wanted bearing this one ends after some turns, going the short way
 // round.
 spec fn Bearing.miss(self, turns: Int, wanted: Bearing) -> Int {

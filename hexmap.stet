@@ -6,6 +6,7 @@ import ./bearing
 import ./grid
 import ./hex { stored }
 import ./layout { shift }
+import ./neighborhood
 import ./recipe { mirror_recipe, turn_recipe }
 import ./rows { Rows }
 import ./shape { Shape }
@@ -15,7 +16,9 @@ pub type Grid<T: Plain + Addable> = grid.Grid<T>
 pub type Hex = hex.Hex
 pub type Layout = layout.Layout
 pub type Mirror = hex.Mirror
+pub type Neighborhoods<T: Plain + Addable> = neighborhood.Neighborhoods<T>
 pub type Orientation = hex.Orientation
+pub type Radius = neighborhood.Radius
 pub type Slot = layout.Slot
 pub type Turn = hex.Turn
 
@@ -142,3 +145,35 @@ pub fn HexMap.sheared(self, steps: Int) -> HexMap<T> fails TooFar {
 
   HexMap { orientation: @orientation, rows: @rows.shifted(row => steps * row) }
 }
+
+// Cuts out the cells within `radius` steps of each station. Each neighborhood is turned about its
+// station so that downtown lies as near as it can to the bearing `facing`. A station in downtown's
+// own cell isn't turned. Stations and downtown may be beyond the map.
+pub fn HexMap.neighborhoods(
+  self,
+  stations: [Hex],
+  radius: Radius,
+  downtown: Hex,
+  facing: Bearing,
+) -> Neighborhoods<T> {
+  turns = stations.map(station => bearing.aligning_turn(station, downtown, facing, @orientation))
+  @neighborhoods_turned(stations, radius, turns)
+}
+
+// Like neighborhoods, but the caller gives each station's turn. Bearing.turn_toward chooses one
+// from a measured bearing.
+pub fn HexMap.neighborhoods_turned(
+  self,
+  stations: [Hex],
+  radius: Radius,
+  take turns: List<Turn>,
+) -> Neighborhoods<T> {
+  require turns.size == stations.size
+
+  neighborhood.cut(@rows, @orientation, stations, turns, radius)
+}
+
+// The bearing at which every ring starts. With that as `facing`, each ring's first cell is toward
+// downtown, and so the lists from a map with pointy tops line up with those from one with flat
+// tops.
+pub fn HexMap.ring_start(self) -> Bearing { neighborhood.ring_start(@orientation) }
