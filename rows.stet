@@ -36,13 +36,9 @@ pub fn Rows.rearranged(self, recipe: Recipe) -> Rows<T> {
     :reverse_each_row(move) => repacked(moved(@shape, move).reversed(), @values, is_backward: true)
     :transpose(before, after) => {
       from = moved(@shape, before)
-      var to = from.transposed()
-
-      // Storing the last row first means that the values will be in order once the rows are
-      // flipped.
-      if after.flips { to = to.flipped().packed().flipped() }
-      values = transposed_values(from, @values, to)
-      Rows { shape: moved(to, after), values }
+      to = from.transposed()
+      values = transposed_values(from, @values, to, is_last_first: after.flips)
+      Rows { shape: moved(to, after).packed(), values }
     }
   }
 }

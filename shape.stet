@@ -162,10 +162,10 @@ fn Shape.each_edge(self, visit: fn(Int, Int)) {
     // This merges the two rows' boundaries. The rows differ wherever an odd number have been
     // passed.
     var i = 0, j = 0, previous = 0
-    while i < 2 * above.size or j < 2 * below.size {
+    for passed in 0..2 * (above.size + below.size) {
       (upper, lower) = (boundary(above, i), boundary(below, j))
       next = min(upper, lower)
-      if (i + j) % 2 == 1 {
+      if passed % 2 == 1 {
         for column in previous..next { visit(column, row) }
       }
 
