@@ -1,4 +1,5 @@
 // A map written out as a rectangular array.
+import parallel
 import ./layout { Layout }
 import ./shape { Shape }
 
@@ -45,16 +46,14 @@ pub fn padded<T: Plain + Addable>(slots: Shape, packed: [T], layout: Layout) -> 
 
   (width, height) = (right - left, slots.bottom() - top)
   var values = List<T>.filled(width * height, 0), present = List.filled(width * height, false)
-  for y in 0..height {
+  parallel.each_index(height, y => {
+    edit row = values.chunk(y, width)
+    edit marks = present.chunk(y, width)
     for run in slots.row(top + y) {
-      at = y * width + (run.start - left)
-      shift_row(
-        packed[run.at..][..run.size()],
-        edit values[at..][..run.size()],
-        edit present[at..][..run.size()],
-      )
+      (start, end) = (run.start - left, run.end - left)
+      shift_row(packed[run.at..][..run.size()], edit row[start..end], edit marks[start..end])
     }
-  }
+  })
 
   Grid { layout, left, top, width, height, values, present }
 }

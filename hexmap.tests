@@ -216,3 +216,12 @@ test "a long, thin map stays small when it's turned" {
   turned = strip.turned(each(0..6))
   expect turned.rows.values.size == 20_000 and turned.rows.shape.runs.size <= 20_000
 }
+
+test "rows that cross from one core's batch to the next are reversed and flipped whole" {
+  (width, height) = each((301, 440), (140_000, 1))
+  values = List<Int>.filled_by(width * height, i => i)
+  map = HexMap.from_values(:slanted_rows, width, height, values)
+  expect map.turned(3).rows.values == values.reversed()
+  expect map.mirrored(:north_south).rows.values
+    == values.chunks(width).map(row => row.list()).reversed().flatten()
+}

@@ -3,6 +3,12 @@ import ./bearing { Bearing }
 import ./hex { Hex, Orientation, Turn, stored }
 import ./rows { Rows }
 
+// A core takes about this many cells of the lists at a time.
+const cells_per_batch = 8192
+
+// Stations are scattered, so their values are prefetched this many stations before they're needed.
+const lookahead = 4
+
 // The most steps from a station to a cell of its neighborhood. A list couldn't hold a larger one.
 pub type Radius = Int where 0 <= it <= 1 << 27
 
@@ -69,15 +75,17 @@ pub fn cut<T: Plain + Addable>(
 
   size = list_size(radius)
   var cells = List<T?>.filled(stations.size * size, none)
-  for i, station in stations {
-    fill_list(
-      map,
-      stored(orientation, station),
-      radius,
-      tables[turns[i]],
-      edit cells.chunk(i, size),
-    )
-  }
+  cells.parallel_chunks(cells_per_batch.ceil_div(size) * size, (start, edit batch) => {
+    first = start / size
+    for i in 0..batch.size / size {
+      if stations.get(first + i + lookahead) is some(later) {
+        prefetch(map, stored(orientation, later), radius)
+      }
+
+      center = stored(orientation, stations[first + i])
+      fill_list(map, center, radius, tables[turns[first + i]], edit batch.chunk(i, size))
+    }
+  })
 
   Neighborhoods { radius, turns, cells }
 }
@@ -109,9 +117,17 @@ fn fill_list<T: Plain + Addable>(
     line = positions.chunk(down + radius, 2 * radius + 1)
     for run in map.shape.row_from(center.r + down, left) {
       if run.start >= right { break }
-      for column in max(run.start, left)..min(run.end, right) {
-        list[line[column - center.q + radius]] = map.values[run.at + (column - run.start)]
-      }
+      start = max(run.start, left)
+      count = min(run.end, right) - start
+      values = map.values[run.at + (start - run.start)..][..count]
+      targets = line[start - center.q + radius..][..count]
+      for i in 0..count { list[targets[i]] = values[i] }
     }
+  }
+}
+
+fn prefetch<T: Plain + Addable>(map: Rows<T>, center: Hex, radius: Radius) {
+  for row in center.r - radius..=center.r + radius {
+    if map.shape.index_of(center.q, row) is some(index) { map.values.prefetch(index) }
   }
 }

@@ -122,3 +122,14 @@ test "the lists don't depend on how the source was turned or which tops it has" 
   expect other.neighborhoods(moved, 2, downtown.turned(turns), other.ring_start()).cells
     == expected.cells
 }
+
+test "stations in later batches get their own lists" {
+  map = Sample { width: 40, height: 40, outline: :speckled, seed: 5 }.map(:odd_columns)
+  (count, radius) = each((700, 3), (3, 53))
+  stations = map.entries()[..count].map(entry => entry.0)
+  together = map.neighborhoods(stations, radius, origin, bearing(45))
+  expect together.cells.size > 3 * cells_per_batch
+  for i, station in stations {
+    expect together.list(i) == map.neighborhoods([station], radius, origin, bearing(45)).list(0)
+  }
+}

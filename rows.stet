@@ -3,6 +3,9 @@ import ./recipe { Recipe, RowMove }
 import ./shape { Shape }
 import ./transpose { transposed_values }
 
+// A core copies this many values at a time.
+const values_per_batch = 1 << 16
+
 // The values are in reading order, with no gaps.
 pub data Rows<T: Plain + Addable> { shape: Shape, values: List<T> }
 
@@ -52,11 +55,22 @@ fn moved(take shape: Shape, move: RowMove) -> Shape {
 fn repacked<T: Plain + Addable>(from: Shape, values: [T], is_backward: Bool = false) -> Rows<T> {
   shape = from.packed()
   var packed = List<T>.filled(values.size, 0)
-  for i, run in shape.runs {
-    source = values[from.runs[i].at..][..run.size()]
-    edit target = packed[run.at..][..run.size()]
-    if is_backward { copy_backward(source, edit target) } else { target.copy_from(source) }
-  }
+  packed.parallel_chunks(values_per_batch, (first, edit batch) => {
+    for i in shape.runs.partition_point(run => run.at + run.size() <= first)..shape.runs.size {
+      run = shape.runs[i]
+      if run.at >= first + batch.size { break }
+
+      // A run may begin in an earlier batch, or end in a later one.
+      (start, end) = (max(first - run.at, 0), min(first + batch.size - run.at, run.size()))
+      source = values[from.runs[i].at..][..run.size()]
+      edit target = batch[run.at + start - first..run.at + end - first]
+      if is_backward {
+        copy_backward(source[source.size - end..source.size - start], edit target)
+      } else {
+        target.copy_from(source[start..end])
+      }
+    }
+  })
 
   Rows { shape, values: packed }
 }

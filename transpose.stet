@@ -27,6 +27,8 @@ pub fn transposed_values<T: Plain + Addable>(
   strips = to.height().ceil_div(strip_width)
   bounds = List.filled_by(strips + 1, strip => starts[min(strip * strip_width, to.height())])
   var moved = List<T>.filled(values.size, 0)
+
+  // allow(slow-guard): It checks one bound for every 64 columns.
   parallel.parts(edit moved, bounds, (strip, edit part) => {
     first = strip * strip_width
     width = min(strip_width, to.height() - first)
