@@ -27,6 +27,8 @@ fn to_billionths(degrees: F64) -> Int {
 
 // The bearing from one cell's center to another's, or none if they're the same cell.
 pub fn Bearing.between(from: Hex, to: Hex, orientation: Orientation) -> Bearing? {
+  claim (result is none) == (from == to)
+
   // The offset is turned back into the sixth that follows the q axis before any float is used. So
   // turning a map changes each bearing by exactly 60 degrees, and rounding can't tip a choice.
   (q, r) = (to.q - from.q, to.r - from.r)

@@ -133,3 +133,9 @@ test "stations in later batches get their own lists" {
     expect together.list(i) == map.neighborhoods([station], radius, origin, bearing(45)).list(0)
   }
 }
+
+test "a measured bearing can choose a station's turn" {
+  turn = bearing(95).turn_toward(small_city().ring_start())
+  found = small_city().neighborhoods_turned([Hex { q: 1, r: 1 }], 1, [turn])
+  expect found.list(0) == [0, 6, 9, 8, 4, 2, 3]
+}

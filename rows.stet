@@ -35,10 +35,11 @@ pub fn Rows.transpose_of(from: Shape, values: [T]) -> Rows<T> {
 
 pub fn Rows.rearranged(self, recipe: Recipe) -> Rows<T> {
   match recipe {
-    :move_rows(move) => repacked(moved(@shape, move), @values)
-    :reverse_each_row(move) => repacked(moved(@shape, move).reversed(), @values, is_backward: true)
+    :move_rows(move) => repacked(moved(copy @shape, move), @values)
+    :reverse_each_row(move) =>
+      repacked(moved(copy @shape, move).reversed(), @values, is_backward: true)
     :transpose(before, after) => {
-      from = moved(@shape, before)
+      from = moved(copy @shape, before)
       to = from.transposed()
       values = transposed_values(from, @values, to, is_last_first: after.flips)
       Rows { shape: moved(to, after).packed(), values }
