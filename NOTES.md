@@ -13,3 +13,12 @@
 4. Each neighborhood takes the turn that brings downtown closest to the bearing that I asked for, and a tie always goes the same way.
 5. A cell beyond the map is absent. It never reads as zero demand, and a real zero never reads as absent.
 6. The same position in two stations' lists means the same place relative to the station, once both are turned.
+
+## Other rules
+- A bearing is rounded to a billionth of a degree, so anything closer than that to a tie is a tie. A NaN or an infinity isn't a bearing.
+- A source whose width and height don't match its number of cells is refused. One with no cells makes an empty map.
+- A map doesn't remember a source's empty margins. A grid is the smallest rectangle that holds the cells, except that a staggered one starts at an even row or column, which may be empty.
+- Reading always puts the source's first slot at (0, 0). So a grid that's read back is the same map, moved by its `left` and `top`.
+- Stations and downtown may be beyond the map, and a station may be listed twice.
+- A cell is at most 2^60 steps from (0, 0). `Hex.at` and `hex_at` return none beyond that, and a shear that would go further fails.
+- It's the caller's mistake, and so a panic, to write a `Hex` beyond that limit, give a radius outside 0 to 2^27, ask for a station or ring that isn't there, or give a different number of turns than stations.
