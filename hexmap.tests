@@ -225,3 +225,12 @@ test "rows that cross from one core's batch to the next are reversed and flipped
   expect map.mirrored(:north_south).rows.values
     == values.chunks(width).map(row => row.list()).reversed().flatten()
 }
+
+test "a failure says what was wrong" {
+  wrong_size = WrongSize { width: 2, height: 4, cell_count: 6 }
+  wrong_orientation = WrongOrientation { layout: :odd_columns }
+  too_far = TooFar { cell: Hex { q: 1, r: 2 } }
+  expect "{wrong_size}" == "6 cells can't make a grid 2 wide and 4 high"
+  expect "{wrong_orientation}" == "odd_columns needs a map whose orientation is flat_top"
+  expect "{too_far}" == "the shear would take (1, 2) out of range"
+}

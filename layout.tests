@@ -13,3 +13,8 @@ test Layout.hex_at {
   :slanted_rows, 2, 3                          => Hex { q: 2, r: 3 }
   :even_rows, Int.min_value(), Int.max_value() => none
 }
+
+test Layout.slot_of {
+  :odd_rows, Hex { q: 1, r: 3 }      => Slot { column: 2, row: 3 }
+  :even_columns, Hex { q: -3, r: 3 } => Slot { column: -3, row: 2 }
+}
