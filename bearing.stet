@@ -1,4 +1,5 @@
 // Compass bearings, and the choice of a turn between two of them.
+import arrays
 import ./hex { Hex, Orientation, Turn }
 
 // Bearings are whole billionths of a degree, so that a tie is a tie however it was computed. In
@@ -6,6 +7,13 @@ import ./hex { Hex, Orientation, Turn }
 const degree = 1_000_000_000
 const full_circle = 360 * degree
 const sixth = 60 * degree
+
+// Within this many radians of a tie, a bearing's rounding may decide the turn. It's about 100 times
+// the most that rounding moves one.
+const near_tie = 1e-9
+
+// A core chooses this many stations' turns at a time.
+const stations_per_batch = 2048
 
 // A direction, measured clockwise from north.
 pub type Bearing { billionths: Int } where 0 <= billionths < full_circle
@@ -48,8 +56,12 @@ pub fn Bearing.between(from: Hex, to: Hex, orientation: Orientation) -> Bearing?
     return none
   }
 
-  q_axis = if orientation == :pointy_top { 90 * degree } else { 120 * degree }
-  Bearing { billionths: (q_axis + sixths * sixth + angle(along, across)).floor_mod(full_circle) }
+  past_axis = sixths * sixth + angle(along, across)
+  Bearing { billionths: (q_axis(orientation) + past_axis).floor_mod(full_circle) }
+}
+
+fn q_axis(orientation: Orientation) -> Int {
+  if orientation == :pointy_top { 90 * degree } else { 120 * degree }
 }
 
 // How far clockwise of the q axis an offset is.
@@ -68,16 +80,47 @@ pub fn Bearing.turn_toward(self, wanted: Bearing) -> Turn {
 }
 
 // The turn about a station that brings downtown closest to the bearing `facing`.
-pub fn aligning_turn(
-  station: Hex,
-  downtown: Hex,
-  facing: Bearing,
-  orientation: Orientation,
-) -> Turn {
+fn aligning_turn(station: Hex, downtown: Hex, facing: Bearing, orientation: Orientation) -> Turn {
   // From inside downtown's cell, no turn is any closer than another.
   toward = Bearing.between(station, downtown, orientation) else return 0
   toward.turn_toward(facing)
 }
+
+// Gives each station its aligning_turn, without an arctangent for most of them. Three lines through
+// a station part the directions that call for each turn, so it's enough to know which side of each
+// line downtown is on.
+pub fn aligning_turns(
+  stations: [Hex],
+  downtown: Hex,
+  facing: Bearing,
+  orientation: Orientation,
+) -> List<Turn> {
+  tested claim result
+    == stations.map(station => aligning_turn(station, downtown, facing, orientation))
+
+  first_line = facing.billionths + sixth / 2 - q_axis(orientation)
+  [a, b, c] = arrays.map([0, 1, 2], line => sine(first_line - line * sixth))
+  var turns = List<Turn>.filled(stations.size, 0)
+  turns.parallel_chunks(stations_per_batch, (first, edit batch) => {
+    for i, station in stations[first..][..batch.size] {
+      (q, r) = (F64(downtown.q - station.q), F64(downtown.r - station.r))
+
+      // Downtown's distance from each line, which is negative on its clockwise side.
+      (x, y, z) = (q * a + r * b, q * b + r * c, q * c - r * a)
+      margin = near_tie * (q.abs() + r.abs())
+      batch[i] = if x.abs() > margin and y.abs() > margin and z.abs() > margin {
+        passed = Int(y > 0.0) + Int(z > 0.0)
+        passed + Int(x < 0.0) * (5 - 2 * passed)
+      } else {
+        aligning_turn(station, downtown, facing, orientation)
+      }
+    }
+  })
+
+  turns
+}
+
+fn sine(billionths: Int) -> F64 { (F64(billionths) / F64(degree)).to_radians().sin() }
 
 // How far clockwise of the wanted bearing this one ends after some turns, going the short way
 // round.

@@ -51,3 +51,28 @@ test "a turn adds exactly 60 degrees to a bearing" (from: Hex, to: Hex, orientat
   after = Bearing.between(from.turned(1), to.turned(1), orientation)
   expect after?.billionths == before.map(toward => (toward.billionths + sixth) % full_circle)
 }
+
+fn check_shortcut(stations: [Hex], downtown: Hex, facing: Bearing, orientation: Orientation) {
+  expect aligning_turns(stations, downtown, facing, orientation)
+    == stations.map(station => aligning_turn(station, downtown, facing, orientation))
+}
+
+test "the shortcut chooses the turn that the bearing does, on both sides of a tie" (
+  station: Hex,
+  downtown: Hex,
+  orientation: Orientation,
+) {
+  toward = Bearing.between(station, downtown, orientation) else bearing(0.0)
+  for turn in 0..6 {
+    for nudge in [0, 1, -1, 50, -50, 120, -120, 1000, -1000, degree, -degree, 29 * degree] {
+      billionths = (toward.billionths + turn * sixth + sixth / 2 + nudge).floor_mod(full_circle)
+      check_shortcut([station], downtown, Bearing { billionths }, orientation)
+    }
+  }
+}
+
+test "stations in later batches get their own turns" {
+  stations = List.filled_by(71 * 71, i => Hex { q: i % 71 - 35, r: i / 71 - 35 })
+  expect stations.size > 2 * stations_per_batch
+  check_shortcut(stations, origin, bearing(each(0.0, 330.0, 47.5)), each(Orientation.all))
+}

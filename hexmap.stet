@@ -156,7 +156,7 @@ pub fn HexMap.neighborhoods(
   downtown: Hex,
   facing: Bearing,
 ) -> Neighborhoods<T> {
-  turns = stations.map(station => bearing.aligning_turn(station, downtown, facing, @orientation))
+  turns = bearing.aligning_turns(stations, downtown, facing, @orientation)
   @neighborhoods_turned(stations, radius, turns)
 }
 
