@@ -1,7 +1,9 @@
 // A map written out as a rectangular array.
 import parallel
 import ./layout { Layout }
-import ./shape { Shape }
+import ./marks { Word, each_lane, is_marked, mark, side }
+import ./rows { Rows }
+import ./shape { band_of, lane_of }
 
 // The smallest rectangle of slots that holds a map, starting at column `left` and row `top`. In a
 // staggered layout it starts at an even row or column, which may be empty, so that the array still
@@ -13,55 +15,97 @@ pub type Grid<T: Plain + Addable> {
   pub readonly width: Size,
   pub readonly height: Size,
 
-  // A list of optionals can't be filled by vector instructions. These stay private, because the
-  // value in an absent slot is a zero that means nothing.
-  values: List<T>,
-  present: List<Bool>,
+  // One for each band that the rows are in.
+  strips: List<Strip<T>>,
 }
 
 pub Grid is Equal
 
+// Some whole rows of a grid. A list of optionals can't be filled by vector instructions, so there's
+// a bit for each slot, and the value in an absent one is a zero that means nothing.
+data Strip<T: Plain + Addable> { values: List<T>, marks: List<Word> }
+
 // Takes a column and row as Layout.slot_of gives them. Returns none for an absent cell.
 pub fn Grid.get(self, column: Int, row: Int) -> T? {
   if not (@left <= column < @left + @width and @top <= row < @top + @height) { return none }
-  @cell((row - @top) * @width + (column - @left))
+  strip = @strips[band_of(row) - band_of(@top)]
+  index = min(lane_of(row), row - @top) * @width + (column - @left)
+  if is_marked(strip.marks, index) { strip.values[index] } else { none }
 }
 
 // Lists the rectangle row by row, with none for each absent cell.
-pub fn Grid.cells(self) -> List<T?> { List.filled_by(@values.size, index => @cell(index)) }
+pub fn Grid.cells(self) -> List<T?> {
+  var bounds: List<Int> = [0]
+  for i, strip in @strips { bounds.push(bounds[i] + strip.values.size) }
+  var cells = List<T?>.filled(@width * @height, none)
 
-fn Grid.cell(self, index: Int) -> T? {
-  if @present[index] { @values[index] } else { none }
+  // allow(slow-guard): It checks one bound for each strip.
+  parallel.parts(edit cells, bounds, (i, edit part) => @strips[i].list(edit part))
+  cells
 }
 
-// Pads rows whose cells are already numbered by their slots.
-pub fn padded<T: Plain + Addable>(slots: Shape, packed: [T], layout: Layout) -> Grid<T> {
-  (first_column, right) = slots.columns()
-  first_row = slots.top
+// Writes the present cells over a list of nones.
+fn Strip.list(self, edit cells: [T?]) {
+  for at in 0..cells.size by side {
+    present = @marks[at / side]
+    if present.count_ones() > side / 2 and at + side <= cells.size {
+      values = @values[at..][..side]
+      edit word = cells[at..][..side]
+      for x in 0..side { word[x] = values[x] }
+      each_lane(~present, x => { word[x] = none })
+    } else {
+      each_lane(present, x => { cells[at + x] = @values[at + x] })
+    }
+  }
+}
+
+// Shifts each row by its own distance, which has to number its cells by their slots, and pads it.
+pub fn padded<T: Plain + Addable>(
+  rows: Rows<T>,
+  distance: pure fn(Int) -> Int,
+  layout: Layout,
+) -> Grid<T> {
+  shape = rows.shape
+  (first_column, right) = shape.columns(shape.top, shape.bottom, distance) else (0, 0)
   (left, top) = match layout {
-    :odd_rows | :even_rows => (first_column, first_row - first_row.floor_mod(2))
-    :odd_columns | :even_columns => (first_column - first_column.floor_mod(2), first_row)
-    :slanted_rows | :slanted_columns => (first_column, first_row)
+    :odd_rows | :even_rows => (first_column, shape.top - shape.top.floor_mod(2))
+    :odd_columns | :even_columns => (first_column - first_column.floor_mod(2), shape.top)
+    :slanted_rows | :slanted_columns => (first_column, shape.top)
   }
 
-  (width, height) = (right - left, slots.bottom() - top)
-  var values = List<T>.filled(width * height, 0), present = List.filled(width * height, false)
-  parallel.each_index(height, y => {
-    edit row = values.chunk(y, width)
-    edit marks = present.chunk(y, width)
-    for run in slots.row(top + y) {
-      (start, end) = (run.start - left, run.end - left)
-      shift_row(packed[run.at..][..run.size()], edit row[start..end], edit marks[start..end])
+  (width, height) = (right - left, shape.bottom - top)
+
+  // Each core keeps the memory that it has allocated, so the strips' room is all taken here.
+  var strips = List.filled_by(shape.bands.size, index => {
+    (first, end) = shape.rows_in(index, top)
+    var strip = Strip<T> { values: [], marks: [] }
+    strip.values.reserve_exact((end - first) * width)
+    strip.marks.reserve_exact((end - first) * width / side + 2)
+    strip
+  })
+
+  strips.parallel_each((index, edit strip) => {
+    (first, end) = shape.rows_in(index, top)
+    (band, values) = (shape.bands[index], rows.values[index])
+    strip.marks.grow_by((end - first) * width / side + 2, 0)
+    strip.values.grow_by((end - first) * width, 0)
+    for row in first..end {
+      for span in band.row(lane_of(row)) {
+        at = (row - first) * width + (span.start + distance(row) - left)
+        shift_row(values[span.at..][..span.size()], edit strip.values[at..][..span.size()])
+        for offset in 0..span.size() by side {
+          mark(edit strip.marks, at + offset, band.marks_in(span, offset))
+        }
+      }
     }
   })
 
-  Grid { layout, left, top, width, height, values, present }
+  Grid { layout, left, top, width, height, strips }
 }
 
-// Moves a run of values to its shifted place, and marks those slots as present.
-simd fn shift_row<T: Plain>(run: [T], edit values: [T], edit present: [Bool]) {
-  require values.size == run.size, present.size == run.size
+// Moves a span of values to its shifted place.
+simd fn shift_row<T: Plain>(span: [T], edit slots: [T]) {
+  require slots.size == span.size
 
-  for i in 0..run.size { values[i] = run[i] }
-  for i in 0..run.size { present[i] = true }
+  for i in 0..span.size { slots[i] = span[i] }
 }

@@ -9,7 +9,7 @@ import ./layout { shift }
 import ./neighborhood
 import ./recipe { mirror_recipe, turn_recipe }
 import ./rows { Rows }
-import ./shape { Shape }
+import ./shape { Span }
 
 pub type Bearing = bearing.Bearing
 pub type Grid<T: Plain + Addable> = grid.Grid<T>
@@ -61,16 +61,17 @@ pub fn HexMap.from_values(
   take values: List<T>,
 ) -> HexMap<T> fails WrongSize {
   check_size(width, height, values.size)
-  shape = if values.is_empty() { Shape {} } else { Shape.rectangle(width, height) }
-  slanted(source, Rows { shape, values })
+  slanted(
+    source,
+    if values.is_empty() { Rows.empty() } else { Rows.of_values(width, height, values) },
+  )
 }
 
 // Reads a rectangle, listed row by row, in which none marks a cell that isn't on the map.
 pub fn HexMap.from_cells(source: Layout, width: Int, height: Int, cells: [T?]) -> HexMap<T>
     fails WrongSize {
   check_size(width, height, cells.size)
-  shape = if cells.is_empty() { Shape {} } else { Shape.of_present(width, height, cells) }
-  slanted(source, Rows { shape, values: cells.filter_map(cell => cell) })
+  slanted(source, if cells.is_empty() { Rows.empty() } else { Rows.of_cells(width, height, cells) })
 }
 
 fn check_size(width: Int, height: Int, cell_count: Int) fails WrongSize {
@@ -80,12 +81,12 @@ fn check_size(width: Int, height: Int, cell_count: Int) fails WrongSize {
 }
 
 fn slanted<T: Plain + Addable>(source: Layout, take slots: Rows<T>) -> HexMap<T> {
-  lines = if source.orientation == :flat_top { slots.transposed() } else { take slots }
+  lines = if source.orientation == :flat_top { slots.transposed(_ => 0) } else { take slots }
   HexMap { orientation: source.orientation, rows: lines.shifted(line => -shift(source, line)) }
 }
 
 // The number of cells that have values.
-pub fn HexMap.cell_count(self) -> Int { @rows.values.size }
+pub fn HexMap.cell_count(self) -> Int { @rows.shape.cell_count }
 
 // Returns none for a cell that's beyond the map.
 pub fn HexMap.get(self, cell: Hex) -> T? {
@@ -104,17 +105,15 @@ pub fn HexMap.entries(self) -> List<(Hex, T)> {
 // Writes the map as a rectangle, in any layout that has its orientation.
 pub fn HexMap.to_grid(self, target: Layout) -> Grid<T> fails WrongOrientation {
   if target.orientation != @orientation { fail WrongOrientation { layout: target } }
-  lines = @rows.shape.shifted(line => shift(target, line))
-  if @orientation == :pointy_top { return grid.padded(lines, @rows.values, target) }
-  slots = Rows.transpose_of(lines, @rows.values)
-  grid.padded(slots.shape, slots.values, target)
+  if @orientation == :pointy_top { return grid.padded(@rows, row => shift(target, row), target) }
+  grid.padded(@rows.transposed(line => shift(target, line)), _ => 0, target)
 }
 
 // Gives each cell the same q and r on hexagons of the given orientation. From pointy tops to flat
 // ones, that turns the picture 30 degrees clockwise, and the other way turns it back.
 pub fn HexMap.with_orientation(self, orientation: Orientation) -> HexMap<T> {
   if orientation == @orientation { return self }
-  HexMap { orientation, rows: @rows.transposed() }
+  HexMap { orientation, rows: @rows.transposed(_ => 0) }
 }
 
 // Turns the map clockwise about (0, 0), by 60 degrees for each turn. A negative count goes the
@@ -133,17 +132,33 @@ pub fn HexMap.mirrored(self, mirror: Mirror) -> HexMap<T> {
 // tops, and column q by steps * q cells to the south for flat ones. Unlike a turn or a mirror, a
 // shear parts some neighbors. The value of `cell` ends up at cell.sheared(steps, map.orientation).
 pub fn HexMap.sheared(self, steps: Int) -> HexMap<T> fails TooFar {
-  // If both ends of a run stay in range, so does all that's between them.
-  for row in @rows.shape.top..@rows.shape.bottom() {
-    for run in @rows.shape.row(row) {
-      for column in [run.start, run.end - 1] {
-        cell = stored(@orientation, Hex { q: column, r: row })
-        if cell.sheared(steps, @orientation) is none { fail TooFar { cell } }
+  // If both ends of a span stay in range, so does all that's between them.
+  for row in @rows.shape.top..@rows.shape.bottom {
+    for span in @rows.shape.row(row) {
+      if not (@can_shear(span.start, row, steps) and @can_shear(span.end - 1, row, steps)) {
+        fail TooFar { cell: @first_too_far(row, span, steps) }
       }
     }
   }
 
   HexMap { orientation: @orientation, rows: @rows.shifted(row => steps * row) }
+}
+
+fn HexMap.can_shear(self, column: Int, row: Int, steps: Int) -> Bool {
+  stored(@orientation, Hex { q: column, r: row }).sheared(steps, @orientation) is not none
+}
+
+// The first cell of a span that can't be sheared and is at either end of an unbroken run of cells.
+fn HexMap.first_too_far(self, row: Int, span: Span, steps: Int) -> Hex {
+  for column in span.start..span.end {
+    is_run_end = @rows.get(column, row) is not none
+      and (@rows.get(column - 1, row) is none or @rows.get(column + 1, row) is none)
+    if is_run_end and not @can_shear(column, row, steps) {
+      return stored(@orientation, Hex { q: column, r: row })
+    }
+  }
+
+  panic("one end of the span goes too far")
 }
 
 // Cuts out the cells within `radius` steps of each station. Each neighborhood is turned about its

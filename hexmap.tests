@@ -211,18 +211,30 @@ test "a shear may go as far as coordinates do, and no further" {
   expect map.sheared(each(Int.min_value(), Int.max_value())) fails TooFar { .. }
 }
 
+test "a shear that goes too far names the end of a run of cells, and never a hole" {
+  map = HexMap<Int>.from_cells(
+    :slanted_rows,
+    7,
+    2,
+    List<Int?>.filled(7, none) + [1, 2, 3, none, 5, 6, 7],
+  )
+  (room, column) = each((0, 0), (1, 2), (2, 2), (3, 4), (4, 4), (5, 6), (6, 6))
+  expect map.sheared(hex.max_distance - room) fails TooFar { cell: Hex { q: column, r: 1 } }
+}
+
 test "a long, thin map stays small when it's turned" {
   strip = HexMap.from_values(:odd_rows, 20_000, 1, List<Int>.filled_by(20_000, i => i))
   turned = strip.turned(each(0..6))
-  expect turned.rows.values.size == 20_000 and turned.rows.shape.runs.size <= 20_000
+  expect turned.rows.values.sum(band => band.size) == 20_000
+  expect turned.rows.shape.bands.sum(band => band.spans.size) <= 20_000
 }
 
-test "rows that cross from one core's batch to the next are reversed and flipped whole" {
+test "many bands of rows, and one very long row, are reversed and flipped whole" {
   (width, height) = each((301, 440), (140_000, 1))
   values = List<Int>.filled_by(width * height, i => i)
   map = HexMap.from_values(:slanted_rows, width, height, values)
-  expect map.turned(3).rows.values == values.reversed()
-  expect map.mirrored(:north_south).rows.values
+  expect map.turned(3).rows.values.flatten() == values.reversed()
+  expect map.mirrored(:north_south).rows.values.flatten()
     == values.chunks(width).map(row => row.list()).reversed().flatten()
 }
 

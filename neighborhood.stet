@@ -1,7 +1,9 @@
 // Cuts hexagons of cells out of a map, and lists each in the same order once it has been turned.
 import ./bearing { Bearing }
 import ./hex { Hex, Orientation, Turn, stored }
+import ./marks { each_lane, lanes, side }
 import ./rows { Rows }
+import ./shape { lane_of }
 
 // A core takes about this many cells of the lists at a time.
 const cells_per_batch = 8192
@@ -52,8 +54,8 @@ fn list_size(radius: Radius) -> Size { 3 * radius * (radius + 1) + 1 }
 fn spiral(radius: Radius) -> List<Hex> {
   var offsets: List<Hex> = [Hex { q: 0, r: 0 }]
   for ring in 1..=radius {
-    for side in 0..6 {
-      for step in 0..ring { offsets.push(Hex { q: step, r: -ring }.turned(side)) }
+    for turns in 0..6 {
+      for step in 0..ring { offsets.push(Hex { q: step, r: -ring }.turned(turns)) }
     }
   }
 
@@ -93,17 +95,17 @@ pub fn cut<T: Plain + Addable>(
 // For the square of stored cells around a station, gives each one's position in the turned list.
 // The two corners that are outside the hexagon are never read.
 fn list_positions(radius: Radius, turn: Turn, orientation: Orientation) -> List<Int> {
-  side = 2 * radius + 1
-  var positions = List.filled(side * side, -1)
+  width = 2 * radius + 1
+  var positions = List.filled(width * width, -1)
   for position, offset in spiral(radius) {
     source = stored(orientation, offset.turned(-turn))
-    positions[(source.r + radius) * side + source.q + radius] = position
+    positions[(source.r + radius) * width + source.q + radius] = position
   }
 
   positions
 }
 
-// Only the map's own runs are visited, so each cell that's beyond it stays none.
+// Only the map's present cells are visited, so each one that's beyond it stays none.
 fn fill_list<T: Plain + Addable>(
   map: Rows<T>,
   center: Hex,
@@ -111,23 +113,24 @@ fn fill_list<T: Plain + Addable>(
   positions: [Int],
   edit list: [T?],
 ) {
-  for down in -radius..=radius {
-    left = center.q - radius + max(-down, 0)
+  for row in max(center.r - radius, map.shape.top)..min(center.r + radius + 1, map.shape.bottom) {
+    (down, index) = (row - center.r, map.shape.band_index(row))
     right = center.q + radius + 1 - max(down, 0)
     line = positions.chunk(down + radius, 2 * radius + 1)
-    for run in map.shape.row_from(center.r + down, left) {
-      if run.start >= right { break }
-      start = max(run.start, left)
-      count = min(run.end, right) - start
-      values = map.values[run.at + (start - run.start)..][..count]
-      targets = line[start - center.q + radius..][..count]
-      for i in 0..count { list[targets[i]] = values[i] }
+    for left in center.q - radius + max(-down, 0)..right by side {
+      window = map.shape.bands[index].window(lane_of(row), left)
+      each_lane(window.present & lanes(0, min(right - left, side)), x => {
+        list[line[left - center.q + radius + x]] = map.values[index][window.at + x]
+      })
     }
   }
 }
 
 fn prefetch<T: Plain + Addable>(map: Rows<T>, center: Hex, radius: Radius) {
-  for row in center.r - radius..=center.r + radius {
-    if map.shape.index_of(center.q, row) is some(index) { map.values.prefetch(index) }
+  for row in max(center.r - radius, map.shape.top)..min(center.r + radius + 1, map.shape.bottom) {
+    index = map.shape.band_index(row)
+    if map.shape.bands[index].index_of(lane_of(row), center.q) is some(at) {
+      map.values[index].prefetch(at)
+    }
   }
 }

@@ -1,21 +1,89 @@
 // Values in rows with any outline. Nothing here knows that the cells are hexagons.
+import ./marks { Word, each_lane, side }
 import ./recipe { Recipe, RowMove }
-import ./shape { Shape }
-import ./transpose { transposed_values }
+import ./shape { Band, Shape, band_of, lane_of }
+import ./transpose { Transpose }
 
-// A core copies this many values at a time.
-const values_per_batch = 1 << 16
+// There's a list of values for each of the shape's bands. A hole holds a zero that's never given
+// out, so that == can compare maps.
+pub data Rows<T: Plain + Addable> { shape: Shape, values: List<List<T>> }
 
-// The values are in reading order, with no gaps.
-pub data Rows<T: Plain + Addable> { shape: Shape, values: List<T> }
+pub fn Rows.empty() -> Rows<T> { Rows { shape: Shape {}, values: [] } }
 
-pub fn Rows.get(self, column: Int, row: Int) -> T? { @values[try @shape.index_of(column, row)] }
+// Calls fill on all cores, with each band's position and an empty list to add its values to.
+pub inline fn Rows.filled(take shape: Shape, fill: pure fn(Int, Shape, edit List<T>)) -> Rows<T> {
+  // Each core keeps the memory that it has allocated, so the lists' room is all taken here.
+  var values = shape.bands.map(band => {
+    var list = List<T>()
+    list.reserve_exact(band.size())
+    list
+  })
+
+  values.parallel_each((index, edit list) => fill(index, shape, edit list))
+  Rows { shape, values }
+}
+
+// Takes a rectangle in which every cell has a value.
+pub fn Rows.of_values(width: Size, height: Size, values: [T]) -> Rows<T> {
+  Rows<T>.filled(Shape.rectangle(width, height), (index, _, edit list) => {
+    list.extend(values.chunk_up_to(index, side * width))
+  })
+}
+
+// Takes the cells of a rectangle that have values.
+pub fn Rows.of_cells(width: Size, height: Size, cells: [T?]) -> Rows<T> {
+  present = Shape.of(0, height, number => Band.of((lane, edit band) => {
+    if number * side + lane >= height { return }
+    line = cells.chunk(number * side + lane, width)
+    for left in 0..width by side { band.add(lane, left, marks_of(line[left..])) }
+  }))
+
+  Rows<T>.filled(present, (index, shape, edit list) => {
+    for row in shape.first_row(index)..shape.first_row(index + 1) {
+      for span in shape.row(row) {
+        list.grow_by(span.size(), 0)
+        unwrap(cells[row * width + span.start..][..span.size()], edit list[span.at..])
+      }
+    }
+  })
+}
+
+// Says which of the first cells are present, up to a word's worth of them.
+inline fn marks_of<T: Plain>(cells: [T?]) -> Word {
+  var present: Word = 0
+  if cells.size >= side {
+    for x in 0..side { present |= Word(cells[x] is not none) << x }
+  } else {
+    for x in 0..cells.size { present |= Word(cells[x] is not none) << x }
+  }
+
+  present
+}
+
+fn unwrap<T: Plain + Addable>(cells: [T?], edit values: [T]) {
+  require values.size == cells.size
+
+  for i in 0..cells.size { values[i] = cells[i] else 0 }
+}
+
+pub fn Rows.get(self, column: Int, row: Int) -> T? {
+  if not @shape.has_row(row) { return none }
+  index = @shape.band_index(row)
+  @values[index][try @shape.bands[index].index_of(lane_of(row), column)]
+}
 
 // Calls visit with each cell's column, row and value, in reading order.
 pub fn Rows.each(self, visit: fn(Int, Int, T)) {
-  for row in @shape.top..@shape.bottom() {
-    for run in @shape.row(row) {
-      for i, value in @values[run.at..run.at + run.size()] { visit(run.start + i, row, value) }
+  for index, band in @shape.bands {
+    (top, values) = (@shape.first_row(index), @values[index])
+    for lane in 0..side {
+      for span in band.row(lane) {
+        for offset in 0..span.size() by side {
+          each_lane(band.marks_in(span, offset), x => {
+            visit(span.start + offset + x, top + lane, values[span.at + offset + x])
+          })
+        }
+      }
     }
   }
 }
@@ -25,59 +93,51 @@ pub fn Rows.shifted(take self, distance: fn(Int) -> Int) -> Rows<T> {
   Rows { shape: shape.shifted(distance), values }
 }
 
-pub fn Rows.transposed(self) -> Rows<T> { Rows.transpose_of(@shape, @values) }
-
-// Taking the parts lets a caller shift the shape first without copying the values.
-pub fn Rows.transpose_of(from: Shape, values: [T]) -> Rows<T> {
-  shape = from.transposed()
-  Rows { values: transposed_values(from, values, shape), shape }
+// Shifts each row, and then swaps rows with columns. It may also reverse the order of the rows
+// before that, and of the new rows after it.
+pub fn Rows.transposed(
+  self,
+  distance: pure fn(Int) -> Int,
+  flips_before: Bool = false,
+  flips_after: Bool = false,
+) -> Rows<T> {
+  plan = Transpose.new(@shape, distance, flips_before, flips_after)
+  Rows<T>.filled(plan.shape_of(@shape, distance), (index, shape, edit list) => {
+    band = shape.bands[index]
+    list.grow_by(band.size(), 0)
+    plan.fill_band(@shape, @values, distance, band_of(shape.top) + index, band, edit list)
+  })
 }
 
 pub fn Rows.rearranged(self, recipe: Recipe) -> Rows<T> {
   match recipe {
-    :move_rows(move) => repacked(moved(copy @shape, move), @values)
-    :reverse_each_row(move) =>
-      repacked(moved(copy @shape, move).reversed(), @values, is_backward: true)
+    :move_rows(move) => @moved(move, reverses: false)
+    :reverse_each_row(move) => @moved(move, reverses: true)
     :transpose(before, after) => {
-      from = moved(copy @shape, before)
-      to = from.transposed()
-      values = transposed_values(from, @values, to, is_last_first: after.flips)
-      Rows { shape: moved(to, after).packed(), values }
+      // Shearing after a flip goes the other way.
+      shear = if after.flips { -after.shear } else { after.shear }
+      @transposed(row => before.shear * row, before.flips, after.flips).shifted(row => shear * row)
     }
   }
 }
 
-fn moved(take shape: Shape, move: RowMove) -> Shape {
-  sheared = shape.shifted(row => move.shear * row)
-  if move.flips { sheared.flipped() } else { sheared }
-}
-
-// Puts the values of a shape whose runs have moved back into reading order.
-fn repacked<T: Plain + Addable>(from: Shape, values: [T], is_backward: Bool = false) -> Rows<T> {
-  shape = from.packed()
-  var packed = List<T>.filled(values.size, 0)
-  packed.parallel_chunks(values_per_batch, (first, edit batch) => {
-    for i in shape.runs.partition_point(run => run.at + run.size() <= first)..shape.runs.size {
-      run = shape.runs[i]
-      if run.at >= first + batch.size { break }
-
-      // A run may begin in an earlier batch, or end in a later one.
-      (start, end) = (max(first - run.at, 0), min(first + batch.size - run.at, run.size()))
-      source = values[from.runs[i].at..][..run.size()]
-      edit target = batch[run.at + start - first..run.at + end - first]
-      if is_backward {
-        copy_backward(source[source.size - end..source.size - start], edit target)
-      } else {
-        target.copy_from(source[start..end])
-      }
+fn Rows.moved(self, move: RowMove, reverses: Bool) -> Rows<T> {
+  moved = @shape.moved(row => move.shear * row, move.flips, reverses)
+  Rows<T>.filled(moved, (index, shape, edit list) => {
+    for new_row in shape.first_row(index)..shape.first_row(index + 1) {
+      row = if move.flips { -new_row } else { new_row }
+      spans = @shape.row(row)
+      if spans.is_empty() { continue }
+      values = @values[@shape.band_index(row)]
+      last = spans[spans.size - 1]
+      line = values[spans[0].at..last.at + last.size()]
+      if reverses { extend_backward(edit list, line) } else { list.extend(line) }
     }
   })
-
-  Rows { shape, values: packed }
 }
 
-simd fn copy_backward<T: Plain>(from: [T], edit to: [T]) {
-  require to.size == from.size
-
-  for i in 0..from.size { to[i] = from[from.size - 1 - i] }
+simd fn extend_backward<T: Plain + Addable>(edit list: List<T>, values: [T]) {
+  list.grow_by(values.size, 0)
+  edit added = list.last_items(values.size)
+  for i in 0..values.size { added[i] = values[values.size - 1 - i] }
 }

@@ -1,9 +1,9 @@
 // Generated maps, as rectangles of cells in reading order.
 import random
 
-pub type Outline = full | one_hole | speckled | sparse | disk | ring | diagonal
+pub type Outline = full | one_hole | speckled | sparse | disk | ring | diagonal | islands
 
-// The sides go past the transpose's strips of 64 columns. No two cells have the same value, and the
+// The sides go past two bands of 32 rows. No two cells have the same value, and the
 // values often include a real zero.
 pub data Sample { width: Side, height: Side, outline: Outline, seed: u8 }
 pub type Side = Int where 0 <= it <= 70
@@ -22,6 +22,9 @@ pub fn Sample.cells(self) -> List<Int?> {
         :disk => from_middle <= @width * @height
         :ring => @width * @height / 2 <= from_middle <= @width * @height
         :diagonal => (column - row).abs() <= 1
+
+        // The gaps are on both sides of the width at which a row is parted.
+        :islands => column % (39 + Int(@seed) % 5) < 9 and row % (39 + Int(@seed) % 4) < 9
       }
 
       cells.push(if is_present { cells.size - Int(@seed) } else { none })

@@ -1,182 +1,205 @@
-// Which cells a map has, as runs of cells in each row.
+// Which cells a map has, and where each one's value is stored.
 //
-// An absent cell has no storage, so nothing can read a value from it. A map also stays the same
-// size however it's turned, where a padded rectangle would grow with the square of a thin map's
-// length.
+// A row is stored as spans of cells. A span keeps its small holes in place, with a bit to mark each
+// cell that's present, so values can move in whole vectors. Nothing is stored beyond the spans, so
+// a map stays about the same size however it's turned, where a padded rectangle would grow with the
+// square of a thin map's length.
+import parallel
+import ./marks { Lane, Word, is_marked, lanes, mark, side, word_at }
 
-// The cells start..end of one row, whose values are stored from the index `at` on.
-pub data Run { start: Int, end: Int, at: Int }
+// The cells start..end of one row, which are stored in its band from the index `at` on.
+pub data Span { start: Int, end: Int, at: Int }
 
-pub fn Run.size(self) -> Int { @end - @start }
+pub fn Span.size(self) -> Int { @end - @start }
 
-// Row top + i has runs[row_starts[i]..row_starts[i + 1]], in order. No run is empty or touches
-// another, the first and last rows have cells, and top is 0 if there are none. So there's just one
-// way to write each set of cells, and == can compare maps.
-pub data Shape { top: Int = 0, row_starts: List<Int> = [0], runs: List<Run> = [] }
+// Band n holds `side` rows, from row n * side on, and is the work that a core takes at a time. Its
+// row i has spans[row_starts[i]..row_starts[i + 1]], in order.
+//
+// A span starts and ends with a present cell, and a row is parted just where `side` or more cells
+// are absent. So there's only one way to write each set of cells, and == can compare maps.
+pub data Band {
+  row_starts: [Int; side + 1] = [0; side + 1],
+  spans: List<Span> = [],
+
+  // A bit for each stored cell, and then a spare word.
+  marks: List<Word> = [],
+}
+
+// A word's worth of neighboring cells in a row. The gap after a span is at least that wide, so a
+// window sees at most one span. If lane x is stored, its index in the band is at + x.
+pub data Window { present: Word = 0, stored: Word = 0, at: Int = 0 }
+
+// The rows top..bottom, of which the first and last have cells. Both are 0 if there are none.
+pub data Shape { top: Int = 0, bottom: Int = 0, cell_count: Int = 0, bands: List<Band> = [] }
+
+pub fn band_of(row: Int) -> Int { row >> 5 }
+
+pub fn lane_of(row: Int) -> Lane { row & 31 }
+
+// Builds a band by calling add_row for each of its rows, which adds that row's cells.
+pub inline fn Band.of(add_row: fn(Lane, edit Band)) -> Band {
+  var band = Band {}
+  for lane in 0..side {
+    add_row(lane, edit band)
+    band.row_starts[lane + 1] = band.spans.size
+  }
+
+  band
+}
+
+// Adds a word of cells to the row that's being built, after those that it already has.
+pub inline fn Band.add(edit self, lane: Lane, left: Int, present: Word) {
+  if present == 0 { return }
+  skipped = present.trailing_zeros()
+  (start, end) = (left + skipped, left + (side - present.leading_zeros()))
+  if @spans.size == @row_starts[lane] or start - @spans[@spans.size - 1].end >= side {
+    @spans.push(Span { start, end, at: @size() })
+  }
+
+  edit span = @spans[@spans.size - 1]
+  span.end = end
+  while @marks.size < ((span.at + span.size() - 1) >> 5) + 2 { @marks.push(0) }
+  mark(edit @marks, span.at + (start - span.start), present >> skipped)
+}
+
+// The number of values that a band stores, including its holes.
+pub fn Band.size(self) -> Int {
+  last = @spans.last() else return 0
+  last.at + last.size()
+}
+
+pub inline fn Band.row(self, lane: Lane) -> [Span] {
+  @spans[@row_starts[lane]..@row_starts[lane + 1]]
+}
+
+// A row's first span that has cells at or after a column.
+inline fn Band.span_from(self, lane: Lane, column: Int) -> Span? {
+  spans = @row(lane)
+  if spans.size == 1 {
+    return if spans[0].end > column { spans[0] } else { none }
+  }
+
+  spans.get(spans.partition_point(span => span.end <= column))
+}
+
+// Where a present cell's value is stored.
+pub fn Band.index_of(self, lane: Lane, column: Int) -> Int? {
+  span = try @span_from(lane, column)
+  if column < span.start { return none }
+  index = span.at + (column - span.start)
+  if is_marked(@marks, index) { index } else { none }
+}
+
+pub inline fn Band.window(self, lane: Lane, left: Int) -> Window {
+  span = @span_from(lane, left) else return Window {}
+  if span.start - left >= side { return Window {} }
+  (start, end) = (max(span.start - left, 0), min(span.end - left, side))
+  (stored, at) = (lanes(start, end), span.at + (left - span.start))
+  Window { present: (word_at(@marks, at + start) <<% start) & stored, stored, at }
+}
+
+// The marks of a span's cells, from one of them on.
+pub inline fn Band.marks_in(self, span: Span, offset: Int) -> Word {
+  word_at(@marks, span.at + offset) & lanes(0, min(span.size() - offset, side))
+}
+
+// Builds the bands that hold the rows top..bottom, on all cores, and drops empty ones at the ends.
+pub inline fn Shape.of(top: Int, bottom: Int, make_band: pure fn(Int) -> Band) -> Shape {
+  if top >= bottom { return Shape {} }
+  first = band_of(top)
+  trimmed(first, parallel.filled_by(band_of(bottom - 1) + 1 - first, i => make_band(first + i)))
+}
+
+fn trimmed(first_band: Int, take bands: List<Band>) -> Shape {
+  first = bands.find_where(band => not band.spans.is_empty()) else return Shape {}
+  last = bands.find_last_where(band => not band.spans.is_empty()) else first
+  rows_above = bands[first].row_starts.count(start => start == 0) - 1
+  rows_in_last = bands[last].row_starts.count(start => start < bands[last].spans.size)
+  bands.truncate(last + 1)
+  bands.remove_range(0, first)
+  Shape {
+    top: (first_band + first) * side + rows_above,
+    bottom: (first_band + last) * side + rows_in_last,
+    cell_count: bands.sum(band => band.marks.sum(word => word.count_ones())),
+    bands,
+  }
+}
 
 pub fn Shape.rectangle(width: Size, height: Size) -> Shape {
   if width == 0 { return Shape {} }
-  Shape {
-    row_starts: List.filled_by(height + 1, row => row),
-    runs: List.filled_by(height, row => Run { start: 0, end: width, at: row * width }),
-  }
+  Shape.of(0, height, number => Band.of((lane, edit band) => {
+    if number * side + lane >= height { return }
+    for left in 0..width by side { band.add(lane, left, lanes(0, min(width - left, side))) }
+  }))
 }
 
-// The cells of a rectangle that have values, which are to be stored with no gaps.
-pub fn Shape.of_present<T: Plain>(width: Size, height: Size, cells: [T?]) -> Shape {
-  var shape = Shape {}, at = 0
-  for row in 0..height {
-    line = cells.chunk(row, width)
-    var end = 0
-    while line[end..].find_where(cell => cell is not none) is some(gap) {
-      start = end + gap
-      end = start + (line[start..].find_where(cell => cell is none) else (width - start))
-      if shape.runs.is_empty() { shape.top = row }
+// The position in `bands` of a row's band.
+pub fn Shape.band_index(self, row: Int) -> Int { band_of(row) - band_of(@top) }
 
-      // Empty rows are only recorded once a later row has cells.
-      shape.row_starts.grow_to(row - shape.top + 2, shape.runs.size)
-      shape.runs.push(Run { start, end, at })
-      shape.row_starts[row - shape.top + 1] = shape.runs.size
-      at += end - start
-    }
-  }
+// The row in the first lane of the band at a position in `bands`.
+pub fn Shape.first_row(self, index: Int) -> Int { (band_of(@top) + index) * side }
 
-  shape
+// The rows of the band at a position in `bands`, leaving out those above `top` or below the shape.
+pub fn Shape.rows_in(self, index: Int, top: Int) -> (Int, Int) {
+  (max(@first_row(index), top), min(@first_row(index + 1), @bottom))
 }
 
-pub fn Shape.height(self) -> Int { @row_starts.size - 1 }
+pub fn Shape.has_row(self, row: Int) -> Bool { @top <= row < @bottom }
 
-// The row after the last.
-pub fn Shape.bottom(self) -> Int { @top + @height() }
-
-// Any row may be asked for. One that's beyond the shape has no runs.
-pub fn Shape.row(self, row: Int) -> [Run] {
-  if not (@top <= row < @bottom()) { return @runs[..0] }
-  @runs[@row_starts[row - @top]..@row_starts[row - @top + 1]]
-}
-
-// The runs of a row that have cells at or after a column.
-pub fn Shape.row_from(self, row: Int, column: Int) -> [Run] {
-  runs = @row(row)
-  runs[runs.partition_point(run => run.end <= column)..]
-}
-
-// Where a cell's value is stored.
-pub fn Shape.index_of(self, column: Int, row: Int) -> Int? {
-  run = try @row_from(row, column).first()
-  if run.start <= column { run.at + (column - run.start) } else { none }
+// Any row may be asked for. One that's beyond the shape has no spans.
+pub fn Shape.row(self, row: Int) -> [Span] {
+  if not @has_row(row) { return [] }
+  @bands[@band_index(row)].row(lane_of(row))
 }
 
 // Slides each row along by its own distance. No value has to move.
 pub fn Shape.shifted(take self, distance: fn(Int) -> Int) -> Shape {
-  for i in 0..@height() {
-    step = distance(@top + i)
-    for edit run in @runs[@row_starts[i]..@row_starts[i + 1]] {
-      run.start += step
-      run.end += step
+  for row in @top..@bottom {
+    (step, lane, index) = (distance(row), lane_of(row), @band_index(row))
+    edit band = @bands[index]
+    for edit span in band.spans[band.row_starts[lane]..band.row_starts[lane + 1]] {
+      span.start += step
+      span.end += step
     }
   }
 
   self
 }
 
-// Takes row r to row -r. No value has to move.
-pub fn Shape.flipped(take self) -> Shape {
-  if @runs.is_empty() { return self }
-  @runs.reverse()
-  @row_starts.reverse()
-  for edit start in @row_starts { start = @runs.size - start }
-  @reverse_runs_in_each_row()
-  @top = 1 - @bottom()
-  self
-}
-
-// Takes column c to column -c. Each run's values are then stored from its last cell to its first.
-pub fn Shape.reversed(take self) -> Shape {
-  for edit run in @runs { (run.start, run.end) = (1 - run.end, 1 - run.start) }
-  @reverse_runs_in_each_row()
-  self
-}
-
-fn Shape.reverse_runs_in_each_row(edit self) {
-  for i in 0..@height() { @runs[@row_starts[i]..@row_starts[i + 1]].reverse() }
-}
-
-// The first column that has a cell, and the column after the last.
-pub fn Shape.columns(self) -> (Int, Int) { extent(@runs) }
-
-pub fn extent(runs: [Run]) -> (Int, Int) {
-  first = runs.first() else return (0, 0)
-  var start = first.start, end = first.end
-  for run in runs { (start, end) = (min(start, run.start), max(end, run.end)) }
-  (start, end)
-}
-
-// The runs of the rows first..end, all of which have to be in the shape.
-pub fn Shape.rows(self, first: Int, end: Int) -> [Run] {
-  @runs[@row_starts[first - @top]..@row_starts[end - @top]]
-}
-
-// The same cells, with their values to be stored in reading order.
-pub fn Shape.packed(take self) -> Shape {
-  var at = 0
-  for edit run in @runs {
-    run.at = at
-    at += run.size()
+// The first column that would have a cell of the rows top..bottom if they were shifted, and the
+// column after the last.
+pub fn Shape.columns(self, top: Int, bottom: Int, distance: fn(Int) -> Int) -> (Int, Int)? {
+  var left = Int.max_value(), right = Int.min_value()
+  for row in max(top, @top)..min(bottom, @bottom) {
+    spans = @row(row)
+    if spans.is_empty() { continue }
+    left = min(left, spans[0].start + distance(row))
+    right = max(right, spans[spans.size - 1].end + distance(row))
   }
 
-  self
+  if left < right { (left, right) } else { none }
 }
 
-// Swaps rows with columns. This looks only at where runs start and end, and not at every cell.
-pub fn Shape.transposed(self) -> Shape {
-  (left, right) = @columns()
-
-  // Each column has two edges for each of its runs.
-  var next_edge = List.filled(right - left, 0)
-  @each_edge((column, _) => { next_edge[column - left] += 1 })
-
-  var row_starts = List.filled(right - left + 1, 0)
-  for i in 0..right - left {
-    row_starts[i + 1] = row_starts[i] + next_edge[i] / 2
-    next_edge[i] = 2 * row_starts[i]
-  }
-
-  var runs = List.filled(row_starts[right - left], Run { start: 0, end: 0, at: 0 })
-  @each_edge((column, row) => {
-    edge = next_edge[column - left]
-    if edge % 2 == 0 { runs[edge / 2].start = row } else { runs[edge / 2].end = row }
-    next_edge[column - left] = edge + 1
-  })
-
-  Shape { top: left, row_starts, runs }.packed()
-}
-
-// Visits each (column, row) where just one of that cell and the one above it is present, from the
-// top row down.
-fn Shape.each_edge(self, visit: fn(Int, Int)) {
-  for row in @top..=@bottom() {
-    above = @row(row - 1)
-    below = @row(row)
-
-    // This merges the two rows' boundaries. The rows differ wherever an odd number have been
-    // passed.
-    var i = 0, j = 0, previous = 0
-    for passed in 0..2 * (above.size + below.size) {
-      (upper, lower) = (boundary(above, i), boundary(below, j))
-      next = min(upper, lower)
-      if passed % 2 == 1 {
-        for column in previous..next { visit(column, row) }
+// Shifts each row, and then may take row r to row -r, and column c to column -c.
+pub fn Shape.moved(self, distance: pure fn(Int) -> Int, flips: Bool, reverses: Bool) -> Shape {
+  (top, bottom) = if flips { (1 - @bottom, 1 - @top) } else { (@top, @bottom) }
+  Shape.of(top, bottom, number => Band.of((lane, edit band) => {
+    row = if flips { -(number * side + lane) } else { number * side + lane }
+    if not @has_row(row) { return }
+    (from, step) = (@bands[@band_index(row)], distance(row))
+    if reverses {
+      for span in reverse from.row(lane_of(row)) {
+        for word in reverse 0..span.size().ceil_div(side) {
+          last = span.start + step + word * side + (side - 1)
+          band.add(lane, -last, from.marks_in(span, word * side).reverse_bits())
+        }
       }
-
-      if upper < lower { i += 1 } else { j += 1 }
-      previous = next
+    } else {
+      for span in from.row(lane_of(row)) {
+        for offset in 0..span.size() by side {
+          band.add(lane, span.start + step + offset, from.marks_in(span, offset))
+        }
+      }
     }
-  }
-}
-
-// Lists each run's start and then its end. Past the last, it's beyond every column.
-fn boundary(runs: [Run], index: Int) -> Int {
-  run = runs.get(index / 2) else return Int.max_value()
-  if index % 2 == 0 { run.start } else { run.end }
+  }))
 }

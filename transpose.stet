@@ -1,107 +1,172 @@
-// Moves values from rows into columns, for a shape with any outline.
-import parallel
-import ./shape { Shape, extent }
+// Moves cells from rows into columns, for a shape with any outline.
+//
+// The work is done in tiles. A tile is the square of cells that one band of the source gives to one
+// band of the result.
+import ./marks { Lane, Word, each_lane, side }
+import ./shape { Band, Shape, Window, band_of }
 
-// Values move in squares of this side, which are transposed in vector registers if they're full.
+// Values move in blocks of this side, which are transposed in vector registers.
 const block = 8
 
-// Columns are filled this many at a time, so that the ends being written to stay in the cache, and
-// a row's cells in them fit in the bits of a u64.
-const strip_width = 64
+// A plan to shift each row of a shape, and then take the cell (column, row) to (row, column). Its
+// methods have to be given the same shape and distances as `new`.
+pub type Transpose {
+  // Whether to reverse the order of the rows first, and that of the new rows afterward.
+  flips_before: Bool,
+  flips_after: Bool,
 
-// Lists the values column by column, from the first column or else from the last. `from` has to
-// store each of its rows in one piece, and `to` has to be from.transposed().
-pub fn transposed_values<T: Plain + Addable>(
+  // The result's rows, and for each of its bands, the range of the source's bands that reach it.
+  top: Int,
+  bottom: Int,
+  reaches: List<(Int, Int)>,
+}
+
+pub fn Transpose.new(
   from: Shape,
-  values: [T],
-  to: Shape,
-  is_last_first: Bool = false,
-) -> List<T> {
-  // The columns in the order that they're stored, and where each one starts.
-  var starts = List.filled(to.height() + 1, 0)
-  for i in 0..to.height() {
-    column = if is_last_first { to.bottom() - 1 - i } else { to.top + i }
-    starts[i + 1] = starts[i] + to.row(column).sum(run => run.size())
-  }
-
-  strips = to.height().ceil_div(strip_width)
-  bounds = List.filled_by(strips + 1, strip => starts[min(strip * strip_width, to.height())])
-  var moved = List<T>.filled(values.size, 0)
-
-  // allow(slow-guard): It checks one bound for every 64 columns.
-  parallel.parts(edit moved, bounds, (strip, edit part) => {
-    first = strip * strip_width
-    width = min(strip_width, to.height() - first)
-    left = if is_last_first { to.bottom() - first - width } else { to.top + first }
-    var cursors = [0; strip_width]
-    for i in 0..width {
-      cursors[if is_last_first { width - 1 - i } else { i }] = starts[first + i] - starts[first]
-    }
-
-    (top, bottom) = extent(to.rows(left, left + width))
-    for row in top..bottom by block {
-      move_band(values, band_at(from, row, left, left + width), edit part, edit cursors)
-    }
+  distance: fn(Int) -> Int,
+  flips_before: Bool = false,
+  flips_after: Bool = false,
+) -> Transpose {
+  // The rows of the result that each band of the source reaches.
+  extents = List.filled_by(from.bands.size, index => {
+    (left, right) = try from.columns(from.first_row(index), from.first_row(index + 1), distance)
+    some(if flips_after { (1 - right, 1 - left) } else { (left, right) })
   })
 
-  moved
-}
+  var top = Int.max_value(), bottom = Int.min_value()
+  for extent in extents {
+    if extent is some((start, end)) { (top, bottom) = (min(top, start), max(bottom, end)) }
+  }
 
-// The cells that a block's worth of rows have in a strip. For each row, there's a bit for each
-// column that's present, and the index of the first value.
-data Band { present: [u64; block], starts: [Int; block] }
+  if top > bottom {
+    return Transpose { flips_before, flips_after, top: 0, bottom: 0, reaches: [] }
+  }
 
-fn band_at(from: Shape, top: Int, left: Int, right: Int) -> Band {
-  var band = Band { present: [0; block], starts: [0; block] }
-  for y in 0..block {
-    for i, run in from.row_from(top + y, left) {
-      if run.start >= right { break }
-      (start, end) = (max(run.start, left), min(run.end, right))
-      if i == 0 { band.starts[y] = run.at + (start - run.start) }
-      band.present[y] |= (u64.max_value() >> (64 - (end - start))) << (start - left)
+  var reaches = List.filled(band_of(bottom - 1) + 1 - band_of(top), (from.bands.size, 0))
+  for index, extent in extents {
+    (start, end) = extent else continue
+    for edit reach in reaches[band_of(start) - band_of(top)..band_of(end - 1) + 1 - band_of(top)] {
+      reach = (min(reach.0, index), index + 1)
     }
   }
 
-  band
+  Transpose { flips_before, flips_after, top, bottom, reaches }
 }
 
-// Adds a band's values to the ends of their columns. A cursor is where a column's next value goes.
-simd fn move_band<T: Plain + Addable>(
-  values: [T],
+// The first of the lines that become a band's rows, if their order may be reversed on the way.
+fn first_line(band: Int, flips: Bool) -> Int {
+  if flips { -band * side - (side - 1) } else { band * side }
+}
+
+fn flipped(lane: Lane, flips: Bool) -> Lane {
+  if flips { side - 1 - lane } else { lane }
+}
+
+// The cells that a band of the source has in a tile, in the order of the result's columns.
+inline fn Transpose.source_windows(
+  self,
+  from: Shape,
+  distance: fn(Int) -> Int,
+  index: Int,
+  number: Int,
+) -> [Window; side] {
+  (band, top, left) = (from.bands[index], from.first_row(index), first_line(number, @flips_after))
+  var windows = [Window {}; side]
+  for lane in 0..side {
+    windows[flipped(lane, @flips_before)] = band.window(lane, left - distance(top + lane))
+  }
+
+  windows
+}
+
+pub fn Transpose.shape_of(self, from: Shape, distance: pure fn(Int) -> Int) -> Shape {
+  Shape.of(@top, @bottom, number => {
+    (first, end) = @reaches[number - band_of(@top)]
+    var tiles = List<(Int, [Word; side])>()
+    tiles.reserve(max(end - first, 0))
+    for index in first..end {
+      windows = @source_windows(from, distance, index, number)
+      var square = [Word(0); side]
+      for y in 0..side { square[y] = windows[y].present }
+      marks.transpose(edit square)
+      tiles.push((first_line(band_of(from.top) + index, @flips_before), square))
+    }
+
+    if @flips_before { tiles.reverse() }
+    Band.of((lane, edit band) => {
+      for tile in tiles { band.add(lane, tile.0, tile.1[flipped(lane, @flips_after)]) }
+    })
+  })
+}
+
+// Writes the present cells of one band of the result, whose values start as zeros.
+pub fn Transpose.fill_band<T: Plain + Addable>(
+  self,
+  from: Shape,
+  from_values: [List<T>],
+  distance: fn(Int) -> Int,
+  number: Int,
   band: Band,
-  edit moved: [T],
-  edit cursors: [Int; strip_width],
+  edit values: [T],
 ) {
-  var next = band.starts, in_every_row = u64.max_value()
-  for y in 0..block { in_every_row &= band.present[y] }
+  (first, end) = @reaches[number - band_of(@top)]
+  if first >= end { return }
+  var next = @source_windows(from, distance, first, number), targets = [Window {}; side]
+  for index in first..end {
+    sources = next
+    later = min(index + 1, end - 1)
+    next = @source_windows(from, distance, later, number)
+    left = first_line(band_of(from.top) + index, @flips_before)
+    for lane in 0..side {
+      targets[flipped(lane, @flips_after)] = band.window(lane, left)
+    }
 
-  for left in 0..strip_width by block {
-    if u8.wrap(in_every_row >> left) == 0xff {
-      var square: [[T; block]; block] = [[0; block]; block]
-      for y in 0..block {
-        line = values[next[y]..][..block]
-        for x in 0..block { square[y][x] = line[x] }
-        next[y] += block
+    move_tile(from_values[index], sources, edit values, targets, from_values[later], next)
+  }
+}
+
+simd fn move_tile<T: Plain + Addable>(
+  from: [T],
+  sources: [Window; side],
+  edit to: [T],
+  targets: [Window; side],
+  later: [T],
+  next: [Window; side],
+) {
+  (in_sources, in_targets) = (stored_in_blocks(sources), stored_in_blocks(targets))
+  for top in 0..side by block {
+    for left in 0..side by block {
+      for y in 0..2 {
+        at = next[top + left / 4 + y].at
+        for x in 0..=side by block { later.prefetch(at +% x) }
       }
 
-      for x in 0..block {
-        edit line = moved[cursors[left + x]..][..block]
-        for y in 0..block { line[y] = square[y][x] }
-        cursors[left + x] += block
-      }
-    } else {
-      for y in 0..block {
-        var remaining = u8.wrap(band.present[y] >> left)
-        while remaining != 0 {
-          decreases remaining
+      if u8.wrap(in_sources[top / block] >> left) & u8.wrap(in_targets[left / block] >> top)
+          == 0xff {
+        var square: [[T; block]; block] = [[0; block]; block]
+        for y in 0..block {
+          line = from[sources[top + y].at + left..][..block]
+          for x in 0..block { square[y][x] = line[x] }
+        }
 
-          column = left + remaining.trailing_zeros()
-          moved[cursors[column]] = values[next[y]]
-          cursors[column] += 1
-          next[y] += 1
-          remaining &= remaining - 1
+        for x in 0..block {
+          edit line = to[targets[left + x].at + top..][..block]
+          for y in 0..block { line[y] = square[y][x] }
+        }
+      } else {
+        for y in top..top + block {
+          each_lane(sources[y].present & (Word(0xff) << left), x => {
+            to[targets[x].at + y] = from[sources[y].at + x]
+          })
         }
       }
     }
   }
+}
+
+// For each block's worth of rows, the lanes that all of them store.
+inline fn stored_in_blocks(windows: [Window; side]) -> [Word; side / block] {
+  var stored = [Word.max_value(); side / block]
+  for y in 0..side { stored[y / block] &= windows[y].stored }
+  stored
 }

@@ -1,12 +1,10 @@
+import ./rows { Rows }
 import ./samples { Outline, Sample }
 
 fn check_transpose(width: Size, height: Size, cells: [Int?]) {
   plain = List.filled_by(cells.size, i => cells[(i % height) * width + i / height])
-  from = Shape.of_present(width, height, cells)
-  to = from.transposed()
-  expect to == Shape.of_present(height, width, plain)
-  expect transposed_values(from, cells.filter_map(cell => cell), to)
-    == plain.filter_map(cell => cell)
+  expect Rows.of_cells(width, height, cells).transposed(_ => 0)
+    == Rows.of_cells(height, width, plain)
 }
 
 test "a transpose agrees with a plain one" (sample: Sample) {
@@ -18,8 +16,8 @@ test "every outline is transposed, at a size that has full blocks" {
   check_transpose(sample.width, sample.height, sample.cells())
 }
 
-test "rectangles that end in or at the edge of a strip are transposed" {
-  (width, height) = (each(63, 64, 65, 128, 200), each(1, 8, 9, 23))
+test "rectangles that end in or at the edge of a tile are transposed" {
+  (width, height) = (each(31, 32, 63, 64, 65, 128, 200), each(1, 8, 9, 23, 32, 33))
   check_transpose(width, height, List<Int?>.filled_by(width * height, i => i))
 }
 
