@@ -1,7 +1,8 @@
 // Cuts hexagons of cells out of a map, and lists each in the same order once it has been turned.
 import ./bearing { Bearing }
 import ./hex { Hex, Orientation, Turn, stored }
-import ./marks { each_lane, lanes, side }
+import ./marks { each_lane, lanes, side, word_at }
+import ./patch { Patch, ScratchIndex }
 import ./rows { Rows }
 import ./shape { lane_of }
 
@@ -9,7 +10,7 @@ import ./shape { lane_of }
 const cells_per_batch = 8192
 
 // Stations are scattered, so their values are prefetched this many stations before they're needed.
-const lookahead = 4
+const lookahead = 2
 
 // The most steps from a station to a cell of its neighborhood. A list couldn't hold a larger one.
 pub type Radius = Int where 0 <= it <= 1 << 27
@@ -71,41 +72,88 @@ pub fn cut<T: Plain + Addable>(
 ) -> Neighborhoods<T> {
   require turns.size == stations.size
 
-  tables = List.filled_by(6, turn => {
-    if turns.has(turn) { list_positions(radius, turn, orientation) } else { List<Int>() }
+  orders = List.filled_by(6, turn => {
+    if turns.has(turn) { Order.new(radius, turn, orientation) } else { Order {} }
   })
 
   size = list_size(radius)
   var cells = List<T?>.filled(stations.size * size, none)
   cells.parallel_chunks(cells_per_batch.ceil_div(size) * size, (start, edit batch) => {
-    first = start / size
-    for i in 0..batch.size / size {
-      if stations.get(first + i + lookahead) is some(later) {
-        prefetch(map, stored(orientation, later), radius)
-      }
-
-      center = stored(orientation, stations[first + i])
-      fill_list(map, center, radius, tables[turns[first + i]], edit batch.chunk(i, size))
-    }
+    (first, end) = (start / size, (start + batch.size) / size)
+    fill_lists(
+      map,
+      orientation,
+      stations[first..end],
+      turns[first..end],
+      radius,
+      orders,
+      edit batch,
+    )
   })
 
   Neighborhoods { radius, turns, cells }
 }
 
-// For the square of stored cells around a station, gives each one's position in the turned list.
-// The two corners that are outside the hexagon are never read.
-fn list_positions(radius: Radius, turn: Turn, orientation: Orientation) -> List<Int> {
-  width = 2 * radius + 1
-  var positions = List.filled(width * width, -1)
-  for position, offset in spiral(radius) {
-    source = stored(orientation, offset.turned(-turn))
-    positions[(source.r + radius) * width + source.q + radius] = position
-  }
+// How the square of stored cells around a station is listed after a turn.
+data Order {
+  // Each cell's position in the list. The two corners that are outside the hexagon are never read.
+  positions: List<Int> = [],
 
-  positions
+  // For a small radius, the place in a patch's copy that each position takes its value from.
+  sources: List<ScratchIndex> = [],
 }
 
-// Only the map's present cells are visited, so each one that's beyond it stays none.
+fn Order.new(radius: Radius, turn: Turn, orientation: Orientation) -> Order {
+  width = 2 * radius + 1
+  var order = Order { positions: List.filled(width * width, -1) }
+  if radius <= patch.max_radius { order.sources.reserve(list_size(radius)) }
+  for position, offset in spiral(radius) {
+    source = stored(orientation, offset.turned(-turn))
+    order.positions[(source.r + radius) * width + source.q + radius] = position
+    if radius <= patch.max_radius { order.sources.push(patch.scratch_index(source, radius)) }
+  }
+
+  order
+}
+
+fn fill_lists<T: Plain + Addable>(
+  map: Rows<T>,
+  orientation: Orientation,
+  stations: [Hex],
+  turns: [Turn],
+  radius: Radius,
+  orders: [Order],
+  edit cells: [T?],
+) {
+  size = list_size(radius)
+  if radius > patch.max_radius {
+    for i, station in stations {
+      center = stored(orientation, station)
+      fill_list(map, center, radius, orders[turns[i]].positions, edit cells.chunk(i, size))
+    }
+
+    return
+  }
+
+  var patches = [Patch<T>.new(radius); lookahead]
+  var scratch: [T; patch.scratch_size] = [0; patch.scratch_size]
+  for i in -lookahead..stations.size {
+    edit next = patches[i.floor_mod(lookahead)]
+    if i >= 0 {
+      order = orders[turns[i]]
+      edit list = cells.chunk(i, size)
+      if next.is_found {
+        next.list(order.sources, order.positions, edit scratch, edit list)
+      } else {
+        fill_list(map, stored(orientation, stations[i]), radius, order.positions, edit list)
+      }
+    }
+
+    if stations.get(i + lookahead) is some(later) { next.find(map, stored(orientation, later)) }
+  }
+}
+
+// Only the map's own spans are visited, so each cell that's beyond it stays none.
 fn fill_list<T: Plain + Addable>(
   map: Rows<T>,
   center: Hex,
@@ -115,22 +163,21 @@ fn fill_list<T: Plain + Addable>(
 ) {
   for row in max(center.r - radius, map.shape.top)..min(center.r + radius + 1, map.shape.bottom) {
     (down, index) = (row - center.r, map.shape.band_index(row))
+    band = map.shape.bands[index]
     right = center.q + radius + 1 - max(down, 0)
-    line = positions.chunk(down + radius, 2 * radius + 1)
-    for left in center.q - radius + max(-down, 0)..right by side {
-      window = map.shape.bands[index].window(lane_of(row), left)
-      each_lane(window.present & lanes(0, min(right - left, side)), x => {
-        list[line[left - center.q + radius + x]] = map.values[index][window.at + x]
-      })
-    }
-  }
-}
-
-fn prefetch<T: Plain + Addable>(map: Rows<T>, center: Hex, radius: Radius) {
-  for row in max(center.r - radius, map.shape.top)..min(center.r + radius + 1, map.shape.bottom) {
-    index = map.shape.band_index(row)
-    if map.shape.bands[index].index_of(lane_of(row), center.q) is some(at) {
-      map.values[index].prefetch(at)
+    var left = center.q - radius + max(-down, 0)
+    while left < right {
+      span = band.span_from(lane_of(row), left) else break
+      start = max(span.start, left)
+      count = min(min(span.end, right) - start, side)
+      if count <= 0 { break }
+      at = span.at + (start - span.start)
+      values = map.values[index][at..][..count]
+      targets =
+        positions[(down + radius) * (2 * radius + 1) + (start - center.q + radius)..][..count]
+      for x in 0..count { list[targets[x]] = values[x] }
+      each_lane(~word_at(band.marks, at) & lanes(0, count), x => { list[targets[x]] = none })
+      left = start + count
     }
   }
 }

@@ -1,6 +1,6 @@
 import ./geometry { center }
 import ./hexmap { HexMap, Layout }
-import ./samples { Sample }
+import ./samples { Outline, Sample }
 
 const origin = Hex { q: 0, r: 0 }
 
@@ -138,4 +138,27 @@ test "a measured bearing can choose a station's turn" {
   turn = bearing(95).turn_toward(small_city().ring_start())
   found = small_city().neighborhoods_turned([Hex { q: 1, r: 1 }], 1, [turn])
   expect found.list(0) == [0, 6, 9, 8, 4, 2, 3]
+}
+
+test "lists are right inside a map and over its edges, with a patch and without" {
+  outline = each(Outline.full, :speckled, :ring, :islands)
+  map = Sample { width: 70, height: 70, outline, seed: 2 }.map(each(:odd_rows, :even_columns))
+  radius = each(0, 1, 2, 5, patch.max_radius, patch.max_radius + 1, 20)
+  stations = List.filled_by(40, i => Hex { q: i * 17 % 60 - 10, r: i * 29 % 70 })
+  found = map.neighborhoods_turned(stations, radius, List<Turn>.filled_by(40, i => i % 6))
+  offsets = found.offsets()
+  for i, station in stations {
+    expect found.list(i) == offsets.map(offset => {
+      step = offset.turned(-found.turns[i])
+      map.get(Hex { q: station.q + step.q, r: station.r + step.r })
+    })
+  }
+}
+
+test "a neighborhood may end at the last value that a band stores" {
+  map = Sample { width: 9, height: 34, outline: :full, seed: 0 }.map(:slanted_rows)
+  station = Hex { q: each(0..9), r: each(29..34) }
+  found = map.neighborhoods_turned([station], each(1, 2), [0])
+  expect found.list(0)
+    == found.offsets().map(step => map.get(Hex { q: station.q + step.q, r: station.r + step.r }))
 }

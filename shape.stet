@@ -73,7 +73,7 @@ pub inline fn Band.row(self, lane: Lane) -> [Span] {
 }
 
 // A row's first span that has cells at or after a column.
-inline fn Band.span_from(self, lane: Lane, column: Int) -> Span? {
+pub inline fn Band.span_from(self, lane: Lane, column: Int) -> Span? {
   spans = @row(lane)
   if spans.size == 1 {
     return if spans[0].end > column { spans[0] } else { none }
