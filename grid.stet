@@ -1,7 +1,7 @@
 // A map written out as a rectangular array.
 import parallel
 import ./layout { Layout }
-import ./marks { Word, each_lane, is_marked, mark, side }
+import ./marks { Word, copy_marks, each_lane, is_marked, side }
 import ./rows { Rows }
 import ./shape { band_of, lane_of }
 
@@ -93,9 +93,7 @@ pub fn padded<T: Plain + Addable>(
       for span in band.row(lane_of(row)) {
         at = (row - first) * width + (span.start + distance(row) - left)
         shift_row(values[span.at..][..span.size()], edit strip.values[at..][..span.size()])
-        for offset in 0..span.size() by side {
-          mark(edit strip.marks, at + offset, band.marks_in(span, offset))
-        }
+        copy_marks(band.marks, span.at, edit strip.marks, at, span.size())
       }
     }
   })

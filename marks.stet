@@ -31,6 +31,24 @@ pub inline fn mark(edit marks: [Word], bit: Int, word: Word) {
   pair[1] |= Word.wrap(both >> side)
 }
 
+// Copies `count` bits to a place where they're all clear. Both lists need a spare word at the end.
+pub inline fn copy_marks(from: [Word], start: Int, edit to: [Word], at: Int, count: Int) {
+  head = min(-at & 31, count)
+  (whole, tail) = ((count - head) >> 5, (count - head) & 31)
+  mark(edit to, at, word_at(from, start) & lanes(0, head))
+
+  source = from[(start + head) >> 5..][..whole + 1]
+  edit target = to[(at + head) >> 5..][..whole]
+  shift = (start + head) & 31
+  for i in 0..whole {
+    target[i] = (source[i] >> shift) | (source[i + 1] <<% 1 <<% (31 - shift))
+  }
+
+  if tail > 0 {
+    mark(edit to, at + count - tail, word_at(from, start + count - tail) & lanes(0, tail))
+  }
+}
+
 // Calls visit with the lane of each bit that's set, from the lowest up.
 pub inline fn each_lane(word: Word, visit: fn(Lane)) {
   var remaining = word

@@ -13,3 +13,13 @@ test "a word is read back from any bit, and marks nothing else" (word: Word, bit
   expect bits.sum(part => part.count_ones()) == word.count_ones()
   each_lane(word, x => { expect is_marked(bits, Int(bit) + x) })
 }
+
+test "bits are copied from any place to any other" (from: [Word; 6], start: Lane, at: Lane) {
+  for count in 0..=128 {
+    var to = [Word(0); 6]
+    copy_marks(from, start, edit to, at, count)
+    for bit in 0..6 * side {
+      expect is_marked(to, bit) == (at <= bit < at + count and is_marked(from, bit - at + start))
+    }
+  }
+}

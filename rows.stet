@@ -32,11 +32,15 @@ pub fn Rows.of_values(width: Size, height: Size, values: [T]) -> Rows<T> {
 
 // Takes the cells of a rectangle that have values.
 pub fn Rows.of_cells(width: Size, height: Size, cells: [T?]) -> Rows<T> {
-  present = Shape.of(0, height, number => Band.of((lane, edit band) => {
-    if number * side + lane >= height { return }
-    line = cells.chunk(number * side + lane, width)
-    for left in 0..width by side { band.add(lane, left, marks_of(line[left..])) }
-  }))
+  present = Shape.of(0, height, number => {
+    var words = List<Word>.filled(width.ceil_div(side) + 1, 0)
+    Band.of((lane, edit band) => {
+      if number * side + lane >= height { return }
+      line = cells.chunk(number * side + lane, width)
+      for i in 0..words.size - 1 { words[i] = marks_of(line[i * side..]) }
+      band.add_row(0, words)
+    })
+  })
 
   Rows<T>.filled(present, (index, shape, edit list) => {
     for row in shape.first_row(index)..shape.first_row(index + 1) {

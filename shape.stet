@@ -5,7 +5,7 @@
 // a map stays about the same size however it's turned, where a padded rectangle would grow with the
 // square of a thin map's length.
 import parallel
-import ./marks { Lane, Word, is_marked, lanes, mark, side, word_at }
+import ./marks { Lane, Word, copy_marks, is_marked, lanes, side, word_at }
 
 // The cells start..end of one row, which are stored in its band from the index `at` on.
 pub data Span { start: Int, end: Int, at: Int }
@@ -47,19 +47,28 @@ pub inline fn Band.of(add_row: fn(Lane, edit Band)) -> Band {
   band
 }
 
-// Adds a word of cells to the row that's being built, after those that it already has.
-pub inline fn Band.add(edit self, lane: Lane, left: Int, present: Word) {
-  if present == 0 { return }
-  skipped = present.trailing_zeros()
-  (start, end) = (left + skipped, left + (side - present.leading_zeros()))
-  if @spans.size == @row_starts[lane] or start - @spans[@spans.size - 1].end >= side {
-    @spans.push(Span { start, end, at: @size() })
-  }
+// Adds the span start..end to the row that's being built. Its marks start at a bit of `from`.
+simd fn Band.add_span(edit self, start: Int, end: Int, from: [Word], bit: Int) {
+  at = @size()
+  @spans.push(Span { start, end, at })
+  @marks.grow_to(((at + (end - start) - 1) >> 5) + 2, 0)
+  copy_marks(from, bit, edit @marks, at, end - start)
+}
 
-  edit span = @spans[@spans.size - 1]
-  span.end = end
-  while @marks.size < ((span.at + span.size() - 1) >> 5) + 2 { @marks.push(0) }
-  mark(edit @marks, span.at + (start - span.start), present >> skipped)
+// Adds all the cells of the row that's being built. The first bit is for the column `left`, and the
+// last word is a spare one, with no cells.
+pub fn Band.add_row(edit self, left: Int, words: [Word]) {
+  var i = 0
+  while i < words.size - 1 {
+    if words[i] != 0 {
+      start = i * side + words[i].trailing_zeros()
+      while words[i].leading_zeros() + words[i + 1].trailing_zeros() < side { i += 1 }
+      end = (i + 1) * side - words[i].leading_zeros()
+      @add_span(left + start, left + end, words, start)
+    }
+
+    i += 1
+  }
 }
 
 // The number of values that a band stores, including its holes.
@@ -127,9 +136,9 @@ fn trimmed(first_band: Int, take bands: List<Band>) -> Shape {
 
 pub fn Shape.rectangle(width: Size, height: Size) -> Shape {
   if width == 0 { return Shape {} }
+  all = List.filled(width / side + 2, Word.max_value())
   Shape.of(0, height, number => Band.of((lane, edit band) => {
-    if number * side + lane >= height { return }
-    for left in 0..width by side { band.add(lane, left, lanes(0, min(width - left, side))) }
+    if number * side + lane < height { band.add_span(0, width, all, 0) }
   }))
 }
 
@@ -183,23 +192,30 @@ pub fn Shape.columns(self, top: Int, bottom: Int, distance: fn(Int) -> Int) -> (
 // Shifts each row, and then may take row r to row -r, and column c to column -c.
 pub fn Shape.moved(self, distance: pure fn(Int) -> Int, flips: Bool, reverses: Bool) -> Shape {
   (top, bottom) = if flips { (1 - @bottom, 1 - @top) } else { (@top, @bottom) }
-  Shape.of(top, bottom, number => Band.of((lane, edit band) => {
-    row = if flips { -(number * side + lane) } else { number * side + lane }
-    if not @has_row(row) { return }
-    (from, step) = (@bands[@band_index(row)], distance(row))
-    if reverses {
-      for span in reverse from.row(lane_of(row)) {
-        for word in reverse 0..span.size().ceil_div(side) {
-          last = span.start + step + word * side + (side - 1)
-          band.add(lane, -last, from.marks_in(span, word * side).reverse_bits())
+  Shape.of(top, bottom, number => {
+    var backward = List<Word>()
+    Band.of((lane, edit band) => {
+      row = if flips { -(number * side + lane) } else { number * side + lane }
+      if not @has_row(row) { return }
+      (from, step) = (@bands[@band_index(row)], distance(row))
+      if reverses {
+        for span in reverse from.row(lane_of(row)) {
+          last = span.at + span.size() - 1
+          reverse_marks(from.marks[span.at >> 5..(last >> 5) + 1], edit backward)
+          band.add_span(1 - (span.end + step), 1 - (span.start + step), backward, ~last & 31)
+        }
+      } else {
+        for span in from.row(lane_of(row)) {
+          band.add_span(span.start + step, span.end + step, from.marks, span.at)
         }
       }
-    } else {
-      for span in from.row(lane_of(row)) {
-        for offset in 0..span.size() by side {
-          band.add(lane, span.start + step + offset, from.marks_in(span, offset))
-        }
-      }
-    }
-  }))
+    })
+  })
+}
+
+// Replaces `backward` with the same bits from last to first, and then a spare word.
+simd fn reverse_marks(words: [Word], edit backward: List<Word>) {
+  backward.clear()
+  backward.grow_by(words.size + 1, 0)
+  for i in 0..words.size { backward[i] = words[words.size - 1 - i].reverse_bits() }
 }

@@ -82,20 +82,25 @@ inline fn Transpose.source_windows(
 pub fn Transpose.shape_of(self, from: Shape, distance: pure fn(Int) -> Int) -> Shape {
   Shape.of(@top, @bottom, number => {
     (first, end) = @reaches[number - band_of(@top)]
-    var tiles = List<(Int, [Word; side])>()
-    tiles.reserve(max(end - first, 0))
+    if first >= end { return Band {} }
+
+    // Each of the band's rows has a word for each tile, and then a spare one.
+    stride = end - first + 1
+    var words = List<Word>.filled(side * stride, 0)
     for index in first..end {
       windows = @source_windows(from, distance, index, number)
       var square = [Word(0); side]
       for y in 0..side { square[y] = windows[y].present }
       marks.transpose(edit square)
-      tiles.push((first_line(band_of(from.top) + index, @flips_before), square))
+      tile = if @flips_before { end - 1 - index } else { index - first }
+      for x in 0..side { words[x * stride + tile] = square[x] }
     }
 
-    if @flips_before { tiles.reverse() }
-    Band.of((lane, edit band) => {
-      for tile in tiles { band.add(lane, tile.0, tile.1[flipped(lane, @flips_after)]) }
-    })
+    leftmost = if @flips_before { end - 1 } else { first }
+    left = first_line(band_of(from.top) + leftmost, @flips_before)
+    Band.of(
+      (lane, edit band) => band.add_row(left, words.chunk(flipped(lane, @flips_after), stride))
+    )
   })
 }
 
