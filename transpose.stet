@@ -2,11 +2,31 @@
 //
 // The work is done in tiles. A tile is the square of cells that one band of the source gives to one
 // band of the result.
-import ./marks { Lane, Word, each_lane, side }
-import ./shape { Band, Shape, Window, band_of }
+import ./marks { Lane, Word, each_lane, side, word_at }
+import ./shape { Band, Shape, Span, Window, band_of }
 
 // Values move in blocks of this side, which are transposed in vector registers.
 const block = 8
+
+// The columns left..right, which every row of a band stores in its first span. Most tiles lie
+// within it, and then their rows don't have to be looked up one by one. Each row's origin is the
+// index that column 0 would have if that span went on so far.
+data Core { left: Int, right: Int, origins: [Int; side] }
+
+// The rows are shifted first, and may be listed from last to first.
+inline fn Core.of(band: Band, flips: Bool, distance: fn(Lane) -> Int) -> Core {
+  var core = Core { left: Int.min_value(), right: Int.max_value(), origins: [0; side] }
+  for lane in 0..side {
+    span = band.row(lane).first() else Span { start: 0, end: 0, at: 0 }
+    (start, end) = (span.start + distance(lane), span.end + distance(lane))
+    (core.left, core.right) = (max(core.left, start), min(core.right, end))
+    core.origins[flipped(lane, flips)] = span.at - start
+  }
+
+  core
+}
+
+fn Core.holds_tile(self, left: Int) -> Bool { @left <= left and left + side <= @right }
 
 // A plan to shift each row of a shape, and then take the cell (column, row) to (row, column). Its
 // methods have to be given the same shape and distances as `new`.
@@ -19,6 +39,9 @@ pub type Transpose {
   top: Int,
   bottom: Int,
   reaches: List<(Int, Int)>,
+
+  // One for each band of the source.
+  cores: List<Core>,
 }
 
 pub fn Transpose.new(
@@ -39,7 +62,7 @@ pub fn Transpose.new(
   }
 
   if top > bottom {
-    return Transpose { flips_before, flips_after, top: 0, bottom: 0, reaches: [] }
+    return Transpose { flips_before, flips_after, top: 0, bottom: 0, reaches: [], cores: [] }
   }
 
   var reaches = List.filled(band_of(bottom - 1) + 1 - band_of(top), (from.bands.size, 0))
@@ -50,7 +73,11 @@ pub fn Transpose.new(
     }
   }
 
-  Transpose { flips_before, flips_after, top, bottom, reaches }
+  cores = List.filled_by(from.bands.size, index => {
+    Core.of(from.bands[index], flips_before, lane => distance(from.first_row(index) + lane))
+  })
+
+  Transpose { flips_before, flips_after, top, bottom, reaches, cores }
 }
 
 // The first of the lines that become a band's rows, if their order may be reversed on the way.
@@ -88,9 +115,16 @@ pub fn Transpose.shape_of(self, from: Shape, distance: pure fn(Int) -> Int) -> S
     stride = end - first + 1
     var words = List<Word>.filled(side * stride, 0)
     for index in first..end {
-      windows = @source_windows(from, distance, index, number)
       var square = [Word(0); side]
-      for y in 0..side { square[y] = windows[y].present }
+      (core, column) = (@cores[index], first_line(number, @flips_after))
+      if core.holds_tile(column) {
+        bits = from.bands[index].marks[..]
+        for y in 0..side { square[y] = word_at(bits, core.origins[y] + column) }
+      } else {
+        windows = @source_windows(from, distance, index, number)
+        for y in 0..side { square[y] = windows[y].present }
+      }
+
       marks.transpose(edit square)
       tile = if @flips_before { end - 1 - index } else { index - first }
       for x in 0..side { words[x * stride + tile] = square[x] }
@@ -115,49 +149,74 @@ pub fn Transpose.fill_band<T: Plain + Addable>(
   edit values: [T],
 ) {
   (first, end) = @reaches[number - band_of(@top)]
-  if first >= end { return }
-  var next = @source_windows(from, distance, first, number), targets = [Window {}; side]
+  (target, column) = (Core.of(band, @flips_after, _ => 0), first_line(number, @flips_after))
   for index in first..end {
-    sources = next
+    (source, left) = (@cores[index], first_line(band_of(from.top) + index, @flips_before))
     later = min(index + 1, end - 1)
-    next = @source_windows(from, distance, later, number)
-    left = first_line(band_of(from.top) + index, @flips_before)
-    for lane in 0..side {
-      targets[flipped(lane, @flips_after)] = band.window(lane, left)
-    }
+    next = Tile { values: from_values[later], origins: @cores[later].origins[..], left: column }
+    if source.holds_tile(column) and target.holds_tile(left) {
+      tile = Tile { values: from_values[index], origins: source.origins[..], left: column }
+      move_whole_tile(tile, edit values, target.origins, left, next)
+    } else {
+      var targets = [Window {}; side]
+      for lane in 0..side {
+        targets[flipped(lane, @flips_after)] = band.window(lane, left)
+      }
 
-    move_tile(from_values[index], sources, edit values, targets, from_values[later], next)
+      sources = @source_windows(from, distance, index, number)
+      move_ragged_tile(from_values[index], sources, edit values, targets, next)
+    }
   }
 }
 
-simd fn move_tile<T: Plain + Addable>(
+// A tile of the source, whose row y starts at values[origins[y] + left].
+data Tile<T: Plain> { values: [T], origins: [Int], left: Int }
+
+// Prefetches one block's share of the rows, so that the requests are spread over a tile's work.
+inline fn Tile.prefetch(self, top: Int, left: Int) {
+  share = block * block / side
+  for y in 0..share {
+    at = @origins[top + left / block * share + y] + @left
+    for x in 0..=side by block { @values.prefetch(at + x) }
+  }
+}
+
+simd fn move_whole_tile<T: Plain + Addable>(
+  from: Tile<T>,
+  edit to: [T],
+  origins: [Int],
+  to_left: Int,
+  next: Tile<T>,
+) {
+  require from.origins.size == side, next.origins.size == side, origins.size == side
+
+  for top in 0..side by block {
+    for left in 0..side by block {
+      next.prefetch(top, left)
+      move_block(
+        from.values,
+        y => from.origins[top + y] + (from.left + left),
+        edit to,
+        x => origins[left + x] + (to_left + top),
+      )
+    }
+  }
+}
+
+simd fn move_ragged_tile<T: Plain + Addable>(
   from: [T],
   sources: [Window; side],
   edit to: [T],
   targets: [Window; side],
-  later: [T],
-  next: [Window; side],
+  next: Tile<T>,
 ) {
   (in_sources, in_targets) = (stored_in_blocks(sources), stored_in_blocks(targets))
   for top in 0..side by block {
     for left in 0..side by block {
-      for y in 0..2 {
-        at = next[top + left / 4 + y].at
-        for x in 0..=side by block { later.prefetch(at +% x) }
-      }
-
-      if u8.wrap(in_sources[top / block] >> left) & u8.wrap(in_targets[left / block] >> top)
-          == 0xff {
-        var square: [[T; block]; block] = [[0; block]; block]
-        for y in 0..block {
-          line = from[sources[top + y].at + left..][..block]
-          for x in 0..block { square[y][x] = line[x] }
-        }
-
-        for x in 0..block {
-          edit line = to[targets[left + x].at + top..][..block]
-          for y in 0..block { line[y] = square[y][x] }
-        }
+      next.prefetch(top, left)
+      stored = (in_sources[top / block] >> left) & (in_targets[left / block] >> top)
+      if u8.wrap(stored) == 0xff {
+        move_block(from, y => sources[top + y].at + left, edit to, x => targets[left + x].at + top)
       } else {
         for y in top..top + block {
           each_lane(sources[y].present & (Word(0xff) << left), x => {
@@ -166,6 +225,27 @@ simd fn move_tile<T: Plain + Addable>(
         }
       }
     }
+  }
+}
+
+// The closures give the index at which each of the block's rows starts, and each of its columns.
+inline fn move_block<T: Plain + Addable>(
+  from: [T],
+  row_start: fn(Int) -> Int,
+  edit to: [T],
+  column_start: fn(Int) -> Int,
+) {
+  var square: [[T; block]; block] = [[0; block]; block]
+  for y in 0..block {
+    at = row_start(y)
+    line = from[at..at + block]
+    for x in 0..block { square[y][x] = line[x] }
+  }
+
+  for x in 0..block {
+    at = column_start(x)
+    edit line = to[at..at + block]
+    for y in 0..block { line[y] = square[y][x] }
   }
 }
 
