@@ -23,6 +23,7 @@ pub data Band {
 
   // A bit for each stored cell, and then a spare word.
   marks: List<Word> = [],
+  cell_count: Int = 0,
 }
 
 // A word's worth of neighboring cells in a row. The gap after a span is at least that wide, so a
@@ -44,6 +45,7 @@ pub inline fn Band.of(add_row: fn(Lane, edit Band)) -> Band {
     band.row_starts[lane + 1] = band.spans.size
   }
 
+  band.cell_count = band.marks.sum(word => word.count_ones())
   band
 }
 
@@ -129,7 +131,7 @@ fn trimmed(first_band: Int, take bands: List<Band>) -> Shape {
   Shape {
     top: (first_band + first) * side + rows_above,
     bottom: (first_band + last) * side + rows_in_last,
-    cell_count: bands.sum(band => band.marks.sum(word => word.count_ones())),
+    cell_count: bands.sum(band => band.cell_count),
     bands,
   }
 }

@@ -2,6 +2,7 @@
 //
 // The work is done in tiles. A tile is the square of cells that one band of the source gives to one
 // band of the result.
+import parallel
 import ./marks { Lane, Word, each_lane, side, word_at }
 import ./shape { Band, Shape, Span, Window, band_of }
 
@@ -46,12 +47,12 @@ pub type Transpose {
 
 pub fn Transpose.new(
   from: Shape,
-  distance: fn(Int) -> Int,
+  distance: pure fn(Int) -> Int,
   flips_before: Bool = false,
   flips_after: Bool = false,
 ) -> Transpose {
   // The rows of the result that each band of the source reaches.
-  extents = List.filled_by(from.bands.size, index => {
+  extents = parallel.filled_by(from.bands.size, index => {
     (left, right) = try from.columns(from.first_row(index), from.first_row(index + 1), distance)
     some(if flips_after { (1 - right, 1 - left) } else { (left, right) })
   })
@@ -73,7 +74,7 @@ pub fn Transpose.new(
     }
   }
 
-  cores = List.filled_by(from.bands.size, index => {
+  cores = parallel.filled_by(from.bands.size, index => {
     Core.of(from.bands[index], flips_before, lane => distance(from.first_row(index) + lane))
   })
 
