@@ -7,6 +7,7 @@ import ./grid
 import ./hex { stored }
 import ./layout { shift }
 import ./neighborhood
+import ./reading
 import ./recipe { mirror_recipe, turn_recipe }
 import ./rows { Rows }
 import ./shape { Span }
@@ -61,17 +62,20 @@ pub fn HexMap.from_values(
   take values: List<T>,
 ) -> HexMap<T> fails WrongSize {
   check_size(width, height, values.size)
-  slanted(
-    source,
-    if values.is_empty() { Rows.empty() } else { Rows.of_values(width, height, values) },
-  )
+  if values.is_empty() { return slanted(source, Rows<T>.empty()) }
+  slots = reading.all_values(width, height, values)
+  slanted(source, if source.orientation == :flat_top { slots.transposed(_ => 0) } else { slots })
 }
 
 // Reads a rectangle, listed row by row, in which none marks a cell that isn't on the map.
 pub fn HexMap.from_cells(source: Layout, width: Int, height: Int, cells: [T?]) -> HexMap<T>
     fails WrongSize {
   check_size(width, height, cells.size)
-  slanted(source, if cells.is_empty() { Rows.empty() } else { Rows.of_cells(width, height, cells) })
+  if cells.is_empty() { return slanted(source, Rows<T>.empty()) }
+  match source.orientation {
+    :pointy_top => slanted(source, reading.by_rows(width, height, cells))
+    :flat_top => slanted(source, reading.by_columns(width, height, cells))
+  }
 }
 
 fn check_size(width: Int, height: Int, cell_count: Int) fails WrongSize {
@@ -80,8 +84,7 @@ fn check_size(width: Int, height: Int, cell_count: Int) fails WrongSize {
   }
 }
 
-fn slanted<T: Plain + Addable>(source: Layout, take slots: Rows<T>) -> HexMap<T> {
-  lines = if source.orientation == :flat_top { slots.transposed(_ => 0) } else { take slots }
+fn slanted<T: Plain + Addable>(source: Layout, take lines: Rows<T>) -> HexMap<T> {
   HexMap { orientation: source.orientation, rows: lines.shifted(line => -shift(source, line)) }
 }
 

@@ -1,5 +1,5 @@
 // Values in rows with any outline. Nothing here knows that the cells are hexagons.
-import ./marks { Word, each_lane, side }
+import ./marks { each_lane, side }
 import ./recipe { Recipe, RowMove }
 import ./shape { Band, Shape, band_of, lane_of }
 import ./transpose { Transpose }
@@ -21,53 +21,6 @@ pub inline fn Rows.filled(take shape: Shape, fill: pure fn(Int, Shape, edit List
 
   values.parallel_each((index, edit list) => fill(index, shape, edit list))
   Rows { shape, values }
-}
-
-// Takes a rectangle in which every cell has a value.
-pub fn Rows.of_values(width: Size, height: Size, values: [T]) -> Rows<T> {
-  Rows<T>.filled(Shape.rectangle(width, height), (index, _, edit list) => {
-    list.extend(values.chunk_up_to(index, side * width))
-  })
-}
-
-// Takes the cells of a rectangle that have values.
-pub fn Rows.of_cells(width: Size, height: Size, cells: [T?]) -> Rows<T> {
-  present = Shape.of(0, height, number => {
-    var words = List<Word>.filled(width.ceil_div(side) + 1, 0)
-    Band.of((lane, edit band) => {
-      if number * side + lane >= height { return }
-      line = cells.chunk(number * side + lane, width)
-      for i in 0..words.size - 1 { words[i] = marks_of(line[i * side..]) }
-      band.add_row(0, words)
-    })
-  })
-
-  Rows<T>.filled(present, (index, shape, edit list) => {
-    for row in shape.first_row(index)..shape.first_row(index + 1) {
-      for span in shape.row(row) {
-        list.grow_by(span.size(), 0)
-        unwrap(cells[row * width + span.start..][..span.size()], edit list[span.at..])
-      }
-    }
-  })
-}
-
-// Says which of the first cells are present, up to a word's worth of them.
-inline fn marks_of<T: Plain>(cells: [T?]) -> Word {
-  var present: Word = 0
-  if cells.size >= side {
-    for x in 0..side { present |= Word(cells[x] is not none) << x }
-  } else {
-    for x in 0..cells.size { present |= Word(cells[x] is not none) << x }
-  }
-
-  present
-}
-
-fn unwrap<T: Plain + Addable>(cells: [T?], edit values: [T]) {
-  require values.size == cells.size
-
-  for i in 0..cells.size { values[i] = cells[i] else 0 }
 }
 
 pub fn Rows.get(self, column: Int, row: Int) -> T? {

@@ -1,7 +1,7 @@
-import ./rows { Rows }
+import ./reading
 
 fn shape_of(width: Size, height: Size, cells: [Int?]) -> Shape {
-  Rows.of_cells(width, height, cells).shape
+  reading.by_rows(width, height, cells).shape
 }
 
 fn Shape.index_of(self, column: Int, row: Int) -> Int? {
@@ -11,7 +11,7 @@ fn Shape.index_of(self, column: Int, row: Int) -> Int? {
 test "just the present cells are found, and each has its own value" (cells: List<u8?>) {
   width = each(1, 2, 5, 33)
   height = cells.size / width
-  rows = Rows.of_cells(width, height, cells)
+  rows = reading.by_rows(width, height, cells)
   for row in -1..=height {
     for column in -1..=width {
       is_inside = 0 <= row < height and 0 <= column < width

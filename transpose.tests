@@ -1,10 +1,11 @@
-import ./rows { Rows }
+import ./reading
 import ./samples { Outline, Sample }
 
 fn check_transpose(width: Size, height: Size, cells: [Int?]) {
   plain = List.filled_by(cells.size, i => cells[(i % height) * width + i / height])
-  expect Rows.of_cells(width, height, cells).transposed(_ => 0)
-    == Rows.of_cells(height, width, plain)
+  expected = reading.by_rows(height, width, plain)
+  expect reading.by_rows(width, height, cells).transposed(_ => 0) == expected
+  expect reading.by_columns(width, height, cells) == expected
 }
 
 test "a transpose agrees with a plain one" (sample: Sample) {
