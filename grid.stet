@@ -2,8 +2,9 @@
 import parallel
 import ./layout { Layout }
 import ./marks { Word, copy_marks, each_lane, is_marked, side }
-import ./rows { Rows }
-import ./shape { band_of, lane_of }
+import ./rows { Rows, with_room }
+import ./shape { Band, Shape, band_of, lane_of }
+import ./transpose { Transpose }
 
 // The smallest rectangle of slots that holds a map, starting at column `left` and row `top`. In a
 // staggered layout it starts at an even row or column, which may be empty, so that the array still
@@ -59,13 +60,53 @@ fn Strip.list(self, edit cells: [T?]) {
   }
 }
 
-// Shifts each row by its own distance, which has to number its cells by their slots, and pads it.
-pub fn padded<T: Plain + Addable>(
+// Writes a map's rows as the grid's rows. The distances take each row's cells to their slots.
+pub fn of_rows<T: Plain + Addable>(
   rows: Rows<T>,
   distance: pure fn(Int) -> Int,
   layout: Layout,
 ) -> Grid<T> {
-  shape = rows.shape
+  padded<T>(rows.shape, distance, layout, (index, frame, edit slots) => {
+    (band, values) = (rows.shape.bands[index], rows.values[index])
+    for row in frame.top..frame.bottom {
+      for span in band.row(lane_of(row)) {
+        at = frame.index_of(span.start + distance(row), row)
+        shift_row(values[span.at..][..span.size()], edit slots[at..][..span.size()])
+      }
+    }
+  })
+}
+
+// The same, but they become the grid's columns.
+pub fn of_columns<T: Plain + Addable>(
+  columns: Rows<T>,
+  distance: pure fn(Int) -> Int,
+  layout: Layout,
+) -> Grid<T> {
+  plan = Transpose.new(columns.shape, distance)
+  padded<T>(plan.shape_of(columns.shape, distance), _ => 0, layout, (_, frame, edit slots) => {
+    number = band_of(frame.top)
+    target = Band.rectangle(number, frame.top, frame.bottom, frame.left, frame.right)
+    plan.fill_band(columns.shape, columns.values, distance, number, target, edit slots)
+  })
+}
+
+// The rectangle of slots that a strip holds.
+data Frame { left: Int, right: Int, top: Int, bottom: Int }
+
+fn Frame.size(self) -> Int { (@bottom - @top) * (@right - @left) }
+
+fn Frame.index_of(self, column: Int, row: Int) -> Int {
+  (row - @top) * (@right - @left) + (column - @left)
+}
+
+// Makes a strip for each of a shape's bands, and calls fill on all cores to write their values.
+inline fn padded<T: Plain + Addable>(
+  shape: Shape,
+  distance: pure fn(Int) -> Int,
+  layout: Layout,
+  fill: pure fn(Int, Frame, edit [T]),
+) -> Grid<T> {
   (first_column, right) = shape.columns(shape.top, shape.bottom, distance) else (0, 0)
   (left, top) = match layout {
     :odd_rows | :even_rows => (first_column, shape.top - shape.top.floor_mod(2))
@@ -73,32 +114,30 @@ pub fn padded<T: Plain + Addable>(
     :slanted_rows | :slanted_columns => (first_column, shape.top)
   }
 
-  (width, height) = (right - left, shape.bottom - top)
+  frames = List.filled_by(shape.bands.size, index => {
+    first = shape.first_row(index)
+    Frame { left, right, top: max(first, top), bottom: min(first + side, shape.bottom) }
+  })
 
-  // Each core keeps the memory that it has allocated, so the strips' room is all taken here.
-  var strips = List.filled_by(shape.bands.size, index => {
-    (first, end) = shape.rows_in(index, top)
-    var strip = Strip<T> { values: [], marks: [] }
-    strip.values.reserve_exact((end - first) * width)
-    strip.marks.reserve_exact((end - first) * width / side + 2)
-    strip
+  var strips = frames.map(frame => {
+    Strip { values: with_room<T>(frame.size()), marks: with_room<Word>(frame.size() / side + 2) }
   })
 
   strips.parallel_each((index, edit strip) => {
-    (first, end) = shape.rows_in(index, top)
-    (band, values) = (shape.bands[index], rows.values[index])
-    strip.marks.grow_by((end - first) * width / side + 2, 0)
-    strip.values.grow_by((end - first) * width, 0)
-    for row in first..end {
+    (frame, band) = (frames[index], shape.bands[index])
+    strip.marks.grow_by(frame.size() / side + 2, 0)
+    for row in frame.top..frame.bottom {
       for span in band.row(lane_of(row)) {
-        at = (row - first) * width + (span.start + distance(row) - left)
-        shift_row(values[span.at..][..span.size()], edit strip.values[at..][..span.size()])
+        at = frame.index_of(span.start + distance(row), row)
         copy_marks(band.marks, span.at, edit strip.marks, at, span.size())
       }
     }
+
+    strip.values.grow_by(frame.size(), 0)
+    fill(index, frame, edit strip.values)
   })
 
-  Grid { layout, left, top, width, height, strips }
+  Grid { layout, left, top, width: right - left, height: shape.bottom - top, strips }
 }
 
 // Moves a span of values to its shifted place.

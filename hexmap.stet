@@ -108,8 +108,10 @@ pub fn HexMap.entries(self) -> List<(Hex, T)> {
 // Writes the map as a rectangle, in any layout that has its orientation.
 pub fn HexMap.to_grid(self, target: Layout) -> Grid<T> fails WrongOrientation {
   if target.orientation != @orientation { fail WrongOrientation { layout: target } }
-  if @orientation == :pointy_top { return grid.padded(@rows, row => shift(target, row), target) }
-  grid.padded(@rows.transposed(line => shift(target, line)), _ => 0, target)
+  match @orientation {
+    :pointy_top => grid.of_rows(@rows, row => shift(target, row), target)
+    :flat_top => grid.of_columns(@rows, column => shift(target, column), target)
+  }
 }
 
 // Gives each cell the same q and r on hexagons of the given orientation. From pointy tops to flat

@@ -12,15 +12,16 @@ pub fn Rows.empty() -> Rows<T> { Rows { shape: Shape {}, values: [] } }
 
 // Calls fill on all cores, with each band's position and an empty list to add its values to.
 pub inline fn Rows.filled(take shape: Shape, fill: pure fn(Int, Shape, edit List<T>)) -> Rows<T> {
-  // Each core keeps the memory that it has allocated, so the lists' room is all taken here.
-  var values = shape.bands.map(band => {
-    var list = List<T>()
-    list.reserve_exact(band.size())
-    list
-  })
-
+  var values = shape.bands.map(band => with_room<T>(band.size()))
   values.parallel_each((index, edit list) => fill(index, shape, edit list))
   Rows { shape, values }
+}
+
+// A core keeps the memory that it has allocated, so call this before a parallel loop and not in it.
+pub fn with_room<T: Plain>(capacity: Int) -> List<T> {
+  var list = List<T>()
+  list.reserve_exact(capacity)
+  list
 }
 
 pub fn Rows.get(self, column: Int, row: Int) -> T? {

@@ -49,6 +49,14 @@ pub inline fn Band.of(add_row: fn(Lane, edit Band)) -> Band {
   band
 }
 
+// One band of the rectangle that has the rows top..bottom and the columns left..right.
+pub fn Band.rectangle(number: Int, top: Int, bottom: Int, left: Int, right: Int) -> Band {
+  all = List.filled((right - left) / side + 2, Word.max_value())
+  Band.of((lane, edit band) => {
+    if top <= number * side + lane < bottom { band.add_span(left, right, all, 0) }
+  })
+}
+
 // Adds the span start..end to the row that's being built. Its marks start at a bit of `from`.
 simd fn Band.add_span(edit self, start: Int, end: Int, from: [Word], bit: Int) {
   at = @size()
@@ -138,10 +146,7 @@ fn trimmed(first_band: Int, take bands: List<Band>) -> Shape {
 
 pub fn Shape.rectangle(width: Size, height: Size) -> Shape {
   if width == 0 { return Shape {} }
-  all = List.filled(width / side + 2, Word.max_value())
-  Shape.of(0, height, number => Band.of((lane, edit band) => {
-    if number * side + lane < height { band.add_span(0, width, all, 0) }
-  }))
+  Shape.of(0, height, number => Band.rectangle(number, 0, height, 0, width))
 }
 
 // The position in `bands` of a row's band.
@@ -149,11 +154,6 @@ pub fn Shape.band_index(self, row: Int) -> Int { band_of(row) - band_of(@top) }
 
 // The row in the first lane of the band at a position in `bands`.
 pub fn Shape.first_row(self, index: Int) -> Int { (band_of(@top) + index) * side }
-
-// The rows of the band at a position in `bands`, leaving out those above `top` or below the shape.
-pub fn Shape.rows_in(self, index: Int, top: Int) -> (Int, Int) {
-  (max(@first_row(index), top), min(@first_row(index + 1), @bottom))
-}
 
 pub fn Shape.has_row(self, row: Int) -> Bool { @top <= row < @bottom }
 
