@@ -1,10 +1,12 @@
 // A map written out as a rectangular array.
-import parallel
 import ./layout { Layout }
-import ./marks { Word, copy_marks, each_lane, is_marked, side }
+import ./marks { Word, copy_marks, each_lane, is_marked, lanes, side, word_at }
 import ./rows { Rows, with_room }
 import ./shape { Band, Shape, band_of, lane_of }
 import ./transpose { Transpose }
+
+// A core lists about this many cells at a time.
+const cells_per_batch = 16_384
 
 // The smallest rectangle of slots that holds a map, starting at column `left` and row `top`. In a
 // staggered layout it starts at an even row or column, which may be empty, so that the array still
@@ -22,40 +24,56 @@ pub type Grid<T: Plain + Addable> {
 
 pub Grid is Equal
 
-// Some whole rows of a grid. A list of optionals can't be filled by vector instructions, so there's
-// a bit for each slot, and the value in an absent one is a zero that means nothing.
-data Strip<T: Plain + Addable> { values: List<T>, marks: List<Word> }
+// The slots left..right of the rows top..bottom.
+data Frame { left: Int, right: Int, top: Int, bottom: Int }
+
+fn Frame.width(self) -> Int { @right - @left }
+
+fn Frame.size(self) -> Int { (@bottom - @top) * @width() }
+
+fn Frame.index_of(self, column: Int, row: Int) -> Int { (row - @top) * @width() + (column - @left) }
+
+// A band's rows, without the columns at each side that are absent in all of them. A list of
+// optionals can't be filled by vector instructions, so there's a bit for each slot, and the value
+// in an absent one is a zero that means nothing.
+data Strip<T: Plain + Addable> { frame: Frame, values: List<T>, marks: List<Word> }
 
 // Takes a column and row as Layout.slot_of gives them. Returns none for an absent cell.
 pub fn Grid.get(self, column: Int, row: Int) -> T? {
-  if not (@left <= column < @left + @width and @top <= row < @top + @height) { return none }
+  if not (@top <= row < @top + @height) { return none }
   strip = @strips[band_of(row) - band_of(@top)]
-  index = min(lane_of(row), row - @top) * @width + (column - @left)
+  if not (strip.frame.left <= column < strip.frame.right) { return none }
+  index = strip.frame.index_of(column, row)
   if is_marked(strip.marks, index) { strip.values[index] } else { none }
 }
 
 // Lists the rectangle row by row, with none for each absent cell.
 pub fn Grid.cells(self) -> List<T?> {
-  var bounds: List<Int> = [0]
-  for i, strip in @strips { bounds.push(bounds[i] + strip.values.size) }
   var cells = List<T?>.filled(@width * @height, none)
+  if cells.is_empty() { return cells }
+  cells.parallel_chunks(cells_per_batch.ceil_div(@width) * @width, (start, edit batch) => {
+    for i in 0..batch.size / @width {
+      row = @top + start / @width + i
+      strip = @strips[band_of(row) - band_of(@top)]
+      edit line = batch.chunk(i, @width)
+      strip.list(row, edit line[strip.frame.left - @left..strip.frame.right - @left])
+    }
+  })
 
-  // allow(slow-guard): It checks one bound for each strip.
-  parallel.parts(edit cells, bounds, (i, edit part) => @strips[i].list(edit part))
   cells
 }
 
-// Writes the present cells over a list of nones.
-fn Strip.list(self, edit cells: [T?]) {
+// Writes a row's present cells over a list of nones.
+fn Strip.list(self, row: Int, edit cells: [T?]) {
+  first = @frame.index_of(@frame.left, row)
+  values = @values[first..][..cells.size]
   for at in 0..cells.size by side {
-    present = @marks[at / side]
+    present = word_at(@marks, first + at) & lanes(0, min(cells.size - at, side))
     if present.count_ones() > side / 2 and at + side <= cells.size {
-      values = @values[at..][..side]
-      edit word = cells[at..][..side]
-      for x in 0..side { word[x] = values[x] }
-      each_lane(~present, x => { word[x] = none })
+      for x in 0..side { cells[at + x] = values[at + x] }
+      each_lane(~present, x => { cells[at + x] = none })
     } else {
-      each_lane(present, x => { cells[at + x] = @values[at + x] })
+      each_lane(present, x => { cells[at + x] = values[at + x] })
     }
   }
 }
@@ -85,19 +103,11 @@ pub fn of_columns<T: Plain + Addable>(
 ) -> Grid<T> {
   plan = Transpose.new(columns.shape, distance)
   padded<T>(plan.shape_of(columns.shape, distance), _ => 0, layout, (_, frame, edit slots) => {
+    if slots.is_empty() { return }
     number = band_of(frame.top)
     target = Band.rectangle(number, frame.top, frame.bottom, frame.left, frame.right)
     plan.fill_band(columns.shape, columns.values, distance, number, target, edit slots)
   })
-}
-
-// The rectangle of slots that a strip holds.
-data Frame { left: Int, right: Int, top: Int, bottom: Int }
-
-fn Frame.size(self) -> Int { (@bottom - @top) * (@right - @left) }
-
-fn Frame.index_of(self, column: Int, row: Int) -> Int {
-  (row - @top) * (@right - @left) + (column - @left)
 }
 
 // Makes a strip for each of a shape's bands, and calls fill on all cores to write their values.
@@ -114,17 +124,22 @@ inline fn padded<T: Plain + Addable>(
     :slanted_rows | :slanted_columns => (first_column, shape.top)
   }
 
-  frames = List.filled_by(shape.bands.size, index => {
+  var strips = List.filled_by(shape.bands.size, index => {
     first = shape.first_row(index)
-    Frame { left, right, top: max(first, top), bottom: min(first + side, shape.bottom) }
-  })
+    (start, end) = shape.columns(first, first + side, distance) else (left, left)
+    frame = Frame {
+      left: start,
+      right: end,
+      top: max(first, top),
+      bottom: min(first + side, shape.bottom),
+    }
 
-  var strips = frames.map(frame => {
-    Strip { values: with_room<T>(frame.size()), marks: with_room<Word>(frame.size() / side + 2) }
+    size = frame.size()
+    Strip { frame, values: with_room<T>(size), marks: with_room<Word>(size / side + 2) }
   })
 
   strips.parallel_each((index, edit strip) => {
-    (frame, band) = (frames[index], shape.bands[index])
+    (frame, band) = (strip.frame, shape.bands[index])
     strip.marks.grow_by(frame.size() / side + 2, 0)
     for row in frame.top..frame.bottom {
       for span in band.row(lane_of(row)) {
