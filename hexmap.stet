@@ -99,10 +99,8 @@ pub fn HexMap.get(self, cell: Hex) -> T? {
 
 // Lists the cells that have values: row by row for pointy tops, and column by column for flat tops.
 pub fn HexMap.entries(self) -> List<(Hex, T)> {
-  var entries = List<(Hex, T)>()
-  entries.reserve(@cell_count())
-  @rows.each((q, r, value) => entries.push((stored(@orientation, Hex { q, r }), value)))
-  entries
+  blank: (Hex, T) = (Hex { q: 0, r: 0 }, 0)
+  @rows.list(blank, (q, r, value) => (stored(@orientation, Hex { q, r }), value))
 }
 
 // Writes the map as a rectangle, in any layout that has its orientation.

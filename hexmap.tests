@@ -36,6 +36,12 @@ test "each value is read into its slot's cell" (sample: Sample, source: Layout) 
   }
 }
 
+test "entries are listed line by line" (sample: Sample, source: Layout) {
+  expect sample.map(source).entries().is_sorted_by(((cell, _)) => {
+    if source.orientation == :pointy_top { (cell.r, cell.q) } else { (cell.q, cell.r) }
+  })
+}
+
 test "plain values read the same as cells that are all present" (sample: Sample, source: Layout) {
   full = Sample { ..sample, outline: :full }
   values = full.cells().filter_map(cell => cell)
