@@ -44,7 +44,10 @@ pub fn Grid.get(self, column: Int, row: Int) -> T? {
   strip = @strips[band_of(row) - band_of(@top)]
   if not (strip.frame.left <= column < strip.frame.right) { return none }
   index = strip.frame.index_of(column, row)
-  if is_marked(strip.marks, index) { strip.values[index] } else { none }
+
+  // Loading the value first spares a branch, which holes would make hard to predict.
+  value = strip.values[index]
+  if is_marked(strip.marks, index) { value } else { none }
 }
 
 // Lists the rectangle row by row, with none for each absent cell.
