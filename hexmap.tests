@@ -228,6 +228,35 @@ test "a shear that goes too far names the end of a run of cells, and never a hol
   expect map.sheared(hex.max_distance - room) fails TooFar { cell: Hex { q: column, r: 1 } }
 }
 
+test "a map at the edge of the coordinates can still be turned, mirrored and cut" {
+  cells = List<Int?>.filled_by(80, i => if i < 40 or i == 50 { none } else { i })
+  map = HexMap.from_cells(:slanted_rows, 40, 2, cells).sheared(hex.max_distance - 40)
+  (model, turns) = (Map.of_pairs(map.entries()), each(0..6))
+  check_matches(map.turned(turns), moved(model, cell => cell.turned(turns)))
+  check_matches(
+    map.mirrored(:east_west),
+    moved(model, cell => cell.mirrored(:east_west, :pointy_top)),
+  )
+  corner = Hex { q: hex.max_distance - 1, r: 1 }.turned(turns)
+  expect map.turned(turns).neighborhoods_turned([corner], 1, [0]).cells.filter_map(cell => cell)
+    == [79, 78]
+}
+
+test "a grid has empty bands where its map does" {
+  (layout, is_tall) = (each(Layout.all), each(true, false))
+  cells = List<Int?>.filled_by(200, i => if i is 1 | 198 { i } else { none })
+  (width, height) = if is_tall { (2, 100) } else { (100, 2) }
+  map = HexMap.from_cells(layout, width, height, cells)
+  check_grid(map, Map.of_pairs(map.entries()), layout)
+}
+
+test "a long, thin diagonal makes a grid without filling its rectangle" {
+  strip = HexMap.from_values(:odd_rows, 20_000, 1, List<Int>.filled_by(20_000, i => i))
+  written = strip.turned(2).to_grid(:slanted_rows)
+  expect (written.width, written.height) == (20_000, 20_000)
+  expect written.get(-19_999, 19_999) == 19_999 and written.get(-19_999, 19_998) is none
+}
+
 test "a long, thin map stays small when it's turned" {
   strip = HexMap.from_values(:odd_rows, 20_000, 1, List<Int>.filled_by(20_000, i => i))
   turned = strip.turned(each(0..6))

@@ -1,5 +1,6 @@
 // Runs maps of two million cells, which are enough to be shared among real threads.
 import hexmap { Bearing, Hex, HexMap, Layout }
+import random
 
 fn check(holds: Bool, rule: Str) {
   if not holds { panic("broken: {rule}") }
@@ -48,7 +49,60 @@ fn check_map(source: Layout, width: Int, height: Int) {
   }
 }
 
+// The city of bench/week.stet. Every answer is compared with looking a slot up in the source.
+fn check_city(source: Layout) {
+  side = 1000
+  var rng = random.new(1)
+  cells = List<Int?>.filled_by(side * side, i => {
+    from_middle = (2 * (i % side) + 1 - side).pow(2) + (2 * (i / side) + 1 - side).pow(2)
+    if from_middle <= side * side and rng.below(100) > 0 { i } else { none }
+  })
+
+  city = HexMap.from_cells(source, side, side, cells)
+  check(city.cell_count() == cells.count(cell => cell is not none), "no cell is lost")
+
+  slanted: Layout = if city.orientation == :pointy_top { :slanted_rows } else { :slanted_columns }
+  grid = city.to_grid(slanted)
+  for i, found in grid.cells() {
+    cell = Hex { q: grid.left + i % grid.width, r: grid.top + i / grid.width }
+    check(found == look_up(source, side, cells, cell), "a grid has each cell in its slot")
+  }
+
+  for turns in 0..6 {
+    entries = city.turned(turns).mirrored(:east_west).entries()
+    check(entries.size == city.cell_count(), "a turn and a mirror lose no cell")
+    for (cell, value) in entries {
+      original = cell.mirrored(:east_west, city.orientation).turned(-turns)
+      check(value == look_up(source, side, cells, original), "each value moves with its cell")
+    }
+  }
+
+  stations = List.filled_by(20_000, _ => {
+    source.hex_at(rng.below(side), rng.below(side)) else panic("it's in range")
+  })
+
+  around = city.neighborhoods(stations, 5, stations[0], city.ring_start())
+  offsets = around.offsets()
+  for i, station in stations {
+    toward = Bearing.between(station, stations[0], city.orientation)
+    turn = toward.map(bearing => bearing.turn_toward(city.ring_start())) else 0
+    check(around.turns[i] == turn, "a station takes the closest turn")
+    for position, offset in offsets {
+      step = offset.turned(-turn)
+      expected = look_up(source, side, cells, Hex { q: station.q + step.q, r: station.r + step.r })
+      check(around.list(i)[position] == expected, "a list has its station's cells")
+    }
+  }
+}
+
+fn look_up(source: Layout, side: Int, cells: [Int?], cell: Hex) -> Int? {
+  slot = source.slot_of(cell)
+  if not (0 <= slot.column < side and 0 <= slot.row < side) { return none }
+  cells[slot.row * side + slot.column]
+}
+
 fn main() {
+  for source in Layout.all { check_city(source) }
   check_map(:odd_rows, 1500, 1401)
   check_map(:even_columns, 1401, 1500)
 
