@@ -1,5 +1,4 @@
 // Compass bearings, and the choice of a turn between two of them.
-import arrays
 import ./hex { Hex, Orientation, Turn }
 
 // Bearings are whole billionths of a degree, so that a tie is a tie however it was computed. In
@@ -99,7 +98,7 @@ pub fn aligning_turns(
     == stations.map(station => aligning_turn(station, downtown, facing, orientation))
 
   first_line = facing.billionths + sixth / 2 - q_axis(orientation)
-  [a, b, c] = arrays.map([0, 1, 2], line => sine(first_line - line * sixth))
+  (a, b, c) = (sine(first_line), sine(first_line - sixth), sine(first_line - 2 * sixth))
   var turns = List<Turn>.filled(stations.size, 0)
   turns.parallel_chunks(stations_per_batch, (first, edit batch) => {
     for i, station in stations[first..][..batch.size] {

@@ -1,6 +1,5 @@
 // The quick way to list a small neighborhood that lies within a map's spans. Its rows are copied
 // side by side with vectors, and the list is then written from that copy, in order.
-import hint
 import ./hex { Hex }
 import ./marks { Word, each_lane, lanes, side, word_at }
 import ./rows { Rows }
@@ -45,7 +44,6 @@ pub fn scratch_index(offset: Hex, radius: SmallRadius) -> ScratchIndex {
 pub fn Patch.find(edit self, map: Rows<T>, center: Hex) {
   from map
 
-  hint.no_inline()
   @is_found = false
   (radius, width, top) = (@radius, stride(@radius), center.r - @radius)
   if not (map.shape.has_row(top) and map.shape.has_row(center.r + radius)) { return }
