@@ -1,8 +1,8 @@
 // A map written out as a rectangular array.
 import ./layout { Layout }
-import ./marks { Word, copy_marks, each_lane, is_marked, lanes, side, word_at }
+import ./marks { Word, copy_marks, each_lane, is_marked, lane_of, lanes, side, word_at }
 import ./rows { Rows, with_room }
-import ./shape { Band, Shape, band_of, lane_of }
+import ./shape { Band, Shape, band_of }
 import ./transpose { Transpose }
 
 // A core lists about this many cells at a time.

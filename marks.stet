@@ -6,6 +6,11 @@ pub const side = 32
 pub type Word = u32
 pub type Lane = Int where 0 <= it < side
 
+// The word that a bit is in, and its lane there. These round down, even for a negative bit.
+pub fn word_of(bit: Int) -> Int { bit >> 5 }
+
+pub fn lane_of(bit: Int) -> Lane { bit & (side - 1) }
+
 // A word in which the bits start..end are set.
 pub inline fn lanes(start: Int, end: Int) -> Word {
   require 0 <= start <= end <= side
@@ -15,33 +20,33 @@ pub inline fn lanes(start: Int, end: Int) -> Word {
 
 // The word that starts at any bit. There has to be a spare word after that bit's own.
 pub inline fn word_at(marks: [Word], bit: Int) -> Word {
-  pair = marks[bit >> 5..][..2]
-  Word.wrap((u64(pair[0]) | (u64(pair[1]) << side)) >> (bit & 31))
+  pair = marks[word_of(bit)..][..2]
+  Word.wrap((u64(pair[0]) | (u64(pair[1]) << side)) >> lane_of(bit))
 }
 
 pub inline fn is_marked(marks: [Word], bit: Int) -> Bool {
-  ((marks[bit >> 5] >> (bit & 31)) & 1) == 1
+  ((marks[word_of(bit)] >> lane_of(bit)) & 1) == 1
 }
 
 // Sets a word's bits, starting at any bit. There has to be a spare word after that bit's own.
 pub inline fn mark(edit marks: [Word], bit: Int, word: Word) {
-  edit pair = marks[bit >> 5..][..2]
-  both = u64(word) << (bit & 31)
+  edit pair = marks[word_of(bit)..][..2]
+  both = u64(word) << lane_of(bit)
   pair[0] |= Word.wrap(both)
   pair[1] |= Word.wrap(both >> side)
 }
 
 // Copies `count` bits to a place where they're all clear. Both lists need a spare word at the end.
 pub inline fn copy_marks(from: [Word], start: Int, edit to: [Word], at: Int, count: Int) {
-  head = min(-at & 31, count)
-  (whole, tail) = ((count - head) >> 5, (count - head) & 31)
+  head = min(lane_of(-at), count)
+  (whole, tail) = (word_of(count - head), lane_of(count - head))
   mark(edit to, at, word_at(from, start) & lanes(0, head))
 
-  source = from[(start + head) >> 5..][..whole + 1]
-  edit target = to[(at + head) >> 5..][..whole]
-  shift = (start + head) & 31
+  source = from[word_of(start + head)..][..whole + 1]
+  edit target = to[word_of(at + head)..][..whole]
+  shift = lane_of(start + head)
   for i in 0..whole {
-    target[i] = (source[i] >> shift) | (source[i + 1] <<% 1 <<% (31 - shift))
+    target[i] = (source[i] >> shift) | (source[i + 1] <<% 1 <<% (side - 1 - shift))
   }
 
   if tail > 0 {

@@ -1,10 +1,9 @@
 // Cuts hexagons of cells out of a map, and lists each in the same order once it has been turned.
 import ./bearing { Bearing }
 import ./hex { Hex, Orientation, Turn, stored }
-import ./marks { each_lane, lanes, side, word_at }
+import ./marks { each_lane, lane_of, lanes, side, word_at }
 import ./patch { Patch, ScratchIndex }
 import ./rows { Rows }
-import ./shape { lane_of }
 
 // A core takes about this many cells of the lists at a time.
 const cells_per_batch = 8192

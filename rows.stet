@@ -1,8 +1,8 @@
 // Values in rows with any outline. Nothing here knows that the cells are hexagons.
 import parallel
-import ./marks { each_lane, side }
+import ./marks { each_lane, lane_of, side }
 import ./recipe { Recipe, RowMove }
-import ./shape { Band, Shape, band_of, lane_of }
+import ./shape { Band, Shape, band_of }
 import ./transpose { Transpose }
 
 // There's a list of values for each of the shape's bands. A hole holds a zero that's never given

@@ -5,7 +5,7 @@
 // a map stays about the same size however it's turned, where a padded rectangle would grow with the
 // square of a thin map's length.
 import parallel
-import ./marks { Lane, Word, copy_marks, is_marked, lanes, side, word_at }
+import ./marks { Lane, Word, copy_marks, is_marked, lane_of, lanes, side, word_at, word_of }
 
 // The cells start..end of one row, which are stored in its band from the index `at` on.
 pub data Span { start: Int, end: Int, at: Int }
@@ -33,15 +33,14 @@ pub data Window { present: Word = 0, stored: Word = 0, at: Int = 0 }
 // The rows top..bottom, of which the first and last have cells. Both are 0 if there are none.
 pub data Shape { top: Int = 0, bottom: Int = 0, cell_count: Int = 0, bands: List<Band> = [] }
 
-pub fn band_of(row: Int) -> Int { row >> 5 }
+// Rows are grouped in bands as bits are in words, so a row's place in its band is lane_of(row).
+pub fn band_of(row: Int) -> Int { word_of(row) }
 
-pub fn lane_of(row: Int) -> Lane { row & 31 }
-
-// Builds a band by calling add_row for each of its rows, which adds that row's cells.
-pub inline fn Band.of(add_row: fn(Lane, edit Band)) -> Band {
+// Builds a band by calling add_cells for each of its rows in turn.
+pub inline fn Band.of(add_cells: fn(Lane, edit Band)) -> Band {
   var band = Band {}
   for lane in 0..side {
-    add_row(lane, edit band)
+    add_cells(lane, edit band)
     band.row_starts[lane + 1] = band.spans.size
   }
 
@@ -61,7 +60,7 @@ pub fn Band.rectangle(number: Int, top: Int, bottom: Int, left: Int, right: Int)
 simd fn Band.add_span(edit self, start: Int, end: Int, from: [Word], bit: Int) {
   at = @size()
   @spans.push(Span { start, end, at })
-  @marks.grow_to(((at + (end - start) - 1) >> 5) + 2, 0)
+  @marks.grow_to(word_of(at + (end - start) - 1) + 2, 0)
   copy_marks(from, bit, edit @marks, at, end - start)
 }
 
@@ -203,8 +202,13 @@ pub fn Shape.moved(self, distance: pure fn(Int) -> Int, flips: Bool, reverses: B
       if reverses {
         for span in reverse from.row(lane_of(row)) {
           last = span.at + span.size() - 1
-          reverse_marks(from.marks[span.at >> 5..(last >> 5) + 1], edit backward)
-          band.add_span(1 - (span.end + step), 1 - (span.start + step), backward, ~last & 31)
+          reverse_marks(from.marks[word_of(span.at)..word_of(last) + 1], edit backward)
+          band.add_span(
+            1 - (span.end + step),
+            1 - (span.start + step),
+            backward,
+            side - 1 - lane_of(last),
+          )
         }
       } else {
         for span in from.row(lane_of(row)) {
