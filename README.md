@@ -63,27 +63,34 @@ A `Hex` has `turned`, `mirrored` and `sheared` too, so that stations can follow 
 A bearing is clockwise from north, as in `Bearing.from_degrees(90.0)`. Each ring starts at `map.ring_start()`, which is 330 degrees for pointy tops and 0 for flat ones. Pass that as `facing`, and each ring's first cell is the one toward downtown, so lists from both kinds of map line up. In a tie, downtown ends 30 degrees clockwise of `facing`. A station in downtown's own cell isn't turned.
 
 ## Speed
-A map stores only the cells that it has, as runs in each row. A shear only edits the runs, and a turn takes one pass over the values. Row shifts, reversals and transposes use vector instructions, and large jobs use every core.
+A map stores spans of cells in each row, with a bit to mark each hole. A shear only edits the spans, and a turn takes one pass over the values. Row shifts, reversals and transposes use vector instructions, and large jobs use every core.
 
-| On a 2000 by 2000 map of Ints, with four Xeon cores | Time |
+bench/week.stet times 168 hours of a city on four Xeon cores. The city is a disc in 1000 by 1000 slots, with Int counts and 1% holes. The whole run peaks at 48 MB, of which 9 are the source.
+
+| For each hour | Time |
 |-|-|
-| Staggered rows written as a slanted grid | 2 to 5 ms |
-| Staggered columns read, and written as a slanted grid | 12 to 19 ms |
-| A turn of 60 degrees | 3 ms, or 8 to 13 with 1% holes |
-| 100,000 neighborhoods of radius 3 | 9 to 13 ms |
+| Reading the source | 1.0 ms |
+| Writing it as a slanted grid | 0.6 ms |
+| Listing the grid's cells | 0.6 ms |
+| A turn of 60 degrees | 0.6 ms |
+| A mirror, or a turn of 180 degrees | 0.3 ms |
+| 20,000 neighborhoods of radius 5 | 2.1 ms |
 
-To measure yours, run `stet build bench/main.stet -o tmp/bench && tmp/bench 2000`. A map's memory grows with its cells and with the rows and columns that it spans. A `Grid` is a whole rectangle, so it's large for a long, thin map that lies on a diagonal.
+To measure yours, run `stet build bench/week.stet -o tmp/week && tmp/week 3`. bench/main.stet times each call on a square map whose side you give.
+
+A map's memory grows with its cells and with the rows and columns that it spans. A gap of up to 31 cells in a row is stored, so a sparse map can take up to 32 values' room for each cell. A `Grid` leaves out most of its empty margins, but `cells()` lists the whole rectangle, which is large for a long, thin map that lies on a diagonal.
 
 ## What's proved
 These hold for every cell and bearing (proved.stet and bearing.stet).
 - Turning or mirroring two cells keeps their distance, so neighbors stay neighbors. Six turns or two mirrors restore a cell, and if a shear by a 32-bit number of steps stays in range, the opposite shear undoes it.
 - Each layout pairs cells and slots one to one, and two cells are neighbors exactly when their slots touch as that layout is drawn.
 - The sequence of shears, reversals and transposes that's chosen for each turn or mirror takes every cell to the right place.
-- Given downtown's bearing, no turn brings it closer to the requested bearing than the chosen one, and a tie always ends on the clockwise side.
+- Given downtown's bearing, no turn brings it closer to the requested bearing than the one that `turn_toward` chooses, and a tie always ends on the clockwise side.
 
 ## What's only tested
-- The code that moves a map's values: reading, writing, shearing, turning and mirroring. So for whole maps, it's tested and not proved that neighbors stay neighbors and six turns restore every integer. Generated maps with holes are compared with a plain Map, and test/large.stet runs two million cells.
+- The code that moves a map's values: reading, writing, shearing, turning and mirroring. So for whole maps, it's tested and not proved that neighbors stay neighbors and six turns restore every integer. Generated maps with holes are compared with a plain Map, and test/large.stet runs two million cells, and compares the benchmark's city with its source.
 - The contents of the neighborhood lists, and that cells beyond the map are absent.
+- That `neighborhoods` takes the turn that `turn_toward` would. It only works out a bearing for a station that's near a tie, and has a shortcut for the rest.
 - Working out a bearing from two cells or from degrees, and which way is clockwise or east. Those are compared with plane geometry.
 
 Indexes and arithmetic in the code that moves values are checked at run time.
