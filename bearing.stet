@@ -7,9 +7,10 @@ const degree = 1_000_000_000
 const full_circle = 360 * degree
 const sixth = 60 * degree
 
-// Within this many radians of a tie, a bearing's rounding may decide the turn. It's about 100 times
-// the most that rounding moves one.
-const near_tie = 1e-9
+// The directions between two axes are cut into slices, whose edges are worked out in advance. A
+// slice is quicker to find than an angle, and it's enough to choose most stations' turns.
+const slice_count = 256
+const slice_edges = List<Angle>.filled_by(slice_count + 1, i => angle(slice_count - i, i))
 
 // A core chooses this many stations' turns at a time.
 const stations_per_batch = 2048
@@ -18,6 +19,9 @@ const stations_per_batch = 2048
 pub type Bearing { billionths: Int } where 0 <= billionths < full_circle
 
 pub Bearing is Equal
+
+// How far clockwise of an axis a direction is, up to the next axis.
+type Angle = Int where 0 <= it <= sixth
 
 // Any finite number of degrees will do, so -90 is west. Returns none for a NaN or an infinity.
 pub fn Bearing.from_degrees(degrees: F64) -> Bearing? {
@@ -28,44 +32,60 @@ pub fn Bearing.from_degrees(degrees: F64) -> Bearing? {
 // This is at least 0, and less than 360.
 pub fn Bearing.degrees(self) -> F64 { F64(@billionths) / F64(degree) }
 
+// Takes an angle within one circle.
 fn to_billionths(degrees: F64) -> Int {
-  (degrees * F64(degree)).round().to_int() else panic("an angle within one circle fits in an Int")
+  (degrees * F64(degree)).round().to_int_clamped(0, full_circle)
 }
 
 // The bearing from one cell's center to another's, or none if they're the same cell.
 pub fn Bearing.between(from: Hex, to: Hex, orientation: Orientation) -> Bearing? {
   claim (result is none) == (from == to)
 
-  // The offset is turned back into the sixth that follows the q axis before any float is used. So
-  // turning a map changes each bearing by exactly 60 degrees, and rounding can't tip a choice.
+  if from == to { return none }
+  offset = Offset.between(from, to)
+
+  // No proof can see into an arctangent, so the clamp says that it's within its slice.
+  (low, high) = offset.slice()
+  past_axis = offset.sixths * sixth + Int(angle(offset.along, offset.across)).clamp(low, high)
+  Bearing { billionths: (q_axis(orientation) + past_axis).floor_mod(full_circle) }
+}
+
+// An offset that has been turned back into the sixth that follows the q axis, before any float is
+// used. So turning a map changes each bearing by exactly 60 degrees, and rounding can't tip a
+// choice.
+data Offset { sixths: Turn, along: Int, across: Int }
+
+inline fn Offset.between(from: Hex, to: Hex) -> Offset {
   (q, r) = (to.q - from.q, to.r - from.r)
-  (sixths, along, across) = if q > 0 and r >= 0 {
-    (0, q, r)
-  } else if q <= 0 and q + r > 0 {
-    (1, q + r, -q)
-  } else if r > 0 and q + r <= 0 {
-    (2, r, -q - r)
-  } else if q < 0 and r <= 0 {
-    (3, -q, -r)
-  } else if q >= 0 and q + r < 0 {
-    (4, -q - r, q)
-  } else if r < 0 and q + r >= 0 {
-    (5, -r, q + r)
+
+  // The second three sixths are the first three, reversed.
+  is_behind = r < Int(q < 0)
+  (x, y) = if is_behind { (-q, -r) } else { (q, r) }
+  (sixths, along, across) = if x > 0 {
+    (0, x, y)
+  } else if x + y > 0 {
+    (1, x + y, -x)
   } else {
-    return none
+    (2, y, -x - y)
   }
 
-  past_axis = sixths * sixth + angle(along, across)
-  Bearing { billionths: (q_axis(orientation) + past_axis).floor_mod(full_circle) }
+  Offset { sixths: sixths + 3 * Int(is_behind), along, across }
+}
+
+// The edges of the slice that an offset is in.
+inline fn Offset.slice(self) -> (Angle, Angle) {
+  share = F64(@across) / F64(@along + @across)
+  index = (share * F64(slice_count)).to_int_clamped(0, slice_count - 1)
+  (slice_edges[index], slice_edges[index + 1])
 }
 
 fn q_axis(orientation: Orientation) -> Int {
   if orientation == :pointy_top { 90 * degree } else { 120 * degree }
 }
 
-// How far clockwise of the q axis an offset is.
-fn angle(q: Int, r: Int) -> Int {
-  to_billionths((F64(r) * F64(3.0).sqrt()).atan2(2.0 * F64(q) + F64(r)).to_degrees())
+// How far clockwise of the q axis an offset is, if it's in the sixth that follows that axis.
+fn angle(q: Int, r: Int) -> Angle {
+  min(to_billionths((F64(r) * F64(3.0).sqrt()).atan2(2.0 * F64(q) + F64(r)).to_degrees()), sixth)
 }
 
 // The turn that brings this bearing closest to the wanted one. If two are equally close, it's the
@@ -79,47 +99,62 @@ pub fn Bearing.turn_toward(self, wanted: Bearing) -> Turn {
 }
 
 // The turn about a station that brings downtown closest to the bearing `facing`.
-fn aligning_turn(station: Hex, downtown: Hex, facing: Bearing, orientation: Orientation) -> Turn {
+pub fn aligning_turn(
+  station: Hex,
+  downtown: Hex,
+  facing: Bearing,
+  orientation: Orientation,
+) -> Turn {
   // From inside downtown's cell, no turn is any closer than another.
   toward = Bearing.between(station, downtown, orientation) else return 0
   toward.turn_toward(facing)
 }
 
-// Gives each station its aligning_turn, without an arctangent for most of them. Three lines through
-// a station part the directions that call for each turn, so it's enough to know which side of each
-// line downtown is on.
+// Gives each station its aligning_turn. Each sixth has one angle at which two turns tie, so it only
+// takes an arctangent if downtown is in the same slice as that.
 pub fn aligning_turns(
   stations: [Hex],
   downtown: Hex,
   facing: Bearing,
   orientation: Orientation,
 ) -> List<Turn> {
-  tested claim result
-    == stations.map(station => aligning_turn(station, downtown, facing, orientation))
+  claim result.size == stations.size
+  claim every i, station in stations {
+    result[i] == aligning_turn(station, downtown, facing, orientation)
+  }
 
-  first_line = facing.billionths + sixth / 2 - q_axis(orientation)
-  (a, b, c) = (sine(first_line), sine(first_line - sixth), sine(first_line - 2 * sixth))
   var turns = List<Turn>.filled(stations.size, 0)
   turns.parallel_chunks(stations_per_batch, (first, edit batch) => {
     for i, station in stations[first..][..batch.size] {
-      (q, r) = (F64(downtown.q - station.q), F64(downtown.r - station.r))
-
-      // Downtown's distance from each line, which is negative on its clockwise side.
-      (x, y, z) = (q * a + r * b, q * b + r * c, q * c - r * a)
-      margin = near_tie * (q.abs() + r.abs())
-      batch[i] = if x.abs() > margin and y.abs() > margin and z.abs() > margin {
-        passed = Int(y > 0.0) + Int(z > 0.0)
-        passed + Int(x < 0.0) * (5 - 2 * passed)
-      } else {
-        aligning_turn(station, downtown, facing, orientation)
+      invariant every k in 0..i {
+        batch[k] == aligning_turn(stations[first + k], downtown, facing, orientation)
       }
+
+      batch[i] = quick_turn(station, downtown, facing, orientation)
     }
   })
 
   turns
 }
 
-fn sine(billionths: Int) -> F64 { (F64(billionths) / F64(degree)).to_radians().sin() }
+inline fn quick_turn(
+  station: Hex,
+  downtown: Hex,
+  facing: Bearing,
+  orientation: Orientation,
+) -> Turn {
+  claim result == aligning_turn(station, downtown, facing, orientation)
+
+  first_tie = facing.billionths + sixth / 2 - q_axis(orientation)
+  (turns, tie) = (first_tie.floor_div(sixth), first_tie.floor_mod(sixth))
+  offset = Offset.between(station, downtown)
+  (low, high) = offset.slice()
+  if station == downtown or (low > tie) != (high > tie) {
+    return aligning_turn(station, downtown, facing, orientation)
+  }
+
+  (turns - offset.sixths - Int(low > tie)).floor_mod(6)
+}
 
 // How far clockwise of the wanted bearing this one ends after some turns, going the short way
 // round.
@@ -133,4 +168,12 @@ pub proof fn the_choice_ignores_how_a_map_was_turned(a: Bearing, b: Bearing, wan
   require (a.billionths - b.billionths) % sixth == 0
 
   claim a.miss(a.turn_toward(wanted), wanted) == b.miss(b.turn_toward(wanted), wanted)
+}
+
+// Turning a map adds exactly 60 degrees to each bearing on it.
+pub proof fn a_bearing_turns_with_its_map(from: Hex, to: Hex, orientation: Orientation) {
+  claim if Bearing.between(from, to, orientation) is some(before) {
+    Bearing.between(from.turned(1), to.turned(1), orientation) is some(after)
+      and after.billionths == (before.billionths + 60 * degree) % (360 * degree)
+  }
 }

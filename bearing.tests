@@ -52,6 +52,19 @@ test "a turn adds exactly 60 degrees to a bearing" (from: Hex, to: Hex, orientat
   expect after?.billionths == before.map(toward => (toward.billionths + sixth) % full_circle)
 }
 
+test "a slice's edges don't move a bearing that's on one or beside it" {
+  for scale in [1, 3, 1_000_003, (1 << 40) + 1, (1 << 52) - 1] {
+    for edge in 0..slice_count {
+      for nudge in [0, 1, -1] {
+        (q, r) = ((slice_count - edge) * scale - nudge, edge * scale + nudge)
+        if q <= 0 or r < 0 { continue }
+        found = Bearing.between(origin, Hex { q, r }, :pointy_top)
+        expect found?.billionths == 90 * degree + angle(q, r)
+      }
+    }
+  }
+}
+
 fn check_shortcut(stations: [Hex], downtown: Hex, facing: Bearing, orientation: Orientation) {
   expect aligning_turns(stations, downtown, facing, orientation)
     == stations.map(station => aligning_turn(station, downtown, facing, orientation))
