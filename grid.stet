@@ -1,8 +1,10 @@
 // A map written out as a rectangular array.
+import ./band { Band }
 import ./layout { Layout }
 import ./marks { Word, copy_marks, each_lane, is_marked, lane_of, lanes, side, word_at }
 import ./rows { Rows, with_room }
-import ./shape { Band, Shape, band_of }
+import ./shape { Shape, band_of }
+import ./slide { Slide, no_slide }
 import ./transpose { Transpose }
 
 // A core lists about this many cells at a time.
@@ -81,17 +83,13 @@ fn Strip.list(self, row: Int, edit cells: [T?]) {
   }
 }
 
-// Writes a map's rows as the grid's rows. The distances take each row's cells to their slots.
-pub fn of_rows<T: Plain + Addable>(
-  rows: Rows<T>,
-  distance: pure fn(Int) -> Int,
-  layout: Layout,
-) -> Grid<T> {
-  padded<T>(rows.shape, distance, layout, (index, frame, edit slots) => {
+// Writes a map's rows as the grid's rows. The slide takes each row's cells to their slots.
+pub fn of_rows<T: Plain + Addable>(rows: Rows<T>, slide: Slide, layout: Layout) -> Grid<T> {
+  padded<T>(rows.shape, slide, layout, (index, frame, edit slots) => {
     (band, values) = (rows.shape.bands[index], rows.values[index])
     for row in frame.top..frame.bottom {
       for span in band.row(lane_of(row)) {
-        at = frame.index_of(span.start + distance(row), row)
+        at = frame.index_of(span.start + slide.of_row(row), row)
         shift_row(values[span.at..][..span.size()], edit slots[at..][..span.size()])
       }
     }
@@ -99,28 +97,24 @@ pub fn of_rows<T: Plain + Addable>(
 }
 
 // The same, but they become the grid's columns.
-pub fn of_columns<T: Plain + Addable>(
-  columns: Rows<T>,
-  distance: pure fn(Int) -> Int,
-  layout: Layout,
-) -> Grid<T> {
-  plan = Transpose.new(columns.shape, distance)
-  padded<T>(plan.shape_of(columns.shape, distance), _ => 0, layout, (_, frame, edit slots) => {
+pub fn of_columns<T: Plain + Addable>(columns: Rows<T>, slide: Slide, layout: Layout) -> Grid<T> {
+  plan = Transpose.new(columns.shape, slide)
+  padded<T>(plan.shape_of(columns.shape, slide), no_slide, layout, (_, frame, edit slots) => {
     if slots.is_empty() { return }
     number = band_of(frame.top)
     target = Band.rectangle(number, frame.top, frame.bottom, frame.left, frame.right)
-    plan.fill_band(columns.shape, columns.values, distance, number, target, edit slots)
+    plan.fill_band(columns.shape, columns.values, slide, number, target, edit slots)
   })
 }
 
 // Makes a strip for each of a shape's bands, and calls fill on all cores to write their values.
 inline fn padded<T: Plain + Addable>(
   shape: Shape,
-  distance: pure fn(Int) -> Int,
+  slide: Slide,
   layout: Layout,
   fill: pure fn(Int, Frame, edit [T]),
 ) -> Grid<T> {
-  (first_column, right) = shape.columns(shape.top, shape.bottom, distance) else (0, 0)
+  (first_column, right) = shape.columns(shape.top, shape.bottom, slide) else (0, 0)
   (left, top) = match layout {
     :odd_rows | :even_rows => (first_column, shape.top - shape.top.floor_mod(2))
     :odd_columns | :even_columns => (first_column - first_column.floor_mod(2), shape.top)
@@ -129,7 +123,7 @@ inline fn padded<T: Plain + Addable>(
 
   var strips = List.filled_by(shape.bands.size, index => {
     first = shape.first_row(index)
-    (start, end) = shape.columns(first, first + side, distance) else (left, left)
+    (start, end) = shape.columns(first, first + side, slide) else (left, left)
     frame = Frame {
       left: start,
       right: end,
@@ -146,7 +140,7 @@ inline fn padded<T: Plain + Addable>(
     strip.marks.grow_by(frame.size() / side + 2, 0)
     for row in frame.top..frame.bottom {
       for span in band.row(lane_of(row)) {
-        at = frame.index_of(span.start + distance(row), row)
+        at = frame.index_of(span.start + slide.of_row(row), row)
         copy_marks(band.marks, span.at, edit strip.marks, at, span.size())
       }
     }

@@ -2,15 +2,16 @@
 
 pub module
 
+import ./band { Span }
 import ./bearing
 import ./grid
 import ./hex { stored }
-import ./layout { shift }
+import ./layout
 import ./neighborhood
 import ./reading
 import ./recipe { mirror_recipe, turn_recipe }
 import ./rows { Rows }
-import ./shape { Span }
+import ./slide { no_slide }
 
 pub type Bearing = bearing.Bearing
 pub type Grid<T: Plain + Addable> = grid.Grid<T>
@@ -64,7 +65,7 @@ pub fn HexMap.from_values(
   check_size(width, height, values.size)
   if values.is_empty() { return slanted(source, Rows<T>.empty()) }
   slots = reading.all_values(width, height, values)
-  slanted(source, if source.orientation == :flat_top { slots.transposed(_ => 0) } else { slots })
+  slanted(source, if source.orientation == :flat_top { slots.transposed(no_slide) } else { slots })
 }
 
 // Reads a rectangle, listed row by row, in which none marks a cell that isn't on the map.
@@ -85,7 +86,7 @@ fn check_size(width: Int, height: Int, cell_count: Int) fails WrongSize {
 }
 
 fn slanted<T: Plain + Addable>(source: Layout, take lines: Rows<T>) -> HexMap<T> {
-  HexMap { orientation: source.orientation, rows: lines.shifted(line => -shift(source, line)) }
+  HexMap { orientation: source.orientation, rows: lines.shifted(:from_slots(source)) }
 }
 
 // The number of cells that have values.
@@ -107,8 +108,8 @@ pub fn HexMap.entries(self) -> List<(Hex, T)> {
 pub fn HexMap.to_grid(self, target: Layout) -> Grid<T> fails WrongOrientation {
   if target.orientation != @orientation { fail WrongOrientation { layout: target } }
   match @orientation {
-    :pointy_top => grid.of_rows(@rows, row => shift(target, row), target)
-    :flat_top => grid.of_columns(@rows, column => shift(target, column), target)
+    :pointy_top => grid.of_rows(@rows, :to_slots(target), target)
+    :flat_top => grid.of_columns(@rows, :to_slots(target), target)
   }
 }
 
@@ -116,7 +117,7 @@ pub fn HexMap.to_grid(self, target: Layout) -> Grid<T> fails WrongOrientation {
 // ones, that turns the picture 30 degrees clockwise, and the other way turns it back.
 pub fn HexMap.with_orientation(self, orientation: Orientation) -> HexMap<T> {
   if orientation == @orientation { return self }
-  HexMap { orientation, rows: @rows.transposed(_ => 0) }
+  HexMap { orientation, rows: @rows.transposed(no_slide) }
 }
 
 // Turns the map clockwise about (0, 0), by 60 degrees for each turn. A negative count goes the
@@ -144,7 +145,7 @@ pub fn HexMap.sheared(self, steps: Int) -> HexMap<T> fails TooFar {
     }
   }
 
-  HexMap { orientation: @orientation, rows: @rows.shifted(row => steps * row) }
+  HexMap { orientation: @orientation, rows: @rows.shifted(:shear(steps)) }
 }
 
 fn HexMap.can_shear(self, column: Int, row: Int, steps: Int) -> Bool {

@@ -1,9 +1,9 @@
 // The quick way to list a small neighborhood that lies within a map's spans. Its rows are copied
 // side by side with vectors, and the list is then written from that copy, in order.
+import ./band { Band }
 import ./hex { Hex }
 import ./marks { Word, each_lane, lane_of, lanes, side, word_at }
 import ./rows { Rows }
-import ./shape { Band }
 
 // Up to this radius, the marks for a row fit in a word.
 pub const max_radius = side / 2 - 1

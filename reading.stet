@@ -1,7 +1,9 @@
 // Reads a rectangle that's listed row by row.
+import ./band { Band }
 import ./marks { Word, each_lane, side }
 import ./rows { Rows }
-import ./shape { Band, Shape }
+import ./shape { Shape }
+import ./slide { no_slide }
 
 // On the way down a rectangle, its cells are prefetched this many rows before they're needed.
 const lookahead = 8
@@ -16,13 +18,19 @@ pub fn all_values<T: Plain + Addable>(width: Size, height: Size, values: [T]) ->
 // Takes the cells of a rectangle that have values.
 pub fn by_rows<T: Plain + Addable>(width: Size, height: Size, cells: [T?]) -> Rows<T> {
   present = Shape.of(0, height, number => {
-    var words = List<Word>.filled(width.ceil_div(side) + 1, 0)
-    Band.of((lane, edit band) => {
-      if number * side + lane >= height { return }
+    var band = Band {}, words = List<Word>.filled(width.ceil_div(side) + 1, 0)
+    for lane in 0..side {
+      if number * side + lane >= height {
+        band.start_row(lane)
+        continue
+      }
+
       line = cells.chunk(number * side + lane, width)
       for i in 0..words.size - 1 { words[i] = marks_of(line[i * side..]) }
-      band.add_row(0, words)
-    })
+      band.add_row(lane, 0, words)
+    }
+
+    band.counted()
   })
 
   Rows<T>.filled(present, (index, shape, edit list) => {
@@ -51,13 +59,13 @@ pub fn by_columns<T: Plain + Addable>(width: Size, height: Size, cells: [T?]) ->
       for x in 0..side { words[x * stride + top / side] = square[x] }
     }
 
-    Band.of((lane, edit band) => band.add_row(0, words.chunk(lane, stride)))
+    Band.of_words(0, words, stride, false)
   })
 
   Rows<T>.filled(present, (index, shape, edit list) => {
     (band, left) = (shape.bands[index], shape.first_row(index))
     list.grow_by(band.size(), 0)
-    (first, end) = shape.columns(left, left + side, _ => 0) else return
+    (first, end) = shape.columns(left, left + side, no_slide) else return
     for top in first..end by side {
       for lane in 0..side {
         prefetch_word(cells, (top + side + lane) * width + left)

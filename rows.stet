@@ -2,7 +2,8 @@
 import parallel
 import ./marks { each_lane, lane_of, side }
 import ./recipe { Recipe, RowMove }
-import ./shape { Band, Shape, band_of }
+import ./shape { Shape, band_of }
+import ./slide { Slide }
 import ./transpose { Transpose }
 
 // There's a list of values for each of the shape's bands. A hole holds a zero that's never given
@@ -61,24 +62,24 @@ pub inline fn Rows.list<T: Plain + Addable, U: Plain>(
   entries
 }
 
-pub fn Rows.shifted(take self, distance: fn(Int) -> Int) -> Rows<T> {
+pub fn Rows.shifted(take self, slide: Slide) -> Rows<T> {
   Rows { shape, values } = take self
-  Rows { shape: shape.shifted(distance), values }
+  Rows { shape: shape.shifted(slide), values }
 }
 
 // Shifts each row, and then swaps rows with columns. It may also reverse the order of the rows
 // before that, and of the new rows after it.
 pub fn Rows.transposed(
   self,
-  distance: pure fn(Int) -> Int,
+  slide: Slide,
   flips_before: Bool = false,
   flips_after: Bool = false,
 ) -> Rows<T> {
-  plan = Transpose.new(@shape, distance, flips_before, flips_after)
-  Rows<T>.filled(plan.shape_of(@shape, distance), (index, shape, edit list) => {
+  plan = Transpose.new(@shape, slide, flips_before, flips_after)
+  Rows<T>.filled(plan.shape_of(@shape, slide), (index, shape, edit list) => {
     band = shape.bands[index]
     list.grow_by(band.size(), 0)
-    plan.fill_band(@shape, @values, distance, band_of(shape.top) + index, band, edit list)
+    plan.fill_band(@shape, @values, slide, band_of(shape.top) + index, band, edit list)
   })
 }
 
@@ -89,13 +90,13 @@ pub fn Rows.rearranged(self, recipe: Recipe) -> Rows<T> {
     :transpose(before, after) => {
       // Shearing after a flip goes the other way.
       shear = if after.flips { -after.shear } else { after.shear }
-      @transposed(row => before.shear * row, before.flips, after.flips).shifted(row => shear * row)
+      @transposed(:shear(before.shear), before.flips, after.flips).shifted(:shear(shear))
     }
   }
 }
 
 fn Rows.moved(self, move: RowMove, reverses: Bool) -> Rows<T> {
-  moved = @shape.moved(row => move.shear * row, move.flips, reverses)
+  moved = @shape.moved(:shear(move.shear), move.flips, reverses)
   Rows<T>.filled(moved, (index, shape, edit list) => {
     for new_row in shape.first_row(index)..shape.first_row(index + 1) {
       row = if move.flips { -new_row } else { new_row }

@@ -3,8 +3,10 @@
 // The work is done in tiles. A tile is the square of cells that one band of the source gives to one
 // band of the result.
 import parallel
-import ./marks { Lane, Word, each_lane, side, word_at }
-import ./shape { Band, Shape, Span, Window, band_of }
+import ./band { Band, Span, Window, flipped }
+import ./marks { Word, each_lane, side, word_at }
+import ./shape { Shape, band_of }
+import ./slide { Slide, no_slide }
 
 // Values move in blocks of this side, which are transposed in vector registers.
 const block = 8
@@ -15,11 +17,11 @@ const block = 8
 data Core { left: Int, right: Int, origins: [Int; side] }
 
 // The rows are shifted first, and may be listed from last to first.
-inline fn Core.of(band: Band, flips: Bool, distance: fn(Lane) -> Int) -> Core {
+inline fn Core.of(band: Band, flips: Bool, top: Int, slide: Slide) -> Core {
   var core = Core { left: Int.min_value(), right: Int.max_value(), origins: [0; side] }
   for lane in 0..side {
     span = band.row(lane).first() else Span { start: 0, end: 0, at: 0 }
-    (start, end) = (span.start + distance(lane), span.end + distance(lane))
+    (start, end) = (span.start + slide.of_row(top + lane), span.end + slide.of_row(top + lane))
     (core.left, core.right) = (max(core.left, start), min(core.right, end))
     core.origins[flipped(lane, flips)] = span.at - start
   }
@@ -30,7 +32,7 @@ inline fn Core.of(band: Band, flips: Bool, distance: fn(Lane) -> Int) -> Core {
 fn Core.holds_tile(self, left: Int) -> Bool { @left <= left and left + side <= @right }
 
 // A plan to shift each row of a shape, and then take the cell (column, row) to (row, column). Its
-// methods have to be given the same shape and distances as `new`.
+// methods have to be given the same shape and slide as `new`.
 pub type Transpose {
   // Whether to reverse the order of the rows first, and that of the new rows afterward.
   flips_before: Bool,
@@ -47,13 +49,13 @@ pub type Transpose {
 
 pub fn Transpose.new(
   from: Shape,
-  distance: pure fn(Int) -> Int,
+  slide: Slide,
   flips_before: Bool = false,
   flips_after: Bool = false,
 ) -> Transpose {
   // The rows of the result that each band of the source reaches.
   extents = parallel.filled_by(from.bands.size, index => {
-    (left, right) = try from.columns(from.first_row(index), from.first_row(index + 1), distance)
+    (left, right) = try from.columns(from.first_row(index), from.first_row(index + 1), slide)
     some(if flips_after { (1 - right, 1 - left) } else { (left, right) })
   })
 
@@ -75,7 +77,7 @@ pub fn Transpose.new(
   }
 
   cores = parallel.filled_by(from.bands.size, index => {
-    Core.of(from.bands[index], flips_before, lane => distance(from.first_row(index) + lane))
+    Core.of(from.bands[index], flips_before, from.first_row(index), slide)
   })
 
   Transpose { flips_before, flips_after, top, bottom, reaches, cores }
@@ -86,28 +88,24 @@ fn first_line(band: Int, flips: Bool) -> Int {
   if flips { -band * side - (side - 1) } else { band * side }
 }
 
-fn flipped(lane: Lane, flips: Bool) -> Lane {
-  if flips { side - 1 - lane } else { lane }
-}
-
 // The cells that a band of the source has in a tile, in the order of the result's columns.
 inline fn Transpose.source_windows(
   self,
   from: Shape,
-  distance: fn(Int) -> Int,
+  slide: Slide,
   index: Int,
   number: Int,
 ) -> [Window; side] {
   (band, top, left) = (from.bands[index], from.first_row(index), first_line(number, @flips_after))
   var windows = [Window {}; side]
   for lane in 0..side {
-    windows[flipped(lane, @flips_before)] = band.window(lane, left - distance(top + lane))
+    windows[flipped(lane, @flips_before)] = band.window(lane, left - slide.of_row(top + lane))
   }
 
   windows
 }
 
-pub fn Transpose.shape_of(self, from: Shape, distance: pure fn(Int) -> Int) -> Shape {
+pub fn Transpose.shape_of(self, from: Shape, slide: Slide) -> Shape {
   Shape.of(@top, @bottom, number => {
     (first, end) = @reaches[number - band_of(@top)]
     if first >= end { return Band {} }
@@ -122,7 +120,7 @@ pub fn Transpose.shape_of(self, from: Shape, distance: pure fn(Int) -> Int) -> S
         bits = from.bands[index].marks[..]
         for y in 0..side { square[y] = word_at(bits, core.origins[y] + column) }
       } else {
-        windows = @source_windows(from, distance, index, number)
+        windows = @source_windows(from, slide, index, number)
         for y in 0..side { square[y] = windows[y].present }
       }
 
@@ -133,9 +131,7 @@ pub fn Transpose.shape_of(self, from: Shape, distance: pure fn(Int) -> Int) -> S
 
     leftmost = if @flips_before { end - 1 } else { first }
     left = first_line(band_of(from.top) + leftmost, @flips_before)
-    Band.of(
-      (lane, edit band) => band.add_row(left, words.chunk(flipped(lane, @flips_after), stride))
-    )
+    Band.of_words(left, words, stride, @flips_after)
   })
 }
 
@@ -144,13 +140,13 @@ pub fn Transpose.fill_band<T: Plain + Addable>(
   self,
   from: Shape,
   from_values: [List<T>],
-  distance: fn(Int) -> Int,
+  slide: Slide,
   number: Int,
   band: Band,
   edit values: [T],
 ) {
   (first, end) = @reaches[number - band_of(@top)]
-  (target, column) = (Core.of(band, @flips_after, _ => 0), first_line(number, @flips_after))
+  (target, column) = (Core.of(band, @flips_after, 0, no_slide), first_line(number, @flips_after))
   for index in first..end {
     (source, left) = (@cores[index], first_line(band_of(from.top) + index, @flips_before))
     later = min(index + 1, end - 1)
@@ -164,7 +160,7 @@ pub fn Transpose.fill_band<T: Plain + Addable>(
         targets[flipped(lane, @flips_after)] = band.window(lane, left)
       }
 
-      sources = @source_windows(from, distance, index, number)
+      sources = @source_windows(from, slide, index, number)
       move_ragged_tile(from_values[index], sources, edit values, targets, next)
     }
   }

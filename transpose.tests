@@ -4,7 +4,7 @@ import ./samples { Outline, Sample }
 fn check_transpose(width: Size, height: Size, cells: [Int?]) {
   plain = List.filled_by(cells.size, i => cells[(i % height) * width + i / height])
   expected = reading.by_rows(height, width, plain)
-  expect reading.by_rows(width, height, cells).transposed(_ => 0) == expected
+  expect reading.by_rows(width, height, cells).transposed(no_slide) == expected
   expect reading.by_columns(width, height, cells) == expected
 }
 
