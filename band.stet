@@ -4,7 +4,12 @@
 // cell that's present, so values can move in whole vectors. Nothing is stored beyond the spans, so
 // a map stays about the same size however it's turned, where a padded rectangle would grow with the
 // square of a thin map's length.
-import ./marks { Lane, Word, copy_marks, is_marked, lane_of, lanes, side, word_at, word_of }
+part band_rules, proofs/band
+
+import ./marks {
+  Lane, Word, copy_marks, has_lane, has_mark, is_gap, is_marked, is_run, lane_of, lanes, side,
+  word_at, word_of,
+}
 
 // The cells start..end of one row, which are stored in its band from the index `at` on.
 pub data Span { start: Int, end: Int, at: Int }
@@ -31,9 +36,42 @@ pub data Window { present: Word = 0, stored: Word = 0, at: Int = 0 }
 
 // One band of the rectangle that has the rows top..bottom and the columns left..right.
 pub fn Band.rectangle(number: Int, top: Int, bottom: Int, left: Int, right: Int) -> Band {
+  proved require left < right
+  claim result.is_valid()
+  claim every lane in 0..side {
+    every column: Int {
+      result.has(lane, column) == (top <= number * side + lane < bottom and left <= column < right)
+    }
+  }
+
+  claim result.is_rectangle(number, top, bottom, left, right)
+
   all = List.filled((right - left) / side + 2, Word.max_value())
+  prove every i in 0..right - left { has_mark(all, i) }
+  prove is_run(all, 0, right - left)
   var band = Band {}
+  proof empty_band(band)
   for lane in 0..side {
+    invariant band.is_built(lane)
+    invariant band.stored_size()
+      == max(min(bottom, number * side + lane) - max(top, number * side), 0) * (right - left)
+    invariant every y in 0..lane {
+      every column: Int {
+        band.has(y, column) == (top <= number * side + y < bottom and left <= column < right)
+      }
+    }
+
+    invariant every y in 0..lane {
+      every column: Int {
+        band.slot(y, column)
+          == if top <= number * side + y < bottom and left <= column < right {
+            (number * side + y - max(top, number * side)) * (right - left) + column - left
+          } else {
+            -1
+          }
+      }
+    }
+
     band.start_row(lane)
     if top <= number * side + lane < bottom { band.add_span(lane, left, right, all, 0) }
   }
@@ -43,8 +81,25 @@ pub fn Band.rectangle(number: Int, top: Int, bottom: Int, left: Int, right: Int)
 
 // Makes each row from `stride` words, as add_row does. They may be listed from last to first.
 pub fn Band.of_words(left: Int, words: [Word], stride: Int, flips: Bool) -> Band {
+  proved require stride > 0, words.size == side * stride
+  proved require every y in 0..side { words[y * stride + stride - 1] == 0 }
+  claim result.is_valid()
+  claim every lane in 0..side {
+    every column: Int {
+      result.has(lane, column) == has_mark(words.chunk(flipped(lane, flips), stride), column - left)
+    }
+  }
+
   var band = Band {}
+  proof empty_band(band)
   for lane in 0..side {
+    invariant band.is_built(lane)
+    invariant every y in 0..lane {
+      every column: Int {
+        band.has(y, column) == has_mark(words.chunk(flipped(y, flips), stride), column - left)
+      }
+    }
+
     band.add_row(lane, left, words.chunk(flipped(lane, flips), stride))
   }
 
@@ -56,42 +111,168 @@ pub fn flipped(lane: Lane, flips: Bool) -> Lane {
 }
 
 // To build a band, start each of its rows in turn and add that row's spans. Then call `counted`.
-pub inline fn Band.start_row(edit self, lane: Lane) { @row_starts[lane + 1] = @spans.size }
+pub inline fn Band.start_row(edit self, lane: Lane) {
+  proved require @is_built(lane)
+  claim @is_built(lane + 1) and @keeps_rows(old self, lane) and @is_fresh_row(lane)
+  claim @stored_size() == (old self).stored_size() and @row_at(lane) == @stored_size()
+
+  spec before = self
+  @row_starts[lane + 1] = @spans.size
+  proof started_row(before, self, lane)
+}
 
 pub fn Band.counted(take self) -> Band {
+  proved require @is_built(side)
+  claim result.is_valid() and result.keeps_rows(self, side)
+  claim result.stored_size() == @stored_size()
+
+  spec before = self
   @cell_count = @marks.sum(word => word.count_ones())
+  proof counted_band(before, self)
   self
 }
 
 // Adds the span start..end to the row that's being built. Its marks start at a bit of `from`.
 pub simd fn Band.add_span(edit self, lane: Lane, start: Int, end: Int, from: [Word], bit: Int) {
+  proved require @is_built(lane + 1), is_run(from, bit, bit + (end - start))
+  proved require @is_empty_row(lane) or @last_column() + side < start
+  claim @is_built(lane + 1) and @keeps_rows(old self, lane)
+  claim not @is_empty_row(lane) and @last_column() == end - 1
+  claim @stored_size() == (old self).stored_size() + (end - start)
+  claim every column: Int {
+    @slot(lane, column)
+      == if start <= column < end {
+        (old self).stored_size() + (column - start)
+      } else {
+        (old self).slot(lane, column)
+      }
+  }
+
+  claim every column: Int {
+    @has(lane, column)
+      == if start <= column < end {
+        has_mark(from, bit + (column - start))
+      } else {
+        (old self).has(lane, column)
+      }
+  }
+
+  spec before = self
+  proof unfold before.is_built(lane + 1)
   at = @size()
   @spans.push(Span { start, end, at })
   @row_starts[lane + 1] = @spans.size
   @marks.grow_to(word_of(at + (end - start) - 1) + 2, 0)
+  proof marks.padded_marks(before.marks, @marks)
   copy_marks(from, bit, edit @marks, at, end - start)
+  proof marks.copied_run(from, bit, @marks, at, end - start)
+  proof added_span(before, self, lane)
 }
 
 // Starts a row and adds all its cells. The first bit is for the column `left`, and the last word is
 // a spare one, with no cells.
 pub fn Band.add_row(edit self, lane: Lane, left: Int, words: [Word]) {
+  proved require @is_built(lane), words.last() == 0
+  claim @is_built(lane + 1) and @keeps_rows(old self, lane)
+  claim every column: Int { @has(lane, column) == has_mark(words, column - left) }
+
   @start_row(lane)
   var i = 0
   while i < words.size - 1 {
+    invariant 0 <= i < words.size and @is_built(lane + 1) and @keeps_rows(old self, lane)
+    invariant every column: Int {
+      @has(lane, column) == (column - left < i * side and has_mark(words, column - left))
+    }
+
+    invariant @is_empty_row(lane) or every bit in i * side..words.size * side {
+      if has_mark(words, bit) { @last_column() + side < left + bit }
+    }
+
+    proof marks.word_ends(words, i)
     if words[i] != 0 {
       start = i * side + words[i].trailing_zeros()
-      while words[i].leading_zeros() + words[i + 1].trailing_zeros() < side { i += 1 }
+      spec first = i
+      while words[i].leading_zeros() + words[i + 1].trailing_zeros() < side {
+        invariant first <= i < words.size - 1 and words[i] != 0
+        invariant is_run(words, start, (i + 1) * side - words[i].leading_zeros())
+
+        proof {
+          marks.word_ends(words, i)
+          marks.word_ends(words, i + 1)
+          marks.joined_runs(
+            words,
+            start,
+            (i + 1) * side - words[i].leading_zeros(),
+            (i + 1) * side + words[i + 1].trailing_zeros(),
+            (i + 2) * side - words[i + 1].leading_zeros(),
+          )
+        }
+
+        i += 1
+      }
+
+      proof marks.word_ends(words, i)
+      proof marks.word_ends(words, i + 1)
       end = (i + 1) * side - words[i].leading_zeros()
       @add_span(lane, left + start, left + end, words, start)
     }
 
     i += 1
   }
+
+  proof marks.word_ends(words, words.size - 1)
 }
 
 // Fills the row that's being built from a row of another band, and adds `step` to each column.
 pub inline fn Band.add_shifted(edit self, lane: Lane, from: Band, from_lane: Lane, step: Int) {
-  for span in from.row(from_lane) {
+  proved require @is_built(lane + 1), @is_fresh_row(lane), from.is_valid()
+  claim @is_built(lane + 1) and @keeps_rows(old self, lane)
+  claim @stored_size() == (old self).stored_size() + from.row_size(from_lane)
+  claim every column: Int { @has(lane, column) == from.has(from_lane, column - step) }
+  claim every column: Int {
+    slot = from.slot(from_lane, column - step)
+    @slot(lane, column)
+      == if slot < 0 { -1 } else { (old self).stored_size() + (slot - from.row_at(from_lane)) }
+  }
+
+  spec first = from.row_starts[from_lane]
+  proof row_bounds(from, side, from_lane)
+  prove every column: Int {
+    (from.slot(from_lane, column - step) >= 0) == (from.span_at(from_lane, column - step) >= 0)
+  } by {
+    locate(from, side, from_lane, column - step)
+  }
+
+  for i, span in from.row(from_lane) {
+    invariant @is_built(lane + 1) and @keeps_rows(old self, lane)
+    invariant @stored_size()
+      == (old self).stored_size() + (from.span_offset(first + i) - from.row_at(from_lane))
+    invariant if i == 0 {
+      @is_empty_row(lane)
+    } else {
+      @last_column() == from.spans[first + i - 1].end + step - 1
+    }
+
+    invariant every column: Int {
+      @has(lane, column)
+        == (from.span_at(from_lane, column - step) < first + i
+          and from.has(from_lane, column - step))
+    }
+
+    invariant every column: Int {
+      @slot(lane, column)
+        == if 0 <= from.span_at(from_lane, column - step) < first + i {
+          (old self).stored_size() + (from.slot(from_lane, column - step) - from.row_at(from_lane))
+        } else {
+          -1
+        }
+    }
+
+    proof span_cells(from, from_lane, first + i)
+    proof if i > 0 {
+      spans_in_order(from, side, from_lane, first + i - 1, first + i)
+    }
+
     @add_span(lane, span.start + step, span.end + step, from.marks, span.at)
   }
 }
@@ -105,25 +286,153 @@ pub inline fn Band.add_reversed(
   step: Int,
   edit backward: List<Word>,
 ) {
-  for span in reverse from.row(from_lane) {
+  proved require @is_built(lane + 1), @is_fresh_row(lane), from.is_valid()
+  claim @is_built(lane + 1) and @keeps_rows(old self, lane)
+  claim @stored_size() == (old self).stored_size() + from.row_size(from_lane)
+  claim every column: Int { @has(lane, column) == from.has(from_lane, -column - step) }
+  claim every column: Int {
+    slot = from.slot(from_lane, -column - step)
+    @slot(lane, column)
+      == if slot < 0 {
+        -1
+      } else {
+        (old self).stored_size() + (from.row_at(from_lane + 1) - 1 - slot)
+      }
+  }
+
+  spec first = from.row_starts[from_lane]
+  proof row_bounds(from, side, from_lane)
+  prove every column: Int {
+    (from.slot(from_lane, -column - step) >= 0) == (from.span_at(from_lane, -column - step) >= 0)
+  } by {
+    locate(from, side, from_lane, -column - step)
+  }
+
+  for i, span in reverse from.row(from_lane) {
+    invariant @is_built(lane + 1) and @keeps_rows(old self, lane)
+    invariant @stored_size()
+      == (old self).stored_size() + (from.row_at(from_lane + 1) - from.span_offset(first + i))
+    invariant if from.is_in_row(first + i, from_lane) {
+      @last_column() == -(from.spans[first + i].start + step)
+    } else {
+      @is_empty_row(lane)
+    }
+
+    invariant every column: Int {
+      @has(lane, column)
+        == (from.span_at(from_lane, -column - step) >= first + i
+          and from.has(from_lane, -column - step))
+    }
+
+    invariant every column: Int {
+      @slot(lane, column)
+        == if from.span_at(from_lane, -column - step) >= first + i {
+          (old self).stored_size()
+            + (from.row_at(from_lane + 1) - 1 - from.slot(from_lane, -column - step))
+        } else {
+          -1
+        }
+    }
+
+    proof span_cells(from, from_lane, first + i)
+    proof if from.is_in_row(first + i + 1, from_lane) {
+      spans_in_order(from, side, from_lane, first + i, first + i + 1)
+    }
+
     last = span.at + span.size() - 1
     reverse_marks(from.marks[word_of(span.at)..word_of(last) + 1], edit backward)
-    (start, end) = (1 - (span.end + step), 1 - (span.start + step))
-    @add_span(lane, start, end, backward, side - 1 - lane_of(last))
+    (start, end, bit) = (1 - (span.end + step), 1 - (span.start + step), side - 1 - lane_of(last))
+    proof marks.sliced_marks(from.marks, word_of(span.at), word_of(last) + 1)
+    prove every k in bit..bit + (end - start) {
+      has_mark(backward, k) == has_mark(from.marks, last - (k - bit))
+    }
+
+    proof marks.reversed_run(from.marks, span.at, backward, bit, end - start)
+    @add_span(lane, start, end, backward, bit)
   }
 }
 
 // Replaces `backward` with the same bits from last to first, and then a spare word.
 simd fn reverse_marks(words: [Word], edit backward: List<Word>) {
+  claim every i in 0..words.size * side {
+    has_mark(backward, i) == has_mark(words, words.size * side - 1 - i)
+  }
+
   backward.clear()
   backward.grow_by(words.size + 1, 0)
-  for i in 0..words.size { backward[i] = words[words.size - 1 - i].reverse_bits() }
+  for i in 0..words.size {
+    invariant backward.size == words.size + 1
+    invariant every k in 0..i { backward[k] == words[words.size - 1 - k].reverse_bits() }
+
+    backward[i] = words[words.size - 1 - i].reverse_bits()
+  }
+
+  prove every i in 0..words.size * side {
+    has_mark(backward, i) == has_mark(words, words.size * side - 1 - i)
+  } by {
+    marks.reversed_word(words[words.size - 1 - i / side])
+    prove backward[i / side] == words[words.size - 1 - i / side].reverse_bits()
+    prove (words.size * side - 1 - i) / side == words.size - 1 - i / side
+    unfold has_mark(backward, i)
+    unfold has_mark(words, words.size * side - 1 - i)
+  }
+}
+
+// Adds `step` to the column of each cell in a row.
+pub inline fn Band.shift_row(edit self, lane: Lane, step: Int) {
+  proved require @is_valid()
+  claim @is_valid() and @stored_size() == (old self).stored_size()
+  claim @cell_count == old @cell_count and @row_starts == old @row_starts
+  claim every y in 0..side {
+    every column: Int {
+      from = if y == lane { column - step } else { column }
+      @slot(y, column) == (old self).slot(y, from) and @has(y, column) == (old self).has(y, from)
+    }
+  }
+
+  spec before = self
+  proof row_bounds(before, side, lane)
+  for s in @row_starts[lane]..@row_starts[lane + 1] {
+    invariant @spans.size == before.spans.size
+    invariant every t in 0..@spans.size {
+      @spans[t].is_shifted(before.spans[t], if before.row_starts[lane] <= t < s { step } else { 0 })
+    }
+
+    edit span = @spans[s]
+    span.start += step
+    span.end += step
+  }
+
+  proof shifted_row(before, self, lane, step)
 }
 
 // The number of values that a band stores, including its holes.
 pub fn Band.size(self) -> Int {
+  claim result == @stored_size()
+
   last = @spans.last() else return 0
   last.at + last.size()
+}
+
+// The first and last rows that have cells, in a band that has any.
+pub fn Band.first_lane(self) -> Lane {
+  proved require @is_valid(), not @spans.is_empty()
+  claim @row_starts[result] == 0 and not @is_empty_row(result)
+
+  proof rows_in_order(self, 0, 0)
+  lane = @row_starts.partition_point(start => start == 0) - 1
+  proof rows_in_order(self, lane, lane + 1)
+  lane
+}
+
+pub fn Band.last_lane(self) -> Lane {
+  proved require @is_valid(), not @spans.is_empty()
+  claim @row_starts[result + 1] == @spans.size and not @is_empty_row(result)
+
+  proof rows_in_order(self, 0, 0)
+  lane = @row_starts.partition_point(start => start < @spans.size) - 1
+  proof rows_in_order(self, lane, lane + 1)
+  lane
 }
 
 pub inline fn Band.row(self, lane: Lane) -> [Span] {
@@ -132,16 +441,38 @@ pub inline fn Band.row(self, lane: Lane) -> [Span] {
 
 // A row's first span that has cells at or after a column.
 pub inline fn Band.span_from(self, lane: Lane, column: Int) -> Span? {
-  spans = @row(lane)
-  if spans.size == 1 {
-    return if spans[0].end > column { spans[0] } else { none }
+  proved require @is_valid()
+  claim if result is some(span) {
+    column < span.end and span.start < span.end and @stores(lane, span)
   }
 
-  spans.get(spans.partition_point(span => span.end <= column))
+  claim @stores_nothing(
+    lane,
+    column,
+    if result is some(span) { span.start } else { Int.max_value() },
+  )
+
+  spans = @row(lane)
+  skipped = if spans.size == 1 {
+    Int(spans[0].end <= column)
+  } else {
+    spans.partition_point(span => span.end <= column)
+  }
+
+  proof row_bounds(self, side, lane)
+  proof first_span(self, lane, column, @row_starts[lane] + skipped)
+  spans.get(skipped)
 }
 
 // Where a present cell's value is stored.
 pub fn Band.index_of(self, lane: Lane, column: Int) -> Int? {
+  proved require @is_valid()
+  claim if @has(lane, column) {
+    result is some(index) and index == @slot(lane, column)
+  } else {
+    result is none
+  }
+
   span = try @span_from(lane, column)
   if column < span.start { return none }
   index = span.at + (column - span.start)
@@ -149,6 +480,9 @@ pub fn Band.index_of(self, lane: Lane, column: Int) -> Int? {
 }
 
 pub inline fn Band.window(self, lane: Lane, left: Int) -> Window {
+  proved require @is_valid()
+  claim result.shows(self, lane, left)
+
   span = @span_from(lane, left) else return Window {}
   if span.start - left >= side { return Window {} }
   (start, end) = (max(span.start - left, 0), min(span.end - left, side))

@@ -1,10 +1,44 @@
 // Bits that say which cells are present, handled a word at a time.
+part proofs/marks
 
 // The number of cells that a word stands for. The lowest bit is for the first of them.
 pub const side = 32
 
 pub type Word = u32
 pub type Lane = Int where 0 <= it < side
+
+// Whether a word has the bit in lane x. It has none outside its lanes.
+pub spec fn has_lane(word: Word, x: Int) -> Bool { has_bit32(word, x) }
+
+// Whether a list of words has a bit. It has none beyond its ends.
+pub spec fn has_mark(marks: [Word], bit: Int) -> Bool {
+  opaque
+
+  claim if result { 0 <= bit < marks.size * side }
+
+  0 <= bit < marks.size * side and has_lane(marks[bit / side], bit % side)
+}
+
+// Whether a word's worth of bits, from one on, are all clear.
+pub spec fn is_gap(marks: [Word], bit: Int) -> Bool {
+  opaque
+
+  every i in bit..bit + side { not has_mark(marks, i) }
+}
+
+// Whether the bits start..end are a span's: the first and last are set, and there's no gap between.
+pub spec fn is_run(marks: [Word], start: Int, end: Int) -> Bool {
+  opaque
+
+  claim if result {
+    start < end and has_mark(marks, start) and has_mark(marks, end - 1)
+  }
+
+  start < end
+    and has_mark(marks, start)
+    and has_mark(marks, end - 1)
+    and every i in start..end - side { not is_gap(marks, i) }
+}
 
 // The word that a bit is in, and its lane there. These round down, even for a negative bit.
 pub fn word_of(bit: Int) -> Int { bit >> 5 }
@@ -14,22 +48,31 @@ pub fn lane_of(bit: Int) -> Lane { bit & (side - 1) }
 // A word in which the bits start..end are set.
 pub inline fn lanes(start: Int, end: Int) -> Word {
   require 0 <= start <= end <= side
+  claim every x in 0..side { has_lane(result, x) == (start <= x < end) }
 
   Word.wrap((u64(1) << end) - (u64(1) << start))
 }
 
 // The word that starts at any bit. There has to be a spare word after that bit's own.
 pub inline fn word_at(marks: [Word], bit: Int) -> Word {
+  claim every x in 0..side { has_lane(result, x) == has_mark(marks, bit + x) }
+
   pair = marks[word_of(bit)..][..2]
   Word.wrap((u64(pair[0]) | (u64(pair[1]) << side)) >> lane_of(bit))
 }
 
 pub inline fn is_marked(marks: [Word], bit: Int) -> Bool {
+  claim result == has_mark(marks, bit)
+
   ((marks[word_of(bit)] >> lane_of(bit)) & 1) == 1
 }
 
 // Sets a word's bits, starting at any bit. There has to be a spare word after that bit's own.
 pub inline fn mark(edit marks: [Word], bit: Int, word: Word) {
+  claim every i in 0..marks.size * side {
+    has_mark(marks, i) == (has_mark(old marks, i) or has_lane(word, i - bit))
+  }
+
   edit pair = marks[word_of(bit)..][..2]
   both = u64(word) << lane_of(bit)
   pair[0] |= Word.wrap(both)
@@ -38,6 +81,12 @@ pub inline fn mark(edit marks: [Word], bit: Int, word: Word) {
 
 // Copies `count` bits to a place where they're all clear. Both lists need a spare word at the end.
 pub inline fn copy_marks(from: [Word], start: Int, edit to: [Word], at: Int, count: Int) {
+  proved require count >= 0, every i in at..at + count { not has_mark(to, i) }
+  claim every i in 0..to.size * side {
+    has_mark(to, i)
+      == if at <= i < at + count { has_mark(from, start + i - at) } else { has_mark(old to, i) }
+  }
+
   head = min(lane_of(-at), count)
   (whole, tail) = (word_of(count - head), lane_of(count - head))
   mark(edit to, at, word_at(from, start) & lanes(0, head))
@@ -67,6 +116,10 @@ pub inline fn each_lane(word: Word, visit: fn(Lane)) {
 
 // Swaps bit x of word y with bit y of word x.
 pub fn transpose(edit square: [Word; side]) {
+  claim every y in 0..side {
+    every x in 0..side { has_lane(square[y], x) == has_lane((old square)[x], y) }
+  }
+
   swap_corners(edit square, 16, 0x0000_ffff)
   swap_corners(edit square, 8, 0x00ff_00ff)
   swap_corners(edit square, 4, 0x0f0f_0f0f)

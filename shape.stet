@@ -1,6 +1,8 @@
 // Which cells a map has, in bands of rows.
+part shape_rules, proofs/shape
+
 import parallel
-import ./band { Band, Span }
+import ./band { Band, Span, empty_band, last_row, locate, row_ends, row_values, rows_in_order }
 import ./marks { Word, lane_of, side, word_of }
 import ./slide { Slide }
 
@@ -18,21 +20,67 @@ pub inline fn Shape.of(top: Int, bottom: Int, make_band: pure fn(Int) -> Band) -
 }
 
 fn trimmed(first_band: Int, take bands: List<Band>) -> Shape {
+  proved require every band in bands { band.is_valid() }
+  claim result.is_valid()
+  claim every i, band in result.bands {
+    0 <= band_of(result.top) + i - first_band < bands.size
+      and identical(band, bands[band_of(result.top) + i - first_band])
+  }
+
+  claim every row: Int {
+    every column: Int {
+      index = row.floor_div(side) - first_band
+      result.has(column, row)
+        == (0 <= index < bands.size and bands[index].has(row.floor_mod(side), column))
+    }
+  }
+
+  spec all = bands
+  prove every i in 0..all.size {
+    every lane in 0..side {
+      if all[i].spans.is_empty() { all[i].is_empty_row(lane) }
+    }
+  } by {
+    rows_in_order(all[i], lane, lane + 1)
+  }
+
   first = bands.find_where(band => not band.spans.is_empty()) else return Shape {}
   last = bands.find_last_where(band => not band.spans.is_empty()) else first
-  rows_above = bands[first].row_starts.count(start => start == 0) - 1
-  rows_in_last = bands[last].row_starts.count(start => start < bands[last].spans.size)
+  top = (first_band + first) * side + bands[first].first_lane()
+  bottom = (first_band + last) * side + bands[last].last_lane() + 1
+  proof if first == last and top >= bottom {
+    rows_in_order(all[first], (bottom - 1).floor_mod(side) + 1, top.floor_mod(side))
+  }
+
   bands.truncate(last + 1)
   bands.remove_range(0, first)
-  Shape {
-    top: (first_band + first) * side + rows_above,
-    bottom: (first_band + last) * side + rows_in_last,
-    cell_count: bands.sum(band => band.cell_count),
-    bands,
+  shape = Shape { top, bottom, cell_count: bands.sum(band => band.cell_count), bands }
+  prove shape.is_trimmed()
+  prove every row: Int {
+    every column: Int {
+      index = row.floor_div(side) - first_band
+      shape.has(column, row)
+        == (0 <= index < all.size and all[index].has(row.floor_mod(side), column))
+    }
+  } by {
+    unfold shape.has(column, row)
   }
+
+  shape
 }
 
 pub fn Shape.rectangle(width: Size, height: Size) -> Shape {
+  claim result.is_valid()
+  claim every row: Int {
+    every column: Int {
+      result.has(column, row) == (0 <= row < height and 0 <= column < width)
+    }
+  }
+
+  claim every i, band in result.bands {
+    band.is_rectangle(band_of(result.top) + i, 0, height, 0, width)
+  }
+
   if width == 0 { return Shape {} }
   Shape.of(0, height, number => Band.rectangle(number, 0, height, 0, width))
 }
@@ -53,13 +101,61 @@ pub fn Shape.row(self, row: Int) -> [Span] {
 
 // Slides each row along by its own distance. No value has to move.
 pub fn Shape.shifted(take self, slide: Slide) -> Shape {
-  for row in @top..@bottom {
-    (step, lane, index) = (slide.of_row(row), lane_of(row), @band_index(row))
-    edit band = @bands[index]
-    for edit span in band.spans[band.row_starts[lane]..band.row_starts[lane + 1]] {
-      span.start += step
-      span.end += step
+  proved require @is_valid()
+  claim result.is_valid() and result.top == @top and result.bands.size == @bands.size
+  claim every i, band in result.bands { band.stored_size() == @bands[i].stored_size() }
+  claim every row: Int {
+    every column: Int {
+      result.has(column, row) == @has(column - slide.distance(row), row)
+        and result.slot(column, row) == @slot(column - slide.distance(row), row)
     }
+  }
+
+  spec before = self
+  for row in @top..@bottom {
+    invariant @top == before.top
+      and @bottom == before.bottom
+      and @cell_count == before.cell_count
+      and @bands.size == before.bands.size
+    invariant every i, band in @bands {
+      band.is_valid()
+        and band.stored_size() == before.bands[i].stored_size()
+        and band.cell_count == before.bands[i].cell_count
+        and band.row_starts == before.bands[i].row_starts
+    }
+
+    invariant every i, band in @bands {
+      every lane in 0..side {
+        every column: Int {
+          y = before.row_in(i, lane)
+          from = if before.top <= y < row { column - slide.distance(y) } else { column }
+          band.slot(lane, column) == before.bands[i].slot(lane, from)
+            and band.has(lane, column) == before.bands[i].has(lane, from)
+        }
+      }
+    }
+
+    (step, index) = (slide.of_row(row), @band_index(row))
+    @bands[index].shift_row(lane_of(row), step)
+  }
+
+  prove @is_trimmed() by {
+    unfold before.is_trimmed()
+    if @bands.size > 0 {
+      rows_in_order(@bands[@bands.size - 1], 0, 0)
+      rows_in_order(before.bands[@bands.size - 1], 0, 0)
+    }
+  }
+
+  prove @is_counted() by { unfold before.is_counted() }
+  prove every row: Int {
+    every column: Int {
+      @has(column, row) == before.has(column - slide.distance(row), row)
+        and @slot(column, row) == before.slot(column - slide.distance(row), row)
+    }
+  } by {
+    in_band(self, column, row)
+    in_band(before, column - slide.distance(row), row)
   }
 
   self
@@ -68,8 +164,32 @@ pub fn Shape.shifted(take self, slide: Slide) -> Shape {
 // The first column that would have a cell of the rows top..bottom if they were shifted, and the
 // column after the last.
 pub fn Shape.columns(self, top: Int, bottom: Int, slide: Slide) -> (Int, Int)? {
+  proved require @is_valid()
+  claim if result is some((left, right)) { left < right }
+  claim every row in top..bottom {
+    every column: Int {
+      if @slot(column, row) >= 0 {
+        result is some((left, right)) and left <= column + slide.distance(row) < right
+      }
+    }
+  }
+
+  proof has_rows(self)
   var left = Int.max_value(), right = Int.min_value()
   for row in max(top, @top)..min(bottom, @bottom) {
+    invariant every y in top..row {
+      every column: Int {
+        if @slot(column, y) >= 0 { left <= column + slide.distance(y) < right }
+      }
+    }
+
+    proof in_band(self, 0, row)
+    spec rows = @bands[@band_at(row)]
+    prove every column: Int { @slot(column, row) == rows.slot(row.floor_mod(side), column) } by {
+      in_band(self, column, row)
+    }
+
+    proof if not rows.is_empty_row(row.floor_mod(side)) { row_ends(rows, row.floor_mod(side)) }
     spans = @row(row)
     if spans.is_empty() { continue }
     left = min(left, spans[0].start + slide.of_row(row))
@@ -81,15 +201,59 @@ pub fn Shape.columns(self, top: Int, bottom: Int, slide: Slide) -> (Int, Int)? {
 
 // Shifts each row, and then may take row r to row -r, and column c to column -c.
 pub fn Shape.moved(self, slide: Slide, flips: Bool, reverses: Bool) -> Shape {
+  proved require @is_valid()
+  claim result.is_valid()
+  claim every i, band in result.bands {
+    @is_moved_band(slide, flips, reverses, band, band_of(result.top) + i)
+  }
+
+  claim every row: Int {
+    every column: Int {
+      y = row_before(row, flips)
+      result.has(column, row) == @has(column_before(column, slide.distance(y), reverses), y)
+    }
+  }
+
+  prove every row: Int {
+    every column: Int {
+      y = row_before(row, flips)
+      if @has(column_before(column, slide.distance(y), reverses), y) { @top <= y < @bottom }
+    }
+  } by {
+    y = row_before(row, flips)
+    in_band(self, column_before(column, slide.distance(y), reverses), y)
+  }
+
   (top, bottom) = if flips { (1 - @bottom, 1 - @top) } else { (@top, @bottom) }
   Shape.of(top, bottom, number => { @moved_band(number, slide, flips, reverses) })
 }
 
 fn Shape.moved_band(self, number: Int, slide: Slide, flips: Bool, reverses: Bool) -> Band {
+  proved require @is_valid()
+  claim result.is_valid() and @is_moved_band(slide, flips, reverses, result, number)
+  claim every lane in 0..side {
+    every column: Int {
+      row = row_before(number * side + lane, flips)
+      result.has(lane, column) == @has(column_before(column, slide.distance(row), reverses), row)
+    }
+  } by {
+    row = row_before(number * side + lane, flips)
+    unfold @is_moved_band(slide, flips, reverses, result, number)
+    in_band(self, column_before(column, slide.distance(row), reverses), row)
+  }
+
   var band = Band {}, backward = List<Word>()
+  proof empty_band(band)
   for lane in 0..side {
+    invariant band.is_built(lane) and band.row_at(lane) == band.stored_size()
+    invariant every y in 0..lane {
+      row = row_before(number * side + y, flips)
+      @is_moved_to(row, slide.distance(row), reverses, band, y)
+    }
+
     band.start_row(lane)
     row = if flips { -(number * side + lane) } else { number * side + lane }
+    proof last_row(band, lane)
     if not @has_row(row) { continue }
     (from, step) = (@bands[@band_index(row)], slide.of_row(row))
     if reverses {
@@ -97,6 +261,8 @@ fn Shape.moved_band(self, number: Int, slide: Slide, flips: Bool, reverses: Bool
     } else {
       band.add_shifted(lane, from, lane_of(row), step)
     }
+
+    proof last_row(band, lane)
   }
 
   band.counted()

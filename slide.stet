@@ -9,9 +9,30 @@ pub type Slide =
 pub const no_slide = Slide.shear(0)
 
 pub inline fn Slide.of_row(self, row: Int) -> Int {
+  claim result == @distance(row)
+
   match self {
     :shear(steps) => steps * row
     :to_slots(layout) => shift(layout, row)
     :from_slots(layout) => -shift(layout, row)
+  }
+}
+
+// The same for claims, in which nothing overflows.
+pub spec fn Slide.distance(self, row: Int) -> Int {
+  opaque
+
+  match self {
+    :shear(steps) => steps * row
+    :to_slots(layout) => stagger(layout, row)
+    :from_slots(layout) => -stagger(layout, row)
+  }
+}
+
+spec fn stagger(layout: Layout, row: Int) -> Int {
+  match layout {
+    :odd_rows | :odd_columns => row.floor_div(2)
+    :even_rows | :even_columns => (row + 1).floor_div(2)
+    :slanted_rows | :slanted_columns => 0
   }
 }

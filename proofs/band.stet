@@ -1,0 +1,474 @@
+// Lemmas about bands.
+part of band
+
+proof fn packed_spans(spans: [Span], s: Int, t: Int) {
+  require is_packed(spans), 0 <= s <= t < spans.size
+  decreases t
+  claim 0 <= spans[t].at and spans[t].start < spans[t].end
+  claim s == t or spans[s].stored_end() <= spans[t].at
+
+  unfold is_packed(spans)
+  if t > 0 { packed_spans(spans, min(s, t - 1), t - 1) }
+}
+
+// Where a row's spans are, in the band's spans and in its values.
+pub proof fn row_bounds(band: Band, rows: Int, lane: Int) {
+  require band.is_built(rows), 0 <= lane < rows
+  claim rows <= side
+  claim 0 <= band.row_starts[lane] <= band.row_starts[lane + 1] <= band.spans.size
+  claim band.row_at(lane) == band.span_offset(band.row_starts[lane])
+  claim band.row_at(lane + 1) == band.span_offset(band.row_starts[lane + 1])
+
+  unfold band.is_built(rows)
+}
+
+pub proof fn span_bounds(band: Band, rows: Int, s: Int) {
+  require band.is_built(rows), 0 <= s < band.spans.size
+  claim 0 <= band.spans[s].at < band.spans[s].stored_end() <= band.stored_size()
+  claim band.spans[s].stored_end() == band.span_offset(s + 1)
+  claim is_run(band.marks, band.spans[s].at, band.spans[s].stored_end())
+
+  unfold band.is_built(rows)
+  packed_spans(band.spans, s, s)
+  packed_spans(band.spans, s, band.spans.size - 1)
+  unfold is_packed(band.spans)
+}
+
+pub proof fn spans_in_order(band: Band, rows: Int, lane: Int, s: Int, t: Int) {
+  require band.is_built(rows), lane < rows, band.is_in_row(s, lane), band.is_in_row(t, lane)
+  claim band.spans[s].start < band.spans[s].end and band.spans[t].start < band.spans[t].end
+  claim if s < t { band.spans[s].end + side <= band.spans[t].start }
+  claim if t < s { band.spans[t].end + side <= band.spans[s].start }
+
+  span_bounds(band, rows, s)
+  span_bounds(band, rows, t)
+  unfold band.is_built(rows)
+  unfold are_apart(band.spans, band.row_starts[lane], band.row_starts[lane + 1])
+}
+
+// A cell is stored by whichever of its row's spans holds it.
+pub proof fn in_span(band: Band, rows: Int, lane: Int, s: Int, column: Int) {
+  require band.is_built(rows), lane < rows, band.is_in_row(s, lane), band.spans[s].holds(column)
+  claim band.span_at(lane, column) == s
+  claim band.slot(lane, column) == band.spans[s].at + (column - band.spans[s].start)
+  claim band.has(lane, column) == has_mark(band.marks, band.slot(lane, column))
+  claim 0 <= band.slot(lane, column) < band.stored_size()
+
+  prove band.span_at(lane, column) >= 0
+
+  spans_in_order(band, rows, lane, s, band.span_at(lane, column))
+  span_bounds(band, rows, s)
+  unfold band.slot(lane, column)
+  unfold band.has(lane, column)
+}
+
+// All that there is to know of one cell, stored or not.
+pub proof fn locate(band: Band, rows: Int, lane: Int, column: Int) {
+  require band.is_built(rows), lane < rows
+  claim band.has(lane, column) == has_mark(band.marks, band.slot(lane, column))
+  claim if band.span_at(lane, column) < 0 { band.slot(lane, column) == -1 }
+  claim if band.span_at(lane, column) >= 0 {
+    span = band.spans[band.span_at(lane, column)]
+    band.slot(lane, column) == span.at + (column - span.start)
+      and 0 <= band.slot(lane, column) < band.stored_size()
+  }
+
+  unfold band.slot(lane, column)
+  unfold band.has(lane, column)
+  if band.span_at(lane, column) >= 0 { span_bounds(band, rows, band.span_at(lane, column)) }
+}
+
+// All that there is to know of one span.
+pub proof fn span_cells(band: Band, lane: Int, s: Int) {
+  require band.is_valid(), band.is_in_row(s, lane)
+
+  spec span = band.spans[s]
+
+  claim band.stores(lane, span) and is_run(band.marks, span.at, span.stored_end())
+  claim span.stored_end() == band.span_offset(s + 1)
+  claim every column in span.start..span.end { band.span_at(lane, column) == s } by {
+    in_span(band, side, lane, s, column)
+  }
+
+  span_bounds(band, side, s)
+  prove every column in span.start..span.end {
+    band.slot(lane, column) == span.at + (column - span.start)
+      and band.has(lane, column) == has_mark(band.marks, span.at + (column - span.start))
+  } by {
+    in_span(band, side, lane, s, column)
+  }
+
+  prove every column in span.end..span.end + side { band.slot(lane, column) == -1 } by {
+    locate(band, side, lane, column)
+    if band.span_at(lane, column) >= 0 {
+      spans_in_order(band, side, lane, s, band.span_at(lane, column))
+    }
+  }
+}
+
+// Between a column and the first span that ends after it, nothing is stored.
+proof fn first_span(band: Band, lane: Int, column: Int, s: Int) {
+  require band.is_valid(), 0 <= lane < side, band.row_starts[lane] <= s <= band.row_starts[lane + 1]
+  require if band.is_in_row(s - 1, lane) { band.spans[s - 1].end <= column }
+
+  spec end = if band.is_in_row(s, lane) { band.spans[s].start } else { Int.max_value() }
+
+  claim if band.is_in_row(s, lane) { band.stores(lane, band.spans[s]) }
+  claim every c in column..end { band.slot(lane, c) == -1 } by {
+    locate(band, side, lane, c)
+    t = band.span_at(lane, c)
+    if 0 <= t < s { spans_in_order(band, side, lane, t, s - 1) }
+    if t >= s { spans_in_order(band, side, lane, t, s) }
+  }
+
+  row_bounds(band, side, lane)
+  if band.is_in_row(s, lane) { span_cells(band, lane, s) }
+}
+
+pub proof fn empty_band(band: Band) {
+  require band.spans.is_empty(),
+    band.marks.is_empty(),
+    every y in 0..=side { band.row_starts[y] == 0 }
+  claim band.is_built(0) and band.is_built(side) and mark_count(band.marks) == 0
+  claim band.row_at(0) == 0
+  claim every lane in 0..side {
+    every column: Int { not band.has(lane, column) }
+  }
+
+  prove is_packed(band.spans) and are_apart(band.spans, 0, 0)
+}
+
+// A band that has grown stores the cells of its old spans as it did.
+proof fn kept_cell(before: Band, rows: Int, after: Band, new_rows: Int, lane: Int, column: Int) {
+  require before.is_built(rows), after.is_built(new_rows), 0 <= lane < rows <= new_rows <= side
+  require before.spans.size <= after.spans.size, after.spans[..before.spans.size] == before.spans
+  require every i in 0..before.stored_size() {
+    has_mark(after.marks, i) == has_mark(before.marks, i)
+  }
+
+  require after.row_starts[lane] == before.row_starts[lane]
+  require after.row_starts[lane + 1] >= before.row_starts[lane + 1]
+  require after.span_at(lane, column) < before.row_starts[lane + 1]
+  claim after.slot(lane, column) == before.slot(lane, column)
+  claim after.has(lane, column) == before.has(lane, column)
+
+  row_bounds(before, rows, lane)
+  locate(before, rows, lane, column)
+  locate(after, new_rows, lane, column)
+  if before.span_at(lane, column) >= 0 {
+    in_span(after, new_rows, lane, before.span_at(lane, column), column)
+  }
+
+  if after.span_at(lane, column) >= 0 {
+    in_span(before, rows, lane, after.span_at(lane, column), column)
+  }
+}
+
+proof fn kept_rows(before: Band, rows: Int, after: Band, new_rows: Int, kept: Int) {
+  require before.is_built(rows), after.is_built(new_rows), 0 <= kept <= rows <= new_rows <= side
+  require before.spans.size <= after.spans.size, after.spans[..before.spans.size] == before.spans
+  require every i in 0..before.stored_size() {
+    has_mark(after.marks, i) == has_mark(before.marks, i)
+  }
+
+  require every y in 0..=kept { after.row_starts[y] == before.row_starts[y] }
+  require after.span_offset(before.spans.size) == before.stored_size()
+  claim after.keeps_rows(before, kept)
+
+  prove every y in 0..=kept { after.row_at(y) == before.row_at(y) } by {
+    prove 0 <= before.row_starts[y] <= before.spans.size by { unfold before.is_built(rows) }
+    unfold after.row_at(y)
+    unfold before.row_at(y)
+  }
+
+  prove every y in 0..kept {
+    every column: Int {
+      after.slot(y, column) == before.slot(y, column)
+        and after.has(y, column) == before.has(y, column)
+    }
+  } by {
+    row_bounds(before, rows, y)
+    kept_cell(before, rows, after, new_rows, y, column)
+  }
+}
+
+proof fn started_row(before: Band, after: Band, lane: Int) {
+  require before.is_built(lane), 0 <= lane < side
+  require after.spans == before.spans, after.marks == before.marks
+  require every y in 0..=side {
+    after.row_starts[y] == if y == lane + 1 { before.spans.size } else { before.row_starts[y] }
+  }
+
+  claim after.is_built(lane + 1) and after.keeps_rows(before, lane) and after.is_empty_row(lane)
+  claim after.row_at(lane) == after.stored_size()
+  claim every column: Int {
+    after.slot(lane, column) == -1 and not after.has(lane, column)
+  }
+
+  unfold before.is_built(lane)
+  prove are_apart(after.spans, after.spans.size, after.spans.size)
+  prove after.is_built(lane + 1)
+  kept_rows(before, lane, after, lane + 1, lane)
+}
+
+proof fn counted_band(before: Band, after: Band) {
+  require before.is_built(side)
+  require after.spans == before.spans,
+    after.marks == before.marks,
+    after.row_starts == before.row_starts
+  claim after.is_built(side) and after.keeps_rows(before, side)
+
+  prove after.is_built(side) by { unfold before.is_built(side) }
+
+  kept_rows(before, side, after, side, side)
+}
+
+// Whether a band is an earlier one with one more span, at the end of the row that's being built.
+spec fn Band.has_one_more(self, before: Band, lane: Int) -> Bool {
+  0 <= lane < side
+    and @spans.size == before.spans.size + 1
+    and @spans[..before.spans.size] == before.spans
+    and @spans[before.spans.size].at == before.stored_size()
+    and (before.is_empty_row(lane) or before.last_column() + side < @spans[before.spans.size].start)
+    and (every y in 0..=side {
+      @row_starts[y] == if y == lane + 1 { @spans.size } else { before.row_starts[y] }
+    })
+    and (every i in 0..before.stored_size() { has_mark(@marks, i) == has_mark(before.marks, i) })
+    and is_run(@marks, before.stored_size(), @stored_size())
+    and @marks.size == (@stored_size() - 1) / side + 2
+    and (every i in @stored_size()..@marks.size * side { not has_mark(@marks, i) })
+}
+
+proof fn still_built(before: Band, after: Band, lane: Int) {
+  require before.is_built(lane + 1), after.has_one_more(before, lane)
+  claim after.is_built(lane + 1)
+
+  last = before.spans.size
+  prove is_packed(after.spans) by {
+    unfold before.is_built(lane + 1)
+    unfold is_packed(before.spans)
+  }
+
+  prove every s in 0..last {
+    is_run(after.marks, after.spans[s].at, after.spans[s].stored_end())
+  } by {
+    span_bounds(before, lane + 1, s)
+    span = before.spans[s]
+    marks.copied_run(before.marks, span.at, after.marks, span.at, span.end - span.start)
+  }
+
+  prove every y in 0..=lane {
+    are_apart(after.spans, after.row_starts[y], after.row_starts[y + 1])
+  } by {
+    row_bounds(before, lane + 1, y)
+    unfold before.is_built(lane + 1)
+    unfold are_apart(before.spans, before.row_starts[y], before.row_starts[y + 1])
+    if last > 0 { span_bounds(before, lane + 1, last - 1) }
+  }
+
+  unfold before.is_built(lane + 1)
+}
+
+proof fn added_span(before: Band, after: Band, lane: Int) {
+  require before.is_built(lane + 1), after.has_one_more(before, lane)
+  claim after.is_built(lane + 1) and after.keeps_rows(before, lane) and not after.is_empty_row(lane)
+  claim every column: Int {
+    span = after.spans[before.spans.size]
+    if span.holds(column) {
+      after.slot(lane, column) == span.at + (column - span.start)
+        and after.has(lane, column) == has_mark(after.marks, span.at + (column - span.start))
+    } else {
+      after.slot(lane, column) == before.slot(lane, column)
+        and after.has(lane, column) == before.has(lane, column)
+    }
+  } by {
+    if after.spans[before.spans.size].holds(column) {
+      in_span(after, lane + 1, lane, before.spans.size, column)
+    } else {
+      kept_cell(before, lane + 1, after, lane + 1, lane, column)
+    }
+  }
+
+  still_built(before, after, lane)
+  row_bounds(before, lane + 1, lane)
+  prove before.row_starts[lane + 1] == before.spans.size by { unfold before.is_built(lane + 1) }
+  kept_rows(before, lane + 1, after, lane + 1, lane)
+}
+
+pub proof fn rows_in_order(band: Band, x: Int, y: Int) {
+  require band.is_valid(), 0 <= x <= y <= side
+  claim 0 <= band.row_starts[x] <= band.row_starts[y] <= band.spans.size
+  claim band.row_starts[0] == 0 and band.row_starts[side] == band.spans.size
+
+  unfold band.is_built(side)
+}
+
+proof fn shifted_row(before: Band, after: Band, lane: Int, step: Int) {
+  require before.is_valid(), 0 <= lane < side, after.spans.size == before.spans.size
+  require after.marks == before.marks, after.row_starts == before.row_starts
+  require every t in 0..after.spans.size {
+    after.spans[t].is_shifted(before.spans[t], if before.is_in_row(t, lane) { step } else { 0 })
+  }
+
+  claim after.is_built(side) and after.stored_size() == before.stored_size()
+  claim every y in 0..side {
+    every column: Int {
+      from = if y == lane { column - step } else { column }
+      after.slot(y, column) == before.slot(y, from) and after.has(y, column) == before.has(y, from)
+    }
+  } by {
+    from = if y == lane { column - step } else { column }
+    rows_in_order(before, min(y, lane) + 1, max(max(y, lane), min(y, lane) + 1))
+    locate(before, side, y, from)
+    locate(after, side, y, column)
+    if before.span_at(y, from) >= 0 { in_span(after, side, y, before.span_at(y, from), column) }
+    if after.span_at(y, column) >= 0 { in_span(before, side, y, after.span_at(y, column), from) }
+  }
+
+  prove after.stored_size() == before.stored_size()
+  prove after.is_built(side) by {
+    unfold before.is_built(side)
+    prove is_packed(after.spans) by { unfold is_packed(before.spans) }
+    prove every y in 0..side {
+      are_apart(after.spans, after.row_starts[y], after.row_starts[y + 1])
+    } by {
+      row_bounds(before, side, y)
+      rows_in_order(before, min(y, lane) + 1, max(max(y, lane), min(y, lane) + 1))
+      unfold are_apart(before.spans, before.row_starts[y], before.row_starts[y + 1])
+    }
+
+    prove every s in 0..after.spans.size {
+      is_run(after.marks, after.spans[s].at, after.spans[s].stored_end())
+    } by {
+      span_bounds(before, side, s)
+    }
+  }
+}
+
+// No two cells are stored in one place.
+pub proof fn slot_is_unique(band: Band, lane: Int, column: Int) {
+  require band.is_valid(), band.slot(lane, column) >= 0
+  claim band.slot(lane, column) < band.stored_size()
+  claim band.lane_at(band.slot(lane, column)) == lane
+  claim band.column_at(band.slot(lane, column)) == column
+
+  locate(band, side, lane, column)
+  (index, s) = (band.slot(lane, column), band.span_at(lane, column))
+  prove band.span_of(index) == s by {
+    prove band.span_of(index) >= 0
+    prove is_packed(band.spans) by { unfold band.is_built(side) }
+    packed_spans(band.spans, min(s, band.span_of(index)), max(s, band.span_of(index)))
+  }
+
+  rows_in_order(band, 0, 0)
+  y = band.lane_of_span(s, side)
+  rows_in_order(band, min(y, lane) + 1, max(max(y, lane), min(y, lane) + 1))
+  unfold band.lane_at(index)
+  unfold band.column_at(index)
+}
+
+// Each place is used.
+pub proof fn index_is_a_slot(band: Band, index: Int) {
+  require band.is_valid(), 0 <= index < band.stored_size()
+  claim 0 <= band.lane_at(index) < side
+  claim band.slot(band.lane_at(index), band.column_at(index)) == index
+  claim band.has(band.lane_at(index), band.column_at(index)) == has_mark(band.marks, index)
+
+  index_is_in_a_span(band, index, band.spans.size - 1)
+  rows_in_order(band, 0, 0)
+  unfold band.lane_at(index)
+  unfold band.column_at(index)
+  in_span(band, side, band.lane_at(index), band.span_of(index), band.column_at(index))
+}
+
+proof fn index_is_in_a_span(band: Band, index: Int, s: Int) {
+  require band.is_valid(), 0 <= s < band.spans.size, 0 <= index < band.spans[s].stored_end()
+  decreases s
+  claim band.span_of(index) >= 0
+
+  prove is_packed(band.spans) by { unfold band.is_built(side) }
+
+  unfold is_packed(band.spans)
+  if index < band.spans[s].at { index_is_in_a_span(band, index, s - 1) }
+}
+
+pub proof fn offsets_in_order(band: Band, rows: Int, s: Int, t: Int) {
+  require band.is_built(rows), 0 <= s <= t <= band.spans.size
+  decreases t
+  claim 0 == band.span_offset(0) <= band.span_offset(s) <= band.span_offset(t) <= band.stored_size()
+
+  prove is_packed(band.spans) by { unfold band.is_built(rows) }
+
+  unfold is_packed(band.spans)
+  if t < band.spans.size { span_bounds(band, rows, t) }
+  if t > 0 {
+    span_bounds(band, rows, t - 1)
+    offsets_in_order(band, rows, min(s, t - 1), t - 1)
+  }
+}
+
+// A row's values are stored together, after those of the rows before it.
+pub proof fn row_values(band: Band, lane: Int) {
+  require band.is_valid(), 0 <= lane < side
+
+  spec first = band.row_starts[lane]
+  spec end = band.row_starts[lane + 1]
+
+  claim band.row_at(0) == 0 and band.row_at(side) == band.stored_size()
+  claim 0 <= band.row_at(lane) <= band.row_at(lane + 1) <= band.stored_size()
+  claim 0 <= first <= end <= band.spans.size
+  claim if first == end {
+    band.row_size(lane) == 0
+  } else {
+    band.row_at(lane) == band.spans[first].at
+      and band.row_at(lane + 1) == band.spans[end - 1].stored_end()
+  }
+
+  claim every column: Int {
+    if band.slot(lane, column) >= 0 {
+      band.row_at(lane) <= band.slot(lane, column) < band.row_at(lane + 1)
+    }
+  } by {
+    locate(band, side, lane, column)
+    s = band.span_at(lane, column)
+    span_bounds(band, side, s)
+    offsets_in_order(band, side, first, s)
+    offsets_in_order(band, side, s + 1, end)
+  }
+
+  row_bounds(band, side, 0)
+  row_bounds(band, side, lane)
+  row_bounds(band, side, side - 1)
+  rows_in_order(band, 0, 0)
+  offsets_in_order(band, side, first, end)
+  if first < end { span_bounds(band, side, end - 1) }
+}
+
+// A row's first and last stored cells are present.
+pub proof fn row_ends(band: Band, lane: Int) {
+  require band.is_valid(), not band.is_empty_row(lane)
+
+  spec first = band.row_starts[lane]
+  spec last = band.row_starts[lane + 1] - 1
+
+  claim 0 <= first <= last < band.spans.size
+  claim band.has(lane, band.spans[first].start) and band.has(lane, band.spans[last].end - 1)
+  claim every column: Int {
+    if band.slot(lane, column) >= 0 { band.spans[first].start <= column < band.spans[last].end }
+  } by {
+    locate(band, side, lane, column)
+    spans_in_order(band, side, lane, first, band.span_at(lane, column))
+    spans_in_order(band, side, lane, last, band.span_at(lane, column))
+  }
+
+  row_bounds(band, side, lane)
+  span_cells(band, lane, first)
+  span_cells(band, lane, last)
+}
+
+pub proof fn last_row(band: Band, lane: Int) {
+  require band.is_built(lane + 1), lane >= 0
+  claim band.row_at(lane + 1) == band.stored_size()
+
+  unfold band.is_built(lane + 1)
+}

@@ -1,0 +1,109 @@
+// Lemmas about marks.
+part of marks
+
+// A copy of a run is a run.
+pub proof fn copied_run(from: [Word], start: Int, to: [Word], at: Int, count: Int) {
+  require is_run(from, start, start + count)
+  require every i in at..at + count { has_mark(to, i) == has_mark(from, start + i - at) }
+  claim is_run(to, at, at + count)
+
+  unfold is_run(from, start, start + count)
+  prove every i in at..at + count - side { not is_gap(to, i) } by {
+    prove not is_gap(from, start + i - at)
+    if is_gap(to, i) {
+      unfold is_gap(to, i)
+      prove every j in start + i - at..start + i - at + side { not has_mark(from, j) } by {
+        prove not has_mark(to, j - start + at)
+      }
+    }
+  }
+}
+
+// So is a run that's listed backward.
+pub proof fn reversed_run(from: [Word], start: Int, to: [Word], at: Int, count: Int) {
+  require is_run(from, start, start + count)
+  require every i in at..at + count {
+    has_mark(to, i) == has_mark(from, start + count - 1 - (i - at))
+  }
+
+  claim is_run(to, at, at + count)
+
+  unfold is_run(from, start, start + count)
+  prove every i in at..at + count - side { not is_gap(to, i) } by {
+    first = start + count - side - (i - at)
+    prove not is_gap(from, first)
+    if is_gap(to, i) {
+      unfold is_gap(to, i)
+      prove every j in first..first + side { not has_mark(from, j) } by {
+        prove not has_mark(to, at + start + count - 1 - j)
+      }
+    }
+  }
+}
+
+// Zeros at the end of a list add no marks.
+pub proof fn padded_marks(marks: [Word], longer: [Word]) {
+  require marks.size <= longer.size, longer[..marks.size] == marks
+  require every i in marks.size..longer.size { longer[i] == 0 }
+  claim every i in 0..longer.size * side { has_mark(longer, i) == has_mark(marks, i) }
+}
+
+// Where the first and last marks of one of the words are.
+pub proof fn word_ends(words: [Word], i: Int) {
+  require 0 <= i < words.size
+
+  spec first = i * side + words[i].trailing_zeros()
+  spec end = (i + 1) * side - words[i].leading_zeros()
+
+  claim every bit in i * side..(i + 1) * side {
+    if has_mark(words, bit) { first <= bit < end }
+  }
+
+  claim if words[i] == 0 { first == (i + 1) * side } else { is_run(words, first, end) }
+  claim i * side <= first and end <= (i + 1) * side
+
+  lane_ends(words[i])
+  prove every bit in i * side..(i + 1) * side {
+    has_mark(words, bit) == has_lane(words[i], bit - i * side)
+  }
+
+  if words[i] != 0 { prove has_mark(words, first) and has_mark(words, end - 1) }
+}
+
+pub proof fn lane_ends(word: Word) {
+  claim every x in 0..side {
+    if has_lane(word, x) { word.trailing_zeros() <= x < side - word.leading_zeros() }
+  }
+
+  claim if word == 0 {
+    word.trailing_zeros() == side
+  } else {
+    has_lane(word, word.trailing_zeros()) and has_lane(word, side - 1 - word.leading_zeros())
+  }
+}
+
+// Two runs with less than a gap between them make one.
+pub proof fn joined_runs(marks: [Word], start: Int, end: Int, next: Int, next_end: Int) {
+  require is_run(marks, start, end), is_run(marks, next, next_end), end <= next < end + side
+  claim is_run(marks, start, next_end)
+
+  unfold is_run(marks, start, end)
+  unfold is_run(marks, next, next_end)
+  prove every i in start..next_end - side { not is_gap(marks, i) } by {
+    if end - side <= i < next { unfold is_gap(marks, i) }
+  }
+}
+
+// The marks in a slice of words are those of the whole list.
+pub proof fn sliced_marks(marks: [Word], first: Int, end: Int) {
+  require 0 <= first <= end <= marks.size
+  claim every i in 0..(end - first) * side {
+    has_mark(marks[first..end], i) == has_mark(marks, first * side + i)
+  }
+}
+
+pub proof fn reversed_word(word: Word) {
+  claim every x in 0..side {
+    has_lane(word.reverse_bits(), x) == has_lane(word, side - 1 - x)
+  }
+}

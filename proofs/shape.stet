@@ -1,0 +1,87 @@
+// Lemmas about shapes.
+part of shape
+
+// What a shape says of a cell is what its band does, and nothing is beyond its rows.
+pub proof fn in_band(shape: Shape, column: Int, row: Int) {
+  require shape.is_valid()
+  claim if shape.top <= row < shape.bottom {
+    0 <= shape.band_at(row) < shape.bands.size
+  } else {
+    shape.slot(column, row) == -1
+  }
+
+  claim if 0 <= shape.band_at(row) < shape.bands.size {
+    rows = shape.bands[shape.band_at(row)]
+    shape.has(column, row) == rows.has(row.floor_mod(side), column)
+      and shape.slot(column, row) == rows.slot(row.floor_mod(side), column)
+      and shape.slot(column, row) < rows.stored_size()
+  } else {
+    shape.slot(column, row) == -1
+  }
+
+  beyond_rows(shape, row)
+  unfold shape.has(column, row)
+  unfold shape.slot(column, row)
+  if 0 <= shape.band_at(row) < shape.bands.size {
+    locate(shape.bands[shape.band_at(row)], side, row.floor_mod(side), column)
+    row_values(shape.bands[shape.band_at(row)], 0)
+  }
+}
+
+pub proof fn beyond_rows(shape: Shape, row: Int) {
+  require shape.is_valid()
+  claim shape.top <= row < shape.bottom or shape.is_empty_row(row)
+
+  unfold shape.is_trimmed()
+  if 0 <= shape.band_at(row) < shape.bands.size {
+    (rows, lane) = (shape.bands[shape.band_at(row)], row.floor_mod(side))
+    rows_in_order(rows, lane, lane + 1)
+    if row < shape.top { rows_in_order(rows, lane + 1, shape.top.floor_mod(side)) }
+    if row >= shape.bottom {
+      rows_in_order(rows, (shape.bottom - 1).floor_mod(side) + 1, lane)
+    }
+  }
+}
+
+pub proof fn has_rows(shape: Shape) {
+  require shape.is_valid()
+  claim every row: Int {
+    every column: Int {
+      if shape.slot(column, row) >= 0 { shape.top <= row < shape.bottom }
+    }
+  } by {
+    in_band(shape, column, row)
+  }
+}
+
+pub proof fn empty_shape(shape: Shape) {
+  require shape.top == 0, shape.bottom == 0, shape.cell_count == 0, shape.bands.is_empty()
+  claim shape.is_valid() and every row: Int {
+    every column: Int { not shape.has(column, row) }
+  }
+}
+
+// An absent cell's value is zero, wherever it is.
+pub proof fn absent_is_zero<T: Plain + Addable>(
+  shape: Shape,
+  values: [List<T>],
+  column: Int,
+  row: Int,
+) {
+  require shape.is_valid(), shape.fits(values)
+  claim shape.has(column, row) or identical(shape.value(values, column, row), 0)
+  claim if shape.slot(column, row) >= 0 {
+    0 <= shape.band_at(row) < values.size
+      and shape.slot(column, row) < values[shape.band_at(row)].size
+      and identical(
+        shape.value(values, column, row),
+        values[shape.band_at(row)][shape.slot(column, row)],
+      )
+  } else {
+    identical(shape.value(values, column, row), 0)
+  }
+
+  in_band(shape, column, row)
+  unfold shape.has_zeros_in_holes(values)
+  unfold shape.value(values, column, row)
+}
