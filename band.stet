@@ -439,6 +439,19 @@ pub inline fn Band.row(self, lane: Lane) -> [Span] {
   @spans[@row_starts[lane]..@row_starts[lane + 1]]
 }
 
+// A row's part of its band's values.
+pub inline fn Band.values_of<T: Plain>(self, lane: Lane, values: [T]) -> [T] {
+  from values
+  proved require @is_valid(), values.size == @stored_size()
+  claim 0 <= @row_at(lane) <= @row_at(lane + 1) <= values.size
+  claim identical(result, values[@row_at(lane)..@row_at(lane + 1)])
+
+  proof row_values(self, lane)
+  spans = @row(lane)
+  last = spans.last() else return []
+  values[spans[0].at..last.at + last.size()]
+}
+
 // A row's first span that has cells at or after a column.
 pub inline fn Band.span_from(self, lane: Lane, column: Int) -> Span? {
   proved require @is_valid()

@@ -165,6 +165,22 @@ pub spec fn Band.is_rectangle(
   }
 }
 
+// Whether band n's values are those of the wanted cells, with a zero for each that's absent.
+pub spec fn Band.is_filled<T: Plain + Addable>(
+  self,
+  values: [T],
+  n: Int,
+  wanted: fn(Int, Int) -> T?,
+) -> Bool {
+  values.size == @stored_size() and every lane in 0..side {
+    every column: Int {
+      slot = @slot(lane, column)
+      slot < 0
+        or (slot < values.size and identical(values[slot], wanted(column, n * side + lane) else 0))
+    }
+  }
+}
+
 // The column of the last cell that was added.
 spec fn Band.last_column(self) -> Int {
   if @spans.is_empty() { 0 } else { @spans[@spans.size - 1].end - 1 }

@@ -1,8 +1,11 @@
 // Values in rows with any outline. Nothing here knows that the cells are hexagons.
+part proofs/rows
+
 import parallel
+import ./band { Band, row_values }
 import ./marks { each_lane, lane_of, side }
 import ./recipe { Recipe, RowMove }
-import ./shape { Shape, band_of }
+import ./shape { Shape, absent_is_zero, band_of, column_before, empty_shape, in_band, row_before }
 import ./slide { Slide }
 import ./transpose { Transpose }
 
@@ -10,7 +13,31 @@ import ./transpose { Transpose }
 // out, so that == can compare maps.
 pub data Rows<T: Plain + Addable> { shape: Shape, values: List<List<T>> }
 
-pub fn Rows.empty() -> Rows<T> { Rows { shape: Shape {}, values: [] } }
+pub spec fn Rows.is_valid(self) -> Bool {
+  opaque
+
+  claim if result { @shape.is_valid() and @shape.fits(@values) }
+
+  @shape.is_valid() and @shape.fits(@values)
+}
+
+// A cell's value, or none if it's absent.
+pub spec fn Rows.at(self, column: Int, row: Int) -> T? {
+  opaque
+
+  claim (result is not none) == @shape.has(column, row)
+
+  if @shape.has(column, row) { @shape.value(@values, column, row) } else { none }
+}
+
+pub fn Rows.empty() -> Rows<T> {
+  claim result.is_valid()
+  claim every row: Int {
+    every column: Int { result.at(column, row) is none }
+  }
+
+  Rows { shape: Shape {}, values: [] }
+}
 
 // Calls fill on all cores, with each band's position and an empty list to add its values to.
 pub inline fn Rows.filled(take shape: Shape, fill: pure fn(Int, Shape, edit List<T>)) -> Rows<T> {
@@ -27,6 +54,10 @@ pub fn with_room<T: Plain>(capacity: Int) -> List<T> {
 }
 
 pub fn Rows.get(self, column: Int, row: Int) -> T? {
+  proved require @is_valid()
+  claim identical(result, @at(column, row))
+
+  proof cell_of(self, column, row)
   if not @shape.has_row(row) { return none }
   index = @shape.band_index(row)
   @values[index][try @shape.bands[index].index_of(lane_of(row), column)]
@@ -63,8 +94,31 @@ pub inline fn Rows.list<T: Plain + Addable, U: Plain>(
 }
 
 pub fn Rows.shifted(take self, slide: Slide) -> Rows<T> {
+  proved require @is_valid()
+  claim result.is_valid()
+  claim every row: Int {
+    every column: Int {
+      identical(result.at(column, row), @at(column - slide.distance(row), row))
+    }
+  }
+
+  spec before = self
   Rows { shape, values } = take self
-  Rows { shape: shape.shifted(slide), values }
+  after = Rows { shape: shape.shifted(slide), values }
+  prove every row: Int {
+    every column: Int {
+      identical(
+        after.shape.value(after.values, column, row),
+        before.at(column - slide.distance(row), row) else 0,
+      )
+    }
+  } by {
+    cell_of(before, column - slide.distance(row), row)
+    unfold after.shape.value(after.values, column, row)
+  }
+
+  prove after.shape.has_zeros_in_holes(after.values)
+  after
 }
 
 // Shifts each row, and then swaps rows with columns. It may also reverse the order of the rows
@@ -96,21 +150,90 @@ pub fn Rows.rearranged(self, recipe: Recipe) -> Rows<T> {
 }
 
 fn Rows.moved(self, move: RowMove, reverses: Bool) -> Rows<T> {
-  moved = @shape.moved(:shear(move.shear), move.flips, reverses)
-  Rows<T>.filled(moved, (index, shape, edit list) => {
-    for new_row in shape.first_row(index)..shape.first_row(index + 1) {
-      row = if move.flips { -new_row } else { new_row }
-      spans = @shape.row(row)
-      if spans.is_empty() { continue }
-      values = @values[@shape.band_index(row)]
-      last = spans[spans.size - 1]
-      line = values[spans[0].at..last.at + last.size()]
-      if reverses { extend_backward(edit list, line) } else { list.extend(line) }
+  proved require @is_valid()
+  claim result.is_valid()
+  claim every row: Int {
+    every column: Int {
+      identical(result.at(column, row), @before_move(move, reverses, column, row))
     }
+  }
+
+  moved = @shape.moved(:shear(move.shear), move.flips, reverses)
+  after = Rows<T>.filled(moved, (index, shape, edit list) => {
+    @add_moved(move, reverses, shape.bands[index], band_of(shape.top) + index, edit list)
   })
+
+  proof filled_rows(after, (column, row) => @before_move(move, reverses, column, row))
+  after
+}
+
+spec fn Rows.before_move(self, move: RowMove, reverses: Bool, column: Int, row: Int) -> T? {
+  y = row_before(row, move.flips)
+  @at(column_before(column, Slide.shear(move.shear).distance(y), reverses), y)
+}
+
+// Lists the values for one band of the moved shape.
+fn Rows.add_moved(
+  self,
+  move: RowMove,
+  reverses: Bool,
+  band: Band,
+  number: Int,
+  edit list: List<T>,
+) {
+  proved require @is_valid(), band.is_valid(), list.is_empty()
+  proved require @shape.is_moved_band(:shear(move.shear), move.flips, reverses, band, number)
+  claim band.is_filled(list, number, (column, row) => @before_move(move, reverses, column, row))
+
+  proof row_values(band, 0)
+  for lane in 0..side {
+    invariant list.size == band.row_at(lane)
+    invariant every y in 0..lane {
+      every column: Int {
+        slot = band.slot(y, column)
+        slot < 0
+          or (slot < list.size
+            and identical(
+              list[slot],
+              @before_move(move, reverses, column, number * side + y) else 0,
+            ))
+      }
+    }
+
+    row = if move.flips { -(number * side + lane) } else { number * side + lane }
+    spec step = Slide.shear(move.shear).distance(row)
+    prove @shape.is_moved_to(row, step, reverses, band, lane) by {
+      unfold @shape.is_moved_band(:shear(move.shear), move.flips, reverses, band, number)
+    }
+
+    if not @shape.has_row(row) { continue }
+    proof in_band(@shape, 0, row)
+    index = @shape.band_index(row)
+    spec from = @shape.bands[index]
+    proof row_values(from, lane_of(row))
+    line = @shape.bands[index].values_of(lane_of(row), @values[index])
+    spec done = list
+    if reverses { extend_backward(edit list, line) } else { list.extend(line) }
+    prove every column: Int {
+      slot = band.slot(lane, column)
+      slot < 0
+        or (slot < list.size
+          and identical(
+            list[slot],
+            @before_move(move, reverses, column, number * side + lane) else 0,
+          ))
+    } by {
+      x = column_before(column, step, reverses)
+      cell_of(self, x, row)
+      prove from.row_at(lane_of(row)) <= from.slot(lane_of(row), x) < from.row_at(lane_of(row) + 1)
+    }
+  }
 }
 
 simd fn extend_backward<T: Plain + Addable>(edit list: List<T>, values: [T]) {
+  claim list.size == old list.size + values.size and identical(list[..old list.size], old list)
+  claim every i in old list.size..list.size { identical(list[i], values[list.size - 1 - i]) }
+
   list.grow_by(values.size, 0)
   edit added = list.last_items(values.size)
   for i in 0..values.size { added[i] = values[values.size - 1 - i] }

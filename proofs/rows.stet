@@ -1,0 +1,65 @@
+// Lemmas about rows of values.
+part of rows
+
+// All that there is to know of one cell.
+pub proof fn cell_of<T: Plain + Addable>(rows: Rows<T>, column: Int, row: Int) {
+  require rows.is_valid()
+
+  spec index = rows.shape.band_at(row)
+  spec slot = rows.shape.slot(column, row)
+
+  claim identical(rows.at(column, row) else 0, rows.shape.value(rows.values, column, row))
+  claim if rows.shape.top <= row < rows.shape.bottom {
+    0 <= index < rows.shape.bands.size
+  } else {
+    slot == -1
+  }
+
+  claim if 0 <= index < rows.shape.bands.size {
+    rows.shape.has(column, row) == rows.shape.bands[index].has(row.floor_mod(side), column)
+      and slot == rows.shape.bands[index].slot(row.floor_mod(side), column)
+  } else {
+    slot == -1
+  }
+
+  claim if slot >= 0 {
+    slot < rows.values[index].size
+      and identical(rows.at(column, row) else 0, rows.values[index][slot])
+  }
+
+  in_band(rows.shape, column, row)
+  absent_is_zero(rows.shape, rows.values, column, row)
+  unfold rows.at(column, row)
+}
+
+// Rows have the wanted cells if their shape does, and each band was filled from those.
+pub proof fn filled_rows<T: Plain + Addable>(rows: Rows<T>, wanted: fn(Int, Int) -> T?) {
+  require rows.shape.is_valid(), rows.values.size == rows.shape.bands.size
+  require every i, band in rows.shape.bands {
+    band.is_filled(rows.values[i], rows.shape.top.floor_div(side) + i, wanted)
+  }
+
+  require every row: Int {
+    every column: Int {
+      rows.shape.has(column, row) == (wanted(column, row) is not none)
+    }
+  }
+
+  claim rows.is_valid()
+  claim every row: Int {
+    every column: Int { identical(rows.at(column, row), wanted(column, row)) }
+  }
+
+  prove every row: Int {
+    every column: Int {
+      identical(rows.shape.value(rows.values, column, row), wanted(column, row) else 0)
+    }
+  } by {
+    in_band(rows.shape, column, row)
+    unfold rows.shape.value(rows.values, column, row)
+    index = rows.shape.band_at(row)
+    prove (rows.shape.top.floor_div(side) + index) * side + row.floor_mod(side) == row
+  }
+
+  prove rows.shape.has_zeros_in_holes(rows.values)
+}
