@@ -10,6 +10,7 @@ import ./marks {
   Lane, Word, copy_marks, has_lane, has_mark, is_gap, is_marked, is_run, lane_of, lanes, side,
   word_at, word_of,
 }
+import ./squares { Squares }
 
 // The cells start..end of one row, which are stored in its band from the index `at` on.
 pub data Span { start: Int, end: Int, at: Int }
@@ -79,14 +80,12 @@ pub fn Band.rectangle(number: Int, top: Int, bottom: Int, left: Int, right: Int)
   band.counted()
 }
 
-// Makes each row from `stride` words, as add_row does. They may be listed from last to first.
-pub fn Band.of_words(left: Int, words: [Word], stride: Int, flips: Bool) -> Band {
-  proved require stride > 0, words.size == side * stride
-  proved require every y in 0..side { words[y * stride + stride - 1] == 0 }
+// Takes the first mark of each row to be for the column `left`. The rows may be listed backward.
+pub fn Band.of_squares(left: Int, squares: Squares, flips: Bool) -> Band {
   claim result.is_valid()
   claim every lane in 0..side {
     every column: Int {
-      result.has(lane, column) == has_mark(words.chunk(flipped(lane, flips), stride), column - left)
+      result.has(lane, column) == squares.has(flipped(lane, flips), column - left)
     }
   }
 
@@ -96,11 +95,11 @@ pub fn Band.of_words(left: Int, words: [Word], stride: Int, flips: Bool) -> Band
     invariant band.is_built(lane)
     invariant every y in 0..lane {
       every column: Int {
-        band.has(y, column) == has_mark(words.chunk(flipped(y, flips), stride), column - left)
+        band.has(y, column) == squares.has(flipped(y, flips), column - left)
       }
     }
 
-    band.add_row(lane, left, words.chunk(flipped(lane, flips), stride))
+    band.add_row(lane, left, squares.row(flipped(lane, flips)))
   }
 
   band.counted()

@@ -104,11 +104,16 @@ pub inline fn copy_marks(from: [Word], start: Int, edit to: [Word], at: Int, cou
 }
 
 // Calls visit with the lane of each bit that's set, from the lowest up.
-pub inline fn each_lane(word: Word, visit: fn(Lane)) {
+pub inline fn each_lane(word: Word, visit: fn(Int)) {
   var remaining = word
   while remaining != 0 {
+    invariant every x in 0..side {
+      has_lane(remaining, x) == (has_lane(word, x) and x >= remaining.trailing_zeros())
+    }
+
     decreases remaining
 
+    proof next_lane(remaining)
     visit(remaining.trailing_zeros())
     remaining &= remaining - 1
   }

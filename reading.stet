@@ -1,85 +1,403 @@
 // Reads a rectangle that's listed row by row.
-import ./band { Band }
-import ./marks { Word, each_lane, side }
-import ./rows { Rows }
-import ./shape { Shape }
+import ./band {
+  Band, Window, empty_band, filled_by_index, row_bounds, row_values, slots_and_indexes,
+  span_indexes, stored_between, window_indexes,
+}
+import ./marks { Word, each_lane, has_lane, has_mark, side }
+import ./rows { Rows, filled_rows }
+import ./shape { Shape, band_of, in_band }
 import ./slide { no_slide }
+import ./squares { Squares }
 
 // On the way down a rectangle, its cells are prefetched this many rows before they're needed.
 const lookahead = 8
 
+// What a rectangle has in a slot. It has nothing beyond its edges.
+pub spec fn cell_in<T: Plain>(width: Int, height: Int, cells: [T?], column: Int, row: Int) -> T? {
+  opaque
+
+  claim if result is not none { 0 <= column < width and 0 <= row < height }
+
+  index = row * width + column
+  if 0 <= column < width and 0 <= row < height and 0 <= index < cells.size {
+    cells[index]
+  } else {
+    none
+  }
+}
+
+pub spec fn value_in<T: Plain>(width: Int, height: Int, values: [T], column: Int, row: Int) -> T? {
+  opaque
+
+  claim if values.size == width * height {
+    (result is not none) == (0 <= column < width and 0 <= row < height)
+  }
+
+  if 0 <= column < width and 0 <= row < height { values.get(row * width + column) } else { none }
+}
+
 // Takes a rectangle in which every cell has a value.
 pub fn all_values<T: Plain + Addable>(width: Size, height: Size, values: [T]) -> Rows<T> {
-  Rows<T>.filled(Shape.rectangle(width, height), (index, _, edit list) => {
-    list.extend(values.chunk_up_to(index, side * width))
+  proved require values.size == width * height, values.size > 0
+  claim result.is_valid()
+  claim every row: Int {
+    every column: Int {
+      identical(result.at(column, row), value_in(width, height, values, column, row))
+    }
+  }
+
+  rectangle = Shape.rectangle(width, height)
+  proof in_band(rectangle, 0, 0)
+  rows = Rows<T>.filled(rectangle, (index, shape, edit list) => {
+    add_values(width, height, values, shape.bands[index], band_of(shape.top) + index, edit list)
   })
+
+  proof filled_rows(rows, (column, row) => value_in(width, height, values, column, row))
+  rows
+}
+
+fn add_values<T: Plain + Addable>(
+  width: Size,
+  height: Size,
+  values: [T],
+  band: Band,
+  number: Int,
+  edit list: List<T>,
+) {
+  proved require values.size == width * height, values.size > 0, list.is_empty()
+  proved require band.is_rectangle(number, 0, height, 0, width)
+  claim band.is_filled(list, number, (column, row) => value_in(width, height, values, column, row))
+
+  list.extend(values.chunk_up_to(number, side * width))
+  proof unfold band.is_rectangle(number, 0, height, 0, width)
+  prove list.size == band.stored_size()
 }
 
 // Takes the cells of a rectangle that have values.
 pub fn by_rows<T: Plain + Addable>(width: Size, height: Size, cells: [T?]) -> Rows<T> {
-  present = Shape.of(0, height, number => {
-    var band = Band {}, words = List<Word>.filled(width.ceil_div(side) + 1, 0)
-    for lane in 0..side {
-      if number * side + lane >= height {
-        band.start_row(lane)
-        continue
-      }
-
-      line = cells.chunk(number * side + lane, width)
-      for i in 0..words.size - 1 { words[i] = marks_of(line[i * side..]) }
-      band.add_row(lane, 0, words)
+  claim result.is_valid()
+  claim every row: Int {
+    every column: Int {
+      identical(result.at(column, row), cell_in(width, height, cells, column, row))
     }
+  }
 
-    band.counted()
-  })
-
-  Rows<T>.filled(present, (index, shape, edit list) => {
-    for row in shape.first_row(index)..shape.first_row(index + 1) {
-      for span in shape.row(row) {
-        list.grow_by(span.size(), 0)
-        unwrap(cells[row * width + span.start..][..span.size()], edit list[span.at..])
+  present = Shape.of(0, height, number => band_of_rows(width, height, cells, number))
+  prove every i, band in present.bands {
+    every lane in 0..side {
+      every column: Int {
+        if band.has(lane, column) {
+          0 <= column < width and 0 <= present.row_in(i, lane) < height
+        }
       }
     }
+  }
+
+  rows = Rows<T>.filled(present, (index, shape, edit list) => {
+    add_rows(width, height, cells, shape.bands[index], band_of(shape.top) + index, edit list)
   })
+
+  proof filled_rows(rows, (column, row) => cell_in(width, height, cells, column, row))
+  rows
+}
+
+fn band_of_rows<T: Plain>(width: Size, height: Size, cells: [T?], number: Int) -> Band {
+  claim result.is_valid()
+  claim every lane in 0..side {
+    every column: Int {
+      result.has(lane, column)
+        == (cell_in(width, height, cells, column, number * side + lane) is not none)
+    }
+  }
+
+  var band = Band {}, words = List<Word>.filled(width.ceil_div(side) + 1, 0)
+  proof empty_band(band)
+  for lane in 0..side {
+    invariant band.is_built(lane)
+      and words.size == width.ceil_div(side) + 1
+      and words[words.size - 1] == 0
+    invariant every y in 0..lane {
+      every column: Int {
+        band.has(y, column)
+          == (cell_in(width, height, cells, column, number * side + y) is not none)
+      }
+    }
+
+    row = number * side + lane
+    if row >= height {
+      band.start_row(lane)
+      continue
+    }
+
+    line = cells.chunk(row, width)
+    mark_line(line, edit words)
+    band.add_row(lane, 0, words)
+    prove every column: Int {
+      band.has(lane, column) == (cell_in(width, height, cells, column, row) is not none)
+    } by {
+      unfold cell_in(width, height, cells, column, row)
+    }
+  }
+
+  band.counted()
+}
+
+// Marks a line's present cells. The last word is a spare one.
+inline fn mark_line<T: Plain>(line: [T?], edit words: [Word]) {
+  proved require words.size == line.size.ceil_div(side) + 1, words[words.size - 1] == 0
+  claim words[words.size - 1] == 0
+  claim every bit in 0..words.size * side {
+    has_mark(words, bit) == (bit < line.size and line[bit] is not none)
+  }
+
+  for i in 0..words.size - 1 {
+    invariant words[words.size - 1] == 0
+    invariant every k in 0..i {
+      every x in 0..side {
+        has_lane(words[k], x) == (k * side + x < line.size and line[k * side + x] is not none)
+      }
+    }
+
+    words[i] = marks_of(line[i * side..])
+  }
+}
+
+fn add_rows<T: Plain + Addable>(
+  width: Size,
+  height: Size,
+  cells: [T?],
+  band: Band,
+  number: Int,
+  edit list: List<T>,
+) {
+  proved require band.is_valid(), list.is_empty()
+  proved require every lane in 0..side {
+    every column: Int {
+      if band.has(lane, column) { 0 <= column < width and 0 <= number * side + lane < height }
+    }
+  }
+
+  claim band.is_filled(list, number, (column, row) => cell_in(width, height, cells, column, row))
+
+  proof row_values(band, 0)
+  for lane in 0..side {
+    invariant list.size == band.row_at(lane)
+    invariant every i in 0..list.size {
+      identical(
+        list[i],
+        cell_in(width, height, cells, band.column_at(i), number * side + band.lane_at(i)) else 0,
+      )
+    }
+
+    proof row_bounds(band, side, lane)
+    for k, span in band.row(lane) {
+      invariant list.size == band.span_offset(band.row_starts[lane] + k)
+      invariant every i in 0..list.size {
+        identical(
+          list[i],
+          cell_in(width, height, cells, band.column_at(i), number * side + band.lane_at(i)) else 0,
+        )
+      }
+
+      proof span_indexes(band, lane, band.row_starts[lane] + k)
+      list.grow_by(span.size(), 0)
+      unwrap(
+        cells[(number * side + lane) * width + span.start..][..span.size()],
+        edit list[span.at..],
+      )
+    }
+  }
+
+  proof filled_by_index(
+    band,
+    list,
+    number,
+    (column, row) => cell_in(width, height, cells, column, row),
+  )
 }
 
 // The same as transposing by_rows, but each value only moves once.
 pub fn by_columns<T: Plain + Addable>(width: Size, height: Size, cells: [T?]) -> Rows<T> {
-  stride = height.ceil_div(side) + 1
-  present = Shape.of(0, width, number => {
-    var words = List<Word>.filled(side * stride, 0)
-    for top in 0..height by side {
-      var square = [Word(0); side]
-      for y in 0..min(height - top, side) {
-        prefetch_word(cells, (top + y + lookahead) * width + number * side)
-        square[y] = marks_of(cells.chunk(top + y, width)[number * side..])
-      }
-
-      marks.transpose(edit square)
-      for x in 0..side { words[x * stride + top / side] = square[x] }
+  claim result.is_valid()
+  claim every row: Int {
+    every column: Int {
+      identical(result.at(column, row), cell_in(width, height, cells, row, column))
     }
+  }
 
-    Band.of_words(0, words, stride, false)
+  present = Shape.of(0, width, number => band_of_columns(width, height, cells, number))
+  prove every i, band in present.bands {
+    every lane in 0..side {
+      every y: Int {
+        band.has(lane, y) == (cell_in(width, height, cells, present.row_in(i, lane), y) is not none)
+      }
+    }
+  }
+
+  rows = Rows<T>.filled(present, (index, shape, edit list) => {
+    add_columns(width, height, cells, shape, index, edit list)
   })
 
-  Rows<T>.filled(present, (index, shape, edit list) => {
-    (band, left) = (shape.bands[index], shape.first_row(index))
-    list.grow_by(band.size(), 0)
-    (first, end) = shape.columns(left, left + side, no_slide) else return
-    for top in first..end by side {
-      for lane in 0..side {
-        prefetch_word(cells, (top + side + lane) * width + left)
-        window = band.window(lane, top)
-        corner = top * width + left + lane
-        if window.stored == Word.max_value() {
-          edit values = list[window.at..][..side]
-          for y in 0..side { values[y] = cells[corner + y * width] else 0 }
-        } else {
-          each_lane(window.present, y => { list[window.at + y] = cells[corner + y * width] else 0 })
+  proof filled_rows(rows, (column, row) => cell_in(width, height, cells, row, column))
+  rows
+}
+
+fn band_of_columns<T: Plain>(width: Size, height: Size, cells: [T?], number: Int) -> Band {
+  proved require number >= 0
+  claim result.is_valid()
+  claim every lane in 0..side {
+    every y: Int {
+      result.has(lane, y) == (cell_in(width, height, cells, number * side + lane, y) is not none)
+    }
+  }
+
+  var squares = Squares.new(height.ceil_div(side))
+  for tile in 0..height.ceil_div(side) {
+    invariant squares.count == height.ceil_div(side)
+    invariant every x in 0..side {
+      every y in 0..squares.count * side {
+        squares.has(x, y)
+          == (y < tile * side and cell_in(width, height, cells, number * side + x, y) is not none)
+      }
+    }
+
+    top = tile * side
+    var square = [Word(0); side]
+    for y in 0..min(height - top, side) {
+      invariant every k in 0..side {
+        every x in 0..side {
+          has_lane(square[k], x)
+            == (k < y and cell_in(width, height, cells, number * side + x, top + k) is not none)
         }
       }
+
+      prefetch_word(cells, (top + y + lookahead) * width + number * side)
+      square[y] = marks_of(cells.chunk(top + y, width)[number * side..])
     }
-  })
+
+    squares.put_transposed(tile, square)
+  }
+
+  Band.of_squares(0, squares, false)
+}
+
+fn add_columns<T: Plain + Addable>(
+  width: Size,
+  height: Size,
+  cells: [T?],
+  shape: Shape,
+  index: Int,
+  edit list: List<T>,
+) {
+  proved require shape.is_valid(), 0 <= index < shape.bands.size, list.is_empty()
+  proved require every lane in 0..side {
+    every y: Int {
+      shape.bands[index].has(lane, y)
+        == (cell_in(width, height, cells, shape.row_in(index, lane), y) is not none)
+    }
+  }
+
+  claim shape.bands[index].is_filled(
+    list,
+    band_of(shape.top) + index,
+    (y, x) => cell_in(width, height, cells, x, y),
+  )
+
+  (band, left) = (shape.bands[index], shape.first_row(index))
+  list.grow_by(band.size(), 0)
+  (first, end) = shape.columns(left, left + side, no_slide) else (0, 0)
+  proof row_values(band, 0)
+  proof slots_and_indexes(band)
+  prove every i in 0..list.size { first <= band.column_at(i) < end } by {
+    in_band(shape, band.column_at(i), left + band.lane_at(i))
+  }
+
+  for tile in 0..(end - first).ceil_div(side) {
+    invariant list.size == band.stored_size()
+    invariant every i in 0..list.size {
+      wanted = cell_in(width, height, cells, left + band.lane_at(i), band.column_at(i)) else 0
+      identical(list[i], if band.column_at(i) < first + tile * side { wanted } else { 0 })
+    }
+
+    top = first + tile * side
+    for lane in 0..side {
+      invariant list.size == band.stored_size()
+      invariant every i in 0..list.size {
+        wanted = cell_in(width, height, cells, left + band.lane_at(i), band.column_at(i)) else 0
+        identical(
+          list[i],
+          if band.column_at(i) < top + (if band.lane_at(i) < lane { side } else { 0 }) {
+            wanted
+          } else {
+            0
+          },
+        )
+      }
+
+      prefetch_word(cells, (top + side + lane) * width + left)
+      window = band.window(lane, top)
+      proof window_indexes(band, lane, top, window)
+      proof stored_between(band, lane, 0, if 0 <= left + lane < width { height } else { 0 })
+      read_column(width, height, cells, left + lane, top, window, edit list)
+    }
+  }
+
+  proof filled_by_index(
+    band,
+    list,
+    band_of(shape.top) + index,
+    (y, x) => cell_in(width, height, cells, x, y),
+  )
+}
+
+// Writes a window's values, from a column of the rectangle. It may skip the holes.
+inline fn read_column<T: Plain + Addable>(
+  width: Size,
+  height: Size,
+  cells: [T?],
+  column: Int,
+  top: Int,
+  window: Window,
+  edit list: [T],
+) {
+  spec written = if window.stored == Word.max_value() { window.stored } else { window.present }
+
+  proved require every y in 0..side {
+    if has_lane(written, y) { 0 <= column < width and 0 <= top + y < height }
+  }
+
+  claim every i in 0..list.size {
+    wanted = cell_in(width, height, cells, column, top + (i - window.at)) else 0
+    identical(list[i], if has_lane(written, i - window.at) { wanted } else { (old list)[i] })
+  }
+
+  corner = top * width + column
+  if window.stored == Word.max_value() {
+    edit values = list[window.at..][..side]
+    for y in 0..side {
+      invariant every k in 0..y {
+        identical(values[k], cell_in(width, height, cells, column, top + k) else 0)
+      }
+
+      values[y] = cells[corner + y * width] else 0
+    }
+  } else {
+    each_lane(window.present, y => {
+      invariant every i in 0..list.size {
+        wanted = cell_in(width, height, cells, column, top + (i - window.at)) else 0
+        identical(
+          list[i],
+          if i - window.at < y and has_lane(written, i - window.at) {
+            wanted
+          } else {
+            (old list)[i]
+          },
+        )
+      }
+
+      list[window.at + y] = cells[corner + y * width] else 0
+    })
+  }
 }
 
 // Prefetches a word's worth of cells. Seven optional Ints fill a cache line.
@@ -89,11 +407,23 @@ inline fn prefetch_word<T: Plain>(cells: [T?], at: Int) {
 
 // Says which of the first cells are present, up to a word's worth of them.
 inline fn marks_of<T: Plain>(cells: [T?]) -> Word {
+  claim every x in 0..side {
+    has_lane(result, x) == (x < cells.size and cells[x] is not none)
+  }
+
   var present: Word = 0
   if cells.size >= side {
-    for x in 0..side { present |= Word(cells[x] is not none) << x }
+    for x in 0..side {
+      invariant every k in 0..side { has_lane(present, k) == (k < x and cells[k] is not none) }
+
+      present |= Word(cells[x] is not none) << x
+    }
   } else {
-    for x in 0..cells.size { present |= Word(cells[x] is not none) << x }
+    for x in 0..cells.size {
+      invariant every k in 0..side { has_lane(present, k) == (k < x and cells[k] is not none) }
+
+      present |= Word(cells[x] is not none) << x
+    }
   }
 
   present
@@ -101,6 +431,7 @@ inline fn marks_of<T: Plain>(cells: [T?]) -> Word {
 
 fn unwrap<T: Plain + Addable>(cells: [T?], edit values: [T]) {
   require values.size == cells.size
+  claim every i in 0..values.size { identical(values[i], cells[i] else 0) }
 
   // Optionals don't go in vectors, but eight at a time saves most of the loop's own work.
   whole = cells.size - cells.size % 8

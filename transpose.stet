@@ -7,6 +7,7 @@ import ./band { Band, Span, Window, flipped }
 import ./marks { Word, each_lane, side, word_at }
 import ./shape { Shape, band_of }
 import ./slide { Slide, no_slide }
+import ./squares { Squares }
 
 // Values move in blocks of this side, which are transposed in vector registers.
 const block = 8
@@ -110,9 +111,7 @@ pub fn Transpose.shape_of(self, from: Shape, slide: Slide) -> Shape {
     (first, end) = @reaches[number - band_of(@top)]
     if first >= end { return Band {} }
 
-    // Each of the band's rows has a word for each tile, and then a spare one.
-    stride = end - first + 1
-    var words = List<Word>.filled(side * stride, 0)
+    var squares = Squares.new(end - first)
     for index in first..end {
       var square = [Word(0); side]
       (core, column) = (@cores[index], first_line(number, @flips_after))
@@ -124,14 +123,12 @@ pub fn Transpose.shape_of(self, from: Shape, slide: Slide) -> Shape {
         for y in 0..side { square[y] = windows[y].present }
       }
 
-      marks.transpose(edit square)
-      tile = if @flips_before { end - 1 - index } else { index - first }
-      for x in 0..side { words[x * stride + tile] = square[x] }
+      squares.put_transposed(if @flips_before { end - 1 - index } else { index - first }, square)
     }
 
     leftmost = if @flips_before { end - 1 } else { first }
     left = first_line(band_of(from.top) + leftmost, @flips_before)
-    Band.of_words(left, words, stride, @flips_after)
+    Band.of_squares(left, squares, @flips_after)
   })
 }
 

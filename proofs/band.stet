@@ -472,3 +472,96 @@ pub proof fn last_row(band: Band, lane: Int) {
 
   unfold band.is_built(lane + 1)
 }
+
+// Which cells a span's values belong to.
+pub proof fn span_indexes(band: Band, lane: Int, s: Int) {
+  require band.is_valid(), band.is_in_row(s, lane)
+
+  spec span = band.spans[s]
+
+  claim span.start < span.end and span.stored_end() == band.span_offset(s + 1)
+  claim band.has(lane, span.start) and band.has(lane, span.end - 1)
+  claim every i in span.at..span.stored_end() {
+    band.lane_at(i) == lane and band.column_at(i) == span.start + (i - span.at)
+  } by {
+    in_span(band, side, lane, s, span.start + (i - span.at))
+    slot_is_unique(band, lane, span.start + (i - span.at))
+  }
+
+  span_cells(band, lane, s)
+}
+
+// A band is filled if each index has the value that's wanted there.
+pub proof fn filled_by_index<T: Plain + Addable>(
+  band: Band,
+  values: [T],
+  n: Int,
+  wanted: fn(Int, Int) -> T?,
+) {
+  require band.is_valid(), values.size == band.stored_size()
+  require every i in 0..values.size {
+    identical(values[i], wanted(band.column_at(i), n * side + band.lane_at(i)) else 0)
+  }
+
+  claim band.is_filled(values, n, wanted)
+
+  prove every lane in 0..side {
+    every column: Int {
+      slot = band.slot(lane, column)
+      slot < 0
+        or (slot < values.size and band.lane_at(slot) == lane and band.column_at(slot) == column)
+    }
+  } by {
+    slot_is_unique(band, lane, column)
+  }
+}
+
+// `slot` is the opposite of lane_at and column_at.
+pub proof fn slots_and_indexes(band: Band) {
+  require band.is_valid()
+  claim every i in 0..band.stored_size() {
+    0 <= band.lane_at(i) < side and band.slot(band.lane_at(i), band.column_at(i)) == i
+  } by {
+    index_is_a_slot(band, i)
+  }
+}
+
+// Which cells a window's values belong to.
+pub proof fn window_indexes(band: Band, lane: Int, left: Int, window: Window) {
+  require band.is_valid(), window.shows(band, lane, left)
+  claim every i in window.at..window.at + side {
+    if has_lane(window.stored, i - window.at) {
+      0 <= i < band.stored_size()
+        and band.lane_at(i) == lane
+        and band.column_at(i) == left + (i - window.at)
+    }
+  } by {
+    slot_is_unique(band, lane, left + (i - window.at))
+  }
+
+  claim every i in 0..band.stored_size() {
+    if band.lane_at(i) == lane and left <= band.column_at(i) < left + side {
+      i - window.at == band.column_at(i) - left
+        and has_lane(window.stored, i - window.at)
+        and has_lane(window.present, i - window.at) == band.has(lane, band.column_at(i))
+    }
+  } by {
+    index_is_a_slot(band, i)
+    x = band.column_at(i) - left
+    prove has_lane(window.stored, x) == (band.slot(lane, left + x) >= 0)
+  }
+}
+
+// A hole is only stored between two cells that are present.
+pub proof fn stored_between(band: Band, lane: Int, left: Int, right: Int) {
+  require band.is_valid(),
+    every column: Int {
+      if band.has(lane, column) { left <= column < right }
+    }
+
+  claim every column: Int {
+    if band.slot(lane, column) >= 0 { left <= column < right }
+  }
+
+  if not band.is_empty_row(lane) { row_ends(band, lane) }
+}

@@ -107,3 +107,17 @@ pub proof fn reversed_word(word: Word) {
     has_lane(word.reverse_bits(), x) == has_lane(word, side - 1 - x)
   }
 }
+
+// What clearing a word's lowest bit does.
+proof fn next_lane(word: Word) {
+  require word != 0
+
+  spec first = word.trailing_zeros()
+  spec rest = Word(word & (word - 1))
+
+  claim 0 <= first < rest.trailing_zeros() <= side and has_lane(word, first)
+  claim every x in 0..side { has_lane(rest, x) == (has_lane(word, x) and x > first) }
+  claim every x in 0..side {
+    if has_lane(word, x) { x == first or x >= rest.trailing_zeros() }
+  }
+}
