@@ -99,11 +99,11 @@ pub fn of_rows<T: Plain + Addable>(rows: Rows<T>, slide: Slide, layout: Layout) 
 // The same, but they become the grid's columns.
 pub fn of_columns<T: Plain + Addable>(columns: Rows<T>, slide: Slide, layout: Layout) -> Grid<T> {
   plan = Transpose.new(columns.shape, slide)
-  padded<T>(plan.shape_of(columns.shape, slide), no_slide, layout, (_, frame, edit slots) => {
+  padded<T>(plan.shape_of(columns.shape), no_slide, layout, (_, frame, edit slots) => {
     if slots.is_empty() { return }
     number = band_of(frame.top)
     target = Band.rectangle(number, frame.top, frame.bottom, frame.left, frame.right)
-    plan.fill_band(columns.shape, columns.values, slide, number, target, edit slots)
+    plan.fill_band(columns.shape, columns.values, number, target, edit slots)
   })
 }
 

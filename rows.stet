@@ -129,12 +129,25 @@ pub fn Rows.transposed(
   flips_before: Bool = false,
   flips_after: Bool = false,
 ) -> Rows<T> {
+  proved require @is_valid()
+  claim result.is_valid()
+  claim every y: Int {
+    every x: Int {
+      row = row_before(x, flips_before)
+      identical(result.at(x, y), @at(row_before(y, flips_after) - slide.distance(row), row))
+    }
+  }
+
   plan = Transpose.new(@shape, slide, flips_before, flips_after)
-  Rows<T>.filled(plan.shape_of(@shape, slide), (index, shape, edit list) => {
+  after = Rows<T>.filled(plan.shape_of(@shape), (index, shape, edit list) => {
     band = shape.bands[index]
     list.grow_by(band.size(), 0)
-    plan.fill_band(@shape, @values, slide, band_of(shape.top) + index, band, edit list)
+    proof row_values(band, 0)
+    plan.fill_band(@shape, @values, band_of(shape.top) + index, band, edit list)
   })
+
+  proof filled_rows(after, (x, y) => plan.at(@shape, @values, x, y))
+  after
 }
 
 pub fn Rows.rearranged(self, recipe: Recipe) -> Rows<T> {

@@ -2,10 +2,15 @@
 //
 // The work is done in tiles. A tile is the square of cells that one band of the source gives to one
 // band of the result.
+part transpose_rules, proofs/transpose
+
 import parallel
-import ./band { Band, Span, Window, flipped }
-import ./marks { Word, each_lane, side, word_at }
-import ./shape { Shape, band_of }
+import ./band {
+  Band, Span, Window, empty_band, filled_by_index, flipped, index_is_a_slot, locate, row_bounds,
+  row_values, slot_is_unique, span_cells,
+}
+import ./marks { Word, common_lanes, each_lane, has_lane, has_mark, lanes, side, word_at }
+import ./shape { Shape, absent_is_zero, band_of, in_band, row_before }
 import ./slide { Slide, no_slide }
 import ./squares { Squares }
 
@@ -19,8 +24,24 @@ data Core { left: Int, right: Int, origins: [Int; side] }
 
 // The rows are shifted first, and may be listed from last to first.
 inline fn Core.of(band: Band, flips: Bool, top: Int, slide: Slide) -> Core {
+  proved require band.is_valid()
+  claim result.is_in(band, flips, top, slide)
+
   var core = Core { left: Int.min_value(), right: Int.max_value(), origins: [0; side] }
   for lane in 0..side {
+    invariant every y in 0..lane {
+      is_core_row(
+        band,
+        y,
+        slide.distance(top + y),
+        core.origins[flipped(y, flips)],
+        core.left,
+        core.right,
+      )
+    }
+
+    proof row_bounds(band, side, lane)
+    proof if not band.is_empty_row(lane) { span_cells(band, lane, band.row_starts[lane]) }
     span = band.row(lane).first() else Span { start: 0, end: 0, at: 0 }
     (start, end) = (span.start + slide.of_row(top + lane), span.end + slide.of_row(top + lane))
     (core.left, core.right) = (max(core.left, start), min(core.right, end))
@@ -33,11 +54,13 @@ inline fn Core.of(band: Band, flips: Bool, top: Int, slide: Slide) -> Core {
 fn Core.holds_tile(self, left: Int) -> Bool { @left <= left and left + side <= @right }
 
 // A plan to shift each row of a shape, and then take the cell (column, row) to (row, column). Its
-// methods have to be given the same shape and slide as `new`.
+// methods have to be given the same shape as `new`.
 pub type Transpose {
+  pub readonly slide: Slide,
+
   // Whether to reverse the order of the rows first, and that of the new rows afterward.
-  flips_before: Bool,
-  flips_after: Bool,
+  pub readonly flips_before: Bool,
+  pub readonly flips_after: Bool,
 
   // The result's rows, and for each of its bands, the range of the source's bands that reach it.
   top: Int,
@@ -54,34 +77,92 @@ pub fn Transpose.new(
   flips_before: Bool = false,
   flips_after: Bool = false,
 ) -> Transpose {
-  // The rows of the result that each band of the source reaches.
-  extents = parallel.filled_by(from.bands.size, index => {
-    (left, right) = try from.columns(from.first_row(index), from.first_row(index + 1), slide)
-    some(if flips_after { (1 - right, 1 - left) } else { (left, right) })
-  })
+  proved require from.is_valid()
+  claim result.is_for(from)
+  claim result.slide == slide
+    and result.flips_before == flips_before
+    and result.flips_after == flips_after
 
-  var top = Int.max_value(), bottom = Int.min_value()
-  for extent in extents {
-    if extent is some((start, end)) { (top, bottom) = (min(top, start), max(bottom, end)) }
-  }
-
-  if top > bottom {
-    return Transpose { flips_before, flips_after, top: 0, bottom: 0, reaches: [], cores: [] }
-  }
-
-  var reaches = List.filled(band_of(bottom - 1) + 1 - band_of(top), (from.bands.size, 0))
-  for index, extent in extents {
-    (start, end) = extent else continue
-    for edit reach in reaches[band_of(start) - band_of(top)..band_of(end - 1) + 1 - band_of(top)] {
-      reach = (min(reach.0, index), index + 1)
-    }
-  }
-
+  extents = parallel.filled_by(from.bands.size, index => extent_of(from, slide, flips_after, index))
+  (top, bottom, reaches) = reaches_of(extents)
   cores = parallel.filled_by(from.bands.size, index => {
     Core.of(from.bands[index], flips_before, from.first_row(index), slide)
   })
 
-  Transpose { flips_before, flips_after, top, bottom, reaches, cores }
+  plan = Transpose { slide, flips_before, flips_after, top, bottom, reaches, cores }
+  prove every cell: Cell {
+    if plan.has(from, cell.x, cell.y) { plan.reaches_cell(from, cell.x, cell.y) }
+  } by {
+    (column, row) = (plan.column_of(cell.x, cell.y), plan.row_of(cell.x))
+    unfold plan.has(from, cell.x, cell.y)
+    in_band(from, column, row)
+    prove extents[from.band_at(row)] is some((start, end)) and start <= cell.y < end
+  }
+
+  prove plan.has_cores(from) and plan.reaches_all(from)
+  plan
+}
+
+// The rows of the result that one band of the source reaches.
+fn extent_of(from: Shape, slide: Slide, flips: Bool, index: Int) -> (Int, Int)? {
+  proved require from.is_valid()
+  claim if result is some((start, end)) { start < end }
+  claim every row in from.row_in(index, 0)..from.row_in(index, side) {
+    every column: Int {
+      if from.has(column, row) {
+        result is some((start, end))
+          and start <= row_before(column + slide.distance(row), flips) < end
+      }
+    }
+  }
+
+  (left, right) = try from.columns(from.first_row(index), from.first_row(index + 1), slide)
+  if flips { (1 - right, 1 - left) } else { (left, right) }
+}
+
+// The rows that any extent has, and for each of their bands, the range of the extents that reach
+// it.
+fn reaches_of(extents: [(Int, Int)?]) -> (Int, Int, List<(Int, Int)>) {
+  proved require every extent in extents {
+    if extent is some((start, end)) { start < end }
+  }
+
+  claim every i, extent in extents {
+    if extent is some((start, end)) {
+      result.0 <= start and end <= result.1 and is_reached(result.2, result.0, i, start, end)
+    }
+  }
+
+  var top = Int.max_value(), bottom = Int.min_value()
+  for index, extent in extents {
+    invariant every i in 0..index {
+      if extents[i] is some((start, end)) { top <= start and end <= bottom }
+    }
+
+    if extent is some((start, end)) { (top, bottom) = (min(top, start), max(bottom, end)) }
+  }
+
+  if top > bottom { return (0, 0, []) }
+  var reaches = List.filled(band_of(bottom - 1) + 1 - band_of(top), (extents.size, 0))
+  for index, extent in extents {
+    invariant every i in 0..index {
+      if extents[i] is some((start, end)) { is_reached(reaches, top, i, start, end) }
+    }
+
+    (start, end) = extent else continue
+    spec before = reaches
+    first = band_of(start) - band_of(top)
+    for n in first..band_of(end - 1) + 1 - band_of(top) {
+      invariant reaches.size == before.size and (n == first or 0 <= first < n <= reaches.size)
+      invariant every k in 0..reaches.size {
+        reaches[k] == if first <= k < n { (min(before[k].0, index), index + 1) } else { before[k] }
+      }
+
+      reaches[n] = (min(reaches[n].0, index), index + 1)
+    }
+  }
+
+  (top, bottom, reaches)
 }
 
 // The first of the lines that become a band's rows, if their order may be reversed on the way.
@@ -90,46 +171,144 @@ fn first_line(band: Int, flips: Bool) -> Int {
 }
 
 // The cells that a band of the source has in a tile, in the order of the result's columns.
-inline fn Transpose.source_windows(
-  self,
-  from: Shape,
-  slide: Slide,
-  index: Int,
-  number: Int,
-) -> [Window; side] {
+inline fn Transpose.source_windows(self, from: Shape, index: Int, number: Int) -> [Window; side] {
+  proved require from.is_valid()
+  claim every y in 0..side { @is_source(from, index, number, y, result[y]) }
+
   (band, top, left) = (from.bands[index], from.first_row(index), first_line(number, @flips_after))
   var windows = [Window {}; side]
   for lane in 0..side {
-    windows[flipped(lane, @flips_before)] = band.window(lane, left - slide.of_row(top + lane))
+    invariant every y in 0..side {
+      if flipped(y, @flips_before) < lane { @is_source(from, index, number, y, windows[y]) }
+    }
+
+    windows[flipped(lane, @flips_before)] = band.window(lane, left - @slide.of_row(top + lane))
   }
 
   windows
 }
 
-pub fn Transpose.shape_of(self, from: Shape, slide: Slide) -> Shape {
-  Shape.of(@top, @bottom, number => {
-    (first, end) = @reaches[number - band_of(@top)]
-    if first >= end { return Band {} }
+pub fn Transpose.shape_of(self, from: Shape) -> Shape {
+  proved require @is_for(from)
+  claim result.is_valid()
+  claim every y: Int {
+    every x: Int { result.has(x, y) == @has(from, x, y) }
+  }
 
-    var squares = Squares.new(end - first)
-    for index in first..end {
-      var square = [Word(0); side]
-      (core, column) = (@cores[index], first_line(number, @flips_after))
-      if core.holds_tile(column) {
-        bits = from.bands[index].marks[..]
-        for y in 0..side { square[y] = word_at(bits, core.origins[y] + column) }
-      } else {
-        windows = @source_windows(from, slide, index, number)
-        for y in 0..side { square[y] = windows[y].present }
+  claim every i, band in result.bands { @fits_in(from, band_of(result.top) + i, band) }
+
+  prove every y: Int {
+    every x: Int {
+      if @has(from, x, y) { @top <= y < @bottom }
+    }
+  } by {
+    reached(self, from, x, y)
+  }
+
+  Shape.of(@top, @bottom, number => @band_of(from, number))
+}
+
+fn Transpose.band_of(self, from: Shape, number: Int) -> Band {
+  proved require @is_for(from)
+  claim result.is_valid()
+  claim every lane in 0..side {
+    every x: Int { result.has(lane, x) == @has(from, x, number * side + lane) }
+  }
+
+  (first, end) = @reaches[number - band_of(@top)]
+  prove every lane in 0..side {
+    every x: Int {
+      if @has(from, x, number * side + lane) { first <= from.band_at(@row_of(x)) < end }
+    }
+  } by {
+    reached(self, from, x, number * side + lane)
+  }
+
+  if first >= end {
+    proof empty_band(Band {})
+    return Band {}
+  }
+
+  leftmost = if @flips_before { end - 1 } else { first }
+  left = first_line(band_of(from.top) + leftmost, @flips_before)
+  var squares = Squares.new(end - first)
+  for index in first..end {
+    invariant squares.count == end - first
+    invariant every x in 0..side {
+      every bit in 0..squares.count * side {
+        squares.has(x, bit)
+          == (from.band_at(@row_of(left + bit)) < index
+            and @has(from, left + bit, @tile_row(number, x)))
       }
-
-      squares.put_transposed(if @flips_before { end - 1 - index } else { index - first }, square)
     }
 
-    leftmost = if @flips_before { end - 1 } else { first }
-    left = first_line(band_of(from.top) + leftmost, @flips_before)
-    Band.of_squares(left, squares, @flips_after)
-  })
+    tile = if @flips_before { end - 1 - index } else { index - first }
+    square = @source_marks(from, index, number)
+    prove every bit in 0..squares.count * side {
+      (from.band_at(@row_of(left + bit)) == index) == (bit / side == tile)
+        and (bit / side != tile or left + bit == @tile_column(from, index, bit % side))
+    }
+
+    squares.put_transposed(tile, square)
+  }
+
+  Band.of_squares(left, squares, @flips_after)
+}
+
+// The marks of a tile's rows, in the order of the result's columns.
+inline fn Transpose.source_marks(self, from: Shape, index: Int, number: Int) -> [Word; side] {
+  proved require @is_for(from)
+  claim every y in 0..side {
+    every x in 0..side {
+      has_lane(result[y], x) == @has(from, @tile_column(from, index, y), @tile_row(number, x))
+    }
+  }
+
+  var square = [Word(0); side]
+  (core, column) = (@cores[index], first_line(number, @flips_after))
+  proof core_of(self, from, index)
+  if core.holds_tile(column) {
+    bits = from.bands[index].marks[..]
+    for y in 0..side {
+      invariant every k in 0..y {
+        every x in 0..side {
+          has_lane(square[k], x) == has_mark(bits, core.origins[k] + column + x)
+        }
+      }
+
+      square[y] = word_at(bits, core.origins[y] + column)
+    }
+
+    prove every y in 0..side {
+      every x in 0..side {
+        has_lane(square[y], x) == @has(from, @tile_column(from, index, y), @tile_row(number, x))
+      }
+    } by {
+      core_cell(
+        core,
+        from.bands[index],
+        @flips_before,
+        from.row_in(index, 0),
+        @slide,
+        y,
+        column + x,
+      )
+      tile_cell(self, from, index, number, y, x)
+    }
+  } else {
+    windows = @source_windows(from, index, number)
+    for y in 0..side { square[y] = windows[y].present }
+    prove every y in 0..side {
+      every x in 0..side {
+        has_lane(square[y], x) == @has(from, @tile_column(from, index, y), @tile_row(number, x))
+      }
+    } by {
+      prove @is_source(from, index, number, y, windows[y])
+      tile_cell(self, from, index, number, y, x)
+    }
+  }
+
+  square
 }
 
 // Writes the present cells of one band of the result, whose values start as zeros.
@@ -137,30 +316,77 @@ pub fn Transpose.fill_band<T: Plain + Addable>(
   self,
   from: Shape,
   from_values: [List<T>],
-  slide: Slide,
   number: Int,
   band: Band,
   edit values: [T],
 ) {
+  proved require @is_for(from), from.fits(from_values), @fits_in(from, number, band)
+  proved require values.size == band.stored_size(), every value in values { identical(value, 0) }
+  claim band.is_filled(values, number, (x, y) => @at(from, from_values, x, y))
+
+  goal: Goal<T> = proof_only(
+    range_list(0, values.size).map(i => {
+      @at(from, from_values, band.column_at(i), number * side + band.lane_at(i)) else 0
+    })
+  )
+
   (first, end) = @reaches[number - band_of(@top)]
+  prove every i in 0..goal.size {
+    (x, y) = (band.column_at(i), number * side + band.lane_at(i))
+    if @has(from, x, y) { first <= from.band_at(@row_of(x)) < end }
+  } by {
+    index_is_a_slot(band, i)
+    reached(self, from, band.column_at(i), number * side + band.lane_at(i))
+  }
+
   (target, column) = (Core.of(band, @flips_after, 0, no_slide), first_line(number, @flips_after))
   for index in first..end {
+    invariant is_nearer(values, old values, goal)
+    invariant every i in 0..goal.size {
+      (x, y) = (band.column_at(i), number * side + band.lane_at(i))
+      if from.band_at(@row_of(x)) < index and @has(from, x, y) { is_done(values, goal, i) }
+    }
+
     (source, left) = (@cores[index], first_line(band_of(from.top) + index, @flips_before))
+    proof core_of(self, from, index)
     later = min(index + 1, end - 1)
     next = Tile { values: from_values[later], origins: @cores[later].origins[..], left: column }
     if source.holds_tile(column) and target.holds_tile(left) {
       tile = Tile { values: from_values[index], origins: source.origins[..], left: column }
-      move_whole_tile(tile, edit values, target.origins, left, next)
+      proof whole_tile_belongs(
+        self, from, from_values, index, number, band, goal, source, target, column, left,
+      )
+      move_whole_tile(tile, edit values, target.origins, left, next, goal)
+      proof whole_tile_done(self, from, index, number, band, values, goal, target, left)
     } else {
-      var targets = [Window {}; side]
-      for lane in 0..side {
-        targets[flipped(lane, @flips_after)] = band.window(lane, left)
-      }
-
-      sources = @source_windows(from, slide, index, number)
-      move_ragged_tile(from_values[index], sources, edit values, targets, next)
+      targets = target_windows(band, left, @flips_after)
+      sources = @source_windows(from, index, number)
+      proof ragged_tile_belongs(
+        self, from, from_values, index, number, band, goal, sources, targets,
+      )
+      move_ragged_tile(from_values[index], sources, edit values, targets, next, goal)
+      proof ragged_tile_done(self, from, index, number, band, values, goal, sources, targets)
     }
   }
+
+  proof filled_by_index(band, values, number, (x, y) => @at(from, from_values, x, y))
+}
+
+// The cells that a band of the result has in a tile, in the order of the source's columns.
+inline fn target_windows(band: Band, left: Int, flips: Bool) -> [Window; side] {
+  proved require band.is_valid()
+  claim every x in 0..side { result[x].shows(band, flipped(x, flips), left) }
+
+  var windows = [Window {}; side]
+  for lane in 0..side {
+    invariant every x in 0..side {
+      if flipped(x, flips) < lane { windows[x].shows(band, flipped(x, flips), left) }
+    }
+
+    windows[flipped(lane, flips)] = band.window(lane, left)
+  }
+
+  windows
 }
 
 // A tile of the source, whose row y starts at values[origins[y] + left].
@@ -181,17 +407,37 @@ simd fn move_whole_tile<T: Plain + Addable>(
   origins: [Int],
   to_left: Int,
   next: Tile<T>,
+  goal: Goal<T>,
 ) {
   require from.origins.size == side, next.origins.size == side, origins.size == side
+  proved require to.size == goal.size
+  proved require every y in 0..side {
+    every x in 0..side {
+      belongs(from.values, from.origins[y] + from.left + x, goal, origins[x] + to_left + y)
+    }
+  }
 
-  for top in 0..side by block {
-    for left in 0..side by block {
+  claim is_nearer(to, old to, goal)
+  claim every x in 0..side { are_done(to, goal, origins[x] + to_left, side) }
+
+  for down in 0..side / block {
+    invariant is_nearer(to, old to, goal)
+    invariant every x in 0..side { are_done(to, goal, origins[x] + to_left, down * block) }
+
+    for across in 0..side / block {
+      invariant is_nearer(to, old to, goal)
+      invariant every x in 0..side {
+        are_done(to, goal, origins[x] + to_left, (down + Int(x < across * block)) * block)
+      }
+
+      (top, left) = (down * block, across * block)
       next.prefetch(top, left)
       move_block(
         from.values,
         y => from.origins[top + y] + (from.left + left),
         edit to,
         x => origins[left + x] + (to_left + top),
+        goal,
       )
     }
   }
@@ -203,22 +449,77 @@ simd fn move_ragged_tile<T: Plain + Addable>(
   edit to: [T],
   targets: [Window; side],
   next: Tile<T>,
+  goal: Goal<T>,
 ) {
+  proved require to.size == goal.size, can_move(from, sources, goal, targets)
+  claim is_nearer(to, old to, goal) and has_moved(sources, to, goal, targets, side, 0)
+
   (in_sources, in_targets) = (stored_in_blocks(sources), stored_in_blocks(targets))
-  for top in 0..side by block {
-    for left in 0..side by block {
+  for down in 0..side / block {
+    invariant is_nearer(to, old to, goal) and has_moved(sources, to, goal, targets, down * block, 0)
+
+    for across in 0..side / block {
+      invariant is_nearer(to, old to, goal)
+      invariant has_moved(sources, to, goal, targets, down * block, across * block)
+
+      (top, left) = (down * block, across * block)
       next.prefetch(top, left)
       stored = (in_sources[top / block] >> left) & (in_targets[left / block] >> top)
       if u8.wrap(stored) == 0xff {
-        move_block(from, y => sources[top + y].at + left, edit to, x => targets[left + x].at + top)
-      } else {
-        for y in top..top + block {
-          each_lane(sources[y].present & (Word(0xff) << left), x => {
-            to[targets[x].at + y] = from[sources[y].at + x]
-          })
+        proof full_block(in_sources[top / block], left, in_targets[left / block], top)
+        move_block(
+          from,
+          y => sources[top + y].at + left,
+          edit to,
+          x => targets[left + x].at + top,
+          goal,
+        )
+        prove every x in left..left + block { are_done(to, goal, targets[x].at + top, block) }
+        prove every y in top..top + block {
+          has_moved_row(sources, to, goal, targets, y, left, left + block)
         }
+      } else {
+        move_cells(from, sources, edit to, targets, top, left, goal)
       }
     }
+  }
+}
+
+// Moves the present cells of a block, one at a time.
+inline fn move_cells<T: Plain + Addable>(
+  from: [T],
+  sources: [Window; side],
+  edit to: [T],
+  targets: [Window; side],
+  top: Int,
+  left: Int,
+  goal: Goal<T>,
+) {
+  proved require 0 <= top <= side - block, 0 <= left <= side - block
+  proved require to.size == goal.size, can_move(from, sources, goal, targets)
+  claim is_nearer(to, old to, goal)
+  claim every y in top..top + block {
+    has_moved_row(sources, to, goal, targets, y, left, left + block)
+  }
+
+  for y in top..top + block {
+    invariant is_nearer(to, old to, goal)
+    invariant every k in top..y {
+      has_moved_row(sources, to, goal, targets, k, left, left + block)
+    }
+
+    present = sources[y].present & lanes(left, left + block)
+    prove every x in 0..side {
+      has_lane(present, x) == (has_lane(sources[y].present, x) and left <= x < left + block)
+    }
+
+    spec before = to
+    each_lane(present, x => {
+      invariant is_nearer(to, before, goal)
+        and has_moved_row(sources, to, goal, targets, y, left, min(x, left + block))
+
+      to[targets[x].at + y] = from[sources[y].at + x]
+    })
   }
 }
 
@@ -228,15 +529,31 @@ inline fn move_block<T: Plain + Addable>(
   row_start: fn(Int) -> Int,
   edit to: [T],
   column_start: fn(Int) -> Int,
+  goal: Goal<T>,
 ) {
+  proved require to.size == goal.size
+  proved require every y in 0..block {
+    every x in 0..block { belongs(from, row_start(y) + x, goal, column_start(x) + y) }
+  }
+
+  claim is_nearer(to, old to, goal)
+  claim every x in 0..block { are_done(to, goal, column_start(x), block) }
+
   var square: [[T; block]; block] = [[0; block]; block]
   for y in 0..block {
+    invariant every k in 0..y {
+      every x in 0..block { belongs(square[k], x, goal, column_start(x) + k) }
+    }
+
     at = row_start(y)
     line = from[at..at + block]
     for x in 0..block { square[y][x] = line[x] }
   }
 
   for x in 0..block {
+    invariant is_nearer(to, old to, goal)
+    invariant every k in 0..x { are_done(to, goal, column_start(k), block) }
+
     at = column_start(x)
     edit line = to[at..at + block]
     for y in 0..block { line[y] = square[y][x] }
@@ -245,7 +562,23 @@ inline fn move_block<T: Plain + Addable>(
 
 // For each block's worth of rows, the lanes that all of them store.
 inline fn stored_in_blocks(windows: [Window; side]) -> [Word; side / block] {
+  claim every y in 0..side {
+    every x in 0..side {
+      if has_lane(result[y / block], x) { has_lane(windows[y].stored, x) }
+    }
+  }
+
   var stored = [Word.max_value(); side / block]
-  for y in 0..side { stored[y / block] &= windows[y].stored }
+  for y in 0..side {
+    invariant every k in 0..y {
+      every x in 0..side {
+        if has_lane(stored[k / block], x) { has_lane(windows[k].stored, x) }
+      }
+    }
+
+    proof common_lanes(stored[y / block], windows[y].stored)
+    stored[y / block] &= windows[y].stored
+  }
+
   stored
 }

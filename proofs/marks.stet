@@ -121,3 +121,7 @@ proof fn next_lane(word: Word) {
     if has_lane(word, x) { x == first or x >= rest.trailing_zeros() }
   }
 }
+
+pub proof fn common_lanes(a: Word, b: Word) {
+  claim every x in 0..side { has_lane(a & b, x) == (has_lane(a, x) and has_lane(b, x)) }
+}
