@@ -13,6 +13,11 @@ pub fn is_in_range(q: Int, r: Int) -> Bool {
     and -max_distance <= q + r <= max_distance
 }
 
+// The same for claims, whose numbers have no limit.
+pub spec fn is_cell(q: Int, r: Int) -> Bool {
+  max(max(q.abs(), r.abs()), (q + r).abs()) <= max_distance
+}
+
 // How the hexagons sit on a map that has north at the top. With pointy tops they line up in rows,
 // and q runs east. With flat tops they line up in columns, and r runs south.
 pub type Orientation = pointy_top | flat_top

@@ -2,15 +2,17 @@
 
 pub module
 
-import ./band { Span }
+import ./band { Span, locate, row_bounds }
 import ./bearing
+import ./canonical
 import ./grid
-import ./hex { stored }
+import ./hex { is_cell, stored }
 import ./layout
 import ./neighborhood
-import ./reading
-import ./recipe { mirror_recipe, turn_recipe }
+import ./reading { cell_in, value_in }
+import ./recipe { Recipe, mirror_recipe, turn_recipe }
 import ./rows { Rows }
+import ./shape { in_band }
 import ./slide { no_slide }
 
 pub type Bearing = bearing.Bearing
@@ -26,8 +28,31 @@ pub type Turn = hex.Turn
 
 // Numbers on some of the cells of a hexagonal grid. All the other cells are absent.
 pub type HexMap<T: Plain + Addable> { pub readonly orientation: Orientation, rows: Rows<T> }
+  claim @rows.is_valid() and @rows.is_near()
 
 pub HexMap is Equal
+
+// What `get` returns for a cell.
+pub spec fn HexMap.at(self, cell: Hex) -> T? {
+  if @orientation == :flat_top { @rows.at(cell.r, cell.q) } else { @rows.at(cell.q, cell.r) }
+}
+
+// Two maps with the same tops, cells and values are stored in the same way, so they're ==.
+pub proof fn same_map<T: Plain + Addable>(a: HexMap<T>, b: HexMap<T>) {
+  require a.orientation == b.orientation, every cell: Hex { identical(a.at(cell), b.at(cell)) }
+  claim identical(a, b)
+
+  prove every row: Int {
+    every column: Int { identical(a.rows.at(column, row), b.rows.at(column, row)) }
+  } by {
+    if is_cell(column, row) {
+      cell = stored(a.orientation, Hex { q: column, r: row })
+      prove identical(a.at(cell), b.at(cell))
+    }
+  }
+
+  canonical.same_rows(a.rows, b.rows)
+}
 
 // A source's width and height are negative, or don't multiply to its number of cells.
 pub data WrongSize { width: Int, height: Int, cell_count: Int }
@@ -62,6 +87,15 @@ pub fn HexMap.from_values(
   height: Int,
   take values: List<T>,
 ) -> HexMap<T> fails WrongSize {
+  claim fails == (width < 0 or height < 0 or width * height != values.size)
+  claim if succeeds { result.orientation == source.orientation }
+  claim if succeeds {
+    every cell: Hex {
+      slot = source.slot_of(cell)
+      identical(result.at(cell), value_in(width, height, values, slot.column, slot.row))
+    }
+  }
+
   check_size(width, height, values.size)
   if values.is_empty() { return slanted(source, Rows<T>.empty()) }
   slots = reading.all_values(width, height, values)
@@ -71,6 +105,15 @@ pub fn HexMap.from_values(
 // Reads a rectangle, listed row by row, in which none marks a cell that isn't on the map.
 pub fn HexMap.from_cells(source: Layout, width: Int, height: Int, cells: [T?]) -> HexMap<T>
     fails WrongSize {
+  claim fails == (width < 0 or height < 0 or width * height != cells.size)
+  claim if succeeds { result.orientation == source.orientation }
+  claim if succeeds {
+    every cell: Hex {
+      slot = source.slot_of(cell)
+      identical(result.at(cell), cell_in(width, height, cells, slot.column, slot.row))
+    }
+  }
+
   check_size(width, height, cells.size)
   if cells.is_empty() { return slanted(source, Rows<T>.empty()) }
   match source.orientation {
@@ -86,6 +129,22 @@ fn check_size(width: Int, height: Int, cell_count: Int) fails WrongSize {
 }
 
 fn slanted<T: Plain + Addable>(source: Layout, take lines: Rows<T>) -> HexMap<T> {
+  proved require lines.is_valid()
+  proved require every y: Int {
+    every x: Int {
+      if lines.at(x, y) is not none { 0 <= x <= 1 << 56 and 0 <= y <= 1 << 56 }
+    }
+  }
+
+  claim result.orientation == source.orientation
+  claim every cell: Hex {
+    Slot { column, row } = source.slot_of(cell)
+    identical(
+      result.at(cell),
+      if source.orientation == :flat_top { lines.at(row, column) } else { lines.at(column, row) },
+    )
+  }
+
   HexMap { orientation: source.orientation, rows: lines.shifted(:from_slots(source)) }
 }
 
@@ -94,6 +153,8 @@ pub fn HexMap.cell_count(self) -> Int { @rows.shape.cell_count }
 
 // Returns none for a cell that's beyond the map.
 pub fn HexMap.get(self, cell: Hex) -> T? {
+  claim identical(result, @at(cell))
+
   place = stored(@orientation, cell)
   @rows.get(place.q, place.r)
 }
@@ -116,6 +177,9 @@ pub fn HexMap.to_grid(self, target: Layout) -> Grid<T> fails WrongOrientation {
 // Gives each cell the same q and r on hexagons of the given orientation. From pointy tops to flat
 // ones, that turns the picture 30 degrees clockwise, and the other way turns it back.
 pub fn HexMap.with_orientation(self, orientation: Orientation) -> HexMap<T> {
+  claim result.orientation == orientation
+  claim every cell: Hex { identical(result.at(cell), @at(cell)) }
+
   if orientation == @orientation { return self }
   HexMap { orientation, rows: @rows.transposed(no_slide) }
 }
@@ -123,29 +187,111 @@ pub fn HexMap.with_orientation(self, orientation: Orientation) -> HexMap<T> {
 // Turns the map clockwise about (0, 0), by 60 degrees for each turn. A negative count goes the
 // other way. The value of `cell` ends up at cell.turned(turns).
 pub fn HexMap.turned(self, turns: Int) -> HexMap<T> {
-  HexMap { orientation: @orientation, rows: @rows.rearranged(turn_recipe(turns, @orientation)) }
+  claim result.orientation == @orientation
+  claim every cell: Hex { identical(result.at(cell.turned(turns)), @at(cell)) } by {
+    recipe.recipes_make_turns(cell, turns, @orientation)
+  }
+
+  @rearranged(turn_recipe(turns, @orientation))
 }
 
 // Reflects the map in a line through (0, 0). The value of `cell` ends up at
 // cell.mirrored(mirror, map.orientation).
 pub fn HexMap.mirrored(self, mirror: Mirror) -> HexMap<T> {
-  HexMap { orientation: @orientation, rows: @rows.rearranged(mirror_recipe(mirror, @orientation)) }
+  claim result.orientation == @orientation
+  claim every cell: Hex {
+    identical(result.at(cell.mirrored(mirror, @orientation)), @at(cell))
+  }
+
+  @rearranged(mirror_recipe(mirror, @orientation))
+}
+
+fn HexMap.rearranged(self, recipe: Recipe) -> HexMap<T> {
+  proved require recipe.keeps_range()
+  claim result.orientation == @orientation
+  claim every row: Int {
+    every column: Int {
+      (x, y) = recipe.origin(column, row)
+      identical(result.rows.at(column, row), @rows.at(x, y))
+    }
+  }
+
+  HexMap { orientation: @orientation, rows: @rows.rearranged(recipe) }
 }
 
 // Slides each straight line of cells along itself: row r by steps * r cells to the east for pointy
 // tops, and column q by steps * q cells to the south for flat ones. Unlike a turn or a mirror, a
 // shear parts some neighbors. The value of `cell` ends up at cell.sheared(steps, map.orientation).
 pub fn HexMap.sheared(self, steps: Int) -> HexMap<T> fails TooFar {
-  // If both ends of a span stay in range, so does all that's between them.
-  for row in @rows.shape.top..@rows.shape.bottom {
-    for span in @rows.shape.row(row) {
-      if not (@can_shear(span.start, row, steps) and @can_shear(span.end - 1, row, steps)) {
-        fail TooFar { cell: @first_too_far(row, span, steps) }
-      }
+  claim fails == any cell: Hex {
+    @at(cell) is not none and cell.sheared(steps, @orientation) is none
+  }
+
+  claim if succeeds { result.orientation == @orientation }
+  claim if succeeds {
+    every cell: Hex {
+      if cell.sheared(steps, @orientation) is some(moved) { identical(result.at(moved), @at(cell)) }
     }
   }
 
+  // No cell is invented.
+  claim if succeeds {
+    every moved: Hex {
+      (q, r) = if @orientation == :flat_top {
+        (moved.q, moved.r - steps * moved.q)
+      } else {
+        (moved.q - steps * moved.r, moved.r)
+      }
+
+      result.at(moved) is none or is_cell(q, r)
+    }
+  }
+
+  for row in @rows.shape.top..@rows.shape.bottom {
+    invariant every y in @rows.shape.top..row { @stays_in_range(y, steps) }
+
+    @check_shear(row, steps)
+  }
+
   HexMap { orientation: @orientation, rows: @rows.shifted(:shear(steps)) }
+}
+
+spec fn HexMap.stays_in_range(self, row: Int, steps: Int) -> Bool {
+  every column: Int {
+    if @rows.at(column, row) is not none { is_cell(column + steps * row, row) }
+  }
+}
+
+fn HexMap.check_shear(self, row: Int, steps: Int) fails TooFar {
+  proved require @rows.shape.has_row(row)
+  claim if succeeds { @stays_in_range(row, steps) }
+  claim if fails TooFar { cell } {
+    @at(cell) is not none and cell.sheared(steps, @orientation) is none
+  }
+
+  proof in_band(@rows.shape, 0, row)
+  spec band = @rows.shape.bands[@rows.shape.band_at(row)]
+  spec lane = row.floor_mod(32)
+  proof row_bounds(band, 32, lane)
+
+  // If both ends of a span stay in range, so does all that's between them.
+  for i, span in @rows.shape.row(row) {
+    invariant every s in band.row_starts[lane]..band.row_starts[lane] + i {
+      is_cell(band.spans[s].start + steps * row, row)
+        and is_cell(band.spans[s].end - 1 + steps * row, row)
+    }
+
+    if not (@can_shear(span.start, row, steps) and @can_shear(span.end - 1, row, steps)) {
+      fail TooFar { cell: @first_too_far(row, span, steps) }
+    }
+  }
+
+  prove every column: Int {
+    if @rows.at(column, row) is not none { is_cell(column + steps * row, row) }
+  } by {
+    in_band(@rows.shape, column, row)
+    locate(band, 32, lane, column)
+  }
 }
 
 fn HexMap.can_shear(self, column: Int, row: Int, steps: Int) -> Bool {
@@ -154,6 +300,8 @@ fn HexMap.can_shear(self, column: Int, row: Int, steps: Int) -> Bool {
 
 // The first cell of a span that can't be sheared and is at either end of an unbroken run of cells.
 fn HexMap.first_too_far(self, row: Int, span: Span, steps: Int) -> Hex {
+  claim @at(result) is not none and result.sheared(steps, @orientation) is none
+
   for column in span.start..span.end {
     is_run_end = @rows.get(column, row) is not none
       and (@rows.get(column - 1, row) is none or @rows.get(column + 1, row) is none)

@@ -1,7 +1,7 @@
 // The laws that relate several calls. This file is only here for its proofs.
-import ./hex { Hex, Mirror, Orientation, stored }
+import ./hex { Hex, Mirror, Orientation, Turn }
+import ./hexmap { HexMap, same_map }
 import ./layout { Layout, Slot }
-import ./recipe { Recipe, mirror_recipe, turn_recipe }
 
 pub proof fn turns_keep_neighbors(a: Hex, b: Hex, turns: Int) {
   claim a.turned(turns).distance(b.turned(turns)) == a.distance(b)
@@ -66,22 +66,48 @@ spec fn drawn_at(layout: Layout, slot: Slot) -> (Int, Int) {
   }
 }
 
-pub proof fn recipes_make_turns(cell: Hex, turns: Int, orientation: Orientation) {
-  claim takes(
-    turn_recipe(turns, orientation),
-    stored(orientation, cell),
-    stored(orientation, cell.turned(turns)),
-  )
+// Six turns give back the very same map, down to how it's stored.
+pub fn after_six_turns<T: Plain + Addable>(map: HexMap<T>) -> HexMap<T> {
+  claim identical(result, map)
+
+  var turned = map.turned(1)
+  for turns in 1..6 {
+    invariant turned.orientation == map.orientation
+    invariant every cell: Hex { identical(turned.at(cell.turned(turns)), map.at(cell)) }
+
+    spec before = turned
+    turned = turned.turned(1)
+    prove every cell: Hex { identical(turned.at(cell.turned(turns + 1)), map.at(cell)) } by {
+      turns_add_up(cell, i32(turns), 1)
+      prove identical(turned.at(cell.turned(turns).turned(1)), before.at(cell.turned(turns)))
+    }
+  }
+
+  proof same_map(turned, map)
+  turned
 }
 
-pub proof fn recipes_make_mirrors(cell: Hex, mirror: Mirror, orientation: Orientation) {
-  claim takes(
-    mirror_recipe(mirror, orientation),
-    stored(orientation, cell),
-    stored(orientation, cell.mirrored(mirror, orientation)),
-  )
+// So do two mirrors.
+pub fn after_two_mirrors<T: Plain + Addable>(map: HexMap<T>, mirror: Mirror) -> HexMap<T> {
+  claim identical(result, map)
+
+  once = map.mirrored(mirror)
+  twice = once.mirrored(mirror)
+  prove every cell: Hex { identical(twice.at(cell), map.at(cell)) } by {
+    two_mirrors_restore_a_cell(cell, mirror, map.orientation)
+    prove identical(once.at(cell.mirrored(mirror, map.orientation)), map.at(cell))
+  }
+
+  proof same_map(twice, map)
+  twice
 }
 
-spec fn takes(recipe: Recipe, from: Hex, to: Hex) -> Bool {
-  recipe.destination(from.q, from.r) == (to.q, to.r)
+// Each cell of a turned map, present or not, holds what just one cell did. So nothing is invented.
+pub fn after_a_turn<T: Plain + Addable>(map: HexMap<T>, turns: Turn) -> HexMap<T> {
+  claim every cell: Hex { identical(result.at(cell), map.at(cell.turned(-turns))) } by {
+    turns_add_up(cell, i32(-turns), i32(turns))
+    prove cell.turned(-turns).turned(turns) == cell
+  }
+
+  map.turned(turns)
 }

@@ -2,7 +2,7 @@
 //
 // Shearing rows or reversing their order only edits a shape. So each recipe has just one step that
 // moves values, and a turn costs a single pass over them.
-import ./hex { Mirror, Orientation, Turn }
+import ./hex { Hex, Mirror, Orientation, Turn, is_cell, stored }
 
 // Slides row r along by shear * r cells, and then may reverse the order of the rows.
 pub data RowMove { shear: Int = 0, flips: Bool = false } where -1 <= shear <= 1
@@ -34,21 +34,49 @@ pub table mirror_recipe(mirror: Mirror, orientation: Orientation) -> Recipe {
   _            | _           => :move_rows(RowMove { shear: 1, flips: true })
 }
 
-// Where a recipe takes the cell in a given column and row.
-pub spec fn Recipe.destination(self, column: Int, row: Int) -> (Int, Int) {
+// The column and row of the cell that a recipe brings to a given column and row.
+pub spec fn Recipe.origin(self, column: Int, row: Int) -> (Int, Int) {
   match self {
-    :move_rows(move) => move.destination(column, row)
-    :reverse_each_row(move) => {
-      (x, y) = move.destination(column, row)
-      (-x, y)
-    }
+    :move_rows(move) => move.origin(column, row)
+    :reverse_each_row(move) => move.origin(-column, row)
     :transpose(before, after) => {
-      (x, y) = before.destination(column, row)
-      after.destination(y, x)
+      (x, y) = after.origin(column, row)
+      before.origin(y, x)
     }
   }
 }
 
-spec fn RowMove.destination(self, column: Int, row: Int) -> (Int, Int) {
-  (column + @shear * row, if @flips { -row } else { row })
+// Whether a recipe keeps each cell's distance from (0, 0) within the limit.
+pub spec fn Recipe.keeps_range(self) -> Bool {
+  every row: Int {
+    every column: Int {
+      (x, y) = @origin(column, row)
+      is_cell(x, y) == is_cell(column, row)
+    }
+  }
+}
+
+spec fn RowMove.origin(self, column: Int, row: Int) -> (Int, Int) {
+  y = if @flips { -row } else { row }
+  (column - @shear * y, y)
+}
+
+pub proof fn recipes_make_turns(cell: Hex, turns: Int, orientation: Orientation) {
+  claim takes(
+    turn_recipe(turns, orientation),
+    stored(orientation, cell),
+    stored(orientation, cell.turned(turns)),
+  )
+}
+
+pub proof fn recipes_make_mirrors(cell: Hex, mirror: Mirror, orientation: Orientation) {
+  claim takes(
+    mirror_recipe(mirror, orientation),
+    stored(orientation, cell),
+    stored(orientation, cell.mirrored(mirror, orientation)),
+  )
+}
+
+spec fn takes(recipe: Recipe, from: Hex, to: Hex) -> Bool {
+  recipe.origin(to.q, to.r) == (from.q, from.r)
 }

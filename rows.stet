@@ -3,6 +3,7 @@ part proofs/rows
 
 import parallel
 import ./band { Band, row_values }
+import ./hex { is_cell }
 import ./marks { each_lane, lane_of, side }
 import ./recipe { Recipe, RowMove }
 import ./shape { Shape, absent_is_zero, band_of, column_before, empty_shape, in_band, row_before }
@@ -26,8 +27,20 @@ pub spec fn Rows.at(self, column: Int, row: Int) -> T? {
   opaque
 
   claim (result is not none) == @shape.has(column, row)
+  claim if @is_valid() and result is not none { @shape.top <= row < @shape.bottom } by {
+    in_band(@shape, column, row)
+  }
 
   if @shape.has(column, row) { @shape.value(@values, column, row) } else { none }
+}
+
+// Whether no cell is so far from (0, 0) that a shear by one step could overflow.
+pub spec fn Rows.is_near(self) -> Bool {
+  every row: Int {
+    every column: Int {
+      if @at(column, row) is not none { is_cell(column, row) }
+    }
+  }
 }
 
 pub fn Rows.empty() -> Rows<T> {
@@ -151,6 +164,15 @@ pub fn Rows.transposed(
 }
 
 pub fn Rows.rearranged(self, recipe: Recipe) -> Rows<T> {
+  proved require @is_valid(), @is_near()
+  claim result.is_valid()
+  claim every row: Int {
+    every column: Int {
+      (x, y) = recipe.origin(column, row)
+      identical(result.at(column, row), @at(x, y))
+    }
+  }
+
   match recipe {
     :move_rows(move) => @moved(move, reverses: false)
     :reverse_each_row(move) => @moved(move, reverses: true)

@@ -565,3 +565,13 @@ pub proof fn stored_between(band: Band, lane: Int, left: Int, right: Int) {
 
   if not band.is_empty_row(lane) { row_ends(band, lane) }
 }
+
+// How many words of marks a band has, and that they mark nothing beyond its values.
+pub proof fn stored_marks(band: Band) {
+  require band.is_valid()
+  claim band.marks.size
+    == if band.spans.is_empty() { 0 } else { (band.stored_size() - 1) / side + 2 }
+  claim every i in band.stored_size()..band.marks.size * side { not has_mark(band.marks, i) }
+
+  unfold band.is_built(side)
+}

@@ -125,3 +125,26 @@ proof fn next_lane(word: Word) {
 pub proof fn common_lanes(a: Word, b: Word) {
   claim every x in 0..side { has_lane(a & b, x) == (has_lane(a, x) and has_lane(b, x)) }
 }
+
+pub proof fn same_marks(a: [Word], b: [Word]) {
+  require a.size == b.size, every i in 0..a.size * side { has_mark(a, i) == has_mark(b, i) }
+  claim a == b
+
+  prove every i in 0..a.size { a[i] == b[i] } by {
+    prove every x in 0..side { has_lane(a[i], x) == has_lane(b[i], x) } by {
+      unfold has_mark(a, i * side + x)
+      unfold has_mark(b, i * side + x)
+    }
+
+    same_lanes(a[i], b[i])
+  }
+}
+
+proof fn same_lanes(a: Word, b: Word) {
+  require every x in 0..side { has_lane(a, x) == has_lane(b, x) }
+  claim a == b
+
+  if a != b {
+    prove has_lane(a, (a ^ b).trailing_zeros()) != has_lane(b, (a ^ b).trailing_zeros()) by bits
+  }
+}

@@ -85,3 +85,38 @@ pub proof fn absent_is_zero<T: Plain + Addable>(
   unfold shape.has_zeros_in_holes(values)
   unfold shape.value(values, column, row)
 }
+
+// A shape's first and last rows have cells, and no row beyond them does.
+pub proof fn end_rows(shape: Shape) {
+  require shape.is_valid()
+  claim shape.cell_count == shape.bands.sum(band => band.cell_count)
+  claim every row: Int {
+    every column: Int {
+      if shape.has(column, row) { shape.top <= row < shape.bottom }
+    }
+  }
+
+  claim if shape.top == shape.bottom {
+    shape.top == 0
+  } else {
+    (any column: Int { shape.has(column, shape.top) })
+      and any column: Int { shape.has(column, shape.bottom - 1) }
+  }
+
+  has_rows(shape)
+  unfold shape.is_trimmed()
+  unfold shape.is_counted()
+  if shape.top < shape.bottom {
+    has_a_cell(shape, shape.top)
+    has_a_cell(shape, shape.bottom - 1)
+  }
+}
+
+proof fn has_a_cell(shape: Shape, row: Int) {
+  require shape.is_valid(), not shape.is_empty_row(row)
+  claim any column: Int { shape.has(column, row) }
+
+  (rows, lane) = (shape.bands[shape.band_at(row)], row.floor_mod(side))
+  row_ends(rows, lane)
+  in_band(shape, rows.spans[rows.row_starts[lane]].start, row)
+}
