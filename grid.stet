@@ -1,10 +1,10 @@
 // A map written out as a rectangular array.
-import ./band { Band }
 import ./layout { Layout }
-import ./marks { Word, copy_marks, each_lane, is_marked, lane_of, lanes, side, word_at }
-import ./rows { Rows, with_room }
-import ./shape { Shape, band_of }
+import ./marks { side }
+import ./rows { Rows }
+import ./shape { Shape, band_of, has_rows, in_band }
 import ./slide { Slide, no_slide }
+import ./strip { Strip, is_listed }
 import ./transpose { Transpose }
 
 // A core lists about this many cells at a time.
@@ -26,94 +26,140 @@ pub type Grid<T: Plain + Addable> {
 
 pub Grid is Equal
 
-// The slots left..right of the rows top..bottom.
-data Frame { left: Int, right: Int, top: Int, bottom: Int }
+// What `get` returns for a slot.
+pub spec fn Grid.at(self, column: Int, row: Int) -> T? {
+  opaque
 
-fn Frame.width(self) -> Int { @right - @left }
+  index = row.floor_div(side) - @top.floor_div(side)
+  if @top <= row < @top + @height and 0 <= index < @strips.size {
+    @strips[index].at(column, row)
+  } else {
+    none
+  }
+}
 
-fn Frame.size(self) -> Int { (@bottom - @top) * @width() }
+// The same, by the slot's position when the rectangle is listed row by row.
+pub spec fn Grid.listed(self, index: Int) -> T? {
+  opaque
 
-fn Frame.index_of(self, column: Int, row: Int) -> Int { (row - @top) * @width() + (column - @left) }
+  if @width == 0 { none } else { @at(@left + index % @width, @top + index / @width) }
+}
 
-// A band's rows, without the columns at each side that are absent in all of them. A list of
-// optionals can't be filled by vector instructions, so there's a bit for each slot, and the value
-// in an absent one is a zero that means nothing.
-data Strip<T: Plain + Addable> { frame: Frame, values: List<T>, marks: List<Word> }
+pub spec fn Grid.has_slot(self, column: Int, row: Int) -> Bool {
+  @left <= column < @left + @width and @top <= row < @top + @height
+}
 
 // Takes a column and row as Layout.slot_of gives them. Returns none for an absent cell.
 pub fn Grid.get(self, column: Int, row: Int) -> T? {
-  if not (@top <= row < @top + @height) { return none }
-  strip = @strips[band_of(row) - band_of(@top)]
-  if not (strip.frame.left <= column < strip.frame.right) { return none }
-  index = strip.frame.index_of(column, row)
+  claim identical(result, @at(column, row))
 
-  // Loading the value first spares a branch, which holes would make hard to predict.
-  value = strip.values[index]
-  if is_marked(strip.marks, index) { value } else { none }
+  if not (@top <= row < @top + @height) { return none }
+  @strips[band_of(row) - band_of(@top)].get(column, row)
 }
 
 // Lists the rectangle row by row, with none for each absent cell.
 pub fn Grid.cells(self) -> List<T?> {
+  claim result.size == @width * @height
+  claim every i, cell in result { identical(cell, @listed(i)) }
+
   var cells = List<T?>.filled(@width * @height, none)
   if cells.is_empty() { return cells }
   cells.parallel_chunks(cells_per_batch.ceil_div(@width) * @width, (start, edit batch) => {
-    for i in 0..batch.size / @width {
-      row = @top + start / @width + i
-      strip = @strips[band_of(row) - band_of(@top)]
-      edit line = batch.chunk(i, @width)
-      strip.list(row, edit line[strip.frame.left - @left..strip.frame.right - @left])
-    }
+    invariant every i in start..cells.size { cells[i] is none }
+    invariant every i in 0..min(start, cells.size) { identical(cells[i], @listed(i)) }
+
+    @list_rows(start, edit batch)
   })
 
   cells
 }
 
-// Writes a row's present cells over a list of nones.
-fn Strip.list(self, row: Int, edit cells: [T?]) {
-  first = @frame.index_of(@frame.left, row)
-  values = @values[first..][..cells.size]
-  for at in 0..cells.size by side {
-    present = word_at(@marks, first + at) & lanes(0, min(cells.size - at, side))
-    if present.count_ones() > side / 2 and at + side <= cells.size {
-      for x in 0..side { cells[at + x] = values[at + x] }
-      each_lane(~present, x => { cells[at + x] = none })
-    } else {
-      each_lane(present, x => { cells[at + x] = values[at + x] })
+// Writes some whole rows' present cells over a list of nones.
+inline fn Grid.list_rows(self, start: Int, edit cells: [T?]) {
+  proved require @width > 0, start >= 0, start % @width == 0, cells.size % @width == 0
+  proved require start + cells.size <= @width * @height
+  claim every i, cell in cells { is_listed(cell, (old cells)[i], @listed(start + i)) }
+
+  for y in 0..cells.size / @width {
+    invariant every i, cell in cells {
+      is_listed(cell, (old cells)[i], if i < y * @width { @listed(start + i) } else { none })
     }
+
+    row = @top + start / @width + y
+    prove every x in 0..@width {
+      identical(@listed(start + y * @width + x), @at(@left + x, row))
+    } by {
+      prove (start + y * @width + x) / @width == start / @width + y
+        and (start + y * @width + x) % @width == x
+      unfold @listed(start + y * @width + x)
+    }
+
+    @list_row(row, edit cells.chunk(y, @width))
   }
+}
+
+inline fn Grid.list_row(self, row: Int, edit cells: [T?]) {
+  proved require @top <= row < @top + @height
+  claim every x, cell in cells { is_listed(cell, (old cells)[x], @at(@left + x, row)) }
+
+  strip = @strips[band_of(row) - band_of(@top)]
+  strip.list(row, edit cells[strip.frame.left - @left..strip.frame.right - @left])
 }
 
 // Writes a map's rows as the grid's rows. The slide takes each row's cells to their slots.
 pub fn of_rows<T: Plain + Addable>(rows: Rows<T>, slide: Slide, layout: Layout) -> Grid<T> {
-  padded<T>(rows.shape, slide, layout, (index, frame, edit slots) => {
-    (band, values) = (rows.shape.bands[index], rows.values[index])
-    for row in frame.top..frame.bottom {
-      for span in band.row(lane_of(row)) {
-        at = frame.index_of(span.start + slide.of_row(row), row)
-        shift_row(values[span.at..][..span.size()], edit slots[at..][..span.size()])
-      }
-    }
+  proved require rows.is_valid()
+  claim result.shows(layout, (column, row) => rows.at(column - slide.distance(row), row))
+
+  var grid = framed<T>(rows.shape, slide, layout)
+  spec frames = grid
+  grid.strips.parallel_each((index, edit strip) => {
+    strip.mark(rows.shape, index, slide)
+    strip.copy_rows(rows, index, slide)
   })
+
+  proof filled_grid(
+    grid,
+    frames,
+    rows.shape,
+    slide,
+    (column, row) => rows.at(column - slide.distance(row), row),
+  )
+  grid
 }
 
 // The same, but they become the grid's columns.
 pub fn of_columns<T: Plain + Addable>(columns: Rows<T>, slide: Slide, layout: Layout) -> Grid<T> {
+  proved require columns.is_valid()
+  claim result.shows(layout, (column, row) => columns.at(row - slide.distance(column), column))
+
   plan = Transpose.new(columns.shape, slide)
-  padded<T>(plan.shape_of(columns.shape), no_slide, layout, (_, frame, edit slots) => {
-    if slots.is_empty() { return }
-    number = band_of(frame.top)
-    target = Band.rectangle(number, frame.top, frame.bottom, frame.left, frame.right)
-    plan.fill_band(columns.shape, columns.values, number, target, edit slots)
+  shape = plan.shape_of(columns.shape)
+  var grid = framed<T>(shape, no_slide, layout)
+  spec frames = grid
+  grid.strips.parallel_each((index, edit strip) => {
+    strip.mark(shape, index, no_slide)
+    strip.copy_columns(columns, plan, band_of(shape.top) + index)
   })
+
+  prove every row: Int { no_slide.distance(row) == 0 }
+  proof filled_grid(
+    grid,
+    frames,
+    shape,
+    no_slide,
+    (x, y) => plan.at(columns.shape, columns.values, x, y),
+  )
+  grid
 }
 
-// Makes a strip for each of a shape's bands, and calls fill on all cores to write their values.
-inline fn padded<T: Plain + Addable>(
-  shape: Shape,
-  slide: Slide,
-  layout: Layout,
-  fill: pure fn(Int, Frame, edit [T]),
-) -> Grid<T> {
+// Makes a grid that has an empty strip for each of a shape's bands.
+fn framed<T: Plain + Addable>(shape: Shape, slide: Slide, layout: Layout) -> Grid<T> {
+  proved require shape.is_valid()
+  claim result.layout == layout and result.has_room_for(shape, slide)
+  claim every strip in result.strips { strip.is_blank() }
+
+  proof has_rows(shape)
   (first_column, right) = shape.columns(shape.top, shape.bottom, slide) else (0, 0)
   (left, top) = match layout {
     :odd_rows | :even_rows => (first_column, shape.top - shape.top.floor_mod(2))
@@ -121,40 +167,85 @@ inline fn padded<T: Plain + Addable>(
     :slanted_rows | :slanted_columns => (first_column, shape.top)
   }
 
-  var strips = List.filled_by(shape.bands.size, index => {
-    first = shape.first_row(index)
-    (start, end) = shape.columns(first, first + side, slide) else (left, left)
-    frame = Frame {
-      left: start,
-      right: end,
-      top: max(first, top),
-      bottom: min(first + side, shape.bottom),
-    }
-
-    size = frame.size()
-    Strip { frame, values: with_room<T>(size), marks: with_room<Word>(size / side + 2) }
-  })
-
-  strips.parallel_each((index, edit strip) => {
-    (frame, band) = (strip.frame, shape.bands[index])
-    strip.marks.grow_by(frame.size() / side + 2, 0)
-    for row in frame.top..frame.bottom {
-      for span in band.row(lane_of(row)) {
-        at = frame.index_of(span.start + slide.of_row(row), row)
-        copy_marks(band.marks, span.at, edit strip.marks, at, span.size())
-      }
-    }
-
-    strip.values.grow_by(frame.size(), 0)
-    fill(index, frame, edit strip.values)
-  })
-
+  strips =
+    List.filled_by(shape.bands.size, index => Strip<T>.around(shape, index, slide, left, top))
   Grid { layout, left, top, width: right - left, height: shape.bottom - top, strips }
 }
 
-// Moves a span of values to its shifted place.
-simd fn shift_row<T: Plain>(span: [T], edit slots: [T]) {
-  require slots.size == span.size
+// Whether a grid has just the wanted cells, all within a rectangle that starts as its layout needs.
+pub spec fn Grid.shows(self, layout: Layout, wanted: fn(Int, Int) -> T?) -> Bool {
+  @layout == layout and @starts_evenly() and every row: Int {
+    every column: Int {
+      identical(@at(column, row), wanted(column, row))
+        and (@at(column, row) is none or @has_slot(column, row))
+    }
+  }
+}
 
-  for i in 0..span.size { slots[i] = span[i] }
+pub spec fn Grid.starts_evenly(self) -> Bool {
+  match @layout {
+    :odd_rows | :even_rows => @top % 2 == 0
+    :odd_columns | :even_columns => @left % 2 == 0
+    :slanted_rows | :slanted_columns => true
+  }
+}
+
+spec fn Grid.has_room_for(self, shape: Shape, slide: Slide) -> Bool {
+  @starts_evenly()
+    and @top.floor_div(side) == shape.top.floor_div(side)
+    and @strips.size == shape.bands.size
+    and (every i, strip in @strips {
+      strip.frame.holds(shape, i, slide)
+        and strip.frame.top == max(shape.row_in(i, 0), @top)
+        and strip.frame.bottom == min(shape.row_in(i, side), @top + @height)
+    })
+    and every row: Int {
+      every column: Int {
+        if shape.has(column, row) { @has_slot(column + slide.distance(row), row) }
+      }
+    }
+}
+
+proof fn filled_grid<T: Plain + Addable>(
+  grid: Grid<T>,
+  frames: Grid<T>,
+  shape: Shape,
+  slide: Slide,
+  wanted: fn(Int, Int) -> T?,
+) {
+  require shape.is_valid(),
+    frames.has_room_for(shape, slide),
+    grid.strips.size == frames.strips.size
+  require identical(frames, Grid { ..grid, strips: frames.strips })
+  require every i, strip in grid.strips {
+    identical(strip.frame, frames.strips[i].frame)
+      and strip.is_marked_as(shape, slide)
+      and strip.has_values(wanted)
+  }
+
+  require every row: Int {
+    every column: Int {
+      (wanted(column, row) is not none) == shape.has(column - slide.distance(row), row)
+    }
+  }
+
+  claim grid.shows(frames.layout, wanted)
+
+  prove every row: Int {
+    every column: Int {
+      identical(grid.at(column, row), wanted(column, row))
+        and (grid.at(column, row) is none or grid.has_slot(column, row))
+    }
+  } by {
+    (from, index) = (column - slide.distance(row), shape.band_at(row))
+    in_band(shape, from, row)
+    unfold grid.at(column, row)
+    if 0 <= index < grid.strips.size {
+      strip = grid.strips[index]
+      prove strip.frame.holds(shape, index, slide)
+        and strip.is_marked_as(shape, slide)
+        and strip.has_values(wanted)
+      unfold strip.at(column, row)
+    }
+  }
 }

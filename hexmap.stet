@@ -167,6 +167,27 @@ pub fn HexMap.entries(self) -> List<(Hex, T)> {
 
 // Writes the map as a rectangle, in any layout that has its orientation.
 pub fn HexMap.to_grid(self, target: Layout) -> Grid<T> fails WrongOrientation {
+  claim fails == (target.orientation != @orientation)
+  claim if succeeds { result.layout == target and result.starts_evenly() }
+
+  // Each slot has what its cell does, and every cell's slot is within the rectangle.
+  claim if succeeds {
+    every row: Int {
+      every column: Int {
+        identical(
+          result.at(column, row),
+          if target.hex_at(column, row) is some(cell) { @at(cell) } else { none },
+        )
+      }
+    }
+  }
+
+  claim if succeeds {
+    every cell: Hex {
+      @at(cell) is none or result.has_slot(target.slot_of(cell).column, target.slot_of(cell).row)
+    }
+  }
+
   if target.orientation != @orientation { fail WrongOrientation { layout: target } }
   match @orientation {
     :pointy_top => grid.of_rows(@rows, :to_slots(target), target)

@@ -148,3 +148,7 @@ proof fn same_lanes(a: Word, b: Word) {
     prove has_lane(a, (a ^ b).trailing_zeros()) != has_lane(b, (a ^ b).trailing_zeros()) by bits
   }
 }
+
+pub proof fn other_lanes(word: Word) {
+  claim every x in 0..side { has_lane(~word, x) != has_lane(word, x) }
+}
