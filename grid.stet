@@ -1,10 +1,10 @@
 // A map written out as a rectangular array.
 import ./layout { Layout }
 import ./marks { side }
-import ./rows { Rows }
+import ./rows { Rows, is_listed }
 import ./shape { Shape, band_of, has_rows, in_band }
 import ./slide { Slide, no_slide }
-import ./strip { Strip, is_listed }
+import ./strip { Strip }
 import ./transpose { Transpose }
 
 // A core lists about this many cells at a time.

@@ -9,6 +9,7 @@ import ./grid
 import ./hex { is_cell, stored }
 import ./layout
 import ./neighborhood
+import ./order { is_within, position_of, ring_at }
 import ./reading { cell_in, value_in }
 import ./recipe { Recipe, mirror_recipe, turn_recipe }
 import ./rows { Rows }
@@ -22,7 +23,7 @@ pub type Layout = layout.Layout
 pub type Mirror = hex.Mirror
 pub type Neighborhoods<T: Plain + Addable> = neighborhood.Neighborhoods<T>
 pub type Orientation = hex.Orientation
-pub type Radius = neighborhood.Radius
+pub type Radius = order.Radius
 pub type Slot = layout.Slot
 pub type Turn = hex.Turn
 
@@ -344,6 +345,11 @@ pub fn HexMap.neighborhoods(
   downtown: Hex,
   facing: Bearing,
 ) -> Neighborhoods<T> {
+  claim result.radius == radius and @is_cut_into(result, stations)
+  claim every i, station in stations {
+    result.turns[i] == bearing.aligning_turn(station, downtown, facing, @orientation)
+  }
+
   turns = bearing.aligning_turns(stations, downtown, facing, @orientation)
   @neighborhoods_turned(stations, radius, turns)
 }
@@ -357,8 +363,31 @@ pub fn HexMap.neighborhoods_turned(
   take turns: List<Turn>,
 ) -> Neighborhoods<T> {
   require turns.size == stations.size
+  claim result.radius == radius and result.turns == turns and @is_cut_into(result, stations)
 
   neighborhood.cut(@rows, @orientation, stations, turns, radius)
+}
+
+// Whether there's a list for each station, in which each offset's position has the cell that the
+// station's turn brings to that offset. It's none if that cell is absent or out of range.
+pub spec fn HexMap.is_cut_into(self, lists: Neighborhoods<T>, stations: [Hex]) -> Bool {
+  lists.turns.size == stations.size
+    and lists.cells.size == stations.size * ring_at(lists.radius + 1)
+    and every i, station in stations {
+      every offset: Hex {
+        if is_within(offset, lists.radius) {
+          identical(
+            lists.at(i, position_of(offset)),
+            @beside(station, offset.turned(-lists.turns[i])),
+          )
+        }
+      }
+    }
+}
+
+pub spec fn HexMap.beside(self, station: Hex, step: Hex) -> T? {
+  (q, r) = (station.q + step.q, station.r + step.r)
+  if is_cell(q, r) { @at(Hex { q, r }) } else { none }
 }
 
 // The bearing at which every ring starts. With that as `facing`, each ring's first cell is toward

@@ -61,6 +61,18 @@ pub inline fn word_at(marks: [Word], bit: Int) -> Word {
   Word.wrap((u64(pair[0]) | (u64(pair[1]) << side)) >> lane_of(bit))
 }
 
+// The bits that are clear, among `count` from one on.
+pub inline fn holes_at(marks: [Word], bit: Int, count: Int) -> Word {
+  claim every x in 0..side {
+    has_lane(result, x) == (x < count and not has_mark(marks, bit + x))
+  }
+
+  (present, wanted) = (word_at(marks, bit), lanes(0, count))
+  proof other_lanes(present)
+  proof common_lanes(~present, wanted)
+  ~present & wanted
+}
+
 pub inline fn is_marked(marks: [Word], bit: Int) -> Bool {
   claim result == has_mark(marks, bit)
 

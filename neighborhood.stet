@@ -1,18 +1,16 @@
 // Cuts hexagons of cells out of a map, and lists each in the same order once it has been turned.
 import ./bearing { Bearing }
 import ./hex { Hex, Orientation, Turn, stored }
-import ./marks { each_lane, lane_of, lanes, side, word_at }
-import ./patch { Patch, ScratchIndex }
-import ./rows { Rows }
+import ./marks { has_lane, holes_at, lane_of, side }
+import ./order { Order, Radius, is_within, list_size, position_of, ring_at, rings_in_order, spiral }
+import ./patch { Patch }
+import ./rows { Rows, cell_of, is_listed }
 
 // A core takes about this many cells of the lists at a time.
 const cells_per_batch = 8192
 
 // Stations are scattered, so their values are prefetched this many stations before they're needed.
 const lookahead = 2
-
-// The most steps from a station to a cell of its neighborhood. A list couldn't hold a larger one.
-pub type Radius = Int where 0 <= it <= 1 << 27
 
 // One list for each station, all of the same size and in the same order.
 pub type Neighborhoods<T: Plain + Addable> {
@@ -27,9 +25,17 @@ pub type Neighborhoods<T: Plain + Addable> {
 
 pub Neighborhoods is Equal
 
+// What a station's list has at a position.
+pub spec fn Neighborhoods.at(self, station: Int, position: Int) -> T? {
+  index = station * ring_at(@radius + 1) + position
+  if 0 <= index < @cells.size { @cells[index] } else { none }
+}
+
 // The list for the station with this index: its own cell, and then each ring around it in turn.
 pub fn Neighborhoods.list(self, station: Int) -> [T?] {
   require 0 <= station < @turns.size
+  claim result.size == ring_at(@radius + 1)
+  claim every p, cell in result { identical(cell, @at(station, p)) }
 
   @cells.chunk(station, list_size(@radius))
 }
@@ -37,29 +43,24 @@ pub fn Neighborhoods.list(self, station: Int) -> [T?] {
 // The part of a station's list that's a given number of steps from it, in clockwise order.
 pub fn Neighborhoods.ring(self, station: Int, distance: Int) -> [T?] {
   require 0 <= station < @turns.size, 0 <= distance <= @radius
+  claim result.size == max(6 * distance, 1)
+  claim every p, cell in result { identical(cell, @at(station, ring_at(distance) + p)) }
 
+  proof rings_in_order(distance, distance)
   @list(station)[if distance == 0 { 0 } else { list_size(distance - 1) }..list_size(distance)]
 }
 
 // Where each position of a list is, relative to the station and after the turn.
-pub fn Neighborhoods.offsets(self) -> List<Hex> { spiral(@radius) }
+pub fn Neighborhoods.offsets(self) -> List<Hex> {
+  claim result.size == ring_at(@radius + 1)
+  claim every p, offset in result { is_within(offset, @radius) and position_of(offset) == p }
+
+  spiral(@radius)
+}
 
 pub fn ring_start(orientation: Orientation) -> Bearing {
   first = Bearing.between(Hex { q: 0, r: 0 }, spiral(1)[1], orientation)
   first else panic("a ring doesn't start at its center")
-}
-
-fn list_size(radius: Radius) -> Size { 3 * radius * (radius + 1) + 1 }
-
-fn spiral(radius: Radius) -> List<Hex> {
-  var offsets: List<Hex> = [Hex { q: 0, r: 0 }]
-  for ring in 1..=radius {
-    for turns in 0..6 {
-      for step in 0..ring { offsets.push(Hex { q: step, r: -ring }.turned(turns)) }
-    }
-  }
-
-  offsets
 }
 
 pub fn cut<T: Plain + Addable>(
@@ -70,85 +71,194 @@ pub fn cut<T: Plain + Addable>(
   radius: Radius,
 ) -> Neighborhoods<T> {
   require turns.size == stations.size
+  proved require map.is_valid()
+  claim result.radius == radius and result.turns == turns
+  claim result.cells.size == stations.size * ring_at(radius + 1)
+  claim every i, station in stations {
+    every offset: Hex {
+      if is_within(offset, radius) {
+        (center, step) =
+          (stored(orientation, station), stored(orientation, offset.turned(-turns[i])))
+        identical(result.at(i, position_of(offset)), map.at(center.q + step.q, center.r + step.r))
+      }
+    }
+  }
 
   orders = List.filled_by(6, turn => {
     if turns.has(turn) { Order.new(radius, turn, orientation) } else { Order {} }
   })
 
+  prove every turn in turns {
+    orders[turn].is_valid(radius) and orders[turn].is_turned(radius, turn, orientation)
+  }
+
+  job = Job { map, orientation, stations, turns, radius, orders }
   size = list_size(radius)
   var cells = List<T?>.filled(stations.size * size, none)
   cells.parallel_chunks(cells_per_batch.ceil_div(size) * size, (start, edit batch) => {
-    (first, end) = (start / size, (start + batch.size) / size)
-    fill_lists(
-      map,
-      orientation,
-      stations[first..end],
-      turns[first..end],
-      radius,
-      orders,
-      edit batch,
-    )
+    invariant every k in start..cells.size { cells[k] is none }
+    invariant every k in 0..min(start, cells.size) { identical(cells[k], job.listed(k)) }
+
+    job.fill_batch(start, edit batch)
   })
+
+  prove every i, station in stations {
+    every offset: Hex {
+      if is_within(offset, radius) {
+        (center, step) =
+          (stored(orientation, station), stored(orientation, offset.turned(-turns[i])))
+        index = i * size + position_of(offset)
+        0 <= index < cells.size
+          and identical(cells[index], map.at(center.q + step.q, center.r + step.r))
+      }
+    }
+  } by {
+    unfold orders[turns[i]].is_turned(radius, turns[i], orientation)
+    prove orders[turns[i]].steps.get(position_of(offset))
+      == stored(orientation, offset.turned(-turns[i]))
+    listed_at(job, i, position_of(offset))
+  }
 
   Neighborhoods { radius, turns, cells }
 }
 
-// How the square of stored cells around a station is listed after a turn.
-data Order {
-  // Each cell's position in the list. The two corners that are outside the hexagon are never read.
-  positions: List<Int> = [],
-
-  // For a small radius, the place in a patch's copy that each position takes its value from.
-  sources: List<ScratchIndex> = [],
-}
-
-fn Order.new(radius: Radius, turn: Turn, orientation: Orientation) -> Order {
-  width = 2 * radius + 1
-  var order = Order { positions: List.filled(width * width, -1) }
-  if radius <= patch.max_radius { order.sources.reserve(list_size(radius)) }
-  for position, offset in spiral(radius) {
-    source = stored(orientation, offset.turned(-turn))
-    order.positions[(source.r + radius) * width + source.q + radius] = position
-    if radius <= patch.max_radius { order.sources.push(patch.scratch_index(source, radius)) }
-  }
-
-  order
-}
-
-fn fill_lists<T: Plain + Addable>(
-  map: Rows<T>,
+// All that the lists are cut from. There's an order for each turn that's taken.
+data Job<T: Plain + Addable> {
+  map: read Rows<T>,
   orientation: Orientation,
   stations: [Hex],
   turns: [Turn],
   radius: Radius,
   orders: [Order],
-  edit cells: [T?],
-) {
-  size = list_size(radius)
-  if radius > patch.max_radius {
+}
+
+spec fn Job.is_valid(self) -> Bool {
+  @map.is_valid()
+    and @turns.size == @stations.size
+    and @orders.size == 6
+    and every turn in @turns { @orders[turn].is_valid(@radius) }
+}
+
+// The cell at an index of all the lists.
+spec fn Job.listed(self, index: Int) -> T? {
+  opaque
+
+  size = ring_at(@radius + 1)
+  if size <= 0 { return none }
+  station = @stations.get(index / size) else return none
+  turn = @turns.get(index / size) else return none
+  if turn >= @orders.size { return none }
+  step = @orders[turn].steps.get(index % size) else return none
+  center = stored(@orientation, station)
+  @map.at(center.q + step.q, center.r + step.r)
+}
+
+proof fn listed_at<T: Plain + Addable>(job: Job<T>, i: Int, p: Int) {
+  spec size = ring_at(job.radius + 1)
+
+  require job.is_valid(), 0 <= i < job.stations.size, 0 <= p < size
+
+  claim 0 <= i * size + p < job.stations.size * size
+  claim {
+    (center, step) = (stored(job.orientation, job.stations[i]), job.orders[job.turns[i]].steps[p])
+    identical(job.listed(i * size + p), job.map.at(center.q + step.q, center.r + step.r))
+  }
+
+  prove (i * size + p) / size == i and (i * size + p) % size == p
+  unfold job.listed(i * size + p)
+}
+
+// Whether the first cells of a batch have been listed.
+spec fn Job.has_listed(self, start: Int, cells: [T?], before: [T?], count: Int) -> Bool {
+  cells.size == before.size and every k, cell in cells {
+    is_listed(cell, before[k], if k < count { @listed(start + k) } else { none })
+  }
+}
+
+// Writes some whole lists over nones.
+fn Job.fill_batch(self, start: Int, edit cells: [T?]) {
+  spec whole = ring_at(@radius + 1)
+
+  proved require @is_valid(), whole > 0, start >= 0, start % whole == 0, cells.size % whole == 0
+  claim @has_listed(start, cells, old cells, cells.size)
+
+  size = list_size(@radius)
+  (first, count) = (start / size, cells.size / size)
+  (stations, turns) = (@stations[first..][..count], @turns[first..][..count])
+  if @radius > patch.max_radius {
     for i, station in stations {
-      center = stored(orientation, station)
-      fill_list(map, center, radius, orders[turns[i]].positions, edit cells.chunk(i, size))
+      invariant @has_listed(start, cells, old cells, i * size)
+
+      spec before = cells
+      center = stored(@orientation, station)
+      fill_list(@map, center, @radius, @orders[turns[i]], edit cells.chunk(i, size))
+      proof one_more_list(self, start, first, i, cells, before, old cells)
     }
 
     return
   }
 
-  var patches = [Patch<T>.new(radius); lookahead]
+  var patches = [Patch<T>.new(@radius); lookahead]
   var scratch: [T; patch.scratch_size] = [0; patch.scratch_size]
-  for i in -lookahead..stations.size {
-    edit next = patches[i.floor_mod(lookahead)]
-    if i >= 0 {
-      order = orders[turns[i]]
-      edit list = cells.chunk(i, size)
-      if next.is_found {
-        next.list(order.sources, order.positions, edit scratch, edit list)
-      } else {
-        fill_list(map, stored(orientation, stations[i]), radius, order.positions, edit list)
-      }
+  for i in -lookahead..count {
+    invariant @has_listed(start, cells, old cells, i * size)
+    invariant every k in 0..lookahead { patches[k].radius == @radius }
+    invariant every k in max(i, 0)..min(i + lookahead, count) {
+      patches[k % lookahead].is_at(@map, stored(@orientation, stations[k]))
     }
 
-    if stations.get(i + lookahead) is some(later) { next.find(map, stored(orientation, later)) }
+    edit next = patches[i.floor_mod(lookahead)]
+    if i >= 0 {
+      spec before = cells
+      (order, center) = (@orders[turns[i]], stored(@orientation, stations[i]))
+      if next.is_found {
+        next.list(order, edit scratch, edit cells.chunk(i, size), @map, center)
+      } else {
+        fill_list(@map, center, @radius, order, edit cells.chunk(i, size))
+      }
+
+      proof one_more_list(self, start, first, i, cells, before, old cells)
+    }
+
+    if stations.get(i + lookahead) is some(later) { next.find(@map, stored(@orientation, later)) }
+  }
+}
+
+proof fn one_more_list<T: Plain + Addable>(
+  job: Job<T>,
+  start: Int,
+  first: Int,
+  i: Int,
+  cells: [T?],
+  before: [T?],
+  at_first: [T?],
+) {
+  spec size = ring_at(job.radius + 1)
+  spec at = i * size
+
+  require job.is_valid(),
+    0 <= first,
+    0 <= i,
+    first + i < job.stations.size,
+    start == first * size,
+    size > 0
+  require 0 <= at,
+    at + size <= cells.size,
+    before.size == cells.size,
+    job.has_listed(start, before, at_first, at)
+  require every k in 0..cells.size { at <= k < at + size or identical(cells[k], before[k]) }
+  require job.orders[job.turns[first + i]].lists(
+    job.map,
+    stored(job.orientation, job.stations[first + i]),
+    cells[at..at + size],
+    before[at..at + size],
+  )
+
+  claim job.has_listed(start, cells, at_first, (i + 1) * size)
+
+  prove every k in at..at + size { is_listed(cells[k], before[k], job.listed(start + k)) } by {
+    listed_at(job, first + i, k - at)
+    prove (first + i) * size + (k - at) == start + k
   }
 }
 
@@ -157,26 +267,88 @@ fn fill_list<T: Plain + Addable>(
   map: Rows<T>,
   center: Hex,
   radius: Radius,
-  positions: [Int],
+  order: Order,
   edit list: [T?],
 ) {
+  proved require map.is_valid(), order.is_valid(radius), list.size == order.steps.size
+  claim order.lists(map, center, list, old list)
+
   for row in max(center.r - radius, map.shape.top)..min(center.r + radius + 1, map.shape.bottom) {
-    (down, index) = (row - center.r, map.shape.band_index(row))
-    band = map.shape.bands[index]
-    right = center.q + radius + 1 - max(down, 0)
-    var left = center.q - radius + max(-down, 0)
-    while left < right {
-      span = band.span_from(lane_of(row), left) else break
-      start = max(span.start, left)
-      count = min(min(span.end, right) - start, side)
-      if count <= 0 { break }
-      at = span.at + (start - span.start)
-      values = map.values[index][at..][..count]
-      targets =
-        positions[(down + radius) * (2 * radius + 1) + (start - center.q + radius)..][..count]
-      for x in 0..count { list[targets[x]] = values[x] }
-      each_lane(~word_at(band.marks, at) & lanes(0, count), x => { list[targets[x]] = none })
-      left = start + count
+    invariant is_listed_up_to(map, center, order, list, old list, row, center.q - radius)
+
+    fill_row(map, center, radius, order, row, edit list, proof_only(old list))
+  }
+}
+
+// Whether the cells before a given one have been listed.
+spec fn is_listed_up_to<T: Plain + Addable>(
+  map: Rows<T>,
+  center: Hex,
+  order: Order,
+  list: [T?],
+  before: [T?],
+  row: Int,
+  column: Int,
+) -> Bool {
+  list.size == order.steps.size and before.size == list.size and every p, step in order.steps {
+    (x, y) = (center.q + step.q, center.r + step.r)
+    is_listed(
+      list[p],
+      before[p],
+      if y < row or (y == row and x < column) { map.at(x, y) } else { none },
+    )
+  }
+}
+
+inline fn fill_row<T: Plain + Addable>(
+  map: Rows<T>,
+  center: Hex,
+  radius: Radius,
+  order: Order,
+  row: Int,
+  edit list: [T?],
+  before: ProofOnly<List<T?>>,
+) {
+  proved require map.is_valid(),
+    order.is_valid(radius),
+    -radius <= row - center.r <= radius,
+    map.shape.has_row(row)
+  proved require is_listed_up_to(map, center, order, list, before, row, center.q - radius)
+  claim is_listed_up_to(map, center, order, list, before, row + 1, center.q - radius)
+
+  (down, index) = (row - center.r, map.shape.band_index(row))
+  band = map.shape.bands[index]
+  right = center.q + radius + 1 - max(down, 0)
+  var left = center.q - radius + max(-down, 0)
+  while left < right {
+    invariant left >= center.q - radius + max(-down, 0)
+    invariant is_listed_up_to(map, center, order, list, before, row, left)
+
+    found = band.span_from(lane_of(row), left)
+    prove every x in left..min(right, if found is some(span) { span.start } else { right }) {
+      map.at(x, row) is none
+    } by {
+      cell_of(map, x, row)
     }
+
+    span = found else break
+    start = max(span.start, left)
+    count = min(min(span.end, right) - start, side)
+    if count <= 0 { break }
+    at = span.at + (start - span.start)
+    (values, holes) = (map.values[index][at..][..count], holes_at(band.marks, at, count))
+    prove every x in start..start + count {
+      identical(
+        map.at(x, row),
+        if has_lane(holes, x - start) { none } else { some(values[x - start]) },
+      )
+    } by {
+      cell_of(map, x, row)
+    }
+
+    targets = order.targets(radius, start - center.q, down, count)
+    order.put(targets, start - center.q, down, values, edit list)
+    order.clear(targets, start - center.q, down, holes, edit list)
+    left = start + count
   }
 }

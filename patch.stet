@@ -2,8 +2,9 @@
 // side by side with vectors, and the list is then written from that copy, in order.
 import ./band { Band }
 import ./hex { Hex }
-import ./marks { Word, each_lane, lane_of, lanes, side, word_at }
-import ./rows { Rows }
+import ./marks { Word, each_lane, has_lane, holes_at, lane_of, side }
+import ./order { Order, whole_rings }
+import ./rows { Rows, cell_of }
 
 // Up to this radius, the marks for a row fit in a word.
 pub const max_radius = side / 2 - 1
@@ -18,7 +19,7 @@ pub type ScratchIndex = Int where 0 <= it < scratch_size
 // Where a neighborhood's rows are stored. Nothing else is valid unless is_found is true.
 pub type Patch<T: Plain + Addable> {
   pub readonly is_found: Bool,
-  radius: SmallRadius,
+  pub readonly radius: SmallRadius,
 
   // For each row, the values from its first cell on, and a bit for each hole.
   rows: [[T]; side],
@@ -28,6 +29,59 @@ pub type Patch<T: Plain + Addable> {
   rows_with_holes: Word,
 }
 
+// Whether a patch that has been found has the cells around a center.
+pub spec fn Patch.is_at(self, map: Rows<T>, center: Hex) -> Bool {
+  opaque
+
+  not @is_found
+    or (has_rows(@rows, @holes, @radius, map, center, 2 * @radius + 1)
+      and flags_rows(@rows_with_holes, @holes, 2 * @radius + 1))
+}
+
+// The number of cells in row y of a hexagon.
+spec fn row_size(radius: Int, y: Int) -> Int { radius + 1 + min(y, 2 * radius - y) }
+
+spec fn has_rows<T: Plain + Addable>(
+  rows: [[T]; side],
+  holes: [Word; side],
+  radius: Int,
+  map: Rows<T>,
+  center: Hex,
+  count: Int,
+) -> Bool {
+  every y in 0..min(count, side) {
+    is_row(
+      rows[y],
+      holes[y],
+      row_size(radius, y),
+      map,
+      center.q - min(y, radius),
+      center.r - radius + y,
+    )
+  }
+}
+
+spec fn is_row<T: Plain + Addable>(
+  values: [T],
+  holes: Word,
+  count: Int,
+  map: Rows<T>,
+  left: Int,
+  row: Int,
+) -> Bool {
+  opaque
+
+  count <= values.size
+    and (every x in count..side { not has_lane(holes, x) })
+    and every x in 0..count {
+      identical(map.at(left + x, row), if has_lane(holes, x) { none } else { some(values[x]) })
+    }
+}
+
+spec fn flags_rows(flags: Word, holes: [Word; side], count: Int) -> Bool {
+  every y in 0..side { has_lane(flags, y) == (y < count and holes[y] != 0) }
+}
+
 pub fn Patch.new(radius: SmallRadius) -> Patch<T> {
   Patch { is_found: false, radius, rows: [[]; side], holes: [0; side], rows_with_holes: 0 }
 }
@@ -35,27 +89,57 @@ pub fn Patch.new(radius: SmallRadius) -> Patch<T> {
 // Every row is copied with as many vectors as the longest needs, so that no loop's count varies.
 fn stride(radius: SmallRadius) -> Int { (2 * radius / vector + 1) * vector }
 
+// Where cell x of row y is copied to.
+pub spec fn scratch_at(radius: Int, y: Int, x: Int) -> Int { scratch_row(radius, y) + x }
+
+spec fn scratch_row(radius: Int, y: Int) -> Int {
+  opaque
+
+  y * ((2 * radius / vector + 1) * vector)
+}
+
+proof fn scratch_rows_are_apart(radius: SmallRadius, y: Int) {
+  claim scratch_row(radius, y) == y * stride(radius)
+  claim every k in 0..side {
+    k == y
+      or scratch_row(radius, k) + stride(radius) <= scratch_row(radius, y)
+      or scratch_row(radius, y) + stride(radius) <= scratch_row(radius, k)
+  }
+}
+
 // Where the cell at an offset from the center is copied to.
 pub fn scratch_index(offset: Hex, radius: SmallRadius) -> ScratchIndex {
+  claim result == scratch_at(radius, offset.r + radius, offset.q + min(offset.r + radius, radius))
+
   (offset.r + radius) * stride(radius) + offset.q + radius - max(-offset.r, 0)
 }
 
 // Looks for a span that holds each of the rows around a center, and prefetches their values.
 pub fn Patch.find(edit self, map: Rows<T>, center: Hex) {
   from map
+  proved require map.is_valid()
+  claim @is_at(map, center) and @radius == old @radius
 
   @is_found = false
   (radius, width, top) = (@radius, stride(@radius), center.r - @radius)
   if not (map.shape.has_row(top) and map.shape.has_row(center.r + radius)) { return }
   var index = map.shape.band_index(top), rows_with_holes: Word = 0
   var band: read Band = map.shape.bands[index], values = map.values[index][..]
-  for y in 0..=2 * radius {
+  for y in 0..2 * radius + 1 {
+    invariant not @is_found
+      and index == map.shape.band_at(top + max(y - 1, 0))
+      and 0 <= index < map.values.size
+    invariant identical(band, map.shape.bands[index]) and identical(values, map.values[index])
+    invariant has_rows(@rows, @holes, radius, map, center, y)
+      and flags_rows(rows_with_holes, @holes, y)
+
     if y > 0 and lane_of(top + y) == 0 {
       index += 1
       band = map.shape.bands[index]
       values = map.values[index][..]
     }
 
+    prove index == map.shape.band_at(top + y)
     (left, count) = (center.q - min(y, radius), radius + 1 + min(y, 2 * radius - y))
     span = band.span_from(lane_of(top + y), left) else return
     if left < span.start or left + count > span.end { return }
@@ -64,43 +148,151 @@ pub fn Patch.find(edit self, map: Rows<T>, center: Hex) {
     row.prefetch(0)
     row.prefetch(width / 2)
     row.prefetch(width - 1)
-    holes = ~word_at(band.marks, at) & lanes(0, count)
+    holes = holes_at(band.marks, at, count)
+    prove every x in 0..count {
+      identical(map.at(left + x, top + y), if has_lane(holes, x) { none } else { some(row[x]) })
+    } by {
+      cell_of(map, left + x, top + y)
+      prove band.slot(lane_of(top + y), left + x) == at + x
+    }
+
+    prove is_row(row, holes, count, map, left, top + y)
     @rows[y] = row
     @holes[y] = holes
+    proof marks.added_lane(rows_with_holes, holes != 0, y)
     rows_with_holes |= Word(holes != 0) << y
   }
 
   (@is_found, @rows_with_holes) = (true, rows_with_holes)
 }
 
-// Writes a patch that has been found. `sources` has the scratch_index of each position's cell, and
-// `positions` goes the other way, from the square of cells around the center.
+// Writes a patch that has been found. The map and the center are those that `find` was given.
 pub simd fn Patch.list(
   self,
-  sources: [ScratchIndex],
-  positions: [Int],
+  order: Order,
   edit scratch: [T; scratch_size],
   edit cells: [T?],
+  map: Rows<T>,
+  center: Hex,
 ) {
-  require cells.size == sources.size
+  require cells.size == order.sources.size
+  proved require @is_found, @is_at(map, center), order.is_valid(@radius)
+  claim order.lists(map, center, cells, old cells)
 
-  width = stride(@radius)
-  for x in 0..width by vector {
-    for y in 0..=2 * @radius {
-      part = @rows[y][x..][..vector]
-      edit copied = scratch[y * width + x..][..vector]
-      for k in 0..vector { copied[k] = part[k] }
-    }
+  proof unfold @is_at(map, center)
+  @copy_rows(edit scratch)
+  prove cells.size % 6 == 1 by { whole_rings(@radius) }
+  gather(scratch, order.sources, edit cells)
+  spec copied = cells
+  prove every y in 0..=2 * @radius {
+    every x in row_size(@radius, y)..side { not has_lane(@holes[y], x) }
+  } by {
+    unfold is_row(
+      @rows[y],
+      @holes[y],
+      row_size(@radius, y),
+      map,
+      center.q - min(y, @radius),
+      center.r - @radius + y,
+    )
   }
 
+  @clear_holes(order, edit cells)
+  prove every p, step in order.steps {
+    identical(cells[p], map.at(center.q + step.q, center.r + step.r))
+  } by {
+    y = step.r + @radius
+    x = step.q + min(y, @radius)
+    prove 0 <= y <= 2 * @radius and 0 <= x < row_size(@radius, y) and x < stride(@radius)
+    prove is_row(
+      @rows[y],
+      @holes[y],
+      row_size(@radius, y),
+      map,
+      center.q - min(y, @radius),
+      center.r - @radius + y,
+    )
+    unfold is_row(
+      @rows[y],
+      @holes[y],
+      row_size(@radius, y),
+      map,
+      center.q - min(y, @radius),
+      center.r - @radius + y,
+    )
+    prove @is_copied(scratch, y, stride(@radius))
+    prove identical(copied[p], some(@rows[y][x]))
+  }
+}
+
+// Whether the first values of a row are in the copy.
+spec fn Patch.is_copied(self, scratch: [T], y: Int, count: Int) -> Bool {
+  0 <= y < side and every x in 0..count {
+    identical(scratch.get(scratch_at(@radius, y, x)), @rows[y].get(x))
+  }
+}
+
+inline fn Patch.copy_rows(self, edit scratch: [T; scratch_size]) {
+  claim every y in 0..=2 * @radius { @is_copied(scratch, y, stride(@radius)) }
+
+  width = stride(@radius)
+  for part in 0..width / vector {
+    invariant every y in 0..=2 * @radius { @is_copied(scratch, y, part * vector) }
+
+    x = part * vector
+    for y in 0..2 * @radius + 1 {
+      invariant every k in 0..=2 * @radius {
+        @is_copied(scratch, k, if k < y { x + vector } else { x })
+      }
+
+      proof scratch_rows_are_apart(@radius, y)
+      values = @rows[y][x..][..vector]
+      edit copied = scratch[y * width + x..][..vector]
+      for k in 0..vector { copied[k] = values[k] }
+    }
+  }
+}
+
+inline fn gather<T: Plain>(scratch: [T; scratch_size], sources: [ScratchIndex], edit cells: [T?]) {
   // After the center, a list has a multiple of six cells.
+  proved require cells.size == sources.size, cells.size % 6 == 1
+  claim every p, source in sources { identical(cells[p], some(scratch[source])) }
+
   cells[0] = scratch[sources[0]]
-  for at in 1..cells.size - 5 by 6 {
+  for group in 0..cells.size / 6 {
+    invariant every p in 0..1 + 6 * group { identical(cells[p], some(scratch[sources[p]])) }
+
+    at = 1 + 6 * group
     for k in 0..6 { cells[at + k] = scratch[sources[at + k]] }
+  }
+}
+
+spec fn Patch.is_hole(self, step: Hex) -> Bool {
+  y = step.r + @radius
+  0 <= y < side and has_lane(@holes[y], step.q + min(y, @radius))
+}
+
+inline fn Patch.clear_holes(self, order: Order, edit cells: [T?]) {
+  proved require order.is_valid(@radius), cells.size == order.steps.size
+  proved require flags_rows(@rows_with_holes, @holes, 2 * @radius + 1)
+  proved require every y in 0..=2 * @radius {
+    every x in row_size(@radius, y)..side { not has_lane(@holes[y], x) }
+  }
+
+  claim every p, step in order.steps {
+    identical(cells[p], if @is_hole(step) { none } else { (old cells)[p] })
   }
 
   each_lane(@rows_with_holes, y => {
-    first = y * (2 * @radius + 1) + max(@radius - y, 0)
-    each_lane(@holes[y], x => { cells[positions[first + x]] = none })
+    invariant every p, step in order.steps {
+      identical(
+        cells[p],
+        if step.r + @radius < y and @is_hole(step) { none } else { (old cells)[p] },
+      )
+    }
+
+    (q, r) = (-min(y, @radius), y - @radius)
+    targets = order.targets(@radius, q, r, @radius + 1 + min(y, 2 * @radius - y))
+    order.clear(targets, q, r, @holes[y], edit cells)
   })
 }

@@ -43,6 +43,12 @@ pub spec fn Rows.is_near(self) -> Bool {
   }
 }
 
+// Whether a cell of a list is the wanted one. One that should be absent may have been skipped, so
+// this is only enough if it started as none.
+pub spec fn is_listed<T: Plain>(cell: T?, before: T?, wanted: T?) -> Bool {
+  identical(cell, wanted) or (wanted is none and identical(cell, before))
+}
+
 pub fn Rows.empty() -> Rows<T> {
   claim result.is_valid()
   claim every row: Int {

@@ -4,7 +4,7 @@ import ./marks {
   Lane, Word, common_lanes, copy_marks, each_lane, has_lane, has_mark, is_marked, lane_of, lanes,
   other_lanes, side, word_at,
 }
-import ./rows { Rows, cell_of, with_room }
+import ./rows { Rows, cell_of, is_listed, with_room }
 import ./shape { Shape, has_rows, in_band }
 import ./slide { Slide }
 import ./transpose { Transpose }
@@ -133,12 +133,6 @@ pub inline fn Strip.get(self, column: Int, row: Int) -> T? {
   // Loading the value first spares a branch, which holes would make hard to predict.
   value = @values[index]
   if is_marked(@marks, index) { value } else { none }
-}
-
-// Whether a cell of a list is the wanted one. One that should be absent may have been skipped, so
-// this is only enough if it started as none.
-pub spec fn is_listed<T: Plain>(cell: T?, before: T?, wanted: T?) -> Bool {
-  identical(cell, wanted) or (wanted is none and identical(cell, before))
 }
 
 // Writes a row's present cells over a list of nones.

@@ -152,3 +152,9 @@ proof fn same_lanes(a: Word, b: Word) {
 pub proof fn other_lanes(word: Word) {
   claim every x in 0..side { has_lane(~word, x) != has_lane(word, x) }
 }
+
+pub proof fn added_lane(word: Word, is_set: Bool, lane: Lane) {
+  claim every x in 0..side {
+    has_lane(word | (Word(is_set) <<% lane), x) == (has_lane(word, x) or (is_set and x == lane))
+  }
+}
