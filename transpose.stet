@@ -434,9 +434,11 @@ simd fn move_whole_tile<T: Plain + Addable>(
       next.prefetch(top, left)
       move_block(
         from.values,
-        y => from.origins[top + y] + (from.left + left),
+        from.origins[top..][..block],
+        from.left + left,
         edit to,
-        x => origins[left + x] + (to_left + top),
+        origins[left..][..block],
+        to_left + top,
         goal,
       )
     }
@@ -455,6 +457,7 @@ simd fn move_ragged_tile<T: Plain + Addable>(
   claim is_nearer(to, old to, goal) and has_moved(sources, to, goal, targets, side, 0)
 
   (in_sources, in_targets) = (stored_in_blocks(sources), stored_in_blocks(targets))
+  (rows, columns) = (origins_of(sources), origins_of(targets))
   for down in 0..side / block {
     invariant is_nearer(to, old to, goal) and has_moved(sources, to, goal, targets, down * block, 0)
 
@@ -467,13 +470,7 @@ simd fn move_ragged_tile<T: Plain + Addable>(
       stored = (in_sources[top / block] >> left) & (in_targets[left / block] >> top)
       if u8.wrap(stored) == 0xff {
         proof full_block(in_sources[top / block], left, in_targets[left / block], top)
-        move_block(
-          from,
-          y => sources[top + y].at + left,
-          edit to,
-          x => targets[left + x].at + top,
-          goal,
-        )
+        move_block(from, rows[top..][..block], left, edit to, columns[left..][..block], top, goal)
         prove every x in left..left + block { are_done(to, goal, targets[x].at + top, block) }
         prove every y in top..top + block {
           has_moved_row(sources, to, goal, targets, y, left, left + block)
@@ -523,41 +520,53 @@ inline fn move_cells<T: Plain + Addable>(
   }
 }
 
-// The closures give the index at which each of the block's rows starts, and each of its columns.
+// The block's row y starts at from[rows[y] + left], and its column x at to[columns[x] + top].
 inline fn move_block<T: Plain + Addable>(
   from: [T],
-  row_start: fn(Int) -> Int,
+  rows: [Int],
+  left: Int,
   edit to: [T],
-  column_start: fn(Int) -> Int,
+  columns: [Int],
+  top: Int,
   goal: Goal<T>,
 ) {
-  proved require to.size == goal.size
+  proved require to.size == goal.size, rows.size == block, columns.size == block
   proved require every y in 0..block {
-    every x in 0..block { belongs(from, row_start(y) + x, goal, column_start(x) + y) }
+    every x in 0..block {
+      belongs(from, rows[y] + left + x, goal, columns[x] + top + y)
+    }
   }
 
   claim is_nearer(to, old to, goal)
-  claim every x in 0..block { are_done(to, goal, column_start(x), block) }
+  claim every x in 0..block { are_done(to, goal, columns[x] + top, block) }
 
   var square: [[T; block]; block] = [[0; block]; block]
   for y in 0..block {
     invariant every k in 0..y {
-      every x in 0..block { belongs(square[k], x, goal, column_start(x) + k) }
+      every x in 0..block { belongs(square[k], x, goal, columns[x] + top + k) }
     }
 
-    at = row_start(y)
+    at = rows[y] + left
     line = from[at..at + block]
     for x in 0..block { square[y][x] = line[x] }
   }
 
   for x in 0..block {
     invariant is_nearer(to, old to, goal)
-    invariant every k in 0..x { are_done(to, goal, column_start(k), block) }
+    invariant every k in 0..x { are_done(to, goal, columns[k] + top, block) }
 
-    at = column_start(x)
+    at = columns[x] + top
     edit line = to[at..at + block]
     for y in 0..block { line[y] = square[y][x] }
   }
+}
+
+inline fn origins_of(windows: [Window; side]) -> [Int; side] {
+  claim every y in 0..side { result[y] == windows[y].at }
+
+  var origins = [0; side]
+  for y in 0..side { origins[y] = windows[y].at }
+  origins
 }
 
 // For each block's worth of rows, the lanes that all of them store.
