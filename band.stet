@@ -465,13 +465,13 @@ pub inline fn Band.span_from(self, lane: Lane, column: Int) -> Span? {
   )
 
   spans = @row(lane)
-  skipped = if spans.size == 1 {
-    Int(spans[0].end <= column)
-  } else {
-    spans.partition_point(span => span.end <= column)
+  proof row_bounds(self, side, lane)
+  if spans.size == 1 {
+    proof first_span(self, lane, column, @row_starts[lane] + Int(spans[0].end <= column))
+    return if spans[0].end > column { spans[0] } else { none }
   }
 
-  proof row_bounds(self, side, lane)
+  skipped = spans.partition_point(span => span.end <= column)
   proof first_span(self, lane, column, @row_starts[lane] + skipped)
   spans.get(skipped)
 }
