@@ -7,8 +7,8 @@
 part band_rules, proofs/band
 
 import ./marks {
-  Lane, Word, copy_marks, has_lane, has_mark, is_gap, is_marked, is_run, lane_of, lanes, side,
-  word_at, word_of,
+  Lane, Word, copy_marks, has_lane, has_mark, is_gap, is_marked, is_run, lane_of, lanes, mark_count,
+  side, word_at, word_of,
 }
 import ./squares { Squares }
 
@@ -500,9 +500,4 @@ pub inline fn Band.window(self, lane: Lane, left: Int) -> Window {
   (start, end) = (max(span.start - left, 0), min(span.end - left, side))
   (stored, at) = (lanes(start, end), span.at + (left - span.start))
   Window { present: (word_at(@marks, at + start) <<% start) & stored, stored, at }
-}
-
-// The marks of a span's cells, from one of them on.
-pub inline fn Band.marks_in(self, span: Span, offset: Int) -> Word {
-  word_at(@marks, span.at + offset) & lanes(0, min(span.size() - offset, side))
 }

@@ -188,12 +188,6 @@ spec fn Band.last_column(self) -> Int {
 
 pub spec fn Band.is_valid(self) -> Bool { @is_built(side) and @cell_count == mark_count(@marks) }
 
-pub spec fn mark_count(marks: [Word]) -> Int {
-  opaque
-
-  marks.sum(word => word.count_ones())
-}
-
 // Whether a band is as it should be once its first rows have been started.
 pub spec fn Band.is_built(self, rows: Int) -> Bool {
   opaque

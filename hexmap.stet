@@ -5,6 +5,7 @@ pub module
 import ./band { Span, locate, row_bounds }
 import ./bearing
 import ./canonical
+import ./entries { are_in_order, has_entry }
 import ./grid
 import ./hex { is_cell, stored }
 import ./layout
@@ -13,7 +14,7 @@ import ./order { is_within, position_of, ring_at }
 import ./reading { cell_in, value_in }
 import ./recipe { Recipe, mirror_recipe, turn_recipe }
 import ./rows { Rows }
-import ./shape { in_band }
+import ./shape { end_rows, in_band }
 import ./slide { no_slide }
 
 pub type Bearing = bearing.Bearing
@@ -162,8 +163,14 @@ pub fn HexMap.get(self, cell: Hex) -> T? {
 
 // Lists the cells that have values: row by row for pointy tops, and column by column for flat tops.
 pub fn HexMap.entries(self) -> List<(Hex, T)> {
-  blank: (Hex, T) = (Hex { q: 0, r: 0 }, 0)
-  @rows.list(blank, (q, r, value) => (stored(@orientation, Hex { q, r }), value))
+  claim result.size == @cell_count() and are_in_order(result, @orientation)
+  claim every entry in result { identical(@at(entry.0), some(entry.1)) }
+  claim every cell: Hex {
+    if @at(cell) is not none { has_entry(result, cell) }
+  }
+
+  proof end_rows(@rows.shape)
+  entries.list(@rows, @orientation)
 }
 
 // Writes the map as a rectangle, in any layout that has its orientation.

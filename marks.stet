@@ -40,6 +40,25 @@ pub spec fn is_run(marks: [Word], start: Int, end: Int) -> Bool {
     and every i in start..end - side { not is_gap(marks, i) }
 }
 
+pub spec fn mark_count(marks: [Word]) -> Int {
+  opaque
+
+  marks.sum(word => word.count_ones())
+}
+
+// The bits that are set, among those before `end`.
+pub spec fn marked(marks: [Word], end: Int) -> [Int] {
+  opaque
+
+  decreases end
+  claim every bit in result { bit < end and has_mark(marks, bit) }
+  claim every k in 1..result.size { result[k - 1] < result[k] }
+  claim if end <= 0 { result.is_empty() }
+
+  if end <= 0 { return [] }
+  if has_mark(marks, end - 1) { marked(marks, end - 1) + [end - 1] } else { marked(marks, end - 1) }
+}
+
 // The word that a bit is in, and its lane there. These round down, even for a negative bit.
 pub fn word_of(bit: Int) -> Int { bit >> 5 }
 
@@ -59,6 +78,17 @@ pub inline fn word_at(marks: [Word], bit: Int) -> Word {
 
   pair = marks[word_of(bit)..][..2]
   Word.wrap((u64(pair[0]) | (u64(pair[1]) << side)) >> lane_of(bit))
+}
+
+// The first `count` bits from one on.
+pub inline fn marks_at(marks: [Word], bit: Int, count: Int) -> Word {
+  claim every x in 0..side {
+    has_lane(result, x) == (x < count and has_mark(marks, bit + x))
+  }
+
+  (present, wanted) = (word_at(marks, bit), lanes(0, count))
+  proof common_lanes(present, wanted)
+  present & wanted
 }
 
 // The bits that are clear, among `count` from one on.

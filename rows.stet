@@ -1,10 +1,9 @@
 // Values in rows with any outline. Nothing here knows that the cells are hexagons.
 part proofs/rows
 
-import parallel
 import ./band { Band, row_values }
 import ./hex { is_cell }
-import ./marks { each_lane, lane_of, side }
+import ./marks { lane_of, side }
 import ./recipe { Recipe, RowMove }
 import ./shape { Shape, absent_is_zero, band_of, column_before, empty_shape, in_band, row_before }
 import ./slide { Slide }
@@ -80,36 +79,6 @@ pub fn Rows.get(self, column: Int, row: Int) -> T? {
   if not @shape.has_row(row) { return none }
   index = @shape.band_index(row)
   @values[index][try @shape.bands[index].index_of(lane_of(row), column)]
-}
-
-// Lists what `entry` makes of each cell's column, row and value, in reading order. The list starts
-// as copies of `blank`, so that each core can write its own part.
-pub inline fn Rows.list<T: Plain + Addable, U: Plain>(
-  self,
-  blank: U,
-  entry: pure fn(Int, Int, T) -> U,
-) -> List<U> {
-  var bounds = List.filled(@shape.bands.size + 1, 0)
-  for i, band in @shape.bands { bounds[i + 1] = bounds[i] + band.cell_count }
-  var entries = List.filled(@shape.cell_count, blank)
-
-  // allow(slow-guard): It checks one bound for each band.
-  parallel.parts(edit entries, bounds, (index, edit part) => {
-    (band, top, values) = (@shape.bands[index], @shape.first_row(index), @values[index])
-    var count = 0
-    for lane in 0..side {
-      for span in band.row(lane) {
-        for offset in 0..span.size() by side {
-          each_lane(band.marks_in(span, offset), x => {
-            part[count] = entry(span.start + offset + x, top + lane, values[span.at + offset + x])
-            count += 1
-          })
-        }
-      }
-    }
-  })
-
-  entries
 }
 
 pub fn Rows.shifted(take self, slide: Slide) -> Rows<T> {

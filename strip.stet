@@ -1,8 +1,8 @@
 // The part of a grid that holds one band of a map's rows.
 import ./band { Band, locate, row_bounds, span_cells }
 import ./marks {
-  Lane, Word, common_lanes, copy_marks, each_lane, has_lane, has_mark, is_marked, lane_of, lanes,
-  other_lanes, side, word_at,
+  Lane, Word, copy_marks, each_lane, has_lane, has_mark, is_marked, lane_of, marks_at, other_lanes,
+  side,
 }
 import ./rows { Rows, cell_of, is_listed, with_room }
 import ./shape { Shape, has_rows, in_band }
@@ -152,9 +152,7 @@ pub fn Strip.list(self, row: Int, edit cells: [T?]) {
     }
 
     (at, count) = (word * side, min(cells.size - word * side, side))
-    (marked, wanted) = (word_at(@marks, first + at), lanes(0, count))
-    proof common_lanes(marked, wanted)
-    list_word(values[at..][..count], marked & wanted, edit cells[at..][..count])
+    list_word(values[at..][..count], marks_at(@marks, first + at, count), edit cells[at..][..count])
   }
 }
 

@@ -575,3 +575,21 @@ pub proof fn stored_marks(band: Band) {
 
   unfold band.is_built(side)
 }
+
+// Values are stored in reading order.
+pub proof fn indexes_in_order(band: Band, i: Int, j: Int) {
+  require band.is_valid(), 0 <= i < j < band.stored_size()
+  claim band.lane_at(i) < band.lane_at(j)
+    or (band.lane_at(i) == band.lane_at(j) and band.column_at(i) < band.column_at(j))
+
+  (x, y) = (band.lane_at(i), band.lane_at(j))
+  index_is_a_slot(band, i)
+  index_is_a_slot(band, j)
+  locate(band, side, x, band.column_at(i))
+  locate(band, side, y, band.column_at(j))
+  (s, t) = (band.span_at(x, band.column_at(i)), band.span_at(y, band.column_at(j)))
+  prove is_packed(band.spans) by { unfold band.is_built(side) }
+  packed_spans(band.spans, min(s, t), max(s, t))
+  if x == y { spans_in_order(band, side, x, s, t) }
+  if y < x { rows_in_order(band, y + 1, x) }
+}

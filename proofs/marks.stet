@@ -158,3 +158,76 @@ pub proof fn added_lane(word: Word, is_set: Bool, lane: Lane) {
     has_lane(word | (Word(is_set) <<% lane), x) == (has_lane(word, x) or (is_set and x == lane))
   }
 }
+
+pub proof fn more_marked(marks: [Word], bit: Int) {
+  require bit >= 0
+  claim marked(marks, bit + 1)
+    == if has_mark(marks, bit) { marked(marks, bit) + [bit] } else { marked(marks, bit) }
+
+  unfold marked(marks, bit + 1)
+}
+
+pub proof fn none_marked(marks: [Word], start: Int, end: Int) {
+  require 0 <= start <= end, every i in start..end { not has_mark(marks, i) }
+  decreases end
+  claim marked(marks, end) == marked(marks, start)
+
+  if start < end {
+    more_marked(marks, end - 1)
+    none_marked(marks, start, end - 1)
+  }
+}
+
+// Where a bit that's set is listed.
+pub proof fn marked_at(marks: [Word], bit: Int, end: Int) {
+  require has_mark(marks, bit), bit < end
+  decreases end
+  claim marked(marks, end).get(marked(marks, bit).size) == bit
+
+  more_marked(marks, end - 1)
+  if bit < end - 1 { marked_at(marks, bit, end - 1) }
+}
+
+// Counting the first words' ones counts their marks.
+pub proof fn all_marked(marks: [Word], count: Int) {
+  require 0 <= count <= marks.size
+  decreases count
+  claim marked(marks, count * side).size == mark_count(marks[..count])
+
+  unfold mark_count(marks[..count])
+  if count > 0 {
+    all_marked(marks, count - 1)
+    unfold mark_count(marks[..count - 1])
+    marked_in_word(marks, count - 1, 0)
+    prove marks[..count] == marks[..count - 1] + [marks[count - 1]]
+  }
+}
+
+proof fn marked_in_word(marks: [Word], i: Int, lane: Int) {
+  require 0 <= i < marks.size, 0 <= lane < side
+  decreases side - lane
+  claim marked(marks, (i + 1) * side).size
+    == marked(marks, i * side + lane).size + (marks[i] >> lane).count_ones()
+
+  more_marked(marks, i * side + lane)
+  unfold has_mark(marks, i * side + lane)
+  lowest_one(marks[i], lane)
+  if lane + 1 < side { marked_in_word(marks, i, lane + 1) }
+}
+
+proof fn lowest_one(word: Word, lane: Lane) {
+  claim (word >> lane).count_ones()
+    == Int(has_lane(word, lane))
+      + if lane + 1 < side { (word >> (lane + 1)).count_ones() } else { 0 }
+
+  halved(word >> lane)
+  if lane + 1 < side {
+    prove (word >> lane) >> 1 == word >> (lane + 1) by bits
+  } else {
+    prove (word >> lane) >> 1 == 0
+  }
+}
+
+proof fn halved(word: Word) {
+  claim word.count_ones() == (word >> 1).count_ones() + Int(word & 1)
+}
