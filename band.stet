@@ -36,7 +36,7 @@ pub data Band {
 pub data Window { present: Word = 0, stored: Word = 0, at: Int = 0 }
 
 // One band of the rectangle that has the rows top..bottom and the columns left..right.
-pub fn Band.rectangle(number: Int, top: Int, bottom: Int, left: Int, right: Int) -> Band {
+internal fn Band.rectangle(number: Int, top: Int, bottom: Int, left: Int, right: Int) -> Band {
   proved require left < right
   claim result.is_valid()
   claim every lane in 0..side {
@@ -110,7 +110,7 @@ pub fn flipped(lane: Lane, flips: Bool) -> Lane {
 }
 
 // To build a band, start each of its rows in turn and add that row's spans. Then call `counted`.
-pub inline fn Band.start_row(edit self, lane: Lane) {
+internal inline fn Band.start_row(edit self, lane: Lane) {
   proved require @is_built(lane)
   claim @is_built(lane + 1) and @keeps_rows(old self, lane) and @is_fresh_row(lane)
   claim @stored_size() == (old self).stored_size() and @row_at(lane) == @stored_size()
@@ -120,7 +120,7 @@ pub inline fn Band.start_row(edit self, lane: Lane) {
   proof started_row(before, self, lane)
 }
 
-pub fn Band.counted(take self) -> Band {
+internal fn Band.counted(take self) -> Band {
   proved require @is_built(side)
   claim result.is_valid() and result.keeps_rows(self, side)
   claim result.stored_size() == @stored_size()
@@ -132,7 +132,14 @@ pub fn Band.counted(take self) -> Band {
 }
 
 // Adds the span start..end to the row that's being built. Its marks start at a bit of `from`.
-pub simd fn Band.add_span(edit self, lane: Lane, start: Int, end: Int, from: [Word], bit: Int) {
+internal simd fn Band.add_span(
+  edit self,
+  lane: Lane,
+  start: Int,
+  end: Int,
+  from: [Word],
+  bit: Int,
+) {
   proved require @is_built(lane + 1), is_run(from, bit, bit + (end - start))
   proved require @is_empty_row(lane) or @last_column() + side < start
   claim @is_built(lane + 1) and @keeps_rows(old self, lane)
@@ -170,7 +177,7 @@ pub simd fn Band.add_span(edit self, lane: Lane, start: Int, end: Int, from: [Wo
 
 // Starts a row and adds all its cells. The first bit is for the column `left`, and the last word is
 // a spare one, with no cells.
-pub fn Band.add_row(edit self, lane: Lane, left: Int, words: [Word]) {
+internal fn Band.add_row(edit self, lane: Lane, left: Int, words: [Word]) {
   proved require @is_built(lane), words.last() == 0
   claim @is_built(lane + 1) and @keeps_rows(old self, lane)
   claim every column: Int { @has(lane, column) == has_mark(words, column - left) }
@@ -223,7 +230,7 @@ pub fn Band.add_row(edit self, lane: Lane, left: Int, words: [Word]) {
 }
 
 // Fills the row that's being built from a row of another band, and adds `step` to each column.
-pub inline fn Band.add_shifted(edit self, lane: Lane, from: Band, from_lane: Lane, step: Int) {
+internal inline fn Band.add_shifted(edit self, lane: Lane, from: Band, from_lane: Lane, step: Int) {
   proved require @is_built(lane + 1), @is_fresh_row(lane), from.is_valid()
   claim @is_built(lane + 1) and @keeps_rows(old self, lane)
   claim @stored_size() == (old self).stored_size() + from.row_size(from_lane)
@@ -277,7 +284,7 @@ pub inline fn Band.add_shifted(edit self, lane: Lane, from: Band, from_lane: Lan
 }
 
 // The same, but it then takes column c to column -c. `backward` is scratch space.
-pub inline fn Band.add_reversed(
+internal inline fn Band.add_reversed(
   edit self,
   lane: Lane,
   from: Band,
@@ -378,7 +385,7 @@ simd fn reverse_marks(words: [Word], edit backward: List<Word>) {
 }
 
 // Adds `step` to the column of each cell in a row.
-pub inline fn Band.shift_row(edit self, lane: Lane, step: Int) {
+internal inline fn Band.shift_row(edit self, lane: Lane, step: Int) {
   proved require @is_valid()
   claim @is_valid() and @stored_size() == (old self).stored_size()
   claim @cell_count == old @cell_count and @row_starts == old @row_starts
@@ -414,7 +421,7 @@ pub fn Band.size(self) -> Int {
 }
 
 // The first and last rows that have cells, in a band that has any.
-pub fn Band.first_lane(self) -> Lane {
+internal fn Band.first_lane(self) -> Lane {
   proved require @is_valid(), not @spans.is_empty()
   claim @row_starts[result] == 0 and not @is_empty_row(result)
 
@@ -424,7 +431,7 @@ pub fn Band.first_lane(self) -> Lane {
   lane
 }
 
-pub fn Band.last_lane(self) -> Lane {
+internal fn Band.last_lane(self) -> Lane {
   proved require @is_valid(), not @spans.is_empty()
   claim @row_starts[result + 1] == @spans.size and not @is_empty_row(result)
 
@@ -439,7 +446,7 @@ pub inline fn Band.row(self, lane: Lane) -> [Span] {
 }
 
 // A row's part of its band's values.
-pub inline fn Band.values_of<T: Plain>(self, lane: Lane, values: [T]) -> [T] {
+internal inline fn Band.values_of<T: Plain>(self, lane: Lane, values: [T]) -> [T] {
   from values
   proved require @is_valid(), values.size == @stored_size()
   claim 0 <= @row_at(lane) <= @row_at(lane + 1) <= values.size
@@ -452,7 +459,7 @@ pub inline fn Band.values_of<T: Plain>(self, lane: Lane, values: [T]) -> [T] {
 }
 
 // A row's first span that has cells at or after a column.
-pub inline fn Band.span_from(self, lane: Lane, column: Int) -> Span? {
+internal inline fn Band.span_from(self, lane: Lane, column: Int) -> Span? {
   proved require @is_valid()
   claim if result is some(span) {
     column < span.end and span.start < span.end and @stores(lane, span)
@@ -477,7 +484,7 @@ pub inline fn Band.span_from(self, lane: Lane, column: Int) -> Span? {
 }
 
 // Where a present cell's value is stored.
-pub fn Band.index_of(self, lane: Lane, column: Int) -> Int? {
+internal fn Band.index_of(self, lane: Lane, column: Int) -> Int? {
   proved require @is_valid()
   claim if @has(lane, column) {
     result is some(index) and index == @slot(lane, column)
@@ -491,7 +498,7 @@ pub fn Band.index_of(self, lane: Lane, column: Int) -> Int? {
   if is_marked(@marks, index) { index } else { none }
 }
 
-pub inline fn Band.window(self, lane: Lane, left: Int) -> Window {
+internal inline fn Band.window(self, lane: Lane, left: Int) -> Window {
   proved require @is_valid()
   claim result.shows(self, lane, left)
 

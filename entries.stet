@@ -72,7 +72,7 @@ pub spec fn lists_all<T: Plain + Addable>(
   )
 }
 
-pub fn list<T: Plain + Addable>(rows: Rows<T>, orientation: Orientation) -> List<(Hex, T)> {
+internal fn list<T: Plain + Addable>(rows: Rows<T>, orientation: Orientation) -> List<(Hex, T)> {
   proved require rows.is_valid()
   claim result.size == rows.shape.cell_count and lists_all(result, rows, orientation)
 

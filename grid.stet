@@ -107,7 +107,7 @@ inline fn Grid.list_row(self, row: Int, edit cells: [T?]) {
 }
 
 // Writes a map's rows as the grid's rows. The slide takes each row's cells to their slots.
-pub fn of_rows<T: Plain + Addable>(rows: Rows<T>, slide: Slide, layout: Layout) -> Grid<T> {
+internal fn of_rows<T: Plain + Addable>(rows: Rows<T>, slide: Slide, layout: Layout) -> Grid<T> {
   proved require rows.is_valid()
   claim result.shows(layout, (column, row) => rows.at(column - slide.distance(row), row))
 
@@ -129,7 +129,11 @@ pub fn of_rows<T: Plain + Addable>(rows: Rows<T>, slide: Slide, layout: Layout) 
 }
 
 // The same, but they become the grid's columns.
-pub fn of_columns<T: Plain + Addable>(columns: Rows<T>, slide: Slide, layout: Layout) -> Grid<T> {
+internal fn of_columns<T: Plain + Addable>(
+  columns: Rows<T>,
+  slide: Slide,
+  layout: Layout,
+) -> Grid<T> {
   proved require columns.is_valid()
   claim result.shows(layout, (column, row) => columns.at(row - slide.distance(column), column))
 

@@ -122,7 +122,7 @@ pub inline fn mark(edit marks: [Word], bit: Int, word: Word) {
 }
 
 // Copies `count` bits to a place where they're all clear. Both lists need a spare word at the end.
-pub inline fn copy_marks(from: [Word], start: Int, edit to: [Word], at: Int, count: Int) {
+internal inline fn copy_marks(from: [Word], start: Int, edit to: [Word], at: Int, count: Int) {
   proved require count >= 0, every i in at..at + count { not has_mark(to, i) }
   claim every i in 0..to.size * side {
     has_mark(to, i)

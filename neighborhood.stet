@@ -63,7 +63,7 @@ pub fn ring_start(orientation: Orientation) -> Bearing {
   first else panic("a ring doesn't start at its center")
 }
 
-pub fn cut<T: Plain + Addable>(
+internal fn cut<T: Plain + Addable>(
   map: Rows<T>,
   orientation: Orientation,
   stations: [Hex],

@@ -296,7 +296,7 @@ proof fn sources_differ(step: Hex, a: Hex, b: Hex, turn: Turn, orientation: Orie
 }
 
 // The positions of some cells in one row of the square, from the step (q, r) on.
-pub inline fn Order.targets(self, radius: Radius, q: Int, r: Int, count: Int) -> [Int] {
+internal inline fn Order.targets(self, radius: Radius, q: Int, r: Int, count: Int) -> [Int] {
   proved require @is_valid(radius),
     count > 0,
     ring_of(q, r) <= radius,
@@ -329,7 +329,7 @@ pub spec fn are_targets(targets: [Int], steps: [Hex], q: Int, r: Int) -> Bool {
 }
 
 // Writes some cells of a list. Value x is for the step (q + x, r).
-pub inline fn Order.put<T: Plain>(
+internal inline fn Order.put<T: Plain>(
   self,
   targets: [Int],
   q: Int,
@@ -364,7 +364,7 @@ pub inline fn Order.put<T: Plain>(
 }
 
 // Makes some cells of a list absent. Lane x of `holes` is for the step (q + x, r).
-pub inline fn Order.clear<T: Plain>(
+internal inline fn Order.clear<T: Plain>(
   self,
   targets: [Int],
   q: Int,

@@ -115,7 +115,7 @@ pub fn scratch_index(offset: Hex, radius: SmallRadius) -> ScratchIndex {
 }
 
 // Looks for a span that holds each of the rows around a center, and prefetches their values.
-pub fn Patch.find(edit self, map: Rows<T>, center: Hex) {
+internal fn Patch.find(edit self, map: Rows<T>, center: Hex) {
   from map
   proved require map.is_valid()
   claim @is_at(map, center) and @radius == old @radius
@@ -167,7 +167,7 @@ pub fn Patch.find(edit self, map: Rows<T>, center: Hex) {
 }
 
 // Writes a patch that has been found. The map and the center are those that `find` was given.
-pub simd fn Patch.list(
+internal simd fn Patch.list(
   self,
   order: Order,
   edit scratch: [T; scratch_size],

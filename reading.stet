@@ -37,7 +37,7 @@ pub spec fn value_in<T: Plain>(width: Int, height: Int, values: [T], column: Int
 }
 
 // Takes a rectangle in which every cell has a value.
-pub fn all_values<T: Plain + Addable>(width: Size, height: Size, values: [T]) -> Rows<T> {
+internal fn all_values<T: Plain + Addable>(width: Size, height: Size, values: [T]) -> Rows<T> {
   proved require values.size == width * height, values.size > 0
   claim result.is_valid()
   claim every row: Int {

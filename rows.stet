@@ -71,7 +71,7 @@ pub fn with_room<T: Plain>(capacity: Int) -> List<T> {
   list
 }
 
-pub fn Rows.get(self, column: Int, row: Int) -> T? {
+internal fn Rows.get(self, column: Int, row: Int) -> T? {
   proved require @is_valid()
   claim identical(result, @at(column, row))
 
@@ -81,7 +81,7 @@ pub fn Rows.get(self, column: Int, row: Int) -> T? {
   @values[index][try @shape.bands[index].index_of(lane_of(row), column)]
 }
 
-pub fn Rows.shifted(take self, slide: Slide) -> Rows<T> {
+internal fn Rows.shifted(take self, slide: Slide) -> Rows<T> {
   proved require @is_valid()
   claim result.is_valid()
   claim every row: Int {
@@ -111,7 +111,7 @@ pub fn Rows.shifted(take self, slide: Slide) -> Rows<T> {
 
 // Shifts each row, and then swaps rows with columns. It may also reverse the order of the rows
 // before that, and of the new rows after it.
-pub fn Rows.transposed(
+internal fn Rows.transposed(
   self,
   slide: Slide,
   flips_before: Bool = false,
@@ -138,7 +138,7 @@ pub fn Rows.transposed(
   after
 }
 
-pub fn Rows.rearranged(self, recipe: Recipe) -> Rows<T> {
+internal fn Rows.rearranged(self, recipe: Recipe) -> Rows<T> {
   proved require @is_valid(), @is_near()
   claim result.is_valid()
   claim every row: Int {

@@ -100,7 +100,7 @@ pub fn Shape.row(self, row: Int) -> [Span] {
 }
 
 // Slides each row along by its own distance. No value has to move.
-pub fn Shape.shifted(take self, slide: Slide) -> Shape {
+internal fn Shape.shifted(take self, slide: Slide) -> Shape {
   proved require @is_valid()
   claim result.is_valid() and result.top == @top and result.bands.size == @bands.size
   claim every i, band in result.bands { band.stored_size() == @bands[i].stored_size() }
@@ -163,7 +163,7 @@ pub fn Shape.shifted(take self, slide: Slide) -> Shape {
 
 // The first column that would have a cell of the rows top..bottom if they were shifted, and the
 // column after the last.
-pub fn Shape.columns(self, top: Int, bottom: Int, slide: Slide) -> (Int, Int)? {
+internal fn Shape.columns(self, top: Int, bottom: Int, slide: Slide) -> (Int, Int)? {
   proved require @is_valid()
   claim if result is some((left, right)) { left < right }
   claim every row in top..bottom {
@@ -200,7 +200,7 @@ pub fn Shape.columns(self, top: Int, bottom: Int, slide: Slide) -> (Int, Int)? {
 }
 
 // Shifts each row, and then may take row r to row -r, and column c to column -c.
-pub fn Shape.moved(self, slide: Slide, flips: Bool, reverses: Bool) -> Shape {
+internal fn Shape.moved(self, slide: Slide, flips: Bool, reverses: Bool) -> Shape {
   proved require @is_valid()
   claim result.is_valid()
   claim every i, band in result.bands {

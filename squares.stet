@@ -32,7 +32,7 @@ pub fn Squares.new(count: Size) -> Squares {
 }
 
 // Sets one square, given a word for each of its columns.
-pub inline fn Squares.put_transposed(edit self, tile: Int, columns: [Word; side]) {
+internal inline fn Squares.put_transposed(edit self, tile: Int, columns: [Word; side]) {
   proved require 0 <= tile < @count
   claim @count == old @count
   claim every lane in 0..side {

@@ -104,7 +104,7 @@ spec fn are_written<T: Plain>(
 }
 
 // An empty strip with room for one of a shape's bands, in a grid that starts at `left` and `top`.
-pub fn Strip.around(shape: Shape, index: Int, slide: Slide, left: Int, top: Int) -> Strip<T> {
+internal fn Strip.around(shape: Shape, index: Int, slide: Slide, left: Int, top: Int) -> Strip<T> {
   proved require shape.is_valid(), 0 <= index < shape.bands.size, top <= shape.top
   claim result.is_blank() and result.frame.holds(shape, index, slide)
   claim result.frame.top == max(shape.row_in(index, 0), top)
@@ -136,7 +136,7 @@ pub inline fn Strip.get(self, column: Int, row: Int) -> T? {
 }
 
 // Writes a row's present cells over a list of nones.
-pub fn Strip.list(self, row: Int, edit cells: [T?]) {
+internal fn Strip.list(self, row: Int, edit cells: [T?]) {
   proved require cells.size == @frame.right - @frame.left
   claim every x, cell in cells { is_listed(cell, (old cells)[x], @at(@frame.left + x, row)) }
 
@@ -187,7 +187,7 @@ inline fn list_word<T: Plain>(values: [T], present: Word, edit cells: [T?]) {
 }
 
 // Marks the cells of one of a shape's bands.
-pub fn Strip.mark(edit self, shape: Shape, index: Int, slide: Slide) {
+internal fn Strip.mark(edit self, shape: Shape, index: Int, slide: Slide) {
   proved require shape.is_valid(), @frame.holds(shape, index, slide), @marks.is_empty()
   claim @is_marked_as(shape, slide)
     and identical(@frame, old @frame)
@@ -253,7 +253,7 @@ inline fn mark_row(band: Band, lane: Lane, origin: Int, edit marks: [Word]) {
 }
 
 // Copies the values of one band of rows.
-pub fn Strip.copy_rows(edit self, rows: Rows<T>, index: Int, slide: Slide) {
+internal fn Strip.copy_rows(edit self, rows: Rows<T>, index: Int, slide: Slide) {
   proved require rows.is_valid(), @frame.holds(rows.shape, index, slide), @values.is_empty()
   claim @has_values((column, row) => rows.at(column - slide.distance(row), row))
   claim identical(@frame, old @frame) and identical(@marks, old @marks)
@@ -324,7 +324,7 @@ simd fn shift_row<T: Plain>(span: [T], edit slots: [T]) {
 }
 
 // Copies the values that a transpose puts in band n.
-pub fn Strip.copy_columns(edit self, columns: Rows<T>, plan: Transpose, n: Int) {
+internal fn Strip.copy_columns(edit self, columns: Rows<T>, plan: Transpose, n: Int) {
   proved require columns.is_valid(), plan.is_for(columns.shape), @values.is_empty()
   proved require @frame.left <= @frame.right,
     n * side <= @frame.top <= @frame.bottom <= (n + 1) * side

@@ -71,7 +71,7 @@ pub type Transpose {
   cores: List<Core>,
 }
 
-pub fn Transpose.new(
+internal fn Transpose.new(
   from: Shape,
   slide: Slide,
   flips_before: Bool = false,
@@ -188,7 +188,7 @@ inline fn Transpose.source_windows(self, from: Shape, index: Int, number: Int) -
   windows
 }
 
-pub fn Transpose.shape_of(self, from: Shape) -> Shape {
+internal fn Transpose.shape_of(self, from: Shape) -> Shape {
   proved require @is_for(from)
   claim result.is_valid()
   claim every y: Int {
@@ -312,7 +312,7 @@ inline fn Transpose.source_marks(self, from: Shape, index: Int, number: Int) -> 
 }
 
 // Writes the present cells of one band of the result, whose values start as zeros.
-pub fn Transpose.fill_band<T: Plain + Addable>(
+internal fn Transpose.fill_band<T: Plain + Addable>(
   self,
   from: Shape,
   from_values: [List<T>],
