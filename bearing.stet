@@ -99,12 +99,9 @@ pub fn Bearing.turn_toward(self, wanted: Bearing) -> Turn {
 }
 
 // The turn about a station that brings downtown closest to the bearing `facing`.
-pub fn aligning_turn(
-  station: Hex,
-  downtown: Hex,
-  facing: Bearing,
-  orientation: Orientation,
-) -> Turn {
+fn aligning_turn(station: Hex, downtown: Hex, facing: Bearing, orientation: Orientation) -> Turn {
+  claim is_best_turn(result, station, downtown, facing, orientation)
+
   // From inside downtown's cell, no turn is any closer than another.
   toward = Bearing.between(station, downtown, orientation) else return 0
   toward.turn_toward(facing)
@@ -121,6 +118,10 @@ pub fn aligning_turns(
   claim result.size == stations.size
   claim every i, station in stations {
     result[i] == aligning_turn(station, downtown, facing, orientation)
+  }
+
+  claim every i, station in stations {
+    is_best_turn(result[i], station, downtown, facing, orientation)
   }
 
   var turns = List<Turn>.filled(stations.size, 0)
@@ -161,6 +162,20 @@ inline fn quick_turn(
 spec fn Bearing.miss(self, turns: Int, wanted: Bearing) -> Int {
   clockwise = (@billionths + turns * 60 * degree - wanted.billionths).floor_mod(360 * degree)
   if clockwise > 180 * degree { clockwise - 360 * degree } else { clockwise }
+}
+
+// Whether no turn about a station brings downtown closer to `facing`, and a tie ends clockwise.
+pub spec fn is_best_turn(
+  turn: Turn,
+  station: Hex,
+  downtown: Hex,
+  facing: Bearing,
+  orientation: Orientation,
+) -> Bool {
+  toward = Bearing.between(station, downtown, orientation) else return turn == 0
+  -30 * degree < toward.miss(turn, facing) <= 30 * degree and every other in 0..6 {
+    toward.miss(turn, facing).abs() <= toward.miss(other, facing).abs()
+  }
 }
 
 // However a source was turned, its downtown ends up in the same direction, even in a tie.

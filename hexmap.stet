@@ -354,7 +354,7 @@ pub fn HexMap.neighborhoods(
 ) -> Neighborhoods<T> {
   claim result.radius == radius and @is_cut_into(result, stations)
   claim every i, station in stations {
-    result.turns[i] == bearing.aligning_turn(station, downtown, facing, @orientation)
+    bearing.is_best_turn(result.turns[i], station, downtown, facing, @orientation)
   }
 
   turns = bearing.aligning_turns(stations, downtown, facing, @orientation)

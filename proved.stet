@@ -1,7 +1,8 @@
 // The laws that relate several calls. This file is only here for its proofs.
 import ./hex { Hex, Mirror, Orientation, Turn }
-import ./hexmap { HexMap, same_map }
+import ./hexmap { Bearing, HexMap, WrongSize, same_map }
 import ./layout { Layout, Slot }
+import ./order { is_within, position_of }
 
 pub proof fn turns_keep_neighbors(a: Hex, b: Hex, turns: Int) {
   claim a.turned(turns).distance(b.turned(turns)) == a.distance(b)
@@ -110,4 +111,59 @@ pub fn after_a_turn<T: Plain + Addable>(map: HexMap<T>, turns: Turn) -> HexMap<T
   }
 
   map.turned(turns)
+}
+
+// However two maps of integers were made, they're == just when their tops and cells are.
+pub proof fn equal_maps_have_the_same_cells(a: HexMap<Int>, b: HexMap<Int>) {
+  claim (a == b)
+    == (a.orientation == b.orientation and every cell: Hex { a.at(cell) == b.at(cell) })
+
+  if a.orientation == b.orientation and every cell: Hex { a.at(cell) == b.at(cell) } {
+    same_map(a, b)
+  }
+}
+
+// Zero demand is never mistaken for absence. This follows one slot of a source through a turn, to a
+// list, by the calls that a user makes. A slot beyond the source has to read as none.
+pub fn listed_after_a_turn(
+  source: Layout,
+  width: Size,
+  height: Size,
+  cells: [Int?],
+  turns: Turn,
+  cell: Hex,
+) -> Int? fails WrongSize {
+  spec slot = source.slot_of(cell)
+
+  claim fails == (width * height != cells.size)
+  claim if succeeds {
+    is_inside = 0 <= slot.column < width and 0 <= slot.row < height
+    result == if is_inside { cells[slot.row * width + slot.column] } else { none }
+  }
+
+  map = HexMap.from_cells(source, width, height, cells).turned(turns)
+  lists = map.neighborhoods_turned([cell.turned(turns)], 1, [0])
+  spec center = Hex { q: 0, r: 0 }
+  prove is_within(center, 1) and position_of(center) == 0
+  prove lists.at(0, position_of(center)) == map.at(cell.turned(turns))
+  lists.list(0)[0]
+}
+
+// Generic code is only proved for the types that it's called with. So this makes every call, for a
+// narrow integer, a wide one and a float.
+pub fn use_each_type(layout: Layout, cell: Hex, facing: Bearing) {
+  use_every_call<u8>(layout, cell, facing)
+  use_every_call<i32>(layout, cell, facing)
+  use_every_call<Int>(layout, cell, facing)
+  use_every_call<F64>(layout, cell, facing)
+}
+
+fn use_every_call<T: Plain + Addable>(layout: Layout, cell: Hex, facing: Bearing) {
+  map = HexMap<T>.from_values(layout, 0, 0, [])
+  _ = HexMap<T>.from_cells(layout, 0, 0, [])
+  _ = (after_six_turns(map), after_two_mirrors(map, :east_west), after_a_turn(map, 1))
+  _ = (map.get(cell), map.entries(), map.sheared(1), map.with_orientation(:flat_top))
+  grid = map.to_grid(layout)
+  lists = map.neighborhoods([cell], 1, cell, facing)
+  _ = (grid.get(0, 0), grid.cells(), lists.ring(0, 0), lists.offsets())
 }
