@@ -100,6 +100,16 @@ fn check_grid(map: HexMap<Int>, model: Model, target: Layout) {
     }
   }
 
+  // The rectangle is the smallest that starts where its layout needs.
+  slots = model.keys().map(cell => target.slot_of(cell))
+  (columns, rows) = (slots.map(place => place.column), slots.map(place => place.row))
+  (first_column, first_row) = (columns.min() else 0, rows.min() else 0)
+  expect left
+    == first_column - if target is :odd_columns | :even_columns { first_column & 1 } else { 0 }
+  expect top == first_row - if target is :odd_rows | :even_rows { first_row & 1 } else { 0 }
+  expect left + written.width == (columns.max() else -1) + 1
+  expect top + written.height == (rows.max() else -1) + 1
+
   // Someone who is given just the array and its layout sees the same map, with its origin moved.
   reread = HexMap.from_cells(target, written.width, written.height, written.cells())
   origin = slot(target, left, top)
