@@ -13,6 +13,7 @@
 4. Each neighborhood takes the turn that brings downtown closest to the bearing that I asked for, and a tie always goes the same way.
 5. A cell beyond the map is absent. It never reads as zero demand, and a real zero never reads as absent.
 6. The same position in two stations' lists means the same place relative to the station, once both are turned.
+7. Two maps with the same tops, cells and values are equal, however each was made.
 
 ## Other rules
 - A bearing is rounded to a billionth of a degree, so anything closer than that to a tie is a tie. A NaN or an infinity isn't a bearing.

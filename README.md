@@ -81,16 +81,30 @@ To measure yours, run `stet build bench/week.stet -o tmp/week && tmp/week 3`. be
 A map's memory grows with its cells and with the rows and columns that it spans. A gap of up to 31 cells in a row is stored, so a sparse map can take up to 32 values' room for each cell. A `Grid` leaves out most of its empty margins, but `cells()` lists the whole rectangle, which is large for a long, thin map that lies on a diagonal.
 
 ## What's proved
-These hold for every cell and bearing (proved.stet and bearing.stet).
-- Turning or mirroring two cells keeps their distance, so neighbors stay neighbors. Six turns or two mirrors restore a cell, and if a shear by a 32-bit number of steps stays in range, the opposite shear undoes it.
+Each of these holds for every input on which the call returns. The code is generic, and it's proved for maps of `u8`, `i32`, `Int` and `F64`.
+
+**Whole maps** (the claims in hexmap.stet, and the laws in proved.stet)
+- Reading gives each cell just what its slot has. So a `none` or a slot beyond the source is absent, and a zero is a zero. It fails only if the size is wrong.
+- After a turn, a mirror, a shear or a change of tops, each cell's value or absence is at the place that the cell moves to, and there's nothing else. A shear fails just when it would take a present cell out of range.
+- Six turns of 60 degrees, or the same mirror twice, give back the very same map.
+- Two maps with the same tops, cells and values are stored in the same way, however they were made. Maps of `Int` are `==` just then. With floats, `==` still tells a NaN from itself, and not 0 from -0.
+- A grid has each cell's value in that cell's slot, and `none` in every other, both by `get` and by `cells()`. Its rectangle holds every cell, and a staggered one starts at an even row or column.
+- `entries()` lists each present cell once, with its value, line by line. `cell_count()` is their number.
+
+**Neighborhoods** (hexmap.stet, neighborhood.stet, order.stet and bearing.stet)
+- Each position of a station's list has the cell that its turn brings to that position's offset, or `none` if that cell is absent or beyond the map.
+- A list has each offset within the radius once. It goes ring by ring, and round each ring from neighbor to neighbor, the way that `turned` goes. `offsets()` and `ring` agree with that order.
+- Given downtown's bearing from `Bearing.between`, no turn brings it closer to the requested bearing than the one that `neighborhoods` or `turn_toward` takes, and a tie always ends on the clockwise side. That includes the stations that take the shortcut.
+- Turning two cells once adds exactly 60 degrees to the bearing between them.
+
+**Single cells** (proved.stet). With the claims above, these are why a map's neighbors stay neighbors.
+- Turning or mirroring two cells keeps their distance. Six turns or two mirrors restore a cell, and if a shear by a 32-bit number of steps stays in range, the opposite shear undoes it.
 - Each layout pairs cells and slots one to one, and two cells are neighbors exactly when their slots touch as that layout is drawn.
-- The sequence of shears, reversals and transposes that's chosen for each turn or mirror takes every cell to the right place.
-- Given downtown's bearing, no turn brings it closer to the requested bearing than the one that `turn_toward` chooses, and a tie always ends on the clockwise side.
 
 ## What's only tested
-- The code that moves a map's values: reading, writing, shearing, turning and mirroring. So for whole maps, it's tested and not proved that neighbors stay neighbors and six turns restore every integer. Generated maps with holes are compared with a plain Map, and test/large.stet runs two million cells, and compares the benchmark's city with its source.
-- The contents of the neighborhood lists, and that cells beyond the map are absent.
-- That `neighborhoods` takes the turn that `turn_toward` would. It only works out a bearing for a station that's near a tie, and has a shortcut for the rest.
-- Working out a bearing from two cells or from degrees, and which way is clockwise or east. Those are compared with plane geometry.
+- That calls return. Indexes and arithmetic are checked at run time, so a slip there would be a panic and not a wrong answer. journey.tests takes generated maps through several calls in a row, and test/large.stet runs two million cells on real threads.
+- Working out a bearing from two cells or from degrees, the bearing at which rings start, and which way is clockwise or east. Those are compared with plane geometry.
+- That a grid's rectangle is the smallest, and which cell a failed shear names.
+- Maps of other number types. The tests also turn `u16`.
 
-Indexes and arithmetic in the code that moves values are checked at run time.
+The claims are written in the terms of band_rules.stet, shape_rules.stet and transpose_rules.stet, and their lemmas are in proofs/ and canonical.stet.
