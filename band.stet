@@ -7,8 +7,8 @@
 part band_rules, proofs/band
 
 import ./marks {
-  Lane, Word, copy_marks, has_lane, has_mark, is_gap, is_marked, is_run, lane_of, lanes, mark_count,
-  side, word_at, word_of,
+  Lane, Word, copy_marks, has_lane, has_mark, is_marked, is_run, lane_of, lanes, mark_count, side,
+  word_at, word_of,
 }
 import ./squares { Squares }
 
@@ -49,18 +49,11 @@ internal fn Band.rectangle(number: Int, top: Int, bottom: Int, left: Int, right:
 
   all = List.filled((right - left) / side + 2, Word.max_value())
   prove every i in 0..right - left { has_mark(all, i) }
-  prove is_run(all, 0, right - left)
   var band = Band {}
-  proof empty_band(band)
   for lane in 0..side {
     invariant band.is_built(lane)
     invariant band.stored_size()
       == max(min(bottom, number * side + lane) - max(top, number * side), 0) * (right - left)
-    invariant every y in 0..lane {
-      every column: Int {
-        band.has(y, column) == (top <= number * side + y < bottom and left <= column < right)
-      }
-    }
 
     invariant every y in 0..lane {
       every column: Int {
@@ -90,17 +83,7 @@ pub fn Band.of_squares(left: Int, squares: Squares, flips: Bool) -> Band {
   }
 
   var band = Band {}
-  proof empty_band(band)
-  for lane in 0..side {
-    invariant band.is_built(lane)
-    invariant every y in 0..lane {
-      every column: Int {
-        band.has(y, column) == squares.has(flipped(y, flips), column - left)
-      }
-    }
-
-    band.add_row(lane, left, squares.row(flipped(lane, flips)))
-  }
+  for lane in 0..side { band.add_row(lane, left, squares.row(flipped(lane, flips))) }
 
   band.counted()
 }
@@ -125,9 +108,7 @@ internal fn Band.counted(take self) -> Band {
   claim result.is_valid() and result.keeps_rows(self, side)
   claim result.stored_size() == @stored_size()
 
-  spec before = self
   @cell_count = @marks.sum(word => word.count_ones())
-  proof counted_band(before, self)
   self
 }
 
@@ -164,7 +145,6 @@ internal simd fn Band.add_span(
   }
 
   spec before = self
-  proof unfold before.is_built(lane + 1)
   at = @size()
   @spans.push(Span { start, end, at })
   @row_starts[lane + 1] = @spans.size
@@ -185,34 +165,15 @@ internal fn Band.add_row(edit self, lane: Lane, left: Int, words: [Word]) {
   @start_row(lane)
   var i = 0
   while i < words.size - 1 {
-    invariant 0 <= i < words.size and @is_built(lane + 1) and @keeps_rows(old self, lane)
     invariant every column: Int {
       @has(lane, column) == (column - left < i * side and has_mark(words, column - left))
-    }
-
-    invariant @is_empty_row(lane) or every bit in i * side..words.size * side {
-      if has_mark(words, bit) { @last_column() + side < left + bit }
     }
 
     proof marks.word_ends(words, i)
     if words[i] != 0 {
       start = i * side + words[i].trailing_zeros()
-      spec first = i
       while words[i].leading_zeros() + words[i + 1].trailing_zeros() < side {
-        invariant first <= i < words.size - 1 and words[i] != 0
-        invariant is_run(words, start, (i + 1) * side - words[i].leading_zeros())
-
-        proof {
-          marks.word_ends(words, i)
-          marks.word_ends(words, i + 1)
-          marks.joined_runs(
-            words,
-            start,
-            (i + 1) * side - words[i].leading_zeros(),
-            (i + 1) * side + words[i + 1].trailing_zeros(),
-            (i + 2) * side - words[i + 1].leading_zeros(),
-          )
-        }
+        proof { marks.word_ends(words, i + 1) }
 
         i += 1
       }
@@ -225,8 +186,6 @@ internal fn Band.add_row(edit self, lane: Lane, left: Int, words: [Word]) {
 
     i += 1
   }
-
-  proof marks.word_ends(words, words.size - 1)
 }
 
 // Fills the row that's being built from a row of another band, and adds `step` to each column.
@@ -243,14 +202,8 @@ internal inline fn Band.add_shifted(edit self, lane: Lane, from: Band, from_lane
 
   spec first = from.row_starts[from_lane]
   proof row_bounds(from, side, from_lane)
-  prove every column: Int {
-    (from.slot(from_lane, column - step) >= 0) == (from.span_at(from_lane, column - step) >= 0)
-  } by {
-    locate(from, side, from_lane, column - step)
-  }
 
   for i, span in from.row(from_lane) {
-    invariant @is_built(lane + 1) and @keeps_rows(old self, lane)
     invariant @stored_size()
       == (old self).stored_size() + (from.span_offset(first + i) - from.row_at(from_lane))
     invariant if i == 0 {
@@ -308,14 +261,8 @@ internal inline fn Band.add_reversed(
 
   spec first = from.row_starts[from_lane]
   proof row_bounds(from, side, from_lane)
-  prove every column: Int {
-    (from.slot(from_lane, -column - step) >= 0) == (from.span_at(from_lane, -column - step) >= 0)
-  } by {
-    locate(from, side, from_lane, -column - step)
-  }
 
   for i, span in reverse from.row(from_lane) {
-    invariant @is_built(lane + 1) and @keeps_rows(old self, lane)
     invariant @stored_size()
       == (old self).stored_size() + (from.row_at(from_lane + 1) - from.span_offset(first + i))
     invariant if from.is_in_row(first + i, from_lane) {
@@ -349,9 +296,6 @@ internal inline fn Band.add_reversed(
     reverse_marks(from.marks[word_of(span.at)..word_of(last) + 1], edit backward)
     (start, end, bit) = (1 - (span.end + step), 1 - (span.start + step), side - 1 - lane_of(last))
     proof marks.sliced_marks(from.marks, word_of(span.at), word_of(last) + 1)
-    prove every k in bit..bit + (end - start) {
-      has_mark(backward, k) == has_mark(from.marks, last - (k - bit))
-    }
 
     proof marks.reversed_run(from.marks, span.at, backward, bit, end - start)
     @add_span(lane, start, end, backward, bit)
@@ -397,13 +341,7 @@ internal inline fn Band.shift_row(edit self, lane: Lane, step: Int) {
   }
 
   spec before = self
-  proof row_bounds(before, side, lane)
   for s in @row_starts[lane]..@row_starts[lane + 1] {
-    invariant @spans.size == before.spans.size
-    invariant every t in 0..@spans.size {
-      @spans[t].is_shifted(before.spans[t], if before.row_starts[lane] <= t < s { step } else { 0 })
-    }
-
     edit span = @spans[s]
     span.start += step
     span.end += step
@@ -425,9 +363,7 @@ internal fn Band.first_lane(self) -> Lane {
   proved require @is_valid(), not @spans.is_empty()
   claim @row_starts[result] == 0 and not @is_empty_row(result)
 
-  proof rows_in_order(self, 0, 0)
   lane = @row_starts.partition_point(start => start == 0) - 1
-  proof rows_in_order(self, lane, lane + 1)
   lane
 }
 
@@ -435,9 +371,7 @@ internal fn Band.last_lane(self) -> Lane {
   proved require @is_valid(), not @spans.is_empty()
   claim @row_starts[result + 1] == @spans.size and not @is_empty_row(result)
 
-  proof rows_in_order(self, 0, 0)
   lane = @row_starts.partition_point(start => start < @spans.size) - 1
-  proof rows_in_order(self, lane, lane + 1)
   lane
 }
 
@@ -452,7 +386,6 @@ internal inline fn Band.values_of<T: Plain>(self, lane: Lane, values: [T]) -> [T
   claim 0 <= @row_at(lane) <= @row_at(lane + 1) <= values.size
   claim identical(result, values[@row_at(lane)..@row_at(lane + 1)])
 
-  proof row_values(self, lane)
   spans = @row(lane)
   last = spans.last() else return []
   values[spans[0].at..last.at + last.size()]
@@ -472,7 +405,6 @@ internal inline fn Band.span_from(self, lane: Lane, column: Int) -> Span? {
   )
 
   spans = @row(lane)
-  proof row_bounds(self, side, lane)
   if spans.size == 1 {
     proof first_span(self, lane, column, @row_starts[lane] + Int(spans[0].end <= column))
     return if spans[0].end > column { spans[0] } else { none }

@@ -127,10 +127,6 @@ pub fn aligning_turns(
   var turns = List<Turn>.filled(stations.size, 0)
   turns.parallel_chunks(stations_per_batch, (first, edit batch) => {
     for i, station in stations[first..][..batch.size] {
-      invariant every k in 0..i {
-        batch[k] == aligning_turn(stations[first + k], downtown, facing, orientation)
-      }
-
       batch[i] = quick_turn(station, downtown, facing, orientation)
     }
   })

@@ -1,10 +1,7 @@
 // There's only one way to store each set of cells and values. So == can compare maps as they're
 // stored, however they were made. This file is only here for its proofs.
-import ./band {
-  Band, in_span, index_is_a_slot, locate, row_bounds, rows_in_order, span_bounds, span_cells,
-  spans_in_order, stored_marks, offsets_in_order,
-}
-import ./marks { Word, has_lane, has_mark, is_gap, is_run, same_marks, side }
+import ./band { Band, in_span, index_is_a_slot, locate, span_bounds, span_cells, spans_in_order }
+import ./marks { has_mark, is_gap, same_marks, side }
 import ./rows { Rows, cell_of }
 import ./shape { Shape, end_rows, in_band }
 
@@ -24,15 +21,9 @@ proof fn ends_no_later(a: Band, b: Band, lane: Int, s: Int, t: Int) {
   span_cells(a, lane, s)
   span_cells(b, lane, t)
   if end < span.end {
-    prove a.has(lane, span.end - 1)
-    prove end + side < span.end
     gap = span.at + (end - span.start)
-    prove every i in gap..gap + side { not has_mark(a.marks, i) } by {
-      prove not b.has(lane, end + (i - gap)) and not a.has(lane, end + (i - gap))
-    }
 
     prove is_gap(a.marks, gap)
-    unfold is_run(a.marks, span.at, span.stored_end())
   }
 }
 
@@ -49,15 +40,15 @@ proof fn same_span(a: Band, b: Band, lane: Int, s: Int) {
   span_cells(a, lane, s)
   prove a.has(lane, a.spans[s].start)
   locate(b, side, lane, a.spans[s].start)
+
+  // Neither ends later than the other.
   ends_no_later(a, b, lane, s, t)
   ends_no_later(b, a, lane, t, s)
 
   span_cells(b, lane, t)
-  prove b.has(lane, b.spans[t].start)
   locate(a, side, lane, b.spans[t].start)
   earlier = a.span_at(lane, b.spans[t].start)
   ends_no_later(b, a, lane, t, earlier)
-  spans_in_order(a, side, lane, s, earlier)
 }
 
 spec fn start_alike(a: Band, b: Band, count: Int) -> Bool {
@@ -72,14 +63,12 @@ proof fn same_next_span(a: Band, b: Band, lane: Int, s: Int) {
   require a.row_starts[lane] == b.row_starts[lane]
   claim b.is_in_row(s, lane) and start_alike(a, b, s + 1)
 
-  same_span(a, b, lane, s)
   t = b.span_at(lane, a.spans[s].start)
   if t < s { spans_in_order(a, side, lane, s, t) }
   if t > s {
     same_span(b, a, lane, s)
     u = a.span_at(lane, b.spans[s].start)
     spans_in_order(b, side, lane, s, t)
-    spans_in_order(a, side, lane, s, u)
     if u < s { spans_in_order(b, side, lane, s, u) }
   }
 }
@@ -92,8 +81,6 @@ proof fn same_row(a: Band, b: Band, lane: Int, s: Int) {
   claim a.row_starts[lane + 1] == b.row_starts[lane + 1]
     and start_alike(a, b, a.row_starts[lane + 1])
 
-  row_bounds(a, side, lane)
-  row_bounds(b, side, lane)
   if s < b.row_starts[lane + 1] { same_next_span(b, a, lane, s) }
   if s < a.row_starts[lane + 1] {
     same_next_span(a, b, lane, s)
@@ -106,8 +93,6 @@ proof fn same_first_rows(a: Band, b: Band, rows: Int) {
   claim every y in 0..=rows { a.row_starts[y] == b.row_starts[y] }
   claim start_alike(a, b, a.row_starts[rows])
 
-  rows_in_order(a, max(rows - 1, 0), rows)
-  rows_in_order(b, max(rows - 1, 0), rows)
   if rows > 0 {
     same_first_rows(a, b, rows - 1)
     same_row(a, b, rows - 1, a.row_starts[rows - 1])
@@ -118,12 +103,9 @@ proof fn same_offsets(a: Band, b: Band, count: Int) {
   require a.is_valid(), b.is_valid(), start_alike(a, b, a.spans.size), 0 <= count <= a.spans.size
   claim every s in 0..=count { a.span_offset(s) == b.span_offset(s) }
 
-  offsets_in_order(a, side, 0, 0)
-  offsets_in_order(b, side, 0, 0)
   if count > 0 {
     same_offsets(a, b, count - 1)
     span_bounds(a, side, count - 1)
-    span_bounds(b, side, count - 1)
   }
 }
 
@@ -132,21 +114,11 @@ proof fn same_band(a: Band, b: Band) {
   claim identical(a, b)
 
   same_first_rows(a, b, side)
-  rows_in_order(a, 0, 0)
-  rows_in_order(b, 0, 0)
   same_offsets(a, b, a.spans.size)
-  prove every s in 0..a.spans.size { identical(a.spans[s], b.spans[s]) } by {
-    prove a.span_offset(s) == b.span_offset(s)
-  }
 
-  prove identical(a.spans, b.spans) and identical(a.row_starts, b.row_starts)
-
-  stored_marks(a)
-  stored_marks(b)
   prove every i in 0..a.stored_size() { has_mark(a.marks, i) == has_mark(b.marks, i) } by {
     index_is_a_slot(a, i)
     (lane, column) = (a.lane_at(i), a.column_at(i))
-    locate(a, side, lane, column)
     in_span(b, side, lane, a.span_at(lane, column), column)
   }
 
@@ -164,7 +136,6 @@ proof fn same_shape(a: Shape, b: Shape) {
 
   end_rows(a)
   end_rows(b)
-  prove a.top == b.top and a.bottom == b.bottom
   prove every i in 0..a.bands.size { identical(a.bands[i], b.bands[i]) } by {
     prove every lane in 0..side {
       every column: Int { a.bands[i].has(lane, column) == b.bands[i].has(lane, column) }
@@ -175,8 +146,6 @@ proof fn same_shape(a: Shape, b: Shape) {
 
     same_band(a.bands[i], b.bands[i])
   }
-
-  prove identical(a.bands, b.bands)
 }
 
 pub proof fn same_rows<T: Plain + Addable>(a: Rows<T>, b: Rows<T>) {
@@ -187,12 +156,6 @@ pub proof fn same_rows<T: Plain + Addable>(a: Rows<T>, b: Rows<T>) {
 
   claim identical(a, b)
 
-  prove every row: Int {
-    every column: Int { a.shape.has(column, row) == b.shape.has(column, row) }
-  } by {
-    prove identical(a.at(column, row), b.at(column, row))
-  }
-
   same_shape(a.shape, b.shape)
   prove every n in 0..a.values.size { identical(a.values[n], b.values[n]) } by {
     band = a.shape.bands[n]
@@ -201,9 +164,6 @@ pub proof fn same_rows<T: Plain + Addable>(a: Rows<T>, b: Rows<T>) {
       (column, row) = (band.column_at(i), a.shape.row_in(n, band.lane_at(i)))
       cell_of(a, column, row)
       cell_of(b, column, row)
-      prove identical(a.at(column, row), b.at(column, row))
     }
   }
-
-  prove identical(a.values, b.values)
 }

@@ -1,14 +1,14 @@
 // Lists a map's cells with their values, in the order in which they're stored.
 import parallel
 import ./band {
-  Band, index_is_a_slot, indexes_in_order, locate, span_bounds, row_bounds, row_values,
-  slot_is_unique, span_indexes, stored_marks,
+  Band, index_is_a_slot, indexes_in_order, span_bounds, row_bounds, row_values, slot_is_unique,
+  span_indexes,
 }
 import ./hex { Hex, Orientation, stored }
 import ./marks {
   all_marked, each_lane, has_mark, marked, marked_at, marks_at, more_marked, none_marked, side,
 }
-import ./rows { Rows, cell_of }
+import ./rows { Rows }
 import ./shape { end_rows }
 
 // The stored row and column of a cell.
@@ -144,37 +144,6 @@ proof fn joined_bands<T: Plain + Addable>(
     (start, end) = (bounds[count - 1], bounds[count])
     prove 0 <= start <= end and lists_band(entries[start..end], rows, orientation, count - 1)
     joined_bands(entries, bounds, rows, orientation, count - 1)
-    unfold lists_band(entries[start..end], rows, orientation, count - 1)
-    joined(
-      entries[..start],
-      entries[start..end],
-      rows,
-      orientation,
-      rows.shape.row_in(0, 0),
-      rows.shape.row_in(count - 1, 0),
-      rows.shape.row_in(count, 0),
-    )
-    prove identical(entries[..end], entries[..start] + entries[start..end])
-  }
-}
-
-proof fn joined<T: Plain + Addable>(
-  a: [(Hex, T)],
-  b: [(Hex, T)],
-  rows: Rows<T>,
-  orientation: Orientation,
-  top: Int,
-  middle: Int,
-  bottom: Int,
-) {
-  require top <= middle <= bottom,
-    lists_rows(a, rows, orientation, top, middle),
-    lists_rows(b, rows, orientation, middle, bottom)
-  claim lists_rows(a + b, rows, orientation, top, bottom)
-
-  prove are_in_order(a + b, orientation)
-  prove every cell: Hex {
-    if has_entry(a, cell) or has_entry(b, cell) { has_entry(a + b, cell) }
   }
 }
 
@@ -331,13 +300,9 @@ proof fn listed_band<T: Plain + Addable>(
 
   claim lists_band(entries, rows, orientation, n)
 
-  stored_marks(band)
-  row_values(band, 0)
   none_marked(band.marks, band.stored_size(), band.marks.size * side)
   all_marked(band.marks, band.marks.size)
-  prove count == entries.size
   prove every k in 1..entries.size { is_before(entries[k - 1].0, entries[k].0, orientation) } by {
-    prove indexes[k - 1] < indexes[k]
     indexes_in_order(band, indexes[k - 1], indexes[k])
   }
 
@@ -347,7 +312,6 @@ proof fn listed_band<T: Plain + Addable>(
       and identical(rows.at(place_of(orientation, entry.0), row), some(entry.1))
   } by {
     index_is_a_slot(band, indexes[k])
-    cell_of(rows, band.column_at(indexes[k]), top + band.lane_at(indexes[k]))
   }
 
   prove every cell: Hex {
@@ -357,11 +321,7 @@ proof fn listed_band<T: Plain + Addable>(
     }
   } by {
     (column, lane) = (place_of(orientation, cell), line_of(orientation, cell) - top)
-    cell_of(rows, column, top + lane)
     slot_is_unique(band, lane, column)
-    locate(band, side, lane, column)
-    k = marked(band.marks, band.slot(lane, column)).size
     marked_at(band.marks, band.slot(lane, column), band.stored_size())
-    prove entries[k].0 == cell
   }
 }

@@ -2,7 +2,7 @@
 import ./layout { Layout }
 import ./marks { side }
 import ./rows { Rows, is_listed }
-import ./shape { Shape, band_of, has_rows, in_band }
+import ./shape { Shape, band_of }
 import ./slide { Slide, no_slide }
 import ./strip { Strip }
 import ./transpose { Transpose }
@@ -112,19 +112,11 @@ internal fn of_rows<T: Plain + Addable>(rows: Rows<T>, slide: Slide, layout: Lay
   claim result.shows(layout, (column, row) => rows.at(column - slide.distance(row), row))
 
   var grid = framed<T>(rows.shape, slide, layout)
-  spec frames = grid
   grid.strips.parallel_each((index, edit strip) => {
     strip.mark(rows.shape, index, slide)
     strip.copy_rows(rows, index, slide)
   })
 
-  proof filled_grid(
-    grid,
-    frames,
-    rows.shape,
-    slide,
-    (column, row) => rows.at(column - slide.distance(row), row),
-  )
   grid
 }
 
@@ -146,7 +138,6 @@ internal fn of_columns<T: Plain + Addable>(
     strip.copy_columns(columns, plan, band_of(shape.top) + index)
   })
 
-  prove every row: Int { no_slide.distance(row) == 0 }
   proof filled_grid(
     grid,
     frames,
@@ -163,7 +154,6 @@ fn framed<T: Plain + Addable>(shape: Shape, slide: Slide, layout: Layout) -> Gri
   claim result.layout == layout and result.has_room_for(shape, slide)
   claim every strip in result.strips { strip.is_blank() }
 
-  proof has_rows(shape)
   (first_column, right) = shape.columns(shape.top, shape.bottom, slide) else (0, 0)
   (left, top) = match layout {
     :odd_rows | :even_rows => (first_column, shape.top - shape.top.floor_mod(2))
@@ -241,15 +231,6 @@ proof fn filled_grid<T: Plain + Addable>(
         and (grid.at(column, row) is none or grid.has_slot(column, row))
     }
   } by {
-    (from, index) = (column - slide.distance(row), shape.band_at(row))
-    in_band(shape, from, row)
     unfold grid.at(column, row)
-    if 0 <= index < grid.strips.size {
-      strip = grid.strips[index]
-      prove strip.frame.holds(shape, index, slide)
-        and strip.is_marked_as(shape, slide)
-        and strip.has_values(wanted)
-      unfold strip.at(column, row)
-    }
   }
 }

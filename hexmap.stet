@@ -44,15 +44,6 @@ pub proof fn same_map<T: Plain + Addable>(a: HexMap<T>, b: HexMap<T>) {
   require a.orientation == b.orientation, every cell: Hex { identical(a.at(cell), b.at(cell)) }
   claim identical(a, b)
 
-  prove every row: Int {
-    every column: Int { identical(a.rows.at(column, row), b.rows.at(column, row)) }
-  } by {
-    if is_cell(column, row) {
-      cell = stored(a.orientation, Hex { q: column, r: row })
-      prove identical(a.at(cell), b.at(cell))
-    }
-  }
-
   canonical.same_rows(a.rows, b.rows)
 }
 

@@ -87,7 +87,6 @@ pub inline fn marks_at(marks: [Word], bit: Int, count: Int) -> Word {
   }
 
   (present, wanted) = (word_at(marks, bit), lanes(0, count))
-  proof common_lanes(present, wanted)
   present & wanted
 }
 
@@ -98,8 +97,6 @@ pub inline fn holes_at(marks: [Word], bit: Int, count: Int) -> Word {
   }
 
   (present, wanted) = (word_at(marks, bit), lanes(0, count))
-  proof other_lanes(present)
-  proof common_lanes(~present, wanted)
   ~present & wanted
 }
 

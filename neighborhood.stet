@@ -114,8 +114,6 @@ internal fn cut<T: Plain + Addable>(
     }
   } by {
     unfold orders[turns[i]].is_turned(radius, turns[i], orientation)
-    prove orders[turns[i]].steps.get(position_of(offset))
-      == stored(orientation, offset.turned(-turns[i]))
     listed_at(job, i, position_of(offset))
   }
 
@@ -163,9 +161,6 @@ proof fn listed_at<T: Plain + Addable>(job: Job<T>, i: Int, p: Int) {
     (center, step) = (stored(job.orientation, job.stations[i]), job.orders[job.turns[i]].steps[p])
     identical(job.listed(i * size + p), job.map.at(center.q + step.q, center.r + step.r))
   }
-
-  prove (i * size + p) / size == i and (i * size + p) % size == p
-  unfold job.listed(i * size + p)
 }
 
 // Whether the first cells of a batch have been listed.
@@ -187,8 +182,6 @@ fn Job.fill_batch(self, start: Int, edit cells: [T?]) {
   (stations, turns) = (@stations[first..][..count], @turns[first..][..count])
   if @radius > patch.max_radius {
     for i, station in stations {
-      invariant @has_listed(start, cells, old cells, i * size)
-
       spec before = cells
       center = stored(@orientation, station)
       fill_list(@map, center, @radius, @orders[turns[i]], edit cells.chunk(i, size))
@@ -201,8 +194,6 @@ fn Job.fill_batch(self, start: Int, edit cells: [T?]) {
   var patches = [Patch<T>.new(@radius); lookahead]
   var scratch: [T; patch.scratch_size] = [0; patch.scratch_size]
   for i in -lookahead..count {
-    invariant @has_listed(start, cells, old cells, i * size)
-    invariant every k in 0..lookahead { patches[k].radius == @radius }
     invariant every k in max(i, 0)..min(i + lookahead, count) {
       patches[k % lookahead].is_at(@map, stored(@orientation, stations[k]))
     }
@@ -255,11 +246,6 @@ proof fn one_more_list<T: Plain + Addable>(
   )
 
   claim job.has_listed(start, cells, at_first, (i + 1) * size)
-
-  prove every k in at..at + size { is_listed(cells[k], before[k], job.listed(start + k)) } by {
-    listed_at(job, first + i, k - at)
-    prove (first + i) * size + (k - at) == start + k
-  }
 }
 
 // Only the map's own spans are visited, so each cell that's beyond it stays none.
@@ -274,8 +260,6 @@ fn fill_list<T: Plain + Addable>(
   claim order.lists(map, center, list, old list)
 
   for row in max(center.r - radius, map.shape.top)..min(center.r + radius + 1, map.shape.bottom) {
-    invariant is_listed_up_to(map, center, order, list, old list, row, center.q - radius)
-
     fill_row(map, center, radius, order, row, edit list, proof_only(old list))
   }
 }
@@ -321,14 +305,11 @@ inline fn fill_row<T: Plain + Addable>(
   right = center.q + radius + 1 - max(down, 0)
   var left = center.q - radius + max(-down, 0)
   while left < right {
-    invariant left >= center.q - radius + max(-down, 0)
     invariant is_listed_up_to(map, center, order, list, before, row, left)
 
     found = band.span_from(lane_of(row), left)
     prove every x in left..min(right, if found is some(span) { span.start } else { right }) {
       map.at(x, row) is none
-    } by {
-      cell_of(map, x, row)
     }
 
     span = found else break

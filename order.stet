@@ -45,8 +45,6 @@ pub proof fn whole_rings(radius: Int) {
   require radius >= 0
   claim ring_at(radius + 1) % 6 == 1
 
-  rings_in_order(max(radius - 1, 0), 0)
-  rings_in_order(radius, 0)
   if radius > 0 { whole_rings(radius - 1) } else { unfold ring_at(0) }
 }
 
@@ -55,20 +53,13 @@ pub proof fn position_is_in_its_ring(offset: Hex) {
   spec ring = ring_of(offset.q, offset.r)
 
   claim 0 <= ring_at(ring) <= position_of(offset) < ring_at(ring + 1)
-
-  rings_in_order(ring, ring)
-  unfold position_of(offset)
 }
 
 pub proof fn no_two_offsets_share_a_position(a: Hex, b: Hex) {
   claim if position_of(a) == position_of(b) { a == b }
 
   (x, y) = (ring_of(a.q, a.r), ring_of(b.q, b.r))
-  position_is_in_its_ring(a)
-  position_is_in_its_ring(b)
   rings_in_order(min(x, y), max(x, y))
-  unfold position_of(a)
-  unfold position_of(b)
 }
 
 // A ring goes clockwise from neighbor to neighbor, and each sixth of it is the last one turned.
@@ -80,10 +71,6 @@ pub proof fn rings_go_clockwise(a: Hex, b: Hex) {
   claim if position_of(b) == position_of(a) + 1 { a.distance(b) == 1 }
   claim position_of(a.turned(1)) == position_of(a) + ring
     or position_of(a.turned(1)) == position_of(a) - 5 * ring
-
-  unfold position_of(a)
-  unfold position_of(b)
-  unfold position_of(a.turned(1))
 }
 
 pub fn list_size(radius: Radius) -> Size {
@@ -106,18 +93,11 @@ pub fn spiral(radius: Radius) -> List<Hex> {
 
     proof rings_in_order(ring, ring)
     for turns in 0..6 {
-      invariant offsets.size == ring_at(ring) + turns * ring and is_spiral(offsets, radius)
-
       for step in 0..ring {
         invariant offsets.size == ring_at(ring) + turns * ring + step and is_spiral(offsets, radius)
 
         offset = Hex { q: step, r: -ring }.turned(turns)
-        prove ring_of(offset.q, offset.r) == ring
-            and place_in_ring(offset.q, offset.r) == turns * ring + step by {
-          cases turns
-        }
 
-        prove position_of(offset) == offsets.size by { unfold position_of(offset) }
         offsets.push(offset)
       }
     }
@@ -126,11 +106,6 @@ pub fn spiral(radius: Radius) -> List<Hex> {
   prove every offset: Hex {
     if is_within(offset, radius) { offsets.get(position_of(offset)) == offset }
   } by {
-    position_is_in_its_ring(offset)
-    rings_in_order(ring_of(offset.q, offset.r) + 1, radius + 1)
-    rings_in_order(radius + 1, radius + 1)
-    rings_in_order(ring_of(offset.q, offset.r), radius)
-    rings_in_order(radius, radius)
     no_two_offsets_share_a_position(offset, offsets[position_of(offset)])
   }
 
@@ -163,16 +138,6 @@ pub spec fn square_index(radius: Int, q: Int, r: Int) -> Int {
 proof fn square_indexes_differ(radius: Int, a: Hex, b: Hex) {
   require is_within(a, radius), is_within(b, radius)
   claim if square_index(radius, a.q, a.r) == square_index(radius, b.q, b.r) { a == b }
-
-  unfold square_index(radius, a.q, a.r)
-  unfold square_index(radius, b.q, b.r)
-  if a.r < b.r {
-    prove (a.r + radius + 1) * (2 * radius + 1) <= (b.r + radius) * (2 * radius + 1)
-  }
-
-  if b.r < a.r {
-    prove (b.r + radius + 1) * (2 * radius + 1) <= (a.r + radius) * (2 * radius + 1)
-  }
 }
 
 // Whether the tables agree with the steps, and those reach each cell within the radius.
@@ -245,9 +210,6 @@ pub fn Order.new(radius: Radius, turn: Turn, orientation: Orientation) -> Order 
     if is_within(offset, radius) {
       order.steps.get(position_of(offset)) == stored(orientation, offset.turned(-turn))
     }
-  } by {
-    prove offsets.get(position_of(offset)) == offset
-    unfold is_source(order.steps[position_of(offset)], offset, turn, orientation)
   }
 
   prove every step: Hex {
@@ -274,8 +236,6 @@ proof fn source_of(offset: Hex, turn: Turn, orientation: Orientation) {
 
   claim is_source(step, offset, turn, orientation)
     and ring_of(step.q, step.r) == ring_of(offset.q, offset.r)
-
-  cases turn
 }
 
 proof fn offset_of(step: Hex, turn: Turn, orientation: Orientation) {
@@ -283,16 +243,12 @@ proof fn offset_of(step: Hex, turn: Turn, orientation: Orientation) {
 
   claim stored(orientation, offset.turned(-turn)) == step
     and ring_of(step.q, step.r) == ring_of(offset.q, offset.r)
-
-  cases turn
 }
 
 proof fn sources_differ(step: Hex, a: Hex, b: Hex, turn: Turn, orientation: Orientation) {
   claim if is_source(step, a, turn, orientation) and is_source(step, b, turn, orientation) {
     a == b
   }
-
-  cases turn
 }
 
 // The positions of some cells in one row of the square, from the step (q, r) on.
@@ -351,16 +307,7 @@ internal inline fn Order.put<T: Plain>(
     )
   }
 
-  for x in 0..values.size {
-    invariant every p, step in @steps {
-      identical(
-        list[p],
-        if step.r == r and q <= step.q < q + x { some(values[step.q - q]) } else { (old list)[p] },
-      )
-    }
-
-    list[targets[x]] = values[x]
-  }
+  for x in 0..values.size { list[targets[x]] = values[x] }
 }
 
 // Makes some cells of a list absent. Lane x of `holes` is for the step (q + x, r).

@@ -3,7 +3,7 @@
 import ./band { Band }
 import ./hex { Hex }
 import ./marks { Word, each_lane, has_lane, holes_at, lane_of, side }
-import ./order { Order, whole_rings }
+import ./order { Order }
 import ./rows { Rows, cell_of }
 
 // Up to this radius, the marks for a row fit in a word.
@@ -98,15 +98,6 @@ spec fn scratch_row(radius: Int, y: Int) -> Int {
   y * ((2 * radius / vector + 1) * vector)
 }
 
-proof fn scratch_rows_are_apart(radius: SmallRadius, y: Int) {
-  claim scratch_row(radius, y) == y * stride(radius)
-  claim every k in 0..side {
-    k == y
-      or scratch_row(radius, k) + stride(radius) <= scratch_row(radius, y)
-      or scratch_row(radius, y) + stride(radius) <= scratch_row(radius, k)
-  }
-}
-
 // Where the cell at an offset from the center is copied to.
 pub fn scratch_index(offset: Hex, radius: SmallRadius) -> ScratchIndex {
   claim result == scratch_at(radius, offset.r + radius, offset.q + min(offset.r + radius, radius))
@@ -153,13 +144,10 @@ internal fn Patch.find(edit self, map: Rows<T>, center: Hex) {
       identical(map.at(left + x, top + y), if has_lane(holes, x) { none } else { some(row[x]) })
     } by {
       cell_of(map, left + x, top + y)
-      prove band.slot(lane_of(top + y), left + x) == at + x
     }
 
-    prove is_row(row, holes, count, map, left, top + y)
     @rows[y] = row
     @holes[y] = holes
-    proof marks.added_lane(rows_with_holes, holes != 0, y)
     rows_with_holes |= Word(holes != 0) << y
   }
 
@@ -181,9 +169,7 @@ internal simd fn Patch.list(
 
   proof unfold @is_at(map, center)
   @copy_rows(edit scratch)
-  prove cells.size % 6 == 1 by { whole_rings(@radius) }
   gather(scratch, order.sources, edit cells)
-  spec copied = cells
   prove every y in 0..=2 * @radius {
     every x in row_size(@radius, y)..side { not has_lane(@holes[y], x) }
   } by {
@@ -204,24 +190,6 @@ internal simd fn Patch.list(
     y = step.r + @radius
     x = step.q + min(y, @radius)
     prove 0 <= y <= 2 * @radius and 0 <= x < row_size(@radius, y) and x < stride(@radius)
-    prove is_row(
-      @rows[y],
-      @holes[y],
-      row_size(@radius, y),
-      map,
-      center.q - min(y, @radius),
-      center.r - @radius + y,
-    )
-    unfold is_row(
-      @rows[y],
-      @holes[y],
-      row_size(@radius, y),
-      map,
-      center.q - min(y, @radius),
-      center.r - @radius + y,
-    )
-    prove @is_copied(scratch, y, stride(@radius))
-    prove identical(copied[p], some(@rows[y][x]))
   }
 }
 
@@ -237,15 +205,12 @@ inline fn Patch.copy_rows(self, edit scratch: [T; scratch_size]) {
 
   width = stride(@radius)
   for part in 0..width / vector {
-    invariant every y in 0..=2 * @radius { @is_copied(scratch, y, part * vector) }
-
     x = part * vector
     for y in 0..2 * @radius + 1 {
       invariant every k in 0..=2 * @radius {
         @is_copied(scratch, k, if k < y { x + vector } else { x })
       }
 
-      proof scratch_rows_are_apart(@radius, y)
       values = @rows[y][x..][..vector]
       edit copied = scratch[y * width + x..][..vector]
       for k in 0..vector { copied[k] = values[k] }
@@ -260,8 +225,6 @@ inline fn gather<T: Plain>(scratch: [T; scratch_size], sources: [ScratchIndex], 
 
   cells[0] = scratch[sources[0]]
   for group in 0..cells.size / 6 {
-    invariant every p in 0..1 + 6 * group { identical(cells[p], some(scratch[sources[p]])) }
-
     at = 1 + 6 * group
     for k in 0..6 { cells[at + k] = scratch[sources[at + k]] }
   }

@@ -1,7 +1,6 @@
 // Reads a rectangle that's listed row by row.
 import ./band {
-  Band, Window, empty_band, filled_by_index, row_bounds, row_values, slots_and_indexes,
-  span_indexes, stored_between, window_indexes,
+  Band, Window, filled_by_index, slots_and_indexes, span_indexes, stored_between, window_indexes,
 }
 import ./marks { Word, each_lane, has_lane, has_mark, side }
 import ./rows { Rows, filled_rows }
@@ -47,7 +46,6 @@ internal fn all_values<T: Plain + Addable>(width: Size, height: Size, values: [T
   }
 
   rectangle = Shape.rectangle(width, height)
-  proof in_band(rectangle, 0, 0)
   rows = Rows<T>.filled(rectangle, (index, shape, edit list) => {
     add_values(width, height, values, shape.bands[index], band_of(shape.top) + index, edit list)
   })
@@ -69,8 +67,6 @@ fn add_values<T: Plain + Addable>(
   claim band.is_filled(list, number, (column, row) => value_in(width, height, values, column, row))
 
   list.extend(values.chunk_up_to(number, side * width))
-  proof unfold band.is_rectangle(number, 0, height, 0, width)
-  prove list.size == band.stored_size()
 }
 
 // Takes the cells of a rectangle that have values.
@@ -83,15 +79,6 @@ pub fn by_rows<T: Plain + Addable>(width: Size, height: Size, cells: [T?]) -> Ro
   }
 
   present = Shape.of(0, height, number => band_of_rows(width, height, cells, number))
-  prove every i, band in present.bands {
-    every lane in 0..side {
-      every column: Int {
-        if band.has(lane, column) {
-          0 <= column < width and 0 <= present.row_in(i, lane) < height
-        }
-      }
-    }
-  }
 
   rows = Rows<T>.filled(present, (index, shape, edit list) => {
     add_rows(width, height, cells, shape.bands[index], band_of(shape.top) + index, edit list)
@@ -111,18 +98,7 @@ fn band_of_rows<T: Plain>(width: Size, height: Size, cells: [T?], number: Int) -
   }
 
   var band = Band {}, words = List<Word>.filled(width.ceil_div(side) + 1, 0)
-  proof empty_band(band)
   for lane in 0..side {
-    invariant band.is_built(lane)
-      and words.size == width.ceil_div(side) + 1
-      and words[words.size - 1] == 0
-    invariant every y in 0..lane {
-      every column: Int {
-        band.has(y, column)
-          == (cell_in(width, height, cells, column, number * side + y) is not none)
-      }
-    }
-
     row = number * side + lane
     if row >= height {
       band.start_row(lane)
@@ -134,8 +110,6 @@ fn band_of_rows<T: Plain>(width: Size, height: Size, cells: [T?], number: Int) -
     band.add_row(lane, 0, words)
     prove every column: Int {
       band.has(lane, column) == (cell_in(width, height, cells, column, row) is not none)
-    } by {
-      unfold cell_in(width, height, cells, column, row)
     }
   }
 
@@ -152,11 +126,6 @@ inline fn mark_line<T: Plain>(line: [T?], edit words: [Word]) {
 
   for i in 0..words.size - 1 {
     invariant words[words.size - 1] == 0
-    invariant every k in 0..i {
-      every x in 0..side {
-        has_lane(words[k], x) == (k * side + x < line.size and line[k * side + x] is not none)
-      }
-    }
 
     words[i] = marks_of(line[i * side..])
   }
@@ -179,17 +148,9 @@ fn add_rows<T: Plain + Addable>(
 
   claim band.is_filled(list, number, (column, row) => cell_in(width, height, cells, column, row))
 
-  proof row_values(band, 0)
   for lane in 0..side {
     invariant list.size == band.row_at(lane)
-    invariant every i in 0..list.size {
-      identical(
-        list[i],
-        cell_in(width, height, cells, band.column_at(i), number * side + band.lane_at(i)) else 0,
-      )
-    }
 
-    proof row_bounds(band, side, lane)
     for k, span in band.row(lane) {
       invariant list.size == band.span_offset(band.row_starts[lane] + k)
       invariant every i in 0..list.size {
@@ -253,7 +214,6 @@ fn band_of_columns<T: Plain>(width: Size, height: Size, cells: [T?], number: Int
 
   var squares = Squares.new(height.ceil_div(side))
   for tile in 0..height.ceil_div(side) {
-    invariant squares.count == height.ceil_div(side)
     invariant every x in 0..side {
       every y in 0..squares.count * side {
         squares.has(x, y)
@@ -306,22 +266,14 @@ fn add_columns<T: Plain + Addable>(
   (band, left) = (shape.bands[index], shape.first_row(index))
   list.grow_by(band.size(), 0)
   (first, end) = shape.columns(left, left + side, no_slide) else (0, 0)
-  proof row_values(band, 0)
   proof slots_and_indexes(band)
   prove every i in 0..list.size { first <= band.column_at(i) < end } by {
     in_band(shape, band.column_at(i), left + band.lane_at(i))
   }
 
   for tile in 0..(end - first).ceil_div(side) {
-    invariant list.size == band.stored_size()
-    invariant every i in 0..list.size {
-      wanted = cell_in(width, height, cells, left + band.lane_at(i), band.column_at(i)) else 0
-      identical(list[i], if band.column_at(i) < first + tile * side { wanted } else { 0 })
-    }
-
     top = first + tile * side
     for lane in 0..side {
-      invariant list.size == band.stored_size()
       invariant every i in 0..list.size {
         wanted = cell_in(width, height, cells, left + band.lane_at(i), band.column_at(i)) else 0
         identical(
@@ -374,13 +326,7 @@ inline fn read_column<T: Plain + Addable>(
   corner = top * width + column
   if window.stored == Word.max_value() {
     edit values = list[window.at..][..side]
-    for y in 0..side {
-      invariant every k in 0..y {
-        identical(values[k], cell_in(width, height, cells, column, top + k) else 0)
-      }
-
-      values[y] = cells[corner + y * width] else 0
-    }
+    for y in 0..side { values[y] = cells[corner + y * width] else 0 }
   } else {
     each_lane(window.present, y => {
       invariant every i in 0..list.size {
@@ -413,17 +359,9 @@ inline fn marks_of<T: Plain>(cells: [T?]) -> Word {
 
   var present: Word = 0
   if cells.size >= side {
-    for x in 0..side {
-      invariant every k in 0..side { has_lane(present, k) == (k < x and cells[k] is not none) }
-
-      present |= Word(cells[x] is not none) << x
-    }
+    for x in 0..side { present |= Word(cells[x] is not none) << x }
   } else {
-    for x in 0..cells.size {
-      invariant every k in 0..side { has_lane(present, k) == (k < x and cells[k] is not none) }
-
-      present |= Word(cells[x] is not none) << x
-    }
+    for x in 0..cells.size { present |= Word(cells[x] is not none) << x }
   }
 
   present

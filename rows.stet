@@ -5,7 +5,7 @@ import ./band { Band, row_values }
 import ./hex { is_cell }
 import ./marks { lane_of, side }
 import ./recipe { Recipe, RowMove }
-import ./shape { Shape, absent_is_zero, band_of, column_before, empty_shape, in_band, row_before }
+import ./shape { Shape, band_of, column_before, in_band, row_before }
 import ./slide { Slide }
 import ./transpose { Transpose }
 
@@ -102,10 +102,8 @@ internal fn Rows.shifted(take self, slide: Slide) -> Rows<T> {
     }
   } by {
     cell_of(before, column - slide.distance(row), row)
-    unfold after.shape.value(after.values, column, row)
   }
 
-  prove after.shape.has_zeros_in_holes(after.values)
   after
 }
 
@@ -195,26 +193,12 @@ fn Rows.add_moved(
   proved require @shape.is_moved_band(:shear(move.shear), move.flips, reverses, band, number)
   claim band.is_filled(list, number, (column, row) => @before_move(move, reverses, column, row))
 
-  proof row_values(band, 0)
   for lane in 0..side {
     invariant list.size == band.row_at(lane)
-    invariant every y in 0..lane {
-      every column: Int {
-        slot = band.slot(y, column)
-        slot < 0
-          or (slot < list.size
-            and identical(
-              list[slot],
-              @before_move(move, reverses, column, number * side + y) else 0,
-            ))
-      }
-    }
 
     row = if move.flips { -(number * side + lane) } else { number * side + lane }
     spec step = Slide.shear(move.shear).distance(row)
-    prove @shape.is_moved_to(row, step, reverses, band, lane) by {
-      unfold @shape.is_moved_band(:shear(move.shear), move.flips, reverses, band, number)
-    }
+    prove @shape.is_moved_to(row, step, reverses, band, lane)
 
     if not @shape.has_row(row) { continue }
     proof in_band(@shape, 0, row)

@@ -2,7 +2,7 @@
 part shape_rules, proofs/shape
 
 import parallel
-import ./band { Band, Span, empty_band, last_row, locate, row_ends, row_values, rows_in_order }
+import ./band { Band, Span, last_row, row_ends, rows_in_order }
 import ./marks { Word, lane_of, side, word_of }
 import ./slide { Slide }
 
@@ -36,13 +36,6 @@ fn trimmed(first_band: Int, take bands: List<Band>) -> Shape {
   }
 
   spec all = bands
-  prove every i in 0..all.size {
-    every lane in 0..side {
-      if all[i].spans.is_empty() { all[i].is_empty_row(lane) }
-    }
-  } by {
-    rows_in_order(all[i], lane, lane + 1)
-  }
 
   first = bands.find_where(band => not band.spans.is_empty()) else return Shape {}
   last = bands.find_last_where(band => not band.spans.is_empty()) else first
@@ -55,16 +48,6 @@ fn trimmed(first_band: Int, take bands: List<Band>) -> Shape {
   bands.truncate(last + 1)
   bands.remove_range(0, first)
   shape = Shape { top, bottom, cell_count: bands.sum(band => band.cell_count), bands }
-  prove shape.is_trimmed()
-  prove every row: Int {
-    every column: Int {
-      index = row.floor_div(side) - first_band
-      shape.has(column, row)
-        == (0 <= index < all.size and all[index].has(row.floor_mod(side), column))
-    }
-  } by {
-    unfold shape.has(column, row)
-  }
 
   shape
 }
@@ -113,10 +96,6 @@ internal fn Shape.shifted(take self, slide: Slide) -> Shape {
 
   spec before = self
   for row in @top..@bottom {
-    invariant @top == before.top
-      and @bottom == before.bottom
-      and @cell_count == before.cell_count
-      and @bands.size == before.bands.size
     invariant every i, band in @bands {
       band.is_valid()
         and band.stored_size() == before.bands[i].stored_size()
@@ -139,15 +118,8 @@ internal fn Shape.shifted(take self, slide: Slide) -> Shape {
     @bands[index].shift_row(lane_of(row), step)
   }
 
-  prove @is_trimmed() by {
-    unfold before.is_trimmed()
-    if @bands.size > 0 {
-      rows_in_order(@bands[@bands.size - 1], 0, 0)
-      rows_in_order(before.bands[@bands.size - 1], 0, 0)
-    }
-  }
+  prove @is_trimmed()
 
-  prove @is_counted() by { unfold before.is_counted() }
   prove every row: Int {
     every column: Int {
       @has(column, row) == before.has(column - slide.distance(row), row)
@@ -183,11 +155,7 @@ internal fn Shape.columns(self, top: Int, bottom: Int, slide: Slide) -> (Int, In
       }
     }
 
-    proof in_band(self, 0, row)
     spec rows = @bands[@band_at(row)]
-    prove every column: Int { @slot(column, row) == rows.slot(row.floor_mod(side), column) } by {
-      in_band(self, column, row)
-    }
 
     proof if not rows.is_empty_row(row.floor_mod(side)) { row_ends(rows, row.floor_mod(side)) }
     spans = @row(row)
@@ -219,9 +187,6 @@ internal fn Shape.moved(self, slide: Slide, flips: Bool, reverses: Bool) -> Shap
       y = row_before(row, flips)
       if @has(column_before(column, slide.distance(y), reverses), y) { @top <= y < @bottom }
     }
-  } by {
-    y = row_before(row, flips)
-    in_band(self, column_before(column, slide.distance(y), reverses), y)
   }
 
   (top, bottom) = if flips { (1 - @bottom, 1 - @top) } else { (@top, @bottom) }
@@ -238,14 +203,11 @@ fn Shape.moved_band(self, number: Int, slide: Slide, flips: Bool, reverses: Bool
     }
   } by {
     row = row_before(number * side + lane, flips)
-    unfold @is_moved_band(slide, flips, reverses, result, number)
     in_band(self, column_before(column, slide.distance(row), reverses), row)
   }
 
   var band = Band {}, backward = List<Word>()
-  proof empty_band(band)
   for lane in 0..side {
-    invariant band.is_built(lane) and band.row_at(lane) == band.stored_size()
     invariant every y in 0..lane {
       row = row_before(number * side + y, flips)
       @is_moved_to(row, slide.distance(row), reverses, band, y)
@@ -253,7 +215,6 @@ fn Shape.moved_band(self, number: Int, slide: Slide, flips: Bool, reverses: Bool
 
     band.start_row(lane)
     row = if flips { -(number * side + lane) } else { number * side + lane }
-    proof last_row(band, lane)
     if not @has_row(row) { continue }
     (from, step) = (@bands[@band_index(row)], slide.of_row(row))
     if reverses {

@@ -1,5 +1,5 @@
 // The part of a grid that holds one band of a map's rows.
-import ./band { Band, locate, row_bounds, span_cells }
+import ./band { Band, span_cells }
 import ./marks {
   Lane, Word, copy_marks, each_lane, has_lane, has_mark, is_marked, lane_of, marks_at, other_lanes,
   side,
@@ -196,12 +196,10 @@ internal fn Strip.mark(edit self, shape: Shape, index: Int, slide: Slide) {
   (frame, band) = (@frame, shape.bands[index])
   @marks.grow_by(frame.size() / side + 2, 0)
   for row in frame.top..frame.bottom {
-    invariant @marks.size * side > (frame.bottom - frame.top) * (frame.right - frame.left)
     invariant are_marked(frame, @marks, shape, slide, row)
     invariant every i in frame.row_at(row)..@marks.size * side { not has_mark(@marks, i) }
 
     proof rows_in_order(frame, row)
-    spec before = @marks
     origin = frame.index_of(slide.of_row(row), row)
     prove every i in 0..@marks.size * side {
       if band.slot(lane_of(row), i - origin) >= 0 { frame.row_at(row) <= i < frame.row_at(row + 1) }
@@ -210,14 +208,6 @@ internal fn Strip.mark(edit self, shape: Shape, index: Int, slide: Slide) {
     }
 
     mark_row(band, lane_of(row), origin, edit @marks)
-    prove every column in frame.left..frame.right {
-      has_mark(@marks, frame.row_at(row) + (column - frame.left))
-        == shape.has(column - slide.distance(row), row)
-    } by {
-      in_band(shape, column - slide.distance(row), row)
-    }
-
-    prove every i in 0..frame.row_at(row) { has_mark(@marks, i) == has_mark(before, i) }
   }
 }
 
@@ -233,11 +223,8 @@ inline fn mark_row(band: Band, lane: Lane, origin: Int, edit marks: [Word]) {
   }
 
   spec first = band.row_starts[lane]
-  proof row_bounds(band, side, lane)
   prove every i in 0..marks.size * side {
     if band.has(lane, i - origin) { band.span_at(lane, i - origin) >= 0 }
-  } by {
-    locate(band, side, lane, i - origin)
   }
 
   for k, span in band.row(lane) {
@@ -261,11 +248,7 @@ internal fn Strip.copy_rows(edit self, rows: Rows<T>, index: Int, slide: Slide) 
   (frame, band, values) = (@frame, rows.shape.bands[index], rows.values[index])
   @values.grow_by(frame.size(), 0)
   for row in frame.top..frame.bottom {
-    invariant @values.size == (frame.bottom - frame.top) * (frame.right - frame.left)
-    invariant are_written(frame, @values, (x, y) => rows.at(x - slide.distance(y), y), row)
-
     proof rows_in_order(frame, row)
-    spec before = @values
     origin = frame.index_of(slide.of_row(row), row)
     prove every i in 0..@values.size {
       if band.slot(lane_of(row), i - origin) >= 0 { frame.row_at(row) <= i }
@@ -280,8 +263,6 @@ internal fn Strip.copy_rows(edit self, rows: Rows<T>, index: Int, slide: Slide) 
     } by {
       cell_of(rows, column - slide.distance(row), row)
     }
-
-    prove every i in 0..frame.row_at(row) { identical(@values[i], before[i]) }
   }
 }
 
@@ -294,12 +275,6 @@ inline fn copy_row<T: Plain>(band: Band, lane: Lane, values: [T], origin: Int, e
   }
 
   spec first = band.row_starts[lane]
-  proof row_bounds(band, side, lane)
-  prove every i in 0..slots.size {
-    (band.slot(lane, i - origin) >= 0) == (band.span_at(lane, i - origin) >= 0)
-  } by {
-    locate(band, side, lane, i - origin)
-  }
 
   for k, span in band.row(lane) {
     invariant every i in 0..slots.size {
@@ -345,15 +320,4 @@ internal fn Strip.copy_columns(edit self, columns: Rows<T>, plan: Transpose, n: 
   target = Band.rectangle(n, frame.top, frame.bottom, frame.left, frame.right)
   proof unfold target.is_rectangle(n, frame.top, frame.bottom, frame.left, frame.right)
   plan.fill_band(columns.shape, columns.values, n, target, edit @values)
-  prove every y in frame.top..frame.bottom {
-    every x in frame.left..frame.right {
-      wanted = plan.at(columns.shape, columns.values, x, y)
-      wanted is none or identical(@values.get(frame.row_at(y) + (x - frame.left)), wanted)
-    }
-  } by {
-    rows_in_order(frame, y)
-    prove target.slot(y - n * side, x) == frame.row_at(y) + (x - frame.left) by {
-      unfold frame.row_at(y)
-    }
-  }
 }

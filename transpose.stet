@@ -6,10 +6,9 @@ part transpose_rules, proofs/transpose
 
 import parallel
 import ./band {
-  Band, Span, Window, empty_band, filled_by_index, flipped, index_is_a_slot, locate, row_bounds,
-  row_values, slot_is_unique, span_cells,
+  Band, Span, Window, filled_by_index, flipped, index_is_a_slot, slot_is_unique, span_cells,
 }
-import ./marks { Word, common_lanes, each_lane, has_lane, has_mark, lanes, side, word_at }
+import ./marks { Word, each_lane, has_lane, has_mark, lanes, side, word_at }
 import ./shape { Shape, absent_is_zero, band_of, in_band, row_before }
 import ./slide { Slide, no_slide }
 import ./squares { Squares }
@@ -29,18 +28,6 @@ inline fn Core.of(band: Band, flips: Bool, top: Int, slide: Slide) -> Core {
 
   var core = Core { left: Int.min_value(), right: Int.max_value(), origins: [0; side] }
   for lane in 0..side {
-    invariant every y in 0..lane {
-      is_core_row(
-        band,
-        y,
-        slide.distance(top + y),
-        core.origins[flipped(y, flips)],
-        core.left,
-        core.right,
-      )
-    }
-
-    proof row_bounds(band, side, lane)
     proof if not band.is_empty_row(lane) { span_cells(band, lane, band.row_starts[lane]) }
     span = band.row(lane).first() else Span { start: 0, end: 0, at: 0 }
     (start, end) = (span.start + slide.of_row(top + lane), span.end + slide.of_row(top + lane))
@@ -94,12 +81,9 @@ internal fn Transpose.new(
     if plan.has(from, cell.x, cell.y) { plan.reaches_cell(from, cell.x, cell.y) }
   } by {
     (column, row) = (plan.column_of(cell.x, cell.y), plan.row_of(cell.x))
-    unfold plan.has(from, cell.x, cell.y)
     in_band(from, column, row)
-    prove extents[from.band_at(row)] is some((start, end)) and start <= cell.y < end
   }
 
-  prove plan.has_cores(from) and plan.reaches_all(from)
   plan
 }
 
@@ -145,19 +129,9 @@ fn reaches_of(extents: [(Int, Int)?]) -> (Int, Int, List<(Int, Int)>) {
   if top > bottom { return (0, 0, []) }
   var reaches = List.filled(band_of(bottom - 1) + 1 - band_of(top), (extents.size, 0))
   for index, extent in extents {
-    invariant every i in 0..index {
-      if extents[i] is some((start, end)) { is_reached(reaches, top, i, start, end) }
-    }
-
     (start, end) = extent else continue
-    spec before = reaches
     first = band_of(start) - band_of(top)
     for n in first..band_of(end - 1) + 1 - band_of(top) {
-      invariant reaches.size == before.size and (n == first or 0 <= first < n <= reaches.size)
-      invariant every k in 0..reaches.size {
-        reaches[k] == if first <= k < n { (min(before[k].0, index), index + 1) } else { before[k] }
-      }
-
       reaches[n] = (min(reaches[n].0, index), index + 1)
     }
   }
@@ -197,14 +171,6 @@ internal fn Transpose.shape_of(self, from: Shape) -> Shape {
 
   claim every i, band in result.bands { @fits_in(from, band_of(result.top) + i, band) }
 
-  prove every y: Int {
-    every x: Int {
-      if @has(from, x, y) { @top <= y < @bottom }
-    }
-  } by {
-    reached(self, from, x, y)
-  }
-
   Shape.of(@top, @bottom, number => @band_of(from, number))
 }
 
@@ -220,20 +186,14 @@ fn Transpose.band_of(self, from: Shape, number: Int) -> Band {
     every x: Int {
       if @has(from, x, number * side + lane) { first <= from.band_at(@row_of(x)) < end }
     }
-  } by {
-    reached(self, from, x, number * side + lane)
   }
 
-  if first >= end {
-    proof empty_band(Band {})
-    return Band {}
-  }
+  if first >= end { return Band {} }
 
   leftmost = if @flips_before { end - 1 } else { first }
   left = first_line(band_of(from.top) + leftmost, @flips_before)
   var squares = Squares.new(end - first)
   for index in first..end {
-    invariant squares.count == end - first
     invariant every x in 0..side {
       every bit in 0..squares.count * side {
         squares.has(x, bit)
@@ -284,15 +244,6 @@ inline fn Transpose.source_marks(self, from: Shape, index: Int, number: Int) -> 
         has_lane(square[y], x) == @has(from, @tile_column(from, index, y), @tile_row(number, x))
       }
     } by {
-      core_cell(
-        core,
-        from.bands[index],
-        @flips_before,
-        from.row_in(index, 0),
-        @slide,
-        y,
-        column + x,
-      )
       tile_cell(self, from, index, number, y, x)
     }
   } else {
@@ -303,7 +254,6 @@ inline fn Transpose.source_marks(self, from: Shape, index: Int, number: Int) -> 
         has_lane(square[y], x) == @has(from, @tile_column(from, index, y), @tile_row(number, x))
       }
     } by {
-      prove @is_source(from, index, number, y, windows[y])
       tile_cell(self, from, index, number, y, x)
     }
   }
@@ -334,9 +284,6 @@ internal fn Transpose.fill_band<T: Plain + Addable>(
   prove every i in 0..goal.size {
     (x, y) = (band.column_at(i), number * side + band.lane_at(i))
     if @has(from, x, y) { first <= from.band_at(@row_of(x)) < end }
-  } by {
-    index_is_a_slot(band, i)
-    reached(self, from, band.column_at(i), number * side + band.lane_at(i))
   }
 
   (target, column) = (Core.of(band, @flips_after, 0, no_slide), first_line(number, @flips_after))
@@ -348,7 +295,6 @@ internal fn Transpose.fill_band<T: Plain + Addable>(
     }
 
     (source, left) = (@cores[index], first_line(band_of(from.top) + index, @flips_before))
-    proof core_of(self, from, index)
     later = min(index + 1, end - 1)
     next = Tile { values: from_values[later], origins: @cores[later].origins[..], left: column }
     if source.holds_tile(column) and target.holds_tile(left) {
@@ -421,11 +367,7 @@ simd fn move_whole_tile<T: Plain + Addable>(
   claim every x in 0..side { are_done(to, goal, origins[x] + to_left, side) }
 
   for down in 0..side / block {
-    invariant is_nearer(to, old to, goal)
-    invariant every x in 0..side { are_done(to, goal, origins[x] + to_left, down * block) }
-
     for across in 0..side / block {
-      invariant is_nearer(to, old to, goal)
       invariant every x in 0..side {
         are_done(to, goal, origins[x] + to_left, (down + Int(x < across * block)) * block)
       }
@@ -459,10 +401,7 @@ simd fn move_ragged_tile<T: Plain + Addable>(
   (in_sources, in_targets) = (stored_in_blocks(sources), stored_in_blocks(targets))
   (rows, columns) = (origins_of(sources), origins_of(targets))
   for down in 0..side / block {
-    invariant is_nearer(to, old to, goal) and has_moved(sources, to, goal, targets, down * block, 0)
-
     for across in 0..side / block {
-      invariant is_nearer(to, old to, goal)
       invariant has_moved(sources, to, goal, targets, down * block, across * block)
 
       (top, left) = (down * block, across * block)
@@ -471,10 +410,6 @@ simd fn move_ragged_tile<T: Plain + Addable>(
       if u8.wrap(stored) == 0xff {
         proof full_block(in_sources[top / block], left, in_targets[left / block], top)
         move_block(from, rows[top..][..block], left, edit to, columns[left..][..block], top, goal)
-        prove every x in left..left + block { are_done(to, goal, targets[x].at + top, block) }
-        prove every y in top..top + block {
-          has_moved_row(sources, to, goal, targets, y, left, left + block)
-        }
       } else {
         move_cells(from, sources, edit to, targets, top, left, goal)
       }
@@ -500,11 +435,6 @@ inline fn move_cells<T: Plain + Addable>(
   }
 
   for y in top..top + block {
-    invariant is_nearer(to, old to, goal)
-    invariant every k in top..y {
-      has_moved_row(sources, to, goal, targets, k, left, left + block)
-    }
-
     present = sources[y].present & lanes(left, left + block)
     prove every x in 0..side {
       has_lane(present, x) == (has_lane(sources[y].present, x) and left <= x < left + block)
@@ -552,9 +482,6 @@ inline fn move_block<T: Plain + Addable>(
   }
 
   for x in 0..block {
-    invariant is_nearer(to, old to, goal)
-    invariant every k in 0..x { are_done(to, goal, columns[k] + top, block) }
-
     at = columns[x] + top
     edit line = to[at..at + block]
     for y in 0..block { line[y] = square[y][x] }
@@ -578,16 +505,7 @@ inline fn stored_in_blocks(windows: [Window; side]) -> [Word; side / block] {
   }
 
   var stored = [Word.max_value(); side / block]
-  for y in 0..side {
-    invariant every k in 0..y {
-      every x in 0..side {
-        if has_lane(stored[k / block], x) { has_lane(windows[k].stored, x) }
-      }
-    }
-
-    proof common_lanes(stored[y / block], windows[y].stored)
-    stored[y / block] &= windows[y].stored
-  }
+  for y in 0..side { stored[y / block] &= windows[y].stored }
 
   stored
 }

@@ -7,7 +7,6 @@ proof fn packed_spans(spans: [Span], s: Int, t: Int) {
   claim 0 <= spans[t].at and spans[t].start < spans[t].end
   claim s == t or spans[s].stored_end() <= spans[t].at
 
-  unfold is_packed(spans)
   if t > 0 { packed_spans(spans, min(s, t - 1), t - 1) }
 }
 
@@ -18,8 +17,6 @@ pub proof fn row_bounds(band: Band, rows: Int, lane: Int) {
   claim 0 <= band.row_starts[lane] <= band.row_starts[lane + 1] <= band.spans.size
   claim band.row_at(lane) == band.span_offset(band.row_starts[lane])
   claim band.row_at(lane + 1) == band.span_offset(band.row_starts[lane + 1])
-
-  unfold band.is_built(rows)
 }
 
 pub proof fn span_bounds(band: Band, rows: Int, s: Int) {
@@ -27,11 +24,6 @@ pub proof fn span_bounds(band: Band, rows: Int, s: Int) {
   claim 0 <= band.spans[s].at < band.spans[s].stored_end() <= band.stored_size()
   claim band.spans[s].stored_end() == band.span_offset(s + 1)
   claim is_run(band.marks, band.spans[s].at, band.spans[s].stored_end())
-
-  unfold band.is_built(rows)
-  packed_spans(band.spans, s, s)
-  packed_spans(band.spans, s, band.spans.size - 1)
-  unfold is_packed(band.spans)
 }
 
 pub proof fn spans_in_order(band: Band, rows: Int, lane: Int, s: Int, t: Int) {
@@ -40,9 +32,6 @@ pub proof fn spans_in_order(band: Band, rows: Int, lane: Int, s: Int, t: Int) {
   claim if s < t { band.spans[s].end + side <= band.spans[t].start }
   claim if t < s { band.spans[t].end + side <= band.spans[s].start }
 
-  span_bounds(band, rows, s)
-  span_bounds(band, rows, t)
-  unfold band.is_built(rows)
   unfold are_apart(band.spans, band.row_starts[lane], band.row_starts[lane + 1])
 }
 
@@ -53,13 +42,6 @@ pub proof fn in_span(band: Band, rows: Int, lane: Int, s: Int, column: Int) {
   claim band.slot(lane, column) == band.spans[s].at + (column - band.spans[s].start)
   claim band.has(lane, column) == has_mark(band.marks, band.slot(lane, column))
   claim 0 <= band.slot(lane, column) < band.stored_size()
-
-  prove band.span_at(lane, column) >= 0
-
-  spans_in_order(band, rows, lane, s, band.span_at(lane, column))
-  span_bounds(band, rows, s)
-  unfold band.slot(lane, column)
-  unfold band.has(lane, column)
 }
 
 // All that there is to know of one cell, stored or not.
@@ -72,10 +54,6 @@ pub proof fn locate(band: Band, rows: Int, lane: Int, column: Int) {
     band.slot(lane, column) == span.at + (column - span.start)
       and 0 <= band.slot(lane, column) < band.stored_size()
   }
-
-  unfold band.slot(lane, column)
-  unfold band.has(lane, column)
-  if band.span_at(lane, column) >= 0 { span_bounds(band, rows, band.span_at(lane, column)) }
 }
 
 // All that there is to know of one span.
@@ -86,11 +64,8 @@ pub proof fn span_cells(band: Band, lane: Int, s: Int) {
 
   claim band.stores(lane, span) and is_run(band.marks, span.at, span.stored_end())
   claim span.stored_end() == band.span_offset(s + 1)
-  claim every column in span.start..span.end { band.span_at(lane, column) == s } by {
-    in_span(band, side, lane, s, column)
-  }
+  claim every column in span.start..span.end { band.span_at(lane, column) == s }
 
-  span_bounds(band, side, s)
   prove every column in span.start..span.end {
     band.slot(lane, column) == span.at + (column - span.start)
       and band.has(lane, column) == has_mark(band.marks, span.at + (column - span.start))
@@ -98,12 +73,7 @@ pub proof fn span_cells(band: Band, lane: Int, s: Int) {
     in_span(band, side, lane, s, column)
   }
 
-  prove every column in span.end..span.end + side { band.slot(lane, column) == -1 } by {
-    locate(band, side, lane, column)
-    if band.span_at(lane, column) >= 0 {
-      spans_in_order(band, side, lane, s, band.span_at(lane, column))
-    }
-  }
+  prove every column in span.end..span.end + side { band.slot(lane, column) == -1 }
 }
 
 // Between a column and the first span that ends after it, nothing is stored.
@@ -114,54 +84,7 @@ proof fn first_span(band: Band, lane: Int, column: Int, s: Int) {
   spec end = if band.is_in_row(s, lane) { band.spans[s].start } else { Int.max_value() }
 
   claim if band.is_in_row(s, lane) { band.stores(lane, band.spans[s]) }
-  claim every c in column..end { band.slot(lane, c) == -1 } by {
-    locate(band, side, lane, c)
-    t = band.span_at(lane, c)
-    if 0 <= t < s { spans_in_order(band, side, lane, t, s - 1) }
-    if t >= s { spans_in_order(band, side, lane, t, s) }
-  }
-
-  row_bounds(band, side, lane)
-  if band.is_in_row(s, lane) { span_cells(band, lane, s) }
-}
-
-pub proof fn empty_band(band: Band) {
-  require band.spans.is_empty(),
-    band.marks.is_empty(),
-    every y in 0..=side { band.row_starts[y] == 0 }
-  claim band.is_built(0) and band.is_built(side) and mark_count(band.marks) == 0
-  claim band.row_at(0) == 0
-  claim every lane in 0..side {
-    every column: Int { not band.has(lane, column) }
-  }
-
-  prove is_packed(band.spans) and are_apart(band.spans, 0, 0)
-}
-
-// A band that has grown stores the cells of its old spans as it did.
-proof fn kept_cell(before: Band, rows: Int, after: Band, new_rows: Int, lane: Int, column: Int) {
-  require before.is_built(rows), after.is_built(new_rows), 0 <= lane < rows <= new_rows <= side
-  require before.spans.size <= after.spans.size, after.spans[..before.spans.size] == before.spans
-  require every i in 0..before.stored_size() {
-    has_mark(after.marks, i) == has_mark(before.marks, i)
-  }
-
-  require after.row_starts[lane] == before.row_starts[lane]
-  require after.row_starts[lane + 1] >= before.row_starts[lane + 1]
-  require after.span_at(lane, column) < before.row_starts[lane + 1]
-  claim after.slot(lane, column) == before.slot(lane, column)
-  claim after.has(lane, column) == before.has(lane, column)
-
-  row_bounds(before, rows, lane)
-  locate(before, rows, lane, column)
-  locate(after, new_rows, lane, column)
-  if before.span_at(lane, column) >= 0 {
-    in_span(after, new_rows, lane, before.span_at(lane, column), column)
-  }
-
-  if after.span_at(lane, column) >= 0 {
-    in_span(before, rows, lane, after.span_at(lane, column), column)
-  }
+  claim every c in column..end { band.slot(lane, c) == -1 }
 }
 
 proof fn kept_rows(before: Band, rows: Int, after: Band, new_rows: Int, kept: Int) {
@@ -175,21 +98,7 @@ proof fn kept_rows(before: Band, rows: Int, after: Band, new_rows: Int, kept: In
   require after.span_offset(before.spans.size) == before.stored_size()
   claim after.keeps_rows(before, kept)
 
-  prove every y in 0..=kept { after.row_at(y) == before.row_at(y) } by {
-    prove 0 <= before.row_starts[y] <= before.spans.size by { unfold before.is_built(rows) }
-    unfold after.row_at(y)
-    unfold before.row_at(y)
-  }
-
-  prove every y in 0..kept {
-    every column: Int {
-      after.slot(y, column) == before.slot(y, column)
-        and after.has(y, column) == before.has(y, column)
-    }
-  } by {
-    row_bounds(before, rows, y)
-    kept_cell(before, rows, after, new_rows, y, column)
-  }
+  prove every y in 0..=kept { after.row_at(y) == before.row_at(y) }
 }
 
 proof fn started_row(before: Band, after: Band, lane: Int) {
@@ -205,22 +114,7 @@ proof fn started_row(before: Band, after: Band, lane: Int) {
     after.slot(lane, column) == -1 and not after.has(lane, column)
   }
 
-  unfold before.is_built(lane)
   prove are_apart(after.spans, after.spans.size, after.spans.size)
-  prove after.is_built(lane + 1)
-  kept_rows(before, lane, after, lane + 1, lane)
-}
-
-proof fn counted_band(before: Band, after: Band) {
-  require before.is_built(side)
-  require after.spans == before.spans,
-    after.marks == before.marks,
-    after.row_starts == before.row_starts
-  claim after.is_built(side) and after.keeps_rows(before, side)
-
-  prove after.is_built(side) by { unfold before.is_built(side) }
-
-  kept_rows(before, side, after, side, side)
 }
 
 // Whether a band is an earlier one with one more span, at the end of the row that's being built.
@@ -244,29 +138,17 @@ proof fn still_built(before: Band, after: Band, lane: Int) {
   claim after.is_built(lane + 1)
 
   last = before.spans.size
-  prove is_packed(after.spans) by {
-    unfold before.is_built(lane + 1)
-    unfold is_packed(before.spans)
-  }
 
   prove every s in 0..last {
     is_run(after.marks, after.spans[s].at, after.spans[s].stored_end())
   } by {
-    span_bounds(before, lane + 1, s)
     span = before.spans[s]
     marks.copied_run(before.marks, span.at, after.marks, span.at, span.end - span.start)
   }
 
   prove every y in 0..=lane {
     are_apart(after.spans, after.row_starts[y], after.row_starts[y + 1])
-  } by {
-    row_bounds(before, lane + 1, y)
-    unfold before.is_built(lane + 1)
-    unfold are_apart(before.spans, before.row_starts[y], before.row_starts[y + 1])
-    if last > 0 { span_bounds(before, lane + 1, last - 1) }
   }
-
-  unfold before.is_built(lane + 1)
 }
 
 proof fn added_span(before: Band, after: Band, lane: Int) {
@@ -284,14 +166,10 @@ proof fn added_span(before: Band, after: Band, lane: Int) {
   } by {
     if after.spans[before.spans.size].holds(column) {
       in_span(after, lane + 1, lane, before.spans.size, column)
-    } else {
-      kept_cell(before, lane + 1, after, lane + 1, lane, column)
     }
   }
 
   still_built(before, after, lane)
-  row_bounds(before, lane + 1, lane)
-  prove before.row_starts[lane + 1] == before.spans.size by { unfold before.is_built(lane + 1) }
   kept_rows(before, lane + 1, after, lane + 1, lane)
 }
 
@@ -299,8 +177,6 @@ pub proof fn rows_in_order(band: Band, x: Int, y: Int) {
   require band.is_valid(), 0 <= x <= y <= side
   claim 0 <= band.row_starts[x] <= band.row_starts[y] <= band.spans.size
   claim band.row_starts[0] == 0 and band.row_starts[side] == band.spans.size
-
-  unfold band.is_built(side)
 }
 
 proof fn shifted_row(before: Band, after: Band, lane: Int, step: Int) {
@@ -318,31 +194,10 @@ proof fn shifted_row(before: Band, after: Band, lane: Int, step: Int) {
     }
   } by {
     from = if y == lane { column - step } else { column }
-    rows_in_order(before, min(y, lane) + 1, max(max(y, lane), min(y, lane) + 1))
-    locate(before, side, y, from)
-    locate(after, side, y, column)
-    if before.span_at(y, from) >= 0 { in_span(after, side, y, before.span_at(y, from), column) }
     if after.span_at(y, column) >= 0 { in_span(before, side, y, after.span_at(y, column), from) }
   }
 
   prove after.stored_size() == before.stored_size()
-  prove after.is_built(side) by {
-    unfold before.is_built(side)
-    prove is_packed(after.spans) by { unfold is_packed(before.spans) }
-    prove every y in 0..side {
-      are_apart(after.spans, after.row_starts[y], after.row_starts[y + 1])
-    } by {
-      row_bounds(before, side, y)
-      rows_in_order(before, min(y, lane) + 1, max(max(y, lane), min(y, lane) + 1))
-      unfold are_apart(before.spans, before.row_starts[y], before.row_starts[y + 1])
-    }
-
-    prove every s in 0..after.spans.size {
-      is_run(after.marks, after.spans[s].at, after.spans[s].stored_end())
-    } by {
-      span_bounds(before, side, s)
-    }
-  }
 }
 
 // No two cells are stored in one place.
@@ -352,19 +207,10 @@ pub proof fn slot_is_unique(band: Band, lane: Int, column: Int) {
   claim band.lane_at(band.slot(lane, column)) == lane
   claim band.column_at(band.slot(lane, column)) == column
 
-  locate(band, side, lane, column)
   (index, s) = (band.slot(lane, column), band.span_at(lane, column))
   prove band.span_of(index) == s by {
-    prove band.span_of(index) >= 0
-    prove is_packed(band.spans) by { unfold band.is_built(side) }
     packed_spans(band.spans, min(s, band.span_of(index)), max(s, band.span_of(index)))
   }
-
-  rows_in_order(band, 0, 0)
-  y = band.lane_of_span(s, side)
-  rows_in_order(band, min(y, lane) + 1, max(max(y, lane), min(y, lane) + 1))
-  unfold band.lane_at(index)
-  unfold band.column_at(index)
 }
 
 // Each place is used.
@@ -373,23 +219,6 @@ pub proof fn index_is_a_slot(band: Band, index: Int) {
   claim 0 <= band.lane_at(index) < side
   claim band.slot(band.lane_at(index), band.column_at(index)) == index
   claim band.has(band.lane_at(index), band.column_at(index)) == has_mark(band.marks, index)
-
-  index_is_in_a_span(band, index, band.spans.size - 1)
-  rows_in_order(band, 0, 0)
-  unfold band.lane_at(index)
-  unfold band.column_at(index)
-  in_span(band, side, band.lane_at(index), band.span_of(index), band.column_at(index))
-}
-
-proof fn index_is_in_a_span(band: Band, index: Int, s: Int) {
-  require band.is_valid(), 0 <= s < band.spans.size, 0 <= index < band.spans[s].stored_end()
-  decreases s
-  claim band.span_of(index) >= 0
-
-  prove is_packed(band.spans) by { unfold band.is_built(side) }
-
-  unfold is_packed(band.spans)
-  if index < band.spans[s].at { index_is_in_a_span(band, index, s - 1) }
 }
 
 pub proof fn offsets_in_order(band: Band, rows: Int, s: Int, t: Int) {
@@ -397,14 +226,7 @@ pub proof fn offsets_in_order(band: Band, rows: Int, s: Int, t: Int) {
   decreases t
   claim 0 == band.span_offset(0) <= band.span_offset(s) <= band.span_offset(t) <= band.stored_size()
 
-  prove is_packed(band.spans) by { unfold band.is_built(rows) }
-
-  unfold is_packed(band.spans)
-  if t < band.spans.size { span_bounds(band, rows, t) }
-  if t > 0 {
-    span_bounds(band, rows, t - 1)
-    offsets_in_order(band, rows, min(s, t - 1), t - 1)
-  }
+  if t > 0 { offsets_in_order(band, rows, min(s, t - 1), t - 1) }
 }
 
 // A row's values are stored together, after those of the rows before it.
@@ -429,19 +251,12 @@ pub proof fn row_values(band: Band, lane: Int) {
       band.row_at(lane) <= band.slot(lane, column) < band.row_at(lane + 1)
     }
   } by {
-    locate(band, side, lane, column)
     s = band.span_at(lane, column)
-    span_bounds(band, side, s)
     offsets_in_order(band, side, first, s)
     offsets_in_order(band, side, s + 1, end)
   }
 
-  row_bounds(band, side, 0)
-  row_bounds(band, side, lane)
-  row_bounds(band, side, side - 1)
-  rows_in_order(band, 0, 0)
   offsets_in_order(band, side, first, end)
-  if first < end { span_bounds(band, side, end - 1) }
 }
 
 // A row's first and last stored cells are present.
@@ -455,22 +270,14 @@ pub proof fn row_ends(band: Band, lane: Int) {
   claim band.has(lane, band.spans[first].start) and band.has(lane, band.spans[last].end - 1)
   claim every column: Int {
     if band.slot(lane, column) >= 0 { band.spans[first].start <= column < band.spans[last].end }
-  } by {
-    locate(band, side, lane, column)
-    spans_in_order(band, side, lane, first, band.span_at(lane, column))
-    spans_in_order(band, side, lane, last, band.span_at(lane, column))
   }
 
-  row_bounds(band, side, lane)
-  span_cells(band, lane, first)
   span_cells(band, lane, last)
 }
 
 pub proof fn last_row(band: Band, lane: Int) {
   require band.is_built(lane + 1), lane >= 0
   claim band.row_at(lane + 1) == band.stored_size()
-
-  unfold band.is_built(lane + 1)
 }
 
 // Which cells a span's values belong to.
@@ -484,7 +291,6 @@ pub proof fn span_indexes(band: Band, lane: Int, s: Int) {
   claim every i in span.at..span.stored_end() {
     band.lane_at(i) == lane and band.column_at(i) == span.start + (i - span.at)
   } by {
-    in_span(band, side, lane, s, span.start + (i - span.at))
     slot_is_unique(band, lane, span.start + (i - span.at))
   }
 
@@ -547,8 +353,6 @@ pub proof fn window_indexes(band: Band, lane: Int, left: Int, window: Window) {
     }
   } by {
     index_is_a_slot(band, i)
-    x = band.column_at(i) - left
-    prove has_lane(window.stored, x) == (band.slot(lane, left + x) >= 0)
   }
 }
 
@@ -566,16 +370,6 @@ pub proof fn stored_between(band: Band, lane: Int, left: Int, right: Int) {
   if not band.is_empty_row(lane) { row_ends(band, lane) }
 }
 
-// How many words of marks a band has, and that they mark nothing beyond its values.
-pub proof fn stored_marks(band: Band) {
-  require band.is_valid()
-  claim band.marks.size
-    == if band.spans.is_empty() { 0 } else { (band.stored_size() - 1) / side + 2 }
-  claim every i in band.stored_size()..band.marks.size * side { not has_mark(band.marks, i) }
-
-  unfold band.is_built(side)
-}
-
 // Values are stored in reading order.
 pub proof fn indexes_in_order(band: Band, i: Int, j: Int) {
   require band.is_valid(), 0 <= i < j < band.stored_size()
@@ -586,10 +380,6 @@ pub proof fn indexes_in_order(band: Band, i: Int, j: Int) {
   index_is_a_slot(band, i)
   index_is_a_slot(band, j)
   locate(band, side, x, band.column_at(i))
-  locate(band, side, y, band.column_at(j))
   (s, t) = (band.span_at(x, band.column_at(i)), band.span_at(y, band.column_at(j)))
-  prove is_packed(band.spans) by { unfold band.is_built(side) }
   packed_spans(band.spans, min(s, t), max(s, t))
-  if x == y { spans_in_order(band, side, x, s, t) }
-  if y < x { rows_in_order(band, y + 1, x) }
 }

@@ -7,15 +7,8 @@ pub proof fn copied_run(from: [Word], start: Int, to: [Word], at: Int, count: In
   require every i in at..at + count { has_mark(to, i) == has_mark(from, start + i - at) }
   claim is_run(to, at, at + count)
 
-  unfold is_run(from, start, start + count)
   prove every i in at..at + count - side { not is_gap(to, i) } by {
     prove not is_gap(from, start + i - at)
-    if is_gap(to, i) {
-      unfold is_gap(to, i)
-      prove every j in start + i - at..start + i - at + side { not has_mark(from, j) } by {
-        prove not has_mark(to, j - start + at)
-      }
-    }
   }
 }
 
@@ -28,16 +21,9 @@ pub proof fn reversed_run(from: [Word], start: Int, to: [Word], at: Int, count: 
 
   claim is_run(to, at, at + count)
 
-  unfold is_run(from, start, start + count)
   prove every i in at..at + count - side { not is_gap(to, i) } by {
     first = start + count - side - (i - at)
     prove not is_gap(from, first)
-    if is_gap(to, i) {
-      unfold is_gap(to, i)
-      prove every j in first..first + side { not has_mark(from, j) } by {
-        prove not has_mark(to, at + start + count - 1 - j)
-      }
-    }
   }
 }
 
@@ -63,11 +49,6 @@ pub proof fn word_ends(words: [Word], i: Int) {
   claim i * side <= first and end <= (i + 1) * side
 
   lane_ends(words[i])
-  prove every bit in i * side..(i + 1) * side {
-    has_mark(words, bit) == has_lane(words[i], bit - i * side)
-  }
-
-  if words[i] != 0 { prove has_mark(words, first) and has_mark(words, end - 1) }
 }
 
 pub proof fn lane_ends(word: Word) {
@@ -79,18 +60,6 @@ pub proof fn lane_ends(word: Word) {
     word.trailing_zeros() == side
   } else {
     has_lane(word, word.trailing_zeros()) and has_lane(word, side - 1 - word.leading_zeros())
-  }
-}
-
-// Two runs with less than a gap between them make one.
-pub proof fn joined_runs(marks: [Word], start: Int, end: Int, next: Int, next_end: Int) {
-  require is_run(marks, start, end), is_run(marks, next, next_end), end <= next < end + side
-  claim is_run(marks, start, next_end)
-
-  unfold is_run(marks, start, end)
-  unfold is_run(marks, next, next_end)
-  prove every i in start..next_end - side { not is_gap(marks, i) } by {
-    if end - side <= i < next { unfold is_gap(marks, i) }
   }
 }
 
@@ -122,30 +91,12 @@ proof fn next_lane(word: Word) {
   }
 }
 
-pub proof fn common_lanes(a: Word, b: Word) {
-  claim every x in 0..side { has_lane(a & b, x) == (has_lane(a, x) and has_lane(b, x)) }
-}
-
 pub proof fn same_marks(a: [Word], b: [Word]) {
   require a.size == b.size, every i in 0..a.size * side { has_mark(a, i) == has_mark(b, i) }
   claim a == b
 
   prove every i in 0..a.size { a[i] == b[i] } by {
-    prove every x in 0..side { has_lane(a[i], x) == has_lane(b[i], x) } by {
-      unfold has_mark(a, i * side + x)
-      unfold has_mark(b, i * side + x)
-    }
-
-    same_lanes(a[i], b[i])
-  }
-}
-
-proof fn same_lanes(a: Word, b: Word) {
-  require every x in 0..side { has_lane(a, x) == has_lane(b, x) }
-  claim a == b
-
-  if a != b {
-    prove has_lane(a, (a ^ b).trailing_zeros()) != has_lane(b, (a ^ b).trailing_zeros()) by bits
+    prove every x in 0..side { has_lane(a[i], x) == has_lane(b[i], x) }
   }
 }
 
@@ -153,18 +104,10 @@ pub proof fn other_lanes(word: Word) {
   claim every x in 0..side { has_lane(~word, x) != has_lane(word, x) }
 }
 
-pub proof fn added_lane(word: Word, is_set: Bool, lane: Lane) {
-  claim every x in 0..side {
-    has_lane(word | (Word(is_set) <<% lane), x) == (has_lane(word, x) or (is_set and x == lane))
-  }
-}
-
 pub proof fn more_marked(marks: [Word], bit: Int) {
   require bit >= 0
   claim marked(marks, bit + 1)
     == if has_mark(marks, bit) { marked(marks, bit) + [bit] } else { marked(marks, bit) }
-
-  unfold marked(marks, bit + 1)
 }
 
 pub proof fn none_marked(marks: [Word], start: Int, end: Int) {
@@ -172,10 +115,7 @@ pub proof fn none_marked(marks: [Word], start: Int, end: Int) {
   decreases end
   claim marked(marks, end) == marked(marks, start)
 
-  if start < end {
-    more_marked(marks, end - 1)
-    none_marked(marks, start, end - 1)
-  }
+  if start < end { none_marked(marks, start, end - 1) }
 }
 
 // Where a bit that's set is listed.
@@ -184,7 +124,6 @@ pub proof fn marked_at(marks: [Word], bit: Int, end: Int) {
   decreases end
   claim marked(marks, end).get(marked(marks, bit).size) == bit
 
-  more_marked(marks, end - 1)
   if bit < end - 1 { marked_at(marks, bit, end - 1) }
 }
 
@@ -194,12 +133,9 @@ pub proof fn all_marked(marks: [Word], count: Int) {
   decreases count
   claim marked(marks, count * side).size == mark_count(marks[..count])
 
-  unfold mark_count(marks[..count])
   if count > 0 {
     all_marked(marks, count - 1)
-    unfold mark_count(marks[..count - 1])
     marked_in_word(marks, count - 1, 0)
-    prove marks[..count] == marks[..count - 1] + [marks[count - 1]]
   }
 }
 
@@ -209,25 +145,5 @@ proof fn marked_in_word(marks: [Word], i: Int, lane: Int) {
   claim marked(marks, (i + 1) * side).size
     == marked(marks, i * side + lane).size + (marks[i] >> lane).count_ones()
 
-  more_marked(marks, i * side + lane)
-  unfold has_mark(marks, i * side + lane)
-  lowest_one(marks[i], lane)
   if lane + 1 < side { marked_in_word(marks, i, lane + 1) }
-}
-
-proof fn lowest_one(word: Word, lane: Lane) {
-  claim (word >> lane).count_ones()
-    == Int(has_lane(word, lane))
-      + if lane + 1 < side { (word >> (lane + 1)).count_ones() } else { 0 }
-
-  halved(word >> lane)
-  if lane + 1 < side {
-    prove (word >> lane) >> 1 == word >> (lane + 1) by bits
-  } else {
-    prove (word >> lane) >> 1 == 0
-  }
-}
-
-proof fn halved(word: Word) {
-  claim word.count_ones() == (word >> 1).count_ones() + Int(word & 1)
 }

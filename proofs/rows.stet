@@ -26,10 +26,6 @@ pub proof fn cell_of<T: Plain + Addable>(rows: Rows<T>, column: Int, row: Int) {
     slot < rows.values[index].size
       and identical(rows.at(column, row) else 0, rows.values[index][slot])
   }
-
-  in_band(rows.shape, column, row)
-  absent_is_zero(rows.shape, rows.values, column, row)
-  unfold rows.at(column, row)
 }
 
 // Rows have the wanted cells if their shape does, and each band was filled from those.
@@ -54,12 +50,5 @@ pub proof fn filled_rows<T: Plain + Addable>(rows: Rows<T>, wanted: fn(Int, Int)
     every column: Int {
       identical(rows.shape.value(rows.values, column, row), wanted(column, row) else 0)
     }
-  } by {
-    in_band(rows.shape, column, row)
-    unfold rows.shape.value(rows.values, column, row)
-    index = rows.shape.band_at(row)
-    prove (rows.shape.top.floor_div(side) + index) * side + row.floor_mod(side) == row
   }
-
-  prove rows.shape.has_zeros_in_holes(rows.values)
 }

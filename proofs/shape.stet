@@ -18,29 +18,6 @@ pub proof fn in_band(shape: Shape, column: Int, row: Int) {
   } else {
     shape.slot(column, row) == -1
   }
-
-  beyond_rows(shape, row)
-  unfold shape.has(column, row)
-  unfold shape.slot(column, row)
-  if 0 <= shape.band_at(row) < shape.bands.size {
-    locate(shape.bands[shape.band_at(row)], side, row.floor_mod(side), column)
-    row_values(shape.bands[shape.band_at(row)], 0)
-  }
-}
-
-pub proof fn beyond_rows(shape: Shape, row: Int) {
-  require shape.is_valid()
-  claim shape.top <= row < shape.bottom or shape.is_empty_row(row)
-
-  unfold shape.is_trimmed()
-  if 0 <= shape.band_at(row) < shape.bands.size {
-    (rows, lane) = (shape.bands[shape.band_at(row)], row.floor_mod(side))
-    rows_in_order(rows, lane, lane + 1)
-    if row < shape.top { rows_in_order(rows, lane + 1, shape.top.floor_mod(side)) }
-    if row >= shape.bottom {
-      rows_in_order(rows, (shape.bottom - 1).floor_mod(side) + 1, lane)
-    }
-  }
 }
 
 pub proof fn has_rows(shape: Shape) {
@@ -49,15 +26,6 @@ pub proof fn has_rows(shape: Shape) {
     every column: Int {
       if shape.slot(column, row) >= 0 { shape.top <= row < shape.bottom }
     }
-  } by {
-    in_band(shape, column, row)
-  }
-}
-
-pub proof fn empty_shape(shape: Shape) {
-  require shape.top == 0, shape.bottom == 0, shape.cell_count == 0, shape.bands.is_empty()
-  claim shape.is_valid() and every row: Int {
-    every column: Int { not shape.has(column, row) }
   }
 }
 
@@ -82,8 +50,6 @@ pub proof fn absent_is_zero<T: Plain + Addable>(
   }
 
   in_band(shape, column, row)
-  unfold shape.has_zeros_in_holes(values)
-  unfold shape.value(values, column, row)
 }
 
 // A shape's first and last rows have cells, and no row beyond them does.
@@ -103,9 +69,6 @@ pub proof fn end_rows(shape: Shape) {
       and any column: Int { shape.has(column, shape.bottom - 1) }
   }
 
-  has_rows(shape)
-  unfold shape.is_trimmed()
-  unfold shape.is_counted()
   if shape.top < shape.bottom {
     has_a_cell(shape, shape.top)
     has_a_cell(shape, shape.bottom - 1)
@@ -118,5 +81,4 @@ proof fn has_a_cell(shape: Shape, row: Int) {
 
   (rows, lane) = (shape.bands[shape.band_at(row)], row.floor_mod(side))
   row_ends(rows, lane)
-  in_band(shape, rows.spans[rows.row_starts[lane]].start, row)
 }

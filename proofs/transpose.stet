@@ -16,10 +16,6 @@ proof fn tile_cell(plan: Transpose, from: Shape, index: Int, number: Int, y: Int
   claim from.bands[index].has(lane, column)
     == has_mark(from.bands[index].marks, from.bands[index].slot(lane, column))
   claim plan.row_of(to_x) == from.row_in(index, lane) and plan.column_of(to_x, to_y) == column
-
-  in_band(from, column, from.row_in(index, lane))
-  locate(from.bands[index], side, lane, column)
-  unfold plan.has(from, to_x, to_y)
 }
 
 // A cell that both bands store has the value that the goal wants, even if it's a hole.
@@ -50,11 +46,8 @@ proof fn tile_value<T: Plain + Addable>(
   claim if source >= 0 and target >= 0 { belongs(values[index], source, goal, target) }
 
   if source >= 0 and target >= 0 {
-    tile_cell(plan, from, index, number, y, x)
     slot_is_unique(band, flipped(x, plan.flips_after), plan.tile_column(from, index, y))
-    in_band(from, column, from.row_in(index, lane))
     absent_is_zero(from, values, column, from.row_in(index, lane))
-    unfold plan.at(from, values, plan.tile_column(from, index, y), plan.tile_row(number, x))
   }
 }
 
@@ -74,17 +67,7 @@ proof fn core_cell(
 
   claim band.slot(lane, column - slide.distance(top + lane)) == core.origins[y] + column >= 0
 
-  unfold core.is_in(band, flips, top, slide)
   prove is_core_row(band, lane, slide.distance(top + lane), core.origins[y], core.left, core.right)
-}
-
-proof fn reached(plan: Transpose, from: Shape, x: Int, y: Int) {
-  require plan.is_for(from)
-  claim if plan.has(from, x, y) { plan.reaches_cell(from, x, y) }
-
-  unfold plan.reaches_all(from)
-  cell = Cell { x, y }
-  prove if plan.has(from, cell.x, cell.y) { plan.reaches_cell(from, cell.x, cell.y) }
 }
 
 proof fn core_of(plan: Transpose, from: Shape, index: Int) {
@@ -96,8 +79,6 @@ proof fn core_of(plan: Transpose, from: Shape, index: Int) {
     from.row_in(index, 0),
     plan.slide,
   )
-
-  unfold plan.has_cores(from)
 }
 
 proof fn full_block(a: Word, left: Int, b: Word, top: Int) {
@@ -139,17 +120,6 @@ proof fn whole_tile_belongs<T: Plain + Addable>(
       belongs(values[index], source.origins[y] + column + x, goal, target.origins[x] + left + y)
     }
   } by {
-    core_cell(
-      source,
-      from.bands[index],
-      plan.flips_before,
-      from.row_in(index, 0),
-      plan.slide,
-      y,
-      column + x,
-    )
-    core_cell(target, band, plan.flips_after, 0, no_slide, x, left + y)
-    unfold no_slide.distance(flipped(x, plan.flips_after))
     tile_value(plan, from, values, index, number, band, goal, y, x)
   }
 }
@@ -178,8 +148,6 @@ proof fn whole_tile_done<T: Plain>(
     index_is_a_slot(band, i)
     (x, y) = (flipped(band.lane_at(i), plan.flips_after), band.column_at(i) - left)
     core_cell(target, band, plan.flips_after, 0, no_slide, x, left + y)
-    unfold no_slide.distance(band.lane_at(i))
-    prove are_done(values, goal, target.origins[x] + left, side)
   }
 }
 
@@ -215,12 +183,8 @@ proof fn ragged_tile_belongs<T: Plain + Addable>(
       }
     }
   } by {
-    (lane, left) = (flipped(x, plan.flips_after), plan.tile_column(from, index, 0))
-    prove plan.is_source(from, index, number, y, sources[y])
-    prove targets[x].shows(band, lane, left) and plan.tile_column(from, index, y) == left + y
     tile_cell(plan, from, index, number, y, x)
     tile_value(plan, from, values, index, number, band, goal, y, x)
-    prove has_lane(sources[y].stored, x) and band.slot(lane, left + y) >= 0
   }
 }
 
@@ -259,9 +223,5 @@ proof fn ragged_tile_done<T: Plain>(
     prove plan.is_source(from, index, number, y, sources[y])
     prove targets[x].shows(band, band.lane_at(i), left)
       and plan.tile_column(from, index, y) == left + y
-    tile_cell(plan, from, index, number, y, x)
-    prove has_lane(sources[y].present, x)
-      and has_lane(targets[x].stored, y)
-      and targets[x].at + y == i
   }
 }
