@@ -37,9 +37,13 @@ A source is a rectangle of any one number type, listed row by row from the north
 |-|-|-|
 | `:odd_rows`, `:even_rows` | pointy | Those rows, counting from 0, sit half a cell to the east |
 | `:odd_columns`, `:even_columns` | flat | Those columns sit half a cell to the south |
-| `:slanted_rows`, `:slanted_columns` | pointy, flat | Each sits half a cell further than the last. The column is `q` and the row is `r` |
+| `:slanted_rows`, `:slanted_columns` | pointy, flat | Each row sits half a cell further east than the last, or each column further south. The column is `q` and the row is `r` |
 
-A cell is a `Hex { q, r }` in slanted (axial) coordinates. `layout.hex_at(column, row)` finds it from a source's column and row, and `layout.slot_of(cell)` goes back. If a source lists its southern row first, read it as it is, and then mirror the map and its stations `:north_south`.
+A cell is a `Hex { q, r }` in slanted (axial) coordinates. `layout.hex_at(column, row)` finds it from a source's column and row, and `layout.slot_of(cell)` goes back.
+
+If a source lists its southern row first:
+- With staggered rows, read it as it is, and then mirror the map and its stations `:north_south`.
+- With staggered columns, reverse the order of its rows before you read it, and count its stations' rows from the north. A mirror would stagger the columns the other way, and so pair the wrong neighbors.
 
 ## Calls
 | Call | What it does |

@@ -6,7 +6,13 @@ type Side = Int where 1 <= it <= 40
 
 // Keep this the same as the advice.
 fn read_from_the_south(source: Layout, width: Int, height: Int, values: [Int]) -> HexMap<Int> {
-  HexMap.from_values(source, width, height, copy values).mirrored(:north_south)
+  match source.orientation {
+    :pointy_top => HexMap.from_values(source, width, height, copy values).mirrored(:north_south)
+    :flat_top => {
+      rows = values.chunks(width).map(row => row.list())
+      HexMap.from_values(source, width, height, rows.reversed().flatten())
+    }
+  }
 }
 
 fn neighbors_of(map: HexMap<Int>, value: Int) -> List<Int> {
