@@ -101,8 +101,9 @@ Each of these holds for every input on which the call returns. The code is gener
 - Given downtown's bearing from `Bearing.between`, no turn brings it closer to the requested bearing than the one that `neighborhoods` or `turn_toward` takes, and a tie always ends on the clockwise side. That includes the stations that take the shortcut.
 - Turning two cells once adds exactly 60 degrees to the bearing between them.
 
-**Single cells** (proved.stet). With the claims above, these are why a map's neighbors stay neighbors.
+**Single cells** (hex.stet and proved.stet). With the claims above, these are why a map's neighbors stay neighbors.
 - Turning or mirroring two cells keeps their distance. Six turns or two mirrors restore a cell, and if a shear by a 32-bit number of steps stays in range, the opposite shear undoes it.
+- A shear slides a cell by just `steps` times its row or column, and gives `none` only if that's out of range.
 - Each layout pairs cells and slots one to one, and two cells are neighbors exactly when their slots touch as that layout is drawn.
 
 ## What's only tested

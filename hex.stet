@@ -64,6 +64,12 @@ pub fn Hex.mirrored(self, mirror: Mirror, orientation: Orientation) -> Hex {
 // Adds steps * r to q for pointy tops, and steps * q to r for flat ones. Returns none if the cell
 // would end up more than 2^60 steps from (0, 0).
 pub fn Hex.sheared(self, steps: Int, orientation: Orientation) -> Hex? {
+  spec q = if orientation == :pointy_top { @q + steps * @r } else { @q }
+  spec r = if orientation == :flat_top { @r + steps * @q } else { @r }
+
+  claim (result is none) == not is_cell(q, r)
+  claim if result is some(moved) { moved.q == q and moved.r == r }
+
   match orientation {
     :pointy_top => Hex.at(try @q.checked_add(try steps.checked_mul(@r)), @r)
     :flat_top => Hex.at(@q, try @r.checked_add(try steps.checked_mul(@q)))
