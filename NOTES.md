@@ -16,7 +16,7 @@
 7. Two maps with the same tops, cells and values are equal, however each was made.
 
 ## Other rules
-- A bearing is rounded to a billionth of a degree, so anything closer than that to a tie is a tie. A NaN or an infinity isn't a bearing.
+- Each bearing is rounded to the nearest billionth of a degree, and ties are judged after that. A NaN or an infinity isn't a bearing.
 - A source whose width and height don't match its number of cells is refused. One with no cells makes an empty map.
 - A map doesn't remember a source's empty margins. A grid is the smallest rectangle that holds the cells, except that a staggered one starts at an even row or column, which may be empty.
 - Reading always puts the source's first slot at (0, 0). So a grid that's read back is the same map, moved by its `left` and `top`.

@@ -18,6 +18,14 @@ test turn {
   -90.0, 750.0   => 2
 }
 
+test "ties are judged after each bearing is rounded to the nearest billionth of a degree" {
+  expect turn(0.0, 30.0 - 0.4e-9) == 1
+  expect turn(0.0, 30.0 - 0.6e-9) == 0
+
+  // These are nearer to a tie than either pair above, but they round apart.
+  expect turn(0.51e-9, 30.0 + 0.49e-9) == 0
+}
+
 test "any finite number of degrees is a bearing" (degrees: F64) {
   expect (Bearing.from_degrees(degrees) is not none) == degrees.is_finite()
 }
