@@ -35,15 +35,33 @@ test "bearings wrap around the circle" {
   expect bearing(each(360.0, -1e-12, 359.9999999999, -720.0)) == bearing(0.0)
 }
 
-test "the bearing between cells is the compass's" (q: i16, r: i16, orientation: Orientation) {
-  to = Hex { q, r }
-  found = Bearing.between(origin, to, orientation)
-  expect (found is none) == (to == origin)
+fn is_near(found: Bearing, degrees: F64) -> Bool {
+  error = (found.degrees() - degrees).floor_mod(360.0)
+  min(error, 360.0 - error) < 1e-9
+}
+
+test "a bearing keeps its degrees, however many circles are added" (part: u32, circles: i8) {
+  degrees = 360.0 * F64(part) / F64(u32.max_value())
+  expect is_near(bearing(degrees + 360.0 * F64(circles)), degrees)
+}
+
+fn check_compass(from: Hex, step: Hex, orientation: Orientation) {
+  found = Bearing.between(from, Hex { q: from.q + step.q, r: from.r + step.r }, orientation)
+  expect (found is none) == (step == origin)
   if found is some(toward) {
-    point = center(to, orientation)
-    error = (toward.degrees() - point.east.atan2(point.north).to_degrees()).abs()
-    expect min(error, (error - 360.0).abs()) < 1e-9
+    point = center(step, orientation)
+    expect is_near(toward, point.east.atan2(point.north).to_degrees())
   }
+}
+
+test "the bearing between cells is the compass's" (q: i16, r: i16, orientation: Orientation) {
+  check_compass(origin, Hex { q, r }, orientation)
+}
+
+type Far = Int where -(1 << 58) <= it <= 1 << 58
+
+test "so is that between far cells" (from: (Far, Far), step: (Far, Far), orientation: Orientation) {
+  check_compass(Hex { q: from.0, r: from.1 }, Hex { q: step.0, r: step.1 }, orientation)
 }
 
 test "a cell that's halfway between two axes is an exact tie, however far away it is" {
