@@ -3,8 +3,10 @@
 ## Open questions
 - **What is "the requested bearing"?** It's taken to be the compass bearing at which downtown should lie once a neighborhood has been turned. Someone who has a measured bearing for each station can choose the turns from those instead.
 - **How are ties settled?** The turn that leaves downtown 30 degrees clockwise of the requested bearing wins. Unlike "the smaller turn", that doesn't depend on which way up the source was stored.
-- **What about a station in downtown's own cell?** It has no bearing, so its neighborhood isn't turned.
+- **What about a station in downtown's own cell?** It has no bearing, so its neighborhood isn't turned. Its list is then the only one that depends on which way up the source was stored, and its turn of 0 looks like any other. It could be marked as having no turn instead.
 - **Must a shear keep neighbors together?** It can't: any shear parts the neighbors along one of the three axes. So that rule is kept for conversions, turns and mirrors, and a bare shear promises only to lose no value.
+- **Should a very large shear be refused?** Any shear that keeps its cells in range is allowed, but a later turn, change of tops or grid takes memory for every row or column that it spans, and may run out. The alternatives are a limit on a map's span, or storage that skips empty stretches.
+- **Is a NaN in a source a missing cell?** It's taken to be a value, and only `none` is absent. A map that holds one isn't `==` to itself, which is the one exception to rule 7. It could be read as absent, or refused.
 
 ## Rules that must always hold
 1. Cells that were neighbors are still neighbors after a conversion, a turn or a mirror.

@@ -48,7 +48,7 @@ If a source lists its southern row first:
 ## Calls
 | Call | What it does |
 |-|-|
-| `HexMap.from_values(layout, width, height, values)` | Reads a full rectangle. |
+| `HexMap.from_values(layout, width, height, values)` | Reads a full rectangle. Every value counts as present, even a NaN. |
 | `HexMap.from_cells(layout, width, height, cells)` | Reads optionals, where `none` is a cell that isn't on the map. |
 | `map.get(cell)`, `map.entries()` | One value or `none`, or all the cells with their values. |
 | `map.to_grid(layout)` | Writes a rectangle, with `cells()`, `get(column, row)`, `left`, `top`, `width` and `height`. |
@@ -64,10 +64,10 @@ A `Hex` has `turned`, `mirrored` and `sheared` too, so that stations can follow 
 ## Neighborhoods
 `list(i)` has the station's own cell, and then each ring around it, clockwise. `ring(i, distance)` is one ring, `turns[i]` is the turn that was taken, and `offsets()` says where each position is. A cell beyond the map is `none`.
 
-A bearing is clockwise from north, as in `Bearing.from_degrees(90.0)`. Each ring starts at `map.ring_start()`, which is 330 degrees for pointy tops and 0 for flat ones. Pass that as `facing`, and each ring's first cell is the one toward downtown, so lists from both kinds of map line up. In a tie, downtown ends 30 degrees clockwise of `facing`. A station in downtown's own cell isn't turned.
+A bearing is clockwise from north, as in `Bearing.from_degrees(90.0)`. Each ring starts at `map.ring_start()`, which is 330 degrees for pointy tops and 0 for flat ones. Pass that as `facing`, and each ring starts at the corner that's nearest to downtown's direction, so lists from both kinds of map line up. In a tie, downtown ends 30 degrees clockwise of `facing`. A station in downtown's own cell isn't turned.
 
 ## Speed
-A map stores spans of cells in each row, with a bit to mark each hole. A shear only edits the spans, and a turn takes one pass over the values. Row shifts, reversals and transposes use vector instructions, and large jobs use every core.
+A map stores spans of cells in each row, with a bit to mark each hole. A shear edits the spans and copies the values as they are, and a turn takes one pass over them. Row shifts, reversals and transposes use vector instructions, and large jobs use every core.
 
 bench/week.stet times 168 hours of a city on four Xeon cores. The city is a disc in 1000 by 1000 slots, with Int counts and 1% holes. The whole run peaks at 48 MB, of which 9 are the source.
 
@@ -83,6 +83,8 @@ bench/week.stet times 168 hours of a city on four Xeon cores. The city is a disc
 To measure yours, run `stet build bench/week.stet -o tmp/week && tmp/week 3`. bench/main.stet times each call on a square map whose side you give.
 
 A map's memory grows with its cells and with the rows and columns that it spans. A gap of up to 31 cells in a row is stored, so a sparse map can take up to 32 values' room for each cell. A `Grid` leaves out most of its empty margins, but `cells()` lists the whole rectangle, which is large for a long, thin map that lies on a diagonal.
+
+A large shear is cheap, but turning its result or writing it as a grid pays for the whole span. Four cells that are sheared 100 million steps apart take over a gigabyte that way, and a large enough shear runs the program out of memory.
 
 ## What's proved
 Each of these holds for every input on which the call returns. The code is generic, and it's proved for maps of `u8`, `i32`, `Int` and `F64`.
