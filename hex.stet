@@ -76,6 +76,14 @@ pub fn Hex.sheared(self, steps: Int, orientation: Orientation) -> Hex? {
   }
 }
 
+// Adds a step to q and r. Returns none if the cell would end up more than 2^60 steps from (0, 0).
+pub fn Hex.moved(self, q: Int, r: Int) -> Hex? {
+  claim (result is none) == not is_cell(@q + q, @r + r)
+  claim if result is some(moved) { moved.q == @q + q and moved.r == @r + r }
+
+  Hex.at(try @q.checked_add(q), try @r.checked_add(r))
+}
+
 // Converts a cell to its column and row in a map's storage, or back again. A map with flat tops is
 // stored transposed. That makes every layout a plain shift of the stored rows, so a source with
 // staggered columns needs one transpose and not two.

@@ -8,9 +8,10 @@ import ./canonical
 import ./entries { are_in_order, has_entry }
 import ./grid
 import ./hex { is_cell, stored }
-import ./layout
+import ./layout { slanted_layout }
 import ./neighborhood
 import ./order { is_within, position_of, ring_at }
+import ./placing
 import ./reading { cell_in, value_in }
 import ./recipe { Recipe, mirror_recipe, turn_recipe }
 import ./rows { Rows }
@@ -71,6 +72,13 @@ pub data TooFar { cell: Hex }
 
 TooFar is Shown {
   fn text(self) -> Text { "the shear would take ({@cell.q}, {@cell.r}) out of range" }
+}
+
+// A move by this step would have taken a cell more than 2^60 steps from (0, 0).
+pub data MovedTooFar { q: Int, r: Int }
+
+MovedTooFar is Shown {
+  fn text(self) -> Text { "a move by ({@q}, {@r}) would take a cell out of range" }
 }
 
 // Reads a rectangle, listed row by row, in which every cell has a value.
@@ -239,6 +247,43 @@ fn HexMap.rearranged(self, recipe: Recipe) -> HexMap<T> {
   HexMap { orientation: @orientation, rows: @rows.rearranged(recipe) }
 }
 
+// Adds a step to each cell's q and r. The value of `cell` ends up at cell.moved(q, r).
+pub fn HexMap.moved(self, q: Int, r: Int) -> HexMap<T> fails MovedTooFar {
+  claim fails == any cell: Hex { @at(cell) is not none and cell.moved(q, r) is none }
+  claim if succeeds { result.orientation == @orientation }
+  claim if succeeds {
+    every cell: Hex {
+      identical(result.at(cell), @at_or_beyond(cell.q - q, cell.r - r))
+    }
+  }
+
+  @placed(slanted_layout(@orientation), q, r) else fail MovedTooFar { q, r }
+}
+
+// The same as `at`, for coordinates that may be out of range.
+pub spec fn HexMap.at_or_beyond(self, q: Int, r: Int) -> T? {
+  if is_cell(q, r) { @at(Hex { q, r }) } else { none }
+}
+
+// Puts the value of each (q, r) in a layout's column left + q and row top + r. Returns none if one
+// of those slots is out of range.
+fn HexMap.placed(self, target: Layout, left: Int, top: Int) -> HexMap<T>? {
+  proved require target.orientation == @orientation
+  claim (result is none) == any cell: Hex {
+    @at(cell) is not none and not target.has_cell_in(left + cell.q, top + cell.r)
+  }
+
+  claim if result is some(map) {
+    map.orientation == @orientation and every cell: Hex {
+      slot = target.slot_of(cell)
+      identical(map.at(cell), @at_or_beyond(slot.column - left, slot.row - top))
+    }
+  }
+
+  (along, down) = if @orientation == :flat_top { (top, left) } else { (left, top) }
+  HexMap { orientation: @orientation, rows: try placing.placed(@rows, target, along, down) }
+}
+
 // Slides each straight line of cells along itself: row r by steps * r cells to the east for pointy
 // tops, and column q by steps * q cells to the south for flat ones. Unlike a turn or a mirror, a
 // shear parts some neighbors. The value of `cell` ends up at cell.sheared(steps, map.orientation).
@@ -384,8 +429,7 @@ pub spec fn HexMap.is_cut_into(self, lists: Neighborhoods<T>, stations: [Hex]) -
 }
 
 pub spec fn HexMap.beside(self, station: Hex, step: Hex) -> T? {
-  (q, r) = (station.q + step.q, station.r + step.r)
-  if is_cell(q, r) { @at(Hex { q, r }) } else { none }
+  @at_or_beyond(station.q + step.q, station.r + step.r)
 }
 
 // The bearing at which every ring starts. With that as `facing`, each ring's first cell is toward

@@ -6,7 +6,8 @@ import ./hexmap { Hex, HexMap, Layout, Mirror, Orientation, Turn }
 
 type Model = Map<Hex, Int>
 type Shear = Int where -40 <= it <= 40
-type Step = turn(Turn) | mirror(Mirror) | shear(Shear) | change_tops
+type Far = Int where -(1 << 40) <= it <= 1 << 40
+type Step = turn(Turn) | mirror(Mirror) | shear(Shear) | move(Far, Far) | change_tops
 type Steps = List<Step> where it.size <= 4
 type Side = Int where 0 <= it <= 130
 
@@ -33,6 +34,7 @@ fn destination(step: Step, cell: Hex, tops: Orientation) -> Hex {
     :turn(turns) => cell.turned(turns)
     :mirror(mirror) => cell.mirrored(mirror, tops)
     :shear(steps) => cell.sheared(steps, tops) else panic("a few small shears stay in range")
+    :move(q, r) => Hex { q: cell.q + q, r: cell.r + r }
     :change_tops => cell
   }
 }
@@ -42,6 +44,7 @@ fn after(step: Step, map: HexMap<Int>) -> HexMap<Int> {
     :turn(turns) => map.turned(turns)
     :mirror(mirror) => map.mirrored(mirror)
     :shear(steps) => map.sheared(steps)
+    :move(q, r) => map.moved(q, r)
     :change_tops =>
       map.with_orientation(if map.orientation == :flat_top { :pointy_top } else { :flat_top })
   }
@@ -51,6 +54,7 @@ fn undoing(step: Step) -> Step {
   match step {
     :turn(turns) => :turn((6 - turns) % 6)
     :shear(steps) => :shear(-steps)
+    :move(q, r) => :move(-q, -r)
     :mirror(_) | :change_tops => step
   }
 }

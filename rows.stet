@@ -4,7 +4,7 @@ part proofs/rows
 import ./band { Band, row_values }
 import ./hex { is_cell }
 import ./marks { lane_of, side }
-import ./recipe { Recipe, RowMove }
+import ./recipe { Recipe }
 import ./shape { Shape, band_of, column_before, in_band, row_before }
 import ./slide { Slide }
 import ./transpose { Transpose }
@@ -147,8 +147,8 @@ internal fn Rows.rearranged(self, recipe: Recipe) -> Rows<T> {
   }
 
   match recipe {
-    :move_rows(move) => @moved(move, reverses: false)
-    :reverse_each_row(move) => @moved(move, reverses: true)
+    :move_rows(move) => @moved(:shear(move.shear), move.flips)
+    :reverse_each_row(move) => @moved(:shear(move.shear), move.flips, reverses: true)
     :transpose(before, after) => {
       // Shearing after a flip goes the other way.
       shear = if after.flips { -after.shear } else { after.shear }
@@ -157,47 +157,76 @@ internal fn Rows.rearranged(self, recipe: Recipe) -> Rows<T> {
   }
 }
 
-fn Rows.moved(self, move: RowMove, reverses: Bool) -> Rows<T> {
+// Moves the values with their cells, as Shape.moved does those.
+internal fn Rows.moved(
+  self,
+  slide: Slide,
+  flips: Bool = false,
+  reverses: Bool = false,
+  down: Int = 0,
+) -> Rows<T> {
   proved require @is_valid()
   claim result.is_valid()
   claim every row: Int {
     every column: Int {
-      identical(result.at(column, row), @before_move(move, reverses, column, row))
+      identical(result.at(column, row), @before_move(slide, flips, reverses, down, column, row))
     }
   }
 
-  moved = @shape.moved(:shear(move.shear), move.flips, reverses)
+  moved = @shape.moved(slide, flips, reverses, down)
   after = Rows<T>.filled(moved, (index, shape, edit list) => {
-    @add_moved(move, reverses, shape.bands[index], band_of(shape.top) + index, edit list)
+    @add_moved(
+      slide,
+      flips,
+      reverses,
+      down,
+      shape.bands[index],
+      band_of(shape.top) + index,
+      edit list,
+    )
   })
 
-  proof filled_rows(after, (column, row) => @before_move(move, reverses, column, row))
+  proof filled_rows(after, (column, row) => @before_move(slide, flips, reverses, down, column, row))
   after
 }
 
-spec fn Rows.before_move(self, move: RowMove, reverses: Bool, column: Int, row: Int) -> T? {
-  y = row_before(row, move.flips)
-  @at(column_before(column, Slide.shear(move.shear).distance(y), reverses), y)
+spec fn Rows.before_move(
+  self,
+  slide: Slide,
+  flips: Bool,
+  reverses: Bool,
+  down: Int,
+  column: Int,
+  row: Int,
+) -> T? {
+  y = row_before(row - down, flips)
+  @at(column_before(column, slide.distance(y), reverses), y)
 }
 
 // Lists the values for one band of the moved shape.
 fn Rows.add_moved(
   self,
-  move: RowMove,
+  slide: Slide,
+  flips: Bool,
   reverses: Bool,
+  down: Int,
   band: Band,
   number: Int,
   edit list: List<T>,
 ) {
   proved require @is_valid(), band.is_valid(), list.is_empty()
-  proved require @shape.is_moved_band(:shear(move.shear), move.flips, reverses, band, number)
-  claim band.is_filled(list, number, (column, row) => @before_move(move, reverses, column, row))
+  proved require @shape.is_moved_band(slide, flips, reverses, down, band, number)
+  claim band.is_filled(
+    list,
+    number,
+    (column, row) => @before_move(slide, flips, reverses, down, column, row),
+  )
 
   for lane in 0..side {
     invariant list.size == band.row_at(lane)
 
-    row = if move.flips { -(number * side + lane) } else { number * side + lane }
-    spec step = Slide.shear(move.shear).distance(row)
+    row = if flips { down - (number * side + lane) } else { number * side + lane - down }
+    spec step = slide.distance(row)
     prove @shape.is_moved_to(row, step, reverses, band, lane)
 
     if not @shape.has_row(row) { continue }
@@ -214,7 +243,7 @@ fn Rows.add_moved(
         or (slot < list.size
           and identical(
             list[slot],
-            @before_move(move, reverses, column, number * side + lane) else 0,
+            @before_move(slide, flips, reverses, down, column, number * side + lane) else 0,
           ))
     } by {
       x = column_before(column, step, reverses)

@@ -167,54 +167,62 @@ internal fn Shape.columns(self, top: Int, bottom: Int, slide: Slide) -> (Int, In
   if left < right { (left, right) } else { none }
 }
 
-// Shifts each row, and then may take row r to row -r, and column c to column -c.
-internal fn Shape.moved(self, slide: Slide, flips: Bool, reverses: Bool) -> Shape {
+// Shifts each row, and then may take row r to row -r, and column c to column -c. Last, it adds
+// `down` to each row's number.
+internal fn Shape.moved(self, slide: Slide, flips: Bool, reverses: Bool, down: Int) -> Shape {
   proved require @is_valid()
   claim result.is_valid()
   claim every i, band in result.bands {
-    @is_moved_band(slide, flips, reverses, band, band_of(result.top) + i)
+    @is_moved_band(slide, flips, reverses, down, band, band_of(result.top) + i)
   }
 
   claim every row: Int {
     every column: Int {
-      y = row_before(row, flips)
+      y = row_before(row - down, flips)
       result.has(column, row) == @has(column_before(column, slide.distance(y), reverses), y)
     }
   }
 
   prove every row: Int {
     every column: Int {
-      y = row_before(row, flips)
+      y = row_before(row - down, flips)
       if @has(column_before(column, slide.distance(y), reverses), y) { @top <= y < @bottom }
     }
   }
 
   (top, bottom) = if flips { (1 - @bottom, 1 - @top) } else { (@top, @bottom) }
-  Shape.of(top, bottom, number => { @moved_band(number, slide, flips, reverses) })
+  Shape.of(top + down, bottom + down, number => @moved_band(number, slide, flips, reverses, down))
 }
 
-fn Shape.moved_band(self, number: Int, slide: Slide, flips: Bool, reverses: Bool) -> Band {
+fn Shape.moved_band(
+  self,
+  number: Int,
+  slide: Slide,
+  flips: Bool,
+  reverses: Bool,
+  down: Int,
+) -> Band {
   proved require @is_valid()
-  claim result.is_valid() and @is_moved_band(slide, flips, reverses, result, number)
+  claim result.is_valid() and @is_moved_band(slide, flips, reverses, down, result, number)
   claim every lane in 0..side {
     every column: Int {
-      row = row_before(number * side + lane, flips)
+      row = row_before(number * side + lane - down, flips)
       result.has(lane, column) == @has(column_before(column, slide.distance(row), reverses), row)
     }
   } by {
-    row = row_before(number * side + lane, flips)
+    row = row_before(number * side + lane - down, flips)
     in_band(self, column_before(column, slide.distance(row), reverses), row)
   }
 
   var band = Band {}, backward = List<Word>()
   for lane in 0..side {
     invariant every y in 0..lane {
-      row = row_before(number * side + y, flips)
+      row = row_before(number * side + y - down, flips)
       @is_moved_to(row, slide.distance(row), reverses, band, y)
     }
 
     band.start_row(lane)
-    row = if flips { -(number * side + lane) } else { number * side + lane }
+    row = if flips { down - (number * side + lane) } else { number * side + lane - down }
     if not @has_row(row) { continue }
     (from, step) = (@bands[@band_index(row)], slide.of_row(row))
     if reverses {

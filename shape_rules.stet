@@ -134,13 +134,14 @@ pub spec fn Shape.is_moved_band(
   slide: Slide,
   flips: Bool,
   reverses: Bool,
+  down: Int,
   band: Band,
   number: Int,
 ) -> Bool {
   opaque
 
   every lane in 0..side {
-    row = row_before(number * side + lane, flips)
+    row = row_before(number * side + lane - down, flips)
     @is_moved_to(row, slide.distance(row), reverses, band, lane)
   }
 }

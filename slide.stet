@@ -1,7 +1,8 @@
 // How far each row of a map slides along itself.
-import ./layout { Layout, shift }
+import ./layout { Layout, shift, stagger }
 
 pub type Slide =
+  | along(Int)          // Every row slides by this many cells.
   | shear(Int)          // Row r slides by r times this many cells.
   | to_slots(Layout)    // From slanted coordinates to a layout's slots.
   | from_slots(Layout)  // And back again.
@@ -12,6 +13,7 @@ pub inline fn Slide.of_row(self, row: Int) -> Int {
   claim result == @distance(row)
 
   match self {
+    :along(cells) => cells
     :shear(steps) => steps * row
     :to_slots(layout) => shift(layout, row)
     :from_slots(layout) => -shift(layout, row)
@@ -23,16 +25,9 @@ pub spec fn Slide.distance(self, row: Int) -> Int {
   opaque
 
   match self {
+    :along(cells) => cells
     :shear(steps) => steps * row
     :to_slots(layout) => stagger(layout, row)
     :from_slots(layout) => -stagger(layout, row)
-  }
-}
-
-spec fn stagger(layout: Layout, row: Int) -> Int {
-  match layout {
-    :odd_rows | :odd_columns => row.floor_div(2)
-    :even_rows | :even_columns => (row + 1).floor_div(2)
-    :slanted_rows | :slanted_columns => 0
   }
 }

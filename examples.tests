@@ -1,0 +1,11 @@
+// The small city that the examples of placing, moving and combining maps share.
+import ./hexmap { Hex, HexMap }
+
+// 1 2 3
+//  4 0 6
+// 7 8 9
+pub fn city() -> HexMap<Int> {
+  HexMap.from_values(:odd_rows, 3, 3, [1, 2, 3, 4, 0, 6, 7, 8, 9])
+}
+
+pub fn at(q: Int, r: Int) -> Hex { Hex { q, r } }
