@@ -9,3 +9,8 @@ pub fn city() -> HexMap<Int> {
 }
 
 pub fn at(q: Int, r: Int) -> Hex { Hex { q, r } }
+
+// A map's entries, as (q, r, value).
+pub fn listed<T: Plain + Addable>(map: HexMap<T>) -> List<(Int, Int, T)> {
+  map.entries().map(((cell, value)) => (cell.q, cell.r, value))
+}

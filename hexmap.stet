@@ -74,6 +74,15 @@ TooFar is Shown {
   fn text(self) -> Text { "the shear would take ({@cell.q}, {@cell.r}) out of range" }
 }
 
+// Reading a source at this place would have put a cell more than 2^60 steps from (0, 0).
+pub data PlacedTooFar { left: Int, top: Int }
+
+PlacedTooFar is Shown {
+  fn text(self) -> Text {
+    "a source at column {@left} and row {@top} would have a cell out of range"
+  }
+}
+
 // A move by this step would have taken a cell more than 2^60 steps from (0, 0).
 pub data MovedTooFar { q: Int, r: Int }
 
@@ -121,6 +130,71 @@ pub fn HexMap.from_cells(source: Layout, width: Int, height: Int, cells: [T?]) -
     :pointy_top => slanted(source, reading.by_rows(width, height, cells))
     :flat_top => slanted(source, reading.by_columns(width, height, cells))
   }
+}
+
+// Like from_values, but the first slot is in the city's column `left` and row `top`. The layout is
+// the city's, so a row or column is staggered by its number there.
+pub fn HexMap.from_values_at(
+  source: Layout,
+  left: Int,
+  top: Int,
+  width: Int,
+  height: Int,
+  take values: List<T>,
+) -> HexMap<T> fails WrongSize | PlacedTooFar {
+  spec is_wrong_size = width < 0 or height < 0 or width * height != (old values).size
+
+  claim (fails WrongSize) == is_wrong_size
+  claim (fails PlacedTooFar)
+    == (not is_wrong_size and any row in 0..height {
+      any column in 0..width { not source.has_cell_in(left + column, top + row) }
+    })
+
+  claim if succeeds { result.orientation == source.orientation }
+  claim if succeeds {
+    every cell: Hex {
+      slot = source.slot_of(cell)
+      identical(
+        result.at(cell),
+        value_in(width, height, values, slot.column - left, slot.row - top),
+      )
+    }
+  }
+
+  slots = HexMap.from_values(slanted_layout(source.orientation), width, height, values)
+  slots.placed(source, left, top) else fail PlacedTooFar { left, top }
+}
+
+// The same for from_cells. A slot that holds none may be out of range.
+pub fn HexMap.from_cells_at(
+  source: Layout,
+  left: Int,
+  top: Int,
+  width: Int,
+  height: Int,
+  cells: [T?],
+) -> HexMap<T> fails WrongSize | PlacedTooFar {
+  spec is_wrong_size = width < 0 or height < 0 or width * height != cells.size
+
+  claim (fails WrongSize) == is_wrong_size
+  claim (fails PlacedTooFar)
+    == (not is_wrong_size and any row in 0..height {
+      any column in 0..width {
+        cell_in(width, height, cells, column, row) is not none
+          and not source.has_cell_in(left + column, top + row)
+      }
+    })
+
+  claim if succeeds { result.orientation == source.orientation }
+  claim if succeeds {
+    every cell: Hex {
+      slot = source.slot_of(cell)
+      identical(result.at(cell), cell_in(width, height, cells, slot.column - left, slot.row - top))
+    }
+  }
+
+  slots = HexMap.from_cells(slanted_layout(source.orientation), width, height, cells)
+  slots.placed(source, left, top) else fail PlacedTooFar { left, top }
 }
 
 fn check_size(width: Int, height: Int, cell_count: Int) fails WrongSize {
