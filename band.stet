@@ -163,10 +163,24 @@ internal fn Band.add_row(edit self, lane: Lane, left: Int, words: [Word]) {
   claim every column: Int { @has(lane, column) == has_mark(words, column - left) }
 
   @start_row(lane)
+  @add_words(lane, left, words)
+}
+
+// Adds more cells to the row that's being built, after a gap. The words are as for add_row.
+internal inline fn Band.add_words(edit self, lane: Lane, left: Int, words: [Word]) {
+  proved require @is_built(lane + 1), @has_gap_before(lane, left), words.last() == 0
+  claim @is_built(lane + 1) and @keeps_rows(old self, lane)
+  claim @has_gap_before(lane, left + words.size * side)
+  claim every column: Int {
+    @has(lane, column) == ((old self).has(lane, column) or has_mark(words, column - left))
+  }
+
   var i = 0
   while i < words.size - 1 {
     invariant every column: Int {
-      @has(lane, column) == (column - left < i * side and has_mark(words, column - left))
+      @has(lane, column)
+        == ((old self).has(lane, column)
+          or (column - left < i * side and has_mark(words, column - left)))
     }
 
     proof marks.word_ends(words, i)

@@ -186,6 +186,13 @@ spec fn Band.last_column(self) -> Int {
   if @spans.is_empty() { 0 } else { @spans[@spans.size - 1].end - 1 }
 }
 
+// Whether a new span could start at a column of the row that's being built.
+pub spec fn Band.has_gap_before(self, lane: Int, start: Int) -> Bool {
+  (@is_empty_row(lane) or @last_column() + side < start) and every column: Int {
+    if @has(lane, column) { column < start }
+  }
+}
+
 pub spec fn Band.is_valid(self) -> Bool { @is_built(side) and @cell_count == mark_count(@marks) }
 
 // Whether a band is as it should be once its first rows have been started.

@@ -11,6 +11,7 @@ import ./hex { is_cell, stored }
 import ./layout { slanted_layout }
 import ./neighborhood
 import ./order { is_within, position_of, ring_at }
+import ./pairs { first_repeat, places_of, rows_of }
 import ./placing
 import ./reading { cell_in, value_in }
 import ./recipe { Recipe, mirror_recipe, turn_recipe }
@@ -88,6 +89,13 @@ pub data MovedTooFar { q: Int, r: Int }
 
 MovedTooFar is Shown {
   fn text(self) -> Text { "a move by ({@q}, {@r}) would take a cell out of range" }
+}
+
+// Two of the pairs were for this cell. If there are several, it's the first that a map would list.
+pub data RepeatedCell { cell: Hex }
+
+RepeatedCell is Shown {
+  fn text(self) -> Text { "({@cell.q}, {@cell.r}) is listed twice" }
 }
 
 // Reads a rectangle, listed row by row, in which every cell has a value.
@@ -195,6 +203,14 @@ pub fn HexMap.from_cells_at(
 
   slots = HexMap.from_cells(slanted_layout(source.orientation), width, height, cells)
   slots.placed(source, left, top) else fail PlacedTooFar { left, top }
+}
+
+// Builds a map from cells and their values, in any order. All the other cells are absent.
+pub fn HexMap.from_pairs(orientation: Orientation, listed: [(Hex, T)]) -> HexMap<T>
+    fails RepeatedCell {
+  places = places_of(listed, orientation)
+  if first_repeat(places) is some(place) { fail RepeatedCell { cell: listed[place.index].0 } }
+  HexMap { orientation, rows: rows_of(listed, places) }
 }
 
 fn check_size(width: Int, height: Int, cell_count: Int) fails WrongSize {

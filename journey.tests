@@ -62,6 +62,7 @@ fn undoing(step: Step) -> Step {
 // Reads the map in every way: whole, and on and beside some of its cells.
 fn check_readings(map: HexMap<Int>, model: Model, seed: u8) {
   expect map.cell_count() == model.size and Map.of_pairs(map.entries()) == model
+  expect HexMap.from_pairs(map.orientation, model.map((cell, value) => (cell, value))) == map
 
   var rng = random.new(seed)
   cells = model.keys()
