@@ -5,6 +5,7 @@ pub module
 import ./band { Span, locate, row_bounds }
 import ./bearing
 import ./canonical
+import ./combining { combined }
 import ./entries { are_in_order, has_entry }
 import ./grid
 import ./hex { is_cell, stored }
@@ -96,6 +97,23 @@ pub data RepeatedCell { cell: Hex }
 
 RepeatedCell is Shown {
   fn text(self) -> Text { "({@cell.q}, {@cell.r}) is listed twice" }
+}
+
+// Two maps can't be combined until with_orientation has given them the same tops.
+pub data DifferentTops {}
+
+DifferentTops is Shown {
+  fn text(self) -> Text { "one map has pointy tops, and the other has flat ones" }
+}
+
+// What a join does if the two maps have different values in a cell.
+pub type OnClash = refuse | first_wins
+
+// The first cell, as a map would list them, in which two joined maps have different values.
+pub data Clash { cell: Hex }
+
+Clash is Shown {
+  fn text(self) -> Text { "the maps have different values at ({@cell.q}, {@cell.r})" }
 }
 
 // Reads a rectangle, listed row by row, in which every cell has a value.
@@ -467,6 +485,24 @@ fn HexMap.first_too_far(self, row: Int, span: Span, steps: Int) -> Hex {
 
   panic("one end of the span goes too far")
 }
+
+// Makes a map of every cell that either map has. Where both have a cell, it takes this map's value.
+pub fn HexMap.joined(self, other: HexMap<T>, on_clash: OnClash) -> HexMap<T>
+    fails DifferentTops | Clash {
+  if other.orientation != @orientation { fail DifferentTops {} }
+  both = combined(@rows, other.rows, (ours, theirs) => kept(ours, theirs, on_clash)) catch e {
+    fail Clash { cell: stored(@orientation, Hex { q: e.column, r: e.row }) }
+  }
+
+  HexMap { orientation: @orientation, rows: both }
+}
+
+fn kept<T: Plain + Addable>(ours: T, theirs: T, on_clash: OnClash) -> T? {
+  if on_clash == :refuse and differ(ours, theirs) { none } else { ours }
+}
+
+// Two NaNs don't differ, nor do 0 and -0. Only a NaN isn't == to itself.
+fn differ<T: Plain + Addable>(a: T, b: T) -> Bool { a != b and (a == a or b == b) }
 
 // Cuts out the cells within `radius` steps of each station. Each neighborhood is turned about its
 // station so that downtown lies as near as it can to the bearing `facing`. A station in downtown's

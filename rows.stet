@@ -1,9 +1,9 @@
 // Values in rows with any outline. Nothing here knows that the cells are hexagons.
 part proofs/rows
 
-import ./band { Band, row_values }
+import ./band { Band, Window, row_values }
 import ./hex { is_cell }
-import ./marks { lane_of, side }
+import ./marks { Lane, lane_of, side }
 import ./recipe { Recipe }
 import ./shape { Shape, band_of, column_before, in_band, row_before }
 import ./slide { Slide }
@@ -79,6 +79,19 @@ internal fn Rows.get(self, column: Int, row: Int) -> T? {
   if not @shape.has_row(row) { return none }
   index = @shape.band_index(row)
   @values[index][try @shape.bands[index].index_of(lane_of(row), column)]
+}
+
+// A word's worth of a row's cells, with their band's values.
+pub data Stretch<T: Plain> { window: Window, values: [T] }
+
+pub inline fn Stretch.get(self, x: Lane) -> T? {
+  if ((@window.present >> x) & 1) == 1 { @values[@window.at + x] } else { none }
+}
+
+// The cells of any row, from the column `left` on.
+internal inline fn Rows.stretch(self, left: Int, row: Int) -> Stretch<T> {
+  if not @shape.has_row(row) { return Stretch { window: Window {}, values: [] } }
+  Stretch { window: @shape.window(left, row), values: @values[@shape.band_index(row)] }
 }
 
 internal fn Rows.shifted(take self, slide: Slide) -> Rows<T> {

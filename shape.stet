@@ -2,7 +2,7 @@
 part shape_rules, proofs/shape
 
 import parallel
-import ./band { Band, Span, last_row, row_ends, rows_in_order }
+import ./band { Band, Span, Window, last_row, row_ends, rows_in_order }
 import ./marks { Word, lane_of, side, word_of }
 import ./slide { Slide }
 
@@ -80,6 +80,19 @@ pub fn Shape.has_row(self, row: Int) -> Bool { @top <= row < @bottom }
 pub fn Shape.row(self, row: Int) -> [Span] {
   if not @has_row(row) { return [] }
   @bands[@band_index(row)].row(lane_of(row))
+}
+
+// A row's first stored cell that's in a column or after it. Any row may be asked for.
+internal inline fn Shape.stored_from(self, column: Int, row: Int) -> Int? {
+  if not @has_row(row) { return none }
+  span = try @bands[@band_index(row)].span_from(lane_of(row), column)
+  max(span.start, column)
+}
+
+// A word's worth of cells of any row, from the column `left` on.
+internal inline fn Shape.window(self, left: Int, row: Int) -> Window {
+  if not @has_row(row) { return Window {} }
+  @bands[@band_index(row)].window(lane_of(row), left)
 }
 
 // Slides each row along by its own distance. No value has to move.
