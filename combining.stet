@@ -5,13 +5,17 @@ import ./marks { Word, side }
 import ./rows { Rows }
 import ./shape { Shape, band_of }
 
+// Which cells the result has: those that either map has, or only those that both do.
+pub type Coverage = either | both
+
 // The column and row of the first cell whose two values couldn't be merged.
 pub data Unmerged { column: Int, row: Int }
 
-// Keeps each cell that either has. Where both have one, `merge` gives its value, or none to refuse.
+// Where both have a cell, `merge` gives its value, or none to refuse.
 internal fn combined<T: Plain + Addable>(
   a: Rows<T>,
   b: Rows<T>,
+  coverage: Coverage,
   merge: pure fn(T, T) -> T?,
 ) -> Rows<T> fails Unmerged {
   refusals = parallel.filled_by(a.shape.bands.size, index => unmerged_in_band(a, b, index, merge))
@@ -19,8 +23,8 @@ internal fn combined<T: Plain + Addable>(
     if refusal is some(first) { fail first }
   }
 
-  Rows<T>.filled(shape_of(a.shape, b.shape), (index, shape, edit list) => {
-    add_merged(a, b, merge, shape.bands[index], band_of(shape.top) + index, edit list)
+  Rows<T>.filled(shape_of(a.shape, b.shape, coverage), (index, shape, edit list) => {
+    add_merged(a, b, coverage, merge, shape.bands[index], band_of(shape.top) + index, edit list)
   })
 }
 
@@ -61,21 +65,30 @@ fn unmerged_in_row<T: Plain + Addable>(
   none
 }
 
-fn shape_of(a: Shape, b: Shape) -> Shape {
-  // An empty shape's rows are 0..0, which may be far from the other's.
-  if a.bands.is_empty() { return b }
-  if b.bands.is_empty() { return a }
-  Shape.of(min(a.top, b.top), max(a.bottom, b.bottom), number => band_of_two(a, b, number))
+fn shape_of(a: Shape, b: Shape, coverage: Coverage) -> Shape {
+  (top, bottom) = rows_of_two(a, b, coverage)
+  Shape.of(top, bottom, number => band_of_two(a, b, coverage, number))
 }
 
-fn band_of_two(a: Shape, b: Shape, number: Int) -> Band {
+fn rows_of_two(a: Shape, b: Shape, coverage: Coverage) -> (Int, Int) {
+  match coverage {
+    :both => (max(a.top, b.top), min(a.bottom, b.bottom))
+
+    // An empty shape's rows are 0..0, which may be far from the other's.
+    :either if a.bands.is_empty() => (b.top, b.bottom)
+    :either if b.bands.is_empty() => (a.top, a.bottom)
+    :either => (min(a.top, b.top), max(a.bottom, b.bottom))
+  }
+}
+
+fn band_of_two(a: Shape, b: Shape, coverage: Coverage, number: Int) -> Band {
   var band = Band {}, words = List<Word>()
   for lane in 0..side {
     band.start_row(lane)
     row = number * side + lane
     var column = Int.min_value()
     while stored_in_either(a, b, column, row) is some(left) {
-      mark_stretch(a, b, left, row, edit words)
+      mark_stretch(a, b, coverage, left, row, edit words)
       band.add_words(lane, left, words)
       column = left + words.size * side
     }
@@ -91,11 +104,19 @@ fn stored_in_either(a: Shape, b: Shape, column: Int, row: Int) -> Int? {
 
 // Replaces `words` with the marks of a row's cells, from the column `left` up to a word that has
 // none. So a long gap in a row takes no room.
-fn mark_stretch(a: Shape, b: Shape, left: Int, row: Int, edit words: List<Word>) {
+fn mark_stretch(
+  a: Shape,
+  b: Shape,
+  coverage: Coverage,
+  left: Int,
+  row: Int,
+  edit words: List<Word>,
+) {
   words.clear()
   while words.last() != 0 {
     column = left + words.size * side
-    words.push(a.window(column, row).present | b.window(column, row).present)
+    (ours, theirs) = (a.window(column, row).present, b.window(column, row).present)
+    words.push(if coverage == :both { ours & theirs } else { ours | theirs })
   }
 }
 
@@ -103,6 +124,7 @@ fn mark_stretch(a: Shape, b: Shape, left: Int, row: Int, edit words: List<Word>)
 fn add_merged<T: Plain + Addable>(
   a: Rows<T>,
   b: Rows<T>,
+  coverage: Coverage,
   merge: pure fn(T, T) -> T?,
   band: Band,
   number: Int,
@@ -111,7 +133,15 @@ fn add_merged<T: Plain + Addable>(
   list.grow_by(band.size(), 0)
   for lane in 0..side {
     for span in band.row(lane) {
-      merge_span(a, b, merge, span.start, number * side + lane, edit list[span.at..][..span.size()])
+      merge_span(
+        a,
+        b,
+        coverage,
+        merge,
+        span.start,
+        number * side + lane,
+        edit list[span.at..][..span.size()],
+      )
     }
   }
 }
@@ -120,6 +150,7 @@ fn add_merged<T: Plain + Addable>(
 fn merge_span<T: Plain + Addable>(
   a: Rows<T>,
   b: Rows<T>,
+  coverage: Coverage,
   merge: pure fn(T, T) -> T?,
   start: Int,
   row: Int,
@@ -129,13 +160,18 @@ fn merge_span<T: Plain + Addable>(
     at = word * side
     (ours, theirs) = (a.stretch(start + at, row), b.stretch(start + at, row))
     for x in 0..min(values.size - at, side) {
-      values[at + x] = merged(ours.get(x), theirs.get(x), merge) else 0
+      values[at + x] = merged(ours.get(x), theirs.get(x), coverage, merge) else 0
     }
   }
 }
 
 // What a cell has in the result.
-inline fn merged<T: Plain>(ours: T?, theirs: T?, merge: pure fn(T, T) -> T?) -> T? {
+inline fn merged<T: Plain>(
+  ours: T?,
+  theirs: T?,
+  coverage: Coverage,
+  merge: pure fn(T, T) -> T?,
+) -> T? {
   if ours is some(first) and theirs is some(second) { return merge(first, second) }
-  ours else theirs
+  if coverage == :both { none } else { ours else theirs }
 }

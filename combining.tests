@@ -1,7 +1,7 @@
 import random
 import ./examples { at, city, listed }
 import ./hex { Hex, Orientation, max_distance, stored }
-import ./hexmap { Clash, DifferentTops, HexMap, Layout, OnClash }
+import ./hexmap { Checked, Clash, DifferentTops, HexMap, Layout, OnClash, Overflow }
 import ./samples { Sample }
 
 fn rival() -> HexMap<Int> {
@@ -151,7 +151,107 @@ test "a join takes no room for being far from (0, 0), or for a gap along a line"
     == [west, east]
 }
 
+test "a sum or a difference has only the cells that both maps have" {
+  expect listed(city().plus(rival())) == [(0, 0, 2), (1, 1, 5), (0, 2, 10)]
+  expect listed(city().minus(rival())) == [(0, 0, 0), (1, 1, -5), (0, 2, 6)]
+
+  empty = HexMap<Int>.from_pairs(:pointy_top, [])
+  expect city().plus(empty) == empty and empty.minus(city()) == empty
+}
+
+test "maps with different tops can't be added or subtracted, even if one is empty" {
+  flat = HexMap<Int>.from_pairs(:flat_top, [])
+  expect city().plus(flat) fails DifferentTops {}
+  expect flat.minus(city()) fails DifferentTops {}
+}
+
+fn in_bytes(map: HexMap<Int>) -> HexMap<u8> {
+  HexMap.from_pairs(map.orientation, map.entries().map(((cell, value)) => (cell, u8(value))))
+}
+
+test "a byte that wouldn't fit is refused" {
+  small = in_bytes(city())
+  expect small.minus(in_bytes(rival())) fails Overflow { cell: at(1, 1) }
+  expect listed(small.plus(HexMap<u8>.from_pairs(:pointy_top, [(at(2, 0), 252)]))) == [(2, 0, 255)]
+  expect small.plus(HexMap<u8>.from_pairs(:pointy_top, [
+    (at(2, 0), 252),
+    (at(2, 1), 250),
+  ])) fails Overflow { cell: at(2, 1) }
+}
+
+fn check_limits<T: Plain + Checked>(least: T, most: T, one: T) {
+  (ones, zeros) = (line<T>([one, one]), line<T>([0, 0]))
+  expect line<T>([0, most - one]).plus(ones) == line<T>([one, most])
+  expect line<T>([one, least + one]).minus(ones) == line<T>([0, least])
+  expect line<T>([0, most]).plus(ones) fails Overflow { cell: at(1, 0) }
+  expect line<T>([one, least]).minus(ones) fails Overflow { cell: at(1, 0) }
+  if least != 0 {
+    expect line<T>([0, least]).plus(zeros.minus(ones)) fails Overflow { cell: at(1, 0) }
+    expect line<T>([0, most]).minus(zeros.minus(ones)) fails Overflow { cell: at(1, 0) }
+  }
+}
+
+type Usd = Decimal(2)
+type Rides = distinct u16
+
+test "each type's results go to its limits, and no further" {
+  check_limits<u8>(u8.min_value(), u8.max_value(), 1)
+  check_limits<u16>(u16.min_value(), u16.max_value(), 1)
+  check_limits<u32>(u32.min_value(), u32.max_value(), 1)
+  check_limits<u64>(u64.min_value(), u64.max_value(), 1)
+  check_limits<i8>(i8.min_value(), i8.max_value(), 1)
+  check_limits<i16>(i16.min_value(), i16.max_value(), 1)
+  check_limits<i32>(i32.min_value(), i32.max_value(), 1)
+  check_limits<Int>(Int.min_value(), Int.max_value(), 1)
+  check_limits<i128>(i128.min_value(), i128.max_value(), 1)
+  check_limits<Usd>(Usd.units(Int.min_value()), Usd.units(Int.max_value()), 0.01)
+  check_limits<Duration>(-(1 << 60) * 1us, (1 << 60) * 1us, 1us)
+  check_limits<Rides>(0, 65_535, 1)
+}
+
+test "floats follow their usual arithmetic" {
+  (most, infinity) = (F64.max_value(), F64.infinity())
+  expect line<F64>([0.1, most]).plus(line<F64>([0.2, most])) == line<F64>([0.1 + 0.2, infinity])
+  expect line<F64>([infinity, 1.0])
+      .minus(line<F64>([infinity, 3.0]))
+      .entries()
+      .map(entry => "{entry.1}")
+    == ["NaN", "-2"]
+  expect line<F32>([1.5]).plus(line<F32>([2.0])).minus(line<F32>([0.25])) == line<F32>([3.25])
+}
+
+test "a cell that only one map has isn't worked out, so it can't overflow or leave a trace" {
+  expect line<u8>([9, none, 9, 9]).minus(line<u8>([1, 5, none, 2])) == line<u8>([8, none, none, 7])
+}
+
+fn added(a: HexMap<u8>, sign: Int, b: HexMap<u8>) -> HexMap<u8> {
+  if sign > 0 { a.plus(b) } else { a.minus(b) }
+}
+
+test "a sum or a difference is exact, or names the first cell that doesn't fit" (two: Two) {
+  (a, b) = two.maps()
+  sign = each(1, -1)
+  exact =
+    a.entries().filter_map(((cell, value)) => (cell, Int(value) + sign * Int(try b.get(cell))))
+  if exact.first_where(entry => not (0 <= entry.1 <= 255)) is some((cell, _)) {
+    expect added(a, sign, b) fails Overflow { cell }
+  } else {
+    expect added(a, sign, b) == in_bytes(HexMap.from_pairs(a.orientation, exact))
+  }
+}
+
+test "a sum takes no room for the distance between its maps" {
+  (tops, corner) = (each(Orientation.all), at(max_distance, 0).turned(each(0..6)))
+  (far, opposite) =
+    (HexMap.from_pairs(tops, [(corner, 1)]), HexMap.from_pairs(tops, [(corner.turned(3), 1)]))
+  expect far.plus(opposite).cell_count() == 0
+  expect far.plus(far).entries() == [(corner, 2)]
+}
+
 test "a refusal says what was wrong" {
+  overflow = Overflow { cell: at(1, -2) }
+  expect "{overflow}" == "the result at (1, -2) doesn't fit its type"
+
   (tops, clash) = (DifferentTops {}, Clash { cell: at(1, -2) })
   expect "{tops}" == "one map has pointy tops, and the other has flat ones"
   expect "{clash}" == "the maps have different values at (1, -2)"

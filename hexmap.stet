@@ -5,6 +5,7 @@ pub module
 import ./band { Span, locate, row_bounds }
 import ./bearing
 import ./canonical
+import ./checked
 import ./combining { combined }
 import ./entries { are_in_order, has_entry }
 import ./grid
@@ -30,6 +31,10 @@ pub type Orientation = hex.Orientation
 pub type Radius = order.Radius
 pub type Slot = layout.Slot
 pub type Turn = hex.Turn
+
+// The numbers whose maps can be added and subtracted: integers, floats, Decimals, Durations and
+// distinct numbers.
+pub trait Checked = checked.Checked
 
 // Numbers on some of the cells of a hexagonal grid. All the other cells are absent.
 pub type HexMap<T: Plain + Addable> { pub readonly orientation: Orientation, rows: Rows<T> }
@@ -114,6 +119,13 @@ pub data Clash { cell: Hex }
 
 Clash is Shown {
   fn text(self) -> Text { "the maps have different values at ({@cell.q}, {@cell.r})" }
+}
+
+// The first cell, as a map would list them, whose sum or difference doesn't fit the map's type.
+pub data Overflow { cell: Hex }
+
+Overflow is Shown {
+  fn text(self) -> Text { "the result at ({@cell.q}, {@cell.r}) doesn't fit its type" }
 }
 
 // Reads a rectangle, listed row by row, in which every cell has a value.
@@ -490,11 +502,16 @@ fn HexMap.first_too_far(self, row: Int, span: Span, steps: Int) -> Hex {
 pub fn HexMap.joined(self, other: HexMap<T>, on_clash: OnClash) -> HexMap<T>
     fails DifferentTops | Clash {
   if other.orientation != @orientation { fail DifferentTops {} }
-  both = combined(@rows, other.rows, (ours, theirs) => kept(ours, theirs, on_clash)) catch e {
+  merged = combined(
+    @rows,
+    other.rows,
+    :either,
+    (ours, theirs) => kept(ours, theirs, on_clash),
+  ) catch e {
     fail Clash { cell: stored(@orientation, Hex { q: e.column, r: e.row }) }
   }
 
-  HexMap { orientation: @orientation, rows: both }
+  HexMap { orientation: @orientation, rows: merged }
 }
 
 fn kept<T: Plain + Addable>(ours: T, theirs: T, on_clash: OnClash) -> T? {
@@ -503,6 +520,28 @@ fn kept<T: Plain + Addable>(ours: T, theirs: T, on_clash: OnClash) -> T? {
 
 // Two NaNs don't differ, nor do 0 and -0. Only a NaN isn't == to itself.
 fn differ<T: Plain + Addable>(a: T, b: T) -> Bool { a != b and (a == a or b == b) }
+
+// Adds two maps cell by cell. The result has only the cells that both have.
+pub fn HexMap.plus<T: Plain + Checked>(self, other: HexMap<T>) -> HexMap<T>
+    fails DifferentTops | Overflow {
+  @calculated(other, (ours, theirs) => ours.plus(theirs))
+}
+
+// The same, but it subtracts the other map from this one.
+pub fn HexMap.minus<T: Plain + Checked>(self, other: HexMap<T>) -> HexMap<T>
+    fails DifferentTops | Overflow {
+  @calculated(other, (ours, theirs) => ours.minus(theirs))
+}
+
+fn HexMap.calculated(self, other: HexMap<T>, operation: pure fn(T, T) -> T?) -> HexMap<T>
+    fails DifferentTops | Overflow {
+  if other.orientation != @orientation { fail DifferentTops {} }
+  merged = combined(@rows, other.rows, :both, operation) catch e {
+    fail Overflow { cell: stored(@orientation, Hex { q: e.column, r: e.row }) }
+  }
+
+  HexMap { orientation: @orientation, rows: merged }
+}
 
 // Cuts out the cells within `radius` steps of each station. Each neighborhood is turned about its
 // station so that downtown lies as near as it can to the bearing `facing`. A station in downtown's
