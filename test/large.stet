@@ -1,5 +1,5 @@
 // Runs maps of two million cells, which are enough to be shared among real threads.
-import hexmap { Bearing, Hex, HexMap, Layout }
+import hexmap { Bearing, Hex, HexMap, Layout, Overflow }
 import random
 
 fn check(holds: Bool, rule: Str) {
@@ -95,6 +95,48 @@ fn check_city(source: Layout) {
   }
 }
 
+// Puts a city of a million slots together from tiles, far from (0, 0), and compares it with a
+// rival.
+fn check_sources(source: Layout) {
+  (side, left, top) = (1000, -333, (1 << 59) + 1)
+  cells = List.filled_by(side * side, index => demand(index))
+  city = HexMap.from_cells_at(source, left, top, side, side, cells)
+  var joined = HexMap<Int>.from_pairs(source.orientation, [])
+  for n in 0..25 {
+    // The tiles come in a scattered order, and each shares a margin with the next.
+    (column, row) = (n * 7 % 5 * 200, n * 7 % 25 / 5 * 200)
+    (width, height) = (min(203, side - column), min(203, side - row))
+    tile = List.filled_by(width * height, i => cells[(row + i / width) * side + column + i % width])
+    placed = HexMap.from_cells_at(source, left + column, top + row, width, height, tile)
+    joined = joined.joined(placed, :refuse)
+  }
+
+  check(joined == city, "tiles make the city")
+  check(
+    HexMap.from_pairs(city.orientation, city.entries().reversed()) == city,
+    "cells make the city",
+  )
+
+  rival = city.moved(3, 7)
+  check(rival.moved(-3, -7) == city, "the opposite move undoes a move")
+
+  // The two extreme Ints are in the city's margin, which the rival doesn't cover.
+  inner = city.minus(city).plus(rival.minus(rival))
+  (ours, theirs) = (city.plus(inner), rival.moved(-6, -14).plus(inner))
+  differences = ours.entries().filter_map(((cell, value)) => (cell, value - try theirs.get(cell)))
+  check(ours.minus(theirs).entries() == differences, "a difference has the cells that both have")
+
+  // Every band has cells that overflow, and each is on some thread.
+  huge =
+    HexMap.from_pairs(city.orientation, ours.entries().map(entry => (entry.0, Int.max_value())))
+  _ = huge.plus(ours) catch Overflow(e) {
+    check(e.cell == ours.entries()[0].0, "the first overflow is named")
+    return
+  }
+
+  panic("broken: an overflow is refused")
+}
+
 fn look_up(source: Layout, side: Int, cells: [Int?], cell: Hex) -> Int? {
   slot = source.slot_of(cell)
   if not (0 <= slot.column < side and 0 <= slot.row < side) { return none }
@@ -103,6 +145,7 @@ fn look_up(source: Layout, side: Int, cells: [Int?], cell: Hex) -> Int? {
 
 fn main() {
   for source in Layout.all { check_city(source) }
+  for source in Layout.all { check_sources(source) }
   check_map(:odd_rows, 1500, 1401)
   check_map(:even_columns, 1401, 1500)
 
