@@ -200,6 +200,10 @@ pub fn HexMap.from_values_at(
   }
 
   slots = HexMap.from_values(slanted_layout(source.orientation), width, height, values)
+  prove every row in 0..height {
+    every column in 0..width { slots.at_or_beyond(column, row) is not none }
+  }
+
   slots.placed(source, left, top) else fail PlacedTooFar { left, top }
 }
 
@@ -232,6 +236,12 @@ pub fn HexMap.from_cells_at(
   }
 
   slots = HexMap.from_cells(slanted_layout(source.orientation), width, height, cells)
+  prove every row in 0..height {
+    every column in 0..width {
+      identical(slots.at_or_beyond(column, row), cell_in(width, height, cells, column, row))
+    }
+  }
+
   slots.placed(source, left, top) else fail PlacedTooFar { left, top }
 }
 

@@ -1,8 +1,11 @@
 // The laws that relate several calls. This file is only here for its proofs.
 import ./hex { Hex, Mirror, Orientation, Turn }
-import ./hexmap { Bearing, HexMap, WrongSize, same_map }
+import ./hexmap {
+  Bearing, HexMap, MovedTooFar, PlacedTooFar, WrongOrientation, WrongSize, same_map,
+}
 import ./layout { Layout, Slot }
 import ./order { is_within, position_of }
+import ./reading { cell_in }
 
 pub proof fn turns_keep_neighbors(a: Hex, b: Hex, turns: Int) {
   claim a.turned(turns).distance(b.turned(turns)) == a.distance(b)
@@ -100,6 +103,44 @@ pub fn after_two_mirrors<T: Plain + Addable>(map: HexMap<T>, mirror: Mirror) -> 
   twice
 }
 
+// So do a move and the opposite move, and only the first of them can be refused.
+pub fn after_opposite_moves<T: Plain + Addable>(map: HexMap<T>, q: Int, r: Int) -> HexMap<T>
+    fails MovedTooFar {
+  claim fails == any cell: Hex { map.at(cell) is not none and cell.moved(q, r) is none }
+  claim if succeeds { identical(result, map) }
+
+  back = map.moved(q, r).moved(-q, -r)
+  proof same_map(back, map)
+  back
+}
+
+// So does reading any of its grids at that grid's left and top, which is never refused.
+pub fn read_from_its_grid<T: Plain + Addable>(map: HexMap<T>, target: Layout) -> HexMap<T>
+    fails WrongOrientation | WrongSize | PlacedTooFar {
+  claim fails == (target.orientation != map.orientation)
+  claim if succeeds { identical(result, map) }
+
+  grid = map.to_grid(target)
+  (width, height, cells) = (grid.width, grid.height, grid.cells())
+  prove every row in 0..height {
+    every column in 0..width {
+      identical(
+        cell_in(width, height, cells, column, row),
+        grid.at(grid.left + column, grid.top + row),
+      )
+    }
+  } by {
+    index = row * width + column
+    prove 0 <= index < width * height and index / width == row and index % width == column
+    unfold grid.listed(index)
+    unfold cell_in(width, height, cells, column, row)
+  }
+
+  back = HexMap.from_cells_at(target, grid.left, grid.top, width, height, cells)
+  proof same_map(back, map)
+  back
+}
+
 // Each cell of a turned map, present or not, holds what just one cell did. So nothing is invented.
 pub fn after_a_turn<T: Plain + Addable>(map: HexMap<T>, turns: Turn) -> HexMap<T> {
   claim every cell: Hex { identical(result.at(cell), map.at(cell.turned(-turns))) }
@@ -157,6 +198,8 @@ fn use_every_call<T: Plain + Addable>(layout: Layout, cell: Hex, facing: Bearing
   _ = HexMap<T>.from_cells(layout, 0, 0, [])
   _ = (after_six_turns(map), after_two_mirrors(map, :east_west), after_a_turn(map, 1))
   _ = (map.get(cell), map.entries(), map.sheared(1), map.with_orientation(:flat_top))
+  _ = HexMap<T>.from_values_at(layout, 1, 1, 0, 0, [])
+  _ = (after_opposite_moves(map, 1, 1), read_from_its_grid(map, layout))
   grid = map.to_grid(layout)
   lists = map.neighborhoods([cell], 1, cell, facing)
   _ = (grid.get(0, 0), grid.cells(), lists.ring(0, 0), lists.offsets())
