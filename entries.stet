@@ -25,7 +25,8 @@ pub spec fn are_in_order<T: Plain>(entries: [(Hex, T)], orientation: Orientation
   every k in 1..entries.size { is_before(entries[k - 1].0, entries[k].0, orientation) }
 }
 
-spec fn is_before(a: Hex, b: Hex, orientation: Orientation) -> Bool {
+// Whether a map lists one cell before another.
+pub spec fn is_before(a: Hex, b: Hex, orientation: Orientation) -> Bool {
   line_of(orientation, a) < line_of(orientation, b)
     or (line_of(orientation, a) == line_of(orientation, b)
       and place_of(orientation, a) < place_of(orientation, b))

@@ -7,13 +7,13 @@ import ./bearing
 import ./canonical
 import ./checked
 import ./combining { combined }
-import ./entries { are_in_order, has_entry }
+import ./entries { are_in_order, has_entry, is_before }
 import ./grid
 import ./hex { is_cell, stored }
 import ./layout { slanted_layout }
 import ./neighborhood
 import ./order { is_within, position_of, ring_at }
-import ./pairs { first_repeat, places_of, rows_of }
+import ./pairs { first_repeat, is_repeated, places_of, rows_of }
 import ./placing
 import ./reading { cell_in, value_in }
 import ./recipe { Recipe, mirror_recipe, turn_recipe }
@@ -248,8 +248,24 @@ pub fn HexMap.from_cells_at(
 // Builds a map from cells and their values, in any order. All the other cells are absent.
 pub fn HexMap.from_pairs(orientation: Orientation, listed: [(Hex, T)]) -> HexMap<T>
     fails RepeatedCell {
+  claim fails == any cell: Hex { is_repeated(listed, cell) }
+  claim if fails RepeatedCell { cell } {
+    is_repeated(listed, cell) and every earlier: Hex {
+      if is_before(earlier, cell, orientation) { not is_repeated(listed, earlier) }
+    }
+  }
+
+  claim if succeeds { result.orientation == orientation }
+  claim if succeeds {
+    every pair in listed { identical(result.at(pair.0), some(pair.1)) }
+  }
+
+  claim if succeeds {
+    every cell: Hex { result.at(cell) is none or has_entry(listed, cell) }
+  }
+
   places = places_of(listed, orientation)
-  if first_repeat(places) is some(place) { fail RepeatedCell { cell: listed[place.index].0 } }
+  if first_repeat(listed, places, orientation) is some(cell) { fail RepeatedCell { cell } }
   HexMap { orientation, rows: rows_of(listed, places) }
 }
 

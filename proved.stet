@@ -1,7 +1,8 @@
 // The laws that relate several calls. This file is only here for its proofs.
+import ./entries { are_in_order, is_before }
 import ./hex { Hex, Mirror, Orientation, Turn }
 import ./hexmap {
-  Bearing, HexMap, MovedTooFar, PlacedTooFar, WrongOrientation, WrongSize, same_map,
+  Bearing, HexMap, MovedTooFar, PlacedTooFar, RepeatedCell, WrongOrientation, WrongSize, same_map,
 }
 import ./layout { Layout, Slot }
 import ./order { is_within, position_of }
@@ -141,6 +142,30 @@ pub fn read_from_its_grid<T: Plain + Addable>(map: HexMap<T>, target: Layout) ->
   back
 }
 
+// And so does building it from its own list of cells, which is never refused either.
+pub fn built_from_its_cells<T: Plain + Addable>(map: HexMap<T>) -> HexMap<T> fails RepeatedCell {
+  claim succeeds and identical(result, map)
+
+  listed = map.entries()
+  prove every j in 0..listed.size {
+    every i in 0..j { is_before(listed[i].0, listed[j].0, map.orientation) }
+  } by {
+    listed_earlier(listed, map.orientation, i, j)
+  }
+
+  back = HexMap.from_pairs(map.orientation, listed)
+  proof same_map(back, map)
+  back
+}
+
+proof fn listed_earlier<T: Plain>(listed: [(Hex, T)], orientation: Orientation, i: Int, j: Int) {
+  require are_in_order(listed, orientation), 0 <= i < j < listed.size
+  decreases j
+  claim is_before(listed[i].0, listed[j].0, orientation)
+
+  if i < j - 1 { listed_earlier(listed, orientation, i, j - 1) }
+}
+
 // Each cell of a turned map, present or not, holds what just one cell did. So nothing is invented.
 pub fn after_a_turn<T: Plain + Addable>(map: HexMap<T>, turns: Turn) -> HexMap<T> {
   claim every cell: Hex { identical(result.at(cell), map.at(cell.turned(-turns))) }
@@ -199,7 +224,7 @@ fn use_every_call<T: Plain + Addable>(layout: Layout, cell: Hex, facing: Bearing
   _ = (after_six_turns(map), after_two_mirrors(map, :east_west), after_a_turn(map, 1))
   _ = (map.get(cell), map.entries(), map.sheared(1), map.with_orientation(:flat_top))
   _ = HexMap<T>.from_values_at(layout, 1, 1, 0, 0, [])
-  _ = (after_opposite_moves(map, 1, 1), read_from_its_grid(map, layout))
+  _ = (after_opposite_moves(map, 1, 1), read_from_its_grid(map, layout), built_from_its_cells(map))
   grid = map.to_grid(layout)
   lists = map.neighborhoods([cell], 1, cell, facing)
   _ = (grid.get(0, 0), grid.cells(), lists.ring(0, 0), lists.offsets())
