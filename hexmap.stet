@@ -527,6 +527,22 @@ fn HexMap.first_too_far(self, row: Int, span: Span, steps: Int) -> Hex {
 // Makes a map of every cell that either map has. Where both have a cell, it takes this map's value.
 pub fn HexMap.joined(self, other: HexMap<T>, on_clash: OnClash) -> HexMap<T>
     fails DifferentTops | Clash {
+  claim (fails DifferentTops) == (other.orientation != @orientation)
+  claim if fails Clash { cell } {
+    on_clash == :refuse and @clashes(other, cell) and every earlier: Hex {
+      if is_before(earlier, cell, @orientation) { not @clashes(other, earlier) }
+    }
+  }
+
+  claim if succeeds and on_clash == :refuse {
+    every cell: Hex { not @clashes(other, cell) }
+  }
+
+  claim if succeeds { result.orientation == @orientation }
+  claim if succeeds {
+    every cell: Hex { identical(result.at(cell), @at(cell) else other.at(cell)) }
+  }
+
   if other.orientation != @orientation { fail DifferentTops {} }
   merged = combined(
     @rows,
@@ -540,6 +556,11 @@ pub fn HexMap.joined(self, other: HexMap<T>, on_clash: OnClash) -> HexMap<T>
   HexMap { orientation: @orientation, rows: merged }
 }
 
+// Whether both maps have a cell, and its values are neither equal nor both NaNs.
+pub spec fn HexMap.clashes(self, other: HexMap<T>, cell: Hex) -> Bool {
+  @at(cell) is some(a) and other.at(cell) is some(b) and not (a == b or (a != a and b != b))
+}
+
 fn kept<T: Plain + Addable>(ours: T, theirs: T, on_clash: OnClash) -> T? {
   if on_clash == :refuse and differ(ours, theirs) { none } else { ours }
 }
@@ -550,23 +571,72 @@ fn differ<T: Plain + Addable>(a: T, b: T) -> Bool { a != b and (a == a or b == b
 // Adds two maps cell by cell. The result has only the cells that both have.
 pub fn HexMap.plus<T: Plain + Checked>(self, other: HexMap<T>) -> HexMap<T>
     fails DifferentTops | Overflow {
+  claim (fails DifferentTops) == (other.orientation != @orientation)
+  claim if fails Overflow { cell } { @overflows_first_at(other, cell, (a, b) => a.plus(b)) }
+  claim if succeeds { @gives(other, result, (a, b) => a.plus(b)) }
+
   @calculated(other, (ours, theirs) => ours.plus(theirs))
 }
 
 // The same, but it subtracts the other map from this one.
 pub fn HexMap.minus<T: Plain + Checked>(self, other: HexMap<T>) -> HexMap<T>
     fails DifferentTops | Overflow {
+  claim (fails DifferentTops) == (other.orientation != @orientation)
+  claim if fails Overflow { cell } { @overflows_first_at(other, cell, (a, b) => a.minus(b)) }
+  claim if succeeds { @gives(other, result, (a, b) => a.minus(b)) }
+
   @calculated(other, (ours, theirs) => ours.minus(theirs))
 }
 
 fn HexMap.calculated(self, other: HexMap<T>, operation: pure fn(T, T) -> T?) -> HexMap<T>
     fails DifferentTops | Overflow {
+  claim (fails DifferentTops) == (other.orientation != @orientation)
+  claim if fails Overflow { cell } { @overflows_first_at(other, cell, operation) }
+  claim if succeeds { @gives(other, result, operation) }
+
   if other.orientation != @orientation { fail DifferentTops {} }
   merged = combined(@rows, other.rows, :both, operation) catch e {
     fail Overflow { cell: stored(@orientation, Hex { q: e.column, r: e.row }) }
   }
 
   HexMap { orientation: @orientation, rows: merged }
+}
+
+// Whether an answer has just the cells that both maps have, each with the operation's result.
+pub spec fn HexMap.gives(
+  self,
+  other: HexMap<T>,
+  answer: HexMap<T>,
+  operation: pure fn(T, T) -> T?,
+) -> Bool {
+  answer.orientation == @orientation and every cell: Hex {
+    if @at(cell) is some(a) and other.at(cell) is some(b) {
+      answer.at(cell) is not none and identical(answer.at(cell), operation(a, b))
+    } else {
+      answer.at(cell) is none
+    }
+  }
+}
+
+// Whether a cell is the first that both maps have, and for which the operation has no result.
+pub spec fn HexMap.overflows_first_at(
+  self,
+  other: HexMap<T>,
+  first: Hex,
+  operation: pure fn(T, T) -> T?,
+) -> Bool {
+  @overflows_at(other, first, operation) and every cell: Hex {
+    if is_before(cell, first, @orientation) { not @overflows_at(other, cell, operation) }
+  }
+}
+
+spec fn HexMap.overflows_at(
+  self,
+  other: HexMap<T>,
+  cell: Hex,
+  operation: pure fn(T, T) -> T?,
+) -> Bool {
+  @at(cell) is some(a) and other.at(cell) is some(b) and operation(a, b) is none
 }
 
 // Cuts out the cells within `radius` steps of each station. Each neighborhood is turned about its

@@ -1,8 +1,10 @@
 // Puts a map's rows at another place among a layout's slots, unless a cell would be out of range.
+import ./band { row_ends }
 import ./hex { is_cell, is_in_range }
 import ./layout { Layout, shift, stagger }
+import ./marks { side }
 import ./rows { Rows }
-import ./shape { Shape }
+import ./shape { Shape, in_band }
 
 // Whether a slot's cell is in range. Its column and row are as they're stored.
 pub spec fn is_near(target: Layout, column: Int, row: Int) -> Bool {
@@ -47,8 +49,17 @@ fn can_place_row(shape: Shape, row: Int, target: Layout, along: Int, down: Int) 
   proved require shape.is_valid(), shape.has_row(row)
   claim result == stays_near(shape, row, target, along, down)
 
+  spec band = shape.bands[shape.band_at(row)]
+  proof if not band.is_empty_row(row.floor_mod(side)) { row_ends(band, row.floor_mod(side)) }
   spans = shape.row(row)
   last = spans.last() else return true
+  prove shape.has(spans[0].start, row) and shape.has(last.end - 1, row)
+  prove every column: Int {
+    if shape.has(column, row) { spans[0].start <= column < last.end }
+  } by {
+    in_band(shape, column, row)
+  }
+
   can_place(spans[0].start, row, target, along, down)
     and can_place(last.end - 1, row, target, along, down)
 }

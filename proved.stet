@@ -2,7 +2,8 @@
 import ./entries { are_in_order, is_before }
 import ./hex { Hex, Mirror, Orientation, Turn }
 import ./hexmap {
-  Bearing, HexMap, MovedTooFar, PlacedTooFar, RepeatedCell, WrongOrientation, WrongSize, same_map,
+  Bearing, Checked, HexMap, MovedTooFar, PlacedTooFar, RepeatedCell, WrongOrientation, WrongSize,
+  same_map,
 }
 import ./layout { Layout, Slot }
 import ./order { is_within, position_of }
@@ -218,13 +219,14 @@ pub fn use_each_type(layout: Layout, cell: Hex, facing: Bearing) {
   use_every_call<F64>(layout, cell, facing)
 }
 
-fn use_every_call<T: Plain + Addable>(layout: Layout, cell: Hex, facing: Bearing) {
+fn use_every_call<T: Plain + Checked>(layout: Layout, cell: Hex, facing: Bearing) {
   map = HexMap<T>.from_values(layout, 0, 0, [])
   _ = HexMap<T>.from_cells(layout, 0, 0, [])
   _ = (after_six_turns(map), after_two_mirrors(map, :east_west), after_a_turn(map, 1))
   _ = (map.get(cell), map.entries(), map.sheared(1), map.with_orientation(:flat_top))
   _ = HexMap<T>.from_values_at(layout, 1, 1, 0, 0, [])
   _ = (after_opposite_moves(map, 1, 1), read_from_its_grid(map, layout), built_from_its_cells(map))
+  _ = (map.joined(map, :refuse), map.plus(map), map.minus(map))
   grid = map.to_grid(layout)
   lists = map.neighborhoods([cell], 1, cell, facing)
   _ = (grid.get(0, 0), grid.cells(), lists.ring(0, 0), lists.offsets())

@@ -3,7 +3,7 @@ part proofs/rows
 
 import ./band { Band, Window, row_values }
 import ./hex { is_cell }
-import ./marks { Lane, lane_of, side }
+import ./marks { Lane, has_lane, lane_of, side }
 import ./recipe { Recipe }
 import ./shape { Shape, band_of, column_before, in_band, row_before }
 import ./slide { Slide }
@@ -84,12 +84,23 @@ internal fn Rows.get(self, column: Int, row: Int) -> T? {
 // A word's worth of a row's cells, with their band's values.
 pub data Stretch<T: Plain> { window: Window, values: [T] }
 
+pub spec fn Stretch.at(self, x: Int) -> T? {
+  if has_lane(@window.present, x) { @values.get(@window.at + x) } else { none }
+}
+
 pub inline fn Stretch.get(self, x: Lane) -> T? {
+  claim identical(result, @at(x))
+
   if ((@window.present >> x) & 1) == 1 { @values[@window.at + x] } else { none }
 }
 
 // The cells of any row, from the column `left` on.
 internal inline fn Rows.stretch(self, left: Int, row: Int) -> Stretch<T> {
+  proved require @is_valid()
+  claim every x in 0..side { identical(result.at(x), @at(left + x, row)) } by {
+    cell_of(self, left + x, row)
+  }
+
   if not @shape.has_row(row) { return Stretch { window: Window {}, values: [] } }
   Stretch { window: @shape.window(left, row), values: @values[@shape.band_index(row)] }
 }

@@ -3,7 +3,7 @@ part shape_rules, proofs/shape
 
 import parallel
 import ./band { Band, Span, Window, last_row, row_ends, rows_in_order }
-import ./marks { Word, lane_of, side, word_of }
+import ./marks { Word, has_lane, lane_of, side, word_of }
 import ./slide { Slide }
 
 // The rows top..bottom, of which the first and last have cells. Both are 0 if there are none.
@@ -84,6 +84,14 @@ pub fn Shape.row(self, row: Int) -> [Span] {
 
 // A row's first stored cell that's in a column or after it. Any row may be asked for.
 internal inline fn Shape.stored_from(self, column: Int, row: Int) -> Int? {
+  proved require @is_valid()
+  claim if result is some(first) { column <= first }
+  claim every x: Int {
+    if column <= x and @has(x, row) { result is some(first) and first <= x }
+  } by {
+    in_band(self, x, row)
+  }
+
   if not @has_row(row) { return none }
   span = try @bands[@band_index(row)].span_from(lane_of(row), column)
   max(span.start, column)
@@ -91,6 +99,14 @@ internal inline fn Shape.stored_from(self, column: Int, row: Int) -> Int? {
 
 // A word's worth of cells of any row, from the column `left` on.
 internal inline fn Shape.window(self, left: Int, row: Int) -> Window {
+  proved require @is_valid()
+  claim every x in 0..side {
+    has_lane(result.present, x) == @has(left + x, row)
+      and (not @has(left + x, row) or @slot(left + x, row) == result.at + x)
+  } by {
+    in_band(self, left + x, row)
+  }
+
   if not @has_row(row) { return Window {} }
   @bands[@band_index(row)].window(lane_of(row), left)
 }
