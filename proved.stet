@@ -2,8 +2,8 @@
 import ./entries { are_in_order, is_before }
 import ./hex { Hex, Mirror, Orientation, Turn }
 import ./hexmap {
-  Bearing, Checked, HexMap, MovedTooFar, PlacedTooFar, RepeatedCell, WrongOrientation, WrongSize,
-  same_map,
+  Bearing, Checked, Clash, DifferentTops, HexMap, MovedTooFar, OnClash, Overflow, PlacedTooFar,
+  RepeatedCell, WrongOrientation, WrongSize, same_map,
 }
 import ./layout { Layout, Slot }
 import ./order { is_within, position_of }
@@ -210,6 +210,171 @@ pub fn listed_after_a_turn(
   lists.list(0)[0]
 }
 
+// Whether a map has some of a city's cells, and nothing else.
+spec fn is_part<T: Plain + Addable>(part: HexMap<T>, city: HexMap<T>) -> Bool {
+  part.orientation == city.orientation and every cell: Hex {
+    part.at(cell) is none or identical(part.at(cell), city.at(cell))
+  }
+}
+
+// Parts of one city never clash, and if they cover it, then in any order they join into that city.
+pub fn joined_from_parts<T: Plain + Addable>(
+  city: HexMap<T>,
+  parts: [HexMap<T>],
+  on_clash: OnClash,
+) -> HexMap<T> fails RepeatedCell | DifferentTops | Clash {
+  claim if every part in parts { is_part(part, city) } {
+    succeeds
+      and if every cell: Hex {
+        city.at(cell) is none or any part in parts { part.at(cell) is not none }
+      } {
+        identical(result, city)
+      }
+  }
+
+  spec are_parts = every part in parts { is_part(part, city) }
+  var joined = HexMap<T>.from_pairs(city.orientation, [])
+  for i, part in parts {
+    invariant if are_parts { is_part(joined, city) }
+    invariant every k in 0..i {
+      every cell: Hex { parts[k].at(cell) is none or joined.at(cell) is not none }
+    }
+
+    joined = joined.joined(part, on_clash)
+  }
+
+  proof if are_parts and every cell: Hex { city.at(cell) is none or joined.at(cell) is not none } {
+    same_map(joined, city)
+  }
+
+  joined
+}
+
+// A tile that's read at its place has just the cells that the city has there, so it's such a part.
+pub fn read_as_a_tile<T: Plain + Addable>(
+  source: Layout,
+  city_width: Size,
+  city_height: Size,
+  city_cells: [T?],
+  left: Size,
+  top: Size,
+  width: Size,
+  height: Size,
+  cells: [T?],
+) -> (HexMap<T>, HexMap<T>) fails WrongSize | PlacedTooFar {
+  spec is_cut_out = every row in 0..height {
+    every column in 0..width {
+      identical(
+        cell_in(width, height, cells, column, row),
+        cell_in(city_width, city_height, city_cells, left + column, top + row),
+      )
+    }
+  }
+
+  claim fails == (city_width * city_height != city_cells.size or width * height != cells.size)
+  claim if succeeds and is_cut_out {
+    (city, tile) = result
+    is_part(tile, city) and every cell: Hex {
+      Slot { column, row } = source.slot_of(cell)
+      if left <= column < left + width and top <= row < top + height {
+        identical(tile.at(cell), city.at(cell))
+      }
+    }
+  }
+
+  (
+    HexMap.from_cells(source, city_width, city_height, city_cells),
+    HexMap.from_cells_at(source, left, top, width, height, cells),
+  )
+}
+
+// Floats clash unless they're equal or both NaNs. These words don't share the code's test for a
+// NaN.
+pub proof fn when_floats_clash(a: HexMap<F64>, b: HexMap<F64>, cell: Hex) {
+  claim a.clashes(b, cell)
+    == (a.at(cell) is some(x)
+      and b.at(cell) is some(y)
+      and if x.is_nan() or y.is_nan() { x.is_nan() != y.is_nan() } else { x < y or y < x })
+}
+
+// The exact sum or difference in a cell, which has no limit, or none unless both maps have that
+// cell.
+spec fn exactly(a: Int?, b: Int?, subtracts: Bool) -> Int? {
+  if subtracts { try a - try b } else { try a + try b }
+}
+
+fn added<T: Plain + Checked>(a: HexMap<T>, b: HexMap<T>, subtracts: Bool) -> HexMap<T>
+    fails DifferentTops | Overflow {
+  if subtracts { a.minus(b) } else { a.plus(b) }
+}
+
+// No sum or difference treats an absent cell as zero or wraps around, and none that fits is
+// refused.
+pub fn add_u8s(a: HexMap<u8>, b: HexMap<u8>, subtracts: Bool) -> HexMap<u8>
+    fails DifferentTops | Overflow {
+  claim if fails Overflow { cell } {
+    exactly(a.at(cell), b.at(cell), subtracts) is some(n)
+      and not (u8.min_value() <= n <= u8.max_value())
+  }
+
+  claim if succeeds {
+    every cell: Hex {
+      result.at(cell) == exactly(a.at(cell), b.at(cell), subtracts)
+    }
+  }
+
+  added(a, b, subtracts)
+}
+
+pub fn add_i32s(a: HexMap<i32>, b: HexMap<i32>, subtracts: Bool) -> HexMap<i32>
+    fails DifferentTops | Overflow {
+  claim if fails Overflow { cell } {
+    exactly(a.at(cell), b.at(cell), subtracts) is some(n)
+      and not (i32.min_value() <= n <= i32.max_value())
+  }
+
+  claim if succeeds {
+    every cell: Hex {
+      result.at(cell) == exactly(a.at(cell), b.at(cell), subtracts)
+    }
+  }
+
+  added(a, b, subtracts)
+}
+
+pub fn add_ints(a: HexMap<Int>, b: HexMap<Int>, subtracts: Bool) -> HexMap<Int>
+    fails DifferentTops | Overflow {
+  claim if fails Overflow { cell } {
+    exactly(a.at(cell), b.at(cell), subtracts) is some(n)
+      and not (Int.min_value() <= n <= Int.max_value())
+  }
+
+  claim if succeeds {
+    every cell: Hex {
+      result.at(cell) == exactly(a.at(cell), b.at(cell), subtracts)
+    }
+  }
+
+  added(a, b, subtracts)
+}
+
+// Floats follow their usual arithmetic, and never overflow.
+pub fn add_floats(a: HexMap<F64>, b: HexMap<F64>, subtracts: Bool) -> HexMap<F64>
+    fails DifferentTops | Overflow {
+  claim fails == (a.orientation != b.orientation)
+  claim if succeeds {
+    every cell: Hex {
+      if a.at(cell) is some(x) and b.at(cell) is some(y) {
+        identical(result.at(cell), some(if subtracts { x - y } else { x + y }))
+      } else {
+        result.at(cell) is none
+      }
+    }
+  }
+
+  added(a, b, subtracts)
+}
+
 // Generic code is only proved for the types that it's called with. So this makes every call, for a
 // narrow integer, a wide one and a float.
 pub fn use_each_type(layout: Layout, cell: Hex, facing: Bearing) {
@@ -226,7 +391,8 @@ fn use_every_call<T: Plain + Checked>(layout: Layout, cell: Hex, facing: Bearing
   _ = (map.get(cell), map.entries(), map.sheared(1), map.with_orientation(:flat_top))
   _ = HexMap<T>.from_values_at(layout, 1, 1, 0, 0, [])
   _ = (after_opposite_moves(map, 1, 1), read_from_its_grid(map, layout), built_from_its_cells(map))
-  _ = (map.joined(map, :refuse), map.plus(map), map.minus(map))
+  _ = (joined_from_parts(map, [map], :refuse), read_as_a_tile<T>(layout, 0, 0, [], 0, 0, 0, 0, []))
+  _ = (map.plus(map), map.minus(map))
   grid = map.to_grid(layout)
   lists = map.neighborhoods([cell], 1, cell, facing)
   _ = (grid.get(0, 0), grid.cells(), lists.ring(0, 0), lists.offsets())
