@@ -1,7 +1,7 @@
 // Combines two maps' rows cell by cell, a word's worth of columns at a time.
 import parallel
-import ./band { Band, filled_by_index, row_bounds, row_values, span_bounds, span_indexes }
-import ./marks { Lane, Word, has_lane, has_mark, side }
+import ./band { Band, filled_by_index, span_indexes }
+import ./marks { Word, has_mark, side }
 import ./rows { Rows, filled_rows }
 import ./shape { Shape, band_of, end_rows }
 
@@ -225,7 +225,6 @@ fn band_of_two(a: Shape, b: Shape, coverage: Coverage, number: Int) -> Band {
 
   var band = Band {}, words = List<Word>()
   for lane in 0..side {
-    invariant band.is_built(lane)
     invariant every y in 0..lane {
       every x: Int { band.has(y, x) == coverage.has(a, b, x, number * side + y) }
     }
@@ -281,12 +280,6 @@ fn mark_stretch(
 
   words.clear()
   while words.last() != 0 {
-    invariant every i, word in words {
-      every x in 0..side {
-        has_lane(word, x) == coverage.has(a, b, left + i * side + x, row)
-      }
-    }
-
     column = left + words.size * side
     (ours, theirs) = (a.window(column, row).present, b.window(column, row).present)
     words.push(if coverage == :both { ours & theirs } else { ours | theirs })

@@ -3,7 +3,7 @@ import parallel
 import ./band { Band, filled_by_index, slot_is_unique, slots_and_indexes }
 import ./entries { is_before }
 import ./hex { Hex, Orientation, stored }
-import ./marks { Lane, Word, has_lane, has_mark, lane_of, mark, padded_marks, side, word_of }
+import ./marks { Lane, Word, has_mark, lane_of, mark, padded_marks, side, word_of }
 import ./rows { Rows, filled_rows }
 import ./shape { Shape, band_of }
 
@@ -147,8 +147,6 @@ proof fn repeats_come_later<T: Plain>(
           and (count == 0 or not places[position_of(places, j)].is_before(places[count - 1]))
       }
     }
-  } by {
-    prove max(position_of(places, i), position_of(places, j)) >= count
   }
 }
 
@@ -213,7 +211,6 @@ fn band_of_places(places: [Place], number: Int) -> Band {
 
   var band = Band {}, words = List<Word>()
   for lane in 0..side {
-    invariant band.is_built(lane)
     invariant every y in 0..lane {
       every column: Int {
         band.has(y, column) == (place_at(places, column, number * side + y) >= 0)
@@ -237,8 +234,9 @@ fn add_row(places: [Place], row: Int, lane: Lane, edit band: Band, edit words: L
   band.start_row(lane)
   var next = first_from(places, row)
   while next < places.size and places[next].row == row {
-    invariant band.is_built(lane + 1) and band.keeps_rows(old band, lane)
     invariant 0 <= next <= places.size and (next == places.size or places[next].row >= row)
+
+    // A stretch ends with an empty word, so the next one always starts a new span.
     invariant if next < places.size and places[next].row == row {
       band.has_gap_before(lane, places[next].column)
     }
@@ -271,10 +269,7 @@ fn mark_stretch(places: [Place], first: Int, edit words: List<Word>) -> Int {
   while next < places.size
       and places[next].row == row
       and places[next].column - left < words.size * side {
-    invariant first <= next <= places.size and words.size > 0 and words[words.size - 1] == 0
-    invariant next == places.size
-      or places[next].row > row
-      or (places[next].row == row and (words.size - 2) * side <= places[next].column - left)
+    // The words mark just the places that have been passed.
     invariant marks_places(words, places, first, next)
 
     bit = places[next].column - left
@@ -282,8 +277,6 @@ fn mark_stretch(places: [Place], first: Int, edit words: List<Word>) -> Int {
     words.grow_to(word_of(bit) + 2, 0)
     proof padded_marks(before, words)
     mark(edit words, bit, 1)
-    prove every x: Int { has_lane(1, x) == (x == 0) }
-    prove place_at(places, left + bit, row) == next
     next += 1
   }
 

@@ -4,7 +4,7 @@ import ./hex { is_cell, is_in_range }
 import ./layout { Layout, shift, stagger }
 import ./marks { side }
 import ./rows { Rows }
-import ./shape { Shape, in_band }
+import ./shape { Shape }
 
 // Whether a slot's cell is in range. Its column and row are as they're stored.
 pub spec fn is_near(target: Layout, column: Int, row: Int) -> Bool {
@@ -53,13 +53,6 @@ fn can_place_row(shape: Shape, row: Int, target: Layout, along: Int, down: Int) 
   proof if not band.is_empty_row(row.floor_mod(side)) { row_ends(band, row.floor_mod(side)) }
   spans = shape.row(row)
   last = spans.last() else return true
-  prove shape.has(spans[0].start, row) and shape.has(last.end - 1, row)
-  prove every column: Int {
-    if shape.has(column, row) { spans[0].start <= column < last.end }
-  } by {
-    in_band(shape, column, row)
-  }
-
   can_place(spans[0].start, row, target, along, down)
     and can_place(last.end - 1, row, target, along, down)
 }

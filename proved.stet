@@ -1,5 +1,5 @@
 // The laws that relate several calls. This file is only here for its proofs.
-import ./entries { are_in_order, is_before }
+import ./entries { is_before }
 import ./hex { Hex, Mirror, Orientation, Turn }
 import ./hexmap {
   Bearing, Checked, Clash, DifferentTops, HexMap, MovedTooFar, OnClash, Overflow, PlacedTooFar,
@@ -150,21 +150,11 @@ pub fn built_from_its_cells<T: Plain + Addable>(map: HexMap<T>) -> HexMap<T> fai
   listed = map.entries()
   prove every j in 0..listed.size {
     every i in 0..j { is_before(listed[i].0, listed[j].0, map.orientation) }
-  } by {
-    listed_earlier(listed, map.orientation, i, j)
   }
 
   back = HexMap.from_pairs(map.orientation, listed)
   proof same_map(back, map)
   back
-}
-
-proof fn listed_earlier<T: Plain>(listed: [(Hex, T)], orientation: Orientation, i: Int, j: Int) {
-  require are_in_order(listed, orientation), 0 <= i < j < listed.size
-  decreases j
-  claim is_before(listed[i].0, listed[j].0, orientation)
-
-  if i < j - 1 { listed_earlier(listed, orientation, i, j - 1) }
 }
 
 // Each cell of a turned map, present or not, holds what just one cell did. So nothing is invented.

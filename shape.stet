@@ -88,8 +88,6 @@ internal inline fn Shape.stored_from(self, column: Int, row: Int) -> Int? {
   claim if result is some(first) { column <= first }
   claim every x: Int {
     if column <= x and @has(x, row) { result is some(first) and first <= x }
-  } by {
-    in_band(self, x, row)
   }
 
   if not @has_row(row) { return none }
