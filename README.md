@@ -1,5 +1,5 @@
 # hexmap
-Shears, turns and mirrors numbers on hexagonal grids. It converts between the ways that sources stagger their rows or columns, and cuts out a neighborhood around each station, turned so that downtown always lies the same way.
+Shears, turns and mirrors numbers on hexagonal grids. It converts between the ways that sources stagger their rows or columns, puts several sources together into one city, and cuts out a neighborhood around each station, turned so that downtown always lies the same way.
 
 Add it with `stet add PATH/TO/THIS/FOLDER local/hexmap`.
 
@@ -50,16 +50,59 @@ If a source lists its southern row first:
 |-|-|
 | `HexMap.from_values(layout, width, height, values)` | Reads a full rectangle. Every value counts as present, even a NaN. |
 | `HexMap.from_cells(layout, width, height, cells)` | Reads optionals, where `none` is a cell that isn't on the map. |
+| `HexMap.from_values_at(layout, left, top, width, height, values)`, `from_cells_at` | The same two, with the first slot at the city's column `left` and row `top`. |
+| `HexMap.from_pairs(tops, pairs)` | Builds a map from `(cell, value)` pairs in any order, such as those of `entries()`. |
 | `map.get(cell)`, `map.entries()` | One value or `none`, or all the cells with their values. |
 | `map.to_grid(layout)` | Writes a rectangle, with `cells()`, `get(column, row)`, `left`, `top`, `width` and `height`. |
 | `map.with_orientation(tops)` | Goes between pointy and flat tops, which turns the picture 30 degrees. `to_grid` fails rather than do that unasked. |
 | `map.turned(n)` | Turns clockwise about (0, 0), by n times 60 degrees. |
 | `map.mirrored(:east_west)` | Mirrors, as does `:north_south`. A turn then gives the other four mirrors. |
 | `map.sheared(steps)` | Slides row r by `steps * r` cells, or for flat tops, column q by `steps * q`. This parts some neighbors. |
+| `map.moved(q, r)` | Adds a step to every cell, for a source that has another origin. |
+| `map.joined(other, :refuse)` | Keeps every cell that either has, and refuses if their values differ in one. With `:first_wins`, it takes `map`'s value there. |
+| `map.plus(other)`, `map.minus(other)` | Adds or subtracts cell by cell, and keeps only the cells that both have. |
 | `map.neighborhoods(stations, radius, downtown, facing)` | Cuts out a list for each station, turned so that downtown is nearest to the bearing `facing`. |
 | `map.neighborhoods_turned(stations, radius, turns)` | The same with your own turns, such as `measured.turn_toward(facing)`. |
 
-A `Hex` has `turned`, `mirrored` and `sheared` too, so that stations can follow their map.
+A `Hex` has `turned`, `mirrored`, `sheared` and `moved` too, so that stations can follow their map.
+
+## Putting sources together
+Read each tile at its place, which may be odd or negative, and join them in any order. The layout is the city's, so a row or column is staggered by its number in the city, and not in the tile.
+
+```stet
+import local/hexmap { Clash, Hex, HexMap }
+
+fn main() {
+  // Both tiles are 3 wide and 2 high. They start at rows 0 and 1, so they share a row.
+  north = HexMap<Int>.from_values_at(:odd_rows, 0, 0, 3, 2, [1, 2, 3, 4, 0, 6])
+  south = HexMap<Int>.from_values_at(:odd_rows, 0, 1, 3, 2, [4, 0, 6, 7, 8, 9])
+  city = north.joined(south, :refuse) catch Clash(clash) {
+    Console.print("the tiles disagree at ({clash.cell.q}, {clash.cell.r})")
+    return
+  }
+
+  rival = HexMap<Int>.from_pairs(:pointy_top, [(Hex { q: 1, r: 1 }, 5), (Hex { q: 3, r: 0 }, 10)])
+  Console.print("{city.cell_count()} cells")
+  for (cell, lead) in city.minus(rival).entries() { Console.print("({cell.q}, {cell.r}): {lead}") }
+}
+```
+```text
+9 cells
+(1, 1): -5
+```
+
+| Refusal | When |
+|-|-|
+| `WrongSize` | A source's width and height don't match its cells. This comes first. |
+| `PlacedTooFar`, `MovedTooFar` | A present cell would be more than 2^60 steps from (0, 0). |
+| `RepeatedCell { cell }` | Two pairs have the same cell, even with the same value. |
+| `DifferentTops` | One map has pointy tops and the other flat ones, even if one is empty. |
+| `Clash { cell }` | A join with `:refuse` finds two values that differ. Two NaNs don't differ, nor do 0 and -0. |
+| `Overflow { cell }` | A sum or difference doesn't fit the type. Floats follow their usual arithmetic, and are never refused. |
+
+If several cells are at fault, `cell` is the one that `entries()` would list first.
+
+`plus` and `minus` take integers of any width, floats, Decimals, Durations and distinct numbers. Your own generic code asks for those by `T: Plain + Checked`.
 
 ## Neighborhoods
 `list(i)` has the station's own cell, and then each ring around it, clockwise. `ring(i, distance)` is one ring, `turns[i]` is the turn that was taken, and `offsets()` says where each position is. A cell beyond the map is `none`.
@@ -80,9 +123,25 @@ bench/week.stet times 168 hours of a city on four Xeon cores. The city is a disc
 | A mirror, or a turn of 180 degrees | 0.3 ms |
 | 20,000 neighborhoods of radius 5 | 2.1 ms |
 
-To measure yours, run `stet build bench/week.stet -o tmp/week && tmp/week 3`. bench/main.stet times each call on a square map whose side you give.
+bench/sources.stet times 168 hours on four EPYC cores, with Int counts and 1% holes in all of 1000 by 1000 slots.
+
+| For each hour | Time |
+|-|-|
+| Reading the source | 0.6 ms |
+| Reading it at a place | 0.8 ms |
+| A move | 0.3 ms |
+| Joining two such maps, with every cell checked for a clash | 1.3 ms |
+| Adding or subtracting them | 0.9 ms |
+| Building it from pairs that are in order, or shuffled | 4.4 ms, or 27 ms |
+| Reading 400 tiles of 50 by 50, and joining each to the city so far | 170 ms |
+
+Each join copies both maps. So with many tiles, it's quicker to join each row of tiles first, and then the rows.
+
+To measure yours, run `stet build bench/week.stet -o tmp/week && tmp/week 3`, or `stet build bench/sources.stet -o tmp/sources && tmp/sources`. bench/main.stet times each call on a square map whose side you give.
 
 A map's memory grows with its cells and with the rows and columns that it spans. A gap of up to 31 cells in a row is stored, so a sparse map can take up to 32 values' room for each cell. A `Grid` leaves out most of its empty margins, but `cells()` lists the whole rectangle, which is large for a long, thin map that lies on a diagonal.
+
+A small map costs no more for lying far from (0, 0), but cells that are far from each other do. A map takes about 11 bytes for each row between its first and last cells, or each column for flat tops, even if it's empty. So a map of two cells that are a million rows apart takes 11 MB and 3 ms, and 100 million rows apart, a gigabyte and most of a second. That isn't refused: the limit is your memory, and beyond it the program stops. A gap along a row is free, until the map is turned, given other tops or written as a grid.
 
 A large shear is cheap, but turning its result or writing it as a grid pays for the whole span. Four cells that are sheared 100 million steps apart take over a gigabyte that way, and a large enough shear runs the program out of memory.
 
@@ -97,6 +156,15 @@ Each of these holds for every input on which the call returns. The code is gener
 - A grid has each cell's value in that cell's slot, and `none` in every other, both by `get` and by `cells()`. Its rectangle holds every cell, and a staggered one starts at an even row or column.
 - `entries()` lists each present cell once, with its value, line by line. `cell_count()` is their number.
 
+**Putting sources together** (hexmap.stet and proved.stet)
+- Reading at a place, or a move, puts each value or absence where it should be, and there's nothing else. Either fails just when a present cell would be out of range, or before that for a wrong size.
+- A map from pairs has just their cells and values. It fails just when a cell is listed twice.
+- A join has each cell that either map has, with the first map's value where both do. It fails just for different tops, or with `:refuse`, for values that differ.
+- A sum or difference has just the cells that both maps have. Each integer is exact, and each float is what `+` or `-` gives. It fails just for different tops, or for an integer that doesn't fit.
+- A refusal for a repeat, a clash or an overflow names the first such cell that a map would list.
+- A map comes back the very same from its own list of cells, from a move and the opposite move, and from any of its grids read at that grid's left and top.
+- A tile that's read at its place has just the cells that the whole city has there. Such parts never clash, and if they cover the city, joining them one after another in any order gives that very map.
+
 **Neighborhoods** (hexmap.stet, neighborhood.stet, order.stet and bearing.stet)
 - Each position of a station's list has the cell that its turn brings to that position's offset, or `none` if that cell is absent or beyond the map.
 - A list has each offset within the radius once. It goes ring by ring, and round each ring from neighbor to neighbor, the way that `turned` goes. `offsets()` and `ring` agree with that order.
@@ -109,9 +177,10 @@ Each of these holds for every input on which the call returns. The code is gener
 - Each layout pairs cells and slots one to one, and two cells are neighbors exactly when their slots touch as that layout is drawn.
 
 ## What's only tested
-- That calls return. Indexes and arithmetic are checked at run time, so a slip there would be a panic and not a wrong answer. journey.tests takes generated maps through several calls in a row, and test/large.stet runs two million cells on real threads.
+- That calls return. Indexes and arithmetic are checked at run time, so a slip there would be a panic and not a wrong answer. journey.tests takes generated maps through several calls in a row, and test/large.stet runs two million cells on real threads, and joins and subtracts maps of a million.
 - Working out a bearing from two cells or from degrees, the bearing at which rings start, and which way is clockwise or east. Those are compared with plane geometry.
 - That a grid's rectangle is the smallest, and which cell a failed shear names.
-- Maps of other number types. The tests also turn `u16`.
+- What each call costs in time and memory, such as that distance from (0, 0) is free.
+- Maps of other number types. The tests also turn `u16`, and add and subtract each width of integer, a Decimal, a Duration and a distinct number at their limits, and `F32`.
 
 The claims are written in the terms of band_rules.stet, shape_rules.stet and transpose_rules.stet, and their lemmas are in proofs/ and canonical.stet.
