@@ -19,11 +19,11 @@ None.
 - Each bearing is rounded to the nearest billionth of a degree, and ties are judged after that. A NaN or an infinity isn't a bearing.
 - A source whose width and height don't match its number of cells is refused. One with no cells makes an empty map.
 - A map doesn't remember a source's empty margins. A grid is the smallest rectangle that holds the cells, except that a staggered one starts at an even row or column, which may be empty.
-- Reading puts the source's first slot at column 0 and row 0, unless it's given a place. A wrong size is refused before a place that's too far.
+- Reading puts the source's first slot at column 0 and row 0, unless it's given a place.
 - Only present cells count toward the limit on a placing or a move. So an empty source or map can be put anywhere.
-- A refusal for a repeated cell, a clash or an overflow names the cell that `entries()` would list first. Different tops are refused before any of those, even if a map is empty.
+- Different tops are refused before any clash or overflow. A refused placing or move names the place or the step, and not a cell.
 - Where two joined values don't differ, the first map's is kept, so its 0 or -0 keeps its sign.
-- A sum or difference of Decimals, Durations or distinct integers is refused if it doesn't fit, as an integer's is. One of floats is never refused, even if it's infinite or a NaN.
+- A sum or difference of Decimals, Durations or distinct integers is refused if it doesn't fit, as an integer's is. A Duration isn't clamped, as its own `+` would do.
 - A station in downtown's own cell has a turn of 0, which looks like any other. Its list is the only one that depends on which way up the source was stored.
 - Stations and downtown may be beyond the map, and a station may be listed twice.
 - A cell is at most 2^60 steps from (0, 0). `Hex.at` and `hex_at` return none beyond that, and a shear, a placing or a move that would go further fails. Nothing is refused for the memory that it would take.
