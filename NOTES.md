@@ -1,7 +1,8 @@
 # Notes
 
 ## Open questions
-None.
+- **What's the total of a ring that has an absent cell?** The ticket doesn't say. Adding up the rest would count that cell as zero, against rules 5 and 10, so the ring's total is absent too. The station's other rings still have theirs. With 1% holes, that leaves a quarter of the rings at distance 5 without a total. A separate call could give the sum of the present cells along with their number.
+- **What if a ring's total doesn't fit the map's type?** The ticket doesn't say. It can't wrap, by rule 10, so that station's totals are refused, as a sum of maps is. The refusal names the station and the nearest such ring.
 
 ## Rules that must always hold
 1. Cells that were neighbors are still neighbors after a conversion, a turn, a mirror or a move. A shear parts some, and promises only to lose no value.
@@ -14,6 +15,8 @@ None.
 8. However I cut a city into tiles, overlapping or not, reading each at its place and joining them in any order gives a map equal to the city read whole.
 9. A map comes back equal from its own list of cells, from a move and the opposite move, and from any of its grids read at that grid's left and top.
 10. No sum or difference treats an absent cell as zero, or wraps around.
+11. The same position in two stations' totals means the same distance from the station.
+12. With integers, a station's totals don't depend on the turn that it took.
 
 ## Other rules
 - Each bearing is rounded to the nearest billionth of a degree, and ties are judged after that. A NaN or an infinity isn't a bearing.
@@ -24,6 +27,8 @@ None.
 - Different tops are refused before any clash or overflow. A refused placing or move names the place or the step, and not a cell.
 - Where two joined values don't differ, the first map's is kept, so its 0 or -0 keeps its sign.
 - A sum or difference of Decimals, Durations or distinct integers is refused if it doesn't fit, as an integer's is. A Duration isn't clamped, as its own `+` would do.
+- A ring's total is refused only if the whole of it doesn't fit, whatever happens partway round. That goes for Decimals, Durations and distinct integers too. A ring with an absent cell is never refused.
+- A ring of floats is added from its first value, and not from 0, so a ring of -0s totals -0.
 - A station in downtown's own cell has a turn of 0, which looks like any other. Its list is the only one that depends on which way up the source was stored.
 - Stations and downtown may be beyond the map, and a station may be listed twice.
 - A cell is at most 2^60 steps from (0, 0). `Hex.at` and `hex_at` return none beyond that, and a shear, a placing or a move that would go further fails. Nothing is refused for the memory that it would take.
