@@ -29,6 +29,7 @@ pub type Mirror = hex.Mirror
 pub type Neighborhoods<T: Plain + Addable> = neighborhood.Neighborhoods<T>
 pub type Orientation = hex.Orientation
 pub type Radius = order.Radius
+pub type RingOverflow = neighborhood.RingOverflow
 pub type Slot = layout.Slot
 pub type Turn = hex.Turn
 

@@ -1,10 +1,12 @@
 // Cuts hexagons of cells out of a map, and lists each in the same order once it has been turned.
 import ./bearing { Bearing }
+import ./checked { Checked }
 import ./hex { Hex, Orientation, Turn, stored }
 import ./marks { has_lane, holes_at, lane_of, side }
 import ./order { Order, Radius, is_within, list_size, position_of, ring_at, rings_in_order, spiral }
 import ./patch { Patch }
 import ./rows { Rows, cell_of, is_listed }
+import ./totals { total_of }
 
 // A core takes about this many cells of the lists at a time.
 const cells_per_batch = 8192
@@ -48,6 +50,27 @@ pub fn Neighborhoods.ring(self, station: Int, distance: Int) -> [T?] {
 
   proof rings_in_order(distance, distance)
   @list(station)[if distance == 0 { 0 } else { list_size(distance - 1) }..list_size(distance)]
+}
+
+// A station's nearest ring whose total doesn't fit the map's type. The station is given by its
+// index.
+pub data RingOverflow { station: Int, distance: Int }
+
+RingOverflow is Shown {
+  fn text(self) -> Text {
+    "the total of ring {@distance} of station {@station} doesn't fit its type"
+  }
+}
+
+// The total of each of a station's rings, from its own cell out to the radius. A ring that has an
+// absent cell has none, since adding up the rest would count that cell as zero.
+pub fn Neighborhoods.ring_totals<T: Plain + Checked>(self, station: Int) -> List<T?>
+    fails RingOverflow {
+  require 0 <= station < @turns.size
+
+  List.filled_by(@radius + 1, distance => {
+    total_of(@ring(station, distance)) catch _ { fail RingOverflow { station, distance } }
+  })
 }
 
 // Where each position of a list is, relative to the station and after the turn.
