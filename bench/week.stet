@@ -9,7 +9,7 @@ const station_count = 20_000
 const radius = 5
 const layouts: [Layout; 4] = [:odd_rows, :even_rows, :odd_columns, :even_columns]
 
-type Stage = read | write | list | turn | mirror | cut | add_up
+type Stage = read | write | list | turn | mirror | cut | total_rings | add_up
 
 // The time that each stage has taken so far.
 type Stopwatch { totals: List<Duration>, last: MonotonicTime }
@@ -68,6 +68,8 @@ fn compare(city: HexMap<Int>, stations: [Hex], downtown: Hex, edit watch: Stopwa
   around = city.neighborhoods(stations, radius, downtown, city.ring_start())
   watch.charge(:cut)
   var answer = 0
+  for i in 0..stations.size { answer += total(around.ring_totals(i)) }
+  watch.charge(:total_rings)
   for i in 0..stations.size { answer += total(around.list(i)) + around.turns[i] }
   watch.charge(:add_up)
   answer

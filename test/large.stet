@@ -1,5 +1,5 @@
 // Runs maps of two million cells, which are enough to be shared among real threads.
-import hexmap { Bearing, Hex, HexMap, Layout, Overflow }
+import hexmap { Bearing, Hex, HexMap, Layout, Overflow, RingOverflow }
 import random
 
 fn check(holds: Bool, rule: Str) {
@@ -87,12 +87,40 @@ fn check_city(source: Layout) {
     toward = Bearing.between(station, stations[0], city.orientation)
     turn = toward.map(bearing => bearing.turn_toward(city.ring_start())) else 0
     check(around.turns[i] == turn, "a station takes the closest turn")
+    var totals = List<Int?>.filled(6, 0)
     for position, offset in offsets {
       step = offset.turned(-turn)
       expected = look_up(source, side, cells, Hex { q: station.q + step.q, r: station.r + step.r })
       check(around.list(i)[position] == expected, "a list has its station's cells")
+      distance = step.distance(Hex { q: 0, r: 0 })
+      totals[distance] = sum_of(totals[distance], expected)
     }
+
+    check(around.ring_totals(i) == totals, "a total has its ring's cells")
   }
+}
+
+fn sum_of(a: Int?, b: Int?) -> Int? { try a + try b }
+
+// Each of 700 rings has the largest Int in one half and its negative in the other, so it goes far
+// out of range before it comes back to zero.
+fn check_wide_rings() {
+  (radius, most) = (700, Int.max_value())
+  side = 2 * radius + 1
+  values = List.filled_by(side * side, i => (i - side * side / 2).sign() * most)
+  map = HexMap.from_values_at(:slanted_rows, -radius, -radius, side, side, values)
+  for turn in 0..6 {
+    around = map.neighborhoods_turned([Hex { q: 0, r: 0 }], radius, [turn])
+    check(around.ring_totals(0) == List<Int?>.filled(radius + 1, 0), "a total that fits is given")
+  }
+
+  _ = map.neighborhoods_turned([Hex { q: 0, r: 1 }], radius, [0])
+      .ring_totals(0) catch RingOverflow(e) {
+    check(e.distance == 1, "the nearest overflow is named")
+    return
+  }
+
+  panic("broken: a total that doesn't fit is refused")
 }
 
 // Puts a city of a million slots together from tiles, far from (0, 0), and compares it with a
@@ -146,6 +174,7 @@ fn look_up(source: Layout, side: Int, cells: [Int?], cell: Hex) -> Int? {
 fn main() {
   for source in Layout.all { check_city(source) }
   for source in Layout.all { check_sources(source) }
+  check_wide_rings()
   check_map(:odd_rows, 1500, 1401)
   check_map(:even_columns, 1401, 1500)
 
