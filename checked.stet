@@ -4,51 +4,63 @@
 pub trait Checked: Addable reads, builds {
   pure plus(self, other: Self) -> Self?
   pure minus(self, other: Self) -> Self?
+
+  // An integer's value with no limit, so that a claim on generic code can speak of an exact total.
+  spec as_integer(self) -> Int? { none }
 }
 
 u8 is Checked {
   fn plus(self, other: Self) -> Self? { @checked_add(other) }
   fn minus(self, other: Self) -> Self? { @checked_sub(other) }
+  spec fn as_integer(self) -> Int? { self }
 }
 
 u16 is Checked {
   fn plus(self, other: Self) -> Self? { @checked_add(other) }
   fn minus(self, other: Self) -> Self? { @checked_sub(other) }
+  spec fn as_integer(self) -> Int? { self }
 }
 
 u32 is Checked {
   fn plus(self, other: Self) -> Self? { @checked_add(other) }
   fn minus(self, other: Self) -> Self? { @checked_sub(other) }
+  spec fn as_integer(self) -> Int? { self }
 }
 
 u64 is Checked {
   fn plus(self, other: Self) -> Self? { @checked_add(other) }
   fn minus(self, other: Self) -> Self? { @checked_sub(other) }
+  spec fn as_integer(self) -> Int? { self }
 }
 
 i8 is Checked {
   fn plus(self, other: Self) -> Self? { @checked_add(other) }
   fn minus(self, other: Self) -> Self? { @checked_sub(other) }
+  spec fn as_integer(self) -> Int? { self }
 }
 
 i16 is Checked {
   fn plus(self, other: Self) -> Self? { @checked_add(other) }
   fn minus(self, other: Self) -> Self? { @checked_sub(other) }
+  spec fn as_integer(self) -> Int? { self }
 }
 
 i32 is Checked {
   fn plus(self, other: Self) -> Self? { @checked_add(other) }
   fn minus(self, other: Self) -> Self? { @checked_sub(other) }
+  spec fn as_integer(self) -> Int? { self }
 }
 
 Int is Checked {
   fn plus(self, other: Self) -> Self? { @checked_add(other) }
   fn minus(self, other: Self) -> Self? { @checked_sub(other) }
+  spec fn as_integer(self) -> Int? { self }
 }
 
 i128 is Checked {
   fn plus(self, other: Self) -> Self? { @checked_add(other) }
   fn minus(self, other: Self) -> Self? { @checked_sub(other) }
+  spec fn as_integer(self) -> Int? { self }
 }
 
 F32 is Checked {

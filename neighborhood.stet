@@ -6,7 +6,7 @@ import ./marks { has_lane, holes_at, lane_of, side }
 import ./order { Order, Radius, is_within, list_size, position_of, ring_at, rings_in_order, spiral }
 import ./patch { Patch }
 import ./rows { Rows, cell_of, is_listed }
-import ./totals { total_of }
+import ./totals { is_total, overflows, total_of }
 
 // A core takes about this many cells of the lists at a time.
 const cells_per_batch = 8192
@@ -31,6 +31,11 @@ pub Neighborhoods is Equal
 pub spec fn Neighborhoods.at(self, station: Int, position: Int) -> T? {
   index = station * ring_at(@radius + 1) + position
   if 0 <= index < @cells.size { @cells[index] } else { none }
+}
+
+// What a station's list has in one ring.
+pub spec fn Neighborhoods.ring_cells(self, station: Int, distance: Int) -> [T?] {
+  range_list(0, max(6 * distance, 1)).map(p => @at(station, ring_at(distance) + p))
 }
 
 // The list for the station with this index: its own cell, and then each ring around it in turn.
@@ -67,6 +72,17 @@ RingOverflow is Shown {
 pub fn Neighborhoods.ring_totals<T: Plain + Checked>(self, station: Int) -> List<T?>
     fails RingOverflow {
   require 0 <= station < @turns.size
+  claim if succeeds { result.size == @radius + 1 }
+  claim if succeeds {
+    every distance, total in result { is_total(total, @ring_cells(station, distance)) }
+  }
+
+  claim if fails RingOverflow(e) {
+    e.station == station
+      and 0 <= e.distance <= @radius
+      and overflows(@ring_cells(station, e.distance))
+      and every nearer in 0..e.distance { not overflows(@ring_cells(station, nearer)) }
+  }
 
   List.filled_by(@radius + 1, distance => {
     total_of(@ring(station, distance)) catch _ { fail RingOverflow { station, distance } }

@@ -385,5 +385,5 @@ fn use_every_call<T: Plain + Checked>(layout: Layout, cell: Hex, facing: Bearing
   _ = (map.plus(map), map.minus(map))
   grid = map.to_grid(layout)
   lists = map.neighborhoods([cell], 1, cell, facing)
-  _ = (grid.get(0, 0), grid.cells(), lists.ring(0, 0), lists.offsets())
+  _ = (grid.get(0, 0), grid.cells(), lists.ring(0, 0), lists.offsets(), lists.ring_totals(0))
 }
