@@ -6,7 +6,7 @@ import ./marks { has_lane, holes_at, lane_of, side }
 import ./order { Order, Radius, is_within, list_size, position_of, ring_at, rings_in_order, spiral }
 import ./patch { Patch }
 import ./rows { Rows, cell_of, is_listed }
-import ./totals { is_total, overflows, total_of }
+import ./totals { has_total, is_total, overflows, total_of }
 
 // A core takes about this many cells of the lists at a time.
 const cells_per_batch = 8192
@@ -81,7 +81,7 @@ pub fn Neighborhoods.ring_totals<T: Plain + Checked>(self, station: Int) -> List
     e.station == station
       and 0 <= e.distance <= @radius
       and overflows(@ring_cells(station, e.distance))
-      and every nearer in 0..e.distance { not overflows(@ring_cells(station, nearer)) }
+      and every nearer in 0..e.distance { has_total(@ring_cells(station, nearer)) }
   }
 
   List.filled_by(@radius + 1, distance => {

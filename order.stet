@@ -73,6 +73,43 @@ pub proof fn rings_go_clockwise(a: Hex, b: Hex) {
     or position_of(a.turned(1)) == position_of(a) - 5 * ring
 }
 
+// The offset at a place in a ring, counting clockwise from the ring's start.
+pub spec fn offset_in_ring(ring: Radius, place: Int) -> Hex {
+  require 0 <= place < max(6 * ring, 1)
+  claim ring_of(result.q, result.r) == ring and position_of(result) == ring_at(ring) + place
+
+  if place <= ring { return Hex { q: place, r: -ring } }
+  if place <= 2 * ring { return Hex { q: ring, r: place - 2 * ring } }
+  if place <= 3 * ring { return Hex { q: 3 * ring - place, r: place - 2 * ring } }
+  if place <= 4 * ring { return Hex { q: 3 * ring - place, r: ring } }
+  if place <= 5 * ring { return Hex { q: -ring, r: 5 * ring - place } }
+  Hex { q: place - 6 * ring, r: 5 * ring - place }
+}
+
+// Every offset has a place in its ring.
+pub proof fn offset_has_a_place(offset: Hex, ring: Radius) {
+  spec place = position_of(offset) - ring_at(ring)
+
+  require ring_of(offset.q, offset.r) == ring
+
+  claim 0 <= place < max(6 * ring, 1) and offset_in_ring(ring, place) == offset
+}
+
+// A turn only changes where a ring starts.
+pub proof fn turn_slides_a_ring(ring: Radius, place: Int, turn: Turn) {
+  spec slid = turn * ring
+
+  require 0 <= place < max(6 * ring, 1)
+
+  claim 0 <= slid < max(6 * ring, 1)
+  claim offset_in_ring(ring, place).turned(-turn) == offset_in_ring(
+    ring,
+    if place < slid { place - slid + 6 * ring } else { place - slid },
+  ) by {
+    cases turn
+  }
+}
+
 pub fn list_size(radius: Radius) -> Size {
   claim result == ring_at(radius + 1) and result > 0
 

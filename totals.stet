@@ -31,6 +31,10 @@ pub spec fn is_total<T: Plain + Checked>(total: T?, cells: [T?]) -> Bool {
     and (total is none or not is_integer<T>() or exact(total) == exact_total(cells))
 }
 
+pub spec fn has_total<T: Plain + Checked>(cells: [T?]) -> Bool {
+  any total: T? { is_total(total, cells) }
+}
+
 // Whether some cells are all present, and yet no value of their type is their total.
 pub spec fn overflows<T: Plain + Checked>(cells: [T?]) -> Bool {
   not has_absent(cells)
