@@ -102,12 +102,8 @@ pub proof fn turn_slides_a_ring(ring: Radius, place: Int, turn: Turn) {
   require 0 <= place < max(6 * ring, 1)
 
   claim 0 <= slid < max(6 * ring, 1)
-  claim offset_in_ring(ring, place).turned(-turn) == offset_in_ring(
-    ring,
-    if place < slid { place - slid + 6 * ring } else { place - slid },
-  ) by {
-    cases turn
-  }
+  claim offset_in_ring(ring, place).turned(-turn)
+    == offset_in_ring(ring, if place < slid { place - slid + 6 * ring } else { place - slid })
 }
 
 pub fn list_size(radius: Radius) -> Size {

@@ -405,11 +405,6 @@ proof fn ring_is_the_maps<T: Plain + Checked>(
   turn = lists.turns[i]
   turn_slides_a_ring(distance, 0, turn)
   start = ring.size - turn * distance
-  prove every place, cell in listed {
-    identical(cell, map.beside(stations[i], offset_in_ring(distance, place).turned(-turn)))
-  } by {
-    prove is_within(offset_in_ring(distance, place), lists.radius)
-  }
 
   prove every place, cell in listed { identical(cell, (ring[start..] + ring[..start])[place]) } by {
     turn_slides_a_ring(distance, place, turn)
