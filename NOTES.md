@@ -26,8 +26,8 @@
 - Only present cells count toward the limit on a placing or a move. So an empty source or map can be put anywhere.
 - Different tops are refused before any clash or overflow. A refused placing or move names the place or the step, and not a cell.
 - Where two joined values don't differ, the first map's is kept, so its 0 or -0 keeps its sign.
-- A sum or difference of Decimals, Durations or distinct integers is refused if it doesn't fit, as an integer's is. A Duration isn't clamped, as its own `+` would do.
-- A ring's total is refused only if the whole of it doesn't fit, whatever happens partway round. That goes for Decimals, Durations and distinct integers too. A ring with an absent cell is never refused.
+- A sum, a difference or a ring's total of Decimals, Durations or distinct integers is refused if it doesn't fit, as an integer's is. A Duration isn't clamped, as its own `+` would do.
+- A ring that has an absent cell is never refused, however large its other values are.
 - A ring of floats is added from its first value, and not from 0, so a ring of -0s totals -0.
 - A station in downtown's own cell has a turn of 0, which looks like any other. Its list is the only one that depends on which way up the source was stored.
 - Stations and downtown may be beyond the map, and a station may be listed twice.

@@ -1,5 +1,5 @@
 # hexmap
-Shears, turns and mirrors numbers on hexagonal grids. It converts between the ways that sources stagger their rows or columns, puts several sources together into one city, and cuts out a neighborhood around each station, turned so that downtown always lies the same way.
+Shears, turns and mirrors numbers on hexagonal grids. It converts between the ways that sources stagger their rows or columns, puts several sources together into one city, and cuts out a neighborhood around each station, turned so that downtown always lies the same way. It can then total each neighborhood ring by ring.
 
 Add it with `stet add PATH/TO/THIS/FOLDER local/hexmap`.
 
@@ -63,6 +63,7 @@ If a source lists its southern row first:
 | `map.plus(other)`, `map.minus(other)` | Adds or subtracts cell by cell, and keeps only the cells that both have. |
 | `map.neighborhoods(stations, radius, downtown, facing)` | Cuts out a list for each station, turned so that downtown is nearest to the bearing `facing`. |
 | `map.neighborhoods_turned(stations, radius, turns)` | The same with your own turns, such as `measured.turn_toward(facing)`. |
+| `around.ring_totals(i)` | Totals each ring of station `i`'s neighborhood, nearest first. |
 
 A `Hex` has `turned`, `mirrored`, `sheared` and `moved` too, so that stations can follow their map.
 
@@ -109,6 +110,40 @@ If several cells are at fault, `cell` is the one that `entries()` would list fir
 
 A bearing is clockwise from north, as in `Bearing.from_degrees(90.0)`. Each ring starts at `map.ring_start()`, which is 330 degrees for pointy tops and 0 for flat ones. Pass that as `facing`, and each ring starts at the corner that's nearest to downtown's direction, so lists from both kinds of map line up. In a tie, downtown ends 30 degrees clockwise of `facing`. A station in downtown's own cell isn't turned.
 
+## Ring totals
+`ring_totals(i)` has one total for the station's own cell, and then one for each ring out to the radius. Each covers its own ring alone, and has the map's number type, which may be any that `plus` takes.
+
+```stet
+import local/hexmap { Hex, HexMap }
+
+fn main() {
+  town = HexMap<Int>.from_values(:odd_rows, 5, 5, [
+    1, 2, 3, 4, 5,
+    6, 10, 20, 7, 8,
+    9, 30, 50, 0, 2,
+    3, 40, 15, 4, 6,
+    7, 1, 0, 5, 9,
+  ])
+
+  // The second station's outer ring crosses the edge of the town.
+  stations = [Hex { q: 1, r: 2 }, Hex { q: 1, r: 1 }]
+  around = town.neighborhoods(stations, 2, downtown: Hex { q: 3, r: 2 }, facing: town.ring_start())
+  for i in 0..stations.size {
+    totals = around.ring_totals(i)
+    words = totals.map(total => if total is some(rides) { "{rides}" } else { "absent" })
+    Console.print(words.join(" "))
+  }
+}
+```
+```text
+50 115 46
+10 111 absent
+```
+
+- A ring with an absent cell has `none` for its total, since adding up the rest would count that cell as zero. If you want the sum of just the cells that are there, add up `ring(i, distance)` yourself.
+- If a total doesn't fit the type, the call fails with `RingOverflow { station, distance }`, which has the station's index and its nearest such ring. Only the whole total has to fit, so the turn makes no difference.
+- Floats are added in the order of the station's list, and are never refused. Their rounding can depend on the turn.
+
 ## Speed
 A map stores spans of cells in each row, with a bit to mark each hole. A shear edits the spans and copies the values as they are, and a turn takes one pass over them. Row shifts, reversals and transposes use vector instructions, and large jobs use every core.
 
@@ -122,6 +157,7 @@ bench/week.stet times 168 hours of a city on four Xeon cores. The city is a disc
 | A turn of 60 degrees | 0.6 ms |
 | A mirror, or a turn of 180 degrees | 0.3 ms |
 | 20,000 neighborhoods of radius 5 | 2.1 ms |
+| Their ring totals, on one core | 2.5 ms |
 
 bench/sources.stet times 168 hours on four EPYC cores, with Int counts and 1% holes in all of 1000 by 1000 slots.
 
@@ -171,16 +207,22 @@ Each of these holds for every input on which the call returns. The code is gener
 - Given downtown's bearing from `Bearing.between`, no turn brings it closer to the requested bearing than the one that `neighborhoods` or `turn_toward` takes, and a tie always ends on the clockwise side. That includes the stations that take the shortcut.
 - Turning two cells once adds exactly 60 degrees to the bearing between them.
 
+**Ring totals** (neighborhood.stet, totals.stet and proved.stet)
+- There's a total for each distance from 0 to the radius, at that position. It's `none` just when the map lacks a cell at that distance from the station.
+- An integer total is the exact sum of the map's cells at that distance. The call fails just when a ring has all its cells and their sum doesn't fit, and names the nearest such ring.
+- With integers, any two turns give a station the same totals, or the same refusal.
+- A float total is what `+` gives in the order of the list, and is never refused.
+
 **Single cells** (hex.stet and proved.stet). With the claims above, these are why a map's neighbors stay neighbors.
 - Turning or mirroring two cells keeps their distance. Six turns or two mirrors restore a cell, and if a shear by a 32-bit number of steps stays in range, the opposite shear undoes it.
 - A shear slides a cell by just `steps` times its row or column, and gives `none` only if that's out of range.
 - Each layout pairs cells and slots one to one, and two cells are neighbors exactly when their slots touch as that layout is drawn.
 
 ## What's only tested
-- That calls return. Indexes and arithmetic are checked at run time, so a slip there would be a panic and not a wrong answer. journey.tests takes generated maps through several calls in a row, and test/large.stet runs two million cells on real threads, and joins and subtracts maps of a million.
+- That calls return. Indexes and arithmetic are checked at run time, so a slip there would be a panic and not a wrong answer. journey.tests takes generated maps through several calls in a row, and test/large.stet runs two million cells on real threads, joins and subtracts maps of a million, and totals rings out to a radius of 700.
 - Working out a bearing from two cells or from degrees, the bearing at which rings start, and which way is clockwise or east. Those are compared with plane geometry.
 - That a grid's rectangle is the smallest, and which cell a failed shear names.
 - What each call costs in time and memory, such as that distance from (0, 0) is free.
-- Maps of other number types. The tests also turn `u16`, and add and subtract each width of integer, a Decimal, a Duration and a distinct number at their limits, and `F32`.
+- Maps of other number types. The tests also turn `u16`, and add, subtract and total each width of integer, a Decimal, a Duration and a distinct number at their limits, and `F32`.
 
 The claims are written in the terms of band_rules.stet, shape_rules.stet and transpose_rules.stet, and their lemmas are in proofs/ and canonical.stet.
