@@ -182,45 +182,45 @@ A small map costs no more for lying far from (0, 0), but cells that are far from
 A large shear is cheap, but turning its result or writing it as a grid pays for the whole span. Four cells that are sheared 100 million steps apart take over a gigabyte that way, and a large enough shear runs the program out of memory.
 
 ## What's proved
-Each of these holds for every input on which the call returns. The code is generic, and it's proved for maps of `u8`, `i32`, `Int` and `F64`.
+These are proved for maps of `u8`, `i32`, `Int` and `F64`, on every input for which the call returns. The next section lists what the proofs leave out.
 
 **Whole maps** (the claims in hexmap.stet, and the laws in proved.stet)
-- Reading gives each cell just what its slot has. So a `none` or a slot beyond the source is absent, and a zero is a zero. It fails only if the size is wrong.
-- After a turn, a mirror, a shear or a change of tops, each cell's value or absence is at the place that the cell moves to, and there's nothing else. A shear fails just when it would take a present cell out of range.
+- Reading gives each cell the value in its slot of the source. A `none` or a slot beyond the source is absent, and a zero is a zero. It fails only if the size is wrong.
+- A turn, a mirror or a shear takes each value to where the same call on its `Hex` goes, and a change of tops keeps it at the same `Hex`. No value is lost or invented. A shear fails just when it would take a present cell out of range.
 - Six turns of 60 degrees, or the same mirror twice, give back the very same map.
-- Two maps with the same tops, cells and values are stored in the same way, however they were made. Maps of `Int` are `==` just then. With floats, `==` still tells a NaN from itself, and not 0 from -0.
+- Two maps with the same tops, cells and values are the very same map, however they were made. What `==` says is proved only for maps of `Int`, which are equal in that case and no other. With floats, 0 equals -0, and a map with a NaN isn't `==` to itself.
 - A grid has each cell's value in that cell's slot, and `none` in every other, both by `get` and by `cells()`. Its rectangle holds every cell, and a staggered one starts at an even row or column.
-- `entries()` lists each present cell once, with its value, line by line. `cell_count()` is their number.
+- `entries()` lists each present cell once, with its value: row by row for pointy tops, and column by column for flat ones. `cell_count()` is their number.
 
 **Putting sources together** (hexmap.stet and proved.stet)
-- Reading at a place, or a move, puts each value or absence where it should be, and there's nothing else. Either fails just when a present cell would be out of range, or before that for a wrong size.
+- Reading at a place shifts every value by `left` columns and `top` rows, and a move shifts every value by its step. No value is lost or invented. They fail just when a present cell would be out of range, or a source's size is wrong.
 - A map from pairs has just their cells and values. It fails just when a cell is listed twice.
 - A join has each cell that either map has, with the first map's value where both do. It fails just for different tops, or with `:refuse`, for values that differ.
 - A sum or difference has just the cells that both maps have. Each integer is exact, and each float is what `+` or `-` gives. It fails just for different tops, or for an integer that doesn't fit.
-- A refusal for a repeat, a clash or an overflow names the first such cell that a map would list.
+- A refusal for a repeat, a clash or an overflow names the first such cell, in the order of `entries()`.
 - A map comes back the very same from its own list of cells, from a move and the opposite move, and from any of its grids read at that grid's left and top.
-- A tile that's read at its place has just the cells that the whole city has there. Such parts never clash, and if they cover the city, joining them one after another in any order gives that very map.
+- A tile that's read at its place has just the cells that the whole city has there. Tiles of one city never clash, and if they cover it, joining them in any order gives that city.
 
 **Neighborhoods** (hexmap.stet, neighborhood.stet, order.stet and bearing.stet)
-- Each position of a station's list has the cell that its turn brings to that position's offset, or `none` if that cell is absent or beyond the map.
-- A list has each offset within the radius once. It goes ring by ring, and round each ring from neighbor to neighbor, the way that `turned` goes. `offsets()` and `ring` agree with that order.
-- Given downtown's bearing from `Bearing.between`, no turn brings it closer to the requested bearing than the one that `neighborhoods` or `turn_toward` takes, and a tie always ends on the clockwise side. That includes the stations that take the shortcut.
-- Turning two cells once adds exactly 60 degrees to the bearing between them.
+- Each position of a station's list has the cell that lies at that position's offset once the neighborhood is turned. It's `none` if that cell is absent or beyond the map.
+- A list has each offset within the radius once. It goes ring by ring, and round each ring from neighbor to neighbor, in the same direction as a turn. `offsets()` and `ring` agree with that order.
+- `neighborhoods` and `turn_toward` take the turn that brings downtown's bearing closest to the one that you asked for, and a tie always ends on the clockwise side. Working out the two bearings is only tested.
+- Turning a pair of cells by one turn adds exactly 60 degrees to the bearing between them.
 
 **Ring totals** (neighborhood.stet, totals.stet and proved.stet)
-- There's a total for each distance from 0 to the radius, at that position. It's `none` just when the map lacks a cell at that distance from the station.
+- `ring_totals(i)[d]` is for distance `d`, from 0 to the radius. It's `none` just when the map lacks a cell at that distance from the station.
 - An integer total is the exact sum of the map's cells at that distance. The call fails just when a ring has all its cells and their sum doesn't fit, and names the nearest such ring.
 - With integers, any two turns give a station the same totals, or the same refusal.
 - A float total is what `+` gives in the order of the list, and is never refused.
 
-**Single cells** (hex.stet and proved.stet). With the claims above, these are why a map's neighbors stay neighbors.
-- Turning or mirroring two cells keeps their distance. Six turns or two mirrors restore a cell, and if a shear by a 32-bit number of steps stays in range, the opposite shear undoes it.
-- A shear slides a cell by just `steps` times its row or column, and gives `none` only if that's out of range.
+**Single cells** (hex.stet and proved.stet)
+- Turning or mirroring two cells keeps their distance, so a map's neighbors stay neighbors. Six turns, or the same mirror twice, restore a cell.
+- A shear slides a cell by `steps` times its row or column, which can part neighbors. It gives `none` only if that's out of range. For steps that fit in 32 bits, the opposite shear undoes it.
 - Each layout pairs cells and slots one to one, and two cells are neighbors exactly when their slots touch as that layout is drawn.
 
 ## What's only tested
 - That calls return. Indexes and arithmetic are checked at run time, so a slip there would be a panic and not a wrong answer. journey.tests takes generated maps through several calls in a row, and test/large.stet runs two million cells on real threads, joins and subtracts maps of a million, and totals rings out to a radius of 700.
-- Working out a bearing from two cells or from degrees, the bearing at which rings start, and which way is clockwise or east. Those are compared with plane geometry.
+- Compass directions: the bearing between two cells or from degrees, the bearing at which rings start, that a turn goes clockwise, and that a mirror swaps the two directions that it names. Those are compared with plane geometry.
 - That a grid's rectangle is the smallest, and which cell a failed shear names.
 - What each call costs in time and memory, such as that distance from (0, 0) is free.
 - Maps of other number types. The tests also turn `u16`, and add, subtract and total each width of integer, a Decimal, a Duration and a distinct number at their limits, and `F32`.
