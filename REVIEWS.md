@@ -41,3 +41,28 @@ All of it was from a separate program that imports the package.
 - Bearings of 1e22, 1e300 and just under 0 and 360, NaNs and -0 in `==`, NaNs in a join, and totals of a distinct float.
 - The same million-cell city under each turn and both kinds of tops. Its 20,000 stations' totals took 1.2 ms.
 - Times for thin, diagonal, clustered and scattered maps, and README.md's three examples, which print what it shows.
+
+## 2027-01-09, a second review of the same code
+I looked where the review above didn't, and found no new bug.
+
+### More inputs for the open bug
+Turning a sparse map still takes the square of its span. A fix should be tried on these too:
+- **A grid of a map with flat tops.** Give the four cells above `:flat_top`, and call `to_grid(:slanted_columns)`. It takes 0.3 s for n = 100,000, and 33 s for a million.
+- **A map that's all in one piece.** Join the `:odd_rows` sources n by 1 and 1 by n, like two roads that meet. For n = 1,000,000, `turned(1)` and `turned(4)` take about 25 s, and the other turns under 50 ms. For 100,000, they take 0.3 s.
+
+### For the owner to decide
+README.md gives each of these, so they aren't bugs. I tried each, and it could hurt a user.
+- **A grid of scattered cells takes nearly its whole rectangle, even without `cells()`.** For 20,000 Int cells in a square 20,000 wide, `to_grid` peaks at 3 GB. One stray cell 10 million steps east of a 1000 by 1000 city makes it take 2.5 GB. "A `Grid` leaves out most of its empty margins" could lead a user to expect far less.
+- **A large shear succeeds, and a later call stops the program.** A 2 by 2 map can be sheared by 10^12, and `to_grid` on that runs out of memory, with no refusal.
+- **Float totals nearly always depend on the turn.** With fares such as 12.34 in `F64` and a radius of 5, 19,599 of 20,000 stations' totals weren't `==` after one more turn. The ticket asks for that order of adding. Should README.md point to a Decimal for money?
+- **A sum drops cells without saying so.** Adding two maps that don't overlap, as when one was read at the wrong place, gives an empty map and no refusal.
+
+### What I tried
+All of it was from a separate program that added the package with `stet add`.
+- 4,000 random `u32` maps, each through ten steps drawn from shears, moves, changes of tops, turns, mirrors, joins, sums and grids, against a plain list of cells. They had gaps of 30 to 32 cells and of 2^60 along a row, and were pushed against each edge of the range. I checked each refusal, that a failed shear names a cell that's at fault, that a grid is the smallest, and that both kinds of tops give the same lists. I ran 400 more on one core, and 200 under valgrind.
+- A million bearings, each from its own degrees and in an exact tie.
+- Sums, differences and totals of `Decimal(0)`, `Decimal(18)`, a generic distinct number, a distinct `i128`, and a distinct `u8` with a wrapping `plus` of its own. None wrapped. A type with a range, such as `Size`, is refused when the caller is compiled.
+- Times for two million pairs that are all the same, repeated or reversed, for a row of a million separate cells, for thin and sheared cities, and for radii up to 2000. No call took a second. 20,000 stations' totals took about 2 ms at most, in each of six number types, even when nearly all overflow.
+- 3,000 cities of changing sizes in one run, which peaked at 55 MB, against 51 MB for 100.
+- The caller's `stet release` with eight number types that aren't proved, its `stet prove deps`, and a simulated test in which six tasks turn and total one city at once. All passed.
+- The demo, bench/week.stet and bench/sources.stet. The last took two to three times README.md's figures on this machine.
