@@ -10,7 +10,7 @@ import ./marks {
   Lane, Word, copy_marks, has_lane, has_mark, is_marked, is_run, lane_of, lanes, mark_count, side,
   word_at, word_of,
 }
-import ./squares { Squares }
+import ./squares { Piece, are_in_order, has_cell }
 
 // The cells start..end of one row, which are stored in its band from the index `at` on.
 pub data Span { start: Int, end: Int, at: Int }
@@ -73,17 +73,23 @@ internal fn Band.rectangle(number: Int, top: Int, bottom: Int, left: Int, right:
   band.counted()
 }
 
-// Takes the first mark of each row to be for the column `left`. The rows may be listed backward.
-pub fn Band.of_squares(left: Int, squares: Squares, flips: Bool) -> Band {
+// Takes pieces from left to right, with a gap between each two. The rows may be listed backward.
+internal fn Band.of_pieces(pieces: [Piece], flips: Bool) -> Band {
+  proved require are_in_order(pieces)
   claim result.is_valid()
   claim every lane in 0..side {
     every column: Int {
-      result.has(lane, column) == squares.has(flipped(lane, flips), column - left)
+      result.has(lane, column) == has_cell(pieces, pieces.size, flipped(lane, flips), column)
     }
   }
 
   var band = Band {}
-  for lane in 0..side { band.add_row(lane, left, squares.row(flipped(lane, flips))) }
+  for lane in 0..side {
+    band.start_row(lane)
+    for piece in pieces {
+      band.add_words(lane, piece.left, piece.squares.row(flipped(lane, flips)))
+    }
+  }
 
   band.counted()
 }

@@ -6,7 +6,7 @@ import ./marks { Word, each_lane, has_lane, has_mark, side }
 import ./rows { Rows, filled_rows }
 import ./shape { Shape, band_of, in_band }
 import ./slide { no_slide }
-import ./squares { Squares }
+import ./squares { Piece, Squares }
 
 // On the way down a rectangle, its cells are prefetched this many rows before they're needed.
 const lookahead = 8
@@ -238,7 +238,7 @@ fn band_of_columns<T: Plain>(width: Size, height: Size, cells: [T?], number: Int
     squares.put_transposed(tile, square)
   }
 
-  Band.of_squares(0, squares, false)
+  Band.of_pieces([Piece { left: 0, squares }], false)
 }
 
 fn add_columns<T: Plain + Addable>(

@@ -73,3 +73,21 @@ pub inline fn Squares.row(self, lane: Lane) -> [Word] {
   prove every tile in 0..=@count { words[tile] == @word(lane, tile) }
   words
 }
+
+// Some of a band's marks, of which the first in each row is for the column `left`.
+pub data Piece { left: Int, squares: Squares }
+
+pub spec fn Piece.has(self, lane: Int, column: Int) -> Bool { @squares.has(lane, column - @left) }
+
+// The column after a piece's spare word.
+pub spec fn Piece.end(self) -> Int { @left + (@squares.count + 1) * side }
+
+// Whether pieces run from left to right, with at least a word's worth of columns between each two.
+pub spec fn are_in_order(pieces: [Piece]) -> Bool {
+  every k in 1..pieces.size { pieces[k - 1].end() <= pieces[k].left }
+}
+
+// Whether any of the first pieces has a cell.
+pub spec fn has_cell(pieces: [Piece], count: Int, lane: Int, column: Int) -> Bool {
+  any k in 0..min(count, pieces.size) { pieces[k].has(lane, column) }
+}

@@ -1,7 +1,7 @@
 // Moves cells from rows into columns, for a shape with any outline.
 //
 // The work is done in tiles. A tile is the square of cells that one band of the source gives to one
-// band of the result.
+// band of the result. Only the tiles that have cells are visited.
 part transpose_rules, proofs/transpose
 
 import parallel
@@ -9,9 +9,10 @@ import ./band {
   Band, Span, Window, filled_by_index, flipped, index_is_a_slot, slot_is_unique, span_cells,
 }
 import ./marks { Word, each_lane, has_lane, has_mark, lanes, side, word_at }
+import ./reach { Cell, Reach, Run, are_apart, is_in_runs }
 import ./shape { Shape, absent_is_zero, band_of, in_band, row_before }
 import ./slide { Slide, no_slide }
-import ./squares { Squares }
+import ./squares { Piece, Squares }
 
 // Values move in blocks of this side, which are transposed in vector registers.
 const block = 8
@@ -48,11 +49,7 @@ pub type Transpose {
   // Whether to reverse the order of the rows first, and that of the new rows afterward.
   pub readonly flips_before: Bool,
   pub readonly flips_after: Bool,
-
-  // The result's rows, and for each of its bands, the range of the source's bands that reach it.
-  top: Int,
-  bottom: Int,
-  reaches: List<(Int, Int)>,
+  reach: Reach,
 
   // One for each band of the source.
   cores: List<Core>,
@@ -70,13 +67,12 @@ internal fn Transpose.new(
     and result.flips_before == flips_before
     and result.flips_after == flips_after
 
-  extents = parallel.filled_by(from.bands.size, index => extent_of(from, slide, flips_after, index))
-  (top, bottom, reaches) = reaches_of(extents)
+  reach = Reach.of(from, slide, flips_after)
   cores = parallel.filled_by(from.bands.size, index => {
     Core.of(from.bands[index], flips_before, from.first_row(index), slide)
   })
 
-  plan = Transpose { slide, flips_before, flips_after, top, bottom, reaches, cores }
+  plan = Transpose { slide, flips_before, flips_after, reach, cores }
   prove every cell: Cell {
     if plan.has(from, cell.x, cell.y) { plan.reaches_cell(from, cell.x, cell.y) }
   } by {
@@ -85,58 +81,6 @@ internal fn Transpose.new(
   }
 
   plan
-}
-
-// The rows of the result that one band of the source reaches.
-fn extent_of(from: Shape, slide: Slide, flips: Bool, index: Int) -> (Int, Int)? {
-  proved require from.is_valid()
-  claim if result is some((start, end)) { start < end }
-  claim every row in from.row_in(index, 0)..from.row_in(index, side) {
-    every column: Int {
-      if from.has(column, row) {
-        result is some((start, end))
-          and start <= row_before(column + slide.distance(row), flips) < end
-      }
-    }
-  }
-
-  (left, right) = try from.columns(from.first_row(index), from.first_row(index + 1), slide)
-  if flips { (1 - right, 1 - left) } else { (left, right) }
-}
-
-// The rows that any extent has, and for each of their bands, the range of the extents that reach
-// it.
-fn reaches_of(extents: [(Int, Int)?]) -> (Int, Int, List<(Int, Int)>) {
-  proved require every extent in extents {
-    if extent is some((start, end)) { start < end }
-  }
-
-  claim every i, extent in extents {
-    if extent is some((start, end)) {
-      result.0 <= start and end <= result.1 and is_reached(result.2, result.0, i, start, end)
-    }
-  }
-
-  var top = Int.max_value(), bottom = Int.min_value()
-  for index, extent in extents {
-    invariant every i in 0..index {
-      if extents[i] is some((start, end)) { top <= start and end <= bottom }
-    }
-
-    if extent is some((start, end)) { (top, bottom) = (min(top, start), max(bottom, end)) }
-  }
-
-  if top > bottom { return (0, 0, []) }
-  var reaches = List.filled(band_of(bottom - 1) + 1 - band_of(top), (extents.size, 0))
-  for index, extent in extents {
-    (start, end) = extent else continue
-    first = band_of(start) - band_of(top)
-    for n in first..band_of(end - 1) + 1 - band_of(top) {
-      reaches[n] = (min(reaches[n].0, index), index + 1)
-    }
-  }
-
-  (top, bottom, reaches)
 }
 
 // The first of the lines that become a band's rows, if their order may be reversed on the way.
@@ -171,7 +115,7 @@ internal fn Transpose.shape_of(self, from: Shape) -> Shape {
 
   claim every i, band in result.bands { @fits_in(from, band_of(result.top) + i, band) }
 
-  Shape.of(@top, @bottom, number => @band_of(from, number))
+  Shape.of(@reach.top, @reach.bottom, number => @band_of(from, number))
 }
 
 fn Transpose.band_of(self, from: Shape, number: Int) -> Band {
@@ -181,15 +125,26 @@ fn Transpose.band_of(self, from: Shape, number: Int) -> Band {
     every x: Int { result.has(lane, x) == @has(from, x, number * side + lane) }
   }
 
-  (first, end) = @reaches[number - band_of(@top)]
-  prove every lane in 0..side {
-    every x: Int {
-      if @has(from, x, number * side + lane) { first <= from.band_at(@row_of(x)) < end }
+  runs = @reach.runs[number - band_of(@reach.top)]
+  pieces = List.filled_by(runs.size, k => {
+    @piece_of(from, runs[if @flips_before { runs.size - 1 - k } else { k }], number)
+  })
+
+  Band.of_pieces(pieces, @flips_after)
+}
+
+// The marks that a run of the source's bands gives to one band of the result.
+fn Transpose.piece_of(self, from: Shape, run: Run, number: Int) -> Piece {
+  proved require @is_for(from), run.first < run.end
+  claim result.squares.count == run.end - run.first and result.left == @left_of(from, run)
+  claim every x in 0..side {
+    every column: Int {
+      result.has(x, column)
+        == (run.has(from.band_at(@row_of(column))) and @has(from, column, @tile_row(number, x)))
     }
   }
 
-  if first >= end { return Band {} }
-
+  Run { first, end } = run
   leftmost = if @flips_before { end - 1 } else { first }
   left = first_line(band_of(from.top) + leftmost, @flips_before)
   var squares = Squares.new(end - first)
@@ -212,7 +167,7 @@ fn Transpose.band_of(self, from: Shape, number: Int) -> Band {
     squares.put_transposed(tile, square)
   }
 
-  Band.of_squares(left, squares, @flips_after)
+  Piece { left, squares }
 }
 
 // The marks of a tile's rows, in the order of the result's columns.
@@ -280,22 +235,43 @@ internal fn Transpose.fill_band<T: Plain + Addable>(
     })
   )
 
-  (first, end) = @reaches[number - band_of(@top)]
-  prove every i in 0..goal.size {
-    (x, y) = (band.column_at(i), number * side + band.lane_at(i))
-    if @has(from, x, y) { first <= from.band_at(@row_of(x)) < end }
+  target = Core.of(band, @flips_after, 0, no_slide)
+  for run in @reach.runs[number - band_of(@reach.top)] {
+    @fill_run(from, from_values, run, number, band, target, edit values, goal)
   }
 
-  (target, column) = (Core.of(band, @flips_after, 0, no_slide), first_line(number, @flips_after))
-  for index in first..end {
+  proof filled_by_index(band, values, number, (x, y) => @at(from, from_values, x, y))
+}
+
+// Writes the cells that come from one run of the source's bands. `target` is the band's core.
+inline fn Transpose.fill_run<T: Plain + Addable>(
+  self,
+  from: Shape,
+  from_values: [List<T>],
+  run: Run,
+  number: Int,
+  band: Band,
+  target: Core,
+  edit values: [T],
+  goal: Goal<T>,
+) {
+  proved require @is_for(from), from.fits(from_values), @fits_in(from, number, band)
+  proved require @is_goal(from, from_values, number, band, goal), values.size == goal.size
+  proved require target.is_in(band, @flips_after, 0, no_slide)
+  claim is_nearer(values, old values, goal) and @is_run_done(from, run, number, band, values, goal)
+
+  column = first_line(number, @flips_after)
+  for index in run.first..run.end {
     invariant is_nearer(values, old values, goal)
     invariant every i in 0..goal.size {
       (x, y) = (band.column_at(i), number * side + band.lane_at(i))
-      if from.band_at(@row_of(x)) < index and @has(from, x, y) { is_done(values, goal, i) }
+      if run.first <= from.band_at(@row_of(x)) < index and @has(from, x, y) {
+        is_done(values, goal, i)
+      }
     }
 
     (source, left) = (@cores[index], first_line(band_of(from.top) + index, @flips_before))
-    later = min(index + 1, end - 1)
+    later = min(index + 1, run.end - 1)
     next = Tile { values: from_values[later], origins: @cores[later].origins[..], left: column }
     if source.holds_tile(column) and target.holds_tile(left) {
       tile = Tile { values: from_values[index], origins: source.origins[..], left: column }
@@ -314,8 +290,6 @@ internal fn Transpose.fill_band<T: Plain + Addable>(
       proof ragged_tile_done(self, from, index, number, band, values, goal, sources, targets)
     }
   }
-
-  proof filled_by_index(band, values, number, (x, y) => @at(from, from_values, x, y))
 }
 
 // The cells that a band of the result has in a tile, in the order of the source's columns.

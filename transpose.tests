@@ -31,3 +31,22 @@ test "every pattern of holes in a small rectangle is transposed" {
     }))
   }
 }
+
+test "every pattern of tiles along a column is transposed, whichever way its rows are flipped" {
+  (flips_before, flips_after) = (each(false, true), each(false, true))
+  for pattern in 0..1 << 6 {
+    // A tile's cell is in its first or last row, so two that are a tile apart may be 33 rows apart.
+    cells = List<Int?>.filled_by(6 * side, row => {
+      tile = row / side
+      if ((pattern >> tile) & 1) == 1 and row % side == tile / 2 % 2 * (side - 1) {
+        row
+      } else {
+        none
+      }
+    })
+
+    turned = reading.by_rows(1, cells.size, cells).transposed(no_slide, flips_before, flips_after)
+    line = reading.by_rows(cells.size, 1, cells)
+    expect turned == line.moved(no_slide, reverses: flips_before)
+  }
+}

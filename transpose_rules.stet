@@ -30,7 +30,7 @@ pub spec fn Transpose.at<T: Plain + Addable>(
 
 // Whether a plan was made for this shape.
 pub spec fn Transpose.is_for(self, from: Shape) -> Bool {
-  from.is_valid() and @has_cores(from) and @reaches_all(from)
+  from.is_valid() and @has_cores(from) and @reaches_all(from) and @reach.is_in_order()
 }
 
 spec fn Transpose.has_cores(self, from: Shape) -> Bool {
@@ -41,9 +41,6 @@ spec fn Transpose.has_cores(self, from: Shape) -> Bool {
   }
 }
 
-// Unlike an `every` over Ints, one over these has no limits.
-spec data Cell { x: Int, y: Int }
-
 spec fn Transpose.reaches_all(self, from: Shape) -> Bool {
   opaque
 
@@ -53,17 +50,7 @@ spec fn Transpose.reaches_all(self, from: Shape) -> Bool {
 }
 
 spec fn Transpose.reaches_cell(self, from: Shape, x: Int, y: Int) -> Bool {
-  @top <= y < @bottom
-    and @reaches.get(y.floor_div(side) - @top.floor_div(side)) is some((first, end))
-    and first <= from.band_at(@row_of(x)) < end
-}
-
-// Whether each band that has any of the rows start..end lists the source's band `index`.
-spec fn is_reached(reaches: [(Int, Int)], top: Int, index: Int, start: Int, end: Int) -> Bool {
-  every n in start.floor_div(side) - top.floor_div(side)
-      ..(end - 1).floor_div(side) + 1 - top.floor_div(side) {
-    0 <= n < reaches.size and reaches[n].0 <= index < reaches[n].1
-  }
+  @reach.has(y, from.band_at(@row_of(x)))
 }
 
 // Whether every row of a band stores the core's columns where its origin says.
@@ -146,6 +133,27 @@ spec fn Transpose.is_tile_done<T: Plain>(
     (x, y) = (band.column_at(i), number * side + band.lane_at(i))
     if from.band_at(@row_of(x)) == index and @has(from, x, y) { is_done(values, goal, i) }
   }
+}
+
+// The same for all the tiles of a run.
+spec fn Transpose.is_run_done<T: Plain>(
+  self,
+  from: Shape,
+  run: Run,
+  number: Int,
+  band: Band,
+  values: [T],
+  goal: [T],
+) -> Bool {
+  every i in 0..goal.size {
+    (x, y) = (band.column_at(i), number * side + band.lane_at(i))
+    if run.has(from.band_at(@row_of(x))) and @has(from, x, y) { is_done(values, goal, i) }
+  }
+}
+
+// The first of the result's columns that a run's rows become.
+spec fn Transpose.left_of(self, from: Shape, run: Run) -> Int {
+  if @flips_before { 1 - from.row_in(run.end, 0) } else { from.row_in(run.first, 0) }
 }
 
 // The result's column for row y of a tile, and its row for the tile's column x.
