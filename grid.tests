@@ -1,0 +1,64 @@
+import sim
+import ./examples { at }
+import ./hex { Orientation }
+import ./hexmap { HexMap }
+
+// Builds a map and writes its grid. All that those allocate has to be under the limit, even if it's
+// freed.
+fn grid_within<E>(
+  megabytes: Int,
+  target: Layout,
+  build: fn(Orientation) -> HexMap<Int> fails E,
+) -> Grid<Int> {
+  var grid: Grid<Int>? = none
+  bytes = sim.bytes_allocated(() => { grid = build(target.orientation).to_grid(target) })
+  expect bytes < megabytes * 1_000_000
+  grid else panic("it was written")
+}
+
+const n = 1_000_000
+
+fn corners(tops: Orientation) -> HexMap<Int> {
+  HexMap.from_pairs(tops, [(at(0, 0), 1), (at(n, 0), 2), (at(0, n), 3), (at(n, n), 4)])
+}
+
+test "the corners of a square a million wide make a slanted grid in under 300 MB" {
+  grid = grid_within(300, :slanted_columns, corners)
+  expect (grid.left, grid.top, grid.width, grid.height) == (0, 0, n + 1, n + 1)
+  expect grid.get(n, 0) == 2 and grid.get(1, 0) is none
+}
+
+test "the corners of a square a million wide make a staggered grid in under 300 MB" {
+  grid = grid_within(300, :odd_columns, corners)
+  expect (grid.width, grid.height) == (n + 1, 1_500_001)
+  expect grid.get(n, 500_000) == 2 and grid.get(n, 1_500_000) == 4
+}
+
+test "a grid of cells that are scattered over a square 20,000 wide takes under 50 MB" {
+  grid = grid_within(50, each(Layout.slanted_rows, :slanted_columns), tops => {
+    HexMap.from_pairs(tops, List.filled_by(20_000, i => (at(i, 7919 * i * i % 20_003), i)))
+  })
+
+  expect (grid.left, grid.top, grid.width, grid.height) == (0, 0, 20_000, 19_997)
+  expect grid.get(2, 11_673) == 2 and grid.get(19_999, 6686) == 19_999
+}
+
+test "one stray cell far from a city leaves its grid under 300 MB" {
+  grid = grid_within(300, :odd_rows, tops => {
+    city = HexMap.from_values(:odd_rows, 1000, 1000, List<Int>.filled(1_000_000, 1))
+    city.joined(HexMap<Int>.from_pairs(tops, [(at(10_000_000, 0), 5)]), :refuse)
+  })
+
+  expect (grid.width, grid.height) == (10_000_001, 1000)
+  expect grid.get(10_000_000, 0) == 5 and grid.get(999, 999) == 1 and grid.get(1000, 0) is none
+}
+
+test "a sparse grid still lists its whole rectangle" {
+  pairs = [(at(0, 0), 0), (at(100, 0), 2), (at(40, 1), 3), (at(-1, 3), 4)]
+  grid = HexMap<Int>.from_pairs(:pointy_top, pairs).to_grid(:odd_rows)
+  expect (grid.left, grid.top, grid.width, grid.height) == (0, 0, 101, 4)
+
+  var expected = List<Int?>.filled(404, none)
+  for (slot, value) in [(0, 0), (100, 2), (141, 3), (303, 4)] { expected[slot] = value }
+  expect grid.cells() == expected
+}
