@@ -4,7 +4,7 @@
 import random
 import sim
 import tasks
-import ./hexmap { Hex, HexMap, Mirror, Orientation, Turn }
+import ./hexmap { Hex, HexMap, Layout, Mirror, Orientation, Turn }
 
 // These are wide enough for a map's area to cost many times its allowance.
 type Span = Int where 10_000 <= it <= 20_000
@@ -78,4 +78,17 @@ test "a mirror doesn't pay for the area between cells" (region: Region, mirror: 
 test "a change of tops doesn't pay for the area between cells" (region: Region, tops: Orientation) {
   map = region.map()
   expect cheaply(map, () => map.with_orientation(tops)) == rebuilt(map, tops, cell => cell)
+}
+
+test "a grid doesn't pay for the area between cells" (region: Region, target: Layout) {
+  map = Region { ..region, tops: target.orientation }.map()
+  grid = cheaply(map, () => map.to_grid(target))
+  for (cell, value) in map.entries() {
+    slot = target.slot_of(cell)
+    expect grid.get(slot.column, slot.row) == value
+    for column in [slot.column - 1, slot.column + 1] {
+      beside = target.hex_at(column, slot.row) else panic("it's near")
+      expect grid.get(column, slot.row) == map.get(beside)
+    }
+  }
 }

@@ -62,3 +62,24 @@ test "a sparse grid still lists its whole rectangle" {
   for (slot, value) in [(0, 0), (100, 2), (141, 3), (303, 4)] { expected[slot] = value }
   expect grid.cells() == expected
 }
+
+test "two grids are equal just when their layouts and maps are" {
+  (source, layout) = (each(Layout.all), each(Layout.all))
+  maps = [[some(1), 0, 1], [1, none, 1], [1, 2, 1], [1, 0, none]].map(cells => {
+    HexMap<Int>.from_cells(source, 3, 1, cells)
+  })
+
+  for i, a in maps {
+    for j, b in maps {
+      other = b.turned(1).turned(5).with_orientation(layout.orientation).to_grid(layout)
+      expect (a.to_grid(source) == other) == (i == j and source == layout)
+    }
+  }
+}
+
+test "a grid's floats compare as a map's do" {
+  layout = each(Layout.all)
+  grids =
+    [0.0, -0.0, 0.0 / 0.0].map(x => HexMap<F64>.from_values(layout, 1, 1, [x]).to_grid(layout))
+  expect grids[0] == grids[1] and grids[2] != grids[2]
+}
