@@ -17,7 +17,8 @@
 10. No sum or difference treats an absent cell as zero, or wraps around.
 11. The same position in two stations' totals means the same distance from the station.
 12. With integers, a station's totals don't depend on the turn that it took.
-13. The time and memory to turn a map, mirror it or change its tops grow with its cells plus the rows and columns that it spans, and never with the area between its cells.
+13. The time to turn a map, mirror it, change its tops or write it as a grid grows with its cells plus the rows and columns that it spans, and never with the area between its cells.
+14. So does the memory, until I list a grid's slots.
 
 ## Other rules
 - Each bearing is rounded to the nearest billionth of a degree, and ties are judged after that. A NaN or an infinity isn't a bearing.

@@ -1,11 +1,9 @@
 // A map written out as a rectangular array.
 import ./layout { Layout }
-import ./marks { side }
+import ./listing { list_row }
 import ./rows { Rows, is_listed }
-import ./shape { Shape, band_of }
+import ./shape { end_rows }
 import ./slide { Slide, no_slide }
-import ./strip { Strip }
-import ./transpose { Transpose }
 
 // A core lists about this many cells at a time.
 const cells_per_batch = 16_384
@@ -20,9 +18,10 @@ pub type Grid<T: Plain + Addable> {
   pub readonly width: Size,
   pub readonly height: Size,
 
-  // One for each band that the rows are in.
-  strips: List<Strip<T>>,
+  // The cells by their slots. They're stored as a map's are, so the empty slots take no room.
+  rows: Rows<T>,
 }
+  claim @rows.is_valid()
 
 pub Grid is Equal
 
@@ -30,12 +29,7 @@ pub Grid is Equal
 pub spec fn Grid.at(self, column: Int, row: Int) -> T? {
   opaque
 
-  index = row.floor_div(side) - @top.floor_div(side)
-  if @top <= row < @top + @height and 0 <= index < @strips.size {
-    @strips[index].at(column, row)
-  } else {
-    none
-  }
+  @rows.at(column, row)
 }
 
 // The same, by the slot's position when the rectangle is listed row by row.
@@ -53,8 +47,7 @@ pub spec fn Grid.has_slot(self, column: Int, row: Int) -> Bool {
 pub fn Grid.get(self, column: Int, row: Int) -> T? {
   claim identical(result, @at(column, row))
 
-  if not (@top <= row < @top + @height) { return none }
-  @strips[band_of(row) - band_of(@top)].get(column, row)
+  @rows.get(column, row)
 }
 
 // Lists the rectangle row by row, with none for each absent cell.
@@ -94,16 +87,8 @@ inline fn Grid.list_rows(self, start: Int, edit cells: [T?]) {
       unfold @listed(start + y * @width + x)
     }
 
-    @list_row(row, edit cells.chunk(y, @width))
+    list_row(@rows, @left, row, edit cells.chunk(y, @width))
   }
-}
-
-inline fn Grid.list_row(self, row: Int, edit cells: [T?]) {
-  proved require @top <= row < @top + @height
-  claim every x, cell in cells { is_listed(cell, (old cells)[x], @at(@left + x, row)) }
-
-  strip = @strips[band_of(row) - band_of(@top)]
-  strip.list(row, edit cells[strip.frame.left - @left..strip.frame.right - @left])
 }
 
 // Writes a map's rows as the grid's rows. The slide takes each row's cells to their slots.
@@ -111,13 +96,7 @@ internal fn of_rows<T: Plain + Addable>(rows: Rows<T>, slide: Slide, layout: Lay
   proved require rows.is_valid()
   claim result.shows(layout, (column, row) => rows.at(column - slide.distance(row), row))
 
-  var grid = framed<T>(rows.shape, slide, layout)
-  grid.strips.parallel_each((index, edit strip) => {
-    strip.mark(rows.shape, index, slide)
-    strip.copy_rows(rows, index, slide)
-  })
-
-  grid
+  framed(rows.moved(slide), layout)
 }
 
 // The same, but they become the grid's columns.
@@ -129,41 +108,23 @@ internal fn of_columns<T: Plain + Addable>(
   proved require columns.is_valid()
   claim result.shows(layout, (column, row) => columns.at(row - slide.distance(column), column))
 
-  plan = Transpose.new(columns.shape, slide)
-  shape = plan.shape_of(columns.shape)
-  var grid = framed<T>(shape, no_slide, layout)
-  spec frames = grid
-  grid.strips.parallel_each((index, edit strip) => {
-    strip.mark(shape, index, no_slide)
-    strip.copy_columns(columns, plan, band_of(shape.top) + index)
-  })
-
-  proof filled_grid(
-    grid,
-    frames,
-    shape,
-    no_slide,
-    (x, y) => plan.at(columns.shape, columns.values, x, y),
-  )
-  grid
+  framed(columns.transposed(slide), layout)
 }
 
-// Makes a grid that has an empty strip for each of a shape's bands.
-fn framed<T: Plain + Addable>(shape: Shape, slide: Slide, layout: Layout) -> Grid<T> {
-  proved require shape.is_valid()
-  claim result.layout == layout and result.has_room_for(shape, slide)
-  claim every strip in result.strips { strip.is_blank() }
+// Finds the rectangle around cells that are already in their slots.
+fn framed<T: Plain + Addable>(take rows: Rows<T>, layout: Layout) -> Grid<T> {
+  proved require rows.is_valid()
+  claim result.shows(layout, (column, row) => rows.at(column, row))
 
-  (first_column, right) = shape.columns(shape.top, shape.bottom, slide) else (0, 0)
+  (first_row, bottom) = (rows.shape.top, rows.shape.bottom)
+  (first_column, right) = rows.shape.columns(first_row, bottom) else (0, 0)
   (left, top) = match layout {
-    :odd_rows | :even_rows => (first_column, shape.top - shape.top.floor_mod(2))
-    :odd_columns | :even_columns => (first_column - first_column.floor_mod(2), shape.top)
-    :slanted_rows | :slanted_columns => (first_column, shape.top)
+    :odd_rows | :even_rows => (first_column, first_row - first_row.floor_mod(2))
+    :odd_columns | :even_columns => (first_column - first_column.floor_mod(2), first_row)
+    :slanted_rows | :slanted_columns => (first_column, first_row)
   }
 
-  strips =
-    List.filled_by(shape.bands.size, index => Strip<T>.around(shape, index, slide, left, top))
-  Grid { layout, left, top, width: right - left, height: shape.bottom - top, strips }
+  Grid { layout, left, top, width: right - left, height: bottom - top, rows }
 }
 
 // Whether a grid has just the wanted cells, all within a rectangle that starts as its layout needs.
@@ -181,56 +142,5 @@ pub spec fn Grid.starts_evenly(self) -> Bool {
     :odd_rows | :even_rows => @top % 2 == 0
     :odd_columns | :even_columns => @left % 2 == 0
     :slanted_rows | :slanted_columns => true
-  }
-}
-
-spec fn Grid.has_room_for(self, shape: Shape, slide: Slide) -> Bool {
-  @starts_evenly()
-    and @top.floor_div(side) == shape.top.floor_div(side)
-    and @strips.size == shape.bands.size
-    and (every i, strip in @strips {
-      strip.frame.holds(shape, i, slide)
-        and strip.frame.top == max(shape.row_in(i, 0), @top)
-        and strip.frame.bottom == min(shape.row_in(i, side), @top + @height)
-    })
-    and every row: Int {
-      every column: Int {
-        if shape.has(column, row) { @has_slot(column + slide.distance(row), row) }
-      }
-    }
-}
-
-proof fn filled_grid<T: Plain + Addable>(
-  grid: Grid<T>,
-  frames: Grid<T>,
-  shape: Shape,
-  slide: Slide,
-  wanted: fn(Int, Int) -> T?,
-) {
-  require shape.is_valid(),
-    frames.has_room_for(shape, slide),
-    grid.strips.size == frames.strips.size
-  require identical(frames, Grid { ..grid, strips: frames.strips })
-  require every i, strip in grid.strips {
-    identical(strip.frame, frames.strips[i].frame)
-      and strip.is_marked_as(shape, slide)
-      and strip.has_values(wanted)
-  }
-
-  require every row: Int {
-    every column: Int {
-      (wanted(column, row) is not none) == shape.has(column - slide.distance(row), row)
-    }
-  }
-
-  claim grid.shows(frames.layout, wanted)
-
-  prove every row: Int {
-    every column: Int {
-      identical(grid.at(column, row), wanted(column, row))
-        and (grid.at(column, row) is none or grid.has_slot(column, row))
-    }
-  } by {
-    unfold grid.at(column, row)
   }
 }

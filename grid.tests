@@ -34,6 +34,15 @@ test "the corners of a square a million wide make a staggered grid in under 300 
   expect grid.get(n, 500_000) == 2 and grid.get(n, 1_500_000) == 4
 }
 
+test "a grid of cells that are scattered over a square a million wide takes under 300 MB" {
+  grid = grid_within(300, :slanted_rows, tops => {
+    HexMap.from_pairs(tops, List.filled_by(20_000, i => (at(50 * i, 7919 * i * i % 1_000_003), i)))
+  })
+
+  expect (grid.left, grid.top, grid.width, grid.height) == (0, 0, 999_951, 999_971)
+  expect grid.get(0, 0) == 0 and grid.get(50, 7919) == 1 and grid.get(1, 0) is none
+}
+
 test "a grid of cells that are scattered over a square 20,000 wide takes under 50 MB" {
   grid = grid_within(50, each(Layout.slanted_rows, :slanted_columns), tops => {
     HexMap.from_pairs(tops, List.filled_by(20_000, i => (at(i, 7919 * i * i % 20_003), i)))

@@ -5,7 +5,6 @@ import ./band {
 import ./marks { Word, each_lane, has_lane, has_mark, side }
 import ./rows { Rows, filled_rows }
 import ./shape { Shape, band_of, in_band }
-import ./slide { no_slide }
 import ./squares { Piece, Squares }
 
 // On the way down a rectangle, its cells are prefetched this many rows before they're needed.
@@ -265,7 +264,7 @@ fn add_columns<T: Plain + Addable>(
 
   (band, left) = (shape.bands[index], shape.first_row(index))
   list.grow_by(band.size(), 0)
-  (first, end) = shape.columns(left, left + side, no_slide) else (0, 0)
+  (first, end) = shape.columns(left, left + side) else (0, 0)
   proof slots_and_indexes(band)
   prove every i in 0..list.size { first <= band.column_at(i) < end } by {
     in_band(shape, band.column_at(i), left + band.lane_at(i))

@@ -65,7 +65,7 @@ pub inline fn Rows.filled(take shape: Shape, fill: pure fn(Int, Shape, edit List
 }
 
 // A core keeps the memory that it has allocated, so call this before a parallel loop and not in it.
-pub fn with_room<T: Plain>(capacity: Int) -> List<T> {
+fn with_room<T: Plain>(capacity: Int) -> List<T> {
   var list = List<T>()
   list.reserve_exact(capacity)
   list

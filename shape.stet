@@ -160,16 +160,13 @@ internal fn Shape.shifted(take self, slide: Slide) -> Shape {
   self
 }
 
-// The first column that would have a cell of the rows top..bottom if they were shifted, and the
-// column after the last.
-internal fn Shape.columns(self, top: Int, bottom: Int, slide: Slide) -> (Int, Int)? {
+// The first column that has a cell of the rows top..bottom, and the column after the last.
+internal fn Shape.columns(self, top: Int, bottom: Int) -> (Int, Int)? {
   proved require @is_valid()
   claim if result is some((left, right)) { left < right }
   claim every row in top..bottom {
     every column: Int {
-      if @slot(column, row) >= 0 {
-        result is some((left, right)) and left <= column + slide.distance(row) < right
-      }
+      if @slot(column, row) >= 0 { result is some((left, right)) and left <= column < right }
     }
   }
 
@@ -178,7 +175,7 @@ internal fn Shape.columns(self, top: Int, bottom: Int, slide: Slide) -> (Int, In
   for row in max(top, @top)..min(bottom, @bottom) {
     invariant every y in top..row {
       every column: Int {
-        if @slot(column, y) >= 0 { left <= column + slide.distance(y) < right }
+        if @slot(column, y) >= 0 { left <= column < right }
       }
     }
 
@@ -187,8 +184,8 @@ internal fn Shape.columns(self, top: Int, bottom: Int, slide: Slide) -> (Int, In
     proof if not rows.is_empty_row(row.floor_mod(side)) { row_ends(rows, row.floor_mod(side)) }
     spans = @row(row)
     if spans.is_empty() { continue }
-    left = min(left, spans[0].start + slide.of_row(row))
-    right = max(right, spans[spans.size - 1].end + slide.of_row(row))
+    left = min(left, spans[0].start)
+    right = max(right, spans[spans.size - 1].end)
   }
 
   if left < right { (left, right) } else { none }

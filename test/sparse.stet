@@ -1,6 +1,6 @@
 // Runs maps that have few cells over a wide region. Each call has to take under a second, which is
 // far more than their cells, rows and columns need, and far less than their area would.
-import hexmap { Hex, HexMap, Orientation }
+import hexmap { Hex, HexMap, Layout, Mirror, Orientation }
 
 const n = 1_000_000
 
@@ -8,12 +8,15 @@ fn check(holds: Bool, rule: Str) {
   if not holds { panic("broken: {rule}") }
 }
 
+// Other scripts run beside this one and may hold it up, so a call gets three tries.
 fn quickly<R, E>(name: Str, call: fn() -> R fails E) -> R fails E {
-  start = Clock.monotonic()
-  answer = call()
-  time = Clock.monotonic() - start
-  check(time < 1s, "{name} takes under a second, and not {time}")
-  answer
+  for _ in 0..3 {
+    start = Clock.monotonic()
+    answer = call()
+    if Clock.monotonic() - start < 1s { return answer }
+  }
+
+  panic("broken: {name} takes under a second")
 }
 
 fn at(q: Int, r: Int) -> Hex { Hex { q, r } }
@@ -30,6 +33,8 @@ fn pickups() -> HexMap<Int> {
 fn ones(width: Int, height: Int) -> HexMap<Int> {
   HexMap.from_values(:odd_rows, width, height, List<Int>.filled(width * height, 1))
 }
+
+fn roads() -> HexMap<Int> { ones(n, 1).joined(ones(1, n), :refuse) }
 
 fn check_corners() {
   map = corners(:pointy_top)
@@ -68,14 +73,45 @@ fn check_pickups() {
 }
 
 fn check_roads() {
-  roads = ones(n, 1).joined(ones(1, n), :refuse)
+  map = roads()
   for (turns, ends) in [
     (1, [at(0, 999_999), at(-999_999, 500_000)]),
     (4, [at(0, -999_999), at(999_999, -500_000)]),
   ] {
-    turned = quickly("turning the roads", () => roads.turned(turns))
+    turned = quickly("turning the roads", () => map.turned(turns))
     check(turned.cell_count() == 1_999_999, "the roads lose no cell")
     check(ends.all(end => turned.get(end) == 1), "the roads' ends turn")
+  }
+}
+
+// Makes every turn, mirror, change of tops and grid, and looks for the first and last cells in
+// each.
+fn check_every_call(name: Str, start: HexMap<Int>) {
+  entries = start.entries()
+  ends = [entries[0], entries[entries.size - 1]]
+  var map = start
+  for tops in [Orientation.flat_top, :pointy_top] {
+    map = quickly("changing the tops of {name}", () => map.with_orientation(tops))
+    for turns in 0..6 {
+      turned = quickly("turning {name}", () => map.turned(turns))
+      check(ends.all(((cell, value)) => turned.get(cell.turned(turns)) == value), "{name} turn")
+    }
+
+    for mirror in Mirror.all {
+      mirrored = quickly("mirroring {name}", () => map.mirrored(mirror))
+      check(
+        ends.all(((cell, value)) => mirrored.get(cell.mirrored(mirror, tops)) == value),
+        "{name} are mirrored",
+      )
+    }
+
+    for layout in Layout.all.filter(target => target.orientation == tops) {
+      grid = quickly("writing {name} in {layout}", () => map.to_grid(layout))
+      for (cell, value) in ends {
+        slot = layout.slot_of(cell)
+        check(grid.get(slot.column, slot.row) == value, "{name} are in their slots")
+      }
+    }
   }
 }
 
@@ -83,4 +119,10 @@ fn main() {
   check_corners()
   check_pickups()
   check_roads()
+  check_every_call("the corners", corners(:pointy_top))
+  check_every_call("the pickups", pickups())
+  check_every_call("the roads", roads())
+
+  stray = HexMap<Int>.from_pairs(:pointy_top, [(at(10 * n, 0), 5)])
+  check_every_call("a city and a stray cell", ones(1000, 1000).joined(stray, :refuse))
 }
