@@ -3,7 +3,7 @@ part proofs/rows
 
 import ./band { Band, Window, row_values }
 import ./hex { is_cell }
-import ./marks { Lane, has_lane, lane_of, side }
+import ./marks { Lane, has_lane, is_marked, lane_of, side }
 import ./recipe { Recipe }
 import ./shape { Shape, band_of, column_before, in_band, row_before }
 import ./slide { Slide }
@@ -78,7 +78,16 @@ internal fn Rows.get(self, column: Int, row: Int) -> T? {
   proof cell_of(self, column, row)
   if not @shape.has_row(row) { return none }
   index = @shape.band_index(row)
-  @values[index][try @shape.bands[index].index_of(lane_of(row), column)]
+  (band, values) = (@shape.bands[index], @values[index])
+
+  // Most rows have just one span, which needs no search.
+  [span] = band.row(lane_of(row)) else return values[try band.index_of(lane_of(row), column)]
+  if not (span.start <= column < span.end) { return none }
+  at = span.at + (column - span.start)
+
+  // Loading the value first spares a branch, which holes would make hard to predict.
+  value = values[at]
+  if is_marked(band.marks, at) { value } else { none }
 }
 
 // A word's worth of a row's cells, with their band's values.
