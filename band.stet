@@ -85,8 +85,21 @@ internal fn Band.of_pieces(pieces: [Piece], flips: Bool) -> Band {
 
   var band = Band {}
   for lane in 0..side {
+    invariant every y in 0..lane {
+      every column: Int {
+        band.has(y, column) == has_cell(pieces, pieces.size, flipped(y, flips), column)
+      }
+    }
+
+    spec before = band
     band.start_row(lane)
-    for piece in pieces {
+    for k, piece in pieces {
+      invariant band.is_built(lane + 1) and band.keeps_rows(before, lane)
+      invariant if k < pieces.size { band.has_gap_before(lane, pieces[k].left) }
+      invariant every column: Int {
+        band.has(lane, column) == has_cell(pieces, k, flipped(lane, flips), column)
+      }
+
       band.add_words(lane, piece.left, piece.squares.row(flipped(lane, flips)))
     }
   }

@@ -10,8 +10,27 @@ internal fn list_row<T: Plain + Addable>(rows: Rows<T>, left: Int, row: Int, edi
 
   if not rows.shape.has_row(row) { return }
   index = rows.shape.band_index(row)
-  (band, values) = (rows.shape.bands[index], rows.values[index])
-  for span in band.row(lane_of(row)) {
+  (band, lane, values) = (rows.shape.bands[index], lane_of(row), rows.values[index])
+  prove every x in 0..cells.size {
+    identical(
+      rows.at(left + x, row),
+      if band.has(lane, left + x) { values.get(band.slot(lane, left + x)) } else { none },
+    ) and (not band.has(lane, left + x) or band.span_at(lane, left + x) >= 0)
+  } by {
+    cell_of(rows, left + x, row)
+  }
+
+  spec first = band.row_starts[lane]
+  for k, span in band.row(lane) {
+    invariant every x, cell in cells {
+      is_listed(
+        cell,
+        (old cells)[x],
+        if band.span_at(lane, left + x) < first + k { rows.at(left + x, row) } else { none },
+      )
+    }
+
+    proof span_cells(band, lane, first + k)
     list_span(
       values[span.at..][..span.size()],
       band.marks,

@@ -1,7 +1,7 @@
 // Which bands of a transpose's source have cells for each band of its result. A transpose visits
 // only those, so that it doesn't pay for the area between a map's cells.
 import parallel
-import ./band { locate, row_bounds, span_cells }
+import ./band { Band, locate, row_bounds }
 import ./marks { side }
 import ./shape { Shape, band_of, in_band, row_before }
 import ./slide { Slide }
@@ -10,19 +10,20 @@ import ./slide { Slide }
 data Extent { start: Int, end: Int } where start < end
 
 // The bands first..end of the source.
-pub data Run { first: Int, end: Int }
-
-pub spec fn Run.has(self, index: Int) -> Bool { @first <= index < @end }
+pub data Run { first: Int, end: Int } where first < end
 
 // The result's rows, and for each of its bands, the runs that reach it.
 pub data Reach { top: Int, bottom: Int, runs: List<List<Run>> }
 
-// Unlike an `every` over Ints, one over these has no limits.
-pub spec data Cell { x: Int, y: Int }
+pub spec fn Run.has(self, index: Int) -> Bool { @first <= index < @end }
 
 // Whether a row of the result is listed as having cells from the source's band `index`.
 pub spec fn Reach.has(self, row: Int, index: Int) -> Bool {
   @top <= row < @bottom and is_listed(@runs, row.floor_div(side) - @top.floor_div(side), index)
+}
+
+pub spec fn Reach.is_in_order(self) -> Bool {
+  every runs in @runs { are_apart(runs) }
 }
 
 spec fn is_listed(runs: [List<Run>], n: Int, index: Int) -> Bool {
@@ -35,14 +36,22 @@ pub spec fn is_in_runs(runs: [Run], index: Int) -> Bool {
   any run in runs { run.has(index) }
 }
 
-pub spec fn Reach.is_in_order(self) -> Bool {
-  every runs in @runs { are_apart(runs) }
-}
-
 // Whether some runs are in order, with at least one band between each two.
 pub spec fn are_apart(runs: [Run]) -> Bool {
-  (every run in runs { run.first < run.end })
-    and every k in 1..runs.size { runs[k - 1].end < runs[k].first }
+  every k in 1..runs.size { runs[k - 1].end < runs[k].first }
+}
+
+// Whether they're also ready to be given the band `index`, since none has a later one.
+spec fn can_add(runs: [Run], index: Int) -> Bool {
+  are_apart(runs) and every run in runs { run.end <= index + 1 }
+}
+
+spec fn is_in_extents(extents: [Extent], row: Int) -> Bool {
+  opaque
+
+  claim if result { Int.min_value() <= row < Int.max_value() }
+
+  any extent in extents { extent.start <= row < extent.end }
 }
 
 // The source's rows are shifted, and its columns become rows, whose order may then be reversed.
@@ -55,31 +64,64 @@ internal fn Reach.of(from: Shape, slide: Slide, flips: Bool) -> Reach {
         result.has(row_before(column + slide.distance(row), flips), from.band_at(row))
       }
     }
+  } by {
+    in_band(from, column, row)
   }
 
-  extents = parallel.filled_by(from.bands.size, index => extents_of(from, slide, flips, index))
-  (top, bottom) = rows_of(extents) else return Reach { top: 0, bottom: 0, runs: [] }
-  var runs = List.filled(band_of(bottom - 1) + 1 - band_of(top), List<Run>())
-  for index, reached in extents {
-    for extent in reached {
-      for n in band_of(extent.start) - band_of(top)..band_of(extent.end - 1) + 1 - band_of(top) {
-        add_band(edit runs[n], index)
+  extents = parallel.filled_by(from.bands.size, index => {
+    extents_of(from.bands[index], from.first_row(index), slide, flips)
+  })
+
+  Reach.of_extents(extents)
+}
+
+// The rows of the result that a band reaches, if its own start at `top`. They're in no order, and
+// may overlap.
+fn extents_of(band: Band, top: Int, slide: Slide, flips: Bool) -> List<Extent> {
+  proved require band.is_valid()
+  claim every lane in 0..side {
+    every column: Int {
+      if band.has(lane, column) {
+        is_in_extents(result, row_before(column + slide.distance(top + lane), flips))
       }
     }
   }
 
-  Reach { top, bottom, runs }
-}
-
-// The rows of the result that one band of the source reaches. They're in no order, and may overlap.
-fn extents_of(from: Shape, slide: Slide, flips: Bool, index: Int) -> List<Extent> {
-  (band, top) = (from.bands[index], from.first_row(index))
   var extents = List<Extent>()
   for lane in 0..side {
-    for span in band.row(lane) {
-      (left, right) = (span.start + slide.of_row(top + lane), span.end + slide.of_row(top + lane))
+    invariant every y in 0..lane {
+      every column: Int {
+        if band.has(y, column) {
+          is_in_extents(extents, row_before(column + slide.distance(top + y), flips))
+        }
+      }
+    }
+
+    spec before = extents
+    proof row_bounds(band, side, lane)
+    for k, span in band.row(lane) {
+      invariant every row: Int {
+        if is_in_extents(before, row) { is_in_extents(extents, row) }
+      }
+
+      invariant every column: Int {
+        if 0 <= band.span_at(lane, column) < band.row_starts[lane] + k {
+          is_in_extents(extents, row_before(column + slide.distance(top + lane), flips))
+        }
+      }
+
+      step = slide.of_row(top + lane)
+      (left, right) = (span.start + step, span.end + step)
       (start, end) = if flips { (1 - right, 1 - left) } else { (left, right) }
       add_extent(edit extents, Extent { start, end })
+    }
+
+    prove every column: Int {
+      if band.has(lane, column) {
+        is_in_extents(extents, row_before(column + slide.distance(top + lane), flips))
+      }
+    } by {
+      locate(band, side, lane, column)
     }
   }
 
@@ -88,6 +130,10 @@ fn extents_of(from: Shape, slide: Slide, flips: Bool, index: Int) -> List<Extent
 
 // An extent is merged with the last one if they touch, so a solid band has just one.
 inline fn add_extent(edit extents: List<Extent>, new: Extent) {
+  claim every row: Int {
+    is_in_extents(extents, row) == (is_in_extents(old extents, row) or new.start <= row < new.end)
+  }
+
   if edit extents.last() is some(last) and new.start <= last.end and last.start <= new.end {
     last = Extent { start: min(last.start, new.start), end: max(last.end, new.end) }
   } else {
@@ -95,8 +141,41 @@ inline fn add_extent(edit extents: List<Extent>, new: Extent) {
   }
 }
 
+// Takes the extents of each of the source's bands.
+fn Reach.of_extents(extents: [List<Extent>]) -> Reach {
+  claim result.is_in_order()
+  claim every index, reached in extents {
+    every row: Int {
+      if is_in_extents(reached, row) { result.has(row, index) }
+    }
+  }
+
+  (top, bottom) = rows_of(extents) else return Reach { top: 0, bottom: 0, runs: [] }
+  var runs = List.filled(band_of(bottom - 1) + 1 - band_of(top), List<Run>())
+  for index, reached in extents {
+    invariant every listed in runs { can_add(listed, index) }
+    invariant every i in 0..index {
+      every row: Int {
+        if is_in_extents(extents[i], row) {
+          is_listed(runs, row.floor_div(side) - top.floor_div(side), i)
+        }
+      }
+    }
+
+    add_band(edit runs, top, index, reached)
+  }
+
+  Reach { top, bottom, runs }
+}
+
 // The first row that any extent has, and the one after the last.
 fn rows_of(extents: [List<Extent>]) -> (Int, Int)? {
+  claim every reached in extents {
+    every extent in reached {
+      result is some((top, bottom)) and top <= extent.start and extent.end <= bottom
+    }
+  }
+
   var top = Int.max_value(), bottom = Int.min_value()
   for reached in extents {
     for extent in reached {
@@ -107,8 +186,53 @@ fn rows_of(extents: [List<Extent>]) -> (Int, Int)? {
   if top < bottom { (top, bottom) } else { none }
 }
 
-// Bands have to be added in order, but one may be added again.
-inline fn add_band(edit runs: List<Run>, index: Int) {
+// Lists the source's band `index` for each band that its extents reach, in a result that starts at
+// the row `top`.
+fn add_band(edit runs: [List<Run>], top: Int, index: Int, extents: [Extent]) {
+  proved require every listed in runs { can_add(listed, index) }
+  claim every listed in runs { can_add(listed, index) }
+  claim keeps_all(runs, old runs)
+  claim every row: Int {
+    if is_in_extents(extents, row) {
+      is_listed(runs, row.floor_div(side) - top.floor_div(side), index)
+    }
+  }
+
+  for k, extent in extents {
+    invariant keeps_all(runs, old runs) and every listed in runs { can_add(listed, index) }
+    invariant every done in extents[..k] {
+      every row in done.start..done.end {
+        is_listed(runs, row.floor_div(side) - top.floor_div(side), index)
+      }
+    }
+
+    spec before = runs
+    (first, last) = (band_of(extent.start) - band_of(top), band_of(extent.end - 1) - band_of(top))
+    for n in first..last + 1 {
+      invariant keeps_all(runs, before) and every listed in runs { can_add(listed, index) }
+      invariant every m in first..n { is_listed(runs, m, index) }
+
+      add_to_runs(edit runs[n], index)
+    }
+  }
+}
+
+spec fn keeps_all(runs: [List<Run>], before: [List<Run>]) -> Bool {
+  runs.size == before.size and every n in 0..runs.size {
+    every index: Int {
+      if is_in_runs(before[n], index) { is_in_runs(runs[n], index) }
+    }
+  }
+}
+
+// The band may be there already.
+inline fn add_to_runs(edit runs: List<Run>, index: Int) {
+  proved require can_add(runs, index)
+  claim can_add(runs, index)
+  claim every i: Int {
+    is_in_runs(runs, i) == (is_in_runs(old runs, i) or i == index)
+  }
+
   if edit runs.last() is some(last) and index <= last.end {
     last.end = index + 1
   } else {

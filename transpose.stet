@@ -9,10 +9,10 @@ import ./band {
   Band, Span, Window, filled_by_index, flipped, index_is_a_slot, slot_is_unique, span_cells,
 }
 import ./marks { Word, each_lane, has_lane, has_mark, lanes, side, word_at }
-import ./reach { Cell, Reach, Run, are_apart, is_in_runs }
+import ./reach { Reach, Run, are_apart, is_in_runs }
 import ./shape { Shape, absent_is_zero, band_of, in_band, row_before }
 import ./slide { Slide, no_slide }
-import ./squares { Piece, Squares }
+import ./squares { Piece, Squares, has_cell }
 
 // Values move in blocks of this side, which are transposed in vector registers.
 const block = 8
@@ -126,16 +126,36 @@ fn Transpose.band_of(self, from: Shape, number: Int) -> Band {
   }
 
   runs = @reach.runs[number - band_of(@reach.top)]
+  prove every lane in 0..side {
+    every x: Int {
+      if @has(from, x, number * side + lane) { is_in_runs(runs, from.band_at(@row_of(x))) }
+    }
+  }
+
   pieces = List.filled_by(runs.size, k => {
     @piece_of(from, runs[if @flips_before { runs.size - 1 - k } else { k }], number)
   })
+
+  prove every lane in 0..side {
+    every x: Int {
+      has_cell(pieces, pieces.size, flipped(lane, @flips_after), x)
+        == @has(from, x, number * side + lane)
+    }
+  } by {
+    if runs.find_where(run => run.has(from.band_at(@row_of(x)))) is some(k) {
+      prove pieces[if @flips_before { runs.size - 1 - k } else { k }].has(
+        flipped(lane, @flips_after),
+        x,
+      ) == @has(from, x, number * side + lane)
+    }
+  }
 
   Band.of_pieces(pieces, @flips_after)
 }
 
 // The marks that a run of the source's bands gives to one band of the result.
 fn Transpose.piece_of(self, from: Shape, run: Run, number: Int) -> Piece {
-  proved require @is_for(from), run.first < run.end
+  proved require @is_for(from)
   claim result.squares.count == run.end - run.first and result.left == @left_of(from, run)
   claim every x in 0..side {
     every column: Int {
@@ -236,8 +256,17 @@ internal fn Transpose.fill_band<T: Plain + Addable>(
   )
 
   target = Core.of(band, @flips_after, 0, no_slide)
-  for run in @reach.runs[number - band_of(@reach.top)] {
+  runs = @reach.runs[number - band_of(@reach.top)]
+  for k, run in runs {
+    invariant is_nearer(values, old values, goal)
+    invariant every done in runs[..k] { @is_run_done(from, done, number, band, values, goal) }
+
     @fill_run(from, from_values, run, number, band, target, edit values, goal)
+  }
+
+  prove every i in 0..goal.size {
+    (x, y) = (band.column_at(i), number * side + band.lane_at(i))
+    if @has(from, x, y) { is_in_runs(runs, from.band_at(@row_of(x))) }
   }
 
   proof filled_by_index(band, values, number, (x, y) => @at(from, from_values, x, y))

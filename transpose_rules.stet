@@ -41,6 +41,9 @@ spec fn Transpose.has_cores(self, from: Shape) -> Bool {
   }
 }
 
+// Unlike an `every` over Ints, one over these has no limits.
+spec data Cell { x: Int, y: Int }
+
 spec fn Transpose.reaches_all(self, from: Shape) -> Bool {
   opaque
 
