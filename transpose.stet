@@ -133,7 +133,9 @@ fn Transpose.band_of(self, from: Shape, number: Int) -> Band {
   }
 
   pieces = List.filled_by(runs.size, k => {
-    @piece_of(from, runs[if @flips_before { runs.size - 1 - k } else { k }], number)
+    (at, step) = if @flips_before { (runs.size - 1 - k, -1) } else { (k, 1) }
+    @prefetch_runs(from, runs.get(at + step), runs.get(at + 2 * step))
+    @piece_of(from, runs[at], number)
   })
 
   prove every lane in 0..side {
@@ -151,6 +153,20 @@ fn Transpose.band_of(self, from: Shape, number: Int) -> Band {
   }
 
   Band.of_pieces(pieces, @flips_after)
+}
+
+// Runs may lie anywhere in the source, so their first bands are fetched ahead. A band has to arrive
+// before its spans can be asked for.
+inline fn Transpose.prefetch_runs(self, from: Shape, next: Run?, later: Run?) {
+  if next is some(run) {
+    spans = from.bands[run.first].spans
+    for at in 0..min(spans.size, 2 * side) by 2 { spans.prefetch(at) }
+  }
+
+  if later is some(run) {
+    from.bands.prefetch(run.first)
+    @cores.prefetch(run.first)
+  }
 }
 
 // The marks that a run of the source's bands gives to one band of the result.
@@ -261,6 +277,7 @@ internal fn Transpose.fill_band<T: Plain + Addable>(
     invariant is_nearer(values, old values, goal)
     invariant every done in runs[..k] { @is_run_done(from, done, number, band, values, goal) }
 
+    @prefetch_runs(from, runs.get(k + 1), runs.get(k + 2))
     @fill_run(from, from_values, run, number, band, target, edit values, goal)
   }
 
