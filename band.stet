@@ -85,12 +85,6 @@ internal fn Band.of_pieces(pieces: [Piece], flips: Bool) -> Band {
 
   var band = Band {}
   for lane in 0..side {
-    invariant every y in 0..lane {
-      every column: Int {
-        band.has(y, column) == has_cell(pieces, pieces.size, flipped(y, flips), column)
-      }
-    }
-
     spec before = band
     band.start_row(lane)
     for k, piece in pieces {

@@ -1,9 +1,9 @@
 // Which bands of a transpose's source have cells for each band of its result. A transpose visits
 // only those, so that it doesn't pay for the area between a map's cells.
 import parallel
-import ./band { Band, locate, row_bounds }
+import ./band { Band }
 import ./marks { side }
-import ./shape { Shape, band_of, in_band, row_before }
+import ./shape { Shape, band_of, row_before }
 import ./slide { Slide }
 
 // The rows start..end of the result.
@@ -64,8 +64,6 @@ internal fn Reach.of(from: Shape, slide: Slide, flips: Bool) -> Reach {
         result.has(row_before(column + slide.distance(row), flips), from.band_at(row))
       }
     }
-  } by {
-    in_band(from, column, row)
   }
 
   extents = parallel.filled_by(from.bands.size, index => {
@@ -89,21 +87,7 @@ fn extents_of(band: Band, top: Int, slide: Slide, flips: Bool) -> List<Extent> {
 
   var extents = List<Extent>()
   for lane in 0..side {
-    invariant every y in 0..lane {
-      every column: Int {
-        if band.has(y, column) {
-          is_in_extents(extents, row_before(column + slide.distance(top + y), flips))
-        }
-      }
-    }
-
-    spec before = extents
-    proof row_bounds(band, side, lane)
     for k, span in band.row(lane) {
-      invariant every row: Int {
-        if is_in_extents(before, row) { is_in_extents(extents, row) }
-      }
-
       invariant every column: Int {
         if 0 <= band.span_at(lane, column) < band.row_starts[lane] + k {
           is_in_extents(extents, row_before(column + slide.distance(top + lane), flips))
@@ -120,8 +104,6 @@ fn extents_of(band: Band, top: Int, slide: Slide, flips: Bool) -> List<Extent> {
       if band.has(lane, column) {
         is_in_extents(extents, row_before(column + slide.distance(top + lane), flips))
       }
-    } by {
-      locate(band, side, lane, column)
     }
   }
 
@@ -198,14 +180,7 @@ fn add_band(edit runs: [List<Run>], top: Int, index: Int, extents: [Extent]) {
     }
   }
 
-  for k, extent in extents {
-    invariant keeps_all(runs, old runs) and every listed in runs { can_add(listed, index) }
-    invariant every done in extents[..k] {
-      every row in done.start..done.end {
-        is_listed(runs, row.floor_div(side) - top.floor_div(side), index)
-      }
-    }
-
+  for extent in extents {
     spec before = runs
     (first, last) = (band_of(extent.start) - band_of(top), band_of(extent.end - 1) - band_of(top))
     for n in first..last + 1 {
@@ -217,6 +192,7 @@ fn add_band(edit runs: [List<Run>], top: Int, index: Int, extents: [Extent]) {
   }
 }
 
+// Whether every band that was listed still is.
 spec fn keeps_all(runs: [List<Run>], before: [List<Run>]) -> Bool {
   runs.size == before.size and every n in 0..runs.size {
     every index: Int {

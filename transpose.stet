@@ -126,6 +126,8 @@ fn Transpose.band_of(self, from: Shape, number: Int) -> Band {
   }
 
   runs = @reach.runs[number - band_of(@reach.top)]
+
+  // No cell is in a tile that's skipped.
   prove every lane in 0..side {
     every x: Int {
       if @has(from, x, number * side + lane) { is_in_runs(runs, from.band_at(@row_of(x))) }
@@ -138,6 +140,7 @@ fn Transpose.band_of(self, from: Shape, number: Int) -> Band {
     @piece_of(from, runs[at], number)
   })
 
+  // A cell is in the piece of the run that has its row.
   prove every lane in 0..side {
     every x: Int {
       has_cell(pieces, pieces.size, flipped(lane, @flips_after), x)
@@ -308,7 +311,6 @@ inline fn Transpose.fill_run<T: Plain + Addable>(
 
   column = first_line(number, @flips_after)
   for index in run.first..run.end {
-    invariant is_nearer(values, old values, goal)
     invariant every i in 0..goal.size {
       (x, y) = (band.column_at(i), number * side + band.lane_at(i))
       if run.first <= from.band_at(@row_of(x)) < index and @has(from, x, y) {
