@@ -2,8 +2,7 @@
 import ./layout { Layout }
 import ./listing { list_row }
 import ./rows { Rows, is_listed }
-import ./shape { end_rows }
-import ./slide { Slide, no_slide }
+import ./slide { Slide }
 
 // A core lists about this many cells at a time.
 const cells_per_batch = 16_384

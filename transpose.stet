@@ -9,7 +9,7 @@ import ./band {
   Band, Span, Window, filled_by_index, flipped, index_is_a_slot, slot_is_unique, span_cells,
 }
 import ./marks { Word, each_lane, has_lane, has_mark, lanes, side, word_at }
-import ./reach { Reach, Run, are_apart, is_in_runs }
+import ./reach { Reach, Run, is_in_runs }
 import ./shape { Shape, absent_is_zero, band_of, in_band, row_before }
 import ./slide { Slide, no_slide }
 import ./squares { Piece, Squares, has_cell }
