@@ -1,8 +1,7 @@
 # Notes
 
 ## Open questions
-- **What's the total of a ring that has an absent cell?** The ticket doesn't say. Adding up the rest would count that cell as zero, against rules 5 and 10, so the ring's total is absent too. The station's other rings still have theirs. With 1% holes, that leaves a quarter of the rings at distance 5 without a total. A separate call could give the sum of the present cells along with their number.
-- **What if a ring's total doesn't fit the map's type?** The ticket doesn't say. It can't wrap, by rule 10, so that station's totals are refused, as a sum of maps is. The refusal names the station and the nearest such ring.
+None.
 
 ## Rules that must always hold
 1. Cells that were neighbors are still neighbors after a conversion, a turn, a mirror or a move. A shear parts some, and promises only to lose no value.
@@ -34,4 +33,4 @@
 - A station in downtown's own cell has a turn of 0, which looks like any other. Its list is the only one that depends on which way up the source was stored.
 - Stations and downtown may be beyond the map, and a station may be listed twice.
 - A cell is at most 2^60 steps from (0, 0). `Hex.at` and `hex_at` return none beyond that, and a shear, a placing or a move that would go further fails. Nothing is refused for the memory that it would take.
-- It's the caller's mistake, and so a panic, to write a `Hex` beyond that limit, give a radius outside 0 to 2^27, ask for a station or ring that isn't there, or give a different number of turns than stations.
+- It's the caller's mistake, and so a panic, to write a `Hex` beyond that limit, give a radius outside 0 to 2^27, write a grid that's more than 2^56 slots wide, ask for a station or ring that isn't there, or give a different number of turns than stations.

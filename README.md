@@ -142,10 +142,10 @@ fn main() {
 
 - A ring with an absent cell has `none` for its total, since adding up the rest would count that cell as zero. If you want the sum of just the cells that are there, add up `ring(i, distance)` yourself.
 - If a total doesn't fit the type, the call fails with `RingOverflow { station, distance }`, which has the station's index and its nearest such ring. Only the whole total has to fit, so the turn makes no difference.
-- Floats are added in the order of the station's list, and are never refused. Their rounding can depend on the turn.
+- Floats are added in the order of the station's list, and are never refused. Their rounding can depend on the turn. Exact decimals, such as `Decimal(2)`, suit money, since their totals don't depend on the turn.
 
 ## Speed
-A map stores spans of cells in each row, with a bit to mark each hole. A shear edits the spans and copies the values as they are, and a turn takes one pass over them. Row shifts, reversals and transposes use vector instructions, and large jobs use every core.
+A map stores spans of cells in each row, with a bit to mark each hole. A shear edits the spans and copies the values as they are, and a turn takes one pass over them, which skips the empty parts of the map. Row shifts, reversals and transposes use vector instructions, and large jobs use every core.
 
 bench/week.stet times 168 hours of a city on four Xeon cores. The city is a disc in 1000 by 1000 slots, with Int counts and 1% holes. The whole run peaks at 48 MB, of which 9 are the source.
 
@@ -175,11 +175,26 @@ Each join copies both maps. So with many tiles, it's quicker to join each row of
 
 To measure yours, run `stet build bench/week.stet -o tmp/week && tmp/week 3`, or `stet build bench/sources.stet -o tmp/sources && tmp/sources`. bench/main.stet times each call on a square map whose side you give.
 
-A map's memory grows with its cells and with the rows and columns that it spans. A gap of up to 31 cells in a row is stored, so a sparse map can take up to 32 values' room for each cell. A `Grid` leaves out most of its empty margins, but `cells()` lists the whole rectangle, which is large for a long, thin map that lies on a diagonal.
+### Sparse maps
+A map's memory grows with its cells and with the rows and columns that it spans, and never with the area between its cells. So do the time and memory to turn it, mirror it, change its tops or write it as a grid. A gap of up to 31 cells in a row is stored, so a sparse map can take up to 32 values' room for each cell.
 
-A small map costs no more for lying far from (0, 0), but cells that are far from each other do. A map takes about 11 bytes for each row between its first and last cells, or each column for flat tops, even if it's empty. So a map of two cells that are a million rows apart takes 11 MB and 3 ms, and 100 million rows apart, a gigabyte and most of a second. That isn't refused: the limit is your memory, and beyond it the program stops. A gap along a row is free, until the map is turned, given other tops or written as a grid.
+A `Grid` is stored as a map is, so you can look up its slots, and see its width and height, without paying for its rectangle. The grid of 20,000 cells in a square 20,000 wide takes 5 MB, and that of a 1000 by 1000 city with a stray cell ten million steps east takes 18 MB, counting the whole program. Only `cells()` pays for every slot.
 
-A large shear is cheap, but turning its result or writing it as a grid pays for the whole span. Four cells that are sheared 100 million steps apart take over a gigabyte that way, and a large enough shear runs the program out of memory.
+bench/sparse.stet makes every such call on a map of Ints, with both kinds of tops, on four Xeon cores. These are the slowest of each kind, and the whole run's peak. All but the city are a million cells wide and high.
+
+| Map | Turn | Mirror | Change of tops | Grid | Peak |
+|-|-|-|-|-|-|
+| `corners`: four cells | 30 ms | 10 ms | 10 ms | 15 ms | 48 MB |
+| `scattered`: 20,000 cells | 40 ms | 10 ms | 30 ms | 30 ms | 53 MB |
+| `roads`: two that meet, each a million long | 100 ms | 50 ms | 75 ms | 70 ms | 160 MB |
+| `stray`: that city with its stray cell | 220 ms | 85 ms | 50 ms | 100 ms | 340 MB |
+| `crowded`: a million scattered cells | 800 ms | 30 ms | 670 ms | 610 ms | 170 MB |
+
+Cells are turned in tiles of 32 by 32, so one that's alone in its tile costs the most. To measure one of these, run `stet build bench/sparse.stet -o tmp/sparse && tmp/sparse roads`.
+
+A small map costs no more for lying far from (0, 0), but cells that are far from each other do. A map takes about 11 bytes for each row between its first and last cells, or each column for flat tops, even if it's empty. A grid takes that for each of its rows. So a map of two cells that are a million rows apart takes 11 MB and 3 ms, and 100 million rows apart, a gigabyte and most of a second. That isn't refused: the limit is your memory, and beyond it the program stops. With pointy tops, a gap along a row is free until the map is turned or given other tops. With flat tops, so is a gap along a column, except that a grid pays for it too.
+
+A large shear is cheap, but turning its result pays for the whole span, as does writing it as a grid if it has flat tops. Four cells that are sheared 100 million steps apart take over a gigabyte that way, and a large enough shear runs the program out of memory.
 
 ## What's proved
 These are proved for maps of `u8`, `i32`, `Int` and `F64`, on every input for which the call returns. The next section lists what the proofs leave out.
@@ -222,7 +237,8 @@ These are proved for maps of `u8`, `i32`, `Int` and `F64`, on every input for wh
 - That calls return. Indexes and arithmetic are checked at run time, so a slip there would be a panic and not a wrong answer. journey.tests takes generated maps through several calls in a row, and test/large.stet runs two million cells on real threads, joins and subtracts maps of a million, and totals rings out to a radius of 700.
 - Compass directions: the bearing between two cells or from degrees, the bearing at which rings start, that a turn goes clockwise, and that a mirror swaps the two directions that it names. Those are compared with plane geometry.
 - That a grid's rectangle is the smallest, and which cell a failed shear names.
-- What each call costs in time and memory, such as that distance from (0, 0) is free.
+- What each call costs in time and memory, such as that distance from (0, 0) is free. costs.tests counts the work and memory of turns, mirrors, changes of tops and grids on generated sparse maps, and test/sparse.stet gives each a second on maps that are a million wide.
+- Which grids are `==`: those with the same layout, whose maps are `==`.
 - Maps of other number types. The tests also turn `u16`, and add, subtract and total each width of integer, a Decimal, a Duration and a distinct number at their limits, and `F32`.
 
 The claims are written in the terms of band_rules.stet, shape_rules.stet and transpose_rules.stet, and their lemmas are in proofs/ and canonical.stet.

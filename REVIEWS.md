@@ -1,4 +1,5 @@
 # Reviews
+Since these were written, the slow turn and the large grids have been fixed, and README.md points to a Decimal for money. The owner has decided that their other points stay as they are.
 
 ## 2027-01-09, after ring totals
 I found one bug, which is in time, and no wrong answer.
