@@ -92,3 +92,14 @@ test "a grid's floats compare as a map's do" {
     [0.0, -0.0, 0.0 / 0.0].map(x => HexMap<F64>.from_values(layout, 1, 1, [x]).to_grid(layout))
   expect grids[0] == grids[1] and grids[2] != grids[2]
 }
+
+test "a grid may be far wider than memory, and any slot may be asked for" {
+  far = 1 << 55
+  pairs = [(at(0, 0), 1), (at(far, 0), 2), (at(-5, 1), 3)]
+  grid = HexMap<Int>.from_pairs(:pointy_top, pairs).to_grid(:slanted_rows)
+  expect (grid.left, grid.width, grid.height) == (-5, far + 6, 2)
+  expect grid.get(far, 0) == 2 and grid.get(-5, 1) == 3
+
+  extreme = each(Int.min_value(), Int.max_value())
+  expect grid.get(extreme, each(0, 1)) is none and grid.get(0, extreme) is none
+}

@@ -49,6 +49,8 @@ pub type Transpose {
   // Whether to reverse the order of the rows first, and that of the new rows afterward.
   pub readonly flips_before: Bool,
   pub readonly flips_after: Bool,
+
+  // The tiles that have cells.
   reach: Reach,
 
   // One for each band of the source.
