@@ -1,4 +1,5 @@
-// The small city that the examples of placing, moving and combining maps share.
+// What any test with cells that are written out by hand may use: a small city, and short ways to
+// write a cell and to list a map.
 import ./hexmap { Hex, HexMap }
 
 // 1 2 3

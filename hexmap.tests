@@ -3,10 +3,6 @@ import ./samples { Sample }
 // The plain version of a map.
 type Model = Map<Hex, Int>
 
-fn Sample.map(self, source: Layout) -> HexMap<Int> {
-  HexMap.from_cells(source, @width, @height, @cells())
-}
-
 fn Sample.model(self, source: Layout) -> Model {
   var model = Model()
   for i, cell in @cells() {

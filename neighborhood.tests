@@ -1,3 +1,4 @@
+import ./examples { at, city }
 import ./geometry { center }
 import ./hexmap { HexMap, Layout }
 import ./samples { Outline, Sample }
@@ -14,21 +15,9 @@ fn cell(place: Nearby) -> Hex { Hex { q: place.0, r: place.1 } }
 
 fn bearing(degrees: Int) -> Bearing { Bearing.from_degrees(F64(degrees)) else panic("it's finite") }
 
-fn Sample.map(self, source: Layout) -> HexMap<Int> {
-  HexMap.from_cells(source, @width, @height, @cells())
-}
-
-// 1 2 3
-//  4 0 6
-// 7 8 9
-fn small_city() -> HexMap<Int> {
-  HexMap.from_values(:odd_rows, 3, 3, [1, 2, 3, 4, 0, 6, 7, 8, 9])
-}
-
 test "each ring starts with the cell toward downtown" {
-  city = small_city()
   stations = [Hex { q: 1, r: 1 }, Hex { q: 2, r: 0 }, Hex { q: 0, r: 1 }]
-  found = city.neighborhoods(stations, 1, downtown: Hex { q: 2, r: 1 }, facing: city.ring_start())
+  found = city().neighborhoods(stations, 1, downtown: at(2, 1), facing: city().ring_start())
   expect found.turns == [4, 3, 4]
   expect found.list(0) == [0, 6, 9, 8, 4, 2, 3]
   expect found.list(1) == [3, 6, 0, 2, none, none, none]
@@ -38,13 +27,13 @@ test "each ring starts with the cell toward downtown" {
 
 test "a station in downtown's cell isn't turned" {
   middle = Hex { q: 1, r: 1 }
-  found = small_city().neighborhoods([middle], 1, middle, bearing(each(0, 90, 200)))
+  found = city().neighborhoods([middle], 1, middle, bearing(each(0, 90, 200)))
   expect found.turns == [0] and found.list(0) == [0, 2, 3, 6, 9, 8, 4]
 }
 
 test "a station far beyond the map has only absent cells" {
   station = Hex { q: hex.max_distance, r: 0 }.turned(each(0..6))
-  found = small_city().neighborhoods([station], 2, station.turned(3), bearing(0))
+  found = city().neighborhoods([station], 2, station.turned(3), bearing(0))
   expect found.list(0) == List<Int?>.filled(19, none)
 }
 
@@ -105,8 +94,7 @@ test "lists agree with turning each cell and looking it up" (
 test "every tie near downtown leaves it clockwise of the requested bearing" {
   (orientation, facing) = (each(Orientation.all), 30 * each(0..12))
   stations = spiral(6)
-  found =
-    small_city().with_orientation(orientation).neighborhoods(stations, 0, origin, bearing(facing))
+  found = city().with_orientation(orientation).neighborhoods(stations, 0, origin, bearing(facing))
   expect found.turns == stations.map(station => plain_turn(station.turned(3), facing, orientation))
 }
 
@@ -135,8 +123,8 @@ test "stations in later batches get their own lists" {
 }
 
 test "a measured bearing can choose a station's turn" {
-  turn = bearing(95).turn_toward(small_city().ring_start())
-  found = small_city().neighborhoods_turned([Hex { q: 1, r: 1 }], 1, [turn])
+  turn = bearing(95).turn_toward(city().ring_start())
+  found = city().neighborhoods_turned([Hex { q: 1, r: 1 }], 1, [turn])
   expect found.list(0) == [0, 6, 9, 8, 4, 2, 3]
 }
 

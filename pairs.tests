@@ -30,7 +30,7 @@ test "a map comes back from its own cells, however they're shuffled" (
   q: i32,
   r: i32,
 ) {
-  map = HexMap.from_cells(source, sample.width, sample.height, sample.cells()).moved(q, r)
+  map = sample.map(source).moved(q, r)
   var entries = map.entries(), rng = random.new(sample.seed)
   expect HexMap.from_pairs(map.orientation, entries) == map
   rng.shuffle(edit entries)

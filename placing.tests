@@ -46,7 +46,7 @@ test "a move takes each value with its cell, or is refused if one can't go" (
   far_q: Far,
   far_r: Far,
 ) {
-  map = HexMap.from_cells(source, sample.width, sample.height, sample.cells())
+  map = sample.map(source)
   (q, r) = (far_q.number(), far_r.number())
   expected = map.entries().filter_map(((cell, value)) => (try cell.moved(q, r), value))
   if expected.size < map.cell_count() {

@@ -1,5 +1,6 @@
 // Generated maps, as rectangles of cells in reading order.
 import random
+import ./hexmap { HexMap, Layout }
 
 pub type Outline = full | one_hole | speckled | sparse | disk | ring | diagonal | islands
 
@@ -32,4 +33,8 @@ pub fn Sample.cells(self) -> List<Int?> {
   }
 
   cells
+}
+
+pub fn Sample.map(self, source: Layout) -> HexMap<Int> {
+  HexMap.from_cells(source, @width, @height, @cells())
 }

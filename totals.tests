@@ -80,7 +80,7 @@ test "totals agree with adding up the map's cells by their distance" (
   sample: Sample,
   source: Layout,
 ) {
-  map = HexMap.from_cells(source, sample.width, sample.height, sample.cells())
+  map = sample.map(source)
   stations = List.filled_by(8, i => at(i * 17 % 30, i * 29 % 40))
   (found, entries) = (around(map, stations, 9), map.entries())
   for i, station in stations {
