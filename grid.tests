@@ -1,7 +1,55 @@
 import sim
 import ./examples { at }
 import ./hex { Orientation }
-import ./hexmap { HexMap }
+import ./hexmap { HexMap, WrongOrientation }
+import ./model { check_grid, model_of }
+import ./samples { Sample }
+
+test "staggered rows become slanted ones" {
+  map = HexMap<Int>.from_values(:odd_rows, 2, 4, [1, 2, 3, 4, 5, 0, 7, 8])
+  slanted_grid = map.to_grid(:slanted_rows)
+  expect (slanted_grid.left, slanted_grid.top) == (-1, 0)
+  expect (slanted_grid.width, slanted_grid.height) == (3, 4)
+  expect slanted_grid.cells() == [none, 1, 2, none, 3, 4, 5, 0, none, 7, 8, none]
+}
+
+test "staggered columns become slanted ones" {
+  map = HexMap<Int>.from_values(:even_columns, 3, 2, [1, 2, 3, 4, 5, 6])
+  expect map.to_grid(:slanted_columns).cells() == [none, 2, 3, 1, 5, 6, 4, none, none]
+}
+
+test "a full rectangle is written as it was read" (sample: Sample, source: Layout) {
+  full = Sample { ..sample, outline: :full }
+  expect full.map(source).to_grid(source).cells() == full.cells()
+}
+
+test "each cell is written to its slot" (sample: Sample, source: Layout, target: Layout) {
+  check_grid(
+    sample.map(source).with_orientation(target.orientation),
+    model_of(sample, source),
+    target,
+  )
+}
+
+test "north never moves unasked" {
+  map = HexMap<Int>.from_values(:odd_rows, 1, 1, [1])
+  expect map.to_grid(:odd_columns) fails WrongOrientation { layout: :odd_columns }
+}
+
+test "a grid has empty bands where its map does" {
+  (layout, is_tall) = (each(Layout.all), each(true, false))
+  cells = List<Int?>.filled_by(200, i => if i is 1 | 198 { i } else { none })
+  (width, height) = if is_tall { (2, 100) } else { (100, 2) }
+  map = HexMap.from_cells(layout, width, height, cells)
+  check_grid(map, Map.of_pairs(map.entries()), layout)
+}
+
+test "a long, thin diagonal makes a grid without filling its rectangle" {
+  strip = HexMap.from_values(:odd_rows, 20_000, 1, List<Int>.filled_by(20_000, i => i))
+  written = strip.turned(2).to_grid(:slanted_rows)
+  expect (written.width, written.height) == (20_000, 20_000)
+  expect written.get(-19_999, 19_999) == 19_999 and written.get(-19_999, 19_998) is none
+}
 
 // Builds a map and writes its grid. All that those allocate has to be under the limit, even if it's
 // freed.

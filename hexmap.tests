@@ -1,32 +1,12 @@
+import ./model { Model, cell_in_slot, check_grid, check_matches, model_of }
 import ./samples { Sample }
 
-// The plain version of a map.
-type Model = Map<Hex, Int>
-
-fn Sample.model(self, source: Layout) -> Model {
-  var model = Model()
-  for i, cell in @cells() {
-    if cell is some(value) { model[slot(source, i % @width, i / @width)] = value }
-  }
-
-  model
-}
-
-fn slot(source: Layout, column: Int, row: Int) -> Hex {
-  source.hex_at(column, row) else panic("small slots are in range")
-}
-
-fn check_matches(map: HexMap<Int>, model: Model) {
-  expect map.cell_count() == model.size
-  expect Map.of_pairs(map.entries()) == model
-}
-
 test "each value is read into its slot's cell" (sample: Sample, source: Layout) {
-  (map, model) = (sample.map(source), sample.model(source))
+  (map, model) = (sample.map(source), model_of(sample, source))
   check_matches(map, model)
   for row in -2..sample.height + 2 {
     for column in -2..sample.width + 2 {
-      cell = slot(source, column, row)
+      cell = cell_in_slot(source, column, row)
       expect map.get(cell) == model.get(cell)
     }
   }
@@ -64,75 +44,20 @@ test "a rectangle with no cells makes an empty map, however long its other side"
   expect HexMap<Int>.from_cells(:odd_columns, width, height, []).cell_count() == 0
 }
 
-test "staggered rows become slanted ones" {
-  map = HexMap<Int>.from_values(:odd_rows, 2, 4, [1, 2, 3, 4, 5, 0, 7, 8])
-  slanted_grid = map.to_grid(:slanted_rows)
-  expect (slanted_grid.left, slanted_grid.top) == (-1, 0)
-  expect (slanted_grid.width, slanted_grid.height) == (3, 4)
-  expect slanted_grid.cells() == [none, 1, 2, none, 3, 4, 5, 0, none, 7, 8, none]
-}
-
-test "staggered columns become slanted ones" {
-  map = HexMap<Int>.from_values(:even_columns, 3, 2, [1, 2, 3, 4, 5, 6])
-  expect map.to_grid(:slanted_columns).cells() == [none, 2, 3, 1, 5, 6, 4, none, none]
-}
-
-test "a full rectangle is written as it was read" (sample: Sample, source: Layout) {
-  full = Sample { ..sample, outline: :full }
-  expect full.map(source).to_grid(source).cells() == full.cells()
-}
-
-test "each cell is written to its slot" (sample: Sample, source: Layout, target: Layout) {
-  check_grid(sample.map(source).with_orientation(target.orientation), sample.model(source), target)
-}
-
-fn check_grid(map: HexMap<Int>, model: Model, target: Layout) {
-  written = map.to_grid(target)
-  (left, top) = (written.left, written.top)
-  expect written.cells().count(cell => cell is not none) == model.size
-  for row in top - 1..=top + written.height {
-    for column in left - 1..=left + written.width {
-      expect written.get(column, row) == model.get(slot(target, column, row))
-    }
-  }
-
-  // The rectangle is the smallest that starts where its layout needs.
-  slots = model.keys().map(cell => target.slot_of(cell))
-  (columns, rows) = (slots.map(place => place.column), slots.map(place => place.row))
-  (first_column, first_row) = (columns.min() else 0, rows.min() else 0)
-  expect left
-    == first_column - if target is :odd_columns | :even_columns { first_column & 1 } else { 0 }
-  expect top == first_row - if target is :odd_rows | :even_rows { first_row & 1 } else { 0 }
-  expect left + written.width == (columns.max() else -1) + 1
-  expect top + written.height == (rows.max() else -1) + 1
-
-  // Someone who is given just the array and its layout sees the same map, with its origin moved.
-  reread = HexMap.from_cells(target, written.width, written.height, written.cells())
-  origin = slot(target, left, top)
-  expect reread.entries().all(((cell, value)) => {
-    model.get(Hex { q: cell.q + origin.q, r: cell.r + origin.r }) == value
-  })
-}
-
-test "north never moves unasked" {
-  map = HexMap<Int>.from_values(:odd_rows, 1, 1, [1])
-  expect map.to_grid(:odd_columns) fails WrongOrientation { layout: :odd_columns }
-}
-
 fn moved(model: Model, destination: fn(Hex) -> Hex) -> Model {
   Map.of_pairs(model.map((cell, value) => (destination(cell), value)))
 }
 
 test "a turn moves each value with its cell" (sample: Sample, source: Layout, turns: Int) {
   turned = sample.map(source).turned(turns)
-  expected = moved(sample.model(source), cell => cell.turned(turns))
+  expected = moved(model_of(sample, source), cell => cell.turned(turns))
   check_matches(turned, expected)
   check_grid(turned, expected, source)
 }
 
 test "a mirror moves each value with its cell" (sample: Sample, source: Layout, mirror: Mirror) {
   map = sample.map(source)
-  expected = moved(sample.model(source), cell => cell.mirrored(mirror, source.orientation))
+  expected = moved(model_of(sample, source), cell => cell.mirrored(mirror, source.orientation))
   check_matches(map.mirrored(mirror), expected)
   expect map.mirrored(mirror).mirrored(mirror) == map
 }
@@ -205,7 +130,7 @@ test "a shear slides rows east, or columns south" {
 test "a shear moves each value with its cell" (sample: Sample, source: Layout, steps: i8) {
   map = sample.map(source)
   sheared = map.sheared(steps)
-  expected = moved(sample.model(source), cell => {
+  expected = moved(model_of(sample, source), cell => {
     cell.sheared(steps, source.orientation) else panic("small shears are in range")
   })
 
@@ -254,21 +179,6 @@ test "a map at the edge of the coordinates can still be turned, mirrored and cut
   corner = Hex { q: hex.max_distance - 1, r: 1 }.turned(turns)
   expect map.turned(turns).neighborhoods_turned([corner], 1, [0]).cells.filter_map(cell => cell)
     == [79, 78]
-}
-
-test "a grid has empty bands where its map does" {
-  (layout, is_tall) = (each(Layout.all), each(true, false))
-  cells = List<Int?>.filled_by(200, i => if i is 1 | 198 { i } else { none })
-  (width, height) = if is_tall { (2, 100) } else { (100, 2) }
-  map = HexMap.from_cells(layout, width, height, cells)
-  check_grid(map, Map.of_pairs(map.entries()), layout)
-}
-
-test "a long, thin diagonal makes a grid without filling its rectangle" {
-  strip = HexMap.from_values(:odd_rows, 20_000, 1, List<Int>.filled_by(20_000, i => i))
-  written = strip.turned(2).to_grid(:slanted_rows)
-  expect (written.width, written.height) == (20_000, 20_000)
-  expect written.get(-19_999, 19_999) == 19_999 and written.get(-19_999, 19_998) is none
 }
 
 test "a long, thin map stays small when it's turned" {
