@@ -1,4 +1,5 @@
 import sim
+import ./bench/sparse_maps { city_and_stray, corners, n, pickups }
 import ./examples { at }
 import ./hex { Orientation }
 import ./hexmap { HexMap, WrongOrientation }
@@ -64,12 +65,6 @@ fn grid_within<E>(
   grid else panic("it was written")
 }
 
-const n = 1_000_000
-
-fn corners(tops: Orientation) -> HexMap<Int> {
-  HexMap.from_pairs(tops, [(at(0, 0), 1), (at(n, 0), 2), (at(0, n), 3), (at(n, n), 4)])
-}
-
 test "the corners of a square a million wide make a slanted grid in under 300 MB" {
   grid = grid_within(300, :slanted_columns, corners)
   expect (grid.left, grid.top, grid.width, grid.height) == (0, 0, n + 1, n + 1)
@@ -83,29 +78,19 @@ test "the corners of a square a million wide make a staggered grid in under 300 
 }
 
 test "a grid of cells that are scattered over a square a million wide takes under 300 MB" {
-  grid = grid_within(300, :slanted_rows, tops => {
-    HexMap.from_pairs(tops, List.filled_by(20_000, i => (at(50 * i, 7919 * i * i % 1_000_003), i)))
-  })
-
+  grid = grid_within(300, :slanted_rows, tops => pickups(tops))
   expect (grid.left, grid.top, grid.width, grid.height) == (0, 0, 999_951, 999_971)
   expect grid.get(0, 0) == 0 and grid.get(50, 7919) == 1 and grid.get(1, 0) is none
 }
 
 test "a grid of cells that are scattered over a square 20,000 wide takes under 50 MB" {
-  grid = grid_within(50, each(Layout.slanted_rows, :slanted_columns), tops => {
-    HexMap.from_pairs(tops, List.filled_by(20_000, i => (at(i, 7919 * i * i % 20_003), i)))
-  })
-
+  grid = grid_within(50, each(Layout.slanted_rows, :slanted_columns), tops => pickups(tops, 20_000))
   expect (grid.left, grid.top, grid.width, grid.height) == (0, 0, 20_000, 19_997)
   expect grid.get(2, 11_673) == 2 and grid.get(19_999, 6686) == 19_999
 }
 
 test "one stray cell far from a city leaves its grid under 300 MB" {
-  grid = grid_within(300, :odd_rows, tops => {
-    city = HexMap.from_values(:odd_rows, 1000, 1000, List<Int>.filled(1_000_000, 1))
-    city.joined(HexMap<Int>.from_pairs(tops, [(at(10_000_000, 0), 5)]), :refuse)
-  })
-
+  grid = grid_within(300, :odd_rows, _ => city_and_stray())
   expect (grid.width, grid.height) == (10_000_001, 1000)
   expect grid.get(10_000_000, 0) == 5 and grid.get(999, 999) == 1 and grid.get(1000, 0) is none
 }

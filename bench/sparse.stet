@@ -1,32 +1,23 @@
 // Times a map that has few cells over a wide region. The argument names the map. Each is run by
 // itself, so that a tool such as `time` can give its peak memory.
-import hexmap { Hex, HexMap, Layout, Mirror, Orientation }
+import hexmap { HexMap, Layout, Mirror, Orientation }
 import random
-
-const n = 1_000_000
+import ./sparse_maps { at, city_and_stray, corners, n, roads }
 
 type Sample = corners | scattered | roads | stray | crowded
-
-fn ones(width: Int, height: Int) -> HexMap<Int> {
-  HexMap.from_values(:odd_rows, width, height, List<Int>.filled(width * height, 1))
-}
-
-fn map_of(places: [(Int, Int)]) -> HexMap<Int> {
-  HexMap.from_pairs(:pointy_top, places.map(((q, r)) => (Hex { q, r }, 1)))
-}
 
 // Each cell has a column of its own, so none is listed twice.
 fn scattered(count: Int) -> HexMap<Int> {
   var rng = random.new(1)
-  map_of(List.filled_by(count, i => (i * (n / count), rng.below(n))))
+  HexMap.from_pairs(:pointy_top, List.filled_by(count, i => (at(i * (n / count), rng.below(n)), 1)))
 }
 
 fn Sample.map(self) -> HexMap<Int> {
   match self {
-    :corners => map_of([(0, 0), (n, 0), (0, n), (n, n)])
+    :corners => corners()
     :scattered => scattered(20_000)
-    :roads => ones(n, 1).joined(ones(1, n), :refuse)
-    :stray => ones(1000, 1000).joined(map_of([(10 * n, 0)]), :refuse)
+    :roads => roads()
+    :stray => city_and_stray()
     :crowded => scattered(n)
   }
 }

@@ -1,8 +1,7 @@
 // Runs maps that have few cells over a wide region. Each call has to take under a second, which is
 // far more than their cells, rows and columns need, and far less than their area would.
-import hexmap { Hex, HexMap, Layout, Mirror, Orientation }
-
-const n = 1_000_000
+import hexmap { HexMap, Layout, Mirror, Orientation }
+import /bench/sparse_maps { at, city_and_stray, corners, n, pickups, roads }
 
 fn check(holds: Bool, rule: Str) {
   if not holds { panic("broken: {rule}") }
@@ -19,25 +18,8 @@ fn quickly<R, E>(name: Str, call: fn() -> R fails E) -> R fails E {
   panic("broken: {name} takes under a second")
 }
 
-fn at(q: Int, r: Int) -> Hex { Hex { q, r } }
-
-fn corners(tops: Orientation) -> HexMap<Int> {
-  HexMap.from_pairs(tops, [(at(0, 0), 1), (at(n, 0), 2), (at(0, n), 3), (at(n, n), 4)])
-}
-
-fn pickups() -> HexMap<Int> {
-  pairs = List.filled_by(20_000, i => (at(50 * i, 7919 * i * i % 1_000_003), i))
-  HexMap.from_pairs(:pointy_top, pairs)
-}
-
-fn ones(width: Int, height: Int) -> HexMap<Int> {
-  HexMap.from_values(:odd_rows, width, height, List<Int>.filled(width * height, 1))
-}
-
-fn roads() -> HexMap<Int> { ones(n, 1).joined(ones(1, n), :refuse) }
-
 fn check_corners() {
-  map = corners(:pointy_top)
+  map = corners()
   check(
     quickly("turning the corners", () => map.turned(2)).entries()
       == [(at(-n, 0), 3), (at(0, 0), 1), (at(-2 * n, n), 4), (at(-n, n), 2)],
@@ -119,10 +101,8 @@ fn main() {
   check_corners()
   check_pickups()
   check_roads()
-  check_every_call("the corners", corners(:pointy_top))
+  check_every_call("the corners", corners())
   check_every_call("the pickups", pickups())
   check_every_call("the roads", roads())
-
-  stray = HexMap<Int>.from_pairs(:pointy_top, [(at(10 * n, 0), 5)])
-  check_every_call("a city and a stray cell", ones(1000, 1000).joined(stray, :refuse))
+  check_every_call("a city and a stray cell", city_and_stray())
 }
