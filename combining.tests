@@ -179,6 +179,15 @@ test "a byte that wouldn't fit is refused" {
   ])) fails Overflow { cell: at(2, 1) }
 }
 
+test "the cell that a clash or an overflow names depends on the tops" {
+  (tops, first) = each((Orientation.pointy_top, at(1, 0)), (Orientation.flat_top, at(0, 5)))
+  a = HexMap<u8>.from_pairs(tops, [(at(0, 5), 200), (at(1, 0), 201)])
+  b = HexMap<u8>.from_pairs(tops, [(at(0, 5), 100), (at(1, 0), 101)])
+  expect a.joined(b, :refuse) fails Clash { cell: first }
+  expect a.plus(b) fails Overflow { cell: first }
+  expect b.minus(a) fails Overflow { cell: first }
+}
+
 fn check_limits<T: Plain + Checked>(least: T, most: T, one: T) {
   (ones, zeros) = (line<T>([one, one]), line<T>([0, 0]))
   expect line<T>([0, most - one]).plus(ones) == line<T>([one, most])

@@ -1,9 +1,10 @@
 import sim
 import ./bench/sparse_maps { city_and_stray, corners, n, pickups }
-import ./examples { at }
+import ./examples { at, listed }
 import ./hex { Orientation }
 import ./hexmap { HexMap, WrongOrientation }
 import ./model { check_grid, model_of }
+import ./panics { expect_panic }
 import ./samples { Sample }
 
 test "staggered rows become slanted ones" {
@@ -135,4 +136,47 @@ test "a grid may be far wider than memory, and any slot may be asked for" {
 
   extreme = each(Int.min_value(), Int.max_value())
   expect grid.get(extreme, each(0, 1)) is none and grid.get(0, extreme) is none
+}
+
+test "a grid may be 2^56 slots wide, and no wider" {
+  widest = 1 << 56
+  map = HexMap<Int>.from_pairs(:pointy_top, [(at(0, 0), 1), (at(widest - 1, 0), 2)])
+  grid = map.to_grid(:slanted_rows)
+  expect (grid.width, grid.height) == (widest, 1)
+  expect grid.get(widest - 1, 0) == 2 and grid.get(widest - 2, 0) is none
+
+  wider = HexMap<Int>.from_pairs(:pointy_top, [(at(0, 0), 1), (at(widest, 0), 2)])
+  expect_panic(() => { _ = wider.to_grid(:slanted_rows) })
+}
+
+test "rows of one span and of two keep their zeros and gaps through a turn and a grid" {
+  pairs = [(at(0, 0), 1), (at(32, 0), 0), (at(0, 1), 3), (at(33, 1), 4)]
+  map = HexMap<Int>.from_pairs(:pointy_top, pairs)
+  expect [at(32, 0), at(31, 0), at(32, 1)].map(cell => map.get(cell)) == [0, none, none]
+  expect listed(map.turned(3)) == [(-33, -1, 4), (0, -1, 3), (-32, 0, 0), (0, 0, 1)]
+
+  grid = map.turned(3).to_grid(:odd_rows)
+  expect (grid.left, grid.top, grid.width, grid.height) == (-34, -2, 35, 3)
+  expect [-34, -33, -1].map(column => grid.get(column, -1)) == [4, none, 3]
+  expect [-32, -31, 0].map(column => grid.get(column, 0)) == [0, none, 1]
+}
+
+test "staggered columns are placed, moved, mirrored and then staggered the other way" {
+  placed = HexMap<Int>.from_cells_at(:odd_columns, -3, -1, 3, 2, [1, none, 3, 4, 0, 6])
+  map = placed.moved(2, -40).mirrored(:east_west)
+  expect listed(map) == [(-1, -39, 3), (-1, -38, 6), (0, -39, 0), (1, -40, 1), (1, -39, 4)]
+
+  grid = map.to_grid(:even_columns)
+  expect (grid.left, grid.top, grid.width, grid.height) == (-2, -39, 4, 2)
+  expect grid.cells() == [none, 3, 0, 1, none, 6, none, 4]
+}
+
+test "a sum that has no cells has a grid with no slots" {
+  maps = [at(0, 0), at(3, 3)].map(cell => HexMap<Int>.from_pairs(:flat_top, [(cell, 5)]))
+  sum = maps[0].plus(maps[1])
+  expect sum.cell_count() == 0
+
+  grid = sum.to_grid(each(Layout.odd_columns, :even_columns, :slanted_columns))
+  expect (grid.left, grid.top, grid.width, grid.height) == (0, 0, 0, 0)
+  expect grid.cells().is_empty()
 }

@@ -1,6 +1,7 @@
 import ./examples { at, city }
 import ./geometry { center }
 import ./hexmap { HexMap, Layout }
+import ./panics { expect_panic }
 import ./samples { Outline, Sample }
 
 const origin = Hex { q: 0, r: 0 }
@@ -149,4 +150,24 @@ test "a neighborhood may end at the last value that a band stores" {
   found = map.neighborhoods_turned([station], each(1, 2), [0])
   expect found.list(0)
     == found.offsets().map(step => map.get(Hex { q: station.q + step.q, r: station.r + step.r }))
+}
+
+test "it's a mistake to ask for a station or a ring that isn't there, or to leave out a turn" {
+  found = city().neighborhoods_turned([at(1, 1)], 1, [0])
+  expect found.ring_totals(0) == [0, 32]
+
+  missing = each(1, -1)
+  expect_panic(() => { _ = found.ring_totals(missing) })
+  expect_panic(() => { _ = found.list(missing) })
+  expect_panic(() => { _ = found.ring(0, 2) })
+  expect_panic(() => {
+    _ = city().neighborhoods_turned([at(1, 1), at(2, 0)], 1, [0])
+  })
+}
+
+test "with no stations there are no lists, but there are still offsets" {
+  found = city().neighborhoods([], 1, origin, city().ring_start())
+  expect found.turns.is_empty() and found.cells.is_empty()
+  expect found.offsets()
+    == [at(0, 0), at(0, -1), at(1, -1), at(1, 0), at(0, 1), at(-1, 1), at(-1, 0)]
 }

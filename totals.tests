@@ -135,6 +135,13 @@ test "each type's totals go to its limits and no further, whatever the turn" {
   check_limits<Lead>(-128, 127, 1, turn)
 }
 
+test "exact fares have the same totals for each turn" {
+  fares = HexMap<Usd>.from_values(:odd_rows, 3, 3, [
+    9.99, 0.10, 0.20, 12.34, 5.00, 0.00, 9.99, -1.05, 7.77,
+  ])
+  expect fares.neighborhoods_turned([at(1, 1)], 1, [each(0..6)]).ring_totals(0) == [5.00, 19.36]
+}
+
 test "a total is exact, or the nearest ring that doesn't fit is named" (values: [i8; 19]) {
   (cells, turn) = (values.map(value => some(value)), each(0..6))
   exact = [values[..1], values[1..7], values[7..]].map(ring => i8.of(ring.sum()))
