@@ -4,7 +4,7 @@ import ./band {
   Band, index_is_a_slot, indexes_in_order, span_bounds, row_bounds, row_values, slot_is_unique,
   span_indexes,
 }
-import ./hex { Hex, Orientation, stored }
+import ./hex { Hex, Orientation, cell_stored_at }
 import ./marks {
   all_marked, each_lane, has_mark, marked, marked_at, marks_at, more_marked, none_marked, side,
 }
@@ -273,7 +273,7 @@ inline fn list_word<T: Plain>(
 
     proof none_marked(band.marks, end, at + x)
     proof more_marked(band.marks, at + x)
-    entries[count] = (stored(orientation, Hex { q: start + x, r: top + lane }), values[at + x])
+    entries[count] = (cell_stored_at(orientation, start + x, top + lane), values[at + x])
     count += 1
     spec end = at + x + 1
   })

@@ -84,9 +84,14 @@ pub fn Hex.moved(self, q: Int, r: Int) -> Hex? {
   Hex.at(try @q.checked_add(q), try @r.checked_add(r))
 }
 
-// Converts a cell to its column and row in a map's storage, or back again. A map with flat tops is
-// stored transposed. That makes every layout a plain shift of the stored rows, so a source with
-// staggered columns needs one transpose and not two.
+// Gives a cell's column in a map's storage as q, and its row as r. A map with flat tops is stored
+// transposed. That makes every layout a plain shift of the stored rows, so a source with staggered
+// columns needs one transpose and not two.
 pub fn stored(orientation: Orientation, cell: Hex) -> Hex {
   if orientation == :flat_top { Hex { q: cell.r, r: cell.q } } else { cell }
+}
+
+// The cell that a map stores in a column and row.
+pub fn cell_stored_at(orientation: Orientation, column: Int, row: Int) -> Hex {
+  if orientation == :flat_top { Hex { q: row, r: column } } else { Hex { q: column, r: row } }
 }

@@ -2,14 +2,13 @@
 
 pub module
 
-import ./band { Span, locate, row_bounds }
 import ./bearing
 import ./canonical
 import ./checked
 import ./combining { combined }
 import ./entries { are_in_order, has_entry, is_before }
 import ./grid
-import ./hex { is_cell, stored }
+import ./hex { cell_stored_at, is_cell, stored }
 import ./layout { slanted_layout }
 import ./neighborhood
 import ./order { is_within, position_of, ring_at }
@@ -18,7 +17,7 @@ import ./placing
 import ./reading { cell_in, value_in }
 import ./recipe { Recipe, mirror_recipe, turn_recipe }
 import ./rows { Rows }
-import ./shape { end_rows, in_band }
+import ./shape { end_rows }
 import ./slide { no_slide }
 
 pub type Bearing = bearing.Bearing
@@ -439,6 +438,10 @@ pub fn HexMap.sheared(self, steps: Int) -> HexMap<T> fails TooFar {
     @at(cell) is not none and cell.sheared(steps, @orientation) is none
   }
 
+  claim if fails TooFar { cell } {
+    @at(cell) is not none and cell.sheared(steps, @orientation) is none
+  }
+
   claim if succeeds { result.orientation == @orientation }
   claim if succeeds {
     every cell: Hex {
@@ -459,70 +462,11 @@ pub fn HexMap.sheared(self, steps: Int) -> HexMap<T> fails TooFar {
     }
   }
 
-  for row in @rows.shape.top..@rows.shape.bottom {
-    invariant every y in @rows.shape.top..row { @stays_in_range(y, steps) }
-
-    @check_shear(row, steps)
+  rows = placing.sheared(@rows, steps) catch e {
+    fail TooFar { cell: cell_stored_at(@orientation, e.column, e.row) }
   }
 
-  HexMap { orientation: @orientation, rows: @rows.shifted(:shear(steps)) }
-}
-
-spec fn HexMap.stays_in_range(self, row: Int, steps: Int) -> Bool {
-  every column: Int {
-    if @rows.at(column, row) is not none { is_cell(column + steps * row, row) }
-  }
-}
-
-fn HexMap.check_shear(self, row: Int, steps: Int) fails TooFar {
-  proved require @rows.shape.has_row(row)
-  claim if succeeds { @stays_in_range(row, steps) }
-  claim if fails TooFar { cell } {
-    @at(cell) is not none and cell.sheared(steps, @orientation) is none
-  }
-
-  proof in_band(@rows.shape, 0, row)
-  spec band = @rows.shape.bands[@rows.shape.band_at(row)]
-  spec lane = row.floor_mod(32)
-  proof row_bounds(band, 32, lane)
-
-  // If both ends of a span stay in range, so does all that's between them.
-  for i, span in @rows.shape.row(row) {
-    invariant every s in band.row_starts[lane]..band.row_starts[lane] + i {
-      is_cell(band.spans[s].start + steps * row, row)
-        and is_cell(band.spans[s].end - 1 + steps * row, row)
-    }
-
-    if not (@can_shear(span.start, row, steps) and @can_shear(span.end - 1, row, steps)) {
-      fail TooFar { cell: @first_too_far(row, span, steps) }
-    }
-  }
-
-  prove every column: Int {
-    if @rows.at(column, row) is not none { is_cell(column + steps * row, row) }
-  } by {
-    in_band(@rows.shape, column, row)
-    locate(band, 32, lane, column)
-  }
-}
-
-fn HexMap.can_shear(self, column: Int, row: Int, steps: Int) -> Bool {
-  stored(@orientation, Hex { q: column, r: row }).sheared(steps, @orientation) is not none
-}
-
-// The first cell of a span that can't be sheared and is at either end of an unbroken run of cells.
-fn HexMap.first_too_far(self, row: Int, span: Span, steps: Int) -> Hex {
-  claim @at(result) is not none and result.sheared(steps, @orientation) is none
-
-  for column in span.start..span.end {
-    is_run_end = @rows.get(column, row) is not none
-      and (@rows.get(column - 1, row) is none or @rows.get(column + 1, row) is none)
-    if is_run_end and not @can_shear(column, row, steps) {
-      return stored(@orientation, Hex { q: column, r: row })
-    }
-  }
-
-  panic("one end of the span goes too far")
+  HexMap { orientation: @orientation, rows }
 }
 
 // Makes a map of every cell that either map has. Where both have a cell, it takes this map's value.
@@ -551,7 +495,7 @@ pub fn HexMap.joined(self, other: HexMap<T>, on_clash: OnClash) -> HexMap<T>
     :either,
     (ours, theirs) => kept(ours, theirs, on_clash),
   ) catch e {
-    fail Clash { cell: stored(@orientation, Hex { q: e.column, r: e.row }) }
+    fail Clash { cell: cell_stored_at(@orientation, e.column, e.row) }
   }
 
   HexMap { orientation: @orientation, rows: merged }
@@ -597,7 +541,7 @@ fn HexMap.calculated(self, other: HexMap<T>, operation: pure fn(T, T) -> T?) -> 
 
   if other.orientation != @orientation { fail DifferentTops {} }
   merged = combined(@rows, other.rows, :both, operation) catch e {
-    fail Overflow { cell: stored(@orientation, Hex { q: e.column, r: e.row }) }
+    fail Overflow { cell: cell_stored_at(@orientation, e.column, e.row) }
   }
 
   HexMap { orientation: @orientation, rows: merged }

@@ -167,6 +167,15 @@ test "a shear that goes too far names the end of a run of cells, and never a hol
   expect map.sheared(hex.max_distance - room) fails TooFar { cell: Hex { q: column, r: 1 } }
 }
 
+test "in a row of several spans, a shear names a cell of the first span that goes too far" {
+  tops = each(Orientation.all)
+  pairs = [0, 1, 50, 51, 52, 100].map(column => (cell_stored_at(tops, column, 1), 7))
+  (room, column) = each((0, 0), (1, 1), (2, 50), (51, 52), (53, 100), (100, 100))
+  expect HexMap<Int>.from_pairs(tops, pairs).sheared(hex.max_distance - room) fails TooFar {
+    cell: cell_stored_at(tops, column, 1),
+  }
+}
+
 test "a map at the edge of the coordinates can still be turned, mirrored and cut" {
   cells = List<Int?>.filled_by(80, i => if i < 40 or i == 50 { none } else { i })
   map = HexMap.from_cells(:slanted_rows, 40, 2, cells).sheared(hex.max_distance - 40)

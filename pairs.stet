@@ -2,7 +2,7 @@
 import parallel
 import ./band { Band, filled_by_index, slot_is_unique, slots_and_indexes }
 import ./entries { is_before }
-import ./hex { Hex, Orientation, stored }
+import ./hex { Hex, Orientation, cell_stored_at, stored }
 import ./marks { Lane, Word, has_mark, lane_of, mark, padded_marks, side, word_of }
 import ./rows { Rows, filled_rows }
 import ./shape { Shape, band_of }
@@ -122,7 +122,7 @@ internal fn first_repeat<T: Plain>(
     place = places[k - 1]
     if place.row == places[k].row and place.column == places[k].column {
       proof repeats_come_later(pairs, places, orientation, k)
-      return stored(orientation, Hex { q: place.column, r: place.row })
+      return cell_stored_at(orientation, place.column, place.row)
     }
   }
 

@@ -1,8 +1,8 @@
-// Puts a map's rows at another place among a layout's slots, unless a cell would be out of range.
-import ./band { row_ends }
+// Places, moves and shears a map's rows, unless a cell would be out of range.
+//
+// All the cells of a row go the same way. So if its first and last stay in range, so do the rest.
 import ./hex { is_cell, is_in_range }
 import ./layout { Layout, shift, stagger }
-import ./marks { side }
 import ./rows { Rows }
 import ./shape { Shape }
 
@@ -44,17 +44,12 @@ pub spec fn stays_near(shape: Shape, row: Int, target: Layout, along: Int, down:
   }
 }
 
-// A row starts and ends with a present cell. If both stay in range, so does all between them.
 fn can_place_row(shape: Shape, row: Int, target: Layout, along: Int, down: Int) -> Bool {
   proved require shape.is_valid(), shape.has_row(row)
   claim result == stays_near(shape, row, target, along, down)
 
-  spec band = shape.bands[shape.band_at(row)]
-  proof if not band.is_empty_row(row.floor_mod(side)) { row_ends(band, row.floor_mod(side)) }
-  spans = shape.row(row)
-  last = spans.last() else return true
-  can_place(spans[0].start, row, target, along, down)
-    and can_place(last.end - 1, row, target, along, down)
+  (first, last) = shape.ends_of(row) else return true
+  can_place(first, row, target, along, down) and can_place(last, row, target, along, down)
 }
 
 fn can_place(column: Int, row: Int, target: Layout, along: Int, down: Int) -> Bool {
@@ -63,4 +58,68 @@ fn can_place(column: Int, row: Int, target: Layout, along: Int, down: Int) -> Bo
   new_row = row.checked_add(down) else return false
   new_column = Int.of(i128(column) + along - shift(target, new_row)) else return false
   is_in_range(new_column, new_row)
+}
+
+// The column and row of a cell that a shear would take out of range.
+pub data OutOfRange { column: Int, row: Int }
+
+// Slides row r along by steps * r cells.
+internal fn sheared<T: Plain + Addable>(rows: Rows<T>, steps: Int) -> Rows<T> fails OutOfRange {
+  proved require rows.is_valid()
+  claim if fails OutOfRange { column, row } {
+    rows.at(column, row) is not none and not is_cell(column + steps * row, row)
+  }
+
+  claim if succeeds {
+    every row: Int { shears_in_range(rows.shape, row, steps) }
+  }
+
+  claim if succeeds {
+    result.is_valid() and every row: Int {
+      every column: Int {
+        identical(result.at(column, row), rows.at(column - steps * row, row))
+      }
+    }
+  }
+
+  for row in rows.shape.top..rows.shape.bottom {
+    invariant every y in rows.shape.top..row { shears_in_range(rows.shape, y, steps) }
+
+    (first, last) = rows.shape.ends_of(row) else continue
+    if not (can_shear(first, row, steps) and can_shear(last, row, steps)) {
+      fail OutOfRange { column: first_too_far(rows, row, steps), row }
+    }
+  }
+
+  rows.shifted(:shear(steps))
+}
+
+pub spec fn shears_in_range(shape: Shape, row: Int, steps: Int) -> Bool {
+  every column: Int {
+    if shape.has(column, row) { is_cell(column + steps * row, row) }
+  }
+}
+
+fn can_shear(column: Int, row: Int, steps: Int) -> Bool {
+  claim result == is_cell(column + steps * row, row)
+
+  new_column = Int.of(i128(steps) * row + column) else return false
+  is_in_range(new_column, row)
+}
+
+// The column of a row's first cell that can't be sheared and has an absent cell beside it.
+fn first_too_far<T: Plain + Addable>(rows: Rows<T>, row: Int, steps: Int) -> Int {
+  proved require rows.is_valid()
+  claim rows.at(result, row) is not none and not is_cell(result + steps * row, row)
+
+  for span in rows.shape.row(row) {
+    if can_shear(span.start, row, steps) and can_shear(span.end - 1, row, steps) { continue }
+    for column in span.start..span.end {
+      is_at_edge = rows.get(column, row) is not none
+        and (rows.get(column - 1, row) is none or rows.get(column + 1, row) is none)
+      if is_at_edge and not can_shear(column, row, steps) { return column }
+    }
+  }
+
+  panic("one end of the span goes too far")
 }

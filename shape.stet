@@ -82,6 +82,21 @@ pub fn Shape.row(self, row: Int) -> [Span] {
   @bands[@band_index(row)].row(lane_of(row))
 }
 
+// The columns of a row's first and last cells, or none if it has none.
+internal inline fn Shape.ends_of(self, row: Int) -> (Int, Int)? {
+  proved require @is_valid(), @has_row(row)
+  claim if result is some((first, last)) { @has(first, row) and @has(last, row) }
+  claim every column: Int {
+    if @has(column, row) { result is some((first, last)) and first <= column <= last }
+  }
+
+  spec band = @bands[@band_at(row)]
+  proof if not band.is_empty_row(row.floor_mod(side)) { row_ends(band, row.floor_mod(side)) }
+  spans = @row(row)
+  last = try spans.last()
+  (spans[0].start, last.end - 1)
+}
+
 // A row's first stored cell that's in a column or after it. Any row may be asked for.
 internal inline fn Shape.stored_from(self, column: Int, row: Int) -> Int? {
   proved require @is_valid()
