@@ -8,6 +8,17 @@ import ./shape { Shape, band_of, end_rows }
 // Which cells the result has: those that either map has, or only those that both do.
 pub type Coverage = either | both
 
+// What a join does if the two maps have different values in a cell.
+pub type OnClash = refuse | first_wins
+
+// The value that a join keeps where both maps have a cell, or none to refuse it.
+pub fn joined_value<T: Plain + Addable>(ours: T, theirs: T, on_clash: OnClash) -> T? {
+  if on_clash == :refuse and differ(ours, theirs) { none } else { ours }
+}
+
+// Two NaNs don't differ, nor do 0 and -0. Only a NaN isn't == to itself.
+fn differ<T: Plain + Addable>(a: T, b: T) -> Bool { a != b and (a == a or b == b) }
+
 // The column and row of the first cell whose two values couldn't be merged.
 pub data Unmerged { column: Int, row: Int }
 

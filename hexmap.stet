@@ -2,10 +2,12 @@
 
 pub module
 
+part refusals
+
 import ./bearing
 import ./canonical
 import ./checked
-import ./combining { combined }
+import ./combining { combined, joined_value }
 import ./entries { are_in_order, has_entry, is_before }
 import ./grid
 import ./hex { cell_stored_at, is_cell, stored }
@@ -26,6 +28,7 @@ pub type Hex = hex.Hex
 pub type Layout = layout.Layout
 pub type Mirror = hex.Mirror
 pub type Neighborhoods<T: Plain + Addable> = neighborhood.Neighborhoods<T>
+pub type OnClash = combining.OnClash
 pub type Orientation = hex.Orientation
 pub type Radius = order.Radius
 pub type RingOverflow = neighborhood.RingOverflow
@@ -53,79 +56,6 @@ pub proof fn same_map<T: Plain + Addable>(a: HexMap<T>, b: HexMap<T>) {
   claim identical(a, b)
 
   canonical.same_rows(a.rows, b.rows)
-}
-
-// A source's width and height are negative, or don't multiply to its number of cells.
-pub data WrongSize { width: Int, height: Int, cell_count: Int }
-
-WrongSize is Shown {
-  fn text(self) -> Text {
-    "{@cell_count} cells can't make a grid {@width} wide and {@height} high"
-  }
-}
-
-// A map with pointy tops was asked for in a layout of columns, or one with flat tops in a layout of
-// rows. That would move north by 30 degrees, so it takes a call of with_orientation first.
-pub data WrongOrientation { layout: Layout }
-
-WrongOrientation is Shown {
-  fn text(self) -> Text {
-    "{@layout} needs a map whose orientation is {@layout.orientation}"
-  }
-}
-
-// A shear would have taken this cell more than 2^60 steps from (0, 0).
-pub data TooFar { cell: Hex }
-
-TooFar is Shown {
-  fn text(self) -> Text { "the shear would take ({@cell.q}, {@cell.r}) out of range" }
-}
-
-// Reading a source at this place would have put a cell more than 2^60 steps from (0, 0).
-pub data PlacedTooFar { left: Int, top: Int }
-
-PlacedTooFar is Shown {
-  fn text(self) -> Text {
-    "a source at column {@left} and row {@top} would have a cell out of range"
-  }
-}
-
-// A move by this step would have taken a cell more than 2^60 steps from (0, 0).
-pub data MovedTooFar { q: Int, r: Int }
-
-MovedTooFar is Shown {
-  fn text(self) -> Text { "a move by ({@q}, {@r}) would take a cell out of range" }
-}
-
-// Two of the pairs were for this cell. If there are several, it's the first that a map would list.
-pub data RepeatedCell { cell: Hex }
-
-RepeatedCell is Shown {
-  fn text(self) -> Text { "({@cell.q}, {@cell.r}) is listed twice" }
-}
-
-// Two maps can't be combined until with_orientation has given them the same tops.
-pub data DifferentTops {}
-
-DifferentTops is Shown {
-  fn text(self) -> Text { "one map has pointy tops, and the other has flat ones" }
-}
-
-// What a join does if the two maps have different values in a cell.
-pub type OnClash = refuse | first_wins
-
-// The first cell, as a map would list them, in which two joined maps have different values.
-pub data Clash { cell: Hex }
-
-Clash is Shown {
-  fn text(self) -> Text { "the maps have different values at ({@cell.q}, {@cell.r})" }
-}
-
-// The first cell, as a map would list them, whose sum or difference doesn't fit the map's type.
-pub data Overflow { cell: Hex }
-
-Overflow is Shown {
-  fn text(self) -> Text { "the result at ({@cell.q}, {@cell.r}) doesn't fit its type" }
 }
 
 // Reads a rectangle, listed row by row, in which every cell has a value.
@@ -493,7 +423,7 @@ pub fn HexMap.joined(self, other: HexMap<T>, on_clash: OnClash) -> HexMap<T>
     @rows,
     other.rows,
     :either,
-    (ours, theirs) => kept(ours, theirs, on_clash),
+    (ours, theirs) => joined_value(ours, theirs, on_clash),
   ) catch e {
     fail Clash { cell: cell_stored_at(@orientation, e.column, e.row) }
   }
@@ -505,13 +435,6 @@ pub fn HexMap.joined(self, other: HexMap<T>, on_clash: OnClash) -> HexMap<T>
 pub spec fn HexMap.clashes(self, other: HexMap<T>, cell: Hex) -> Bool {
   @at(cell) is some(a) and other.at(cell) is some(b) and not (a == b or (a != a and b != b))
 }
-
-fn kept<T: Plain + Addable>(ours: T, theirs: T, on_clash: OnClash) -> T? {
-  if on_clash == :refuse and differ(ours, theirs) { none } else { ours }
-}
-
-// Two NaNs don't differ, nor do 0 and -0. Only a NaN isn't == to itself.
-fn differ<T: Plain + Addable>(a: T, b: T) -> Bool { a != b and (a == a or b == b) }
 
 // Adds two maps cell by cell. The result has only the cells that both have.
 pub fn HexMap.plus<T: Plain + Checked>(self, other: HexMap<T>) -> HexMap<T>
