@@ -1,8 +1,11 @@
 // Shears, turns and mirrors values on hexagonal grids.
+//
+// This file has a map's calls, each with the claims that are proved of it. What they can fail with
+// is in refusals.stet, and the terms that the claims use are in hexmap_rules.stet.
 
 pub module
 
-part refusals
+part hexmap_rules, hexmap_steps, refusals
 
 import ./bearing
 import ./canonical
@@ -44,19 +47,6 @@ pub type HexMap<T: Plain + Addable> { pub readonly orientation: Orientation, row
   claim @rows.is_valid() and @rows.is_near()
 
 pub HexMap is Equal
-
-// What `get` returns for a cell.
-pub spec fn HexMap.at(self, cell: Hex) -> T? {
-  if @orientation == :flat_top { @rows.at(cell.r, cell.q) } else { @rows.at(cell.q, cell.r) }
-}
-
-// Two maps with the same tops, cells and values are stored in the same way, so they're ==.
-pub proof fn same_map<T: Plain + Addable>(a: HexMap<T>, b: HexMap<T>) {
-  require a.orientation == b.orientation, every cell: Hex { identical(a.at(cell), b.at(cell)) }
-  claim identical(a, b)
-
-  canonical.same_rows(a.rows, b.rows)
-}
 
 // Reads a rectangle, listed row by row, in which every cell has a value.
 pub fn HexMap.from_values(
@@ -199,32 +189,6 @@ pub fn HexMap.from_pairs(orientation: Orientation, listed: [(Hex, T)]) -> HexMap
   HexMap { orientation, rows: rows_of(listed, places) }
 }
 
-fn check_size(width: Int, height: Int, cell_count: Int) fails WrongSize {
-  if width < 0 or height < 0 or width.checked_mul(height) != cell_count {
-    fail WrongSize { width, height, cell_count }
-  }
-}
-
-fn slanted<T: Plain + Addable>(source: Layout, take lines: Rows<T>) -> HexMap<T> {
-  proved require lines.is_valid()
-  proved require every y: Int {
-    every x: Int {
-      if lines.at(x, y) is not none { 0 <= x <= 1 << 56 and 0 <= y <= 1 << 56 }
-    }
-  }
-
-  claim result.orientation == source.orientation
-  claim every cell: Hex {
-    Slot { column, row } = source.slot_of(cell)
-    identical(
-      result.at(cell),
-      if source.orientation == :flat_top { lines.at(row, column) } else { lines.at(column, row) },
-    )
-  }
-
-  HexMap { orientation: source.orientation, rows: lines.shifted(:from_slots(source)) }
-}
-
 // The number of cells that have values.
 pub fn HexMap.cell_count(self) -> Int { @rows.shape.cell_count }
 
@@ -310,19 +274,6 @@ pub fn HexMap.mirrored(self, mirror: Mirror) -> HexMap<T> {
   @rearranged(mirror_recipe(mirror, @orientation))
 }
 
-fn HexMap.rearranged(self, recipe: Recipe) -> HexMap<T> {
-  proved require recipe.keeps_range()
-  claim result.orientation == @orientation
-  claim every row: Int {
-    every column: Int {
-      (x, y) = recipe.origin(column, row)
-      identical(result.rows.at(column, row), @rows.at(x, y))
-    }
-  }
-
-  HexMap { orientation: @orientation, rows: @rows.rearranged(recipe) }
-}
-
 // Adds a step to each cell's q and r. The value of `cell` ends up at cell.moved(q, r).
 pub fn HexMap.moved(self, q: Int, r: Int) -> HexMap<T> fails MovedTooFar {
   claim fails == any cell: Hex { @at(cell) is not none and cell.moved(q, r) is none }
@@ -334,30 +285,6 @@ pub fn HexMap.moved(self, q: Int, r: Int) -> HexMap<T> fails MovedTooFar {
   }
 
   @placed(slanted_layout(@orientation), q, r) else fail MovedTooFar { q, r }
-}
-
-// The same as `at`, for coordinates that may be out of range.
-pub spec fn HexMap.at_or_beyond(self, q: Int, r: Int) -> T? {
-  if is_cell(q, r) { @at(Hex { q, r }) } else { none }
-}
-
-// Puts the value of each (q, r) in a layout's column left + q and row top + r. Returns none if one
-// of those slots is out of range.
-fn HexMap.placed(self, target: Layout, left: Int, top: Int) -> HexMap<T>? {
-  proved require target.orientation == @orientation
-  claim (result is none) == any cell: Hex {
-    @at(cell) is not none and not target.has_cell_in(left + cell.q, top + cell.r)
-  }
-
-  claim if result is some(map) {
-    map.orientation == @orientation and every cell: Hex {
-      slot = target.slot_of(cell)
-      identical(map.at(cell), @at_or_beyond(slot.column - left, slot.row - top))
-    }
-  }
-
-  (along, down) = if @orientation == :flat_top { (top, left) } else { (left, top) }
-  HexMap { orientation: @orientation, rows: try placing.placed(@rows, target, along, down) }
 }
 
 // Slides each straight line of cells along itself: row r by steps * r cells to the east for pointy
@@ -431,11 +358,6 @@ pub fn HexMap.joined(self, other: HexMap<T>, on_clash: OnClash) -> HexMap<T>
   HexMap { orientation: @orientation, rows: merged }
 }
 
-// Whether both maps have a cell, and its values are neither equal nor both NaNs.
-pub spec fn HexMap.clashes(self, other: HexMap<T>, cell: Hex) -> Bool {
-  @at(cell) is some(a) and other.at(cell) is some(b) and not (a == b or (a != a and b != b))
-}
-
 // Adds two maps cell by cell. The result has only the cells that both have.
 pub fn HexMap.plus<T: Plain + Checked>(self, other: HexMap<T>) -> HexMap<T>
     fails DifferentTops | Overflow {
@@ -454,57 +376,6 @@ pub fn HexMap.minus<T: Plain + Checked>(self, other: HexMap<T>) -> HexMap<T>
   claim if succeeds { @gives(other, result, (a, b) => a.minus(b)) }
 
   @calculated(other, (ours, theirs) => ours.minus(theirs))
-}
-
-fn HexMap.calculated(self, other: HexMap<T>, operation: pure fn(T, T) -> T?) -> HexMap<T>
-    fails DifferentTops | Overflow {
-  claim (fails DifferentTops) == (other.orientation != @orientation)
-  claim if fails Overflow { cell } { @overflows_first_at(other, cell, operation) }
-  claim if succeeds { @gives(other, result, operation) }
-
-  if other.orientation != @orientation { fail DifferentTops {} }
-  merged = combined(@rows, other.rows, :both, operation) catch e {
-    fail Overflow { cell: cell_stored_at(@orientation, e.column, e.row) }
-  }
-
-  HexMap { orientation: @orientation, rows: merged }
-}
-
-// Whether an answer has just the cells that both maps have, each with the operation's result.
-pub spec fn HexMap.gives(
-  self,
-  other: HexMap<T>,
-  answer: HexMap<T>,
-  operation: pure fn(T, T) -> T?,
-) -> Bool {
-  answer.orientation == @orientation and every cell: Hex {
-    if @at(cell) is some(a) and other.at(cell) is some(b) {
-      answer.at(cell) is not none and identical(answer.at(cell), operation(a, b))
-    } else {
-      answer.at(cell) is none
-    }
-  }
-}
-
-// Whether a cell is the first that both maps have, and for which the operation has no result.
-pub spec fn HexMap.overflows_first_at(
-  self,
-  other: HexMap<T>,
-  first: Hex,
-  operation: pure fn(T, T) -> T?,
-) -> Bool {
-  @overflows_at(other, first, operation) and every cell: Hex {
-    if is_before(cell, first, @orientation) { not @overflows_at(other, cell, operation) }
-  }
-}
-
-spec fn HexMap.overflows_at(
-  self,
-  other: HexMap<T>,
-  cell: Hex,
-  operation: pure fn(T, T) -> T?,
-) -> Bool {
-  @at(cell) is some(a) and other.at(cell) is some(b) and operation(a, b) is none
 }
 
 // Cuts out the cells within `radius` steps of each station. Each neighborhood is turned about its
@@ -538,27 +409,6 @@ pub fn HexMap.neighborhoods_turned(
   claim result.radius == radius and result.turns == turns and @is_cut_into(result, stations)
 
   neighborhood.cut(@rows, @orientation, stations, turns, radius)
-}
-
-// Whether there's a list for each station, in which each offset's position has the cell that the
-// station's turn brings to that offset. It's none if that cell is absent or out of range.
-pub spec fn HexMap.is_cut_into(self, lists: Neighborhoods<T>, stations: [Hex]) -> Bool {
-  lists.turns.size == stations.size
-    and lists.cells.size == stations.size * ring_at(lists.radius + 1)
-    and every i, station in stations {
-      every offset: Hex {
-        if is_within(offset, lists.radius) {
-          identical(
-            lists.at(i, position_of(offset)),
-            @beside(station, offset.turned(-lists.turns[i])),
-          )
-        }
-      }
-    }
-}
-
-pub spec fn HexMap.beside(self, station: Hex, step: Hex) -> T? {
-  @at_or_beyond(station.q + step.q, station.r + step.r)
 }
 
 // The bearing at which every ring starts. With that as `facing`, each ring's first cell is toward
