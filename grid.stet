@@ -2,7 +2,7 @@
 import ./layout { Layout }
 import ./listing { list_row }
 import ./rows { Rows, is_listed }
-import ./slide { Slide }
+import ./slide { RowMove, Slide }
 
 // A core lists about this many cells at a time.
 const cells_per_batch = 16_384
@@ -95,7 +95,7 @@ internal fn of_rows<T: Plain + Addable>(rows: Rows<T>, slide: Slide, layout: Lay
   proved require rows.is_valid()
   claim result.shows(layout, (column, row) => rows.at(column - slide.distance(row), row))
 
-  framed(rows.moved(slide), layout)
+  framed(rows.moved(RowMove { slide }), layout)
 }
 
 // The same, but they become the grid's columns.

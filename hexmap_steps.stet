@@ -38,7 +38,7 @@ fn HexMap.rearranged(self, recipe: Recipe) -> HexMap<T> {
     }
   }
 
-  HexMap { orientation: @orientation, rows: @rows.rearranged(recipe) }
+  HexMap { orientation: @orientation, rows: recipe.applied_to(@rows) }
 }
 
 // Puts the value of each (q, r) in a layout's column left + q and row top + r. Returns none if one

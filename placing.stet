@@ -5,6 +5,7 @@ import ./hex { is_cell, is_in_range }
 import ./layout { Layout, shift, stagger }
 import ./rows { Rows }
 import ./shape { Shape }
+import ./slide { RowMove }
 
 // Whether a slot's cell is in range. Its column and row are as they're stored.
 pub spec fn is_near(target: Layout, column: Int, row: Int) -> Bool {
@@ -35,7 +36,7 @@ internal fn placed<T: Plain + Addable>(
     if not can_place_row(rows.shape, row, target, along, down) { return none }
   }
 
-  rows.moved(:along(along), down: down).shifted(:from_slots(target))
+  rows.moved(RowMove { slide: :along(along), down }).shifted(:from_slots(target))
 }
 
 pub spec fn stays_near(shape: Shape, row: Int, target: Layout, along: Int, down: Int) -> Bool {

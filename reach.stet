@@ -3,8 +3,8 @@
 import parallel
 import ./band { Band }
 import ./marks { side }
-import ./shape { Shape, band_of, row_before }
-import ./slide { Slide }
+import ./shape { Shape, band_of }
+import ./slide { Slide, row_before }
 
 // The rows start..end of the result.
 data Extent { start: Int, end: Int } where start < end

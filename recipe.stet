@@ -1,16 +1,24 @@
 // Each turn and mirror, as a sequence of shears, reversals and transposes.
 //
-// Shearing rows or reversing their order only edits a shape. So each recipe has just one step that
-// moves values, and a turn costs a single pass over them.
+// The shears and reversals are done on the way, as the values are copied, or else edit only the
+// shape. So each recipe costs a single pass over the values.
 import ./hex { Hex, Mirror, Orientation, Turn, is_cell, stored }
+import ./rows { Rows }
+import ./slide { RowMove, row_before }
 
-// Slides row r along by shear * r cells, and then may reverse the order of the rows.
-pub data RowMove { shear: Int = 0, flips: Bool = false } where -1 <= shear <= 1
+pub type Recipe = move_rows(RowMove) | transpose(Transposition)
 
-pub type Recipe =
-  | move_rows(RowMove)
-  | reverse_each_row(RowMove)    // The rows are moved first.
-  | transpose(RowMove, RowMove)  // The rows are moved before it, and again after it.
+// Row r slides along by r times this many cells.
+type Shear = Int where -1 <= it <= 1
+
+// A swap of rows with columns, and the steps on each side of it, in the order in which they're
+// taken. A flip reverses the order of the rows.
+pub data Transposition {
+  shear_before: Shear = 0,
+  flips_before: Bool = false,
+  flips_after: Bool = false,
+  shear_after: Shear = 0,
+}
 
 pub fn turn_recipe(turns: Int, orientation: Orientation) -> Recipe {
   clockwise = turns.floor_mod(6)
@@ -21,27 +29,45 @@ pub fn turn_recipe(turns: Int, orientation: Orientation) -> Recipe {
 
 table turn_of_rows(turn: Turn) -> Recipe {
   0    => :move_rows(RowMove {})
-  1    => :transpose(RowMove { shear: 1, flips: true }, RowMove {})
-  2    => :transpose(RowMove { flips: true }, RowMove { shear: -1 })
-  3    => :reverse_each_row(RowMove { flips: true })
-  4    => :transpose(RowMove { shear: 1 }, RowMove { flips: true })
-  else => :transpose(RowMove {}, RowMove { shear: 1, flips: true })
+  1    => :transpose(Transposition { shear_before: 1, flips_before: true })
+  2    => :transpose(Transposition { flips_before: true, shear_after: -1 })
+  3    => :move_rows(RowMove { flips: true, reverses: true })
+  4    => :transpose(Transposition { shear_before: 1, flips_after: true })
+  else => :transpose(Transposition { flips_after: true, shear_after: -1 })
 }
 
 pub table mirror_recipe(mirror: Mirror, orientation: Orientation) -> Recipe {
-  :east_west   | :pointy_top => :reverse_each_row(RowMove { shear: 1 })
-  :north_south | :flat_top   => :reverse_each_row(RowMove { shear: 1 })
-  _            | _           => :move_rows(RowMove { shear: 1, flips: true })
+  :east_west   | :pointy_top => :move_rows(RowMove { slide: :shear(1), reverses: true })
+  :north_south | :flat_top   => :move_rows(RowMove { slide: :shear(1), reverses: true })
+  _            | _           => :move_rows(RowMove { slide: :shear(1), flips: true })
+}
+
+internal fn Recipe.applied_to<T: Plain + Addable>(self, rows: Rows<T>) -> Rows<T> {
+  proved require rows.is_valid(), rows.is_near()
+  claim result.is_valid()
+  claim every row: Int {
+    every column: Int {
+      (x, y) = @origin(column, row)
+      identical(result.at(column, row), rows.at(x, y))
+    }
+  }
+
+  match self {
+    :move_rows(move) => rows.moved(move)
+    :transpose(steps) => {
+      swapped = rows.transposed(:shear(steps.shear_before), steps.flips_before, steps.flips_after)
+      swapped.shifted(:shear(steps.shear_after))
+    }
+  }
 }
 
 // The column and row of the cell that a recipe brings to a given column and row.
 pub spec fn Recipe.origin(self, column: Int, row: Int) -> (Int, Int) {
   match self {
     :move_rows(move) => move.origin(column, row)
-    :reverse_each_row(move) => move.origin(-column, row)
-    :transpose(before, after) => {
-      (x, y) = after.origin(column, row)
-      before.origin(y, x)
+    :transpose(steps) => {
+      y = row_before(column - steps.shear_after * row, steps.flips_before)
+      (row_before(row, steps.flips_after) - steps.shear_before * y, y)
     }
   }
 }
@@ -54,11 +80,6 @@ pub spec fn Recipe.keeps_range(self) -> Bool {
       is_cell(x, y) == is_cell(column, row)
     }
   }
-}
-
-spec fn RowMove.origin(self, column: Int, row: Int) -> (Int, Int) {
-  y = if @flips { -row } else { row }
-  (column - @shear * y, y)
 }
 
 pub proof fn recipes_make_turns(cell: Hex, turns: Int, orientation: Orientation) {

@@ -4,9 +4,8 @@ part proofs/rows
 import ./band { Band, Window, row_values }
 import ./hex { is_cell }
 import ./marks { Lane, has_lane, is_marked, lane_of, side }
-import ./recipe { Recipe }
-import ./shape { Shape, band_of, column_before, in_band, row_before }
-import ./slide { Slide }
+import ./shape { Shape, band_of, in_band }
+import ./slide { RowMove, Slide, column_before, row_before }
 import ./transpose { Transpose }
 
 // There's a list of values for each of the shape's bands. A hole holds a zero that's never given
@@ -169,98 +168,42 @@ internal fn Rows.transposed(
   after
 }
 
-internal fn Rows.rearranged(self, recipe: Recipe) -> Rows<T> {
-  proved require @is_valid(), @is_near()
-  claim result.is_valid()
-  claim every row: Int {
-    every column: Int {
-      (x, y) = recipe.origin(column, row)
-      identical(result.at(column, row), @at(x, y))
-    }
-  }
-
-  match recipe {
-    :move_rows(move) => @moved(:shear(move.shear), move.flips)
-    :reverse_each_row(move) => @moved(:shear(move.shear), move.flips, reverses: true)
-    :transpose(before, after) => {
-      // Shearing after a flip goes the other way.
-      shear = if after.flips { -after.shear } else { after.shear }
-      @transposed(:shear(before.shear), before.flips, after.flips).shifted(:shear(shear))
-    }
-  }
-}
-
 // Moves the values with their cells, as Shape.moved does those.
-internal fn Rows.moved(
-  self,
-  slide: Slide,
-  flips: Bool = false,
-  reverses: Bool = false,
-  down: Int = 0,
-) -> Rows<T> {
+internal fn Rows.moved(self, move: RowMove) -> Rows<T> {
   proved require @is_valid()
   claim result.is_valid()
   claim every row: Int {
     every column: Int {
-      identical(result.at(column, row), @before_move(slide, flips, reverses, down, column, row))
+      identical(result.at(column, row), @at_after(move, column, row))
     }
   }
 
-  moved = @shape.moved(slide, flips, reverses, down)
-  after = Rows<T>.filled(moved, (index, shape, edit list) => {
-    @add_moved(
-      slide,
-      flips,
-      reverses,
-      down,
-      shape.bands[index],
-      band_of(shape.top) + index,
-      edit list,
-    )
+  after = Rows<T>.filled(@shape.moved(move), (index, shape, edit list) => {
+    @add_moved(move, shape.bands[index], band_of(shape.top) + index, edit list)
   })
 
-  proof filled_rows(after, (column, row) => @before_move(slide, flips, reverses, down, column, row))
+  proof filled_rows(after, (column, row) => @at_after(move, column, row))
   after
 }
 
-spec fn Rows.before_move(
-  self,
-  slide: Slide,
-  flips: Bool,
-  reverses: Bool,
-  down: Int,
-  column: Int,
-  row: Int,
-) -> T? {
-  y = row_before(row - down, flips)
-  @at(column_before(column, slide.distance(y), reverses), y)
+// The value that a move brings to a column and row.
+pub spec fn Rows.at_after(self, move: RowMove, column: Int, row: Int) -> T? {
+  (x, y) = move.origin(column, row)
+  @at(x, y)
 }
 
 // Lists the values for one band of the moved shape.
-fn Rows.add_moved(
-  self,
-  slide: Slide,
-  flips: Bool,
-  reverses: Bool,
-  down: Int,
-  band: Band,
-  number: Int,
-  edit list: List<T>,
-) {
+fn Rows.add_moved(self, move: RowMove, band: Band, number: Int, edit list: List<T>) {
   proved require @is_valid(), band.is_valid(), list.is_empty()
-  proved require @shape.is_moved_band(slide, flips, reverses, down, band, number)
-  claim band.is_filled(
-    list,
-    number,
-    (column, row) => @before_move(slide, flips, reverses, down, column, row),
-  )
+  proved require @shape.is_moved_band(move, band, number)
+  claim band.is_filled(list, number, (column, row) => @at_after(move, column, row))
 
   for lane in 0..side {
     invariant list.size == band.row_at(lane)
 
-    row = if flips { down - (number * side + lane) } else { number * side + lane - down }
-    spec step = slide.distance(row)
-    prove @shape.is_moved_to(row, step, reverses, band, lane)
+    row = move.source_row(number * side + lane)
+    spec step = move.slide.distance(row)
+    prove @shape.is_moved_to(row, step, move.reverses, band, lane)
 
     if not @shape.has_row(row) { continue }
     proof in_band(@shape, 0, row)
@@ -269,17 +212,14 @@ fn Rows.add_moved(
     proof row_values(from, lane_of(row))
     line = @shape.bands[index].values_of(lane_of(row), @values[index])
     spec done = list
-    if reverses { extend_backward(edit list, line) } else { list.extend(line) }
+    if move.reverses { extend_backward(edit list, line) } else { list.extend(line) }
     prove every column: Int {
       slot = band.slot(lane, column)
       slot < 0
         or (slot < list.size
-          and identical(
-            list[slot],
-            @before_move(slide, flips, reverses, down, column, number * side + lane) else 0,
-          ))
+          and identical(list[slot], @at_after(move, column, number * side + lane) else 0))
     } by {
-      x = column_before(column, step, reverses)
+      x = column_before(column, step, move.reverses)
       cell_of(self, x, row)
       prove from.row_at(lane_of(row)) <= from.slot(lane_of(row), x) < from.row_at(lane_of(row) + 1)
     }

@@ -4,7 +4,7 @@ part shape_rules, proofs/shape
 import parallel
 import ./band { Band, Span, Window, last_row, row_ends, rows_in_order }
 import ./marks { Word, has_lane, lane_of, side, word_of }
-import ./slide { Slide }
+import ./slide { RowMove, Slide, column_before }
 
 // The rows top..bottom, of which the first and last have cells. Both are 0 if there are none.
 pub data Shape { top: Int = 0, bottom: Int = 0, cell_count: Int = 0, bands: List<Band> = [] }
@@ -206,65 +206,49 @@ internal fn Shape.columns(self, top: Int, bottom: Int) -> (Int, Int)? {
   if left < right { (left, right) } else { none }
 }
 
-// Shifts each row, and then may take row r to row -r, and column c to column -c. Last, it adds
-// `down` to each row's number.
-internal fn Shape.moved(self, slide: Slide, flips: Bool, reverses: Bool, down: Int) -> Shape {
+// Builds a new shape, with each cell where a move takes it.
+internal fn Shape.moved(self, move: RowMove) -> Shape {
   proved require @is_valid()
   claim result.is_valid()
-  claim every i, band in result.bands {
-    @is_moved_band(slide, flips, reverses, down, band, band_of(result.top) + i)
-  }
-
+  claim every i, band in result.bands { @is_moved_band(move, band, band_of(result.top) + i) }
   claim every row: Int {
-    every column: Int {
-      y = row_before(row - down, flips)
-      result.has(column, row) == @has(column_before(column, slide.distance(y), reverses), y)
-    }
+    every column: Int { result.has(column, row) == @has_after(move, column, row) }
   }
 
   prove every row: Int {
     every column: Int {
-      y = row_before(row - down, flips)
-      if @has(column_before(column, slide.distance(y), reverses), y) { @top <= y < @bottom }
+      if @has_after(move, column, row) { @top <= move.origin_row(row) < @bottom }
     }
   }
 
-  (top, bottom) = if flips { (1 - @bottom, 1 - @top) } else { (@top, @bottom) }
-  Shape.of(top + down, bottom + down, number => @moved_band(number, slide, flips, reverses, down))
+  (top, bottom) = if move.flips { (1 - @bottom, 1 - @top) } else { (@top, @bottom) }
+  Shape.of(top + move.down, bottom + move.down, number => @moved_band(move, number))
 }
 
-fn Shape.moved_band(
-  self,
-  number: Int,
-  slide: Slide,
-  flips: Bool,
-  reverses: Bool,
-  down: Int,
-) -> Band {
+fn Shape.moved_band(self, move: RowMove, number: Int) -> Band {
   proved require @is_valid()
-  claim result.is_valid() and @is_moved_band(slide, flips, reverses, down, result, number)
+  claim result.is_valid() and @is_moved_band(move, result, number)
   claim every lane in 0..side {
     every column: Int {
-      row = row_before(number * side + lane - down, flips)
-      result.has(lane, column) == @has(column_before(column, slide.distance(row), reverses), row)
+      result.has(lane, column) == @has_after(move, column, number * side + lane)
     }
   } by {
-    row = row_before(number * side + lane - down, flips)
-    in_band(self, column_before(column, slide.distance(row), reverses), row)
+    (x, y) = move.origin(column, number * side + lane)
+    in_band(self, x, y)
   }
 
   var band = Band {}, backward = List<Word>()
   for lane in 0..side {
     invariant every y in 0..lane {
-      row = row_before(number * side + y - down, flips)
-      @is_moved_to(row, slide.distance(row), reverses, band, y)
+      row = move.origin_row(number * side + y)
+      @is_moved_to(row, move.slide.distance(row), move.reverses, band, y)
     }
 
     band.start_row(lane)
-    row = if flips { down - (number * side + lane) } else { number * side + lane - down }
+    row = move.source_row(number * side + lane)
     if not @has_row(row) { continue }
-    (from, step) = (@bands[@band_index(row)], slide.of_row(row))
-    if reverses {
+    (from, step) = (@bands[@band_index(row)], move.slide.of_row(row))
+    if move.reverses {
       band.add_reversed(lane, from, lane_of(row), step, edit backward)
     } else {
       band.add_shifted(lane, from, lane_of(row), step)

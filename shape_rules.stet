@@ -88,15 +88,6 @@ pub spec fn Shape.has_zeros_in_holes<T: Plain + Addable>(self, values: [List<T>]
   }
 }
 
-// The row and the column that `moved` takes a cell from.
-pub spec fn row_before(row: Int, flips: Bool) -> Int {
-  if flips { -row } else { row }
-}
-
-pub spec fn column_before(column: Int, step: Int, reverses: Bool) -> Int {
-  (if reverses { -column } else { column }) - step
-}
-
 // Whether a band's row is one of this shape's, moved along and perhaps reversed, but not parted
 // anew.
 pub spec fn Shape.is_moved_to(
@@ -129,19 +120,18 @@ pub spec fn Shape.is_moved_to(
     }
 }
 
-pub spec fn Shape.is_moved_band(
-  self,
-  slide: Slide,
-  flips: Bool,
-  reverses: Bool,
-  down: Int,
-  band: Band,
-  number: Int,
-) -> Bool {
+// Whether a band holds the rows that a move brings to the band with this number.
+pub spec fn Shape.is_moved_band(self, move: RowMove, band: Band, number: Int) -> Bool {
   opaque
 
   every lane in 0..side {
-    row = row_before(number * side + lane - down, flips)
-    @is_moved_to(row, slide.distance(row), reverses, band, lane)
+    row = move.origin_row(number * side + lane)
+    @is_moved_to(row, move.slide.distance(row), move.reverses, band, lane)
   }
+}
+
+// Whether a move brings a present cell to a column and row.
+pub spec fn Shape.has_after(self, move: RowMove, column: Int, row: Int) -> Bool {
+  (x, y) = move.origin(column, row)
+  @has(x, y)
 }

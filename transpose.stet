@@ -10,8 +10,8 @@ import ./band {
 }
 import ./marks { Word, each_lane, has_lane, has_mark, lanes, side, word_at }
 import ./reach { Reach, Run, is_in_runs }
-import ./shape { Shape, absent_is_zero, band_of, in_band, row_before }
-import ./slide { Slide, no_slide }
+import ./shape { Shape, absent_is_zero, band_of, in_band }
+import ./slide { Slide, no_slide, row_before }
 import ./squares { Piece, Squares, has_cell }
 
 // Values move in blocks of this side, which are transposed in vector registers.

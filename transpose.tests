@@ -1,5 +1,6 @@
 import ./reading
 import ./samples { Outline, Sample }
+import ./slide { RowMove }
 
 fn check_transpose(width: Size, height: Size, cells: [Int?]) {
   plain = List.filled_by(cells.size, i => cells[(i % height) * width + i / height])
@@ -47,6 +48,6 @@ test "every pattern of tiles along a column is transposed, whichever way its row
 
     turned = reading.by_rows(1, cells.size, cells).transposed(no_slide, flips_before, flips_after)
     line = reading.by_rows(cells.size, 1, cells)
-    expect turned == line.moved(no_slide, reverses: flips_before)
+    expect turned == line.moved(RowMove { reverses: flips_before })
   }
 }
