@@ -95,7 +95,7 @@ internal fn of_rows<T: Plain + Addable>(rows: Rows<T>, slide: Slide, layout: Lay
   proved require rows.is_valid()
   claim result.shows(layout, (column, row) => rows.at(column - slide.distance(row), row))
 
-  framed(rows.moved(RowMove { slide }), layout)
+  framed(rows.rearranged_copy(RowMove { slide }), layout)
 }
 
 // The same, but they become the grid's columns.

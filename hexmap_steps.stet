@@ -25,7 +25,7 @@ fn slanted<T: Plain + Addable>(source: Layout, take lines: Rows<T>) -> HexMap<T>
     )
   }
 
-  HexMap { orientation: source.orientation, rows: lines.shifted(:from_slots(source)) }
+  HexMap { orientation: source.orientation, rows: lines.shifted_in_place(:from_slots(source)) }
 }
 
 fn HexMap.rearranged(self, recipe: Recipe) -> HexMap<T> {

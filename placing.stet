@@ -36,7 +36,7 @@ internal fn placed<T: Plain + Addable>(
     if not can_place_row(rows.shape, row, target, along, down) { return none }
   }
 
-  rows.moved(RowMove { slide: :along(along), down }).shifted(:from_slots(target))
+  rows.rearranged_copy(RowMove { slide: :along(along), down }).shifted_in_place(:from_slots(target))
 }
 
 pub spec fn stays_near(shape: Shape, row: Int, target: Layout, along: Int, down: Int) -> Bool {
@@ -92,7 +92,7 @@ internal fn sheared<T: Plain + Addable>(rows: Rows<T>, steps: Int) -> Rows<T> fa
     }
   }
 
-  rows.shifted(:shear(steps))
+  rows.shifted_in_place(:shear(steps))
 }
 
 pub spec fn shears_in_range(shape: Shape, row: Int, steps: Int) -> Bool {

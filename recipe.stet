@@ -53,10 +53,10 @@ internal fn Recipe.applied_to<T: Plain + Addable>(self, rows: Rows<T>) -> Rows<T
   }
 
   match self {
-    :move_rows(move) => rows.moved(move)
+    :move_rows(move) => rows.rearranged_copy(move)
     :transpose(steps) => {
       swapped = rows.transposed(:shear(steps.shear_before), steps.flips_before, steps.flips_after)
-      swapped.shifted(:shear(steps.shear_after))
+      swapped.shifted_in_place(:shear(steps.shear_after))
     }
   }
 }

@@ -113,7 +113,8 @@ internal inline fn Rows.stretch(self, left: Int, row: Int) -> Stretch<T> {
   Stretch { window: @shape.window(left, row), values: @values[@shape.band_index(row)] }
 }
 
-internal fn Rows.shifted(take self, slide: Slide) -> Rows<T> {
+// Slides each row along by its own distance. It edits only the shape, so no value moves.
+internal fn Rows.shifted_in_place(take self, slide: Slide) -> Rows<T> {
   proved require @is_valid()
   claim result.is_valid()
   claim every row: Int {
@@ -124,7 +125,7 @@ internal fn Rows.shifted(take self, slide: Slide) -> Rows<T> {
 
   spec before = self
   Rows { shape, values } = take self
-  after = Rows { shape: shape.shifted(slide), values }
+  after = Rows { shape: shape.shifted_in_place(slide), values }
   prove every row: Int {
     every column: Int {
       identical(
@@ -168,8 +169,9 @@ internal fn Rows.transposed(
   after
 }
 
-// Moves the values with their cells, as Shape.moved does those.
-internal fn Rows.moved(self, move: RowMove) -> Rows<T> {
+// Copies each value to where a move takes its cell, and leaves these rows as they are. Mirrors,
+// half turns, placings and grids with pointy tops are all made this way.
+internal fn Rows.rearranged_copy(self, move: RowMove) -> Rows<T> {
   proved require @is_valid()
   claim result.is_valid()
   claim every row: Int {
@@ -178,7 +180,7 @@ internal fn Rows.moved(self, move: RowMove) -> Rows<T> {
     }
   }
 
-  after = Rows<T>.filled(@shape.moved(move), (index, shape, edit list) => {
+  after = Rows<T>.filled(@shape.rearranged_copy(move), (index, shape, edit list) => {
     @add_moved(move, shape.bands[index], band_of(shape.top) + index, edit list)
   })
 

@@ -125,7 +125,7 @@ internal inline fn Shape.window(self, left: Int, row: Int) -> Window {
 }
 
 // Slides each row along by its own distance. No value has to move.
-internal fn Shape.shifted(take self, slide: Slide) -> Shape {
+internal fn Shape.shifted_in_place(take self, slide: Slide) -> Shape {
   proved require @is_valid()
   claim result.is_valid() and result.top == @top and result.bands.size == @bands.size
   claim every i, band in result.bands { band.stored_size() == @bands[i].stored_size() }
@@ -207,7 +207,7 @@ internal fn Shape.columns(self, top: Int, bottom: Int) -> (Int, Int)? {
 }
 
 // Builds a new shape, with each cell where a move takes it.
-internal fn Shape.moved(self, move: RowMove) -> Shape {
+internal fn Shape.rearranged_copy(self, move: RowMove) -> Shape {
   proved require @is_valid()
   claim result.is_valid()
   claim every i, band in result.bands { @is_moved_band(move, band, band_of(result.top) + i) }

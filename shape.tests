@@ -56,7 +56,7 @@ test "a full rectangle has one shape, however it's made" {
 }
 
 test "a shift moves each row by its own distance" {
-  shape = Shape.rectangle(2, 3).shifted(:shear(-1))
+  shape = Shape.rectangle(2, 3).shifted_in_place(:shear(-1))
   expect shape.index_of(0, 0) == 0 and shape.index_of(-1, 2) == 5
   expect shape.index_of(0, 2) is none
 }

@@ -48,6 +48,6 @@ test "every pattern of tiles along a column is transposed, whichever way its row
 
     turned = reading.by_rows(1, cells.size, cells).transposed(no_slide, flips_before, flips_after)
     line = reading.by_rows(cells.size, 1, cells)
-    expect turned == line.moved(RowMove { reverses: flips_before })
+    expect turned == line.rearranged_copy(RowMove { reverses: flips_before })
   }
 }
