@@ -10,7 +10,7 @@ import ./marks {
   Lane, Word, copy_marks, has_lane, has_mark, is_marked, is_run, lane_of, lanes, mark_count, side,
   word_at, word_of,
 }
-import ./squares { Piece, are_in_order, has_cell }
+import ./squares { Piece, are_left_to_right, has_cell }
 
 // The cells start..end of one row, which are stored in its band from the index `at` on.
 pub data Span { start: Int, end: Int, at: Int }
@@ -75,7 +75,7 @@ internal fn Band.rectangle(number: Int, top: Int, bottom: Int, left: Int, right:
 
 // Takes pieces from left to right, with a gap between each two. The rows may be listed backward.
 internal fn Band.of_pieces(pieces: [Piece], flips: Bool) -> Band {
-  proved require are_in_order(pieces)
+  proved require are_left_to_right(pieces)
   claim result.is_valid()
   claim every lane in 0..side {
     every column: Int {

@@ -207,7 +207,9 @@ pub spec fn Band.is_built(self, rows: Int) -> Bool {
     })
     and (every y in rows + 1..=side { @row_starts[y] == 0 })
     and is_packed(@spans)
-    and (every lane in 0..rows { are_apart(@spans, @row_starts[lane], @row_starts[lane + 1]) })
+    and (every lane in 0..rows {
+      are_spans_apart(@spans, @row_starts[lane], @row_starts[lane + 1])
+    })
     and (every span in @spans { is_run(@marks, span.at, span.stored_end()) })
     and @marks.size == (if @spans.is_empty() { 0 } else { (@stored_size() - 1) / side + 2 })
     and (every i in @stored_size()..@marks.size * side { not has_mark(@marks, i) })
@@ -223,7 +225,7 @@ spec fn is_packed(spans: [Span]) -> Bool {
 }
 
 // Whether some of the spans are in order, with at least a word's worth of cells between each two.
-spec fn are_apart(spans: [Span], first: Int, end: Int) -> Bool {
+spec fn are_spans_apart(spans: [Span], first: Int, end: Int) -> Bool {
   opaque
 
   0 <= first and end <= spans.size and every t in first..end {

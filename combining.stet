@@ -201,11 +201,11 @@ fn shape_of(a: Shape, b: Shape, coverage: Coverage) -> Shape {
     every column: Int { result.has(column, row) == coverage.has(a, b, column, row) }
   }
 
-  (top, bottom) = rows_of_two(a, b, coverage)
+  (top, bottom) = row_range_of_two(a, b, coverage)
   Shape.of(top, bottom, number => band_of_two(a, b, coverage, number))
 }
 
-fn rows_of_two(a: Shape, b: Shape, coverage: Coverage) -> (Int, Int) {
+fn row_range_of_two(a: Shape, b: Shape, coverage: Coverage) -> (Int, Int) {
   proved require a.is_valid(), b.is_valid()
   claim every row: Int {
     every column: Int {
@@ -252,7 +252,7 @@ fn band_of_two(a: Shape, b: Shape, coverage: Coverage, number: Int) -> Band {
         band.has(lane, x) == (x < column and coverage.has(a, b, x, row))
       }
 
-      mark_stretch(a, b, coverage, left, row, edit words)
+      mark_cells_up_to_gap(a, b, coverage, left, row, edit words)
       band.add_words(lane, left, words)
       column = left + words.size * side
     }
@@ -274,7 +274,7 @@ fn stored_in_either(a: Shape, b: Shape, column: Int, row: Int) -> Int? {
 
 // Replaces `words` with the marks of a row's cells, from the column `left` up to a word that has
 // none. So a long gap in a row takes no room.
-fn mark_stretch(
+fn mark_cells_up_to_gap(
   a: Shape,
   b: Shape,
   coverage: Coverage,

@@ -222,7 +222,7 @@ fn list_band<T: Plain + Addable>(
         )
 
         (at, start) = (span.at + word * side, span.start + word * side)
-        count = list_word(
+        count = add_entries(
           band,
           values,
           orientation,
@@ -242,7 +242,7 @@ fn list_band<T: Plain + Addable>(
 }
 
 // Adds the entries for `size` cells of a row, which are stored from `at` on. Returns the new count.
-inline fn list_word<T: Plain>(
+inline fn add_entries<T: Plain>(
   band: Band,
   values: [T],
   orientation: Orientation,

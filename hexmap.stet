@@ -17,7 +17,7 @@ import ./hex { cell_stored_at, is_cell, stored }
 import ./layout { slanted_layout }
 import ./neighborhood
 import ./order { is_within, position_of, ring_at }
-import ./pairs { first_repeat, is_repeated, places_of, rows_of }
+import ./pairs { first_repeat, is_repeated, places_of, rows_of_pairs }
 import ./placing
 import ./reading { cell_in, value_in }
 import ./recipe { Recipe, mirror_recipe, turn_recipe }
@@ -186,7 +186,7 @@ pub fn HexMap.from_pairs(orientation: Orientation, listed: [(Hex, T)]) -> HexMap
 
   places = places_of(listed, orientation)
   if first_repeat(listed, places, orientation) is some(cell) { fail RepeatedCell { cell } }
-  HexMap { orientation, rows: rows_of(listed, places) }
+  HexMap { orientation, rows: rows_of_pairs(listed, places) }
 }
 
 // The number of cells that have values.

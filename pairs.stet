@@ -33,7 +33,7 @@ pub spec fn are_places_of<T: Plain>(
   orientation: Orientation,
 ) -> Bool {
   (every place in places { place.is_of(pairs, orientation) })
-    and (every index in 0..pairs.size { position_of(places, index) >= 0 })
+    and (every index in 0..pairs.size { place_of_pair(places, index) >= 0 })
     and every j in 0..places.size {
       every i in 0..j {
         not places[j].is_before(places[i]) and places[i].index != places[j].index
@@ -42,7 +42,7 @@ pub spec fn are_places_of<T: Plain>(
 }
 
 // The position of a pair's place, or -1 if it has none.
-spec fn position_of(places: [Place], index: Int) -> Int {
+spec fn place_of_pair(places: [Place], index: Int) -> Int {
   opaque
 
   claim result == -1 or (0 <= result < places.size and places[result].index == index)
@@ -90,7 +90,7 @@ internal fn places_of<T: Plain>(pairs: [(Hex, T)], orientation: Orientation) -> 
   spec unsorted = places
   parallel.sort_by(edit places, place => (place.row, place.column))
   prove every place in places { place.is_of(pairs, orientation) }
-  prove every index in 0..pairs.size { position_of(places, index) >= 0 } by {
+  prove every index in 0..pairs.size { place_of_pair(places, index) >= 0 } by {
     prove places.has(unsorted[index])
   }
 
@@ -144,13 +144,13 @@ proof fn repeats_come_later<T: Plain>(
     every i in 0..j {
       if pairs[i].0 == pairs[j].0 {
         count < places.size
-          and (count == 0 or not places[position_of(places, j)].is_before(places[count - 1]))
+          and (count == 0 or not places[place_of_pair(places, j)].is_before(places[count - 1]))
       }
     }
   }
 }
 
-internal fn rows_of<T: Plain + Addable>(pairs: [(Hex, T)], places: [Place]) -> Rows<T> {
+internal fn rows_of_pairs<T: Plain + Addable>(pairs: [(Hex, T)], places: [Place]) -> Rows<T> {
   proved require are_rising(places, places.size),
     every place in places { 0 <= place.index < pairs.size }
   claim result.is_valid()
@@ -183,7 +183,7 @@ internal fn rows_of<T: Plain + Addable>(pairs: [(Hex, T)], places: [Place]) -> R
   }
 
   rows = Rows<T>.filled(present, (index, shape, edit list) => {
-    add_values(pairs, places, shape.bands[index], band_of(shape.top) + index, edit list)
+    add_paired_values(pairs, places, shape.bands[index], band_of(shape.top) + index, edit list)
   })
 
   proof filled_rows(rows, (column, row) => value_at(pairs, places, column, row))
@@ -236,7 +236,7 @@ fn add_row(places: [Place], row: Int, lane: Lane, edit band: Band, edit words: L
   while next < places.size and places[next].row == row {
     invariant 0 <= next <= places.size and (next == places.size or places[next].row >= row)
 
-    // A stretch ends with an empty word, so the next one always starts a new span.
+    // The marks end with an empty word, so the next place always starts a new span.
     invariant if next < places.size and places[next].row == row {
       band.has_gap_before(lane, places[next].column)
     }
@@ -246,14 +246,14 @@ fn add_row(places: [Place], row: Int, lane: Lane, edit band: Band, edit words: L
     }
 
     left = places[next].column
-    next = mark_stretch(places, next, edit words)
+    next = mark_places_up_to_gap(places, next, edit words)
     band.add_words(lane, left, words)
   }
 }
 
 // Replaces `words` with the marks of a row's places, from the first up to a word that has none.
 // So a long gap in a row takes no room. Returns the position of the next place.
-fn mark_stretch(places: [Place], first: Int, edit words: List<Word>) -> Int {
+fn mark_places_up_to_gap(places: [Place], first: Int, edit words: List<Word>) -> Int {
   proved require are_rising(places, places.size), 0 <= first < places.size
   claim first < result <= places.size and words.last() == 0
   claim if result < places.size and places[result].row == places[first].row {
@@ -291,7 +291,7 @@ spec fn marks_places(words: [Word], places: [Place], first: Int, end: Int) -> Bo
   }
 }
 
-fn add_values<T: Plain + Addable>(
+fn add_paired_values<T: Plain + Addable>(
   pairs: [(Hex, T)],
   places: [Place],
   band: Band,

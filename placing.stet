@@ -8,7 +8,7 @@ import ./shape { Shape }
 import ./slide { RowMove }
 
 // Whether a slot's cell is in range. Its column and row are as they're stored.
-pub spec fn is_near(target: Layout, column: Int, row: Int) -> Bool {
+pub spec fn is_slot_in_range(target: Layout, column: Int, row: Int) -> Bool {
   is_cell(column - stagger(target, row), row)
 }
 
@@ -21,7 +21,8 @@ internal fn placed<T: Plain + Addable>(
   down: Int,
 ) -> Rows<T>? {
   proved require rows.is_valid()
-  claim (result is not none) == every row: Int { stays_near(rows.shape, row, target, along, down) }
+  claim (result is not none)
+    == every row: Int { places_in_range(rows.shape, row, target, along, down) }
   claim if result is some(after) {
     after.is_valid() and every row: Int {
       every column: Int {
@@ -31,7 +32,7 @@ internal fn placed<T: Plain + Addable>(
   }
 
   for row in rows.shape.top..rows.shape.bottom {
-    invariant every y in rows.shape.top..row { stays_near(rows.shape, y, target, along, down) }
+    invariant every y in rows.shape.top..row { places_in_range(rows.shape, y, target, along, down) }
 
     if not can_place_row(rows.shape, row, target, along, down) { return none }
   }
@@ -39,22 +40,22 @@ internal fn placed<T: Plain + Addable>(
   rows.rearranged_copy(RowMove { slide: :along(along), down }).shifted_in_place(:from_slots(target))
 }
 
-pub spec fn stays_near(shape: Shape, row: Int, target: Layout, along: Int, down: Int) -> Bool {
+pub spec fn places_in_range(shape: Shape, row: Int, target: Layout, along: Int, down: Int) -> Bool {
   every column: Int {
-    if shape.has(column, row) { is_near(target, column + along, row + down) }
+    if shape.has(column, row) { is_slot_in_range(target, column + along, row + down) }
   }
 }
 
 fn can_place_row(shape: Shape, row: Int, target: Layout, along: Int, down: Int) -> Bool {
   proved require shape.is_valid(), shape.has_row(row)
-  claim result == stays_near(shape, row, target, along, down)
+  claim result == places_in_range(shape, row, target, along, down)
 
   (first, last) = shape.ends_of(row) else return true
   can_place(first, row, target, along, down) and can_place(last, row, target, along, down)
 }
 
 fn can_place(column: Int, row: Int, target: Layout, along: Int, down: Int) -> Bool {
-  claim result == is_near(target, column + along, row + down)
+  claim result == is_slot_in_range(target, column + along, row + down)
 
   new_row = row.checked_add(down) else return false
   new_column = Int.of(i128(column) + along - shift(target, new_row)) else return false

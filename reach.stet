@@ -19,14 +19,15 @@ pub spec fn Run.has(self, index: Int) -> Bool { @first <= index < @end }
 
 // Whether a row of the result is listed as having cells from the source's band `index`.
 pub spec fn Reach.has(self, row: Int, index: Int) -> Bool {
-  @top <= row < @bottom and is_listed(@runs, row.floor_div(side) - @top.floor_div(side), index)
+  @top <= row < @bottom and is_in_runs_of(@runs, row.floor_div(side) - @top.floor_div(side), index)
 }
 
 pub spec fn Reach.is_in_order(self) -> Bool {
-  every runs in @runs { are_apart(runs) }
+  every runs in @runs { are_runs_apart(runs) }
 }
 
-spec fn is_listed(runs: [List<Run>], n: Int, index: Int) -> Bool {
+// Whether the source's band `index` is among the runs for the result's band n.
+spec fn is_in_runs_of(runs: [List<Run>], n: Int, index: Int) -> Bool {
   0 <= n < runs.size and is_in_runs(runs[n], index)
 }
 
@@ -37,13 +38,13 @@ pub spec fn is_in_runs(runs: [Run], index: Int) -> Bool {
 }
 
 // Whether some runs are in order, with at least one band between each two.
-pub spec fn are_apart(runs: [Run]) -> Bool {
+pub spec fn are_runs_apart(runs: [Run]) -> Bool {
   every k in 1..runs.size { runs[k - 1].end < runs[k].first }
 }
 
 // Whether they're also ready to be given the band `index`, since none has a later one.
 spec fn can_add(runs: [Run], index: Int) -> Bool {
-  are_apart(runs) and every run in runs { run.end <= index + 1 }
+  are_runs_apart(runs) and every run in runs { run.end <= index + 1 }
 }
 
 spec fn is_in_extents(extents: [Extent], row: Int) -> Bool {
@@ -132,14 +133,14 @@ fn Reach.of_extents(extents: [List<Extent>]) -> Reach {
     }
   }
 
-  (top, bottom) = rows_of(extents) else return Reach { top: 0, bottom: 0, runs: [] }
+  (top, bottom) = row_range_of(extents) else return Reach { top: 0, bottom: 0, runs: [] }
   var runs = List.filled(band_of(bottom - 1) + 1 - band_of(top), List<Run>())
   for index, reached in extents {
     invariant every listed in runs { can_add(listed, index) }
     invariant every i in 0..index {
       every row: Int {
         if is_in_extents(extents[i], row) {
-          is_listed(runs, row.floor_div(side) - top.floor_div(side), i)
+          is_in_runs_of(runs, row.floor_div(side) - top.floor_div(side), i)
         }
       }
     }
@@ -151,7 +152,7 @@ fn Reach.of_extents(extents: [List<Extent>]) -> Reach {
 }
 
 // The first row that any extent has, and the one after the last.
-fn rows_of(extents: [List<Extent>]) -> (Int, Int)? {
+fn row_range_of(extents: [List<Extent>]) -> (Int, Int)? {
   claim every reached in extents {
     every extent in reached {
       result is some((top, bottom)) and top <= extent.start and extent.end <= bottom
@@ -176,7 +177,7 @@ fn add_band(edit runs: [List<Run>], top: Int, index: Int, extents: [Extent]) {
   claim keeps_all(runs, old runs)
   claim every row: Int {
     if is_in_extents(extents, row) {
-      is_listed(runs, row.floor_div(side) - top.floor_div(side), index)
+      is_in_runs_of(runs, row.floor_div(side) - top.floor_div(side), index)
     }
   }
 
@@ -185,7 +186,7 @@ fn add_band(edit runs: [List<Run>], top: Int, index: Int, extents: [Extent]) {
     (first, last) = (band_of(extent.start) - band_of(top), band_of(extent.end - 1) - band_of(top))
     for n in first..last + 1 {
       invariant keeps_all(runs, before) and every listed in runs { can_add(listed, index) }
-      invariant every m in first..n { is_listed(runs, m, index) }
+      invariant every m in first..n { is_in_runs_of(runs, m, index) }
 
       add_to_runs(edit runs[n], index)
     }

@@ -185,7 +185,7 @@ internal fn Shape.columns(self, top: Int, bottom: Int) -> (Int, Int)? {
     }
   }
 
-  proof has_rows(self)
+  proof stores_only_its_rows(self)
   var left = Int.max_value(), right = Int.min_value()
   for row in max(top, @top)..min(bottom, @bottom) {
     invariant every y in top..row {

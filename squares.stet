@@ -1,4 +1,4 @@
-// The marks for a band's rows, gathered a square at a time from marks that run the other way.
+// The marks for a band's rows, gathered a square at a time from marks that go the other way.
 import ./marks { Lane, Word, has_lane, has_mark, side }
 
 // Each row has a word for each of `count` squares, and then a spare one.
@@ -82,8 +82,8 @@ pub spec fn Piece.has(self, lane: Int, column: Int) -> Bool { @squares.has(lane,
 // The column after a piece's spare word.
 pub spec fn Piece.end(self) -> Int { @left + (@squares.count + 1) * side }
 
-// Whether pieces run from left to right, with at least a word's worth of columns between each two.
-pub spec fn are_in_order(pieces: [Piece]) -> Bool {
+// Whether pieces go from left to right, with at least a word's worth of columns between each two.
+pub spec fn are_left_to_right(pieces: [Piece]) -> Bool {
   every k in 1..pieces.size { pieces[k - 1].end() <= pieces[k].left }
 }
 

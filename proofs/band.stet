@@ -32,7 +32,7 @@ pub proof fn spans_in_order(band: Band, rows: Int, lane: Int, s: Int, t: Int) {
   claim if s < t { band.spans[s].end + side <= band.spans[t].start }
   claim if t < s { band.spans[t].end + side <= band.spans[s].start }
 
-  unfold are_apart(band.spans, band.row_starts[lane], band.row_starts[lane + 1])
+  unfold are_spans_apart(band.spans, band.row_starts[lane], band.row_starts[lane + 1])
 }
 
 // A cell is stored by whichever of its row's spans holds it.
@@ -114,7 +114,7 @@ proof fn started_row(before: Band, after: Band, lane: Int) {
     after.slot(lane, column) == -1 and not after.has(lane, column)
   }
 
-  prove are_apart(after.spans, after.spans.size, after.spans.size)
+  prove are_spans_apart(after.spans, after.spans.size, after.spans.size)
 }
 
 // Whether a band is an earlier one with one more span, at the end of the row that's being built.
@@ -147,7 +147,7 @@ proof fn still_built(before: Band, after: Band, lane: Int) {
   }
 
   prove every y in 0..=lane {
-    are_apart(after.spans, after.row_starts[y], after.row_starts[y + 1])
+    are_spans_apart(after.spans, after.row_starts[y], after.row_starts[y + 1])
   }
 }
 

@@ -20,7 +20,7 @@ pub proof fn in_band(shape: Shape, column: Int, row: Int) {
   }
 }
 
-pub proof fn has_rows(shape: Shape) {
+pub proof fn stores_only_its_rows(shape: Shape) {
   require shape.is_valid()
   claim every row: Int {
     every column: Int {
