@@ -7,8 +7,8 @@
 part band_rules, proofs/band
 
 import ./marks {
-  Lane, Word, copy_marks, has_lane, has_mark, is_marked, is_run, lane_of, lanes, mark_count, side,
-  word_at, word_of,
+  Lane, Word, copy_marks, has_lane, has_mark, is_marked, marks_a_span, lane_of, lanes, mark_count,
+  side, word_at, word_of,
 }
 import ./squares { Piece, are_left_to_right, has_cell }
 
@@ -57,7 +57,7 @@ internal fn Band.rectangle(number: Int, top: Int, bottom: Int, left: Int, right:
 
     invariant every y in 0..lane {
       every column: Int {
-        band.slot(y, column)
+        band.stored_index(y, column)
           == if top <= number * side + y < bottom and left <= column < right {
             (number * side + y - max(top, number * side)) * (right - left) + column - left
           } else {
@@ -134,17 +134,17 @@ internal simd fn Band.add_span(
   from: [Word],
   bit: Int,
 ) {
-  proved require @is_built(lane + 1), is_run(from, bit, bit + (end - start))
+  proved require @is_built(lane + 1), marks_a_span(from, bit, bit + (end - start))
   proved require @is_empty_row(lane) or @last_column() + side < start
   claim @is_built(lane + 1) and @keeps_rows(old self, lane)
   claim not @is_empty_row(lane) and @last_column() == end - 1
   claim @stored_size() == (old self).stored_size() + (end - start)
   claim every column: Int {
-    @slot(lane, column)
+    @stored_index(lane, column)
       == if start <= column < end {
         (old self).stored_size() + (column - start)
       } else {
-        (old self).slot(lane, column)
+        (old self).stored_index(lane, column)
       }
   }
 
@@ -164,7 +164,7 @@ internal simd fn Band.add_span(
   @marks.grow_to(word_of(at + (end - start) - 1) + 2, 0)
   proof marks.padded_marks(before.marks, @marks)
   copy_marks(from, bit, edit @marks, at, end - start)
-  proof marks.copied_run(from, bit, @marks, at, end - start)
+  proof marks.copied_span(from, bit, @marks, at, end - start)
   proof added_span(before, self, lane)
 }
 
@@ -222,9 +222,9 @@ internal inline fn Band.add_shifted(edit self, lane: Lane, from: Band, from_lane
   claim @stored_size() == (old self).stored_size() + from.row_size(from_lane)
   claim every column: Int { @has(lane, column) == from.has(from_lane, column - step) }
   claim every column: Int {
-    slot = from.slot(from_lane, column - step)
-    @slot(lane, column)
-      == if slot < 0 { -1 } else { (old self).stored_size() + (slot - from.row_at(from_lane)) }
+    at = from.stored_index(from_lane, column - step)
+    @stored_index(lane, column)
+      == if at < 0 { -1 } else { (old self).stored_size() + (at - from.row_at(from_lane)) }
   }
 
   spec first = from.row_starts[from_lane]
@@ -246,9 +246,10 @@ internal inline fn Band.add_shifted(edit self, lane: Lane, from: Band, from_lane
     }
 
     invariant every column: Int {
-      @slot(lane, column)
+      @stored_index(lane, column)
         == if 0 <= from.span_at(from_lane, column - step) < first + i {
-          (old self).stored_size() + (from.slot(from_lane, column - step) - from.row_at(from_lane))
+          (old self).stored_size()
+            + (from.stored_index(from_lane, column - step) - from.row_at(from_lane))
         } else {
           -1
         }
@@ -277,12 +278,12 @@ internal inline fn Band.add_reversed(
   claim @stored_size() == (old self).stored_size() + from.row_size(from_lane)
   claim every column: Int { @has(lane, column) == from.has(from_lane, -column - step) }
   claim every column: Int {
-    slot = from.slot(from_lane, -column - step)
-    @slot(lane, column)
-      == if slot < 0 {
+    at = from.stored_index(from_lane, -column - step)
+    @stored_index(lane, column)
+      == if at < 0 {
         -1
       } else {
-        (old self).stored_size() + (from.row_at(from_lane + 1) - 1 - slot)
+        (old self).stored_size() + (from.row_at(from_lane + 1) - 1 - at)
       }
   }
 
@@ -305,10 +306,10 @@ internal inline fn Band.add_reversed(
     }
 
     invariant every column: Int {
-      @slot(lane, column)
+      @stored_index(lane, column)
         == if from.span_at(from_lane, -column - step) >= first + i {
           (old self).stored_size()
-            + (from.row_at(from_lane + 1) - 1 - from.slot(from_lane, -column - step))
+            + (from.row_at(from_lane + 1) - 1 - from.stored_index(from_lane, -column - step))
         } else {
           -1
         }
@@ -324,7 +325,7 @@ internal inline fn Band.add_reversed(
     (start, end, bit) = (1 - (span.end + step), 1 - (span.start + step), side - 1 - lane_of(last))
     proof marks.sliced_marks(from.marks, word_of(span.at), word_of(last) + 1)
 
-    proof marks.reversed_run(from.marks, span.at, backward, bit, end - start)
+    proof marks.reversed_span(from.marks, span.at, backward, bit, end - start)
     @add_span(lane, start, end, backward, bit)
   }
 }
@@ -363,7 +364,8 @@ internal inline fn Band.shift_row(edit self, lane: Lane, step: Int) {
   claim every y in 0..side {
     every column: Int {
       from = if y == lane { column - step } else { column }
-      @slot(y, column) == (old self).slot(y, from) and @has(y, column) == (old self).has(y, from)
+      @stored_index(y, column) == (old self).stored_index(y, from)
+        and @has(y, column) == (old self).has(y, from)
     }
   }
 
@@ -446,7 +448,7 @@ internal inline fn Band.span_from(self, lane: Lane, column: Int) -> Span? {
 internal fn Band.index_of(self, lane: Lane, column: Int) -> Int? {
   proved require @is_valid()
   claim if @has(lane, column) {
-    result is some(index) and index == @slot(lane, column)
+    result is some(index) and index == @stored_index(lane, column)
   } else {
     result is none
   }

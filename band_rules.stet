@@ -35,7 +35,7 @@ pub spec fn Band.span_at(self, lane: Int, column: Int) -> Int {
 }
 
 // The index at which a cell or a hole is stored, or -1 if it isn't.
-pub spec fn Band.slot(self, lane: Int, column: Int) -> Int {
+pub spec fn Band.stored_index(self, lane: Int, column: Int) -> Int {
   opaque
 
   claim result == -1 or not @is_empty_row(lane)
@@ -50,13 +50,14 @@ pub spec fn Band.has(self, lane: Int, column: Int) -> Bool {
   opaque
 
   claim if result {
-    @slot(lane, column) >= 0 and Int.min_value() <= column < Int.max_value()
+    @stored_index(lane, column) >= 0 and Int.min_value() <= column < Int.max_value()
   }
 
-  has_mark(@marks, @slot(lane, column))
+  has_mark(@marks, @stored_index(lane, column))
 }
 
-// The opposite of `slot`: the position in `spans`, the row and the column of a stored value.
+// The opposite of `stored_index`: the position in `spans`, the row and the column of a stored
+// value.
 spec fn Band.span_of(self, index: Int) -> Int {
   opaque
 
@@ -114,29 +115,30 @@ pub spec fn Band.row_size(self, lane: Int) -> Int { @row_at(lane + 1) - @row_at(
 
 // Whether a row has been started, and no more.
 pub spec fn Band.is_fresh_row(self, lane: Int) -> Bool {
-  @is_empty_row(lane) and every column: Int { @slot(lane, column) == -1 and not @has(lane, column) }
+  @is_empty_row(lane)
+    and every column: Int { @stored_index(lane, column) == -1 and not @has(lane, column) }
 }
 
 // Whether a row stores a span's cells where the span says, and then has a gap.
 pub spec fn Band.stores(self, lane: Int, span: Span) -> Bool {
   0 <= span.at < span.stored_end() <= @stored_size()
     and (every column in span.start..span.end {
-      @slot(lane, column) == span.at + (column - span.start)
+      @stored_index(lane, column) == span.at + (column - span.start)
         and @has(lane, column) == has_mark(@marks, span.at + (column - span.start))
     })
     and @stores_nothing(lane, span.end, span.end + side)
 }
 
 pub spec fn Band.stores_nothing(self, lane: Int, left: Int, right: Int) -> Bool {
-  every column in left..right { @slot(lane, column) == -1 }
+  every column in left..right { @stored_index(lane, column) == -1 }
 }
 
 // Whether a window tells the truth about a row's cells, from the column `left` on.
 pub spec fn Window.shows(self, band: Band, lane: Int, left: Int) -> Bool {
   every x in 0..side {
     has_lane(@present, x) == band.has(lane, left + x)
-      and has_lane(@stored, x) == (band.slot(lane, left + x) >= 0)
-      and (not has_lane(@stored, x) or band.slot(lane, left + x) == @at + x)
+      and has_lane(@stored, x) == (band.stored_index(lane, left + x) >= 0)
+      and (not has_lane(@stored, x) or band.stored_index(lane, left + x) == @at + x)
   }
 }
 
@@ -155,7 +157,7 @@ pub spec fn Band.is_rectangle(
   @stored_size() == max(end - first, 0) * (right - left) and every lane in 0..side {
     every column: Int {
       row = number * side + lane
-      @slot(lane, column)
+      @stored_index(lane, column)
         == if top <= row < bottom and left <= column < right {
           (row - first) * (right - left) + column - left
         } else {
@@ -174,9 +176,8 @@ pub spec fn Band.is_filled<T: Plain + Addable>(
 ) -> Bool {
   values.size == @stored_size() and every lane in 0..side {
     every column: Int {
-      slot = @slot(lane, column)
-      slot < 0
-        or (slot < values.size and identical(values[slot], wanted(column, n * side + lane) else 0))
+      at = @stored_index(lane, column)
+      at < 0 or (at < values.size and identical(values[at], wanted(column, n * side + lane) else 0))
     }
   }
 }
@@ -210,7 +211,7 @@ pub spec fn Band.is_built(self, rows: Int) -> Bool {
     and (every lane in 0..rows {
       are_spans_apart(@spans, @row_starts[lane], @row_starts[lane + 1])
     })
-    and (every span in @spans { is_run(@marks, span.at, span.stored_end()) })
+    and (every span in @spans { marks_a_span(@marks, span.at, span.stored_end()) })
     and @marks.size == (if @spans.is_empty() { 0 } else { (@stored_size() - 1) / side + 2 })
     and (every i in @stored_size()..@marks.size * side { not has_mark(@marks, i) })
 }
@@ -237,7 +238,7 @@ spec fn are_spans_apart(spans: [Span], first: Int, end: Int) -> Bool {
 pub spec fn Band.keeps_rows(self, earlier: Band, rows: Int) -> Bool {
   (every y in 0..=rows { @row_at(y) == earlier.row_at(y) })
     and (every y in 0..rows {
-      every column: Int { @slot(y, column) == earlier.slot(y, column) }
+      every column: Int { @stored_index(y, column) == earlier.stored_index(y, column) }
     })
     and (every y in 0..rows {
       every column: Int { @has(y, column) == earlier.has(y, column) }

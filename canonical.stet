@@ -1,6 +1,6 @@
 // There's only one way to store each set of cells and values. So == can compare maps as they're
 // stored, however they were made. This file is only here for its proofs.
-import ./band { Band, in_span, index_is_a_slot, locate, span_bounds, span_cells, spans_in_order }
+import ./band { Band, in_span, index_is_used, locate, span_bounds, span_cells, spans_in_order }
 import ./marks { has_mark, is_gap, same_marks, side }
 import ./rows { Rows, cell_of }
 import ./shape { Shape, end_rows, in_band }
@@ -117,7 +117,7 @@ proof fn same_band(a: Band, b: Band) {
   same_offsets(a, b, a.spans.size)
 
   prove every i in 0..a.stored_size() { has_mark(a.marks, i) == has_mark(b.marks, i) } by {
-    index_is_a_slot(a, i)
+    index_is_used(a, i)
     (lane, column) = (a.lane_at(i), a.column_at(i))
     in_span(b, side, lane, a.span_at(lane, column), column)
   }
@@ -160,7 +160,7 @@ pub proof fn same_rows<T: Plain + Addable>(a: Rows<T>, b: Rows<T>) {
   prove every n in 0..a.values.size { identical(a.values[n], b.values[n]) } by {
     band = a.shape.bands[n]
     prove every i in 0..band.stored_size() { identical(a.values[n][i], b.values[n][i]) } by {
-      index_is_a_slot(band, i)
+      index_is_used(band, i)
       (column, row) = (band.column_at(i), a.shape.row_in(n, band.lane_at(i)))
       cell_of(a, column, row)
       cell_of(b, column, row)

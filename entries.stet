@@ -1,7 +1,7 @@
 // Lists a map's cells with their values, in the order in which they're stored.
 import parallel
 import ./band {
-  Band, index_is_a_slot, indexes_in_order, span_bounds, row_bounds, row_values, slot_is_unique,
+  Band, index_is_used, indexes_in_order, span_bounds, row_bounds, row_values, index_is_unique,
   span_indexes,
 }
 import ./hex { Hex, Orientation, cell_stored_at }
@@ -312,7 +312,7 @@ proof fn listed_band<T: Plain + Addable>(
     top <= row < top + side
       and identical(rows.at(place_of(orientation, entry.0), row), some(entry.1))
   } by {
-    index_is_a_slot(band, indexes[k])
+    index_is_used(band, indexes[k])
   }
 
   prove every cell: Hex {
@@ -322,7 +322,7 @@ proof fn listed_band<T: Plain + Addable>(
     }
   } by {
     (column, lane) = (place_of(orientation, cell), line_of(orientation, cell) - top)
-    slot_is_unique(band, lane, column)
-    marked_at(band.marks, band.slot(lane, column), band.stored_size())
+    index_is_unique(band, lane, column)
+    marked_at(band.marks, band.stored_index(lane, column), band.stored_size())
   }
 }

@@ -156,7 +156,7 @@ test "so may a shear the other way, or of columns" {
   expect map.sheared(-hex.max_distance - 1) fails TooFar { cell: stored(map.orientation, first) }
 }
 
-test "a shear that goes too far names the end of a run of cells, and never a hole" {
+test "a shear that goes too far names a cell that has a gap beside it, and never a hole" {
   map = HexMap<Int>.from_cells(
     :slanted_rows,
     7,

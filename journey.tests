@@ -16,7 +16,7 @@ const layouts_by_tops: [[Layout; 3]; 2] = [
   [:odd_columns, :even_columns, :slanted_columns],
 ]
 
-// Runs of cells and gaps, whose lengths are often near a word's. Half the values are a real zero.
+// Cells and gaps by turns, whose lengths are often near a word's. Half the values are a real zero.
 fn patchy_cells(count: Int, seed: u8) -> List<Int?> {
   var rng = random.new(seed), cells = List<Int?>()
   lengths = [1, 1, 2, 30, 31, 32, 33, 64, 1 + Int(seed) * 40]

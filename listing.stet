@@ -14,7 +14,7 @@ internal fn list_row<T: Plain + Addable>(rows: Rows<T>, left: Int, row: Int, edi
   prove every x in 0..cells.size {
     identical(
       rows.at(left + x, row),
-      if band.has(lane, left + x) { values.get(band.slot(lane, left + x)) } else { none },
+      if band.has(lane, left + x) { values.get(band.stored_index(lane, left + x)) } else { none },
     ) and (not band.has(lane, left + x) or band.span_at(lane, left + x) >= 0)
   } by {
     cell_of(rows, left + x, row)

@@ -27,7 +27,7 @@ pub spec fn is_gap(marks: [Word], bit: Int) -> Bool {
 }
 
 // Whether the bits start..end are a span's: the first and last are set, and there's no gap between.
-pub spec fn is_run(marks: [Word], start: Int, end: Int) -> Bool {
+pub spec fn marks_a_span(marks: [Word], start: Int, end: Int) -> Bool {
   opaque
 
   claim if result {

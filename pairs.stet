@@ -1,6 +1,6 @@
 // Builds rows from pairs of a cell and a value, which may come in any order.
 import parallel
-import ./band { Band, filled_by_index, slot_is_unique, slots_and_indexes }
+import ./band { Band, filled_by_index, index_is_unique, every_index_is_used }
 import ./entries { is_before }
 import ./hex { Hex, Orientation, cell_stored_at, stored }
 import ./marks { Lane, Word, has_mark, lane_of, mark, padded_marks, side, word_of }
@@ -303,7 +303,7 @@ fn add_paired_values<T: Plain + Addable>(
 
   list.grow_by(band.size(), 0)
   (first, end) = (first_from(places, number * side), first_from(places, (number + 1) * side))
-  proof slots_and_indexes(band)
+  proof every_index_is_used(band)
   for k in first..end {
     invariant list.size == band.stored_size()
     invariant every i in 0..list.size {
@@ -319,11 +319,11 @@ fn add_paired_values<T: Plain + Addable>(
     }
 
     place = places[k]
-    slot =
-      band.index_of(lane_of(place.row), place.column) else panic("the band has each of its places")
-    proof slot_is_unique(band, lane_of(place.row), place.column)
+    at = band.index_of(lane_of(place.row), place.column)
+      else panic("the band has each of its places")
+    proof index_is_unique(band, lane_of(place.row), place.column)
     prove place_at(places, place.column, place.row) == k
-    list[slot] = pairs[place.index].1
+    list[at] = pairs[place.index].1
   }
 
   proof filled_by_index(band, list, number, (column, row) => value_at(pairs, places, column, row))

@@ -1,6 +1,6 @@
 // Reads a rectangle that's listed row by row.
 import ./band {
-  Band, Window, filled_by_index, slots_and_indexes, span_indexes, stored_between, window_indexes,
+  Band, Window, filled_by_index, every_index_is_used, span_indexes, stored_between, window_indexes,
 }
 import ./marks { Word, each_lane, has_lane, has_mark, side }
 import ./rows { Rows, filled_rows }
@@ -265,7 +265,7 @@ fn add_columns<T: Plain + Addable>(
   (band, left) = (shape.bands[index], shape.first_row(index))
   list.grow_by(band.size(), 0)
   (first, end) = shape.columns(left, left + side) else (0, 0)
-  proof slots_and_indexes(band)
+  proof every_index_is_used(band)
   prove every i in 0..list.size { first <= band.column_at(i) < end } by {
     in_band(shape, band.column_at(i), left + band.lane_at(i))
   }

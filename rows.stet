@@ -216,14 +216,16 @@ fn Rows.add_moved(self, move: RowMove, band: Band, number: Int, edit list: List<
     spec done = list
     if move.reverses { extend_backward(edit list, line) } else { list.extend(line) }
     prove every column: Int {
-      slot = band.slot(lane, column)
-      slot < 0
-        or (slot < list.size
-          and identical(list[slot], @at_after(move, column, number * side + lane) else 0))
+      at = band.stored_index(lane, column)
+      at < 0
+        or (at < list.size
+          and identical(list[at], @at_after(move, column, number * side + lane) else 0))
     } by {
       x = column_before(column, step, move.reverses)
       cell_of(self, x, row)
-      prove from.row_at(lane_of(row)) <= from.slot(lane_of(row), x) < from.row_at(lane_of(row) + 1)
+      prove from.row_at(lane_of(row))
+        <= from.stored_index(lane_of(row), x)
+        < from.row_at(lane_of(row) + 1)
     }
   }
 }

@@ -115,7 +115,7 @@ internal inline fn Shape.window(self, left: Int, row: Int) -> Window {
   proved require @is_valid()
   claim every x in 0..side {
     has_lane(result.present, x) == @has(left + x, row)
-      and (not @has(left + x, row) or @slot(left + x, row) == result.at + x)
+      and (not @has(left + x, row) or @stored_index(left + x, row) == result.at + x)
   } by {
     in_band(self, left + x, row)
   }
@@ -132,7 +132,7 @@ internal fn Shape.shifted_in_place(take self, slide: Slide) -> Shape {
   claim every row: Int {
     every column: Int {
       result.has(column, row) == @has(column - slide.distance(row), row)
-        and result.slot(column, row) == @slot(column - slide.distance(row), row)
+        and result.stored_index(column, row) == @stored_index(column - slide.distance(row), row)
     }
   }
 
@@ -150,7 +150,7 @@ internal fn Shape.shifted_in_place(take self, slide: Slide) -> Shape {
         every column: Int {
           y = before.row_in(i, lane)
           from = if before.top <= y < row { column - slide.distance(y) } else { column }
-          band.slot(lane, column) == before.bands[i].slot(lane, from)
+          band.stored_index(lane, column) == before.bands[i].stored_index(lane, from)
             and band.has(lane, column) == before.bands[i].has(lane, from)
         }
       }
@@ -165,7 +165,7 @@ internal fn Shape.shifted_in_place(take self, slide: Slide) -> Shape {
   prove every row: Int {
     every column: Int {
       @has(column, row) == before.has(column - slide.distance(row), row)
-        and @slot(column, row) == before.slot(column - slide.distance(row), row)
+        and @stored_index(column, row) == before.stored_index(column - slide.distance(row), row)
     }
   } by {
     in_band(self, column, row)
@@ -181,7 +181,9 @@ internal fn Shape.columns(self, top: Int, bottom: Int) -> (Int, Int)? {
   claim if result is some((left, right)) { left < right }
   claim every row in top..bottom {
     every column: Int {
-      if @slot(column, row) >= 0 { result is some((left, right)) and left <= column < right }
+      if @stored_index(column, row) >= 0 {
+        result is some((left, right)) and left <= column < right
+      }
     }
   }
 
@@ -190,13 +192,12 @@ internal fn Shape.columns(self, top: Int, bottom: Int) -> (Int, Int)? {
   for row in max(top, @top)..min(bottom, @bottom) {
     invariant every y in top..row {
       every column: Int {
-        if @slot(column, y) >= 0 { left <= column < right }
+        if @stored_index(column, y) >= 0 { left <= column < right }
       }
     }
 
-    spec rows = @bands[@band_at(row)]
-
-    proof if not rows.is_empty_row(row.floor_mod(side)) { row_ends(rows, row.floor_mod(side)) }
+    spec band = @bands[@band_at(row)]
+    proof if not band.is_empty_row(row.floor_mod(side)) { row_ends(band, row.floor_mod(side)) }
     spans = @row(row)
     if spans.is_empty() { continue }
     left = min(left, spans[0].start)

@@ -14,18 +14,18 @@ pub spec fn Shape.has(self, column: Int, row: Int) -> Bool {
   opaque
 
   claim if result {
-    Int.min_value() <= column < Int.max_value() and @slot(column, row) >= 0
+    Int.min_value() <= column < Int.max_value() and @stored_index(column, row) >= 0
   }
 
   0 <= @band_at(row) < @bands.size and @bands[@band_at(row)].has(row.floor_mod(side), column)
 }
 
 // The index in its band at which a cell or a hole is stored, or -1 if it isn't.
-pub spec fn Shape.slot(self, column: Int, row: Int) -> Int {
+pub spec fn Shape.stored_index(self, column: Int, row: Int) -> Int {
   opaque
 
   if 0 <= @band_at(row) < @bands.size {
-    @bands[@band_at(row)].slot(row.floor_mod(side), column)
+    @bands[@band_at(row)].stored_index(row.floor_mod(side), column)
   } else {
     -1
   }
@@ -35,8 +35,8 @@ pub spec fn Shape.slot(self, column: Int, row: Int) -> Int {
 pub spec fn Shape.value<T: Plain + Addable>(self, values: [List<T>], column: Int, row: Int) -> T {
   opaque
 
-  (index, slot) = (@band_at(row), @slot(column, row))
-  if 0 <= index < values.size and 0 <= slot < values[index].size { values[index][slot] } else { 0 }
+  (index, at) = (@band_at(row), @stored_index(column, row))
+  if 0 <= index < values.size and 0 <= at < values[index].size { values[index][at] } else { 0 }
 }
 
 pub spec fn Shape.is_empty_row(self, row: Int) -> Bool {
@@ -71,7 +71,7 @@ spec fn Shape.is_trimmed(self) -> Bool {
     and not @is_empty_row(@bottom - 1)
 }
 
-// Whether there's a value for each slot, and a zero in each hole.
+// Whether there's a value for each stored cell, and a zero in each hole.
 pub spec fn Shape.fits<T: Plain + Addable>(self, values: [List<T>]) -> Bool {
   values.size == @bands.size
     and (every i, band in @bands { values[i].size == band.stored_size() })
@@ -99,7 +99,7 @@ pub spec fn Shape.is_moved_to(
   lane: Int,
 ) -> Bool {
   if not (@top <= row < @bottom and 0 <= @band_at(row) < @bands.size) {
-    return band.row_size(lane) == 0 and every column: Int { band.slot(lane, column) == -1 }
+    return band.row_size(lane) == 0 and every column: Int { band.stored_index(lane, column) == -1 }
   }
 
   (from, y) = (@bands[@band_at(row)], row.floor_mod(side))
@@ -108,14 +108,14 @@ pub spec fn Shape.is_moved_to(
       band.has(lane, column) == from.has(y, column_before(column, step, reverses))
     })
     and every column: Int {
-      slot = from.slot(y, column_before(column, step, reverses))
-      band.slot(lane, column)
-        == if slot < 0 {
+      at = from.stored_index(y, column_before(column, step, reverses))
+      band.stored_index(lane, column)
+        == if at < 0 {
           -1
         } else if reverses {
-          band.row_at(lane) + (from.row_at(y + 1) - 1 - slot)
+          band.row_at(lane) + (from.row_at(y + 1) - 1 - at)
         } else {
-          band.row_at(lane) + (slot - from.row_at(y))
+          band.row_at(lane) + (at - from.row_at(y))
         }
     }
 }

@@ -6,7 +6,7 @@ part transpose_rules, proofs/transpose
 
 import parallel
 import ./band {
-  Band, Span, Window, filled_by_index, flipped, index_is_a_slot, slot_is_unique, span_cells,
+  Band, Span, Window, filled_by_index, flipped, index_is_used, index_is_unique, span_cells,
 }
 import ./marks { Word, each_lane, has_lane, has_mark, lanes, side, word_at }
 import ./reach { Reach, Run, is_in_runs }

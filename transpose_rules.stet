@@ -74,7 +74,8 @@ spec fn Core.is_in(self, band: Band, flips: Bool, top: Int, slide: Slide) -> Boo
 
 spec fn is_core_row(band: Band, lane: Int, step: Int, origin: Int, left: Int, right: Int) -> Bool {
   every column in left - step..right - step {
-    band.slot(lane, column) >= 0 and band.slot(lane, column) == origin + column + step
+    band.stored_index(lane, column) >= 0
+      and band.stored_index(lane, column) == origin + column + step
   }
 }
 
@@ -117,7 +118,7 @@ spec fn Transpose.is_goal<T: Plain + Addable>(
 pub spec fn Transpose.fits_in(self, from: Shape, n: Int, band: Band) -> Bool {
   band.is_valid() and every lane in 0..side {
     every x: Int {
-      if @has(from, x, n * side + lane) { band.slot(lane, x) >= 0 }
+      if @has(from, x, n * side + lane) { band.stored_index(lane, x) >= 0 }
     }
   }
 }

@@ -23,7 +23,7 @@ pub proof fn span_bounds(band: Band, rows: Int, s: Int) {
   require band.is_built(rows), 0 <= s < band.spans.size
   claim 0 <= band.spans[s].at < band.spans[s].stored_end() <= band.stored_size()
   claim band.spans[s].stored_end() == band.span_offset(s + 1)
-  claim is_run(band.marks, band.spans[s].at, band.spans[s].stored_end())
+  claim marks_a_span(band.marks, band.spans[s].at, band.spans[s].stored_end())
 }
 
 pub proof fn spans_in_order(band: Band, rows: Int, lane: Int, s: Int, t: Int) {
@@ -39,20 +39,20 @@ pub proof fn spans_in_order(band: Band, rows: Int, lane: Int, s: Int, t: Int) {
 pub proof fn in_span(band: Band, rows: Int, lane: Int, s: Int, column: Int) {
   require band.is_built(rows), lane < rows, band.is_in_row(s, lane), band.spans[s].holds(column)
   claim band.span_at(lane, column) == s
-  claim band.slot(lane, column) == band.spans[s].at + (column - band.spans[s].start)
-  claim band.has(lane, column) == has_mark(band.marks, band.slot(lane, column))
-  claim 0 <= band.slot(lane, column) < band.stored_size()
+  claim band.stored_index(lane, column) == band.spans[s].at + (column - band.spans[s].start)
+  claim band.has(lane, column) == has_mark(band.marks, band.stored_index(lane, column))
+  claim 0 <= band.stored_index(lane, column) < band.stored_size()
 }
 
 // All that there is to know of one cell, stored or not.
 pub proof fn locate(band: Band, rows: Int, lane: Int, column: Int) {
   require band.is_built(rows), lane < rows
-  claim band.has(lane, column) == has_mark(band.marks, band.slot(lane, column))
-  claim if band.span_at(lane, column) < 0 { band.slot(lane, column) == -1 }
+  claim band.has(lane, column) == has_mark(band.marks, band.stored_index(lane, column))
+  claim if band.span_at(lane, column) < 0 { band.stored_index(lane, column) == -1 }
   claim if band.span_at(lane, column) >= 0 {
     span = band.spans[band.span_at(lane, column)]
-    band.slot(lane, column) == span.at + (column - span.start)
-      and 0 <= band.slot(lane, column) < band.stored_size()
+    band.stored_index(lane, column) == span.at + (column - span.start)
+      and 0 <= band.stored_index(lane, column) < band.stored_size()
   }
 }
 
@@ -62,18 +62,18 @@ pub proof fn span_cells(band: Band, lane: Int, s: Int) {
 
   spec span = band.spans[s]
 
-  claim band.stores(lane, span) and is_run(band.marks, span.at, span.stored_end())
+  claim band.stores(lane, span) and marks_a_span(band.marks, span.at, span.stored_end())
   claim span.stored_end() == band.span_offset(s + 1)
   claim every column in span.start..span.end { band.span_at(lane, column) == s }
 
   prove every column in span.start..span.end {
-    band.slot(lane, column) == span.at + (column - span.start)
+    band.stored_index(lane, column) == span.at + (column - span.start)
       and band.has(lane, column) == has_mark(band.marks, span.at + (column - span.start))
   } by {
     in_span(band, side, lane, s, column)
   }
 
-  prove every column in span.end..span.end + side { band.slot(lane, column) == -1 }
+  prove every column in span.end..span.end + side { band.stored_index(lane, column) == -1 }
 }
 
 // Between a column and the first span that ends after it, nothing is stored.
@@ -84,7 +84,7 @@ proof fn first_span(band: Band, lane: Int, column: Int, s: Int) {
   spec end = if band.is_in_row(s, lane) { band.spans[s].start } else { Int.max_value() }
 
   claim if band.is_in_row(s, lane) { band.stores(lane, band.spans[s]) }
-  claim every c in column..end { band.slot(lane, c) == -1 }
+  claim every c in column..end { band.stored_index(lane, c) == -1 }
 }
 
 proof fn kept_rows(before: Band, rows: Int, after: Band, new_rows: Int, kept: Int) {
@@ -111,7 +111,7 @@ proof fn started_row(before: Band, after: Band, lane: Int) {
   claim after.is_built(lane + 1) and after.keeps_rows(before, lane) and after.is_empty_row(lane)
   claim after.row_at(lane) == after.stored_size()
   claim every column: Int {
-    after.slot(lane, column) == -1 and not after.has(lane, column)
+    after.stored_index(lane, column) == -1 and not after.has(lane, column)
   }
 
   prove are_spans_apart(after.spans, after.spans.size, after.spans.size)
@@ -128,7 +128,7 @@ spec fn Band.has_one_more(self, before: Band, lane: Int) -> Bool {
       @row_starts[y] == if y == lane + 1 { @spans.size } else { before.row_starts[y] }
     })
     and (every i in 0..before.stored_size() { has_mark(@marks, i) == has_mark(before.marks, i) })
-    and is_run(@marks, before.stored_size(), @stored_size())
+    and marks_a_span(@marks, before.stored_size(), @stored_size())
     and @marks.size == (@stored_size() - 1) / side + 2
     and (every i in @stored_size()..@marks.size * side { not has_mark(@marks, i) })
 }
@@ -140,10 +140,10 @@ proof fn still_built(before: Band, after: Band, lane: Int) {
   last = before.spans.size
 
   prove every s in 0..last {
-    is_run(after.marks, after.spans[s].at, after.spans[s].stored_end())
+    marks_a_span(after.marks, after.spans[s].at, after.spans[s].stored_end())
   } by {
     span = before.spans[s]
-    marks.copied_run(before.marks, span.at, after.marks, span.at, span.end - span.start)
+    marks.copied_span(before.marks, span.at, after.marks, span.at, span.end - span.start)
   }
 
   prove every y in 0..=lane {
@@ -157,10 +157,10 @@ proof fn added_span(before: Band, after: Band, lane: Int) {
   claim every column: Int {
     span = after.spans[before.spans.size]
     if span.holds(column) {
-      after.slot(lane, column) == span.at + (column - span.start)
+      after.stored_index(lane, column) == span.at + (column - span.start)
         and after.has(lane, column) == has_mark(after.marks, span.at + (column - span.start))
     } else {
-      after.slot(lane, column) == before.slot(lane, column)
+      after.stored_index(lane, column) == before.stored_index(lane, column)
         and after.has(lane, column) == before.has(lane, column)
     }
   } by {
@@ -190,7 +190,8 @@ proof fn shifted_row(before: Band, after: Band, lane: Int, step: Int) {
   claim every y in 0..side {
     every column: Int {
       from = if y == lane { column - step } else { column }
-      after.slot(y, column) == before.slot(y, from) and after.has(y, column) == before.has(y, from)
+      after.stored_index(y, column) == before.stored_index(y, from)
+        and after.has(y, column) == before.has(y, from)
     }
   } by {
     from = if y == lane { column - step } else { column }
@@ -201,23 +202,23 @@ proof fn shifted_row(before: Band, after: Band, lane: Int, step: Int) {
 }
 
 // No two cells are stored in one place.
-pub proof fn slot_is_unique(band: Band, lane: Int, column: Int) {
-  require band.is_valid(), band.slot(lane, column) >= 0
-  claim band.slot(lane, column) < band.stored_size()
-  claim band.lane_at(band.slot(lane, column)) == lane
-  claim band.column_at(band.slot(lane, column)) == column
+pub proof fn index_is_unique(band: Band, lane: Int, column: Int) {
+  require band.is_valid(), band.stored_index(lane, column) >= 0
+  claim band.stored_index(lane, column) < band.stored_size()
+  claim band.lane_at(band.stored_index(lane, column)) == lane
+  claim band.column_at(band.stored_index(lane, column)) == column
 
-  (index, s) = (band.slot(lane, column), band.span_at(lane, column))
+  (index, s) = (band.stored_index(lane, column), band.span_at(lane, column))
   prove band.span_of(index) == s by {
     packed_spans(band.spans, min(s, band.span_of(index)), max(s, band.span_of(index)))
   }
 }
 
 // Each place is used.
-pub proof fn index_is_a_slot(band: Band, index: Int) {
+pub proof fn index_is_used(band: Band, index: Int) {
   require band.is_valid(), 0 <= index < band.stored_size()
   claim 0 <= band.lane_at(index) < side
-  claim band.slot(band.lane_at(index), band.column_at(index)) == index
+  claim band.stored_index(band.lane_at(index), band.column_at(index)) == index
   claim band.has(band.lane_at(index), band.column_at(index)) == has_mark(band.marks, index)
 }
 
@@ -247,8 +248,8 @@ pub proof fn row_values(band: Band, lane: Int) {
   }
 
   claim every column: Int {
-    if band.slot(lane, column) >= 0 {
-      band.row_at(lane) <= band.slot(lane, column) < band.row_at(lane + 1)
+    if band.stored_index(lane, column) >= 0 {
+      band.row_at(lane) <= band.stored_index(lane, column) < band.row_at(lane + 1)
     }
   } by {
     s = band.span_at(lane, column)
@@ -269,7 +270,9 @@ pub proof fn row_ends(band: Band, lane: Int) {
   claim 0 <= first <= last < band.spans.size
   claim band.has(lane, band.spans[first].start) and band.has(lane, band.spans[last].end - 1)
   claim every column: Int {
-    if band.slot(lane, column) >= 0 { band.spans[first].start <= column < band.spans[last].end }
+    if band.stored_index(lane, column) >= 0 {
+      band.spans[first].start <= column < band.spans[last].end
+    }
   }
 
   span_cells(band, lane, last)
@@ -291,7 +294,7 @@ pub proof fn span_indexes(band: Band, lane: Int, s: Int) {
   claim every i in span.at..span.stored_end() {
     band.lane_at(i) == lane and band.column_at(i) == span.start + (i - span.at)
   } by {
-    slot_is_unique(band, lane, span.start + (i - span.at))
+    index_is_unique(band, lane, span.start + (i - span.at))
   }
 
   span_cells(band, lane, s)
@@ -313,22 +316,21 @@ pub proof fn filled_by_index<T: Plain + Addable>(
 
   prove every lane in 0..side {
     every column: Int {
-      slot = band.slot(lane, column)
-      slot < 0
-        or (slot < values.size and band.lane_at(slot) == lane and band.column_at(slot) == column)
+      at = band.stored_index(lane, column)
+      at < 0 or (at < values.size and band.lane_at(at) == lane and band.column_at(at) == column)
     }
   } by {
-    slot_is_unique(band, lane, column)
+    index_is_unique(band, lane, column)
   }
 }
 
-// `slot` is the opposite of lane_at and column_at.
-pub proof fn slots_and_indexes(band: Band) {
+// `stored_index` is the opposite of lane_at and column_at.
+pub proof fn every_index_is_used(band: Band) {
   require band.is_valid()
   claim every i in 0..band.stored_size() {
-    0 <= band.lane_at(i) < side and band.slot(band.lane_at(i), band.column_at(i)) == i
+    0 <= band.lane_at(i) < side and band.stored_index(band.lane_at(i), band.column_at(i)) == i
   } by {
-    index_is_a_slot(band, i)
+    index_is_used(band, i)
   }
 }
 
@@ -342,7 +344,7 @@ pub proof fn window_indexes(band: Band, lane: Int, left: Int, window: Window) {
         and band.column_at(i) == left + (i - window.at)
     }
   } by {
-    slot_is_unique(band, lane, left + (i - window.at))
+    index_is_unique(band, lane, left + (i - window.at))
   }
 
   claim every i in 0..band.stored_size() {
@@ -352,7 +354,7 @@ pub proof fn window_indexes(band: Band, lane: Int, left: Int, window: Window) {
         and has_lane(window.present, i - window.at) == band.has(lane, band.column_at(i))
     }
   } by {
-    index_is_a_slot(band, i)
+    index_is_used(band, i)
   }
 }
 
@@ -364,7 +366,7 @@ pub proof fn stored_between(band: Band, lane: Int, left: Int, right: Int) {
     }
 
   claim every column: Int {
-    if band.slot(lane, column) >= 0 { left <= column < right }
+    if band.stored_index(lane, column) >= 0 { left <= column < right }
   }
 
   if not band.is_empty_row(lane) { row_ends(band, lane) }
@@ -377,8 +379,8 @@ pub proof fn indexes_in_order(band: Band, i: Int, j: Int) {
     or (band.lane_at(i) == band.lane_at(j) and band.column_at(i) < band.column_at(j))
 
   (x, y) = (band.lane_at(i), band.lane_at(j))
-  index_is_a_slot(band, i)
-  index_is_a_slot(band, j)
+  index_is_used(band, i)
+  index_is_used(band, j)
   locate(band, side, x, band.column_at(i))
   (s, t) = (band.span_at(x, band.column_at(i)), band.span_at(y, band.column_at(j)))
   packed_spans(band.spans, min(s, t), max(s, t))

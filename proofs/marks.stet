@@ -1,25 +1,25 @@
 // Lemmas about marks.
 part of marks
 
-// A copy of a run is a run.
-pub proof fn copied_run(from: [Word], start: Int, to: [Word], at: Int, count: Int) {
-  require is_run(from, start, start + count)
+// A copy of a span's marks is a span's marks.
+pub proof fn copied_span(from: [Word], start: Int, to: [Word], at: Int, count: Int) {
+  require marks_a_span(from, start, start + count)
   require every i in at..at + count { has_mark(to, i) == has_mark(from, start + i - at) }
-  claim is_run(to, at, at + count)
+  claim marks_a_span(to, at, at + count)
 
   prove every i in at..at + count - side { not is_gap(to, i) } by {
     prove not is_gap(from, start + i - at)
   }
 }
 
-// So is a run that's listed backward.
-pub proof fn reversed_run(from: [Word], start: Int, to: [Word], at: Int, count: Int) {
-  require is_run(from, start, start + count)
+// So is a copy that's listed backward.
+pub proof fn reversed_span(from: [Word], start: Int, to: [Word], at: Int, count: Int) {
+  require marks_a_span(from, start, start + count)
   require every i in at..at + count {
     has_mark(to, i) == has_mark(from, start + count - 1 - (i - at))
   }
 
-  claim is_run(to, at, at + count)
+  claim marks_a_span(to, at, at + count)
 
   prove every i in at..at + count - side { not is_gap(to, i) } by {
     first = start + count - side - (i - at)
@@ -45,7 +45,7 @@ pub proof fn word_ends(words: [Word], i: Int) {
     if has_mark(words, bit) { first <= bit < end }
   }
 
-  claim if words[i] == 0 { first == (i + 1) * side } else { is_run(words, first, end) }
+  claim if words[i] == 0 { first == (i + 1) * side } else { marks_a_span(words, first, end) }
   claim i * side <= first and end <= (i + 1) * side
 
   lane_ends(words[i])

@@ -6,25 +6,24 @@ pub proof fn cell_of<T: Plain + Addable>(rows: Rows<T>, column: Int, row: Int) {
   require rows.is_valid()
 
   spec index = rows.shape.band_at(row)
-  spec slot = rows.shape.slot(column, row)
+  spec at = rows.shape.stored_index(column, row)
 
   claim identical(rows.at(column, row) else 0, rows.shape.value(rows.values, column, row))
   claim if rows.shape.top <= row < rows.shape.bottom {
     0 <= index < rows.shape.bands.size
   } else {
-    slot == -1
+    at == -1
   }
 
   claim if 0 <= index < rows.shape.bands.size {
     rows.shape.has(column, row) == rows.shape.bands[index].has(row.floor_mod(side), column)
-      and slot == rows.shape.bands[index].slot(row.floor_mod(side), column)
+      and at == rows.shape.bands[index].stored_index(row.floor_mod(side), column)
   } else {
-    slot == -1
+    at == -1
   }
 
-  claim if slot >= 0 {
-    slot < rows.values[index].size
-      and identical(rows.at(column, row) else 0, rows.values[index][slot])
+  claim if at >= 0 {
+    at < rows.values[index].size and identical(rows.at(column, row) else 0, rows.values[index][at])
   }
 }
 

@@ -7,16 +7,16 @@ pub proof fn in_band(shape: Shape, column: Int, row: Int) {
   claim if shape.top <= row < shape.bottom {
     0 <= shape.band_at(row) < shape.bands.size
   } else {
-    shape.slot(column, row) == -1
+    shape.stored_index(column, row) == -1
   }
 
   claim if 0 <= shape.band_at(row) < shape.bands.size {
-    rows = shape.bands[shape.band_at(row)]
-    shape.has(column, row) == rows.has(row.floor_mod(side), column)
-      and shape.slot(column, row) == rows.slot(row.floor_mod(side), column)
-      and shape.slot(column, row) < rows.stored_size()
+    band = shape.bands[shape.band_at(row)]
+    shape.has(column, row) == band.has(row.floor_mod(side), column)
+      and shape.stored_index(column, row) == band.stored_index(row.floor_mod(side), column)
+      and shape.stored_index(column, row) < band.stored_size()
   } else {
-    shape.slot(column, row) == -1
+    shape.stored_index(column, row) == -1
   }
 }
 
@@ -24,7 +24,7 @@ pub proof fn stores_only_its_rows(shape: Shape) {
   require shape.is_valid()
   claim every row: Int {
     every column: Int {
-      if shape.slot(column, row) >= 0 { shape.top <= row < shape.bottom }
+      if shape.stored_index(column, row) >= 0 { shape.top <= row < shape.bottom }
     }
   }
 }
@@ -38,12 +38,12 @@ pub proof fn absent_is_zero<T: Plain + Addable>(
 ) {
   require shape.is_valid(), shape.fits(values)
   claim shape.has(column, row) or identical(shape.value(values, column, row), 0)
-  claim if shape.slot(column, row) >= 0 {
+  claim if shape.stored_index(column, row) >= 0 {
     0 <= shape.band_at(row) < values.size
-      and shape.slot(column, row) < values[shape.band_at(row)].size
+      and shape.stored_index(column, row) < values[shape.band_at(row)].size
       and identical(
         shape.value(values, column, row),
-        values[shape.band_at(row)][shape.slot(column, row)],
+        values[shape.band_at(row)][shape.stored_index(column, row)],
       )
   } else {
     identical(shape.value(values, column, row), 0)
@@ -79,6 +79,6 @@ proof fn has_a_cell(shape: Shape, row: Int) {
   require shape.is_valid(), not shape.is_empty_row(row)
   claim any column: Int { shape.has(column, row) }
 
-  (rows, lane) = (shape.bands[shape.band_at(row)], row.floor_mod(side))
-  row_ends(rows, lane)
+  (band, lane) = (shape.bands[shape.band_at(row)], row.floor_mod(side))
+  row_ends(band, lane)
 }

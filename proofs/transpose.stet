@@ -14,7 +14,7 @@ proof fn tile_cell(plan: Transpose, from: Shape, index: Int, number: Int, y: Int
 
   claim plan.has(from, to_x, to_y) == from.bands[index].has(lane, column)
   claim from.bands[index].has(lane, column)
-    == has_mark(from.bands[index].marks, from.bands[index].slot(lane, column))
+    == has_mark(from.bands[index].marks, from.bands[index].stored_index(lane, column))
   claim plan.row_of(to_x) == from.row_in(index, lane) and plan.column_of(to_x, to_y) == column
 }
 
@@ -40,13 +40,13 @@ proof fn tile_value<T: Plain + Addable>(
   spec column = row_before(plan.tile_row(number, 0), plan.flips_after)
     + x
     - plan.slide.distance(from.row_in(index, lane))
-  spec source = from.bands[index].slot(lane, column)
-  spec target = band.slot(flipped(x, plan.flips_after), plan.tile_column(from, index, y))
+  spec source = from.bands[index].stored_index(lane, column)
+  spec target = band.stored_index(flipped(x, plan.flips_after), plan.tile_column(from, index, y))
 
   claim if source >= 0 and target >= 0 { belongs(values[index], source, goal, target) }
 
   if source >= 0 and target >= 0 {
-    slot_is_unique(band, flipped(x, plan.flips_after), plan.tile_column(from, index, y))
+    index_is_unique(band, flipped(x, plan.flips_after), plan.tile_column(from, index, y))
     absent_is_zero(from, values, column, from.row_in(index, lane))
   }
 }
@@ -65,7 +65,9 @@ proof fn core_cell(
 
   spec lane = flipped(y, flips)
 
-  claim band.slot(lane, column - slide.distance(top + lane)) == core.origins[y] + column >= 0
+  claim band.stored_index(lane, column - slide.distance(top + lane))
+    == core.origins[y] + column
+    >= 0
 
   prove is_core_row(band, lane, slide.distance(top + lane), core.origins[y], core.left, core.right)
 }
@@ -145,7 +147,7 @@ proof fn whole_tile_done<T: Plain>(
   prove every i in 0..goal.size {
     if left <= band.column_at(i) < left + side { is_done(values, goal, i) }
   } by {
-    index_is_a_slot(band, i)
+    index_is_used(band, i)
     (x, y) = (flipped(band.lane_at(i), plan.flips_after), band.column_at(i) - left)
     core_cell(target, band, plan.flips_after, 0, no_slide, x, left + y)
   }
@@ -218,7 +220,7 @@ proof fn ragged_tile_done<T: Plain>(
       is_done(values, goal, i)
     }
   } by {
-    index_is_a_slot(band, i)
+    index_is_used(band, i)
     (x, y) = (flipped(band.lane_at(i), plan.flips_after), band.column_at(i) - left)
     prove plan.is_source(from, index, number, y, sources[y])
     prove targets[x].shows(band, band.lane_at(i), left)
