@@ -18,7 +18,7 @@ import ./layout { slanted_layout }
 import ./neighborhood
 import ./order { is_within, position_of, ring_at }
 import ./pairs { first_repeat, is_repeated, places_of, rows_of_pairs }
-import ./placing
+import ./placing { are_cells_in_range }
 import ./reading { cell_in, value_in }
 import ./recipe { Recipe, mirror_recipe, turn_recipe }
 import ./rows { Rows }
@@ -44,7 +44,7 @@ pub trait Checked = checked.Checked
 
 // Numbers on some of the cells of a hexagonal grid. All the other cells are absent.
 pub type HexMap<T: Plain + Addable> { pub readonly orientation: Orientation, rows: Rows<T> }
-  claim @rows.is_valid() and @rows.is_near()
+  claim @rows.is_valid() and are_cells_in_range(@rows)
 
 pub HexMap is Equal
 

@@ -23,8 +23,7 @@ pub table slanted_layout(orientation: Orientation) -> Layout {
 // A position in a layout's array.
 pub data Slot { column: Int, row: Int }
 
-// Returns the cell that's stored in a slot, or none if it would be more than 2^60 steps from (0,
-// 0).
+// Returns the cell that's in a slot, or none if it would be more than 2^60 steps from (0, 0).
 pub fn Layout.hex_at(self, column: Int, row: Int) -> Hex? {
   match @orientation {
     :pointy_top => Hex.at(try column.checked_sub(shift(self, row)), row)

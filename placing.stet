@@ -7,6 +7,16 @@ import ./rows { Rows }
 import ./shape { Shape }
 import ./slide { RowMove }
 
+// Whether each cell is at most 2^60 steps from (0, 0), as a Hex has to be. That's the same whether
+// or not the rows are stored transposed.
+pub spec fn are_cells_in_range<T: Plain + Addable>(rows: Rows<T>) -> Bool {
+  every row: Int {
+    every column: Int {
+      if rows.at(column, row) is not none { is_cell(column, row) }
+    }
+  }
+}
+
 // Whether a slot's cell is in range. Its column and row are as they're stored.
 pub spec fn is_slot_in_range(target: Layout, column: Int, row: Int) -> Bool {
   is_cell(column - stagger(target, row), row)

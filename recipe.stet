@@ -3,6 +3,7 @@
 // The shears and reversals are done on the way, as the values are copied, or else edit only the
 // shape. So each recipe costs a single pass over the values.
 import ./hex { Hex, Mirror, Orientation, Turn, is_cell, stored }
+import ./placing { are_cells_in_range }
 import ./rows { Rows }
 import ./slide { RowMove, row_before }
 
@@ -43,7 +44,7 @@ pub table mirror_recipe(mirror: Mirror, orientation: Orientation) -> Recipe {
 }
 
 internal fn Recipe.applied_to<T: Plain + Addable>(self, rows: Rows<T>) -> Rows<T> {
-  proved require rows.is_valid(), rows.is_near()
+  proved require rows.is_valid(), are_cells_in_range(rows)
   claim result.is_valid()
   claim every row: Int {
     every column: Int {

@@ -2,7 +2,6 @@
 part proofs/rows
 
 import ./band { Band, Window, row_values }
-import ./hex { is_cell }
 import ./marks { Lane, has_lane, is_marked, lane_of, side }
 import ./shape { Shape, band_of, in_band }
 import ./slide { RowMove, Slide, column_before, row_before }
@@ -30,15 +29,6 @@ pub spec fn Rows.at(self, column: Int, row: Int) -> T? {
   }
 
   if @shape.has(column, row) { @shape.value(@values, column, row) } else { none }
-}
-
-// Whether no cell is so far from (0, 0) that a shear by one step could overflow.
-pub spec fn Rows.is_near(self) -> Bool {
-  every row: Int {
-    every column: Int {
-      if @at(column, row) is not none { is_cell(column, row) }
-    }
-  }
 }
 
 // Whether a cell of a list is the wanted one. One that should be absent may have been skipped, so
