@@ -420,6 +420,29 @@ internal inline fn Band.values_of<T: Plain>(self, lane: Lane, values: [T]) -> [T
   values[spans[0].at..last.at + last.size()]
 }
 
+// Lists the values of the band with this number, a span at a time. `write` is given a span's first
+// column, its row, and its values, which start as zeros.
+internal inline fn Band.fill_spans<T: Plain + Addable>(
+  self,
+  number: Int,
+  edit list: List<T>,
+  write: fn(Int, Int, edit [T]),
+) {
+  proved require @is_valid(), list.is_empty()
+
+  for lane in 0..side {
+    invariant list.size == @row_at(lane)
+
+    for k, span in @row(lane) {
+      invariant list.size == @span_offset(@row_starts[lane] + k)
+
+      proof span_indexes(self, lane, @row_starts[lane] + k)
+      list.grow_by(span.size(), 0)
+      write(span.start, number * side + lane, edit list[span.at..])
+    }
+  }
+}
+
 // A row's first span that has cells at or after a column.
 internal inline fn Band.span_from(self, lane: Lane, column: Int) -> Span? {
   proved require @is_valid()

@@ -1,6 +1,6 @@
 // Combines two maps' rows cell by cell, a word's worth of columns at a time.
 import parallel
-import ./band { Band, filled_by_index, span_indexes }
+import ./band { Band, filled_by_index }
 import ./marks { Word, has_mark, side }
 import ./rows { Rows, filled_rows }
 import ./shape { Shape, band_of, end_rows }
@@ -310,31 +310,11 @@ fn add_merged<T: Plain + Addable>(
   proved require a.is_valid(), b.is_valid(), band.is_valid(), list.is_empty()
   claim band.is_filled(list, number, (column, row) => merged_at(a, b, coverage, merge, column, row))
 
-  for lane in 0..side {
-    invariant list.size == band.row_at(lane)
+  band.fill_spans(number, edit list, (start, row, edit values) => {
+    merge_span(a, b, coverage, merge, start, row, edit values)
+  })
 
-    for k, span in band.row(lane) {
-      invariant list.size == band.span_offset(band.row_starts[lane] + k)
-      invariant every i in 0..list.size {
-        identical(
-          list[i],
-          merged_at(a, b, coverage, merge, band.column_at(i), number * side + band.lane_at(i))
-            else 0,
-        )
-      }
-
-      proof span_indexes(band, lane, band.row_starts[lane] + k)
-      list.grow_by(span.size(), 0)
-      merge_span(a, b, coverage, merge, span.start, number * side + lane, edit list[span.at..])
-    }
-  }
-
-  proof filled_by_index(
-    band,
-    list,
-    number,
-    (column, row) => merged_at(a, b, coverage, merge, column, row),
-  )
+  proof filled_by_index(band, list, number, (x, y) => merged_at(a, b, coverage, merge, x, y))
 }
 
 // Writes the values of a row from the column `start` on, with a zero in each hole.

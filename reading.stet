@@ -1,7 +1,5 @@
 // Reads a rectangle that's listed row by row.
-import ./band {
-  Band, Window, filled_by_index, every_index_is_used, span_indexes, stored_between, window_indexes,
-}
+import ./band { Band, Window, filled_by_index, every_index_is_used, stored_between, window_indexes }
 import ./marks { Word, each_lane, has_lane, has_mark, side }
 import ./rows { Rows, filled_rows }
 import ./shape { Shape, band_of, in_band }
@@ -147,33 +145,11 @@ fn add_rows<T: Plain + Addable>(
 
   claim band.is_filled(list, number, (column, row) => cell_in(width, height, cells, column, row))
 
-  for lane in 0..side {
-    invariant list.size == band.row_at(lane)
+  band.fill_spans(number, edit list, (start, row, edit values) => {
+    unwrap(cells[row * width + start..][..values.size], edit values)
+  })
 
-    for k, span in band.row(lane) {
-      invariant list.size == band.span_offset(band.row_starts[lane] + k)
-      invariant every i in 0..list.size {
-        identical(
-          list[i],
-          cell_in(width, height, cells, band.column_at(i), number * side + band.lane_at(i)) else 0,
-        )
-      }
-
-      proof span_indexes(band, lane, band.row_starts[lane] + k)
-      list.grow_by(span.size(), 0)
-      unwrap(
-        cells[(number * side + lane) * width + span.start..][..span.size()],
-        edit list[span.at..],
-      )
-    }
-  }
-
-  proof filled_by_index(
-    band,
-    list,
-    number,
-    (column, row) => cell_in(width, height, cells, column, row),
-  )
+  proof filled_by_index(band, list, number, (x, y) => cell_in(width, height, cells, x, y))
 }
 
 // The same as transposing by_rows, but each value only moves once.
