@@ -69,7 +69,9 @@ internal fn Rows.get(self, column: Int, row: Int) -> T? {
   index = @shape.band_index(row)
   (band, values) = (@shape.bands[index], @values[index])
 
-  // Most rows have just one span, which needs no search.
+  // Most rows have just one span, and for those this repeats Band.index_of, for speed.
+  // Band.span_from skips its search too, but reading along a row through it takes nearly twice as
+  // long, and four times as long if a third of the cells are holes.
   [span] = band.row(lane_of(row)) else return values[try band.index_of(lane_of(row), column)]
   if not (span.start <= column < span.end) { return none }
   at = span.at + (column - span.start)
