@@ -15,6 +15,13 @@ import ./order {
 import ./reading { cell_in }
 import ./totals { exact, exact_total, has_absent, in_order, is_integer }
 
+// The laws on sums and totals of integers are in the terms of is_integer and exact. They'd say
+// nothing if these types weren't counted as integers, or if exact weren't their plain value.
+pub proof fn integers_are_exact(a: u8, b: i32, c: Int) {
+  claim is_integer<u8>() and is_integer<i32>() and is_integer<Int>()
+  claim exact<u8>(a) == a and exact<i32>(b) == b and exact<Int>(c) == c
+}
+
 // Generic code is only proved for the types that it's called with. So this makes every call, for a
 // narrow integer, a wide one and a float.
 pub fn use_each_type(layout: Layout, cell: Hex, facing: Bearing) {
@@ -32,7 +39,7 @@ fn use_every_call<T: Plain + Checked>(layout: Layout, cell: Hex, facing: Bearing
   _ = HexMap<T>.from_values_at(layout, 1, 1, 0, 0, [])
   _ = (after_opposite_moves(map, 1, 1), read_from_its_grid(map, layout), built_from_its_cells(map))
   _ = (joined_from_parts(map, [map], :refuse), read_as_a_tile<T>(layout, 0, 0, [], 0, 0, 0, 0, []))
-  _ = (map.plus(map), map.minus(map))
+  _ = (map.plus(map), map.minus(map), add_integers(map, map, false))
   _ = totals_agree(map, cell, 1, 0, 1)
   grid = map.to_grid(layout)
   lists = map.neighborhoods([cell], 1, cell, facing)

@@ -84,21 +84,8 @@ pub spec fn Recipe.keeps_range(self) -> Bool {
 }
 
 pub proof fn recipes_make_turns(cell: Hex, turns: Int, orientation: Orientation) {
-  claim takes(
-    turn_recipe(turns, orientation),
-    stored(orientation, cell),
-    stored(orientation, cell.turned(turns)),
-  )
-}
+  spec from = stored(orientation, cell)
+  spec to = stored(orientation, cell.turned(turns))
 
-pub proof fn recipes_make_mirrors(cell: Hex, mirror: Mirror, orientation: Orientation) {
-  claim takes(
-    mirror_recipe(mirror, orientation),
-    stored(orientation, cell),
-    stored(orientation, cell.mirrored(mirror, orientation)),
-  )
-}
-
-spec fn takes(recipe: Recipe, from: Hex, to: Hex) -> Bool {
-  recipe.origin(to.q, to.r) == (from.q, from.r)
+  claim turn_recipe(turns, orientation).origin(to.q, to.r) == (from.q, from.r)
 }

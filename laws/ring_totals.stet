@@ -113,12 +113,6 @@ pub fn totals_agree<T: Plain + Checked>(
   first == second
 }
 
-// The claims on integers would say nothing if these types weren't counted as integers.
-pub proof fn integers_are_exact(a: u8, b: i32, c: Int) {
-  claim is_integer<u8>() and is_integer<i32>() and is_integer<Int>()
-  claim exact<u8>(a) == a and exact<i32>(b) == b and exact<Int>(c) == c
-}
-
 spec fn float_total(cells: [F64?]) -> F64? {
   claim (result is none) == (cells.is_empty() or has_absent(cells))
   claim identical(result, in_order(cells))

@@ -1,10 +1,11 @@
 // Sums and differences of maps, compared with plain arithmetic.
 part of proved
 
-// The exact sum or difference in a cell, which has no limit, or none unless both maps have that
-// cell.
-spec fn exactly(a: Int?, b: Int?, subtracts: Bool) -> Int? {
-  if subtracts { try a - try b } else { try a + try b }
+// The sum or difference of two cells' integers, which has no limit, or none unless both are
+// present.
+spec fn exactly<T: Plain + Checked>(a: T?, b: T?, subtracts: Bool) -> Int? {
+  if a is none or b is none { return none }
+  if subtracts { exact(a) - exact(b) } else { exact(a) + exact(b) }
 }
 
 fn added<T: Plain + Checked>(a: HexMap<T>, b: HexMap<T>, subtracts: Bool) -> HexMap<T>
@@ -12,50 +13,21 @@ fn added<T: Plain + Checked>(a: HexMap<T>, b: HexMap<T>, subtracts: Bool) -> Hex
   if subtracts { a.minus(b) } else { a.plus(b) }
 }
 
-// No sum or difference treats an absent cell as zero or wraps around, and none that fits is
-// refused.
-pub fn add_u8s(a: HexMap<u8>, b: HexMap<u8>, subtracts: Bool) -> HexMap<u8>
+// No sum or difference of integers treats an absent cell as zero or wraps around, and none that
+// fits is refused.
+pub fn add_integers<T: Plain + Checked>(a: HexMap<T>, b: HexMap<T>, subtracts: Bool) -> HexMap<T>
     fails DifferentTops | Overflow {
-  claim if fails Overflow { cell } {
-    exactly(a.at(cell), b.at(cell), subtracts) is some(n)
-      and not (u8.min_value() <= n <= u8.max_value())
+  claim if fails Overflow { cell } and is_integer<T>() {
+    exactly(a.at(cell), b.at(cell), subtracts) is some(n) and every value: T { exact(value) != n }
   }
 
-  claim if succeeds {
+  claim if succeeds and is_integer<T>() {
     every cell: Hex {
-      result.at(cell) == exactly(a.at(cell), b.at(cell), subtracts)
-    }
-  }
-
-  added(a, b, subtracts)
-}
-
-pub fn add_i32s(a: HexMap<i32>, b: HexMap<i32>, subtracts: Bool) -> HexMap<i32>
-    fails DifferentTops | Overflow {
-  claim if fails Overflow { cell } {
-    exactly(a.at(cell), b.at(cell), subtracts) is some(n)
-      and not (i32.min_value() <= n <= i32.max_value())
-  }
-
-  claim if succeeds {
-    every cell: Hex {
-      result.at(cell) == exactly(a.at(cell), b.at(cell), subtracts)
-    }
-  }
-
-  added(a, b, subtracts)
-}
-
-pub fn add_ints(a: HexMap<Int>, b: HexMap<Int>, subtracts: Bool) -> HexMap<Int>
-    fails DifferentTops | Overflow {
-  claim if fails Overflow { cell } {
-    exactly(a.at(cell), b.at(cell), subtracts) is some(n)
-      and not (Int.min_value() <= n <= Int.max_value())
-  }
-
-  claim if succeeds {
-    every cell: Hex {
-      result.at(cell) == exactly(a.at(cell), b.at(cell), subtracts)
+      if exactly(a.at(cell), b.at(cell), subtracts) is some(n) {
+        result.at(cell) is not none and exact(result.at(cell)) == n
+      } else {
+        result.at(cell) is none
+      }
     }
   }
 
