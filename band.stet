@@ -420,13 +420,13 @@ internal inline fn Band.values_of<T: Plain>(self, lane: Lane, values: [T]) -> [T
   values[spans[0].at..last.at + last.size()]
 }
 
-// Lists the values of the band with this number, a span at a time. `write` is given a span's first
-// column, its row, and its values, which start as zeros.
-internal inline fn Band.fill_spans<T: Plain + Addable>(
+// Lists the values of the band with this number, a span at a time. `add` is given a span and its
+// row, and has to add that span's values to the list.
+internal inline fn Band.fill_spans<T: Plain>(
   self,
   number: Int,
   edit list: List<T>,
-  write: fn(Int, Int, edit [T]),
+  add: fn(Span, Int, edit List<T>),
 ) {
   proved require @is_valid(), list.is_empty()
 
@@ -437,8 +437,7 @@ internal inline fn Band.fill_spans<T: Plain + Addable>(
       invariant list.size == @span_offset(@row_starts[lane] + k)
 
       proof span_indexes(self, lane, @row_starts[lane] + k)
-      list.grow_by(span.size(), 0)
-      write(span.start, number * side + lane, edit list[span.at..])
+      add(span, number * side + lane, edit list)
     }
   }
 }

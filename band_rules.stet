@@ -182,6 +182,18 @@ pub spec fn Band.is_filled<T: Plain + Addable>(
   }
 }
 
+// The same for a list that has just the first of those values.
+pub spec fn Band.is_filled_so_far<T: Plain + Addable>(
+  self,
+  values: [T],
+  n: Int,
+  wanted: fn(Int, Int) -> T?,
+) -> Bool {
+  every i in 0..values.size {
+    identical(values[i], wanted(@column_at(i), n * side + @lane_at(i)) else 0)
+  }
+}
+
 // The column of the last cell that was added.
 spec fn Band.last_column(self) -> Int {
   if @spans.is_empty() { 0 } else { @spans[@spans.size - 1].end - 1 }

@@ -310,8 +310,11 @@ fn add_merged<T: Plain + Addable>(
   proved require a.is_valid(), b.is_valid(), band.is_valid(), list.is_empty()
   claim band.is_filled(list, number, (column, row) => merged_at(a, b, coverage, merge, column, row))
 
-  band.fill_spans(number, edit list, (start, row, edit values) => {
-    merge_span(a, b, coverage, merge, start, row, edit values)
+  band.fill_spans(number, edit list, (span, row, edit values) => {
+    invariant band.is_filled_so_far(list, number, (x, y) => merged_at(a, b, coverage, merge, x, y))
+
+    values.grow_by(span.size(), 0)
+    merge_span(a, b, coverage, merge, span.start, row, edit values[span.at..])
   })
 
   proof filled_by_index(band, list, number, (x, y) => merged_at(a, b, coverage, merge, x, y))

@@ -145,8 +145,11 @@ fn add_rows<T: Plain + Addable>(
 
   claim band.is_filled(list, number, (column, row) => cell_in(width, height, cells, column, row))
 
-  band.fill_spans(number, edit list, (start, row, edit values) => {
-    unwrap(cells[row * width + start..][..values.size], edit values)
+  band.fill_spans(number, edit list, (span, row, edit values) => {
+    invariant band.is_filled_so_far(list, number, (x, y) => cell_in(width, height, cells, x, y))
+
+    values.grow_by(span.size(), 0)
+    unwrap(cells[row * width + span.start..][..span.size()], edit values[span.at..])
   })
 
   proof filled_by_index(band, list, number, (x, y) => cell_in(width, height, cells, x, y))
