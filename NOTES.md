@@ -17,13 +17,10 @@
 - Each bearing is rounded to the nearest billionth of a degree, and ties are judged after that. A NaN or an infinity isn't a bearing.
 - A source with no cells makes an empty map. An empty source or map can be put anywhere.
 - A map doesn't remember a source's empty margins. The even row or column at which a staggered grid starts may be empty.
-- Reading puts the source's first slot at column 0 and row 0, unless it's given a place.
 - Different tops are refused before any clash or overflow. A refused placing or move names the place or the step, and not a cell.
 - Where two joined values don't differ, the first map's is kept, so its 0 or -0 keeps its sign.
 - A sum, a difference or a ring's total of Durations is refused if it doesn't fit, and isn't clamped as a Duration's own `+` would do.
 - A ring that has an absent cell is never refused, however large its other values are.
 - A ring of floats is added from its first value, and not from 0, so a ring of -0s totals -0.
-- A station in downtown's own cell has a turn of 0, which looks like any other. Its list is the only one that depends on which way up the source was stored.
+- Only the list of a station in downtown's own cell depends on which way up the source was stored.
 - Stations and downtown may be beyond the map, and a station may be listed twice.
-- A cell is at most 2^60 steps from (0, 0). `Hex.at` and `hex_at` return none beyond that. Nothing is refused for the memory that it would take.
-- It's the caller's mistake, and so a panic, to write a `Hex` beyond that limit, give a radius outside 0 to 2^27, write a grid that's more than 2^56 slots wide, ask for a station or ring that isn't there, or give a different number of turns than stations.
