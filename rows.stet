@@ -200,7 +200,6 @@ fn Rows.add_moved(self, move: RowMove, band: Band, number: Int, edit list: List<
     prove @shape.is_moved_to(row, step, move.reverses, band, lane)
 
     if not @shape.has_row(row) { continue }
-    proof in_band(@shape, 0, row)
     index = @shape.band_index(row)
     spec from = @shape.bands[index]
     proof row_values(from, lane_of(row))

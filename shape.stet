@@ -216,12 +216,6 @@ internal fn Shape.rearranged_copy(self, move: RowMove) -> Shape {
     every column: Int { result.has(column, row) == @has_after(move, column, row) }
   }
 
-  prove every row: Int {
-    every column: Int {
-      if @has_after(move, column, row) { @top <= move.origin_row(row) < @bottom }
-    }
-  }
-
   (top, bottom) = if move.flips { (1 - @bottom, 1 - @top) } else { (@top, @bottom) }
   Shape.of(top + move.down, bottom + move.down, number => @moved_band(move, number))
 }
