@@ -1,6 +1,6 @@
 import random
 import ./examples { at, city, listed }
-import ./hex { Hex, Orientation, max_distance, stored }
+import ./hex { Hex, Orientation, cell_stored_at, max_distance }
 import ./hexmap { Checked, Clash, DifferentTops, HexMap, Layout, OnClash, Overflow }
 import ./samples { Sample }
 
@@ -145,8 +145,8 @@ test "a join takes no room for being far from (0, 0), or for a gap along a line"
     map => map == far
   )
 
-  west = (stored(tops, at(-max_distance, 0)), 1)
-  east = (stored(tops, at(max_distance, 0)), 2)
+  west = (cell_stored_at(tops, -max_distance, 0), 1)
+  east = (cell_stored_at(tops, max_distance, 0), 2)
   expect HexMap.from_pairs(tops, [east]).joined(HexMap.from_pairs(tops, [west]), :refuse).entries()
     == [west, east]
 }

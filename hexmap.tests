@@ -151,9 +151,10 @@ test "a shear may go as far as coordinates do, and no further" {
 test "so may a shear the other way, or of columns" {
   layout = each(Layout.slanted_rows, :slanted_columns)
   map = HexMap<Int>.from_values(layout, 2, 2, [1, 2, 3, 4])
-  (first, last) = (Hex { q: 0, r: 1 }, Hex { q: 1 - hex.max_distance, r: 1 })
-  expect map.sheared(-hex.max_distance).get(stored(map.orientation, last)) == 4
-  expect map.sheared(-hex.max_distance - 1) fails TooFar { cell: stored(map.orientation, first) }
+  first = cell_stored_at(map.orientation, 0, 1)
+  last = cell_stored_at(map.orientation, 1 - hex.max_distance, 1)
+  expect map.sheared(-hex.max_distance).get(last) == 4
+  expect map.sheared(-hex.max_distance - 1) fails TooFar { cell: first }
 }
 
 test "a shear that goes too far names a cell that has a gap beside it, and never a hole" {

@@ -54,7 +54,8 @@ test "the repeated cell that's named is the first that a map lists" (
 
 test "a gap along a line takes no room, however long it is" {
   tops = each(Orientation.all)
-  ends = [(stored(tops, at(-max_distance, 0)), 1), (stored(tops, at(max_distance, 0)), 2)].list()
+  ends =
+    [(cell_stored_at(tops, -max_distance, 0), 1), (cell_stored_at(tops, max_distance, 0), 2)].list()
   expect HexMap.from_pairs(tops, ends).entries() == ends
 }
 
